@@ -1,0 +1,48 @@
+# Notes
+
+## Open questions
+The brief leaves these open. Each says what the register does until the department decides.
+
+1. **Does a revision that's waiting for review stop a permit from being closed?** No, since the brief says "exactly when". The technician is warned, and the revision stays undecided.
+2. **Does a new pass clear the flags on an earlier one?** No. An inspector clears each flag by hand, with a reason, even if the result has been replaced or struck out since.
+3. **Is a pass flagged again by the revision after next?** Yes. Clearing a flag makes the pass rely on the newer revision, so every later change to that sheet flags it again.
+4. **Can an entry be backdated?** No. A result is dated when it's recorded, against the revisions in force at that moment, so inspectors should record it on the day.
+5. **Can a sheet be taken out of the set?** Only by rescinding its approvals. Otherwise the contractor records a revision that marks it void.
+
+## Rules that must always hold
+
+### Who may see and do what
+| Person | Sees | Does |
+|-|-|-|
+| Contractor | Only the permits that are theirs now, and never staff notes | Records a revision, and withdraws one that's still waiting |
+| Reviewer | Every permit, and staff notes | Approves or returns a revision, and rescinds an approval |
+| Inspector | Every permit, and staff notes | Records a result, strikes one out, and clears a flag |
+| Technician | Every permit, staff notes, and the list of people | Issues, amends, closes and reopens a permit, says which inspections it needs, and invites or disables contractors |
+| Admin | Every permit, staff notes, and the list of people | Gives out roles, and loads the sample town into an empty register |
+| Visitor | Nothing | Signs in, or joins as a contractor with no permits |
+
+Everyone but a contractor is staff, and can add a staff note. No role includes another.
+
+### The register
+- A sheet has at most one revision in force.
+- Only a reviewer can change which revision is in force.
+- Approving a new revision flags every passed inspection that relied on the old one. So does rescinding an approval.
+- Only an inspector can record a result or clear a flag.
+- A result names at least one sheet, and only revisions that were in force when it was recorded.
+- The technician can close an open permit exactly when every required inspection has passed and an inspector has cleared every flag. Nobody else can close one.
+- Nothing on a closed permit changes until the technician reopens it.
+- History is permanent. No entry, staff note or drawing is ever edited or removed, so a correction is a new entry.
+- Every change to a permit is an entry, with the name and role of whoever made it, the time, and a reason. Nobody can make one in another's name or at another time. The one exception is the sample town, whose permits are marked as samples.
+- A past date shows the permit as it stood at the end of that day, and nothing that happens later changes that.
+- A contractor can't tell that someone else's permit exists, or that their own has staff notes.
+
+## Other rules
+- Days begin and end in the town's time zone, which is US Eastern, wherever the reader is.
+- An inspection has passed if its latest result that hasn't been struck out is a pass.
+- A permit always requires at least one inspection. One that has a result can't be waived, unless an inspector strikes that out.
+- The contractor gives a revision the label that's printed on the drawing, such as 2 or B. A label is used once on each sheet, even if that revision was returned or withdrawn.
+- Sheet numbers and labels are kept in capitals. A new sheet is refused if its number differs from another's only by hyphens.
+- A sheet has at most one revision waiting for review.
+- Rescinding an approval puts the sheet's previous approved revision back in force, if it has one.
+- Nobody reviews or inspects a permit on which they're the contractor, which could happen after a change of role.
+- When a permit passes to another contractor, they see all of its history, and the former one sees none of it.
