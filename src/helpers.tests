@@ -1,0 +1,34 @@
+// The people that most scenes need, and short ways to do what they do.
+import server/scenarios { TestClient }
+import /share/inspection_kind { InspectionKind }
+import ./people { invited }
+import ./permits { Particulars }
+
+// Tess is the technician, Rae a reviewer, Ian an inspector, and Cal a contractor.
+pub data Office {
+  tess: TestClient,
+  rae: TestClient,
+  ian: TestClient,
+  cal: TestClient,
+  cal_id: Text,
+}
+
+pub fn open_office() -> Office {
+  (cal, cal_id) = invited("cal")
+  Office {
+    tess: invited("tess", :technician).0,
+    rae: invited("rae", :reviewer).0,
+    ian: invited("ian", :inspector).0,
+    cal,
+    cal_id,
+  }
+}
+
+pub fn porch_for(contractor_id: Str, address: Str = "12 Mill Lane") -> Particulars {
+  Particulars { address, work: "New porch", owner: "Olive Orr", contractor_id }
+}
+
+// Issues a permit to Cal, and returns its number.
+pub fn Office.issue(self, required: List<InspectionKind> = [:framing]) -> Text {
+  @tess.send(Server.permits.issue(porch_for(@cal_id), required))
+}

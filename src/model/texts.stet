@@ -1,0 +1,4 @@
+// The texts that people type into the register. A form shows the message after each `where`.
+
+pub type Line = Text
+  where not it.is_blank() and it.char_count() <= 120, "Fill this in, with up to 120 characters."
