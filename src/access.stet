@@ -15,18 +15,73 @@ pub fn State.permits_for(self, user: User) -> List<(Text, Permit)> {
   }
 }
 
-// ## Changing
-
-// Adds a permit, and returns its number. Those count from 1 in each year, as in BP-2027-0001.
-pub fn State.issue(edit self, tx: Tx, year: Int, take issued: Permit) -> Text {
-  if roles.with_rank(tx.role) is not :technician {
-    fail calls.forbidden("Only a permit technician can do that.")
+// A contractor gets the same answer for someone else's permit as for one that doesn't exist.
+fn State.visible_permit(self, user_id: Str, role: Role, number: Str) -> Permit {
+  claim succeeds
+    == (@permits.row(number) is some(saved)
+      and (role != :contractor or saved.details.contractor.id == user_id))
+  claim if succeeds {
+    @permits.row(number) is some(saved) and identical(saved, result)
   }
 
-  prefix = "BP-{year}-"
+  if @permits.get(number) is some(found)
+      and (role != :contractor or found.details.contractor.id == user_id) {
+    return found
+  }
+
+  fail calls.not_found("There's no such permit in your register.")
+}
+
+// ## Changing
+
+pub fn check_role(tx: Tx, needed: Role) {
+  if roles.with_rank(tx.role) != needed { fail calls.forbidden(only_for(needed)) }
+}
+
+table only_for(role: Role) -> Str {
+  :contractor => "Only the permit's contractor can do that."
+  :inspector  => "Only an inspector can do that."
+  :reviewer   => "Only a reviewer can do that."
+  :technician => "Only a permit technician can do that."
+  :admin      => "Only an admin can do that."
+}
+
+// Returns the permit, if the caller may act on it in the role that's needed.
+pub fn State.permit_to_change(self, tx: Tx, number: Str, needed: Role) -> Permit {
+  check_role(tx, needed)
+  @visible_permit(tx.user_id, needed, number)
+}
+
+// Adds a permit, and returns its number. Those count from 1 in each year, as in BP-2027-0001.
+pub fn State.issue(
+  edit self,
+  tx: Tx,
+  details: Details,
+  required: List<InspectionKind>,
+  reason: Reason,
+) -> Text {
+  check_role(tx, :technician)
+  prefix = "BP-{calendar.day_of(tx.now).year}-"
   number = "{prefix}{(@permits.count_prefix(prefix) + 1).zero_pad(4)}"
-  @permits.insert(number, issued)
+  @history.insert((number, 1), @signed(tx, :issued(details, required), reason))
+  @permits.insert(number, Permit { details, required })
   number
+}
+
+// Adds an entry to a permit's history. Every change to a permit is made here.
+pub fn State.record(edit self, tx: Tx, number: Str, act: Act, reason: Reason) {
+  var standing = @permit_to_change(tx, number, act.role())
+  refusals.check_act(standing, act)
+
+  standing.apply(act)
+  @history.insert((number, standing.entry_count), @signed(tx, act, reason))
+  @permits.put(number, standing)
+}
+
+fn State.signed(self, tx: Tx, act: Act, reason: Reason) -> Entry {
+  name = @names.get(tx.user_id) else panic("every account has a name")
+  author = Author { id: tx.user_id, name, role: roles.with_rank(tx.role) }
+  Entry { at: tx.now, author, act, reason }
 }
 
 // ## Accounts
@@ -49,5 +104,5 @@ pub fn check_manages(manager: User, role: Role) {
 pub fn is_admin(user: User) -> Bool { role_of(user) is :admin }
 
 pub fn check_is_admin(user: User) {
-  if not is_admin(user) { fail calls.forbidden("Only an admin can do that.") }
+  if not is_admin(user) { fail calls.forbidden(only_for(:admin)) }
 }

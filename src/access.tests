@@ -51,7 +51,7 @@ fn set_up_users(name: Str) -> Customer {
     contractor_id: user_id,
   }
 
-  _ = clerk.send(Server.permits.issue(particulars, [:framing]))
+  _ = clerk.send(Server.permits.issue(particulars, [:framing, :footing], "For {name}"))
   Customer {
     people: [user],
     staff: [copy admin, copy clerk],  // They may see every user's data.

@@ -1,6 +1,7 @@
 // Joining, signing in, and a user's own account.
 import calls
 import server/backend { Password, Session, User }
+import server/members { Member }
 import ../share/joining { anyone_may_join }
 import ./account_mail
 import ./roles { Role }
@@ -9,6 +10,10 @@ import ./state { database, State }
 pub type UserName = state.UserName
 
 pub fn name_of(db: State, user_id: Str) -> Text { db.names.get(user_id) else "" }
+
+pub fn is_active_contractor(member: Member) -> Bool {
+  not member.disabled and roles.with_rank(member.role) is :contractor
+}
 
 pub data Me { name: Text, role: Role, is_admin: Bool, managed_roles: List<Role> }
 

@@ -1,4 +1,5 @@
 // The people that most scenes need, and short ways to do what they do.
+import calls { ExportCall }
 import server/scenarios { TestClient }
 import /share/inspection_kind { InspectionKind }
 import ./people { invited }
@@ -28,7 +29,17 @@ pub fn porch_for(contractor_id: Str, address: Str = "12 Mill Lane") -> Particula
   Particulars { address, work: "New porch", owner: "Olive Orr", contractor_id }
 }
 
+pub fn Office.issue_with(self, particulars: Particulars) -> Text {
+  @tess.send(Server.permits.issue(particulars, [:framing], "Application accepted."))
+}
+
 // Issues a permit to Cal, and returns its number.
 pub fn Office.issue(self, required: List<InspectionKind> = [:framing]) -> Text {
-  @tess.send(Server.permits.issue(porch_for(@cal_id), required))
+  @tess.send(Server.permits.issue(porch_for(@cal_id), required, "Application accepted."))
+}
+
+// Returns what the caller is told when their call is refused, or none if it isn't.
+pub fn refusal<T: Owned>(caller: TestClient, call: ExportCall<T>) -> Text? {
+  _ = caller.send(call) catch error { return error.message }
+  none
 }

@@ -1,35 +1,87 @@
 // What the permit technician does to a permit.
-import calls
-import server/backend { Tx, User }
+import calls { Edit }
+import server/backend { Tx }
 import /share/inspection_kind { InspectionKind }
 import ./account
-import ./calendar
-import ./model/permit { Contractor, Details, Permit }
-import ./model/texts { Line }
-import ./roles
+import ./model/entry { Contractor, Details }
+import ./model/texts { Line, Reason }
 import ./state { State }
 
 // A permit's details, as a form has them.
-pub data Particulars { address: Line, work: Line, owner: Line, contractor_id: Text }
+pub data Particulars { address: Line, work: Line, owner: Line, contractor_id: Text? }
+
+pub fn Particulars.new(details: Details) -> Particulars {
+  Details { address, work, owner, contractor } = details
+  Particulars { address, work, owner, contractor_id: contractor.id }
+}
 
 // Returns the new permit's number.
 export mutation issue(
-  _user: User,
   edit db: State,
   edit tx: Tx,
   particulars: Particulars,
   required: List<InspectionKind>,
+  reason: Reason,
 ) -> Text {
-  details = details_from(db, tx, particulars)
-  db.issue(tx, calendar.day_of(tx.now).year, Permit { details, required })
-}
-
-fn details_from(db: State, tx: Tx, particulars: Particulars) -> Details {
-  Particulars { address, work, owner, contractor_id: id } = particulars
-  member = tx.members.get(id)
-  if member is not some(found) or found.disabled or roles.with_rank(found.role) != :contractor {
-    fail calls.invalid("Choose a contractor who has an account.", field: "contractor_id")
+  state.check_role(tx, :technician)
+  if required.is_empty() {
+    fail calls.invalid("Choose at least one inspection.", field: "required")
   }
 
-  Details { address, work, owner, contractor: Contractor { id, name: account.name_of(db, id) } }
+  details = details_from(particulars, contractor_with_id(db, tx, particulars.contractor_id))
+  db.issue(tx, details, InspectionKind.all.filter(kind => required.has(kind)), reason)
+}
+
+export mutation amend(
+  edit db: State,
+  edit tx: Tx,
+  number: Text,
+  change: Edit<Particulars>,
+  reason: Reason,
+) -> Particulars {
+  saved = db.permit_to_change(tx, number, :technician).details
+  typed = change.over(Particulars(saved))
+
+  // An address can still be corrected after the contractor's account has been disabled.
+  contractor = if typed.contractor_id == saved.contractor.id {
+    copy saved.contractor
+  } else {
+    contractor_with_id(db, tx, typed.contractor_id)
+  }
+
+  db.record(tx, number, :amended(details_from(typed, contractor)), reason)
+  typed
+}
+
+export mutation require_inspection(
+  edit db: State,
+  edit tx: Tx,
+  number: Text,
+  kind: InspectionKind,
+  reason: Reason,
+) {
+  db.record(tx, number, :inspection_required(kind), reason)
+}
+
+export mutation waive_inspection(
+  edit db: State,
+  edit tx: Tx,
+  number: Text,
+  kind: InspectionKind,
+  reason: Reason,
+) {
+  db.record(tx, number, :inspection_waived(kind), reason)
+}
+
+fn details_from(particulars: Particulars, take contractor: Contractor) -> Details {
+  Particulars { address, work, owner, .. } = particulars
+  Details { address, work, owner, contractor }
+}
+
+fn contractor_with_id(db: State, tx: Tx, id: Text?) -> Contractor {
+  if tx.members.get(id else "") is some(member) and account.is_active_contractor(member) {
+    return Contractor { id: member.id, name: account.name_of(db, member.id) }
+  }
+
+  fail calls.invalid("Choose a contractor who has an account.", field: "contractor_id")
 }

@@ -3,7 +3,6 @@ import server/scenarios { anonymous }
 import ./helpers { open_office, porch_for }
 import ./main { play }
 import ./people { invited }
-import ./permits
 
 with scenarios
 
@@ -15,7 +14,7 @@ test "staff see every permit, newest first, and a contractor only their own" wit
     expect dee.open_tab("/").is_visible("No permits have been issued to you yet.")
 
     _ = office.issue()
-    _ = office.tess.send(Server.permits.issue(porch_for(dee_id), [:framing]))
+    _ = office.issue_with(porch_for(dee_id))
     expect office.ian.open_tab("/").texts(css(first_column)) == ["BP-2027-0002", "BP-2027-0001"]
     expect office.cal.open_tab("/").texts(css(first_column)) == ["BP-2027-0001"]
     expect anonymous().send(Server.register.list(Query {})) fails e and e.kind is :signed_out
@@ -26,7 +25,7 @@ test "the register is searched by every word, and sorted by house number" with t
   play(() => {
     office = open_office()
     for address in ["9 Mill Lane", "100 Mill Lane", "12 Mill Lane", "3 Quarry Road"] {
-      _ = office.tess.send(Server.permits.issue(porch_for(office.cal_id, address), [:framing]))
+      _ = office.issue_with(porch_for(office.cal_id, address))
     }
 
     tab = office.tess.open_tab("/?search=mill+olive&sort=address")

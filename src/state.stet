@@ -1,13 +1,19 @@
-// What the server saves, and the rules that every change has to follow. Rows are held in memory,
-// and each change is synced to a log on disk before the reply is sent.
+// What the server saves. Rows are held in memory, and each change is synced to a log on disk before
+// the reply is sent.
 part access
+part rules
 
 import calls
 import server/backend { User }
 import server/members
 import server/saved_state { Tx }
 import server/store
+import /share/inspection_kind { InspectionKind }
+import ./calendar
+import ./model/entry { Act, Author, Details, Entry }
 import ./model/permit { Permit }
+import ./model/refusals
+import ./model/texts { Reason }
 import ./roles { Role }
 
 // A form shows the message that follows each `where`.
@@ -27,7 +33,10 @@ pub type State {
   // By user id. Show these to others, and not email addresses.
   pub names: store.Table<Text, UserName> = store.Table(),
 
-  // By permit number.
+  // By permit number and entry number.
+  history: store.Table<(Text, Int), Entry> = store.Table(),
+
+  // What each permit's history adds up to, by permit number.
   permits: store.Table<Text, Permit, store.InMemory, PermitIndexes> = store.Table(),
 }
 
@@ -49,10 +58,9 @@ pub State is saved_state.Stored {
   keeps_jobs = true
   staff_role = Role.technician.rank()  // Only the exports that manage accounts take `Staff`.
 
-  // This runs after every change, whichever mutation, job or sign-up made it. If a rule is broken,
-  // nothing is saved.
   fn rules(before: State, after: State, edit tx: Tx) {
-    State { names, permits } = after
+    // A new table won't compile until it's listed here. Give it a rule in rules.stet.
+    State { names, history: _, permits: _ } = after
     role = roles.with_rank(tx.role)
 
     only_own_name = names.all_changes(before.names, (member_id, _, _) => member_id == tx.user_id)
@@ -61,7 +69,12 @@ pub State is saved_state.Stored {
       only_own_name or role is :technician | :admin,
     )
 
-    is_unchanged = permits.all_changes(before.permits, (_, _, _) => false)
-    tx.guard_rule("only a technician issues a permit", is_unchanged or role is :technician)
+    guard_history(before, after, edit tx)
+  }
+
+  // A new release tests this on all the rows too, so it can't start if it would read an old history
+  // differently.
+  fn invariants(before: State, after: State, edit checks: saved_state.Checks) {
+    checks.guard_rule("a permit is what its history says", permits_match_history(before, after))
   }
 }
