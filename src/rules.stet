@@ -1,27 +1,23 @@
-// The rules that every change has to follow, whichever mutation makes it. If one is broken, nothing
-// is saved. `stet prove` shows that no mutation can break those that have a `proved require`.
+// The tests behind the rules in state.stet. Each compares the State before a change with the one
+// after it.
 part of state
 
-fn guard_history(before: State, after: State, edit tx: Tx) {
-  is_permanent = after.history.all_old_rows(before.history, _ => false)
-  kept_permanent = tx.keeps_rule("history is permanent", is_permanent)
-  proved require kept_permanent
+fn history_is_permanent(before: State, after: State) -> Bool {
+  after.history.all_old_rows(before.history, _ => false)
+}
 
-  role = roles.with_rank(tx.role)
-  is_signed = after.history.all_changes(before.history, (_, _, row) => {
-    added = row else return true
-    added.author.id == tx.user_id and added.author.role == role and added.at == tx.now
+fn entries_are_signed(before: State, after: State, tx: Tx) -> Bool {
+  after.history.all_changes(before.history, (_, _, row) => {
+    Entry { author, at, .. } = row else return true
+    author.id == tx.user_id and author.role == roles.with_rank(tx.role) and at == tx.now
   })
+}
 
-  kept_signed = tx.keeps_rule("an entry has its author's name, role and time", is_signed)
-  proved require kept_signed
-
-  is_by_right_role = after.history.all_changes(before.history, (_, _, row) => {
-    added = row else return true
-    added.act.role() == added.author.role
+fn entries_suit_roles(before: State, after: State) -> Bool {
+  after.history.all_changes(before.history, (_, _, row) => {
+    Entry { author, act, .. } = row else return true
+    author.role == act.role()
   })
-
-  tx.guard_rule("an entry is made by the role that may make it", is_by_right_role)
 }
 
 // The table of permits is only there to save replaying every history for every list.

@@ -58,8 +58,10 @@ pub State is saved_state.Stored {
   keeps_jobs = true
   staff_role = Role.technician.rank()  // Only the exports that manage accounts take `Staff`.
 
+  // This runs after every change, whichever mutation made it, and nothing is saved if a rule is
+  // broken. Where a rule has a `proved require`, `stet prove` shows that no mutation can break it.
   fn rules(before: State, after: State, edit tx: Tx) {
-    // A new table won't compile until it's listed here. Give it a rule in rules.stet.
+    // A new table won't compile until it's listed here.
     State { names, history: _, permits: _ } = after
     role = roles.with_rank(tx.role)
 
@@ -69,7 +71,20 @@ pub State is saved_state.Stored {
       only_own_name or role is :technician | :admin,
     )
 
-    guard_history(before, after, edit tx)
+    permanent = tx.keeps_rule("history is permanent", history_is_permanent(before, after))
+    proved require permanent
+
+    signed = tx.keeps_rule(
+      "an entry has its author's name, role and time",
+      entries_are_signed(before, after, tx),
+    )
+    proved require signed
+
+    by_role = tx.keeps_rule(
+      "an entry is made by the role that may make it",
+      entries_suit_roles(before, after),
+    )
+    proved require by_role
   }
 
   // A new release tests this on all the rows too, so it can't start if it would read an old history
