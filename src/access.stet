@@ -49,7 +49,14 @@ table only_for(role: Role) -> Str {
 // Returns the permit, if the caller may act on it in the role that's needed.
 pub fn State.permit_to_change(self, tx: Tx, number: Str, needed: Role) -> Permit {
   check_role(tx, needed)
-  @visible_permit(tx.user_id, needed, number)
+  found = @visible_permit(tx.user_id, needed, number)
+
+  // A contractor may have joined the staff since the permit was issued.
+  if needed is :reviewer | :inspector and found.details.contractor.id == tx.user_id {
+    fail calls.forbidden("You're this permit's contractor, so a colleague has to do that.")
+  }
+
+  found
 }
 
 // Adds a permit, and returns its number. Those count from 1 in each year, as in BP-2027-0001.

@@ -1,10 +1,13 @@
 import server/access_test { Customer }
 import server/scenarios { anonymous }
 import server/two_worlds
+import /share/inspection_kind { InspectionKind }
 import ./account { joined, signed_in }
+import ./helpers { rev }
 import ./main { play }
 import ./people { invited }
 import ./permits { Particulars }
+import ./sheets
 
 // This fails if a user can see or change what's another's, or use what's only for staff. It finds
 // each export by itself.
@@ -31,7 +34,12 @@ test "only staff can tell what a member's email address is" with scenarios {
   })
 }
 
-// List what a lower role may use after `except`, so that a route that's added later is refused too.
+// These list what a role may use after `except`, so that a route that's added later is refused too.
+const only_for_staff = """
+  /_calls/people/* /_calls/permits/* /_calls/sheets/* except /_calls/sheets/submit
+  /_calls/sheets/withdraw
+  """
+
 const only_for_admins = """
   /_calls/people/* except /_calls/people/list /_calls/people/invite /_calls/people/withdraw
   /_calls/people/set_disabled
@@ -51,11 +59,17 @@ fn set_up_users(name: Str) -> Customer {
     contractor_id: user_id,
   }
 
-  _ = clerk.send(Server.permits.issue(particulars, [:framing, :footing], "For {name}"))
+  number = clerk.send(Server.permits.issue(particulars, InspectionKind.all, "For {name}"))
+  (reviewer, _) = invited("reviewer-{name}", :reviewer)
+  for sheet in ["A-1", "A-2"] {
+    user.send(Server.sheets.submit(number, sheet, "0", name, name))
+  }
+
+  reviewer.send(Server.sheets.approve(number, rev("A-1", "0"), name))
   Customer {
     people: [user],
-    staff: [copy admin, copy clerk],  // They may see every user's data.
-    staff_only: ["/_calls/people/* /_calls/permits/*"],
+    staff: [copy admin, copy clerk, copy reviewer],  // They may see every user's data.
+    staff_only: [only_for_staff],
     refused: [(signed_out, "/_calls/account/me"), (clerk, only_for_admins)],
     leavers: [(leaver, admin.new_call(Server.people.set_disabled(leaver_id, true)))],
   }

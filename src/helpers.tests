@@ -2,8 +2,11 @@
 import calls { ExportCall }
 import server/scenarios { TestClient }
 import /share/inspection_kind { InspectionKind }
+import ./model/entry { SheetRevision }
+import ./model/texts { RevisionLabel, SheetNumber }
 import ./people { invited }
 import ./permits { Particulars }
+import ./sheets
 
 // Tess is the technician, Rae a reviewer, Ian an inspector, and Cal a contractor.
 pub data Office {
@@ -36,6 +39,18 @@ pub fn Office.issue_with(self, particulars: Particulars) -> Text {
 // Issues a permit to Cal, and returns its number.
 pub fn Office.issue(self, required: List<InspectionKind> = [:framing]) -> Text {
   @tess.send(Server.permits.issue(porch_for(@cal_id), required, "Application accepted."))
+}
+
+pub fn rev(sheet: Str, label: Str) -> SheetRevision { SheetRevision { sheet, label } }
+
+pub fn submitting(number: Str, sheet: SheetNumber, label: RevisionLabel) -> ExportCall<()> {
+  Server.sheets.submit(number, sheet, label, "Plan {sheet}", "Change {label} to {sheet}.")
+}
+
+// Has Cal record a revision, and Rae approve it.
+pub fn Office.put_in_force(self, number: Str, sheet: SheetNumber, label: RevisionLabel) {
+  @cal.send(submitting(number, sheet, label))
+  @rae.send(Server.sheets.approve(number, rev(sheet, label), "Complies."))
 }
 
 // Returns what the caller is told when their call is refused, or none if it isn't.

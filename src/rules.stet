@@ -20,6 +20,14 @@ fn entries_suit_roles(before: State, after: State) -> Bool {
   })
 }
 
+fn in_force_is_unchanged(before: State, after: State) -> Bool {
+  after.permits.all_changes(before.permits, (_, was, now) => match (was, now) {
+    (some(earlier), some(later)) => later.in_force == earlier.in_force
+    (none, some(later)) => later.in_force.is_empty()
+    (_, none) => false
+  })
+}
+
 // The table of permits is only there to save replaying every history for every list.
 fn permits_match_history(before: State, after: State) -> Bool {
   is_replayed = after.permits.all_changes(before.permits, (number, _, standing) => {

@@ -85,6 +85,12 @@ pub State is saved_state.Stored {
       entries_suit_roles(before, after),
     )
     proved require by_role
+
+    reviewed = tx.keeps_rule(
+      "only a reviewer changes which revision is in force",
+      in_force_is_unchanged(before, after) or role is :reviewer,
+    )
+    proved require reviewed
   }
 
   // A new release tests this on all the rows too, so it can't start if it would read an old history

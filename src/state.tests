@@ -1,6 +1,6 @@
 // These tests break each rule in `State.rules` on purpose. The mutations never do, so nothing else
 // would notice if a rule were weakened or removed.
-import ./model/entry { Contractor }
+import ./model/entry { Contractor, SheetRevision }
 
 const mill_lane = "BP-2027-0001"
 
@@ -20,9 +20,15 @@ fn force(edit current: State, added: Entry) {
   current.permits.put(mill_lane, permit.replay(entries) else panic("it has been issued"))
 }
 
+fn plan(label: Str) -> SheetRevision { SheetRevision { sheet: "A-101", label } }
+
+// Revision 0 of the plan is in force, and revision 1 is waiting.
 fn sample_state() -> State {
   var sample = State {}
   force(edit sample, entry_by("tess", :technician, :issued(porch(), [:framing])))
+  force(edit sample, entry_by("cal", :contractor, :submitted(plan("0"), "Plan")))
+  force(edit sample, entry_by("rae", :reviewer, :approved(plan("0"))))
+  force(edit sample, entry_by("cal", :contractor, :submitted(plan("1"), "Plan")))
   sample
 }
 
@@ -67,6 +73,14 @@ test "an entry is made by the role that may make it" (role: Role) {
   added = entry_by("ann", role, :inspection_required(:footing))
   broken = rule_broken("ann", role, current => force(edit current, added))
   expect (broken is none) == (role is :technician)
+}
+
+test "only a reviewer changes which revision is in force" (role: Role) {
+  broken = rule_broken("ann", role, current => {
+    _ = current.permits.update(mill_lane, standing => { standing.in_force["A-101"] = "1" })
+  })
+
+  expect (broken == "only a reviewer changes which revision is in force") == (role != :reviewer)
 }
 
 test "a permit doesn't change without an entry, or stay behind after one" {

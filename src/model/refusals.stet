@@ -2,7 +2,7 @@
 // access.stet says who may do what.
 import calls { invalid }
 import /share/inspection_kind { InspectionKind }
-import ./entry { Act }
+import ./entry { Act, SheetRevision }
 import ./permit { Permit }
 
 // Fails with what to tell the person, unless the act can be recorded.
@@ -16,6 +16,9 @@ pub fn check_act(standing: Permit, act: Act) {
       fail invalid("{kind.title} is already required.")
     }
     :inspection_waived(kind) => check_waiver(standing, kind)
+    :submitted(id, _) => check_new_revision(standing, id)
+    :withdrawn(id) | :approved(id) | :returned(id) => check_is_waiting(standing, id)
+    :rescinded(id) => check_is_in_force(standing, id)
   }
 }
 
@@ -24,4 +27,33 @@ fn check_waiver(standing: Permit, kind: InspectionKind) {
   if standing.required.all(other => other == kind) {
     fail invalid("A permit needs at least one inspection.")
   }
+}
+
+fn check_new_revision(standing: Permit, id: SheetRevision) {
+  for other in standing.revisions {
+    sheet = other.id.sheet
+    if other.id == id {
+      fail invalid("{id.name()} is already in the register. Use a new label.", field: "label")
+    }
+
+    if sheet == id.sheet and other.status is :waiting {
+      fail invalid("{other.id.name()} is still waiting for review. Withdraw it first.")
+    }
+
+    // Otherwise a slip of the finger would put two revisions of one drawing in force.
+    if sheet != id.sheet and sheet.replace("-", "") == id.sheet.replace("-", "") {
+      fail invalid("This permit already has {sheet}. Record a revision of that.", field: "sheet")
+    }
+  }
+}
+
+fn check_is_waiting(standing: Permit, id: SheetRevision) {
+  found = standing.revision(id) else fail invalid("This permit has no such revision.")
+  if found.status is not :waiting {
+    fail invalid("{id.name()} has already been {found.status.name}.")
+  }
+}
+
+fn check_is_in_force(standing: Permit, id: SheetRevision) {
+  if not standing.is_in_force(id) { fail invalid("{id.name()} isn't in force now.") }
 }

@@ -5,3 +5,13 @@ pub type Line = Text
 
 pub type Reason = Text
   where not it.is_blank() and it.char_count() <= 2_000, "Fill this in, with up to 2,000 characters."
+
+pub type SheetNumber = Text
+  where it.size <= 12
+      and it.bytes.first() is some('A'..='Z' | 'a'..='z' | '0'..='9')
+      and it.bytes.all(c => c is 'A'..='Z' | 'a'..='z' | '0'..='9' | '-' | '.'),
+    "Enter a number such as A-101, with up to 12 letters, digits, hyphens and dots."
+
+pub type RevisionLabel = Text
+  where 1 <= it.size <= 4 and it.bytes.all(c => c is 'A'..='Z' | 'a'..='z' | '0'..='9'),
+    "Enter up to 4 letters or digits, such as 2 or B."
