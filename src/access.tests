@@ -3,10 +3,10 @@ import server/scenarios { anonymous }
 import server/two_worlds
 import /share/inspection_kind { InspectionKind }
 import ./account { joined, signed_in }
-import ./helpers { rev }
+import ./helpers { Office, porch_for, rev, submitting }
 import ./main { play }
 import ./people { invited }
-import ./permits { Particulars }
+import ./permits
 import ./sheets
 
 // This fails if a user can see or change what's another's, or use what's only for staff. It finds
@@ -36,8 +36,8 @@ test "only staff can tell what a member's email address is" with scenarios {
 
 // These list what a role may use after `except`, so that a route that's added later is refused too.
 const only_for_staff = """
-  /_calls/people/* /_calls/permits/* /_calls/sheets/* except /_calls/sheets/submit
-  /_calls/sheets/withdraw
+  /_calls/people/* /_calls/permits/* /_calls/inspections/* /_calls/sheets/*
+  except /_calls/sheets/submit /_calls/sheets/withdraw
   """
 
 const only_for_admins = """
@@ -52,25 +52,24 @@ fn set_up_users(name: Str) -> Customer {
   expect signed_out.post("/_calls/sign_out", "").status() == 204
   ((clerk, _), (leaver, leaver_id)) =
     (invited("clerk-{name}", :technician), invited("left-{name}", :technician))
-  particulars = Particulars {
-    address: "1 {name} Road",
-    work: name,
-    owner: name,
-    contractor_id: user_id,
-  }
-
-  number = clerk.send(Server.permits.issue(particulars, InspectionKind.all, "For {name}"))
-  (reviewer, _) = invited("reviewer-{name}", :reviewer)
-  for sheet in ["A-1", "A-2"] {
-    user.send(Server.sheets.submit(number, sheet, "0", name, name))
-  }
-
-  reviewer.send(Server.sheets.approve(number, rev("A-1", "0"), name))
+  (reviewer, inspector) = (invited("rae-{name}", :reviewer).0, invited("ian-{name}", :inspector).0)
+  start_job(Office { tess: clerk, rae: reviewer, ian: inspector, cal: user, cal_id: user_id }, name)
   Customer {
     people: [user],
-    staff: [copy admin, copy clerk, copy reviewer],  // They may see every user's data.
+    staff: [copy admin, copy clerk, reviewer, inspector],  // They may see every user's data.
     staff_only: [only_for_staff],
     refused: [(signed_out, "/_calls/account/me"), (clerk, only_for_admins)],
     leavers: [(leaver, admin.new_call(Server.people.set_disabled(leaver_id, true)))],
   }
+}
+
+// Leaves a permit with a revision waiting and a flag open, so that every route has work to do.
+fn start_job(office: Office, name: Str) {
+  particulars = porch_for(office.cal_id, "1 {name} Road")
+  number = office.tess.send(Server.permits.issue(particulars, InspectionKind.all, "For {name}"))
+  office.put_in_force(number, "A-1", "0")
+  office.inspect(number, :framing, :passed, [rev("A-1", "0")])
+  office.put_in_force(number, "A-1", "1")
+  for sheet in ["A-2", "A-3"] { office.cal.send(submitting(number, sheet, "0")) }
+  office.cal.send(Server.sheets.withdraw(number, rev("A-3", "0"), "Sent by mistake."))
 }

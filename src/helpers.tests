@@ -1,8 +1,9 @@
 // The people that most scenes need, and short ways to do what they do.
-import calls { ExportCall }
+import calls { ExportCall, Seen }
 import server/scenarios { TestClient }
 import /share/inspection_kind { InspectionKind }
-import ./model/entry { SheetRevision }
+import ./inspections
+import ./model/entry { Outcome, SheetRevision }
 import ./model/texts { RevisionLabel, SheetNumber }
 import ./people { invited }
 import ./permits { Particulars }
@@ -51,6 +52,27 @@ pub fn submitting(number: Str, sheet: SheetNumber, label: RevisionLabel) -> Expo
 pub fn Office.put_in_force(self, number: Str, sheet: SheetNumber, label: RevisionLabel) {
   @cal.send(submitting(number, sheet, label))
   @rae.send(Server.sheets.approve(number, rev(sheet, label), "Complies."))
+}
+
+// Has Ian record a result against these revisions, which have to be all that are in force.
+pub fn Office.inspect(
+  self,
+  number: Str,
+  kind: InspectionKind,
+  outcome: Outcome,
+  drawings: List<SheetRevision>,
+) {
+  sheets = drawings.map(it => it.sheet)
+  @ian.send(
+    Server.inspections.record_result(
+      number,
+      Seen.of(drawings),
+      kind,
+      outcome,
+      sheets,
+      "Seen on site.",
+    )
+  )
 }
 
 // Returns what the caller is told when their call is refused, or none if it isn't.

@@ -12,6 +12,14 @@ pub data SheetRevision { sheet: Text, label: Text }
 
 pub fn SheetRevision.name(self) -> Text { "{@sheet} Rev {@label}" }
 
+// Entries are numbered from 1 on each permit.
+pub type EntryNumber = Int
+
+pub type Outcome = passed | failed
+
+// A flag is known by the entry that recorded the pass, and the one that changed a sheet under it.
+pub data FlagId { inspection: EntryNumber, raised_in: EntryNumber }
+
 pub type Act =
   | issued(details: Details, required: List<InspectionKind>)
   | amended(Details)
@@ -22,6 +30,9 @@ pub type Act =
   | approved(SheetRevision)
   | returned(SheetRevision)
   | rescinded(SheetRevision)
+  | inspected(kind: InspectionKind, outcome: Outcome, checked: List<SheetRevision>)
+  | result_struck(EntryNumber)
+  | flag_cleared(FlagId)
 
 // The one role that may do this.
 pub table Act.role(self) -> Role {
@@ -34,6 +45,9 @@ pub table Act.role(self) -> Role {
   :approved(_)            => :reviewer
   :returned(_)            => :reviewer
   :rescinded(_)           => :reviewer
+  :inspected(_, _, _)     => :inspector
+  :result_struck(_)       => :inspector
+  :flag_cleared(_)        => :inspector
 }
 
 // The name and role are as they were at the time, so a later promotion doesn't rewrite history.

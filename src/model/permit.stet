@@ -1,10 +1,7 @@
-// A permit as it stands after some of its history, and what each further entry does to it.
+// A permit as it stands after some of its history, and what each further entry does to it. The
+// entries hold who did a thing, when and why, so the records here just point to them.
 import /share/inspection_kind { InspectionKind }
-import ./entry { Act, Details, Entry, SheetRevision }
-
-// Entries are numbered from 1 on each permit. They hold who did a thing, when and why, so the
-// records here just point to them.
-pub type EntryNumber = Int
+import ./entry { Act, Details, Entry, EntryNumber, FlagId, Outcome, SheetRevision }
 
 // An approved revision stays `approved` when a later one takes its place.
 pub type RevisionStatus = waiting | approved | returned | withdrawn | rescinded
@@ -16,6 +13,18 @@ pub data Revision {
   submitted_in: EntryNumber,
 }
 
+pub data Inspection {
+  id: EntryNumber,
+  kind: InspectionKind,
+  outcome: Outcome,
+  checked: List<SheetRevision>,
+  struck_in: EntryNumber? = none,
+}
+
+// Says that a sheet changed after it was checked in an inspection that passed. `was` and `now` are
+// the labels in force before and after. One is none if a rescinding left the sheet without any.
+pub data Flag { id: FlagId, sheet: Text, was: Text?, now: Text?, cleared_in: EntryNumber? = none }
+
 pub data Permit {
   details: Details,
   required: List<InspectionKind>,
@@ -23,6 +32,8 @@ pub data Permit {
 
   // Each sheet's number, and the label of its revision that's in force. There's no room for two.
   in_force: Map<Text, Text> = Map(),
+  inspections: List<Inspection> = [],  // oldest first
+  flags: List<Flag> = [],
   entry_count: Int = 1,
 }
 
@@ -45,6 +56,23 @@ pub fn Permit.apply(edit self, act: Act) {
       or (act is :approved(id) | :rescinded(id) and id.sheet == sheet)
   }
 
+  // An approval flags every passed inspection that checked that sheet.
+  claim if act is :approved(id) | :rescinded(id) {
+    every inspection in old @inspections {
+      if inspection.outcome is :passed
+          and inspection.struck_in is none
+          and inspection.checked.any(it => it.sheet == id.sheet) {
+        any flag in @flags {
+          flag.id.inspection == inspection.id and flag.sheet == id.sheet and flag.cleared_in is none
+        }
+      }
+    }
+  }
+
+  // A flag stays as it is until an entry clears that very flag.
+  claim @flags.size >= (old @flags).size
+  claim every i, flag in old @flags { @flags[i] == flag or act == :flag_cleared(flag.id) }
+
   @entry_count += 1
   match act {
     :issued(_, _) => {}
@@ -62,6 +90,15 @@ pub fn Permit.apply(edit self, act: Act) {
       @set_status(id, :rescinded)
       @put_in_force(id.sheet, @approved_before(id))
     }
+    :inspected(kind, outcome, checked) =>
+      @inspections.push(Inspection { id: @entry_count, kind, outcome, checked })
+    :result_struck(id) => @inspections = @inspections.map(it => if it.id == id {
+      Inspection { ..it, struck_in: @entry_count }
+    } else {
+      it
+    })
+    :flag_cleared(id) => @flags =
+      @flags.map(it => if it.id == id { Flag { ..it, cleared_in: @entry_count } } else { it })
   }
 }
 
@@ -72,6 +109,15 @@ fn Permit.set_status(edit self, id: SheetRevision, status: RevisionStatus) {
 }
 
 fn Permit.put_in_force(edit self, sheet: Str, label: Text?) {
+  // A pass was either recorded against the outgoing revision, or carried over to it by a flag. So
+  // every pass that checked this sheet relies on it.
+  for inspection in @inspections {
+    if inspection.is_pass() and inspection.checked.any(it => it.sheet == sheet) {
+      id = FlagId { inspection: inspection.id, raised_in: @entry_count }
+      @flags.push(Flag { id, sheet, was: @in_force.get(sheet), now: label })
+    }
+  }
+
   if label is some(new_label) {
     @in_force[sheet] = new_label
   } else {
@@ -87,6 +133,11 @@ pub fn Permit.revision(self, id: SheetRevision) -> Revision? {
 
 pub fn Permit.is_in_force(self, id: SheetRevision) -> Bool { @in_force.get(id.sheet) == id.label }
 
+// In the order of their sheets' numbers.
+pub fn Permit.drawings_in_force(self) -> List<SheetRevision> {
+  @in_force.map((sheet, label) => SheetRevision { sheet, label }).sorted_by(it => it.sheet)
+}
+
 pub fn Permit.waiting(self) -> List<Revision> { @revisions.filter(it => it.status is :waiting) }
 
 // The label that comes back into force if the approval of `id` is rescinded.
@@ -97,3 +148,18 @@ pub fn Permit.approved_before(self, id: SheetRevision) -> Text? {
 
   earlier?.id.label
 }
+
+// ## Inspections
+
+pub fn Inspection.is_pass(self) -> Bool { @outcome is :passed and @struck_in is none }
+
+pub fn Permit.inspection(self, id: EntryNumber) -> Inspection? {
+  @inspections.first_where(other => other.id == id)
+}
+
+// The result that counts for this kind of inspection.
+pub fn Permit.latest_result(self, kind: InspectionKind) -> Inspection? {
+  @inspections.last_where(other => other.kind == kind and other.struck_in is none)
+}
+
+pub fn Permit.open_flags(self) -> List<Flag> { @flags.filter(flag => flag.cleared_in is none) }

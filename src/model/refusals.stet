@@ -2,7 +2,7 @@
 // access.stet says who may do what.
 import calls { invalid }
 import /share/inspection_kind { InspectionKind }
-import ./entry { Act, SheetRevision }
+import ./entry { Act, EntryNumber, FlagId, SheetRevision }
 import ./permit { Permit }
 
 // Fails with what to tell the person, unless the act can be recorded.
@@ -19,11 +19,18 @@ pub fn check_act(standing: Permit, act: Act) {
     :submitted(id, _) => check_new_revision(standing, id)
     :withdrawn(id) | :approved(id) | :returned(id) => check_is_waiting(standing, id)
     :rescinded(id) => check_is_in_force(standing, id)
+    :inspected(kind, _, checked) => check_result(standing, kind, checked)
+    :result_struck(id) => check_is_unstruck(standing, id)
+    :flag_cleared(id) => check_is_open_flag(standing, id)
   }
 }
 
 fn check_waiver(standing: Permit, kind: InspectionKind) {
   if not standing.required.has(kind) { fail invalid("{kind.title} is no longer required.") }
+  if standing.latest_result(kind) is not none {
+    fail invalid("{kind.title} already has a result, so it can't be waived.")
+  }
+
   if standing.required.all(other => other == kind) {
     fail invalid("A permit needs at least one inspection.")
   }
@@ -56,4 +63,27 @@ fn check_is_waiting(standing: Permit, id: SheetRevision) {
 
 fn check_is_in_force(standing: Permit, id: SheetRevision) {
   if not standing.is_in_force(id) { fail invalid("{id.name()} isn't in force now.") }
+}
+
+fn check_result(standing: Permit, kind: InspectionKind, checked: [SheetRevision]) {
+  if not standing.required.has(kind) {
+    fail invalid("This permit doesn't require that inspection.")
+  }
+
+  if checked.is_empty() {
+    fail invalid("Tick each sheet that you checked.", field: "sheets")
+  }
+
+  for id in checked { check_is_in_force(standing, id) }
+}
+
+fn check_is_unstruck(standing: Permit, id: EntryNumber) {
+  found = standing.inspection(id) else fail invalid("This permit has no such result.")
+  if found.struck_in is not none { fail invalid("That result has already been struck out.") }
+}
+
+fn check_is_open_flag(standing: Permit, id: FlagId) {
+  found = standing.flags.first_where(flag => flag.id == id)
+    else fail invalid("This permit has no such flag.")
+  if found.cleared_in is not none { fail invalid("That flag has already been cleared.") }
 }

@@ -1,0 +1,64 @@
+import ./entry { Contractor }
+
+fn after(acts: [Act]) -> Permit {
+  contractor = Contractor { id: "cal", name: "Cal" }
+  details = Details { address: "12 Mill Lane", work: "Porch", owner: "Olive Orr", contractor }
+  var standing = Permit { details, required: [:framing] }
+  for act in acts { standing.apply(act) }
+  standing
+}
+
+fn rev(sheet: Str, label: Str) -> SheetRevision { SheetRevision { sheet, label } }
+
+// Each open flag's inspection, sheet and change.
+fn flagged(standing: Permit) -> List<Text> {
+  standing.open_flags().map(flag => {
+    "{flag.id.inspection} {flag.sheet} {flag.was else "-"}>{flag.now else "-"}"
+  })
+}
+
+test "an approval flags the passes on its sheet, and no failed or struck result" {
+  standing = after([
+    :approved(rev("A", "0")),
+    :approved(rev("S", "0")),
+    :inspected(:footing, :passed, [rev("S", "0")]),  // entry 4
+    :inspected(:framing, :failed, [rev("A", "0"), rev("S", "0")]),
+    :inspected(:framing, :passed, [rev("A", "0"), rev("S", "0")]),  // entry 6
+    :inspected(:plumbing, :passed, [rev("A", "0")]),
+    :inspected(:mechanical, :passed, [rev("S", "0")]),  // entry 8
+    :result_struck(8),
+    :approved(rev("S", "1")),
+  ])
+
+  expect flagged(standing) == ["4 S 0>1", "6 S 0>1"]
+}
+
+test "a pass whose flag was cleared is flagged again by the next revision" {
+  standing = after([
+    :approved(rev("A", "0")),
+    :inspected(:framing, :passed, [rev("A", "0")]),
+    :approved(rev("A", "1")),
+    :flag_cleared(FlagId { inspection: 3, raised_in: 4 }),
+    :approved(rev("A", "2")),
+  ])
+
+  expect flagged(standing) == ["3 A 1>2"]
+}
+
+test "rescinding skips revisions that were never approved, and flags the passes" {
+  var standing = after([
+    :submitted(rev("A", "0"), "Plan"),
+    :approved(rev("A", "0")),
+    :submitted(rev("A", "1"), "Plan"),
+    :returned(rev("A", "1")),
+    :submitted(rev("A", "2"), "Plan"),
+    :approved(rev("A", "2")),
+    :inspected(:framing, :passed, [rev("A", "2")]),
+    :rescinded(rev("A", "2")),
+  ])
+
+  expect standing.drawings_in_force() == [rev("A", "0")]
+  standing.apply(:rescinded(rev("A", "0")))
+  expect standing.drawings_in_force().is_empty()
+  expect flagged(standing) == ["8 A 2>0", "8 A 0>-"]
+}
