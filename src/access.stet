@@ -77,6 +77,17 @@ pub fn State.issue(
 
 // Adds an entry to a permit's history. Every change to a permit is made here.
 pub fn State.record(edit self, tx: Tx, number: Str, act: Act, reason: Reason) {
+  // The rules would all hold if no permit could ever be closed, so this says exactly when one can.
+  claim if act is :closed {
+    succeeds
+      == (roles.with_rank(tx.role) is :technician
+        and (old @permits).row(number) is some(saved)
+        and not saved.is_closed()
+        and saved.is_ready_to_close())
+  }
+
+  claim if act is :closed and succeeds { @permits.row(number) is some(saved) and saved.is_closed() }
+
   var standing = @permit_to_change(tx, number, act.role())
   refusals.check_act(standing, act)
 

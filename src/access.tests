@@ -1,3 +1,4 @@
+import calls { Seen }
 import server/access_test { Customer }
 import server/scenarios { anonymous }
 import server/two_worlds
@@ -53,7 +54,9 @@ fn set_up_users(name: Str) -> Customer {
   ((clerk, _), (leaver, leaver_id)) =
     (invited("clerk-{name}", :technician), invited("left-{name}", :technician))
   (reviewer, inspector) = (invited("rae-{name}", :reviewer).0, invited("ian-{name}", :inspector).0)
-  start_job(Office { tess: clerk, rae: reviewer, ian: inspector, cal: user, cal_id: user_id }, name)
+  office = Office { tess: clerk, rae: reviewer, ian: inspector, cal: user, cal_id: user_id }
+  start_job(office, name)
+  finish_job(office)
   Customer {
     people: [user],
     staff: [copy admin, copy clerk, reviewer, inspector],  // They may see every user's data.
@@ -72,4 +75,12 @@ fn start_job(office: Office, name: Str) {
   office.put_in_force(number, "A-1", "1")
   for sheet in ["A-2", "A-3"] { office.cal.send(submitting(number, sheet, "0")) }
   office.cal.send(Server.sheets.withdraw(number, rev("A-3", "0"), "Sent by mistake."))
+}
+
+fn finish_job(office: Office) {
+  number = office.issue()
+  office.put_in_force(number, "A-1", "0")
+  office.inspect(number, :framing, :passed, [rev("A-1", "0")])
+  office.tess.send(Server.permits.close(number, Seen.of(4), "Complete."))
+  office.tess.send(Server.permits.reopen(number, Seen.of(5), "Too soon."))
 }

@@ -1,5 +1,5 @@
 // What the permit technician does to a permit.
-import calls { Edit }
+import calls { Edit, Seen }
 import server/backend { Tx }
 import /share/inspection_kind { InspectionKind }
 import ./account
@@ -71,6 +71,29 @@ export mutation waive_inspection(
   reason: Reason,
 ) {
   db.record(tx, number, :inspection_waived(kind), reason)
+}
+
+// `entry_count` is how much of the history the technician had seen.
+export mutation close(
+  edit db: State,
+  edit tx: Tx,
+  number: Text,
+  entry_count: Seen<Int>,
+  reason: Reason,
+) {
+  entry_count.check_unchanged(db.permit_to_change(tx, number, :technician).entry_count)
+  db.record(tx, number, :closed, reason)
+}
+
+export mutation reopen(
+  edit db: State,
+  edit tx: Tx,
+  number: Text,
+  entry_count: Seen<Int>,
+  reason: Reason,
+) {
+  entry_count.check_unchanged(db.permit_to_change(tx, number, :technician).entry_count)
+  db.record(tx, number, :reopened, reason)
 }
 
 fn details_from(particulars: Particulars, take contractor: Contractor) -> Details {

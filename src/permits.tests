@@ -1,9 +1,13 @@
+import calls { ExportCall }
 import tasks
 import server/scenarios { day, wait }
 import ./account { signed_in }
-import ./helpers { open_office, porch_for, refusal }
+import ./helpers { open_office, porch_for, refusal, rev, submitting }
 import ./main { play }
+import ./model/entry { FlagId }
 import ./people { invited }
+import ./inspections
+import ./sheets
 
 with scenarios
 
@@ -56,5 +60,71 @@ test "an inspection is required once, and the last one can't be waived" {
     office.tess.send(Server.permits.waive_inspection(number, :footing, "No new footings."))
     expect refusal(office.tess, Server.permits.waive_inspection(number, :framing, "Nor this."))
       == "A permit needs at least one inspection."
+  })
+}
+
+// ## Closing
+
+fn closing(number: Str, entry_count: Int) -> ExportCall<()> {
+  Server.permits.close(number, Seen.of(entry_count), "Complete.")
+}
+
+test "a permit closes once each inspection's latest result is a pass and each flag is cleared" {
+  play(() => {
+    office = open_office()
+    number = office.issue([:footing, :framing])
+    office.put_in_force(number, "A-101", "0")
+    office.inspect(number, :footing, :passed, [rev("A-101", "0")])  // entry 4
+    office.put_in_force(number, "A-101", "1")
+    expect refusal(office.tess, closing(number, 6))
+      == "This permit can't be closed yet. Framing hasn't passed. 1 flag is still open."
+
+    office.inspect(number, :framing, :passed, [rev("A-101", "1")])
+    office.inspect(number, :framing, :failed, [rev("A-101", "1")])  // entry 8
+    office.ian.send(
+      Server.inspections.clear_flag(number, FlagId { inspection: 4, raised_in: 6 }, "Ok.")
+    )
+    expect refusal(office.tess, closing(number, 9))
+      == "This permit can't be closed yet. Framing hasn't passed."
+
+    office.ian.send(Server.inspections.strike_result(number, 8, "That was next door."))
+    office.cal.send(submitting(number, "A-101", "2"))
+    expect refusal(office.ian, closing(number, 11)) == "Only a permit technician can do that."
+    expect refusal(office.tess, closing(number, 11)) is none
+  })
+}
+
+test "a closed permit takes no change until it's reopened, and a late Close doesn't undo that" {
+  play(() => {
+    office = open_office()
+    number = office.issue()
+    office.put_in_force(number, "A-101", "0")
+    office.inspect(number, :framing, :passed, [rev("A-101", "0")])
+    office.tess.send(closing(number, 4))
+    expect refusal(office.cal, submitting(number, "A-101", "1"))
+      == "This permit is closed. A technician has to reopen it before it can change."
+
+    office.tess.send(Server.permits.reopen(number, Seen.of(5), "Closed too soon."))
+    expect office.tess.send(closing(number, 4)) fails e and e.code == "changed_elsewhere"
+    expect refusal(office.cal, submitting(number, "A-101", "1")) is none
+  })
+}
+
+test "when closing races an approval that would raise a flag, only one is recorded" {
+  play(() => {
+    simulate(only: [], () => {
+      office = open_office()
+      number = office.issue()
+      office.put_in_force(number, "A-101", "0")
+      office.inspect(number, :framing, :passed, [rev("A-101", "0")])
+      office.cal.send(submitting(number, "A-101", "1"))
+      racers = [
+        (copy office.tess, closing(number, 5)),
+        (copy office.rae, Server.sheets.approve(number, rev("A-101", "1"), "Complies.")),
+      ]
+
+      replies = tasks.map_index(2, i => racers[i].0.post_call(racers[i].1))
+      expect replies.count(reply => reply.status() == 200) == 1
+    })
   })
 }

@@ -28,6 +28,34 @@ fn in_force_is_unchanged(before: State, after: State) -> Bool {
   })
 }
 
+// Anyone's change may raise a flag, but those that were there stay as they were.
+fn findings_are_unchanged(before: State, after: State) -> Bool {
+  after.permits.all_changes(before.permits, (_, was, now) => {
+    later = now else return false
+    earlier = was else return later.inspections.is_empty() and later.flags.is_empty()
+    later.inspections == earlier.inspections
+      and later.flags.size >= earlier.flags.size
+      and later.flags[..earlier.flags.size] == earlier.flags
+      and later.flags[earlier.flags.size..].all(flag => flag.cleared_in is none)
+  })
+}
+
+fn closings_are_earned(before: State, after: State, role: Role) -> Bool {
+  after.permits.all_changes(before.permits, (_, _, now) => {
+    later = now else return true
+    not later.is_closed() or (role is :technician and later.is_ready_to_close())
+  })
+}
+
+fn closed_permits_are_frozen(before: State, after: State, role: Role) -> Bool {
+  after.permits.all_changes(before.permits, (_, was, now) => {
+    earlier = was else return true
+    if not earlier.is_closed() { return true }
+    reopened = Permit { ..earlier, closed_in: none, entry_count: earlier.entry_count + 1 }
+    role is :technician and now == reopened
+  })
+}
+
 // The table of permits is only there to save replaying every history for every list.
 fn permits_match_history(before: State, after: State) -> Bool {
   is_replayed = after.permits.all_changes(before.permits, (number, _, standing) => {

@@ -91,6 +91,24 @@ pub State is saved_state.Stored {
       in_force_is_unchanged(before, after) or role is :reviewer,
     )
     proved require reviewed
+
+    inspected = tx.keeps_rule(
+      "only an inspector records a result or clears a flag",
+      findings_are_unchanged(before, after) or role is :inspector,
+    )
+    proved require inspected
+
+    closed = tx.keeps_rule(
+      "only a technician closes a permit, and only once it's ready",
+      closings_are_earned(before, after, role),
+    )
+    proved require closed
+
+    frozen = tx.keeps_rule(
+      "a closed permit can only be reopened, by a technician",
+      closed_permits_are_frozen(before, after, role),
+    )
+    proved require frozen
   }
 
   // A new release tests this on all the rows too, so it can't start if it would read an old history

@@ -22,19 +22,30 @@ fn force(edit current: State, added: Entry) {
 
 fn plan(label: Str) -> SheetRevision { SheetRevision { sheet: "A-101", label } }
 
-// Revision 0 of the plan is in force, and revision 1 is waiting.
+// Revision 0 of the plan is in force, revision 1 is waiting, and framing has passed.
 fn sample_state() -> State {
   var sample = State {}
   force(edit sample, entry_by("tess", :technician, :issued(porch(), [:framing])))
   force(edit sample, entry_by("cal", :contractor, :submitted(plan("0"), "Plan")))
   force(edit sample, entry_by("rae", :reviewer, :approved(plan("0"))))
   force(edit sample, entry_by("cal", :contractor, :submitted(plan("1"), "Plan")))
+  force(edit sample, entry_by("ian", :inspector, :inspected(:framing, :passed, [plan("0")])))
+  sample
+}
+
+fn sample_after(added: Entry) -> State {
+  var sample = sample_state()
+  force(edit sample, added)
   sample
 }
 
 // Returns the rule that this edit breaks, if any.
-fn rule_broken(user_id: Str, role: Role, make_edit: fn(edit State)) -> Text? {
-  before = sample_state()
+fn rule_broken(
+  user_id: Str,
+  role: Role,
+  before: State = sample_state(),
+  make_edit: fn(edit State),
+) -> Text? {
   var after = copy before, tx = saved_state.fake_tx(user_id, Moment.epoch(), role.rank())
   make_edit(edit after)
   saved_state.run_rules(before, after, edit tx)
@@ -81,6 +92,45 @@ test "only a reviewer changes which revision is in force" (role: Role) {
   })
 
   expect (broken == "only a reviewer changes which revision is in force") == (role != :reviewer)
+}
+
+test "only an inspector records a result or clears a flag" {
+  rule = "only an inspector records a result or clears a flag"
+  flagged = sample_after(entry_by("rae", :reviewer, :approved(plan("1"))))
+  tampering = each(0..3)
+  expect rule_broken("tess", :technician, flagged, current => {
+    _ = current.permits.update(mill_lane, standing => match tampering {
+      0 => standing.flags.clear()
+      1 => standing.flags[0].cleared_in = 7
+      else => standing.inspections[0].outcome = :failed
+    })
+  }) == rule
+}
+
+test "a permit isn't closed with a flag open or an inspection to go, or by anyone else" {
+  closing = entry_by("tess", :technician, :closed)
+  expect rule_broken("tess", :technician, current => force(edit current, closing)) is none
+
+  rule = "only a technician closes a permit, and only once it's ready"
+  for act in [Act.approved(plan("1")), Act.result_struck(5), Act.inspection_required(:footing)] {
+    unready = sample_after(entry_by("ann", act.role(), act))
+    expect rule_broken("tess", :technician, unready, current => force(edit current, closing))
+      == rule
+  }
+
+  expect rule_broken("admin", :admin, current => {
+    _ = current.permits.update(mill_lane, standing => { standing.closed_in = 5 })
+  }) == rule
+}
+
+test "a closed permit can only be reopened" {
+  closed = sample_after(entry_by("tess", :technician, :closed))
+  reopening = entry_by("tess", :technician, :reopened)
+  expect rule_broken("tess", :technician, closed, current => force(edit current, reopening)) is none
+
+  amending = entry_by("tess", :technician, :amended(Details { ..porch(), owner: "Otto Orr" }))
+  expect rule_broken("tess", :technician, closed, current => force(edit current, amending))
+    == "a closed permit can only be reopened, by a technician"
 }
 
 test "a permit doesn't change without an entry, or stay behind after one" {

@@ -33,6 +33,8 @@ pub type Act =
   | inspected(kind: InspectionKind, outcome: Outcome, checked: List<SheetRevision>)
   | result_struck(EntryNumber)
   | flag_cleared(FlagId)
+  | closed
+  | reopened
 
 // The one role that may do this.
 pub table Act.role(self) -> Role {
@@ -40,6 +42,7 @@ pub table Act.role(self) -> Role {
   :amended(_)             => :technician
   :inspection_required(_) => :technician
   :inspection_waived(_)   => :technician
+  :closed or :reopened    => :technician
   :submitted(_, _)        => :contractor
   :withdrawn(_)           => :contractor
   :approved(_)            => :reviewer

@@ -34,6 +34,7 @@ pub data Permit {
   in_force: Map<Text, Text> = Map(),
   inspections: List<Inspection> = [],  // oldest first
   flags: List<Flag> = [],
+  closed_in: EntryNumber? = none,
   entry_count: Int = 1,
 }
 
@@ -69,8 +70,9 @@ pub fn Permit.apply(edit self, act: Act) {
     }
   }
 
-  // A flag stays as it is until an entry clears that very flag.
+  // A flag begins open, and stays as it is until an entry clears that very flag.
   claim @flags.size >= (old @flags).size
+  claim every i in (old @flags).size..@flags.size { @flags[i].cleared_in is none }
   claim every i, flag in old @flags { @flags[i] == flag or act == :flag_cleared(flag.id) }
 
   @entry_count += 1
@@ -79,6 +81,8 @@ pub fn Permit.apply(edit self, act: Act) {
     :amended(details) => @details = details
     :inspection_required(kind) => @required.push(kind)
     :inspection_waived(kind) => @required.retain(other => other != kind)
+    :closed => @closed_in = @entry_count
+    :reopened => @closed_in = none
     :submitted(id, title) => @revisions.push(Revision { id, title, submitted_in: @entry_count })
     :withdrawn(id) => @set_status(id, :withdrawn)
     :returned(id) => @set_status(id, :returned)
@@ -163,3 +167,42 @@ pub fn Permit.latest_result(self, kind: InspectionKind) -> Inspection? {
 }
 
 pub fn Permit.open_flags(self) -> List<Flag> { @flags.filter(flag => flag.cleared_in is none) }
+
+// ## Closing
+
+pub fn Permit.is_closed(self) -> Bool { @closed_in is not none }
+
+pub fn Permit.has_passed(self, kind: InspectionKind) -> Bool {
+  // There's a pass, and every result of that kind since has been struck out.
+  claim result == any i, inspection in @inspections {
+    inspection.kind == kind
+      and inspection.outcome is :passed
+      and inspection.struck_in is none
+      and every j in i + 1..@inspections.size {
+        @inspections[j].kind != kind or @inspections[j].struck_in is not none
+      }
+  }
+
+  @latest_result(kind)?.outcome is some(:passed)
+}
+
+pub fn Permit.is_ready_to_close(self) -> Bool {
+  claim result
+    == ((every kind in @required { @has_passed(kind) })
+      and (every flag in @flags { flag.cleared_in is not none }))
+
+  @required.all(kind => @has_passed(kind)) and @flags.all(flag => flag.cleared_in is not none)
+}
+
+// What stands in the way of closing, in words.
+pub fn Permit.obstacles(self) -> List<Text> {
+  var found = InspectionKind.all
+    .filter(kind => @required.has(kind) and not @has_passed(kind))
+    .map(kind => "{kind.title} hasn't passed.")
+  flag_count = @open_flags().size
+  if flag_count > 0 {
+    found.push("{flag_count.with_noun("flag is", "flags are")} still open.")
+  }
+
+  found
+}

@@ -7,7 +7,13 @@ import ./permit { Permit }
 
 // Fails with what to tell the person, unless the act can be recorded.
 pub fn check_act(standing: Permit, act: Act) {
+  if standing.is_closed() and act is not :reopened {
+    fail invalid("This permit is closed. A technician has to reopen it before it can change.")
+  }
+
   match act {
+    :closed => check_is_ready(standing)
+    :reopened => if not standing.is_closed() { fail invalid("This permit is already open.") }
     :issued(_, _) => fail invalid("This permit has already been issued.")
     :amended(details) => if details == standing.details {
       fail invalid("Nothing has been changed.")
@@ -22,6 +28,12 @@ pub fn check_act(standing: Permit, act: Act) {
     :inspected(kind, _, checked) => check_result(standing, kind, checked)
     :result_struck(id) => check_is_unstruck(standing, id)
     :flag_cleared(id) => check_is_open_flag(standing, id)
+  }
+}
+
+fn check_is_ready(standing: Permit) {
+  if not standing.is_ready_to_close() {
+    fail invalid("This permit can't be closed yet. {standing.obstacles().join(" ")}")
   }
 }
 
