@@ -47,3 +47,9 @@ td small { display: block; color: var(--muted-foreground) }
 .sign-in-again > .row { order: -1 }
 .sign-in-again::backdrop { background: var(--background) }
 fieldset[name=code] { display: contents }
+
+/* The parts of a permit's record */
+
+.part-header { display: flex; flex-wrap: wrap; align-items: center; justify-content: space-between; gap: 0.5rem 1rem }
+.part-header :is(h2, p) { margin: 0 }
+.reason { white-space: pre-line; overflow-wrap: anywhere }

@@ -15,6 +15,11 @@ pub fn State.permits_for(self, user: User) -> List<(Text, Permit)> {
   }
 }
 
+pub fn State.history_for(self, user: User, number: Str) -> List<Entry> {
+  _ = @visible_permit(user.id, role_of(user), number)
+  @history.all().under(number).values()
+}
+
 // A contractor gets the same answer for someone else's permit as for one that doesn't exist.
 fn State.visible_permit(self, user_id: Str, role: Role, number: Str) -> Permit {
   claim succeeds

@@ -6,6 +6,7 @@ import ./account_mail
 import ./inspections
 import ./people
 import ./permits
+import ./records
 import ./register
 import ./reset
 import ./sheets
@@ -24,6 +25,7 @@ pub fn add(edit router: backend.Router) {
   inspections.add_routes(edit router)
   people.add_routes(edit router)
   permits.add_routes(edit router)
+  records.add_routes(edit router)
   register.add_routes(edit router)
   reset.add_routes(edit router)
   sheets.add_routes(edit router)

@@ -4,6 +4,7 @@ import calls { CallError }
 import ./layout { Gate }
 import ./account_screen
 import ./people_screen
+import ./permit/permit_screen
 import ./register_screen
 import ./reset_screens
 import ./sign_in { SignInForm }

@@ -69,7 +69,7 @@ view RegisterScreen(
 
 view PermitCell(row: PermitRow, field: Str) {
   match field {
-    "number" => <span class="permit-number">{row.number}</span>
+    "number" => <a class="row-link permit-number" href="/permits/{row.number}">{row.number}</a>
     "address" => <div>{row.address} <small>{row.work}</small></div>
     else => "{row.contractor}"
   }

@@ -11,6 +11,7 @@ pub data Revision {
   title: Text,
   status: RevisionStatus = :waiting,
   submitted_in: EntryNumber,
+  decided_in: EntryNumber? = none,  // the entry that gave it its status
 }
 
 pub data Inspection {
@@ -107,19 +108,15 @@ pub fn Permit.apply(edit self, act: Act) {
 }
 
 fn Permit.set_status(edit self, id: SheetRevision, status: RevisionStatus) {
-  for edit revision in @revisions {
-    if revision.id == id { revision.status = status }
-  }
+  @revisions = @revisions.map(it => {
+    if it.id == id { Revision { ..it, status, decided_in: @entry_count } } else { it }
+  })
 }
 
 fn Permit.put_in_force(edit self, sheet: Str, label: Text?) {
-  // A pass was either recorded against the outgoing revision, or carried over to it by a flag. So
-  // every pass that checked this sheet relies on it.
-  for inspection in @inspections {
-    if inspection.is_pass() and inspection.checked.any(it => it.sheet == sheet) {
-      id = FlagId { inspection: inspection.id, raised_in: @entry_count }
-      @flags.push(Flag { id, sheet, was: @in_force.get(sheet), now: label })
-    }
+  for inspection in @passes_relying_on(sheet) {
+    id = FlagId { inspection: inspection.id, raised_in: @entry_count }
+    @flags.push(Flag { id, sheet, was: @in_force.get(sheet), now: label })
   }
 
   if label is some(new_label) {
@@ -159,6 +156,16 @@ pub fn Inspection.is_pass(self) -> Bool { @outcome is :passed and @struck_in is 
 
 pub fn Permit.inspection(self, id: EntryNumber) -> Inspection? {
   @inspections.first_where(other => other.id == id)
+}
+
+pub fn Permit.kind_of(self, id: EntryNumber) -> InspectionKind {
+  @inspection(id)?.kind else panic("an entry or a flag names a result that isn't there")
+}
+
+// A pass was either recorded against the revision in force, or carried over to it by a flag. So
+// every pass that checked a sheet relies on that revision.
+pub fn Permit.passes_relying_on(self, sheet: Str) -> List<Inspection> {
+  @inspections.filter(it => it.is_pass() and it.checked.any(id => id.sheet == sheet))
 }
 
 // The result that counts for this kind of inspection.

@@ -1,0 +1,24 @@
+.history { container-type: inline-size; margin: 0; padding: 0; list-style: none }
+li {
+  display: grid;
+  grid-template-columns: 2rem 7rem minmax(0, 1fr) 12rem;
+  gap: 0.25rem 1rem;
+  padding-block: 0.8rem;
+  border-top: 1px solid var(--border);
+  break-inside: avoid;
+}
+p { margin: 0 }
+small { display: block; color: var(--muted-foreground) }
+.entry-number { font-family: var(--font-figures); color: var(--muted-foreground); text-align: end }
+.corrected { text-decoration: line-through; margin-inline-end: 0.5rem }
+.what { display: grid; gap: 0.15rem; align-content: start }
+.effect { display: flex; gap: 0.35rem; font-size: 0.86rem; color: var(--muted-foreground) }
+.effect :global(svg) { flex: none; width: 0.9rem; height: 1.2rem }
+
+@container (width < 40rem) {
+  li { grid-template-columns: 1.5rem auto minmax(0, 1fr); gap: 0.25rem 0.75rem }
+  .what { grid-area: 1 / 2 / 2 / 4 }
+  .when { grid-area: 2 / 2 }
+  .who { grid-area: 2 / 3; text-align: end }
+  .when, .who { font-size: 0.86rem }
+}

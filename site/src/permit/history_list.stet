@@ -1,0 +1,64 @@
+// Entries from a permit's history, each with its name, time and reason.
+import icons { Icon }
+import ../../../src/record/history { HistoryLine, Topic }
+import ../dates { day_text, time_text }
+
+table topic_title(topic: Topic?) -> Str {
+  none               => "Everything"
+  some(:permit)      => "Permit"
+  some(:drawings)    => "Drawings"
+  some(:inspections) => "Inspections"
+}
+
+pub view HistoryTab(lines: [HistoryLine]) {
+  var topic: Topic? = none
+  live choices: List<Topic?> = [none, :drawings, :inspections, :permit]
+  live shown = lines.filter(line => @topic is none or @topic == line.topic).reversed()
+
+  <header class="part-header">
+    <p class="muted">"Entries are permanent. A correction is a new entry."</p>
+    <div class="segmented" role="group" aria-label="Entries to show">
+      for i, choice in @choices key i {
+        <button
+          aria-pressed={@topic == choice}
+          aria-label="Show {topic_title(choice)}"
+          on.click={@topic = choice}
+        >
+          {topic_title(choice)}
+        </button>
+      }
+    </div>
+  </header>
+  if @shown.is_empty() { <p class="empty">"There are no entries of that kind."</p> }
+  <HistoryList lines={@shown}/>
+}
+
+pub view HistoryList(lines: [HistoryLine]) {
+  <ol class="history">
+    for line in lines key line.stamp.entry { <HistoryRow line={line}/> }
+  </ol>
+}
+
+view HistoryRow(line: HistoryLine) {
+  live stamp = line.stamp
+
+  <li>
+    <span class="entry-number">"{@stamp.entry}"</span>
+    <p class="when">{day_text(@stamp.at)} <small>{time_text(@stamp.at)}</small></p>
+    <div class="what">
+      <p>
+        <strong class="summary" class.corrected={line.corrected_in is not none}>
+          {line.summary}
+        </strong>
+        if line.corrected_in is some(correction) {
+          <span class="badge">"Corrected in entry {correction}"</span>
+        }
+      </p>
+      <p class="reason">{@stamp.reason}</p>
+      for i, effect in line.effects key i {
+        <p class="effect"><Icon name={icons.corner_down_right}/>{effect}</p>
+      }
+    </div>
+    <p class="who">{@stamp.name} <small class="role">{@stamp.role.name}</small></p>
+  </li>
+}

@@ -1,0 +1,131 @@
+// A permit's history, in words.
+import ../model/entry { Act, Details, Entry, EntryNumber, FlagId, SheetRevision }
+import ../model/permit { Permit }
+import ./stamp { Stamp, stamp_of }
+
+pub type Topic = permit | drawings | inspections
+
+pub data HistoryLine {
+  stamp: Stamp,
+  topic: Topic,
+  summary: Text,
+  effects: List<Text>,
+  sheets: List<Text>,  // the sheets that it's about
+  corrected_in: Int? = none,
+}
+
+// Oldest first.
+pub fn lines_of(entries: [Entry]) -> List<HistoryLine> {
+  var standing = permit.replay(entries[..min(1, entries.size)]) else return []
+  var lines = List<HistoryLine>()
+  for index, Entry { act, .. } in entries {
+    lines.push(HistoryLine {
+      stamp: stamp_of(entries, index + 1),
+      topic: topic_of(act),
+      summary: summary_of(standing, act),
+      effects: effects_of(standing, act),
+      sheets: sheets_of(standing, act),
+    })
+
+    if entry_corrected_by(standing, act) is some(mistake) {
+      lines[mistake - 1].corrected_in = index + 1
+    }
+
+    if index > 0 { standing.apply(act) }
+  }
+
+  lines
+}
+
+fn topic_of(act: Act) -> Topic {
+  match act.role() {
+    :contractor | :reviewer => :drawings
+    :inspector => :inspections
+    :technician | :admin => :permit
+  }
+}
+
+// Here and below, `before` is the permit as it stood just before the act.
+fn summary_of(before: Permit, act: Act) -> Text {
+  match act {
+    :issued(details, _) => "Permit issued to {details.contractor.name}"
+    :amended(_) => "Details amended"
+    :inspection_required(kind) => "{kind.title} inspection required"
+    :inspection_waived(kind) => "{kind.title} inspection waived"
+    :submitted(id, _) => "{id.name()} submitted"
+    :withdrawn(id) => "{id.name()} withdrawn"
+    :approved(id) => "{id.name()} approved"
+    :returned(id) => "{id.name()} returned"
+    :rescinded(id) => "Approval of {id.name()} rescinded"
+    :inspected(kind, outcome, _) => "{kind.title} {outcome.name}"
+    :result_struck(id) => "{before.kind_of(id).title} result in entry {id} struck out"
+    :flag_cleared(id) => "Flag on {before.kind_of(id.inspection).title} cleared"
+    :closed => "Permit closed"
+    :reopened => "Permit reopened"
+  }
+}
+
+fn effects_of(before: Permit, act: Act) -> List<Text> {
+  match act {
+    :issued(_, required) => ["Requires {required.map(kind => Text(kind.title)).join(", ")}."]
+    :amended(details) => amendments(before.details, details)
+    :approved(id) => supersession(before, id) + flags_raised(before, id.sheet)
+    :rescinded(id) => [restoration(before, id)] + flags_raised(before, id.sheet)
+    :inspected(_, _, checked) => ["Checked against {checked.map(it => it.name()).join(", ")}."]
+    :flag_cleared(id) => [
+      "It was raised when {flagged_sheet(before, id)} changed, in entry {id.raised_in}.",
+    ]
+    else => []
+  }
+}
+
+fn amendments(was: Details, now: Details) -> List<Text> {
+  var changes = List<Text>()
+  if was.address != now.address { changes.push(change("Site", was.address, now.address)) }
+  if was.work != now.work { changes.push(change("Work", was.work, now.work)) }
+  if was.owner != now.owner { changes.push(change("Owner", was.owner, now.owner)) }
+  if was.contractor != now.contractor {
+    changes.push(change("Contractor", was.contractor.name, now.contractor.name))
+  }
+
+  changes
+}
+
+fn change(what: Str, was: Str, now: Str) -> Text { "{what} changed from “{was}” to “{now}”." }
+
+fn supersession(before: Permit, id: SheetRevision) -> List<Text> {
+  if before.in_force.get(id.sheet) is some(label) { ["Supersedes Rev {label}."] } else { [] }
+}
+
+fn restoration(before: Permit, id: SheetRevision) -> Text {
+  label = before.approved_before(id) else return "No revision of {id.sheet} is in force."
+  "Rev {label} is back in force."
+}
+
+fn flags_raised(before: Permit, sheet: Str) -> List<Text> {
+  before.passes_relying_on(sheet).map(it => "Flags the {it.kind.title} pass in entry {it.id}.")
+}
+
+fn flagged_sheet(before: Permit, id: FlagId) -> Text {
+  before.flags.first_where(flag => flag.id == id)?.sheet else panic("only a flag can be cleared")
+}
+
+fn sheets_of(before: Permit, act: Act) -> List<Text> {
+  match act {
+    :submitted(id, _) | :withdrawn(id) | :approved(id) | :returned(id) | :rescinded(id) => [
+      id.sheet,
+    ]
+    :inspected(_, _, checked) => checked.map(it => it.sheet)
+    :result_struck(id) => (before.inspection(id)?.checked else []).map(it => it.sheet)
+    :flag_cleared(id) => [flagged_sheet(before, id)]
+    else => []
+  }
+}
+
+fn entry_corrected_by(before: Permit, act: Act) -> EntryNumber? {
+  match act {
+    :rescinded(id) => before.revision(id)?.decided_in
+    :result_struck(id) => id
+    else => none
+  }
+}
