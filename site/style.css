@@ -8,6 +8,8 @@
   --font-heading: "Iowan Old Style", "Palatino Linotype", Palatino, Charter, Georgia, serif;
   --font-figures: ui-monospace, "SF Mono", Menlo, Consolas, "DejaVu Sans Mono", monospace;
   --blueprint: #16335a;
+  --past: light-dark(#fdf3d7, #3b3013);
+  --past-edge: light-dark(#c99a1c, #8a6d1d);
 }
 
 /* Words */

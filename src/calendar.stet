@@ -1,11 +1,25 @@
 // Days, as the town counts them.
 import time { Date }
 import tzdata
-import zone { Zone }
 import /share/town
 
-fn town_zone() -> Zone {
-  tzdata.load(town.time_zone) else panic("the town's time zone is unknown")
+const town_zone = tzdata.load(town.time_zone) else panic("the town's time zone is unknown")
+
+pub fn day_of(moment: Moment) -> Date { town_zone.to_local(moment).date }
+
+// Given the day of each entry in a history, returns how many had been made by the end of `day`.
+// Those are always its first ones, even if the server's clock was once set back.
+pub fn count_through(entry_days: [Date], day: Date) -> Size {
+  claim result <= entry_days.size
+  claim every i in 0..result { not (day < entry_days[i]) }
+  claim result == entry_days.size or day < entry_days[result]
+
+  entry_days.find_where(it => day < it) else entry_days.size
 }
 
-pub fn day_of(moment: Moment) -> Date { town_zone().to_local(moment).date }
+// What a past day shows is never changed by entries that are made on later days.
+pub proof fn past_is_fixed(entry_days: [Date], earlier: Size, day: Date) {
+  require earlier <= entry_days.size
+  require every i in earlier..entry_days.size { day < entry_days[i] }
+  claim count_through(entry_days, day) == count_through(entry_days[..earlier], day)
+}

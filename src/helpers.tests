@@ -7,6 +7,7 @@ import ./model/entry { Outcome, SheetRevision }
 import ./model/texts { RevisionLabel, SheetNumber }
 import ./people { invited }
 import ./permits { Particulars }
+import ./records { Record }
 import ./sheets
 
 // Tess is the technician, Rae a reviewer, Ian an inspector, and Cal a contractor.
@@ -73,6 +74,10 @@ pub fn Office.inspect(
       "Seen on site.",
     )
   )
+}
+
+pub fn record_for(reader: TestClient, number: Str) -> Record {
+  reader.send(Server.records.show(number)).record else panic("it has been issued")
 }
 
 // Returns what the caller is told when their call is refused, or none if it isn't.

@@ -1,5 +1,9 @@
-// A permit's whole record, as its screen shows it.
-import server/backend { User }
+// A permit's whole record, as it stands or as it once stood. Either is made by replaying its
+// history.
+import calls
+import time { Date }
+import server/backend { Now, User }
+import ./calendar
 import ./model/entry { Entry }
 import ./model/permit { Permit }
 import ./permits { Particulars }
@@ -16,10 +20,47 @@ pub data Record {
   history: List<HistoryLine>,
 }
 
-export query show(user: User, db: State, number: Text) -> Record {
+// Which part of the history a record is made from.
+pub type Viewpoint = present | end_of(Date) | just_after(Stamp)
+
+pub data PermitPage {
+  record: Record?,  // none for a day before the permit was issued
+  viewpoint: Viewpoint,
+  today: Date,
+  entry_days: List<Date>,  // the day of each entry in the whole history
+}
+
+// Shows the permit as it stood just after `entry`, or else at the end of `day`, or else now.
+export query show(
+  user: User,
+  db: State,
+  now: Now,
+  number: Text,
+  day: Date? = none,
+  entry: Int? = none,
+) -> PermitPage {
   entries = db.history_for(user, number)
-  standing = permit.replay(entries) else panic("a history begins with its permit's issue")
-  record_of(number, standing, entries)
+  (today, entry_days) = (calendar.day_of(now), entries.map(it => calendar.day_of(it.at)))
+  viewpoint = viewpoint_of(entries, today, day, entry)
+  known = entries[
+    ..match viewpoint {
+      :present => entries.size
+      :end_of(past_day) => calendar.count_through(entry_days, past_day)
+      :just_after(last) => last.entry
+    }
+  ]
+
+  record = permit.replay(known).map(standing => record_of(number, standing, known))
+  PermitPage { record, viewpoint, today, entry_days }
+}
+
+fn viewpoint_of(entries: [Entry], today: Date, day: Date?, entry: Int?) -> Viewpoint {
+  if entry is some(last) {
+    if not (1 <= last <= entries.size) { fail calls.not_found("This permit has no entry {last}.") }
+    return :just_after(stamp_of(entries, last))
+  }
+
+  if day is some(chosen) and chosen < today { :end_of(chosen) } else { :present }
 }
 
 fn record_of(number: Str, standing: Permit, entries: [Entry]) -> Record {

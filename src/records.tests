@@ -1,7 +1,7 @@
 import calls { Edit }
 import test_tabs { css }
-import server/scenarios
-import ./helpers { open_office, porch_for, refusal, rev }
+import server/scenarios { day, kill, start, wait }
+import ./helpers { Office, open_office, porch_for, record_for, refusal, rev }
 import ./inspections
 import ./main { play }
 import ./people { invited }
@@ -42,7 +42,7 @@ test "a correction is a new entry, and the mistake stays in the history, marked"
     office.ian.send(Server.inspections.strike_result(number, 6, "Wrong site."))
     office.rae.send(Server.sheets.rescind(number, rev("A-101", "1"), "Not stamped."))
 
-    lines = office.tess.send(Server.records.show(number)).history
+    lines = record_for(office.tess, number).history
     expect lines.map(line => line.corrected_in else 0) == [0, 0, 0, 0, 8, 7, 0, 0]
     expect lines[6].summary == "Framing result in entry 6 struck out"
     expect lines[7].effects == ["Rev 0 is back in force."]
@@ -58,8 +58,79 @@ test "a permit that passes to another contractor is gone for the first" {
 
     change = Edit.of(porch_for(office.cal_id), porch_for(dee_id))
     _ = office.tess.send(Server.permits.amend(number, change, "The owner's choice."))
-    expect dee.send(Server.records.show(number)).history[1].effects
-      == ["Contractor changed from “cal” to “dee”."]
+    expect record_for(dee, number).history[1].effects == ["Contractor changed from “cal” to “dee”."]
     expect refusal(office.cal, Server.records.show(number)) == missing
+    expect refusal(office.cal, Server.records.show(number, none, 1)) == missing
+  })
+}
+
+// ## The past
+
+// A scene starts at 4 in the morning, town time. Cal's first revision is approved just before
+// midnight on March 1, and his second just after. It's then March 5.
+fn permit_with_a_past(office: Office) -> Text {
+  number = office.issue()
+  wait(19h + 58m)
+  office.put_in_force(number, "A-101", "0")
+  wait(4m)
+  office.put_in_force(number, "A-101", "1")
+  wait(day * 3)
+  change = Edit.of(porch_for(office.cal_id), porch_for(office.cal_id, "21 Mill Lane"))
+  _ = office.tess.send(Server.permits.amend(number, change, "Digits swapped."))
+  number
+}
+
+test "a past date shows the permit as it stood at the town's midnight, even after a restart"
+    with test_tabs {
+  play(() => {
+    office = open_office()
+    number = permit_with_a_past(office)
+    kill()
+    start([])
+    tab = office.tess.open_tab("/permits/{number}")
+    expect tab.texts(css("h1")) == ["21 Mill Lane"]
+
+    tab.type("As it stood on", "2027-03-01")
+    expect tab.texts(css("h1")) == ["12 Mill Lane"]
+    expect tab.texts(css(".viewpoint"))
+      == ["As it stood at the end of Monday, March 1, 2027. 3 later entries aren't shown."]
+    expect tab.texts(css(".history .summary"))[0] == "A-101 Rev 0 approved"
+
+    tab.click("Next change")
+    expect tab.value("As it stood on") == "2027-03-02"
+    expect tab.texts(css(".history .summary"))[0] == "A-101 Rev 1 approved"
+    tab.click("Next change")
+    expect tab.texts(css("h1")) == ["21 Mill Lane"] and tab.is_disabled("Next change")
+    tab.click("Previous change")
+    expect tab.value("As it stood on") == "2027-03-02"
+  })
+}
+
+test "a day before the issue shows nothing, and one to come shows the present" with test_tabs {
+  play(() => {
+    office = open_office()
+    number = permit_with_a_past(office)
+    tab = office.tess.open_tab("/permits/{number}?day={each("2027-02-28", "0001-01-01")}")
+    expect tab.is_visible("This permit hadn't been issued yet.")
+    tab.click("Back to today")
+    expect tab.texts(css("h1")) == ["21 Mill Lane"]
+
+    tab.visit("/permits/{number}?day=9999-12-31")
+    expect tab.texts(css(".viewpoint")) == ["As it stands today."]
+  })
+}
+
+test "an entry's number shows the permit just after it, between one day's changes" with test_tabs {
+  play(() => {
+    office = open_office()
+    number = permit_with_a_past(office)
+    tab = office.tess.open_tab("/permits/{number}")
+    tab.click("Show the permit just after entry 4")
+    expect tab.texts(css(".viewpoint")) == [
+      "As it stood just after entry 4, on Mar 2, 2027 at 12:02 AM. 2 later entries aren't shown.",
+    ]
+    expect tab.texts(css(".history .summary"))[0] == "A-101 Rev 1 submitted"
+    expect refusal(office.tess, Server.records.show(number, none, 7))
+      == "This permit has no entry 7."
   })
 }

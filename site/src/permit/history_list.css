@@ -9,7 +9,7 @@ li {
 }
 p { margin: 0 }
 small { display: block; color: var(--muted-foreground) }
-.entry-number { font-family: var(--font-figures); color: var(--muted-foreground); text-align: end }
+.entry-number { font-family: var(--font-figures); text-align: end; align-self: start }
 .corrected { text-decoration: line-through; margin-inline-end: 0.5rem }
 .what { display: grid; gap: 0.15rem; align-content: start }
 .effect { display: flex; gap: 0.35rem; font-size: 0.86rem; color: var(--muted-foreground) }

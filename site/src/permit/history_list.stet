@@ -16,7 +16,9 @@ pub view HistoryTab(lines: [HistoryLine]) {
   live shown = lines.filter(line => @topic is none or @topic == line.topic).reversed()
 
   <header class="part-header">
-    <p class="muted">"Entries are permanent. A correction is a new entry."</p>
+    <p class="muted">
+      "Entries are permanent. Choose one's number to see the permit just after it."
+    </p>
     <div class="segmented" role="group" aria-label="Entries to show">
       for i, choice in @choices key i {
         <button
@@ -43,7 +45,13 @@ view HistoryRow(line: HistoryLine) {
   live stamp = line.stamp
 
   <li>
-    <span class="entry-number">"{@stamp.entry}"</span>
+    <a
+      class="entry-number"
+      href="?entry={@stamp.entry}"
+      aria-label="Show the permit just after entry {@stamp.entry}"
+    >
+      "{@stamp.entry}"
+    </a>
     <p class="when">{day_text(@stamp.at)} <small>{time_text(@stamp.at)}</small></p>
     <div class="what">
       <p>

@@ -1,0 +1,71 @@
+// Says which moment of a permit's life is shown, and lets the reader choose another day.
+import icons { Icon }
+import locale
+import time { Date }
+import ../../../src/records { PermitPage }
+import ../dates { day_text, time_text }
+
+// `day` is what the reader has chosen, which is none for today.
+pub view DateBar(page: PermitPage, day: Date?, on.choose: Date?) {
+  live is_past = page.viewpoint is not :present
+  live shown_day = match page.viewpoint {
+    :present => page.today
+    :end_of(past_day) => past_day
+    :just_after(last) => page.entry_days.get(last.entry - 1) else page.today
+  }
+
+  live previous = page.entry_days.filter(it => it < @shown_day).max()
+  live next = page.entry_days.get(page.record?.history.size else 0)
+
+  fn choose(chosen: Date?) {
+    on.choose(if chosen == page.today { none } else { chosen })
+  }
+
+  <div class="date-bar" class.is-past={@is_past}>
+    <Icon name={if @is_past { icons.history } else { icons.calendar_check }}/>
+    <p class="viewpoint" role="status">{viewpoint_text(page)}</p>
+    <div class="controls">
+      if @is_past {
+        <button class="small" on.click={choose(none)}>"Back to today"</button>
+      }
+      <button
+        class="icon small"
+        aria-label="Previous change"
+        disabled={@previous is none}
+        on.click={choose(@previous)}
+      >
+        <Icon name={icons.chevron_left}/>
+      </button>
+      <input
+        type="date"
+        aria-label="As it stood on"
+        data-never-store=""
+        value={some(day else @shown_day)}
+        on.change={choose(value)}
+      />
+      <button
+        class="icon small"
+        aria-label="Next change"
+        disabled={@next is none}
+        on.click={choose(@next)}
+      >
+        <Icon name={icons.chevron_right}/>
+      </button>
+    </div>
+  </div>
+}
+
+pub fn viewpoint_text(page: PermitPage) -> Text {
+  moment = match page.viewpoint {
+    :present => return "As it stands today."
+    :end_of(past_day) => "at the end of {locale.date(past_day, :full)}"
+    :just_after(last) =>
+      "just after entry {last.entry}, on {day_text(last.at)} at {time_text(last.at)}"
+  }
+
+  match page.entry_days.size - (page.record?.history.size else 0) {
+    0 => "As it stood {moment}. Nothing has changed since."
+    later =>
+      "As it stood {moment}. {later.with_noun("later entry isn't", "later entries aren't")} shown."
+  }
+}
