@@ -32,7 +32,7 @@ Everyone but a contractor is staff, and can add a staff note. No role includes a
 - The technician can close an open permit exactly when every required inspection has passed and an inspector has cleared every flag. Nobody else can close one.
 - Nothing on a closed permit changes until the technician reopens it.
 - History is permanent. No entry, staff note or drawing is ever edited or removed, so a correction is a new entry.
-- Every change to a permit is an entry, with the name and role of whoever made it, the time, and a reason. Nobody can make one in another's name or at another time. The one exception is the sample town, whose permits are marked as samples.
+- Every change to a permit is an entry, with the name and role of whoever made it, the time, and a reason. Nobody can make one in another's name or at another time. The one exception is the sample town, which the admin can load into an empty register, and whose permit numbers begin with DEMO.
 - A past date shows the permit as it stood at the end of that day, and nothing that happens later changes that.
 - A contractor can't tell that someone else's permit exists, or that their own has staff notes.
 

@@ -64,7 +64,13 @@ pub fn State.permit_to_change(self, tx: Tx, number: Str, needed: Role) -> Permit
   found
 }
 
-// Adds a permit, and returns its number. Those count from 1 in each year, as in BP-2027-0001.
+// Numbers count from 1 in each series and year, as in BP-2027-0001.
+fn State.next_number(self, series: Str, issued_at: Moment) -> Text {
+  prefix = "{series}-{calendar.day_of(issued_at).year}-"
+  "{prefix}{(@permits.count_prefix(prefix) + 1).zero_pad(4)}"
+}
+
+// Adds a permit, and returns its number.
 pub fn State.issue(
   edit self,
   tx: Tx,
@@ -73,8 +79,7 @@ pub fn State.issue(
   reason: Reason,
 ) -> Text {
   check_role(tx, :technician)
-  prefix = "BP-{calendar.day_of(tx.now).year}-"
-  number = "{prefix}{(@permits.count_prefix(prefix) + 1).zero_pad(4)}"
+  number = @next_number("BP", tx.now)
   @history.insert((number, 1), @signed(tx, :issued(details, required), reason))
   @permits.insert(number, Permit { details, required })
   number
@@ -105,6 +110,31 @@ fn State.signed(self, tx: Tx, act: Act, reason: Reason) -> Entry {
   name = @names.get(tx.user_id) else panic("every account has a name")
   author = Author { id: tx.user_id, name, role: roles.with_rank(tx.role) }
   Entry { at: tx.now, author, act, reason }
+}
+
+// ## The sample town
+
+const sample_series = "DEMO"
+
+fn State.takes_samples(self, role: Role) -> Bool { role is :admin and @permits.size() == 0 }
+
+pub fn State.is_offering_samples(self, user: User) -> Bool { @takes_samples(role_of(user)) }
+
+pub fn State.check_takes_samples(self, tx: Tx) {
+  check_role(tx, :admin)
+  if not @takes_samples(:admin) {
+    fail calls.invalid("The sample town can only be loaded into an empty register.")
+  }
+}
+
+// This is the only way to save an entry in another's name, or with an earlier date.
+pub fn State.add_samples(edit self, tx: Tx, histories: [List<Entry>]) {
+  @check_takes_samples(tx)
+  for entries in histories {
+    number = @next_number(sample_series, entries[0].at)
+    for index, added in entries { @history.insert((number, index + 1), added) }
+    @permits.insert(number, permit.replay(entries) else panic("a sample begins with its issue"))
+  }
 }
 
 // ## Accounts

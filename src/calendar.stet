@@ -7,6 +7,8 @@ const town_zone = tzdata.load(town.time_zone) else panic("the town's time zone i
 
 pub fn day_of(moment: Moment) -> Date { town_zone.to_local(moment).date }
 
+pub fn start_of(day: Date) -> Moment { town_zone.start_of_day(day) }
+
 // Given the day of each entry in a history, returns how many had been made by the end of `day`.
 // Those are always its first ones, even if the server's clock was once set back.
 pub fn count_through(entry_days: [Date], day: Date) -> Size {

@@ -9,6 +9,7 @@ import ./permits
 import ./records
 import ./register
 import ./reset
+import ./samples
 import ./sheets
 import ./state { database }
 
@@ -28,6 +29,7 @@ pub fn add(edit router: backend.Router) {
   records.add_routes(edit router)
   register.add_routes(edit router)
   reset.add_routes(edit router)
+  samples.add_routes(edit router)
   sheets.add_routes(edit router)
   backend.add_sign_out(edit router, database)
   router.background(() => account_mail.send_codes(database))

@@ -6,6 +6,10 @@ fn history_is_permanent(before: State, after: State) -> Bool {
   after.history.all_old_rows(before.history, _ => false)
 }
 
+fn only_samples_changed(before: State, after: State) -> Bool {
+  after.permits.all_changes(before.permits, (number, _, _) => number.starts_with(sample_series))
+}
+
 fn entries_are_signed(before: State, after: State, tx: Tx) -> Bool {
   after.history.all_changes(before.history, (_, _, row) => {
     Entry { author, at, .. } = row else return true

@@ -74,6 +74,15 @@ pub State is saved_state.Stored {
     permanent = tx.keeps_rule("history is permanent", history_is_permanent(before, after))
     proved require permanent
 
+    // The sample town comes with an invented past, which the rules below would refuse.
+    if before.takes_samples(role) {
+      tx.guard_rule(
+        "an admin only adds permits that are marked as samples",
+        only_samples_changed(before, after),
+      )
+      return
+    }
+
     signed = tx.keeps_rule(
       "an entry has its author's name, role and time",
       entries_are_signed(before, after, tx),

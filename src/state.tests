@@ -133,6 +133,12 @@ test "a closed permit can only be reopened" {
     == "a closed permit can only be reopened, by a technician"
 }
 
+test "an admin can't pass off a real permit as part of the sample town" {
+  issuing = entry_by("tess", :technician, :issued(porch(), [:framing]))
+  expect rule_broken("admin", :admin, State {}, current => force(edit current, issuing))
+    == "an admin only adds permits that are marked as samples"
+}
+
 test "a permit doesn't change without an entry, or stay behind after one" {
   rule = "a permit is what its history says"
   expect rule_broken("tess", :technician, current => {

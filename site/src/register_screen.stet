@@ -2,7 +2,9 @@
 import extra/data_table { Query }
 import ../../src/account
 import ../../src/register { PermitRow }
+import ../../src/samples
 import ./layout { Shell }
+import ./sample_offer { SampleOffer }
 
 view RegisterScreen(
   edit search: Text = "",
@@ -12,6 +14,7 @@ view RegisterScreen(
   edit page_size: Int = 25,
 ) at "/" in Shell {
   live me = await Server.account.me()
+  live is_offering_samples = await Server.samples.is_offered()
   live found = await Server.register.list(Query {
     search: @search,
     filter: @filter,
@@ -52,6 +55,7 @@ view RegisterScreen(
       if @is_contractor { "Your permits" } else { "Register of permits" }
     </h1>
   </header>
+  if @is_offering_samples { <SampleOffer/> }
   <data_table.DataTable
     table={@table}
     label="Permits"

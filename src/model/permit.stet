@@ -2,13 +2,14 @@
 // entries hold who did a thing, when and why, so the records here just point to them.
 import /share/inspection_kind { InspectionKind }
 import ./entry { Act, Details, Entry, EntryNumber, FlagId, Outcome, SheetRevision }
+import ./texts { Line }
 
 // An approved revision stays `approved` when a later one takes its place.
 pub type RevisionStatus = waiting | approved | returned | withdrawn | rescinded
 
 pub data Revision {
   id: SheetRevision,
-  title: Text,
+  title: Line,
   status: RevisionStatus = :waiting,
   submitted_in: EntryNumber,
   decided_in: EntryNumber? = none,  // the entry that gave it its status

@@ -1,0 +1,52 @@
+import test_tabs { css }
+import server/scenarios { TestClient, anonymous, as_user }
+import ./account { signed_in }
+import ./helpers { open_office, porch_for, record_for, refusal }
+import ./main { play }
+
+with scenarios
+
+pub const larkspur_lane = "DEMO-2026-0003"
+
+pub fn load_samples() { signed_in("admin").send(Server.samples.load("a-password")) }
+
+// `name` is the part of a sample account's address before the @.
+pub fn sample_user(name: Str) -> TestClient {
+  signing_in = Server.account.sign_in("{name}@wrenfield.example", "a-password")
+  as_user(name).with_login(anonymous().post_call(signing_in))
+}
+
+test "the admin loads the sample town, once, and its people can sign in" with test_tabs {
+  play(() => {
+    admin = signed_in("admin")
+    tab = admin.open_tab("/")
+    tab.type("A password for the sample accounts", "a-password")
+    tab.click("Load the sample town")
+    expect tab.count(css("tbody .permit-number")) == 6
+    expect not tab.is_visible("Load the sample town")
+    expect refusal(admin, Server.samples.load("a-password"))
+      == "The sample town can only be loaded into an empty register."
+
+    expect sample_user("dunmore").open_tab("/").texts(css("tbody .permit-number"))
+      == ["DEMO-2027-0003", "DEMO-2027-0001", larkspur_lane]
+    lines = record_for(sample_user("reviewer"), larkspur_lane).history
+    expect lines.is_sorted_by(line => line.stamp.at)
+  })
+}
+
+test "the samples don't use up real permit numbers" {
+  play(() => {
+    load_samples()
+    expect open_office().issue() == "BP-2027-0001"
+  })
+}
+
+test "only an admin can load the samples, and never beside a real permit" {
+  play(() => {
+    (office, loading) = (open_office(), Server.samples.load("a-password"))
+    expect refusal(office.tess, loading) == "Only an admin can do that."
+    _ = office.issue()
+    expect refusal(signed_in("admin"), loading)
+      == "The sample town can only be loaded into an empty register."
+  })
+}
