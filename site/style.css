@@ -55,3 +55,33 @@ fieldset[name=code] { display: contents }
 .part-header { display: flex; flex-wrap: wrap; align-items: center; justify-content: space-between; gap: 0.5rem 1rem }
 .part-header :is(h2, p) { margin: 0 }
 .reason { white-space: pre-line; overflow-wrap: anywhere }
+.byline { display: block; color: var(--muted-foreground) }
+.sheet-number { font-family: var(--font-figures); font-weight: 600 }
+.revision-tag {
+  padding: 0.1rem 0.5rem;
+  border: 1.5px solid var(--primary-text);
+  border-radius: 2px;
+  font: 600 0.86rem var(--font-figures);
+  color: var(--primary-text);
+  white-space: nowrap;
+}
+[role=tabpanel] { display: grid; grid-template-columns: minmax(0, 1fr); gap: 0.9rem }
+[role=tabpanel] h2 { margin: 0 }
+[role=tabpanel] > :is(ul, .sheets) { margin-block-end: 1rem }
+.drawer { width: min(44rem, 100vw); max-width: none }
+
+/* Things that somebody has to act on. */
+.attention { display: grid; gap: 0.6rem; margin: 0; padding: 0; list-style: none }
+.attention > li {
+  display: flex;
+  flex-wrap: wrap;
+  align-items: start;
+  gap: 0.75rem;
+  padding: 0.75rem 1rem;
+  border: 1px solid var(--border);
+  border-inline-start: 4px solid var(--past-edge);
+  background: var(--card);
+}
+.attention > .is-bad { border-inline-start-color: var(--destructive) }
+.attention > li > :first-child { flex: 1 1 18rem; display: grid; gap: 0.35rem; min-width: 0 }
+.attention p { margin: 0 }

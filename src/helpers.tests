@@ -2,8 +2,9 @@
 import calls { ExportCall, Seen }
 import server/scenarios { TestClient }
 import /share/inspection_kind { InspectionKind }
+import /share/sheet_revision { SheetRevision }
 import ./inspections
-import ./model/entry { Outcome, SheetRevision }
+import ./model/entry { Outcome }
 import ./model/texts { RevisionLabel, SheetNumber }
 import ./people { invited }
 import ./permits { Particulars }

@@ -2,7 +2,8 @@
 import calls { Seen }
 import server/backend { Tx }
 import /share/inspection_kind { InspectionKind }
-import ./model/entry { FlagId, Outcome, SheetRevision }
+import /share/sheet_revision { SheetRevision }
+import ./model/entry { FlagId, Outcome }
 import ./model/texts { Reason }
 import ./state { State }
 

@@ -7,6 +7,7 @@ import ./calendar
 import ./model/entry { Entry }
 import ./model/permit { Permit }
 import ./permits { Particulars }
+import ./record/drawings { Sheet }
 import ./record/history { HistoryLine }
 import ./record/stamp { Stamp, stamp_of }
 import ./state { State }
@@ -17,6 +18,7 @@ pub data Record {
   contractor: Text,
   issued: Stamp,
   closed: Stamp?,
+  sheets: List<Sheet>,
   history: List<HistoryLine>,
 }
 
@@ -70,6 +72,7 @@ fn record_of(number: Str, standing: Permit, entries: [Entry]) -> Record {
     contractor: standing.details.contractor.name,
     issued: stamp_of(entries, 1),
     closed: standing.closed_in.map(it => stamp_of(entries, it)),
+    sheets: drawings.sheets_of(standing, entries),
     history: history.lines_of(entries),
   }
 }

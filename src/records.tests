@@ -19,6 +19,7 @@ test "the history gives each change its name, time, reason and effects" with tes
 
     tab = office.cal.open_tab("/")
     tab.click(number)
+    tab.click("History")
     expect tab.texts(css(".history li")) == [
       "6 Mar 1, 2027 4:00 AM A-101 Rev 1 approved Complies. Supersedes Rev 0. Flags the Framing pass in entry 4. rae reviewer",
       "5 Mar 1, 2027 4:00 AM A-101 Rev 1 submitted Change 1 to A-101. cal contractor",
@@ -87,7 +88,7 @@ test "a past date shows the permit as it stood at the town's midnight, even afte
     number = permit_with_a_past(office)
     kill()
     start([])
-    tab = office.tess.open_tab("/permits/{number}")
+    tab = office.tess.open_tab("/permits/{number}?part=history")
     expect tab.texts(css("h1")) == ["21 Mill Lane"]
 
     tab.type("As it stood on", "2027-03-01")
@@ -124,8 +125,9 @@ test "an entry's number shows the permit just after it, between one day's change
   play(() => {
     office = open_office()
     number = permit_with_a_past(office)
-    tab = office.tess.open_tab("/permits/{number}")
+    tab = office.tess.open_tab("/permits/{number}?part=history")
     tab.click("Show the permit just after entry 4")
+    tab.click("History")
     expect tab.texts(css(".viewpoint")) == [
       "As it stood just after entry 4, on Mar 2, 2027 at 12:02 AM. 2 later entries aren't shown.",
     ]

@@ -1,7 +1,7 @@
 // What contractors and reviewers do to a permit's drawings. A revision never changes once it's
 // recorded, so naming it says exactly what a decision is about.
 import server/backend { Tx }
-import ./model/entry { SheetRevision }
+import /share/sheet_revision { SheetRevision }
 import ./model/texts { Line, Reason, RevisionLabel, SheetNumber }
 import ./state { State }
 

@@ -1,6 +1,7 @@
 // These tests break each rule in `State.rules` on purpose. The mutations never do, so nothing else
 // would notice if a rule were weakened or removed.
-import ./model/entry { Contractor, SheetRevision }
+import /share/sheet_revision { SheetRevision }
+import ./model/entry { Contractor }
 
 const mill_lane = "BP-2027-0001"
 

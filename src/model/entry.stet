@@ -1,16 +1,12 @@
 // The entries that a permit's history is made of. They're the record, and all else about a permit
 // is worked out from them.
 import /share/inspection_kind { InspectionKind }
+import /share/sheet_revision { SheetRevision }
 import ../roles { Role }
 import ./texts { Line, Reason }
 
 pub data Contractor { id: Text, name: Text }
 pub data Details { address: Line, work: Line, owner: Line, contractor: Contractor }
-
-// One revision of one sheet, such as revision 2 of A-101.
-pub data SheetRevision { sheet: Text, label: Text }
-
-pub fn SheetRevision.name(self) -> Text { "{@sheet} Rev {@label}" }
 
 // Entries are numbered from 1 on each permit.
 pub type EntryNumber = Int

@@ -1,7 +1,8 @@
 // A permit as it stands after some of its history, and what each further entry does to it. The
 // entries hold who did a thing, when and why, so the records here just point to them.
 import /share/inspection_kind { InspectionKind }
-import ./entry { Act, Details, Entry, EntryNumber, FlagId, Outcome, SheetRevision }
+import /share/sheet_revision { SheetRevision }
+import ./entry { Act, Details, Entry, EntryNumber, FlagId, Outcome }
 import ./texts { Line }
 
 // An approved revision stays `approved` when a later one takes its place.

@@ -2,7 +2,8 @@
 // access.stet says who may do what.
 import calls { invalid }
 import /share/inspection_kind { InspectionKind }
-import ./entry { Act, EntryNumber, FlagId, SheetRevision }
+import /share/sheet_revision { SheetRevision }
+import ./entry { Act, EntryNumber, FlagId }
 import ./permit { Permit }
 
 // Fails with what to tell the person, unless the act can be recorded.

@@ -1,5 +1,6 @@
 // A permit's history, in words.
-import ../model/entry { Act, Details, Entry, EntryNumber, FlagId, SheetRevision }
+import /share/sheet_revision { SheetRevision }
+import ../model/entry { Act, Details, Entry, EntryNumber, FlagId }
 import ../model/permit { Permit }
 import ./stamp { Stamp, stamp_of }
 

@@ -1,8 +1,9 @@
 // Writes the history of an invented permit. Each act has to pass the same tests as a real one.
 import time { Date }
 import /share/inspection_kind { InspectionKind }
+import /share/sheet_revision { SheetRevision }
 import ../calendar
-import ../model/entry { Act, Author, Contractor, Details, Entry, Outcome, SheetRevision }
+import ../model/entry { Act, Author, Contractor, Details, Entry, Outcome }
 import ../model/permit { Permit }
 import ../model/refusals
 import ../model/texts { Line, Reason }

@@ -1,6 +1,7 @@
 // The sample town's permits. Between them, they leave each role something to do.
 import time { Date }
-import ../model/entry { Author, Entry, SheetRevision }
+import /share/sheet_revision { SheetRevision }
+import ../model/entry { Author, Entry }
 import ./job { Cast, Job, Site }
 
 // Each permit's history, in the order that they were issued.

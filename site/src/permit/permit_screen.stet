@@ -1,13 +1,21 @@
 // One permit's record. The date that's chosen is kept in the address, so it can be sent as a link.
 import time { Date }
+import widgets/tabs
 import ../../../src/records
 import ../layout { Shell }
 import ./date_bar { DateBar }
+import ./drawings_tab { DrawingsTab }
 import ./history_list { HistoryTab }
 import ./title_block { TitleBlock }
 
+table Part | title: Str {
+  drawings | "Drawings"
+  history  | "History"
+}
+
 view PermitScreen(
   number: Text,
+  edit part: Part = :drawings,
   edit day: Date? = none,
   edit entry: Int? = none,
 ) at "/permits/{number}" in Shell {
@@ -17,7 +25,21 @@ view PermitScreen(
   <DateBar page={@page} day={@day} on.choose={(@day, @entry) = (value, none)}/>
   if @page.record is some(record) {
     <TitleBlock record={record}/>
-    <HistoryTab lines={record.history}/>
+    <tabs.Tabs
+      id="parts"
+      aria-label="Parts of the record"
+      items={Part.all}
+      selected={@part}
+      on.select={@part = value}
+    >
+      view label(choice) { {choice.title} }
+    </tabs.Tabs>
+    <tabs.Panel id="parts">
+      match @part {
+        :drawings => <DrawingsTab record={record}/>
+        :history => <HistoryTab lines={record.history}/>
+      }
+    </tabs.Panel>
   } else {
     <p class="empty">"This permit hadn't been issued yet."</p>
   }

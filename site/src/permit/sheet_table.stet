@@ -1,0 +1,41 @@
+// The sheets, each with the revision that's in force.
+import extra/data_table
+import ../../../src/record/drawings { RevisionRecord, Sheet }
+import ./parts { Reasoned, RevisionTag }
+
+// `name` draws a sheet's number.
+pub view SheetTable(sheets: List<Sheet>, name: view(Sheet)) {
+  live columns = [
+    data_table.column("number", "Sheet", cell_class: "wrap"),
+    data_table.column("in_force", "In force", cell_class: "card-top", has_data: false),
+    data_table.column("change", "Change", cell_class: "wrap", has_data: false),
+    data_table.column("approval", "Approval", cell_class: "wrap", has_data: false),
+  ]
+
+  live table = data_table.table(sheets, sheet => sheet.number, @columns, is_paged: false)
+
+  <data_table.Table
+    table={@table}
+    label="Sheets"
+    class="sheets"
+    empty="No sheets have been recorded."
+  >
+    view cell(sheet, field) {
+      if field == "number" {
+        <div>name(sheet) <small>{sheet.title}</small></div>
+      } else if sheet.in_force is some(revision) {
+        <InForceCell revision={revision} field={field}/>
+      } else if field == "in_force" {
+        <span class="muted">"None"</span>
+      }
+    }
+  </data_table.Table>
+}
+
+view InForceCell(revision: RevisionRecord, field: Str) {
+  match field {
+    "in_force" => <RevisionTag label={revision.id.label}/>
+    "change" => <Reasoned verb="Submitted" stamp={revision.submitted}/>
+    else => if revision.decided is some(approval) { <Reasoned verb="Approved" stamp={approval}/> }
+  }
+}

@@ -1,0 +1,58 @@
+// A permit's sheets, as the page is told them.
+import fields
+import extra/text_order
+import /share/sheet_revision { SheetRevision }
+import ../model/entry { Entry }
+import ../model/permit { Permit, Revision, RevisionStatus }
+import ./stamp { Stamp, stamp_of }
+
+pub data RevisionRecord {
+  id: SheetRevision,
+  title: Text,
+  status: RevisionStatus,
+  submitted: Stamp,
+  decided: Stamp?,
+}
+
+pub data Sheet {
+  number: Text,
+  title: Text,
+  in_force: RevisionRecord?,
+  latest: RevisionRecord,
+  relied_on_by: List<Text>,  // the passes that a change to it would flag
+}
+
+pub Sheet is fields.Fields
+
+// In the order of their numbers.
+pub fn sheets_of(standing: Permit, entries: [Entry]) -> List<Sheet> {
+  var latest = Map<Text, Revision>()
+  for revision in standing.revisions { latest[revision.id.sheet] = revision }
+
+  var sheets = latest.values().map(revision => sheet_of(standing, entries, revision))
+  text_order.sort_by(edit sheets, sheet => sheet.number)
+  sheets
+}
+
+fn sheet_of(standing: Permit, entries: [Entry], latest: Revision) -> Sheet {
+  number = latest.id.sheet
+  in_force =
+    standing.revisions.first_where(it => it.id.sheet == number and standing.is_in_force(it.id))
+  Sheet {
+    number,
+    title: in_force?.title else latest.title,
+    in_force: in_force.map(it => RevisionRecord(it, entries)),
+    latest: RevisionRecord(latest, entries),
+    relied_on_by: standing.passes_relying_on(number).map(it => Text(it.kind.title)),
+  }
+}
+
+fn RevisionRecord.new(revision: Revision, entries: [Entry]) -> RevisionRecord {
+  RevisionRecord {
+    id: revision.id,
+    title: revision.title,
+    status: revision.status,
+    submitted: stamp_of(entries, revision.submitted_in),
+    decided: revision.decided_in.map(it => stamp_of(entries, it)),
+  }
+}
