@@ -85,3 +85,9 @@ fieldset[name=code] { display: contents }
 .attention > .is-bad { border-inline-start-color: var(--destructive) }
 .attention > li > :first-child { flex: 1 1 18rem; display: grid; gap: 0.35rem; min-width: 0 }
 .attention p { margin: 0 }
+
+/* Forms */
+
+.form-dialog { width: min(34rem, 100vw - 2rem); max-width: none }
+.form-dialog textarea { min-height: 4.5rem }
+.pair { display: grid; grid-template-columns: 1fr 1fr; gap: 0.75rem }

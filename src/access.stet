@@ -51,13 +51,37 @@ table only_for(role: Role) -> Str {
   :admin      => "Only an admin can do that."
 }
 
+// A contractor may have joined the staff since the permit was issued.
+fn would_judge_own_work(user_id: Str, role: Role, standing: Permit) -> Bool {
+  role is :reviewer | :inspector and standing.details.contractor.id == user_id
+}
+
+// Which buttons the page offers on a permit.
+pub data Powers {
+  submit: Bool = false,
+  review: Bool = false,
+  inspect: Bool = false,
+  manage: Bool = false,
+  reopen: Bool = false,
+}
+
+pub fn powers(user: User, standing: Permit) -> Powers {
+  role = role_of(user)
+  if standing.is_closed() { return Powers { reopen: role is :technician } }
+  if would_judge_own_work(user.id, role, standing) { return Powers {} }
+  Powers {
+    submit: role is :contractor,
+    review: role is :reviewer,
+    inspect: role is :inspector,
+    manage: role is :technician,
+  }
+}
+
 // Returns the permit, if the caller may act on it in the role that's needed.
 pub fn State.permit_to_change(self, tx: Tx, number: Str, needed: Role) -> Permit {
   check_role(tx, needed)
   found = @visible_permit(tx.user_id, needed, number)
-
-  // A contractor may have joined the staff since the permit was issued.
-  if needed is :reviewer | :inspector and found.details.contractor.id == tx.user_id {
+  if would_judge_own_work(tx.user_id, needed, found) {
     fail calls.forbidden("You're this permit's contractor, so a colleague has to do that.")
   }
 

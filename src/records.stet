@@ -10,7 +10,7 @@ import ./permits { Particulars }
 import ./record/drawings { Sheet }
 import ./record/history { HistoryLine }
 import ./record/stamp { Stamp, stamp_of }
-import ./state { State }
+import ./state { Powers, State }
 
 pub data Record {
   number: Text,
@@ -20,6 +20,7 @@ pub data Record {
   closed: Stamp?,
   sheets: List<Sheet>,
   history: List<HistoryLine>,
+  may: Powers,
 }
 
 // Which part of the history a record is made from.
@@ -52,7 +53,12 @@ export query show(
     }
   ]
 
-  record = permit.replay(known).map(standing => record_of(number, standing, known))
+  record = permit.replay(known).map(standing => {
+    // The past can only be read.
+    may = if viewpoint is :present { state.powers(user, standing) } else { Powers {} }
+    record_of(number, standing, known, may)
+  })
+
   PermitPage { record, viewpoint, today, entry_days }
 }
 
@@ -65,7 +71,7 @@ fn viewpoint_of(entries: [Entry], today: Date, day: Date?, entry: Int?) -> Viewp
   if day is some(chosen) and chosen < today { :end_of(chosen) } else { :present }
 }
 
-fn record_of(number: Str, standing: Permit, entries: [Entry]) -> Record {
+fn record_of(number: Str, standing: Permit, entries: [Entry], may: Powers) -> Record {
   Record {
     number,
     particulars: Particulars(standing.details),
@@ -74,5 +80,6 @@ fn record_of(number: Str, standing: Permit, entries: [Entry]) -> Record {
     closed: standing.closed_in.map(it => stamp_of(entries, it)),
     sheets: drawings.sheets_of(standing, entries),
     history: history.lines_of(entries),
+    may,
   }
 }

@@ -1,7 +1,8 @@
 import tasks
-import server/scenarios
+import test_tabs { css }
+import server/scenarios { wait }
 import ./account { signed_in }
-import ./helpers { open_office, refusal, rev, submitting }
+import ./helpers { open_office, record_for, refusal, rev, submitting }
 import ./main { play }
 import ./people { invited }
 
@@ -86,5 +87,111 @@ test "only the revision in force can be rescinded, and the one before it then re
 
     office.rae.send(Server.sheets.rescind(number, rev("A-101", "1"), "Not stamped."))
     expect refusal(office.rae, rescinding_first) is none
+  })
+}
+
+// ## Through the page
+
+test "a contractor adds a sheet, has it returned, resubmits it and sees it approved"
+    with test_tabs {
+  play(() => {
+    office = open_office()
+    address = "/permits/{office.issue()}"
+    (cal, rae) = (office.cal.open_tab(address), office.rae.open_tab(address))
+    cal.click("Add a sheet")
+    cal.type("Sheet number", "A 101")
+    cal.type("Sheet title", "Floor plan")
+    cal.click("Submit for review")
+    expect cal.has_text(css("dialog"), "Enter a number such as A-101")
+    cal.type("Sheet number", "a-101")
+    cal.click("Submit for review")
+
+    wait(5s)
+    rae.click("Return A-101 Rev 0")
+    rae.type("What has to change", "Show the guard's height.")
+    rae.click("Return it")
+
+    wait(5s)
+    expect cal.has_text(css(".proposals"), "Show the guard's height.")
+    cal.click("Resubmit A-101")
+    expect cal.value("Revision, as printed") == "1" and cal.value("Sheet title") == "Floor plan"
+    cal.type("Description of the change", "Guard shown at 36 in.")
+    cal.click("Submit for review")
+
+    wait(5s)
+    expect not cal.is_visible("Approve A-101 Rev 1")
+    rae.click("Approve A-101 Rev 1")
+    rae.click("Approve it")
+    wait(5s)
+    expect cal.texts(css(".sheets .revision-tag")) == ["Rev 1"]
+      and cal.count(css(".proposals")) == 0
+  })
+}
+
+test "a reviewer is warned of flags, and is told if the revision was withdrawn meanwhile"
+    with test_tabs {
+  play(() => {
+    office = open_office()
+    number = office.issue()
+    office.put_in_force(number, "A-101", "0")
+    office.inspect(number, :framing, :passed, [rev("A-101", "0")])
+    office.cal.send(submitting(number, "A-101", "1"))
+    rae = office.rae.open_tab("/permits/{number}")
+    rae.click("Approve A-101 Rev 1")
+    expect rae.is_visible("This will flag 1 passed inspection: Framing.")
+
+    cal = office.cal.open_tab("/permits/{number}")
+    cal.click("Withdraw A-101 Rev 1")
+    cal.type("Reason", "Wrong drawing.")
+    cal.click("Withdraw it")
+    office.cal.send(submitting(number, "A-101", "2"))
+    wait(5s)
+    rae.click("Approve it")
+    expect rae.is_visible("A-101 Rev 1 has already been withdrawn.")
+    expect rae.texts(css(".sheets .revision-tag")) == ["Rev 0"]
+  })
+}
+
+test "a rescinding is recorded once, whatever the network does" with test_tabs {
+  play(() => {
+    office = open_office()
+    number = office.issue()
+    for label in ["0", "1"] { office.put_in_force(number, "A-101", label) }
+    tab = office.rae.open_tab("/permits/{number}")
+    tab.click("Rescind A-101 Rev 1")
+    tab.type("Reason", "Not stamped.")
+    tab.set_network(each(:lost_request(1), :lost_reply(1), :repeat(5s)))
+    tab.click("Rescind it")
+    wait(45s)
+    expect tab.texts(css(".sheets .revision-tag")) == ["Rev 0"] and tab.count(css("dialog")) == 0
+    expect record_for(office.rae, number).history.size == 6
+  })
+}
+
+test "the past has no buttons" with test_tabs {
+  play(() => {
+    office = open_office()
+    number = office.issue()
+    office.cal.send(submitting(number, "A-101", "0"))
+    tab = office.rae.open_tab("/permits/{number}?entry=2")
+    expect tab.is_visible("Waiting for review") and not tab.is_visible("Approve A-101 Rev 0")
+  })
+}
+
+test "an approval is saved whole and once, even if the server crashes or its disk fails" {
+  play(() => {
+    office = open_office()
+    number = office.issue()
+    office.put_in_force(number, "A-101", "0")
+    office.inspect(number, :framing, :passed, [rev("A-101", "0")])
+    office.cal.send(submitting(number, "A-101", "1"))
+
+    same_call = office.rae.with_header("idempotency-key", "approval")
+    approving = Server.sheets.approve(number, rev("A-101", "1"), "Complies.")
+    _ = simulate(() => same_call.post_call(approving))
+    same_call.send(approving)
+    lines = record_for(office.rae, number).history
+    expect lines.size == 6
+    expect lines[5].effects == ["Supersedes Rev 0.", "Flags the Framing pass in entry 4."]
   })
 }

@@ -15,5 +15,5 @@
 
 .viewpoint { flex: 1 1 14rem; margin: 0 }
 .controls { display: flex; align-items: center; gap: 0.35rem }
-input { width: auto; min-height: 0; height: 2rem; padding-block: 0 }
+input { width: 9.5rem; min-height: 0; height: 2rem; padding-block: 0 }
 @media (width < 48rem) { .is-past { position: static } }

@@ -3,41 +3,76 @@ import icons { Icon }
 import widgets/dialog
 import ../../../src/record/drawings { Sheet }
 import ../../../src/records { Record }
+import ../../../src/state { Powers }
+import ./drawing_dialogs { DrawingDialog, DrawingTask }
 import ./history_list { HistoryList }
 import ./parts { Reasoned, RevisionTag }
 import ./sheet_table { SheetTable }
 
 pub view DrawingsTab(record: Record) {
   var opened: Text? = none
+  var chosen: DrawingTask? = none
   live proposed = record.sheets.filter(sheet => sheet.latest.status is :waiting | :returned)
 
   if not @proposed.is_empty() {
     <h2>"Not approved"</h2>
     <ul class="attention proposals">
-      for sheet in @proposed key sheet.number { <Proposal sheet={sheet}/> }
+      for sheet in @proposed key sheet.number {
+        <Proposal sheet={sheet} may={record.may} on.choose={@chosen = value}/>
+      }
     </ul>
   }
 
-  <header class="part-header"><h2>"Sheets"</h2></header>
+  <header class="part-header">
+    <h2>"Sheets"</h2>
+    if record.may.submit {
+      <button on.click={@chosen = :add_sheet}><Icon name={icons.plus}/>"Add a sheet"</button>
+    }
+  </header>
   <SheetTable sheets={record.sheets}>
     view name(sheet) {
       <button class="link sheet-number" on.click={@opened = sheet.number}>{sheet.number}</button>
     }
+    view buttons(sheet) {
+      <SheetButtons sheet={sheet} may={record.may} on.choose={@chosen = value}/>
+    }
   </SheetTable>
+
+  if @chosen is some(chosen) {
+    <DrawingDialog record={record} chosen={chosen} on.close={@chosen = none}/>
+  }
 
   if record.sheets.first_where(it => it.number == @opened) is some(sheet) {
     <SheetDrawer record={record} sheet={sheet} on.close={@opened = none}/>
   }
 }
 
+view SheetButtons(sheet: Sheet, may: Powers, on.choose: DrawingTask) {
+  if may.submit and sheet.latest.status is not :waiting {
+    <button class="small" aria-label="Revise {sheet.number}" on.click={on.choose(:revise(sheet))}>
+      "Revise"
+    </button>
+  }
+  if may.review and sheet.in_force is some(revision) {
+    <button
+      class="ghost small"
+      aria-label="Rescind {revision.id.name()}"
+      on.click={on.choose(:rescind(revision))}
+    >
+      "Rescind"
+    </button>
+  }
+}
+
 // A sheet's latest revision, which is waiting for review or has been returned.
-view Proposal(sheet: Sheet) {
+view Proposal(sheet: Sheet, may: Powers, on.choose: DrawingTask) {
   live revision = sheet.latest
+  live name = @revision.id.name()
 
   <li class.is-bad={@revision.status is :returned}>
     <div>
       <p class="row">
-        <strong>"{@revision.id.name()} · {@revision.title}"</strong>
+        <strong>"{@name} · {@revision.title}"</strong>
         if @revision.status is :waiting {
           <span class="badge warning">"Waiting for review"</span>
         } else {
@@ -49,6 +84,32 @@ view Proposal(sheet: Sheet) {
         <Reasoned verb="Returned" stamp={decision}/>
       }
     </div>
+    if @revision.status is :waiting and may.review {
+      <div class="row">
+        <button aria-label="Return {@name}" on.click={on.choose(:send_back(@revision))}>
+          "Return"
+        </button>
+        <button
+          class="primary"
+          aria-label="Approve {@name}"
+          on.click={on.choose(:approve(@revision))}
+        >
+          "Approve"
+        </button>
+      </div>
+    } else if @revision.status is :waiting and may.submit {
+      <button aria-label="Withdraw {@name}" on.click={on.choose(:withdraw(@revision))}>
+        "Withdraw"
+      </button>
+    } else if may.submit {
+      <button
+        class="primary"
+        aria-label="Resubmit {sheet.number}"
+        on.click={on.choose(:revise(sheet))}
+      >
+        "Resubmit"
+      </button>
+    }
   </li>
 }
 

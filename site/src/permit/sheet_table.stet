@@ -1,18 +1,21 @@
 // The sheets, each with the revision that's in force.
-import extra/data_table
+import extra/data_table { Query }
 import ../../../src/record/drawings { RevisionRecord, Sheet }
 import ./parts { Reasoned, RevisionTag }
 
-// `name` draws a sheet's number.
-pub view SheetTable(sheets: List<Sheet>, name: view(Sheet)) {
+// `name` draws a sheet's number, and `buttons` what can be done to it.
+pub view SheetTable(sheets: List<Sheet>, name: view(Sheet), buttons: view(Sheet)) {
+  var query = Query { page_size: 1_000 }
   live columns = [
-    data_table.column("number", "Sheet", cell_class: "wrap"),
-    data_table.column("in_force", "In force", cell_class: "card-top", has_data: false),
+    data_table.column("number", "Sheet", width: 220, cell_class: "wrap"),
+    data_table.column("in_force", "In force", width: 110, cell_class: "card-top", has_data: false),
     data_table.column("change", "Change", cell_class: "wrap", has_data: false),
     data_table.column("approval", "Approval", cell_class: "wrap", has_data: false),
+    data_table.actions_column("Actions", width: 96),
   ]
 
-  live table = data_table.table(sheets, sheet => sheet.number, @columns, is_paged: false)
+  live table =
+    data_table.table(sheets, sheet => sheet.number, @columns, @query, on.query: @query = value)
 
   <data_table.Table
     table={@table}
@@ -23,6 +26,8 @@ pub view SheetTable(sheets: List<Sheet>, name: view(Sheet)) {
     view cell(sheet, field) {
       if field == "number" {
         <div>name(sheet) <small>{sheet.title}</small></div>
+      } else if field == "actions" {
+        buttons(sheet)
       } else if sheet.in_force is some(revision) {
         <InForceCell revision={revision} field={field}/>
       } else if field == "in_force" {
@@ -30,6 +35,7 @@ pub view SheetTable(sheets: List<Sheet>, name: view(Sheet)) {
       }
     }
   </data_table.Table>
+  if @table.page_count > 1 { <data_table.Footer table={@table}/> }
 }
 
 view InForceCell(revision: RevisionRecord, field: Str) {

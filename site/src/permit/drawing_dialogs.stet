@@ -1,0 +1,137 @@
+// The dialogs in which a contractor records a revision, and a reviewer decides on it.
+import locale
+import widgets/toasts
+import ../../../share/sheet_revision { SheetRevision }
+import ../../../src/record/drawings { RevisionRecord, Sheet }
+import ../../../src/records { Record }
+import ../../../src/sheets
+import ../layout { Field }
+import ./parts { Reasoned }
+import ./reason_dialog { FormButtons, FormDialog, ReasonDialog, ReasonField }
+
+// Each holds what the person was looking at. If that's decided by someone else meanwhile, their
+// dialog stays, and the server tells them what happened.
+pub type DrawingTask =
+  | add_sheet
+  | revise(Sheet)
+  | withdraw(RevisionRecord)
+  | approve(RevisionRecord)
+  | send_back(RevisionRecord)
+  | rescind(RevisionRecord)
+
+pub view DrawingDialog(record: Record, chosen: DrawingTask, on.close) {
+  live number = record.number
+
+  match chosen {
+    :add_sheet => <SubmitDialog number={@number} sheet={none} on.close={on.close()}/>
+    :revise(sheet) => <SubmitDialog number={@number} sheet={sheet} on.close={on.close()}/>
+    :withdraw(revision) => <ReasonDialog
+      title="Withdraw {revision.id.name()}"
+      accept="Withdraw it"
+      done="{revision.id.name()} is withdrawn."
+      on.confirm={await Server.sheets.withdraw(@number, revision.id, value)}
+      on.close={on.close()}
+    >
+      <p>"It won't be reviewed, and its label can't be used again."</p>
+    </ReasonDialog>
+    :approve(revision) => <ReasonDialog
+      title="Approve {revision.id.name()}"
+      accept="Approve it"
+      done="{revision.id.name()} is now in force."
+      usual_reason="Reviewed for code compliance."
+      on.confirm={await Server.sheets.approve(@number, revision.id, value)}
+      on.close={on.close()}
+    >
+      <Reasoned verb="Submitted" stamp={revision.submitted}/>
+      <FlagWarning record={record} revision={revision.id}/>
+    </ReasonDialog>
+    :send_back(revision) => <ReasonDialog
+      title="Return {revision.id.name()}"
+      accept="Return it"
+      done="{revision.id.name()} is returned to the contractor."
+      label="What has to change"
+      on.confirm={await Server.sheets.send_back(@number, revision.id, value)}
+      on.close={on.close()}
+    >
+      <Reasoned verb="Submitted" stamp={revision.submitted}/>
+    </ReasonDialog>
+    :rescind(revision) => <ReasonDialog
+      title="Rescind the approval of {revision.id.name()}"
+      accept="Rescind it"
+      done="{revision.id.name()} is no longer in force."
+      on.confirm={await Server.sheets.rescind(@number, revision.id, value)}
+      on.close={on.close()}
+    >
+      <p>
+        "If an earlier revision was approved, that comes back into force. The days in between still show this one."
+      </p>
+      <FlagWarning record={record} revision={revision.id}/>
+    </ReasonDialog>
+  }
+}
+
+view FlagWarning(record: Record, revision: SheetRevision) {
+  live passes = record.sheets.first_where(it => it.number == revision.sheet)?.relied_on_by else []
+
+  if not @passes.is_empty() {
+    <p class="alert warning">
+      "This will flag {@passes.size.with_noun("passed inspection", "passed inspections")}: {locale.list(@passes)}."
+    </p>
+  }
+}
+
+// `sheet` is none for one that's new to the permit.
+view SubmitDialog(number: Str, sheet: Sheet?, on.close) {
+  live title = if sheet is some(known) { "Revise {known.number}" } else { "Add a sheet" }
+
+  <FormDialog title={@title} on.close={on.close()}>
+    <form
+      key={@title}
+      on.submit={
+        await Server.sheets.submit(number, form)
+        toasts.show("The revision is waiting for review.", kind: :success)
+        on.close()
+      }
+    >
+      <div class="pair">
+        <Field
+          label="Sheet number"
+          name="sheet"
+          value={sheet?.number else ""}
+          readonly={sheet is not none}
+          placeholder="A-101"
+          required
+          autocomplete="off"
+        />
+        <Field
+          label="Revision, as printed"
+          name="label"
+          value={sheet.map(it => label_after(it.latest.id.label)) else "0"}
+          required
+          autocomplete="off"
+        />
+      </div>
+      <Field
+        label="Sheet title"
+        name="title"
+        value={sheet?.latest.title else ""}
+        required
+        autocomplete="off"
+      />
+      <ReasonField
+        label="Description of the change"
+        usual_reason={if sheet is none { "Issued for permit." } else { "" }}
+        autofocus={sheet is not none}
+      />
+      <FormButtons accept="Submit for review" on.cancel={on.close()}/>
+    </form>
+  </FormDialog>
+}
+
+// A guess at the next label, or "" if there's no plain one.
+fn label_after(label: Str) -> Text {
+  if label.to_int() is some(number) and number < 9_999 { return "{number + 1}" }
+  if label.bytes is [letter] and letter is 'A'..='Y' { "{Char(letter + 1)}" } else { "" }
+}
+
+expect ["0", "9", "B", "Z", "1A"].map(label_after) == ["1", "10", "C", "", ""]

@@ -1,0 +1,57 @@
+// Every entry needs a reason, so nearly every button on a permit opens one of these dialogs.
+import widgets/dialog
+import widgets/toasts
+import ../../../src/model/texts { Reason }
+
+// `done` is shown once `on.confirm` has saved the entry. `children` says what will follow from it.
+pub view ReasonDialog(
+  title: Str,
+  accept: Str,
+  done: Str,
+  label: Str = "Reason",
+  usual_reason: Str = "",
+  children: view(),
+  on.confirm: Reason,
+  on.close,
+) {
+  fn confirm(reason: Reason) {
+    message = Text(done)
+    await on.confirm(reason)
+    toasts.show(message, kind: :success)
+    on.close()
+  }
+
+  <FormDialog title={title} on.close={on.close()}>
+    <form key={title} on.submit={await confirm(form)}>
+      children()
+      <ReasonField label={label} usual_reason={usual_reason} autofocus/>
+      <FormButtons accept={accept} on.cancel={on.close()}/>
+    </form>
+  </FormDialog>
+}
+
+// A click outside doesn't close it, so that a long reason isn't lost by a slip.
+pub view FormDialog(title: Str, children: view(), on.close) {
+  <dialog.AlertDialog class="form-dialog" aria-label={title} on.close={on.close()}>
+    <h2>{title}</h2>
+    children()
+  </dialog.AlertDialog>
+}
+
+pub view ReasonField(label: Str, usual_reason: Str = "", ...textarea) {
+  <div>
+    <label>
+      {label} <textarea name="reason" rows="3" required value={usual_reason} ...></textarea>
+    </label>
+  </div>
+}
+
+pub view FormButtons(accept: Str, on.cancel) {
+  <small class="muted">
+    "This goes in the permanent history under your name, and the contractor can read it."
+  </small>
+  <footer>
+    <button type="button" on.click={on.cancel()}>"Cancel"</button>
+    <button class="primary">{accept}</button>
+  </footer>
+}
