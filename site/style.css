@@ -67,7 +67,7 @@ fieldset[name=code] { display: contents }
 }
 [role=tabpanel] { display: grid; grid-template-columns: minmax(0, 1fr); gap: 0.9rem }
 [role=tabpanel] h2 { margin: 0 }
-[role=tabpanel] > :is(ul, .sheets) { margin-block-end: 1rem }
+[role=tabpanel] > :is(ul, .sheets, .requirements) { margin-block-end: 1rem }
 .drawer { width: min(44rem, 100vw); max-width: none }
 
 /* Things that somebody has to act on. */
@@ -85,6 +85,11 @@ fieldset[name=code] { display: contents }
 .attention > .is-bad { border-inline-start-color: var(--destructive) }
 .attention > li > :first-child { flex: 1 1 18rem; display: grid; gap: 0.35rem; min-width: 0 }
 .attention p { margin: 0 }
+.attention.settled > li { border-inline-start-color: var(--border); background: none }
+.reasons { display: flex; flex-wrap: wrap; gap: 0.4rem 1.5rem }
+.reasons > * { flex: 1 1 14rem; min-width: 0 }
+.checked { margin: 0; padding: 0; list-style: none; font-size: 0.92em }
+.checked > li { margin: 0 }
 
 /* Forms */
 

@@ -3,11 +3,13 @@
 import calls
 import time { Date }
 import server/backend { Now, User }
+import /share/sheet_revision { SheetRevision }
 import ./calendar
 import ./model/entry { Entry }
 import ./model/permit { Permit }
 import ./permits { Particulars }
 import ./record/drawings { Sheet }
+import ./record/findings { Findings }
 import ./record/history { HistoryLine }
 import ./record/stamp { Stamp, stamp_of }
 import ./state { Powers, State }
@@ -19,6 +21,8 @@ pub data Record {
   issued: Stamp,
   closed: Stamp?,
   sheets: List<Sheet>,
+  in_force: List<SheetRevision>,
+  findings: Findings,
   history: List<HistoryLine>,
   may: Powers,
 }
@@ -79,6 +83,8 @@ fn record_of(number: Str, standing: Permit, entries: [Entry], may: Powers) -> Re
     issued: stamp_of(entries, 1),
     closed: standing.closed_in.map(it => stamp_of(entries, it)),
     sheets: drawings.sheets_of(standing, entries),
+    in_force: standing.drawings_in_force(),
+    findings: findings.findings_of(standing, entries),
     history: history.lines_of(entries),
     may,
   }

@@ -6,11 +6,13 @@ import ../layout { Shell }
 import ./date_bar { DateBar }
 import ./drawings_tab { DrawingsTab }
 import ./history_list { HistoryTab }
+import ./inspections_tab { InspectionsTab }
 import ./title_block { TitleBlock }
 
-table Part | title: Str {
-  drawings | "Drawings"
-  history  | "History"
+table Part    | title: Str {
+  drawings    | "Drawings"
+  inspections | "Inspections"
+  history     | "History"
 }
 
 view PermitScreen(
@@ -37,6 +39,7 @@ view PermitScreen(
     <tabs.Panel id="parts">
       match @part {
         :drawings => <DrawingsTab record={record}/>
+        :inspections => <InspectionsTab record={record}/>
         :history => <HistoryTab lines={record.history}/>
       }
     </tabs.Panel>

@@ -1,0 +1,64 @@
+// The inspections that a permit requires, each with the result that counts.
+import extra/data_table
+import ../../../share/sheet_revision { SheetRevision }
+import ../../../src/record/findings { Progress, Requirement }
+import ../../../src/records { Record }
+import ./parts { Reasoned }
+
+// `buttons` draws what can be done about an inspection.
+pub view RequirementTable(record: Record, buttons: view(Requirement)) {
+  live columns = [
+    data_table.column("kind", "Inspection", sortable: false, width: 160),
+    data_table.column("progress", "Result", sortable: false, width: 150, cell_class: "card-top"),
+    data_table.column(
+      "checked",
+      "Checked against",
+      width: 240,
+      cell_class: "wrap",
+      has_data: false,
+    ),
+    data_table.column("remarks", "Remarks", cell_class: "wrap", has_data: false),
+    data_table.actions_column("Actions", width: 180),
+  ]
+
+  live table = data_table.table(record.findings.required, row => row.kind.name, @columns)
+
+  <data_table.Table table={@table} label="Required inspections" class="requirements">
+    view cell(row, field) {
+      match (field, row.latest) {
+        ("kind", _) => <strong>{row.kind.title}</strong>
+        ("progress", _) => <ProgressBadge progress={row.progress}/>
+        ("actions", _) => buttons(row)
+        ("checked", some(latest)) => <CheckedSheets
+          checked={latest.checked}
+          in_force={record.in_force}
+        />
+        ("remarks", some(latest)) => <Reasoned verb="Recorded" stamp={latest.recorded}/>
+        else => <span class="muted">"—"</span>
+      }
+    }
+  </data_table.Table>
+}
+
+view ProgressBadge(progress: Progress) {
+  match progress {
+    :not_inspected => <span class="badge">"Not inspected"</span>
+    :failed => <span class="badge danger">"Failed"</span>
+    :flagged => <span class="badge warning">"Passed, flagged"</span>
+    :passed => <span class="badge success">"Passed"</span>
+  }
+}
+
+pub view CheckedSheets(checked: [SheetRevision], in_force: [SheetRevision]) {
+  <ul class="checked">
+    for revision in checked key revision.sheet {
+      <li>
+        <span class="sheet-number">{revision.name()}</span>
+        match in_force.first_where(it => it.sheet == revision.sheet) {
+          some(now) => if now != revision { <span class="muted">" now Rev {now.label}"</span> }
+          none => <span class="muted">" rescinded"</span>
+        }
+      </li>
+    }
+  </ul>
+}
