@@ -96,3 +96,7 @@ fieldset[name=code] { display: contents }
 .form-dialog { width: min(34rem, 100vw - 2rem); max-width: none }
 .form-dialog textarea { min-height: 4.5rem }
 .pair { display: grid; grid-template-columns: 1fr 1fr; gap: 0.75rem }
+.choices { display: grid; gap: 0.4rem }
+.choices.in-columns { grid-template-columns: repeat(auto-fill, minmax(9rem, 1fr)) }
+.choices > .field-error { grid-column: 1 / -1 }
+.row-buttons { display: flex; justify-content: end; gap: 0.35rem }

@@ -1,7 +1,8 @@
 import calls { ExportCall }
-import server/scenarios
+import test_tabs { css }
+import server/scenarios { wait }
 import ./account { signed_in }
-import ./helpers { open_office, refusal, rev }
+import ./helpers { open_office, record_for, refusal, rev }
 import ./main { play }
 import ./permits
 
@@ -63,5 +64,81 @@ test "the technician can't make a failed inspection go away by waiving it" {
     office.inspect(number, :framing, :failed, [rev("A-101", "0")])
     expect refusal(office.tess, Server.permits.waive_inspection(number, :framing, "Never mind."))
       == "Framing already has a result, so it can't be waived."
+  })
+}
+
+// ## Through the page
+
+const badges = ".requirements .badge"
+
+test "an inspector passes framing, clears the flag that a revision raises, and strikes it out"
+    with test_tabs {
+  play(() => {
+    office = open_office()
+    number = office.issue()
+    for sheet in ["A-101", "S-101"] { office.put_in_force(number, sheet, "0") }
+    tab = office.ian.open_tab("/permits/{number}?part=inspections")
+    tab.click("Record Framing")
+    tab.click("Pass")
+    tab.type("What you found", "As drawn.")
+    tab.click("Record it")
+    expect tab.is_visible("Tick each sheet that you checked.")
+    tab.click("S-101 Rev 0 Plan S-101")
+    tab.click("Record it")
+    expect tab.texts(css(".checked")) == ["S-101 Rev 0"]
+
+    office.put_in_force(number, "A-101", "1")
+    wait(5s)
+    expect tab.texts(css(badges)) == ["Passed"]
+    office.put_in_force(number, "S-101", "1")
+    wait(5s)
+    expect tab.texts(css(badges)) == ["Passed, flagged"]
+
+    tab.click("Clear flag Framing: S-101 went from Rev 0 to Rev 1")
+    tab.type("Why it can be cleared", "Only a note changed.")
+    tab.click("Clear it")
+    expect tab.texts(css(badges)) == ["Passed"]
+
+    tab.click("Strike out entry 6")
+    tab.type("Reason", "Wrong site.")
+    tab.click("Strike it out")
+    expect tab.texts(css(badges)) == ["Not inspected"]
+  })
+}
+
+test "an inspector is stopped if a revision is approved while their form is open" with test_tabs {
+  play(() => {
+    office = open_office()
+    number = office.issue()
+    office.put_in_force(number, "A-101", "0")
+    tab = office.ian.open_tab("/permits/{number}?part=inspections")
+    tab.click("Record Framing")
+    tab.click("A-101 Rev 0 Plan A-101")
+    tab.click("Pass")
+    tab.type("What you found", "As drawn.")
+
+    office.put_in_force(number, "A-101", "1")
+    wait(each(0s, 5s))
+    tab.click("Record it")
+    expect tab.has_text(css("dialog"), "changed since")
+      and tab.value("What you found") == "As drawn."
+    expect record_for(office.ian, number).findings.required[0].latest is none
+  })
+}
+
+test "the technician requires another inspection, and waives one" with test_tabs {
+  play(() => {
+    office = open_office()
+    tab = office.tess.open_tab("/permits/{office.issue([:framing, :insulation])}?part=inspections")
+    tab.click("Require another")
+    tab.click("Footing")
+    tab.type("Reason", "New piers.")
+    tab.click("Require it")
+    tab.click("Waive Insulation")
+    expect tab.value("Reason") == ""
+    tab.type("Reason", "It isn't heated.")
+    tab.click("Waive it")
+    expect tab.texts(css(".requirements strong")) == ["Footing", "Framing"]
+    expect not tab.is_visible("Record Framing")
   })
 }

@@ -1,11 +1,17 @@
 // A permit's inspections and flags.
-import ../../../src/record/findings { FlagRecord, ResultRecord }
+import icons { Icon }
+import widgets/menus
+import ../../../share/inspection_kind { InspectionKind }
+import ../../../src/record/findings { FlagRecord, Requirement, ResultRecord }
 import ../../../src/records { Record }
+import ../../../src/state { Powers }
 import ../dates { day_text }
+import ./inspection_dialogs { InspectionDialog, InspectionTask }
 import ./parts { Reasoned }
 import ./requirement_table { CheckedSheets, RequirementTable }
 
 pub view InspectionsTab(record: Record) {
+  var chosen: InspectionTask? = none
   live findings = record.findings
   live open_flags = @findings.flags.filter(flag => flag.cleared is none)
   live cleared_flags = @findings.flags.filter(flag => flag.cleared is not none)
@@ -13,12 +19,33 @@ pub view InspectionsTab(record: Record) {
   if not @open_flags.is_empty() {
     <h2>"Open flags"</h2>
     <ul class="attention flags">
-      for flag in @open_flags key flag.id { <li><FlagText flag={flag}/></li> }
+      for flag in @open_flags key flag.id {
+        <li>
+          <FlagText flag={flag}/>
+          if record.may.inspect {
+            <button
+              aria-label="Clear flag {flag.kind.title}: {flag.summary}"
+              on.click={@chosen = :clear(flag)}
+            >
+              "Clear flag"
+            </button>
+          }
+        </li>
+      }
     </ul>
   }
 
-  <header class="part-header"><h2>"Required inspections"</h2></header>
-  <RequirementTable record={record}/>
+  <header class="part-header">
+    <h2>"Required inspections"</h2>
+    if record.may.manage {
+      <RequireMenu required={@findings.required} on.choose={@chosen = value}/>
+    }
+  </header>
+  <RequirementTable record={record}>
+    view buttons(row) {
+      <RequirementButtons row={row} may={record.may} on.choose={@chosen = value}/>
+    }
+  </RequirementTable>
 
   if not @cleared_flags.is_empty() {
     <h2>"Cleared flags"</h2>
@@ -31,10 +58,66 @@ pub view InspectionsTab(record: Record) {
     <h2>"Results that no longer count"</h2>
     <ul class="attention settled other-results">
       for other in @findings.other_results key other.recorded.entry {
-        <li><ResultText record={record} other={other}/></li>
+        <li>
+          <ResultText record={record} other={other}/>
+          if record.may.inspect and other.struck is none {
+            <StrikeButton mistake={other} on.choose={@chosen = value}/>
+          }
+        </li>
       }
     </ul>
   }
+
+  if @chosen is some(chosen) {
+    <InspectionDialog record={record} chosen={chosen} on.close={@chosen = none}/>
+  }
+}
+
+view RequireMenu(required: [Requirement], on.choose: InspectionTask) {
+  live others = InspectionKind.all.filter(kind => not required.any(it => it.kind == kind))
+
+  <menus.Menu disabled={@others.is_empty()}>
+    view label() { <Icon name={icons.plus}/>"Require another" }
+    for kind in @others key kind {
+      <menus.MenuItem on.click={on.choose(:add_requirement(kind))}>{kind.title}</menus.MenuItem>
+    }
+  </menus.Menu>
+}
+
+view RequirementButtons(row: Requirement, may: Powers, on.choose: InspectionTask) {
+  <div class="row-buttons">
+    if may.inspect {
+      if row.latest is some(latest) {
+        <StrikeButton mistake={latest} on.choose={on.choose(value)}/>
+      }
+      <button
+        class="small"
+        aria-label="Record {row.kind.title}"
+        on.click={on.choose(:record_result(row.kind))}
+      >
+        "Record"
+      </button>
+    }
+    if may.manage and row.latest is none {
+      <button
+        class="ghost small"
+        aria-label="Waive {row.kind.title}"
+        on.click={on.choose(:waive(row.kind))}
+      >
+        "Waive"
+      </button>
+    }
+  </div>
+}
+
+view StrikeButton(mistake: ResultRecord, on.choose: InspectionTask) {
+  <button
+    class="ghost small"
+    aria-label="Strike out entry {mistake.recorded.entry}"
+    on.click={on.choose(:strike(mistake))}
+  >
+    "Strike out"
+  </button>
 }
 
 pub view FlagText(flag: FlagRecord) {

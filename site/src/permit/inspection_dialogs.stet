@@ -1,0 +1,101 @@
+// The dialogs in which an inspector records what they found, and a technician says what's required.
+import calls
+import widgets/toasts
+import ../../../share/inspection_kind { InspectionKind }
+import ../../../src/inspections
+import ../../../src/permits
+import ../../../src/record/findings { FlagRecord, ResultRecord }
+import ../../../src/records { Record }
+import ./parts { Reasoned }
+import ./reason_dialog { FormButtons, FormDialog, ReasonDialog, ReasonField }
+
+pub type InspectionTask =
+  | record_result(InspectionKind)
+  | strike(ResultRecord)
+  | clear(FlagRecord)
+  | add_requirement(InspectionKind)
+  | waive(InspectionKind)
+
+pub view InspectionDialog(record: Record, chosen: InspectionTask, on.close) {
+  live number = record.number
+
+  match chosen {
+    :record_result(kind) => <ResultDialog record={record} kind={kind} on.close={on.close()}/>
+    :strike(mistake) => <ReasonDialog
+      title="Strike out this {mistake.kind.title} result"
+      accept="Strike it out"
+      done="The result is struck out."
+      on.confirm={await Server.inspections.strike_result(@number, mistake.recorded.entry, value)}
+      on.close={on.close()}
+    >
+      <Reasoned verb="Recorded as {mistake.outcome.name}" stamp={mistake.recorded}/>
+      <p>"It will stay in the history, but no longer count."</p>
+    </ReasonDialog>
+    :clear(flag) => <ReasonDialog
+      title="Clear the flag on {flag.kind.title}"
+      accept="Clear it"
+      done="The flag is cleared."
+      label="Why it can be cleared"
+      on.confirm={await Server.inspections.clear_flag(@number, flag.id, value)}
+      on.close={on.close()}
+    >
+      <p>"{flag.summary} after this inspection passed."</p>
+      if flag.submitted is some(submission) { <Reasoned verb="Submitted" stamp={submission}/> }
+      <p class="alert">
+        "If the work no longer complies, leave the flag open and record a new result."
+      </p>
+    </ReasonDialog>
+    :add_requirement(kind) => <ReasonDialog
+      title="Require {kind.title}"
+      accept="Require it"
+      done="{kind.title} is now required."
+      on.confirm={await Server.permits.require_inspection(@number, kind, value)}
+      on.close={on.close()}
+    />
+    :waive(kind) => <ReasonDialog
+      title="Waive {kind.title}"
+      accept="Waive it"
+      done="{kind.title} is no longer required."
+      on.confirm={await Server.permits.waive_inspection(@number, kind, value)}
+      on.close={on.close()}
+    />
+  }
+}
+
+view ResultDialog(record: Record, kind: InspectionKind, on.close) {
+  live drawings = calls.deciding_on(record.in_force)
+
+  <FormDialog title="Record a {kind.title} result" on.close={on.close()}>
+    <form
+      key={kind}
+      on.submit={
+        await Server.inspections.record_result(record.number, @drawings.seen, kind, form)
+        toasts.show("The result is recorded.", kind: :success)
+        on.close()
+      }
+    >
+      <fieldset name="sheets" class="choices">
+        <legend>"Sheets that you checked"</legend>
+        if record.in_force.is_empty() {
+          <p class="alert warning">
+            "No drawing has been approved yet, so there's nothing to inspect against."
+          </p>
+        }
+        for sheet in record.sheets key sheet.number {
+          revision = sheet.in_force else continue
+          <label>
+            <input type="checkbox" name="sheets" value={sheet.number}/>
+            <span><span class="sheet-number">{revision.id.name()}</span> " {sheet.title}"</span>
+          </label>
+        }
+      </fieldset>
+      <fieldset name="outcome" class="choices in-columns">
+        <legend>"Result"</legend>
+        <label><input type="radio" name="outcome" value="passed" required/> "Pass"</label>
+        <label><input type="radio" name="outcome" value="failed" required/> "Fail"</label>
+      </fieldset>
+      <ReasonField label="What you found"/>
+      <FormButtons accept="Record it" on.cancel={on.close()}/>
+    </form>
+  </FormDialog>
+}
