@@ -18,7 +18,8 @@
 .permit-number { font-family: var(--font-figures); font-size: 0.92em; font-weight: 600; white-space: nowrap }
 .role { text-transform: capitalize }
 td small { display: block; color: var(--muted-foreground) }
-.short-form { max-width: 28rem }
+.short-form { max-width: 32rem }
+.long-form { max-width: 46rem }
 
 /* The frame */
 

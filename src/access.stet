@@ -88,6 +88,8 @@ pub fn State.permit_to_change(self, tx: Tx, number: Str, needed: Role) -> Permit
   found
 }
 
+pub fn may_issue(user: User) -> Bool { role_of(user) is :technician }
+
 // Numbers count from 1 in each series and year, as in BP-2027-0001.
 fn State.next_number(self, series: Str, issued_at: Moment) -> Text {
   prefix = "{series}-{calendar.day_of(issued_at).year}-"

@@ -44,7 +44,7 @@ const only_for_staff = """
 
 const only_for_admins = """
   /_calls/people/* except /_calls/people/list /_calls/people/invite /_calls/people/withdraw
-  /_calls/people/set_disabled
+  /_calls/people/set_disabled /_calls/people/contractors
   """
 
 // This is called for each of two users, on one server. If the test can't make an export work, it

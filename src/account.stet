@@ -15,12 +15,13 @@ pub fn is_active_contractor(member: Member) -> Bool {
   not member.disabled and roles.with_rank(member.role) is :contractor
 }
 
-pub data Me { name: Text, role: Role, is_admin: Bool, managed_roles: List<Role> }
+pub data Me { name: Text, role: Role, may_issue: Bool, is_admin: Bool, managed_roles: List<Role> }
 
 export query me(user: User, db: State) -> Me {
   Me {
     name: name_of(db, user.id),
     role: roles.with_rank(user.role),
+    may_issue: state.may_issue(user),
     is_admin: state.is_admin(user),
     managed_roles: state.roles_managed_by(user),
   }

@@ -38,16 +38,26 @@ pub data Person {
 }
 
 export query list(staff: Staff) -> List<Person> {
-  managed = state.roles_managed_by(User.of_staff(staff))
-  database.members().list().items.map(member => Person {
+  database.members().list().items.map(member => person_for(staff, member))
+}
+
+// Those to whom a permit can be issued.
+export query contractors(staff: Staff) -> List<Person> {
+  active = database.members().list().items.filter(account.is_active_contractor)
+  active.map(member => person_for(staff, member)).sorted_by(person => person.name)
+}
+
+fn person_for(staff: Staff, member: members.Member) -> Person {
+  role = roles.with_rank(member.role)
+  Person {
     id: member.id,
     name: account.name_of(database.state(), member.id),
     email: member.name,
-    role: roles.with_rank(member.role),
+    role,
     is_invited: member.invited,
     is_disabled: member.disabled,
-    may_change: managed.has(roles.with_rank(member.role)) and member.id != staff.id,
-  })
+    may_change: state.roles_managed_by(User.of_staff(staff)).has(role) and member.id != staff.id,
+  }
 }
 
 // Adds a member, and mails them a link. Until they've used it, inviting them again sends a new one.

@@ -1,5 +1,6 @@
 import calls { ExportCall }
 import tasks
+import test_tabs { css }
 import server/scenarios { day, wait }
 import ./account { signed_in }
 import ./helpers { open_office, porch_for, refusal, rev, submitting }
@@ -77,7 +78,7 @@ test "a permit closes once each inspection's latest result is a pass and each fl
     office.inspect(number, :footing, :passed, [rev("A-101", "0")])  // entry 4
     office.put_in_force(number, "A-101", "1")
     expect refusal(office.tess, closing(number, 6))
-      == "This permit can't be closed yet. Framing hasn't passed. 1 flag is still open."
+      == "This permit can't be closed yet. Still to pass: Framing. 1 flag is still open."
 
     office.inspect(number, :framing, :passed, [rev("A-101", "1")])
     office.inspect(number, :framing, :failed, [rev("A-101", "1")])  // entry 8
@@ -85,7 +86,7 @@ test "a permit closes once each inspection's latest result is a pass and each fl
       Server.inspections.clear_flag(number, FlagId { inspection: 4, raised_in: 6 }, "Ok.")
     )
     expect refusal(office.tess, closing(number, 9))
-      == "This permit can't be closed yet. Framing hasn't passed."
+      == "This permit can't be closed yet. Still to pass: Framing."
 
     office.ian.send(Server.inspections.strike_result(number, 8, "That was next door."))
     office.cal.send(submitting(number, "A-101", "2"))
@@ -126,5 +127,76 @@ test "when closing races an approval that would raise a flag, only one is record
       replies = tasks.map_index(2, i => racers[i].0.post_call(racers[i].1))
       expect replies.count(reply => reply.status() == 200) == 1
     })
+  })
+}
+
+// ## Through the page
+
+test "the technician issues a permit, and then passes it to another contractor" with test_tabs {
+  play(() => {
+    (office, _) = (open_office(), invited("dee"))
+    expect not office.rae.open_tab("/").is_visible("Issue a permit")
+    tab = office.tess.open_tab("/")
+    tab.click("Issue a permit")
+    tab.type("Site address", "5 Quarry Road")
+    tab.type("Owner", "Olive Orr")
+    tab.type("Work", "Garden shed")
+    tab.type("Contractor", "ca")
+    tab.click("cal (cal@example.com)")
+    tab.click("Issue permit")
+    expect tab.is_visible("Choose at least one inspection.")
+    tab.click("Final building")
+    tab.click("Footing")
+    tab.click("Issue permit")
+    expect tab.address() == "/permits/BP-2027-0001"
+    expect tab.texts(css(".title-block dd")) == ["Olive Orr", "cal", "Mar 1, 2027 by tess"]
+    expect tab.texts(css(".readiness"))
+      == ["Not ready to close. Still to pass: Footing, Final building."]
+
+    tab.click("Amend details")
+    tab.type("Reason", "The owner's choice.")
+    tab.click("Amend it")
+    expect tab.is_visible("Nothing has been changed.")
+    tab.type("Contractor", "dee")
+    tab.click("dee (dee@example.com)")
+    tab.click("Amend it")
+    expect tab.texts(css(".title-block dd"))[1] == "dee"
+  })
+}
+
+test "Close is offered once a permit is ready, and stopped if that changes meanwhile"
+    with test_tabs {
+  play(() => {
+    office = open_office()
+    number = office.issue()
+    office.put_in_force(number, "A-101", "0")
+    tab = office.tess.open_tab("/permits/{number}")
+    expect tab.is_disabled("Close permit")
+
+    office.inspect(number, :framing, :passed, [rev("A-101", "0")])
+    office.cal.send(submitting(number, "A-101", "1"))
+    wait(5s)
+    tab.click("Close permit")
+    expect tab.is_visible("A-101 Rev 1 is waiting for review, and will stay undecided.")
+
+    office.rae.send(Server.sheets.approve(number, rev("A-101", "1"), "Complies."))
+    wait(5s)
+    tab.click("Close it")
+    expect tab.has_text(css("dialog"), "changed since")
+    tab.click("Close it")
+    expect tab.is_visible("This permit can't be closed yet. 1 flag is still open.")
+
+    flag = FlagId { inspection: 4, raised_in: 6 }
+    tab.click("Cancel")
+    office.ian.send(Server.inspections.clear_flag(number, flag, "Still complies."))
+    wait(5s)
+    tab.click("Close permit")
+    tab.click("Close it")
+    expect tab.texts(css(".seal")) == ["Closed"] and not tab.is_visible("Amend details")
+
+    tab.click("Reopen permit")
+    tab.type("Reason", "Closed too soon.")
+    tab.click("Reopen it")
+    expect tab.texts(css(".seal")) == ["Open"]
   })
 }

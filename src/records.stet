@@ -23,6 +23,7 @@ pub data Record {
   sheets: List<Sheet>,
   in_force: List<SheetRevision>,
   findings: Findings,
+  obstacles: List<Text>,  // to closing it
   history: List<HistoryLine>,
   may: Powers,
 }
@@ -85,6 +86,7 @@ fn record_of(number: Str, standing: Permit, entries: [Entry], may: Powers) -> Re
     sheets: drawings.sheets_of(standing, entries),
     in_force: standing.drawings_in_force(),
     findings: findings.findings_of(standing, entries),
+    obstacles: standing.obstacles(),
     history: history.lines_of(entries),
     may,
   }

@@ -3,6 +3,7 @@
 import calls { CallError }
 import ./layout { Gate }
 import ./account_screen
+import ./issue_screen
 import ./people_screen
 import ./permit/permit_screen
 import ./register_screen

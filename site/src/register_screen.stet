@@ -1,4 +1,5 @@
 // The first screen, which lists the permits.
+import icons { Icon }
 import extra/data_table { Query }
 import ../../src/account
 import ../../src/register { PermitRow }
@@ -54,6 +55,9 @@ view RegisterScreen(
     <h1>
       if @is_contractor { "Your permits" } else { "Register of permits" }
     </h1>
+    if @me.may_issue {
+      <a class="button primary" href="/issue"><Icon name={icons.plus}/>"Issue a permit"</a>
+    }
   </header>
   if @is_offering_samples { <SampleOffer/> }
   <data_table.DataTable

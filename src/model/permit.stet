@@ -205,10 +205,15 @@ pub fn Permit.is_ready_to_close(self) -> Bool {
 
 // What stands in the way of closing, in words.
 pub fn Permit.obstacles(self) -> List<Text> {
-  var found = InspectionKind.all
-    .filter(kind => @required.has(kind) and not @has_passed(kind))
-    .map(kind => "{kind.title} hasn't passed.")
-  flag_count = @open_flags().size
+  claim result.is_empty() == @is_ready_to_close()
+
+  var found = List<Text>()
+  if not @required.all(kind => @has_passed(kind)) {
+    kinds = InspectionKind.all.filter(kind => @required.has(kind) and not @has_passed(kind))
+    found.push("Still to pass: {kinds.map(kind => Text(kind.title)).join(", ")}.")
+  }
+
+  flag_count = @flags.count(flag => flag.cleared_in is none)
   if flag_count > 0 {
     found.push("{flag_count.with_noun("flag is", "flags are")} still open.")
   }

@@ -3,6 +3,7 @@ import time { Date }
 import widgets/tabs
 import ../../../src/records
 import ../layout { Shell }
+import ./close_out { CloseOut }
 import ./date_bar { DateBar }
 import ./drawings_tab { DrawingsTab }
 import ./history_list { HistoryTab }
@@ -26,7 +27,7 @@ view PermitScreen(
   <title>"{number} · Permit Drawing Register"</title>
   <DateBar page={@page} day={@day} on.choose={(@day, @entry) = (value, none)}/>
   if @page.record is some(record) {
-    <TitleBlock record={record}/>
+    <TitleBlock record={record}><CloseOut record={record}/></TitleBlock>
     <tabs.Tabs
       id="parts"
       aria-label="Parts of the record"

@@ -26,3 +26,4 @@ p { margin: 0 }
 dl { grid-column: 1 / -1; display: flex; flex-wrap: wrap; gap: 0; margin: 0; overflow: hidden }
 dl > div { flex: 1 1 9rem; margin-inline-start: -1px; padding: 0.5rem 1.1rem; border: solid var(--foreground); border-width: 1px 0 0 1px }
 dd { margin: 0 }
+.bottom-row { grid-column: 1 / -1; padding: 0.6rem 1.1rem; border-top: 1px solid var(--foreground) }

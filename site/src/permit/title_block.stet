@@ -2,7 +2,8 @@
 import ../../../src/records { Record }
 import ../dates { day_text }
 
-pub view TitleBlock(record: Record) {
+// `children` goes in the bottom row.
+pub view TitleBlock(record: Record, children: view()) {
   live particulars = record.particulars
 
   <div class="title-block">
@@ -27,5 +28,6 @@ pub view TitleBlock(record: Record) {
         </div>
       }
     </dl>
+    <div class="bottom-row">children()</div>
   </div>
 }
