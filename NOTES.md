@@ -34,7 +34,8 @@ Everyone but a contractor is staff, and can add a staff note. No role includes a
 - History is permanent. No entry, staff note or drawing is ever edited or removed, so a correction is a new entry.
 - Every change to a permit is an entry, with the name and role of whoever made it, the time, and a reason. Nobody can make one in another's name or at another time. The one exception is the sample town, which the admin can load into an empty register, and whose permit numbers begin with DEMO.
 - A past date shows the permit as it stood at the end of that day, and nothing that happens later changes that.
-- A contractor can't tell that someone else's permit exists, or that their own has staff notes.
+- A contractor can't read anything of someone else's permit, and gets the same answer for it as for one that doesn't exist. Permit numbers do count everyone's permits.
+- A contractor can't read staff notes, or find out whether there are any.
 
 ## Other rules
 - Days begin and end in the town's time zone, which is US Eastern, wherever the reader is.

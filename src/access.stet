@@ -133,14 +133,44 @@ pub fn State.record(edit self, tx: Tx, number: Str, act: Act, reason: Reason) {
 }
 
 fn State.signed(self, tx: Tx, act: Act, reason: Reason) -> Entry {
+  Entry { at: tx.now, author: @author(tx), act, reason }
+}
+
+fn State.author(self, tx: Tx) -> Author {
   name = @names.get(tx.user_id) else panic("every account has a name")
-  author = Author { id: tx.user_id, name, role: roles.with_rank(tx.role) }
-  Entry { at: tx.now, author, act, reason }
+  Author { id: tx.user_id, name, role: roles.with_rank(tx.role) }
+}
+
+// ## Staff notes
+
+const notes_owner = "staff"
+
+pub fn may_see_notes(user: User) -> Bool { role_of(user) != :contractor }
+
+pub fn State.notes_for(self, user: User, number: Str) -> List<Note> {
+  claim if succeeds { roles.with_rank(user.role) != :contractor }
+
+  @check_notes(user.id, role_of(user), number)
+  reader = private_rows.read_as(notes_owner)
+  @notes.all().under(number).values().filter_map(stored => copy stored.read(reader))
+}
+
+pub fn State.add_note(edit self, tx: Tx, number: Str, text: Reason) {
+  @check_notes(tx.user_id, roles.with_rank(tx.role), number)
+  note = Note { at: tx.now, author: @author(tx), text }
+  @notes.insert((number, @notes.count_under(number) + 1), Private(notes_owner, note))
+}
+
+fn State.check_notes(self, user_id: Str, role: Role, number: Str) {
+  if role is :contractor { fail calls.forbidden("Notes are only for staff.") }
+  _ = @visible_permit(user_id, role, number)
 }
 
 // ## The sample town
 
 const sample_series = "DEMO"
+
+pub data Sample { entries: List<Entry>, notes: List<Note> }
 
 fn State.takes_samples(self, role: Role) -> Bool { role is :admin and @permits.size() == 0 }
 
@@ -154,11 +184,15 @@ pub fn State.check_takes_samples(self, tx: Tx) {
 }
 
 // This is the only way to save an entry in another's name, or with an earlier date.
-pub fn State.add_samples(edit self, tx: Tx, histories: [List<Entry>]) {
+pub fn State.add_samples(edit self, tx: Tx, samples: [Sample]) {
   @check_takes_samples(tx)
-  for entries in histories {
+  for Sample { entries, notes } in samples {
     number = @next_number(sample_series, entries[0].at)
     for index, added in entries { @history.insert((number, index + 1), added) }
+    for index, note in notes {
+      @notes.insert((number, index + 1), Private(notes_owner, note))
+    }
+
     @permits.insert(number, permit.replay(entries) else panic("a sample begins with its issue"))
   }
 }

@@ -4,11 +4,13 @@ import server/scenarios { anonymous }
 import server/two_worlds
 import /share/inspection_kind { InspectionKind }
 import ./account { joined, signed_in }
-import ./helpers { Office, porch_for, rev, submitting }
+import ./helpers { Office, open_office, porch_for, rev, submitting }
 import ./main { play }
 import ./people { invited }
 import ./permits
 import ./sheets
+import ./notes
+import ./records
 
 // This fails if a user can see or change what's another's, or use what's only for staff. It finds
 // each export by itself.
@@ -36,9 +38,41 @@ test "only staff can tell what a member's email address is" with scenarios {
   })
 }
 
+test "a contractor can't tell that their permit has a staff note" with scenarios {
+  set_time_limit(5m)
+  two_worlds.run(play, worlds => {
+    office = open_office()
+    number = office.issue()
+    _ = worlds.secretly(
+      owner: office.ian,
+      outsiders: [office.cal, anonymous()],
+      () => office.ian.post_call(Server.notes.add(number, "Dog in the yard.")),
+    )
+
+    office.put_in_force(number, "A-1", "0")
+  })
+}
+
+test "a contractor can't tell that another has a permit" with scenarios {
+  set_time_limit(5m)
+  two_worlds.run(play, worlds => {
+    (office, (dee, dee_id)) = (open_office(), invited("dee"))
+    _ = office.issue_with(porch_for(dee_id))
+    issuing = Server.permits.issue(porch_for(office.cal_id), [:framing], "Accepted.")
+    _ = worlds.secretly(
+      owner: office.cal,
+      outsiders: [dee, anonymous()],
+      () => office.tess.post_call(issuing),
+    )
+
+    _ = dee.post_call(Server.records.show("BP-2027-0002"))
+    _ = dee.post_call(submitting("BP-2027-0002", "A-1", "0"))
+  })
+}
+
 // These list what a role may use after `except`, so that a route that's added later is refused too.
 const only_for_staff = """
-  /_calls/people/* /_calls/permits/* /_calls/inspections/* /_calls/sheets/*
+  /_calls/people/* /_calls/permits/* /_calls/inspections/* /_calls/notes/* /_calls/sheets/*
   except /_calls/sheets/submit /_calls/sheets/withdraw
   """
 
@@ -74,6 +108,7 @@ fn start_job(office: Office, name: Str) {
   office.put_in_force(number, "A-1", "0")
   office.inspect(number, :framing, :passed, [rev("A-1", "0")])
   office.put_in_force(number, "A-1", "1")
+  office.ian.send(Server.notes.add(number, "About {name}"))
   for sheet in ["A-2", "A-3"] { office.cal.send(submitting(number, sheet, "0")) }
   office.cal.send(Server.sheets.withdraw(number, rev("A-3", "0"), "Sent by mistake."))
 }

@@ -34,6 +34,7 @@ pub type Viewpoint = present | end_of(Date) | just_after(Stamp)
 pub data PermitPage {
   record: Record?,  // none for a day before the permit was issued
   viewpoint: Viewpoint,
+  may_see_notes: Bool,
   today: Date,
   entry_days: List<Date>,  // the day of each entry in the whole history
 }
@@ -64,7 +65,7 @@ export query show(
     record_of(number, standing, known, may)
   })
 
-  PermitPage { record, viewpoint, today, entry_days }
+  PermitPage { record, viewpoint, may_see_notes: state.may_see_notes(user), today, entry_days }
 }
 
 fn viewpoint_of(entries: [Entry], today: Date, day: Date?, entry: Int?) -> Viewpoint {

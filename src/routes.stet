@@ -4,6 +4,7 @@ import server/http
 import ./account
 import ./account_mail
 import ./inspections
+import ./notes
 import ./people
 import ./permits
 import ./records
@@ -24,6 +25,7 @@ pub fn config() -> http.Config {
 pub fn add(edit router: backend.Router) {
   account.add_routes(edit router)
   inspections.add_routes(edit router)
+  notes.add_routes(edit router)
   people.add_routes(edit router)
   permits.add_routes(edit router)
   records.add_routes(edit router)

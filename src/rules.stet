@@ -4,6 +4,7 @@ part of state
 
 fn history_is_permanent(before: State, after: State) -> Bool {
   after.history.all_old_rows(before.history, _ => false)
+    and after.notes.all_old_rows(before.notes, _ => false)
 }
 
 fn only_samples_changed(before: State, after: State) -> Bool {

@@ -30,7 +30,7 @@ SampleTown is backend.Change {
     }
 
     marisol = @add_person(staff, edit db, edit tx, :marisol, :contractor)
-    db.add_samples(tx, town.histories(cast, marisol, calendar.day_of(tx.now)))
+    db.add_samples(tx, town.samples(cast, marisol, calendar.day_of(tx.now)))
   }
 }
 

@@ -6,6 +6,7 @@ part rules
 import calls
 import server/backend { User }
 import server/members
+import server/private_rows { Private }
 import server/saved_state { Tx }
 import server/store
 import /share/inspection_kind { InspectionKind }
@@ -19,6 +20,8 @@ import ./roles { Role }
 // A form shows the message that follows each `where`.
 pub type UserName = Text
   where not it.is_blank() and it.char_count() <= 100, "Enter a name of up to 100 characters."
+
+pub data Note { at: Moment, author: Author, text: Reason }
 
 pub data PermitIndexes { contractor: store.Index<Text> }
 
@@ -38,6 +41,9 @@ pub type State {
 
   // What each permit's history adds up to, by permit number.
   permits: store.Table<Text, Permit, store.InMemory, PermitIndexes> = store.Table(),
+
+  // By permit number and position.
+  notes: store.Table<(Text, Int), Private<Note>> = store.Table(),
 }
 
 pub State is store.Tables
@@ -62,7 +68,7 @@ pub State is saved_state.Stored {
   // broken. Where a rule has a `proved require`, `stet prove` shows that no mutation can break it.
   fn rules(before: State, after: State, edit tx: Tx) {
     // A new table won't compile until it's listed here.
-    State { names, history: _, permits: _ } = after
+    State { names, history: _, permits: _, notes } = after
     role = roles.with_rank(tx.role)
 
     only_own_name = names.all_changes(before.names, (member_id, _, _) => member_id == tx.user_id)
@@ -73,6 +79,10 @@ pub State is saved_state.Stored {
 
     permanent = tx.keeps_rule("history is permanent", history_is_permanent(before, after))
     proved require permanent
+
+    no_new_notes = notes.all_changes(before.notes, (_, _, _) => false)
+    noted = tx.keeps_rule("only staff write notes", no_new_notes or role != :contractor)
+    proved require noted
 
     // The sample town comes with an invented past, which the rules below would refuse.
     if before.takes_samples(role) {

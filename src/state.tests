@@ -134,6 +134,18 @@ test "a closed permit can only be reopened" {
     == "a closed permit can only be reopened, by a technician"
 }
 
+test "only staff write notes, and nobody removes one" (role: Role) {
+  author = Author { id: "ann", name: "Ann", role }
+  note = Private(notes_owner, Note { at: Moment.epoch(), author, text: "Dog in the yard." })
+  broken = rule_broken("ann", role, current => current.notes.put((mill_lane, 1), note))
+  expect (broken is none) == (role != :contractor)
+
+  var noted = sample_state()
+  noted.notes.put((mill_lane, 1), note)
+  expect rule_broken("ann", role, noted, current => current.notes.remove((mill_lane, 1)))
+    == "history is permanent"
+}
+
 test "an admin can't pass off a real permit as part of the sample town" {
   issuing = entry_by("tess", :technician, :issued(porch(), [:framing]))
   expect rule_broken("admin", :admin, State {}, current => force(edit current, issuing))

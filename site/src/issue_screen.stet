@@ -17,6 +17,7 @@ view IssueScreen() at "/issue" in Shell {
   <form
     class="card long-form"
     on.submit={
+      // allow(unchecked-edit): the only default is the usual wording for a new entry.
       number = await Server.permits.issue(form)
       router.replace("/permits/{number}")
     }

@@ -7,6 +7,7 @@ import ../model/entry { Act, Author, Contractor, Details, Entry, Outcome }
 import ../model/permit { Permit }
 import ../model/refusals
 import ../model/texts { Line, Reason }
+import ../state { Note, Sample }
 
 pub data Cast { technician: Author, reviewer: Author, inspector: Author, contractor: Author }
 pub data Site { address: Line, work: Line, owner: Line }
@@ -16,7 +17,8 @@ pub type Job {
   today: Date,
   clock: Moment,
   standing: Permit,
-  pub readonly entries: List<Entry> = [],
+  entries: List<Entry> = [],
+  notes: List<Note> = [],
 }
 
 // Issues the permit. Here and below, `days_ago` counts working days.
@@ -39,6 +41,8 @@ pub fn Job.new(
   job.sign(:issued(details, required), "Application complete and fees paid.")
   job
 }
+
+pub fn Job.finish(self) -> Sample { Sample { entries: @entries, notes: @notes } }
 
 pub fn Job.go_to(edit self, days_ago: Int) { @clock = morning(@today, days_ago) }
 
@@ -111,4 +115,8 @@ pub fn Job.strike_last_result(edit self, reason: Reason) {
 
 pub fn Job.clear_flags(edit self, reason: Reason) {
   for flag in @standing.open_flags() { @record(:flag_cleared(flag.id), reason) }
+}
+
+pub fn Job.note(edit self, author: Author, text: Reason) {
+  @notes.push(Note { at: @clock, author, text })
 }

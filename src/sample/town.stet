@@ -1,11 +1,12 @@
 // The sample town's permits. Between them, they leave each role something to do.
 import time { Date }
 import /share/sheet_revision { SheetRevision }
-import ../model/entry { Author, Entry }
+import ../model/entry { Author }
+import ../state { Sample }
 import ./job { Cast, Job, Site }
 
-// Each permit's history, in the order that they were issued.
-pub fn histories(first: Cast, other_contractor: Author, today: Date) -> List<List<Entry>> {
+// In the order that they were issued.
+pub fn samples(first: Cast, other_contractor: Author, today: Date) -> List<Sample> {
   second = Cast { ..first, contractor: other_contractor }
   jobs = [
     garage(second, today),
@@ -16,7 +17,7 @@ pub fn histories(first: Cast, other_contractor: Author, today: Date) -> List<Lis
     porch(first, today),
   ]
 
-  jobs.map(job => copy job.entries)
+  jobs.map(job => job.finish())
 }
 
 // Finished and closed.
@@ -120,6 +121,7 @@ fn addition(cast: Cast, today: Date) -> Job {
   job.inspect(:framing, :passed, ["A-101", "S-201"], "Hangers fitted. The rest is as drawn.")
   job.go_to(17)
   job.inspect(:electrical, :passed, ["A-101", "E-101"], "Boxes and cable runs are as drawn.")
+  job.note(cast.inspector, "The kitchen opening looks wider than drawn. Asked Carl for a revision.")
   job.go_to(14)
   job.revise("A-101", "1", "Kitchen opening widened from 6 ft to 10 ft.")
   job.go_to(12)
@@ -128,6 +130,10 @@ fn addition(cast: Cast, today: Date) -> Job {
   job.revise("A-101", "2", "10 ft kitchen opening, with a triple LVL header on new posts.")
   job.go_to(6)
   job.approve("Header and posts agree with the calculations.")
+  job.note(
+    cast.reviewer,
+    "S-201 doesn't show the new header yet. Hold the framing flag until it does.",
+  )
   job.go_to(2)
   job.revise("S-201", "1", "Adds the kitchen header and its posts, to match A-101 Rev 2.")
   job
@@ -149,6 +155,7 @@ fn deck(cast: Cast, today: Date) -> Job {
   job.inspect(:footing, :passed, ["S-101"], "Six piers, each 48 in. deep.")
   job.go_to(8)
   job.inspect(:framing, :failed, ["S-101"], "The ledger is nailed, and the drawing shows bolts.")
+  job.note(cast.inspector, "Second nailed ledger from this crew since the fall.")
   job.go_to(5)
   job.revise("S-101", "1", "Ledger fixed with structural screws in place of bolts.")
   job.go_to(3)

@@ -81,13 +81,14 @@ view FlagWarning(record: Record, revision: SheetRevision) {
 }
 
 // `sheet` is none for one that's new to the permit.
-view SubmitDialog(number: Str, sheet: Sheet?, on.close) {
+view SubmitDialog(number: Str, sheet: read Sheet?, on.close) {
   live title = if sheet is some(known) { "Revise {known.number}" } else { "Add a sheet" }
 
   <FormDialog title={@title} on.close={on.close()}>
     <form
       key={@title}
       on.submit={
+        // allow(unchecked-edit): this adds a revision, and its defaults are only suggestions.
         await Server.sheets.submit(number, form)
         toasts.show("The revision is waiting for review.", kind: :success)
         on.close()

@@ -8,12 +8,14 @@ import ./date_bar { DateBar }
 import ./drawings_tab { DrawingsTab }
 import ./history_list { HistoryTab }
 import ./inspections_tab { InspectionsTab }
+import ./notes_tab { NotesTab }
 import ./title_block { TitleBlock }
 
 table Part    | title: Str {
   drawings    | "Drawings"
   inspections | "Inspections"
   history     | "History"
+  notes       | "Staff notes"
 }
 
 view PermitScreen(
@@ -23,6 +25,8 @@ view PermitScreen(
   edit entry: Int? = none,
 ) at "/permits/{number}" in Shell {
   live page = await Server.records.show(number, @day, @entry)
+  live parts = Part.all.filter(it => it is not :notes or @page.may_see_notes)
+  live shown_part = if @parts.has(@part) { @part } else { :drawings }
 
   <title>"{number} · Permit Drawing Register"</title>
   <DateBar page={@page} day={@day} on.choose={(@day, @entry) = (value, none)}/>
@@ -31,17 +35,18 @@ view PermitScreen(
     <tabs.Tabs
       id="parts"
       aria-label="Parts of the record"
-      items={Part.all}
-      selected={@part}
+      items={@parts}
+      selected={@shown_part}
       on.select={@part = value}
     >
       view label(choice) { {choice.title} }
     </tabs.Tabs>
     <tabs.Panel id="parts">
-      match @part {
+      match @shown_part {
         :drawings => <DrawingsTab record={record}/>
         :inspections => <InspectionsTab record={record}/>
         :history => <HistoryTab lines={record.history}/>
+        :notes => <NotesTab number={number} viewpoint={@page.viewpoint}/>
       }
     </tabs.Panel>
   } else {

@@ -22,6 +22,7 @@ pub view ReasonDialog(
   }
 
   <FormDialog title={title} on.close={on.close()}>
+    // allow(unchecked-edit): the only default is the usual wording for a new entry.
     <form key={title} on.submit={await confirm(form)}>
       children()
       <ReasonField label={label} usual_reason={usual_reason} autofocus/>

@@ -1,0 +1,54 @@
+import test_tabs { css }
+import server/scenarios { day, wait }
+import ./account { signed_in }
+import ./helpers { open_office, refusal }
+import ./main { play }
+import ./people
+
+with scenarios
+
+test "staff share notes, and a past date shows only those written by then" with test_tabs {
+  play(() => {
+    office = open_office()
+    number = office.issue()
+    office.ian.send(Server.notes.add(number, "Dog in the yard."))
+    wait(day)
+    tab = office.tess.open_tab("/permits/{number}")
+    tab.click("Staff notes")
+    tab.type("New note", "Call before visiting.")
+    tab.click("Add note")
+    expect tab.texts(css(".notes .reason")) == [
+      "tess, technician · Mar 2, 2027 at 4:00 AM Call before visiting.",
+      "ian, inspector · Mar 1, 2027 at 4:00 AM Dog in the yard.",
+    ]
+
+    tab.type("As it stood on", "2027-03-01")
+    expect tab.count(css(".notes li")) == 1 and not tab.is_visible("Add note")
+  })
+}
+
+test "a contractor can't read or write notes, even on their own permit" with test_tabs {
+  play(() => {
+    office = open_office()
+    number = office.issue()
+    office.ian.send(Server.notes.add(number, "Dog in the yard."))
+    tab = office.cal.open_tab("/permits/{number}?part=notes")
+    expect tab.texts(css("[role=tab]")) == ["Drawings", "Inspections", "History"]
+    expect not tab.screen().contains("Dog")
+
+    expect refusal(office.cal, Server.notes.list(number)) == "Notes are only for staff."
+    expect refusal(office.cal, Server.notes.add(number, "Hello.")) == "Notes are only for staff."
+    expect refusal(office.ian, Server.notes.add("BP-2027-0099", "Hello.")) is not none
+  })
+}
+
+test "someone who stops being staff loses the notes, even their own" {
+  play(() => {
+    (office, admin) = (open_office(), signed_in("admin"))
+    number = office.issue()
+    admin.send(Server.people.set_role(office.cal_id, :inspector))
+    office.cal.send(Server.notes.add(number, "Dog in the yard."))
+    admin.send(Server.people.set_role(office.cal_id, :contractor))
+    expect refusal(office.cal, Server.notes.list(number)) == "Notes are only for staff."
+  })
+}
