@@ -20,6 +20,11 @@ pub fn State.history_for(self, user: User, number: Str) -> List<Entry> {
   @history.all().under(number).values()
 }
 
+pub fn State.time_of_entry(self, user: User, number: Str, position: Int) -> Moment {
+  _ = @visible_permit(user.id, role_of(user), number)
+  @history.get((number, position))?.at else fail calls.not_found()
+}
+
 // A contractor gets the same answer for someone else's permit as for one that doesn't exist.
 fn State.visible_permit(self, user_id: Str, role: Role, number: Str) -> Permit {
   claim succeeds

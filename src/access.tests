@@ -9,8 +9,10 @@ import ./main { play }
 import ./people { invited }
 import ./permits
 import ./sheets
+import ./model/entry { FlagId }
 import ./notes
 import ./records
+import ./inspections
 
 // This fails if a user can see or change what's another's, or use what's only for staff. It finds
 // each export by itself.
@@ -50,6 +52,8 @@ test "a contractor can't tell that their permit has a staff note" with scenarios
     )
 
     office.put_in_force(number, "A-1", "0")
+    flag = FlagId { inspection: 1, raised_in: 2 }
+    _ = office.cal.post_call(Server.inspections.clear_flag(number, flag, "Trying it."))
   })
 }
 
@@ -108,6 +112,7 @@ fn start_job(office: Office, name: Str) {
   office.put_in_force(number, "A-1", "0")
   office.inspect(number, :framing, :passed, [rev("A-1", "0")])
   office.put_in_force(number, "A-1", "1")
+  office.inspect(number, :footing, :failed, [rev("A-1", "1")])
   office.ian.send(Server.notes.add(number, "About {name}"))
   for sheet in ["A-2", "A-3"] { office.cal.send(submitting(number, sheet, "0")) }
   office.cal.send(Server.sheets.withdraw(number, rev("A-3", "0"), "Sent by mistake."))

@@ -3,6 +3,7 @@ import server/scenarios { anonymous }
 import ./helpers { open_office, porch_for }
 import ./main { play }
 import ./people { invited }
+import ./samples { load_samples, sample_user }
 
 with scenarios
 
@@ -30,5 +31,25 @@ test "the register is searched by every word, and sorted by house number" with t
 
     tab = office.tess.open_tab("/?search=mill+olive&sort=address")
     expect tab.texts(css(first_column)) == ["BP-2027-0001", "BP-2027-0003", "BP-2027-0002"]
+  })
+}
+
+test "each row counts its sheets, revisions, passes and flags, and can be filtered by status"
+    with test_tabs {
+  play(() => {
+    load_samples()
+    tab = sample_user("technician").open_tab("/")
+    expect tab.texts(css("tbody .row, tbody .status")).chunks(3).map(cells => cells.join(" | "))
+      == [
+        "0 in force 2 waiting | 0 of 3 passed | Open",
+        "3 in force | 1 of 4 passed | Open",
+        "2 in force | 1 of 3 passed | Open",
+        "5 in force 1 waiting | 4 of 6 passed 2 flags | Open",
+        "3 in force | 4 of 4 passed | Ready to close",
+        "2 in force | 3 of 3 passed | Closed",
+      ]
+
+    tab.visit("/?filter=status:ready,status:closed")
+    expect tab.texts(css(first_column)) == ["DEMO-2026-0002", "DEMO-2026-0001"]
   })
 }

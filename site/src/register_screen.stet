@@ -1,11 +1,19 @@
 // The first screen, which lists the permits.
 import icons { Icon }
-import extra/data_table { Query }
+import extra/data_table { FilterOption, Query }
 import ../../src/account
-import ../../src/register { PermitRow }
+import ../../src/register { PermitRow, Status }
 import ../../src/samples
+import ../../src/worklist
 import ./layout { Shell }
 import ./sample_offer { SampleOffer }
+import ./worklist_cards { WorklistCards }
+
+table status_title(status: Status) -> Str {
+  :open   => "Open"
+  :ready  => "Ready to close"
+  :closed => "Closed"
+}
 
 view RegisterScreen(
   edit search: Text = "",
@@ -16,6 +24,7 @@ view RegisterScreen(
 ) at "/" in Shell {
   live me = await Server.account.me()
   live is_offering_samples = await Server.samples.is_offered()
+  live chores = await Server.worklist.mine()
   live found = await Server.register.list(Query {
     search: @search,
     filter: @filter,
@@ -37,6 +46,14 @@ view RegisterScreen(
     data_table.column("number", "Permit"),
     data_table.column("address", "Site and work", cell_class: "wrap"),
     data_table.column("contractor", "Contractor", hidden: @is_contractor),
+    data_table.column("drawings", "Drawings", has_data: false),
+    data_table.column("inspections", "Inspections", has_data: false),
+    data_table.column(
+      "status",
+      "Status",
+      options: Status.all.map(it => FilterOption { value: it.name, label: status_title(it) }),
+      cell_class: "card-top",
+    ),
   ]
 
   live table = data_table.table(
@@ -60,6 +77,7 @@ view RegisterScreen(
     }
   </header>
   if @is_offering_samples { <SampleOffer/> }
+  if not @chores.is_empty() { <WorklistCards chores={@chores}/> }
   <data_table.DataTable
     table={@table}
     label="Permits"
@@ -79,6 +97,25 @@ view PermitCell(row: PermitRow, field: Str) {
   match field {
     "number" => <a class="row-link permit-number" href="/permits/{row.number}">{row.number}</a>
     "address" => <div>{row.address} <small>{row.work}</small></div>
-    else => "{row.contractor}"
+    "contractor" => "{row.contractor}"
+    "drawings" => <div class="row">
+      <span>"{row.sheets_in_force} in force"</span>
+      if row.revisions_waiting > 0 {
+        <span class="badge warning">"{row.revisions_waiting} waiting"</span>
+      }
+    </div>
+    "inspections" => <div class="row">
+      <span>"{row.passed} of {row.required} passed"</span>
+      if row.open_flags > 0 {
+        <span class="badge warning">{row.open_flags.with_noun("flag", "flags")}</span>
+      }
+    </div>
+    else => <span
+      class="status"
+      class.primary={row.status is :open}
+      class.success={row.status is :ready}
+    >
+      {status_title(row.status)}
+    </span>
   }
 }

@@ -141,6 +141,11 @@ pub fn Permit.drawings_in_force(self) -> List<SheetRevision> {
   @in_force.map((sheet, label) => SheetRevision { sheet, label }).sorted_by(it => it.sheet)
 }
 
+// The newest revision of each sheet, whatever has become of it.
+pub fn Permit.latest_revisions(self) -> List<Revision> {
+  Map.of(@revisions, it => (it.id.sheet, it)).values()
+}
+
 pub fn Permit.waiting(self) -> List<Revision> { @revisions.filter(it => it.status is :waiting) }
 
 // The label that comes back into force if the approval of `id` is rescinded.

@@ -26,10 +26,7 @@ pub Sheet is fields.Fields
 
 // In the order of their numbers.
 pub fn sheets_of(standing: Permit, entries: [Entry]) -> List<Sheet> {
-  var latest = Map<Text, Revision>()
-  for revision in standing.revisions { latest[revision.id.sheet] = revision }
-
-  var sheets = latest.values().map(revision => sheet_of(standing, entries, revision))
+  var sheets = standing.latest_revisions().map(revision => sheet_of(standing, entries, revision))
   text_order.sort_by(edit sheets, sheet => sheet.number)
   sheets
 }

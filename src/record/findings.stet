@@ -53,7 +53,7 @@ pub fn findings_of(standing: Permit, entries: [Entry]) -> Findings {
   }
 }
 
-pub fn progress_of(standing: Permit, kind: InspectionKind) -> Progress {
+fn progress_of(standing: Permit, kind: InspectionKind) -> Progress {
   latest = standing.latest_result(kind) else return :not_inspected
   if latest.outcome is :failed { return :failed }
   is_flagged = standing.open_flags().any(flag => standing.kind_of(flag.id.inspection) == kind)

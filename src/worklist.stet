@@ -1,0 +1,62 @@
+// What's waiting for the person who is signed in.
+import server/backend { User }
+import ./model/entry { EntryNumber }
+import ./model/permit { Permit }
+import ./record/history { Topic }
+import ./state { Powers, State }
+
+pub data Chore { number: Text, address: Text, text: Text, topic: Topic, since: Moment }
+
+// Those that have waited longest come first.
+export query mine(user: User, db: State) -> List<Chore> {
+  var chores = List<Chore>()
+  for (number, standing) in db.permits_for(user) {
+    for Need { text, topic, entry } in needs_of(standing, state.powers(user, standing)) {
+      since = db.time_of_entry(user, number, entry)
+      chores.push(Chore { number, address: standing.details.address, text, topic, since })
+    }
+  }
+
+  chores.sorted_by(chore => chore.since)
+}
+
+// `entry` is the one that it has been waiting since.
+data Need { text: Text, topic: Topic, entry: EntryNumber }
+
+fn needs_of(standing: Permit, may: Powers) -> List<Need> {
+  var needs = List<Need>()
+  if may.review and standing.waiting() is [oldest, ..] {
+    count = standing.waiting().size
+    what = if count == 1 { oldest.id.name() } else { "{count} revisions" }
+    needs.push(Need { text: "Review {what}", topic: :drawings, entry: oldest.submitted_in })
+  }
+
+  if may.inspect and standing.open_flags() is [oldest, ..] {
+    text = "Look into {standing.open_flags().size.with_noun("flag", "flags")}"
+    needs.push(Need { text, topic: :inspections, entry: oldest.id.raised_in })
+  }
+
+  if may.manage and standing.is_ready_to_close() {
+    needs.push(Need { text: "Ready to close", topic: :permit, entry: standing.entry_count })
+  }
+
+  if may.submit { needs.append(setbacks(standing)) }
+  needs
+}
+
+fn setbacks(standing: Permit) -> List<Need> {
+  var needs = List<Need>()
+  for revision in standing.latest_revisions() {
+    if revision.status is :returned and revision.decided_in is some(entry) {
+      needs.push(Need { text: "{revision.id.name()} was returned", topic: :drawings, entry })
+    }
+  }
+
+  for kind in standing.required {
+    if standing.latest_result(kind) is some(latest) and latest.outcome is :failed {
+      needs.push(Need { text: "{kind.title} failed", topic: :inspections, entry: latest.id })
+    }
+  }
+
+  needs
+}
