@@ -69,6 +69,7 @@ fieldset[name=code] { display: contents }
 [role=tabpanel] { display: grid; grid-template-columns: minmax(0, 1fr); gap: 0.9rem }
 [role=tabpanel] h2 { margin: 0 }
 [role=tabpanel] > :is(ul, .sheets, .requirements) { margin-block-end: 1rem }
+.periods { display: grid; gap: 0.6rem; margin-block: 1rem; padding: 0; list-style: none }
 .drawer { width: min(44rem, 100vw); max-width: none }
 
 /* Things that somebody has to act on. */

@@ -12,6 +12,7 @@ import ./record/drawings { Sheet }
 import ./record/findings { Findings }
 import ./record/history { HistoryLine }
 import ./record/stamp { Stamp, stamp_of }
+import ./record/timeline { Period }
 import ./state { Powers, State }
 
 pub data Record {
@@ -22,6 +23,7 @@ pub data Record {
   closed: Stamp?,
   sheets: List<Sheet>,
   in_force: List<SheetRevision>,
+  periods: List<Period>,
   findings: Findings,
   obstacles: List<Text>,  // to closing it
   history: List<HistoryLine>,
@@ -31,9 +33,13 @@ pub data Record {
 // Which part of the history a record is made from.
 pub type Viewpoint = present | end_of(Date) | just_after(Stamp)
 
+// The stretch of time that a permit's chart covers. Its ends are the same from any viewpoint.
+pub data Axis { start: Moment, end: Moment, shown_until: Moment }
+
 pub data PermitPage {
   record: Record?,  // none for a day before the permit was issued
   viewpoint: Viewpoint,
+  axis: Axis,
   may_see_notes: Bool,
   today: Date,
   entry_days: List<Date>,  // the day of each entry in the whole history
@@ -65,7 +71,15 @@ export query show(
     record_of(number, standing, known, may)
   })
 
-  PermitPage { record, viewpoint, may_see_notes: state.may_see_notes(user), today, entry_days }
+  axis = axis_of(entries, today, viewpoint)
+  PermitPage {
+    record,
+    viewpoint,
+    axis,
+    may_see_notes: state.may_see_notes(user),
+    today,
+    entry_days,
+  }
 }
 
 fn viewpoint_of(entries: [Entry], today: Date, day: Date?, entry: Int?) -> Viewpoint {
@@ -77,6 +91,18 @@ fn viewpoint_of(entries: [Entry], today: Date, day: Date?, entry: Int?) -> Viewp
   if day is some(chosen) and chosen < today { :end_of(chosen) } else { :present }
 }
 
+fn axis_of(entries: [Entry], today: Date, viewpoint: Viewpoint) -> Axis {
+  (first, last) = (entries[0], entries[entries.size - 1])
+  end = calendar.end_of(if last.act is :closed { calendar.day_of(last.at) } else { today })
+  shown_until = match viewpoint {
+    :present => end
+    :end_of(past_day) => calendar.end_of(past_day)
+    :just_after(latest) => latest.at
+  }
+
+  Axis { start: calendar.start_of(calendar.day_of(first.at)), end, shown_until }
+}
+
 fn record_of(number: Str, standing: Permit, entries: [Entry], may: Powers) -> Record {
   Record {
     number,
@@ -86,6 +112,7 @@ fn record_of(number: Str, standing: Permit, entries: [Entry], may: Powers) -> Re
     closed: standing.closed_in.map(it => stamp_of(entries, it)),
     sheets: drawings.sheets_of(standing, entries),
     in_force: standing.drawings_in_force(),
+    periods: timeline.periods_of(entries),
     findings: findings.findings_of(standing, entries),
     obstacles: standing.obstacles(),
     history: history.lines_of(entries),

@@ -11,7 +11,7 @@ test "the sheets show what's in force, and not what's waiting or was returned" w
   play(() => {
     load_samples()
     tab = sample_user("dunmore").open_tab("/permits/{larkspur_lane}")
-    expect tab.texts(css(".sheet-number")) == ["A-101", "A-201", "E-101", "S-101", "S-201"]
+    expect tab.texts(css(".sheets .sheet-number")) == ["A-101", "A-201", "E-101", "S-101", "S-201"]
     expect tab.texts(css(tags)) == ["Rev 2", "Rev 0", "Rev 0", "Rev 1", "Rev 0"]
     expect tab.texts(css(".sheets .reason"))[..2] == [
       "10 ft kitchen opening, with a triple LVL header on new posts. Submitted by Carl Dunmore, Feb 16, 2027",
@@ -33,6 +33,8 @@ test "a sheet's drawer has its revisions, and the inspections that checked it" w
     load_samples()
     tab = sample_user("technician").open_tab("/permits/{larkspur_lane}")
     tab.click("S-101")
+    expect tab.texts(css(".periods li"))
+      == ["Rev 1 in force since Jan 6, 2027", "Rev 0 in force from Dec 21, 2026 to Jan 6, 2027"]
     expect tab.texts(css(".drawer .summary")) == [
       "Foundation passed",
       "Flag on Footing cleared",

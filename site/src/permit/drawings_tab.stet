@@ -2,14 +2,15 @@
 import icons { Icon }
 import widgets/dialog
 import ../../../src/record/drawings { Sheet }
-import ../../../src/records { Record }
+import ../../../src/records { Axis, Record }
 import ../../../src/state { Powers }
 import ./drawing_dialogs { DrawingDialog, DrawingTask }
 import ./history_list { HistoryList }
 import ./parts { Reasoned, RevisionTag }
 import ./sheet_table { SheetTable }
+import ./timeline_chart { TimelineChart, period_text }
 
-pub view DrawingsTab(record: Record) {
+pub view DrawingsTab(record: Record, axis: Axis) {
   var opened: Text? = none
   var chosen: DrawingTask? = none
   live proposed = record.sheets.filter(sheet => sheet.latest.status is :waiting | :returned)
@@ -37,6 +38,7 @@ pub view DrawingsTab(record: Record) {
       <SheetButtons sheet={sheet} may={record.may} on.choose={@chosen = value}/>
     }
   </SheetTable>
+  if not record.periods.is_empty() { <TimelineChart record={record} axis={axis}/> }
 
   if @chosen is some(chosen) {
     <DrawingDialog record={record} chosen={chosen} on.close={@chosen = none}/>
@@ -129,13 +131,16 @@ view SheetDrawer(record: Record, sheet: Sheet, on.close) {
         <Icon name={icons.x}/>
       </button>
     </header>
-    <p class="row">
-      if sheet.in_force is some(revision) {
-        <span>"In force: " <RevisionTag label={revision.id.label}/></span>
-      } else {
-        "No revision is in force."
+    if sheet.in_force is none { <p>"No revision is in force."</p> }
+    <ul class="periods">
+      for period in record.periods.reversed()
+          if period.revision.sheet == sheet.number
+          key period.entry {
+        <li class.muted={period.until is not none}>
+          <RevisionTag label={period.revision.label}/> " {period_text(period)}"
+        </li>
       }
-    </p>
+    </ul>
     <HistoryList lines={@lines}/>
   </dialog.Sheet>
 }

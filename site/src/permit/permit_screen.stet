@@ -43,7 +43,7 @@ view PermitScreen(
     </tabs.Tabs>
     <tabs.Panel id="parts">
       match @shown_part {
-        :drawings => <DrawingsTab record={record}/>
+        :drawings => <DrawingsTab record={record} axis={@page.axis}/>
         :inspections => <InspectionsTab record={record}/>
         :history => <HistoryTab lines={record.history}/>
         :notes => <NotesTab number={number} viewpoint={@page.viewpoint}/>
