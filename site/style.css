@@ -70,6 +70,7 @@ fieldset[name=code] { display: contents }
 [role=tabpanel] h2 { margin: 0 }
 [role=tabpanel] > :is(ul, .sheets, .requirements) { margin-block-end: 1rem }
 .periods { display: grid; gap: 0.6rem; margin-block: 1rem; padding: 0; list-style: none }
+[role=tab] .badge { margin-inline-start: 0.4rem }
 .drawer { width: min(44rem, 100vw); max-width: none }
 
 /* Things that somebody has to act on. */
@@ -96,6 +97,7 @@ fieldset[name=code] { display: contents }
 /* Forms */
 
 .form-dialog { width: min(34rem, 100vw - 2rem); max-width: none }
+.form-dialog > h2 { margin-block-end: 0.9rem }
 .form-dialog textarea { min-height: 4.5rem }
 .pair { display: grid; grid-template-columns: 1fr 1fr; gap: 0.75rem }
 .choices { display: grid; gap: 0.4rem }

@@ -83,7 +83,7 @@ test "an inspector passes framing, clears the flag that a revision raises, and s
     tab.type("What you found", "As drawn.")
     tab.click("Record it")
     expect tab.is_visible("Tick each sheet that you checked.")
-    tab.click("S-101 Rev 0 Plan S-101")
+    tab.click("S-101 Rev 0 · Plan S-101")
     tab.click("Record it")
     expect tab.texts(css(".checked")) == ["S-101 Rev 0"]
 
@@ -113,7 +113,7 @@ test "an inspector is stopped if a revision is approved while their form is open
     office.put_in_force(number, "A-101", "0")
     tab = office.ian.open_tab("/permits/{number}?part=inspections")
     tab.click("Record Framing")
-    tab.click("A-101 Rev 0 Plan A-101")
+    tab.click("A-101 Rev 0 · Plan A-101")
     tab.click("Pass")
     tab.type("What you found", "As drawn.")
 

@@ -25,6 +25,7 @@ test "each inspection shows its latest result, and the flags that were open that
       "Framing, passed Feb 1, 2027: A-101 went from Rev 0 to Rev 2",
       "Rough electrical, passed Feb 4, 2027: A-101 went from Rev 0 to Rev 2",
     ]
+    expect tab.texts(css("[role=tab] .badge")) == ["1 waiting", "2 flags"]
     expect tab.has_text(css(".cleared-flags"), "Cleared by Imani Brooks, Jan 11, 2027")
     expect tab.texts(css(".other-results .row")) == ["Framing failed Replaced by a later result"]
 

@@ -27,6 +27,8 @@ pub view DateBar(page: PermitPage, day: Date?, on.choose: Date?) {
     <div class="controls">
       if @is_past {
         <button class="small" on.click={choose(none)}>"Back to today"</button>
+      } else {
+        <label for="day">"Choose a past date"</label>
       }
       <button
         class="icon small"
@@ -37,6 +39,7 @@ pub view DateBar(page: PermitPage, day: Date?, on.choose: Date?) {
         <Icon name={icons.chevron_left}/>
       </button>
       <input
+        id="day"
         type="date"
         aria-label="As it stood on"
         data-never-store=""

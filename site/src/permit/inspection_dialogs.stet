@@ -65,7 +65,7 @@ pub view InspectionDialog(record: Record, chosen: InspectionTask, on.close) {
 view ResultDialog(record: Record, kind: InspectionKind, on.close) {
   live drawings = calls.deciding_on(record.in_force)
 
-  <FormDialog title="Record a {kind.title} result" on.close={on.close()}>
+  <FormDialog title="Record the {kind.title} inspection" on.close={on.close()}>
     <form
       key={kind}
       on.submit={
@@ -85,7 +85,7 @@ view ResultDialog(record: Record, kind: InspectionKind, on.close) {
           revision = sheet.in_force else continue
           <label>
             <input type="checkbox" name="sheets" value={sheet.number}/>
-            <span><span class="sheet-number">{revision.id.name()}</span> " {sheet.title}"</span>
+            <span><span class="sheet-number">{revision.id.name()}</span> " · {sheet.title}"</span>
           </label>
         }
       </fieldset>

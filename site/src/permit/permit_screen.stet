@@ -1,7 +1,7 @@
 // One permit's record. The date that's chosen is kept in the address, so it can be sent as a link.
 import time { Date }
 import widgets/tabs
-import ../../../src/records
+import ../../../src/records { Record }
 import ../layout { Shell }
 import ./close_out { CloseOut }
 import ./date_bar { DateBar }
@@ -39,7 +39,7 @@ view PermitScreen(
       selected={@shown_part}
       on.select={@part = value}
     >
-      view label(choice) { {choice.title} }
+      view label(choice) { <PartLabel part={choice} record={record}/> }
     </tabs.Tabs>
     <tabs.Panel id="parts">
       match @shown_part {
@@ -51,5 +51,17 @@ view PermitScreen(
     </tabs.Panel>
   } else {
     <p class="empty">"This permit hadn't been issued yet."</p>
+  }
+}
+
+// A tab's name, and how much behind it is waiting for someone.
+view PartLabel(part: Part, record: Record) {
+  live waiting = record.sheets.count(sheet => sheet.latest.status is :waiting)
+  live flags = record.findings.flags.count(flag => flag.cleared is none)
+
+  {part.title}
+  if part is :drawings and @waiting > 0 { <span class="badge warning">"{@waiting} waiting"</span> }
+  if part is :inspections and @flags > 0 {
+    <span class="badge warning">{@flags.with_noun("flag", "flags")}</span>
   }
 }

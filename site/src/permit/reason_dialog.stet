@@ -49,7 +49,7 @@ pub view ReasonField(label: Str, usual_reason: Str = "", ...textarea) {
 
 pub view FormButtons(accept: Str, on.cancel) {
   <small class="muted">
-    "This goes in the permanent history under your name, and the contractor can read it."
+    "This goes in the permanent history under your name. Staff and the contractor can read it."
   </small>
   <footer>
     <button type="button" on.click={on.cancel()}>"Cancel"</button>

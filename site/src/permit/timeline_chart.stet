@@ -37,9 +37,7 @@ pub view TimelineChart(record: Record, axis: Axis) {
     }
     <div class="ticks" aria-hidden="true">
       for at in ticks(axis) key at {
-        <span style.left="{percent(axis, at)}%">
-          {locale.moment_date(at, :month_and_day, zone: town.time_zone)}
-        </span>
+        <span style.left="{percent(axis, at)}%">{tick_text(axis, at)}</span>
       }
     </div>
   </div>
@@ -91,4 +89,9 @@ fn ticks(axis: Axis) -> List<Moment> {
   days = max(1, (axis.end - axis.start + 12h).ms() / 24h.ms())
   step = days.ceil_div(5)
   List.filled_by(days.ceil_div(step), i => axis.start + 24h * (i * step) + 12h)
+}
+
+fn tick_text(axis: Axis, at: Moment) -> Text {
+  needs_year = axis.end - axis.start > 24h * 300
+  locale.moment_date(at, if needs_year { :short } else { :month_and_day }, zone: town.time_zone)
 }
