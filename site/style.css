@@ -71,6 +71,7 @@ fieldset[name=code] { display: contents }
 [role=tabpanel] > :is(ul, .sheets, .requirements) { margin-block-end: 1rem }
 .periods { display: grid; gap: 0.6rem; margin-block: 1rem; padding: 0; list-style: none }
 [role=tab] .badge { margin-inline-start: 0.4rem }
+.drawing-link { display: inline-flex; justify-self: start; align-items: center; gap: 0.3rem; font-size: 0.9em; overflow-wrap: anywhere }
 .drawer { width: min(44rem, 100vw); max-width: none }
 
 /* Things that somebody has to act on. */

@@ -20,9 +20,9 @@ pub fn State.history_for(self, user: User, number: Str) -> List<Entry> {
   @history.all().under(number).values()
 }
 
-pub fn State.time_of_entry(self, user: User, number: Str, position: Int) -> Moment {
+pub fn State.entry_for(self, user: User, number: Str, position: Int) -> Entry {
   _ = @visible_permit(user.id, role_of(user), number)
-  @history.get((number, position))?.at else fail calls.not_found()
+  @history.get((number, position)) else fail calls.not_found()
 }
 
 // A contractor gets the same answer for someone else's permit as for one that doesn't exist.
@@ -111,13 +111,21 @@ pub fn State.issue(
 ) -> Text {
   check_role(tx, :technician)
   number = @next_number("BP", tx.now)
-  @history.insert((number, 1), @signed(tx, :issued(details, required), reason))
+  first = Entry { at: tx.now, author: @author(tx), act: :issued(details, required), reason }
+  @history.insert((number, 1), first)
   @permits.insert(number, Permit { details, required })
   number
 }
 
 // Adds an entry to a permit's history. Every change to a permit is made here.
-pub fn State.record(edit self, tx: Tx, number: Str, act: Act, reason: Reason) {
+pub fn State.record(
+  edit self,
+  tx: Tx,
+  number: Str,
+  act: Act,
+  reason: Reason,
+  drawing: SavedFile? = none,
+) {
   // The rules would all hold if no permit could ever be closed, so this says exactly when one can.
   claim if act is :closed {
     succeeds
@@ -133,12 +141,9 @@ pub fn State.record(edit self, tx: Tx, number: Str, act: Act, reason: Reason) {
   refusals.check_act(standing, act)
 
   standing.apply(act)
-  @history.insert((number, standing.entry_count), @signed(tx, act, reason))
+  added = Entry { at: tx.now, author: @author(tx), act, reason, drawing }
+  @history.insert((number, standing.entry_count), added)
   @permits.put(number, standing)
-}
-
-fn State.signed(self, tx: Tx, act: Act, reason: Reason) -> Entry {
-  Entry { at: tx.now, author: @author(tx), act, reason }
 }
 
 fn State.author(self, tx: Tx) -> Author {

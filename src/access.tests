@@ -4,7 +4,7 @@ import server/scenarios { anonymous }
 import server/two_worlds
 import /share/inspection_kind { InspectionKind }
 import ./account { joined, signed_in }
-import ./helpers { Office, open_office, porch_for, rev, submitting }
+import ./helpers { Office, open_office, porch_for, rev, submitting, submitting_file }
 import ./main { play }
 import ./people { invited }
 import ./permits
@@ -114,7 +114,11 @@ fn start_job(office: Office, name: Str) {
   office.put_in_force(number, "A-1", "1")
   office.inspect(number, :footing, :failed, [rev("A-1", "1")])
   office.ian.send(Server.notes.add(number, "About {name}"))
-  for sheet in ["A-2", "A-3"] { office.cal.send(submitting(number, sheet, "0")) }
+  for sheet in ["A-2", "A-3"] {
+    office.cal.send(submitting_file(number, sheet, "0", "%PDF-1.7 {name}"))
+  }
+
+  expect office.cal.get("/drawings/{number}/8").status() == 200
   office.cal.send(Server.sheets.withdraw(number, rev("A-3", "0"), "Sent by mistake."))
 }
 

@@ -50,6 +50,21 @@ pub fn submitting(number: Str, sheet: SheetNumber, label: RevisionLabel) -> Expo
   Server.sheets.submit(number, sheet, label, "Plan {sheet}", "Change {label} to {sheet}.")
 }
 
+pub fn submitting_file(
+  number: Str,
+  sheet: SheetNumber,
+  label: RevisionLabel,
+  bytes: [u8],
+) -> ExportCall<()> {
+  file = calls.Upload<25_000_000> {
+    client_file_name: "{sheet}.pdf",
+    client_content_type: "application/pdf",
+    bytes,
+  }
+
+  Server.sheets.submit(number, sheet, label, "Plan {sheet}", "With its file.", file)
+}
+
 // Has Cal record a revision, and Rae approve it.
 pub fn Office.put_in_force(self, number: Str, sheet: SheetNumber, label: RevisionLabel) {
   @cal.send(submitting(number, sheet, label))

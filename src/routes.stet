@@ -1,6 +1,7 @@
 // The server's routes.
 import server/backend
 import server/http
+import server/verbs { Verbs }
 import ./account
 import ./account_mail
 import ./inspections
@@ -33,8 +34,12 @@ pub fn add(edit router: backend.Router) {
   register.add_routes(edit router)
   reset.add_routes(edit router)
   samples.add_routes(edit router)
-  sheets.add_routes(edit router)
   worklist.add_routes(edit router)
+
+  // A drawing may be sent from a building site, on a slow connection.
+  router.with(http.Options { time_limit: 5m }, group => sheets.add_routes(edit group))
+  router.stream("GET /drawings/:number/:entry", sheets.send_drawing)
+
   backend.add_sign_out(edit router, database)
   router.background(() => account_mail.send_codes(database))
   router.background(() => account_mail.send_links(database))

@@ -1,22 +1,57 @@
 // What contractors and reviewers do to a permit's drawings. A revision never changes once it's
 // recorded, so naming it says exactly what a decision is about.
-import server/backend { Tx }
+import calls { Upload }
+import server/backend { After, Request, Tx, User }
+import server/backend_uploads { SavedFile }
+import server/http
 import /share/sheet_revision { SheetRevision }
 import ./model/texts { Line, Reason, RevisionLabel, SheetNumber }
-import ./state { State }
+import ./state { database, State }
 
 // A sheet's first revision adds it to the permit.
 export mutation submit(
-  edit db: State,
-  edit tx: Tx,
+  _user: User,
   number: Text,
   sheet: SheetNumber,
   label: RevisionLabel,
   title: Line,
   reason: Reason,
-) {
+  drawing: Upload<25_000_000>? = none,
+) -> After<Submission, ()> {
   revision = SheetRevision { sheet: sheet.upper_ascii(), label: label.upper_ascii() }
-  db.record(tx, number, :submitted(revision, title), reason)
+  After(Submission { number, revision, title, reason, drawing })
+}
+
+data Submission {
+  number: Text,
+  revision: SheetRevision,
+  title: Line,
+  reason: Reason,
+  drawing: Upload<25_000_000>?,
+}
+
+Submission is backend_uploads.Change {
+  fn save(self, _user: User, edit db: State, edit tx: Tx, file: SavedFile?) {
+    if file is some(sent) and not sent.is_picture() and sent.media_type != "application/pdf" {
+      fail calls.invalid("Choose a PDF or a picture.", field: "drawing")
+    }
+
+    db.record(tx, @number, :submitted(@revision, @title), @reason, file)
+  }
+}
+
+// Sends the file that came with an entry, to those who may see its permit.
+pub fn send_drawing(
+  caller: http.SignedIn<Text>,
+  edit out: http.Stream,
+  request: Request,
+  number: Str,
+  entry: Int,
+) {
+  folder = database.upload_folder()
+  backend_uploads.send(request, caller, database.state(), folder, edit out, (db, user) => {
+    db.entry_for(user, number, entry).drawing else fail calls.not_found()
+  })
 }
 
 export mutation withdraw(

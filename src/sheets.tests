@@ -1,8 +1,8 @@
 import tasks
 import test_tabs { css }
-import server/scenarios { wait }
+import server/scenarios { anonymous, kill, start, wait }
 import ./account { signed_in }
-import ./helpers { open_office, record_for, refusal, rev, submitting }
+import ./helpers { open_office, record_for, refusal, rev, submitting, submitting_file }
 import ./main { play }
 import ./people { invited }
 
@@ -193,5 +193,44 @@ test "an approval is saved whole and once, even if the server crashes or its dis
     lines = record_for(office.rae, number).history
     expect lines.size == 6
     expect lines[5].effects == ["Supersedes Rev 0.", "Flags the Framing pass in entry 4."]
+  })
+}
+
+// ## Files
+
+test "a revision's file is kept after it's superseded, for those who may see the permit"
+    with test_tabs {
+  play(() => {
+    (office, (dee, _)) = (open_office(), invited("dee"))
+    number = office.issue()
+    tab = office.cal.open_tab("/permits/{number}")
+    tab.click("Add a sheet")
+    tab.type("Sheet number", "A-101")
+    tab.type("Sheet title", "Floor plan")
+    tab.add_file("plan.pdf", "application/pdf", "%PDF-1.7 first")
+    tab.type(css("[name=drawing]"), "plan.pdf")
+    tab.click("Submit for review")
+    address = tab.attribute("plan.pdf", "href") else panic("it's a link")
+
+    office.rae.send(Server.sheets.approve(number, rev("A-101", "0"), "Complies."))
+    office.cal.send(submitting_file(number, "A-101", "1", "%PDF-1.7 second"))
+    office.rae.send(Server.sheets.approve(number, rev("A-101", "1"), "Complies."))
+    tab.reload()
+    expect tab.attribute("A-101.pdf", "href") == "/drawings/{number}/4"
+
+    kill()
+    start([])
+    expect office.ian.get(address).contains("%PDF-1.7 first")
+    expect dee.get(address).status() == 404 and anonymous().get(address).status() == 401
+  })
+}
+
+test "a file that isn't a drawing is refused, with its revision" {
+  play(() => {
+    office = open_office()
+    number = office.issue()
+    expect refusal(office.cal, submitting_file(number, "A-101", "0", "<script></script>"))
+      == "Choose a PDF or a picture."
+    expect record_for(office.cal, number).sheets.is_empty()
   })
 }

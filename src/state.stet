@@ -5,6 +5,7 @@ part rules
 
 import calls
 import server/backend { User }
+import server/backend_uploads { SavedFile }
 import server/members
 import server/private_rows { Private }
 import server/saved_state { Tx }
@@ -62,6 +63,7 @@ pub const store_options: saved_state.Options = saved_state.Options {
 pub State is saved_state.Stored {
   keeps_members = true
   keeps_jobs = true
+  keeps_files = true
   staff_role = Role.technician.rank()  // Only the exports that manage accounts take `Staff`.
 
   // This runs after every change, whichever mutation made it, and nothing is saved if a rule is

@@ -12,7 +12,7 @@ export query mine(user: User, db: State) -> List<Chore> {
   var chores = List<Chore>()
   for (number, standing) in db.permits_for(user) {
     for Need { text, topic, entry } in needs_of(standing, state.powers(user, standing)) {
-      since = db.time_of_entry(user, number, entry)
+      since = db.entry_for(user, number, entry).at
       chores.push(Chore { number, address: standing.details.address, text, topic, since })
     }
   }

@@ -1,5 +1,6 @@
 // The entries that a permit's history is made of. They're the record, and all else about a permit
 // is worked out from them.
+import server/backend_uploads { SavedFile }
 import /share/inspection_kind { InspectionKind }
 import /share/sheet_revision { SheetRevision }
 import ../roles { Role }
@@ -52,4 +53,10 @@ pub table Act.role(self) -> Role {
 // The name and role are as they were at the time, so a later promotion doesn't rewrite history.
 pub data Author { id: Text, name: Text, role: Role }
 
-pub data Entry { at: Moment, author: Author, act: Act, reason: Reason }
+pub data Entry {
+  at: Moment,
+  author: Author,
+  act: Act,
+  reason: Reason,
+  drawing: SavedFile? = none,  // the file that came with a revision
+}

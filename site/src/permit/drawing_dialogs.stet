@@ -6,6 +6,7 @@ import ../../../src/record/drawings { RevisionRecord, Sheet }
 import ../../../src/records { Record }
 import ../../../src/sheets
 import ../layout { Field }
+import ./drawing_link { DrawingLink }
 import ./parts { Reasoned }
 import ./reason_dialog { FormButtons, FormDialog, ReasonDialog, ReasonField }
 
@@ -43,6 +44,7 @@ pub view DrawingDialog(record: Record, chosen: DrawingTask, on.close) {
       on.close={on.close()}
     >
       <Reasoned verb="Submitted" stamp={revision.submitted}/>
+      <DrawingLink number={@number} submitted={revision.submitted}/>
       <FlagWarning record={record} revision={revision.id}/>
     </ReasonDialog>
     :send_back(revision) => <ReasonDialog
@@ -123,6 +125,12 @@ view SubmitDialog(number: Str, sheet: read Sheet?, on.close) {
         label="Description of the change"
         usual_reason={if sheet is none { "Issued for permit." } else { "" }}
         autofocus={sheet is not none}
+      />
+      <Field
+        label="The drawing, as a PDF or a picture of up to 25 MB (optional)"
+        name="drawing"
+        type="file"
+        accept="application/pdf,image/*"
       />
       <FormButtons accept="Submit for review" on.cancel={on.close()}/>
     </form>

@@ -5,6 +5,7 @@ import ../../../src/record/drawings { Sheet }
 import ../../../src/records { Axis, Record }
 import ../../../src/state { Powers }
 import ./drawing_dialogs { DrawingDialog, DrawingTask }
+import ./drawing_link { DrawingLink }
 import ./history_list { HistoryList }
 import ./parts { Reasoned, RevisionTag }
 import ./sheet_table { SheetTable }
@@ -19,7 +20,7 @@ pub view DrawingsTab(record: Record, axis: Axis) {
     <h2>"Not approved"</h2>
     <ul class="attention proposals">
       for sheet in @proposed key sheet.number {
-        <Proposal sheet={sheet} may={record.may} on.choose={@chosen = value}/>
+        <Proposal record={record} sheet={sheet} on.choose={@chosen = value}/>
       }
     </ul>
   }
@@ -30,7 +31,7 @@ pub view DrawingsTab(record: Record, axis: Axis) {
       <button on.click={@chosen = :add_sheet}><Icon name={icons.plus}/>"Add a sheet"</button>
     }
   </header>
-  <SheetTable sheets={record.sheets}>
+  <SheetTable record={record}>
     view name(sheet) {
       <button class="link sheet-number" on.click={@opened = sheet.number}>{sheet.number}</button>
     }
@@ -67,7 +68,8 @@ view SheetButtons(sheet: Sheet, may: Powers, on.choose: DrawingTask) {
 }
 
 // A sheet's latest revision, which is waiting for review or has been returned.
-view Proposal(sheet: Sheet, may: Powers, on.choose: DrawingTask) {
+view Proposal(record: Record, sheet: Sheet, on.choose: DrawingTask) {
+  live may = record.may
   live revision = sheet.latest
   live name = @revision.id.name()
 
@@ -82,11 +84,12 @@ view Proposal(sheet: Sheet, may: Powers, on.choose: DrawingTask) {
         }
       </p>
       <Reasoned verb="Submitted" stamp={@revision.submitted}/>
+      <DrawingLink number={record.number} submitted={@revision.submitted}/>
       if @revision.decided is some(decision) {
         <Reasoned verb="Returned" stamp={decision}/>
       }
     </div>
-    if @revision.status is :waiting and may.review {
+    if @revision.status is :waiting and @may.review {
       <div class="row">
         <button aria-label="Return {@name}" on.click={on.choose(:send_back(@revision))}>
           "Return"
@@ -99,11 +102,11 @@ view Proposal(sheet: Sheet, may: Powers, on.choose: DrawingTask) {
           "Approve"
         </button>
       </div>
-    } else if @revision.status is :waiting and may.submit {
+    } else if @revision.status is :waiting and @may.submit {
       <button aria-label="Withdraw {@name}" on.click={on.choose(:withdraw(@revision))}>
         "Withdraw"
       </button>
-    } else if may.submit {
+    } else if @may.submit {
       <button
         class="primary"
         aria-label="Resubmit {sheet.number}"
@@ -141,6 +144,6 @@ view SheetDrawer(record: Record, sheet: Sheet, on.close) {
         </li>
       }
     </ul>
-    <HistoryList lines={@lines}/>
+    <HistoryList number={record.number} lines={@lines}/>
   </dialog.Sheet>
 }

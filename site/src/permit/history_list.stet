@@ -2,6 +2,7 @@
 import icons { Icon }
 import ../../../src/record/history { HistoryLine, Topic }
 import ../dates { day_text, time_text }
+import ./drawing_link { DrawingLink }
 
 table topic_title(topic: Topic?) -> Str {
   none               => "Everything"
@@ -10,7 +11,7 @@ table topic_title(topic: Topic?) -> Str {
   some(:inspections) => "Inspections"
 }
 
-pub view HistoryTab(lines: [HistoryLine]) {
+pub view HistoryTab(number: Str, lines: [HistoryLine]) {
   var topic: Topic? = none
   live choices: List<Topic?> = [none, :drawings, :inspections, :permit]
   live shown = lines.filter(line => @topic is none or @topic == line.topic).reversed()
@@ -32,16 +33,16 @@ pub view HistoryTab(lines: [HistoryLine]) {
     </div>
   </header>
   if @shown.is_empty() { <p class="empty">"There are no entries of that kind."</p> }
-  <HistoryList lines={@shown}/>
+  <HistoryList number={number} lines={@shown}/>
 }
 
-pub view HistoryList(lines: [HistoryLine]) {
+pub view HistoryList(number: Str, lines: [HistoryLine]) {
   <ol class="history">
-    for line in lines key line.stamp.entry { <HistoryRow line={line}/> }
+    for line in lines key line.stamp.entry { <HistoryRow number={number} line={line}/> }
   </ol>
 }
 
-view HistoryRow(line: HistoryLine) {
+view HistoryRow(number: Str, line: HistoryLine) {
   live stamp = line.stamp
 
   <li>
@@ -63,6 +64,7 @@ view HistoryRow(line: HistoryLine) {
         }
       </p>
       <p class="reason">{@stamp.reason}</p>
+      <DrawingLink number={number} submitted={@stamp}/>
       for i, effect in line.effects key i {
         <p class="effect"><Icon name={icons.corner_down_right}/>{effect}</p>
       }

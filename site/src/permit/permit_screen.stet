@@ -45,7 +45,7 @@ view PermitScreen(
       match @shown_part {
         :drawings => <DrawingsTab record={record} axis={@page.axis}/>
         :inspections => <InspectionsTab record={record}/>
-        :history => <HistoryTab lines={record.history}/>
+        :history => <HistoryTab number={number} lines={record.history}/>
         :notes => <NotesTab number={number} viewpoint={@page.viewpoint}/>
       }
     </tabs.Panel>

@@ -1,10 +1,12 @@
 // The sheets, each with the revision that's in force.
 import extra/data_table { Query }
 import ../../../src/record/drawings { RevisionRecord, Sheet }
+import ../../../src/records { Record }
+import ./drawing_link { DrawingLink }
 import ./parts { Reasoned, RevisionTag }
 
 // `name` draws a sheet's number, and `buttons` what can be done to it.
-pub view SheetTable(sheets: List<Sheet>, name: view(Sheet), buttons: view(Sheet)) {
+pub view SheetTable(record: Record, name: view(Sheet), buttons: view(Sheet)) {
   var query = Query { page_size: 1_000 }
   live columns = [
     data_table.column("number", "Sheet", width: 220, cell_class: "wrap"),
@@ -14,8 +16,13 @@ pub view SheetTable(sheets: List<Sheet>, name: view(Sheet), buttons: view(Sheet)
     data_table.actions_column("Actions", width: 96),
   ]
 
-  live table =
-    data_table.table(sheets, sheet => sheet.number, @columns, @query, on.query: @query = value)
+  live table = data_table.table(
+    record.sheets,
+    sheet => sheet.number,
+    @columns,
+    @query,
+    on.query: @query = value,
+  )
 
   <data_table.Table
     table={@table}
@@ -29,7 +36,7 @@ pub view SheetTable(sheets: List<Sheet>, name: view(Sheet), buttons: view(Sheet)
       } else if field == "actions" {
         buttons(sheet)
       } else if sheet.in_force is some(revision) {
-        <InForceCell revision={revision} field={field}/>
+        <InForceCell number={record.number} revision={revision} field={field}/>
       } else if field == "in_force" {
         <span class="muted">"None"</span>
       }
@@ -38,10 +45,13 @@ pub view SheetTable(sheets: List<Sheet>, name: view(Sheet), buttons: view(Sheet)
   if @table.page_count > 1 { <data_table.Footer table={@table}/> }
 }
 
-view InForceCell(revision: RevisionRecord, field: Str) {
+view InForceCell(number: Str, revision: RevisionRecord, field: Str) {
   match field {
     "in_force" => <RevisionTag label={revision.id.label}/>
-    "change" => <Reasoned verb="Submitted" stamp={revision.submitted}/>
+    "change" => <div>
+      <Reasoned verb="Submitted" stamp={revision.submitted}/>
+      <DrawingLink number={number} submitted={revision.submitted}/>
+    </div>
     else => if revision.decided is some(approval) { <Reasoned verb="Approved" stamp={approval}/> }
   }
 }
