@@ -1,4 +1,4 @@
-import test_tabs { open_tab }
+import test_tabs { css }
 import server/scenarios { TestClient, anonymous, checkpoint }
 import ./account { mailed_code, signed_in }
 import ./main { play }
@@ -24,6 +24,7 @@ test "an admin invites someone as a technician, demotes them, and disables them"
   play(() => {
     (office, since) = (signed_in("admin").open_tab("/account"), checkpoint())
     office.click("People")
+    office.click("Invite someone")
     office.type("Their name", "ann")
     office.type("Their email", "ann@example.com")
     office.type("Their role", "technician")
@@ -32,10 +33,31 @@ test "an admin invites someone as a technician, demotes them, and disables them"
 
     ann = signed_in("ann")
     expect ann.send(Server.people.list()).size == 2
-    office.click("Make ann@example.com contractor")
+    office.click("Change ann@example.com")
+    office.click("Make contractor")
     expect ann.send(Server.people.list()) fails e and e.kind is :forbidden
-    office.click("Disable ann@example.com")
+    office.click("Change ann@example.com")
+    office.click("Disable")
+    expect office.texts(css("tbody .role, tbody .status"))
+      == ["admin", "Active", "contractor", "Disabled"]
     expect ann.send(Server.people.list()) fails e and e.kind is :signed_out
+  })
+}
+
+test "a technician withdraws a contractor's invitation, and other staff have no list"
+    with scenarios, test_tabs {
+  play(() => {
+    ((tess, _), (rae, _)) = (invited("tess", :technician), invited("rae", :reviewer))
+    tess.send(Server.people.invite("cal", "cal@example.com", :contractor))
+    tab = tess.open_tab("/people")
+    expect not tab.is_visible("Change rae@example.com")
+    tab.click("Change cal@example.com")
+    tab.click("Withdraw invitation")
+    tab.click("Withdraw it")
+    expect tab.count(css("tbody .role")) == 3
+
+    expect not rae.open_tab("/").is_visible("People")
+    expect rae.send(Server.people.list()) fails e and e.kind is :forbidden
   })
 }
 

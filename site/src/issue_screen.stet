@@ -6,7 +6,7 @@ import ../../src/people
 import ../../src/permits
 import ./contractor_options
 import ./layout { Field, Shell }
-import ./permit/reason_dialog { FormButtons, ReasonField }
+import ./dialogs { FormButtons, ReasonField }
 
 view IssueScreen() at "/issue" in Shell {
   live contractors = await Server.people.contractors()

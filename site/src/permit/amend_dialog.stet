@@ -7,7 +7,7 @@ import ../../../src/permits
 import ../../../src/records { Record }
 import ../contractor_options
 import ../layout { Field }
-import ./reason_dialog { FormButtons, FormDialog, ReasonField }
+import ../dialogs { FormButtons, FormDialog, ReasonField }
 
 pub view AmendDialog(record: Record, on.close) {
   live contractors = Server.people.contractors()

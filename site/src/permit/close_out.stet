@@ -4,7 +4,7 @@ import icons { Icon }
 import ../../../src/permits
 import ../../../src/records { Record }
 import ./amend_dialog { AmendDialog }
-import ./reason_dialog { ReasonDialog }
+import ../dialogs { ReasonDialog }
 
 type PermitTask = amend | close | reopen
 

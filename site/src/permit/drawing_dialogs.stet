@@ -8,7 +8,7 @@ import ../../../src/sheets
 import ../layout { Field }
 import ./drawing_link { DrawingLink }
 import ./parts { Reasoned }
-import ./reason_dialog { FormButtons, FormDialog, ReasonDialog, ReasonField }
+import ../dialogs { FormButtons, FormDialog, ReasonDialog, ReasonField }
 
 // Each holds what the person was looking at. If that's decided by someone else meanwhile, their
 // dialog stays, and the server tells them what happened.

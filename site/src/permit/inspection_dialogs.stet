@@ -7,7 +7,7 @@ import ../../../src/permits
 import ../../../src/record/findings { FlagRecord, ResultRecord }
 import ../../../src/records { Record }
 import ./parts { Reasoned }
-import ./reason_dialog { FormButtons, FormDialog, ReasonDialog, ReasonField }
+import ../dialogs { FormButtons, FormDialog, ReasonDialog, ReasonField }
 
 pub type InspectionTask =
   | record_result(InspectionKind)

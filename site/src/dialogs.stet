@@ -1,7 +1,7 @@
 // Every entry needs a reason, so nearly every button on a permit opens one of these dialogs.
 import widgets/dialog
 import widgets/toasts
-import ../../../src/model/texts { Reason }
+import ../../src/model/texts { Reason }
 
 // `done` is shown once `on.confirm` has saved the entry. `children` says what will follow from it.
 pub view ReasonDialog(
