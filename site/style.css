@@ -105,3 +105,10 @@ fieldset[name=code] { display: contents }
 .choices.in-columns { grid-template-columns: repeat(auto-fill, minmax(9rem, 1fr)) }
 .choices > .field-error { grid-column: 1 / -1 }
 .row-buttons { display: flex; justify-content: end; gap: 0.35rem }
+
+/* Paper */
+
+@media print {
+  .shell > header, .screen-only { display: none }
+  h2 { break-after: avoid }
+}

@@ -6,6 +6,7 @@ import ./inspections
 import ./main { play }
 import ./people { invited }
 import ./sheets
+import ./notes
 
 with scenarios
 
@@ -134,5 +135,23 @@ test "an entry's number shows the permit just after it, between one day's change
     expect tab.texts(css(".history .summary"))[0] == "A-101 Rev 1 submitted"
     expect refusal(office.tess, Server.records.show(number, none, 7))
       == "This permit has no entry 7."
+  })
+}
+
+test "an extract has the record for the chosen day, oldest entry first, and no notes"
+    with test_tabs {
+  play(() => {
+    office = open_office()
+    number = permit_with_a_past(office)
+    office.ian.send(Server.notes.add(number, "Dog in the yard."))
+    tab = office.tess.open_tab("/permits/{number}")
+    tab.type("As it stood on", "2027-03-01")
+    tab.click("Extract")
+    expect tab.texts(css(".sheets .revision-tag")) == ["Rev 0"]
+    expect tab.texts(css(".history .summary"))
+      == ["Permit issued to cal", "A-101 Rev 0 submitted", "A-101 Rev 0 approved"]
+
+    tab.visit("/permits/{number}/extract")
+    expect tab.count(css(".history li")) == 6 and not tab.screen().contains("Dog")
   })
 }

@@ -5,6 +5,7 @@ import ./layout { Gate }
 import ./account_screen
 import ./issue_screen
 import ./people_screen
+import ./permit/extract_screen
 import ./permit/permit_screen
 import ./register_screen
 import ./reset_screens

@@ -1,6 +1,7 @@
-// Whether a permit can be closed, and the technician's buttons.
+// Whether a permit can be closed, and the buttons that act on the whole permit.
 import calls
 import icons { Icon }
+import router
 import ../../../src/permits
 import ../../../src/records { Record }
 import ./amend_dialog { AmendDialog }
@@ -13,6 +14,9 @@ pub view CloseOut(record: Record) {
 
   <div class="close-out">
     <Readiness record={record}/>
+    <a class="button ghost" href={router.with_current_query("/permits/{record.number}/extract")}>
+      <Icon name={icons.printer}/>"Extract"
+    </a>
     if record.may.manage {
       <button class="ghost" on.click={@chosen = :amend}>"Amend details"</button>
       <button

@@ -31,7 +31,7 @@ pub view DrawingsTab(record: Record, axis: Axis) {
       <button on.click={@chosen = :add_sheet}><Icon name={icons.plus}/>"Add a sheet"</button>
     }
   </header>
-  <SheetTable record={record}>
+  <SheetTable record={record} has_buttons={record.may.submit or record.may.review}>
     view name(sheet) {
       <button class="link sheet-number" on.click={@opened = sheet.number}>{sheet.number}</button>
     }

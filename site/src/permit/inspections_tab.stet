@@ -41,7 +41,7 @@ pub view InspectionsTab(record: Record) {
       <RequireMenu required={@findings.required} on.choose={@chosen = value}/>
     }
   </header>
-  <RequirementTable record={record}>
+  <RequirementTable record={record} has_buttons={record.may.inspect or record.may.manage}>
     view buttons(row) {
       <RequirementButtons row={row} may={record.may} on.choose={@chosen = value}/>
     }

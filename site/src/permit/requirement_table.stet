@@ -6,7 +6,7 @@ import ../../../src/records { Record }
 import ./parts { Reasoned }
 
 // `buttons` draws what can be done about an inspection.
-pub view RequirementTable(record: Record, buttons: view(Requirement)) {
+pub view RequirementTable(record: Record, has_buttons: Bool = false, buttons: view(Requirement)) {
   live columns = [
     data_table.column("kind", "Inspection", sortable: false, width: 160),
     data_table.column("progress", "Result", sortable: false, width: 150, cell_class: "card-top"),
@@ -19,7 +19,7 @@ pub view RequirementTable(record: Record, buttons: view(Requirement)) {
     ),
     data_table.column("remarks", "Remarks", cell_class: "wrap", has_data: false),
     data_table.actions_column("Actions", width: 180),
-  ]
+  ].filter(column => has_buttons or not column.is_actions)
 
   live table = data_table.table(record.findings.required, row => row.kind.name, @columns)
 

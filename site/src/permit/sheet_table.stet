@@ -6,7 +6,12 @@ import ./drawing_link { DrawingLink }
 import ./parts { Reasoned, RevisionTag }
 
 // `name` draws a sheet's number, and `buttons` what can be done to it.
-pub view SheetTable(record: Record, name: view(Sheet), buttons: view(Sheet)) {
+pub view SheetTable(
+  record: Record,
+  has_buttons: Bool = false,
+  name: view(Sheet),
+  buttons: view(Sheet),
+) {
   var query = Query { page_size: 1_000 }
   live columns = [
     data_table.column("number", "Sheet", width: 220, cell_class: "wrap"),
@@ -14,7 +19,7 @@ pub view SheetTable(record: Record, name: view(Sheet), buttons: view(Sheet)) {
     data_table.column("change", "Change", cell_class: "wrap", has_data: false),
     data_table.column("approval", "Approval", cell_class: "wrap", has_data: false),
     data_table.actions_column("Actions", width: 96),
-  ]
+  ].filter(column => has_buttons or not column.is_actions)
 
   live table = data_table.table(
     record.sheets,
