@@ -18,6 +18,7 @@
 .permit-number { font-family: var(--font-figures); font-size: 0.92em; font-weight: 600; white-space: nowrap }
 .role { text-transform: capitalize }
 td small { display: block; color: var(--muted-foreground) }
+td:has(.site) { grid-column: 1 / -1 }
 .short-form { max-width: 32rem }
 .long-form { max-width: 46rem }
 
@@ -39,6 +40,7 @@ td small { display: block; color: var(--muted-foreground) }
     linear-gradient(90deg, #ffffff12 1px, transparent 1px) 0 0 / 28px 28px,
     var(--blueprint);
 }
+.gate-title p { margin: 0 }
 .gate-title svg { width: 3rem; height: 3rem }
 .gate-name { font: 600 clamp(1.8rem, 3.4vw, 2.8rem) / 1.1 var(--font-heading); color: white }
 @media (width < 48rem) { .gate { grid-template: auto 1fr / 1fr } .gate-form { align-content: start } }
@@ -100,6 +102,7 @@ fieldset[name=code] { display: contents }
 .form-dialog { width: min(34rem, 100vw - 2rem); max-width: none }
 .form-dialog > h2 { margin-block-end: 0.9rem }
 .form-dialog textarea { min-height: 4.5rem }
+[role=combobox], label > :has(> [role=combobox]) { width: 100% }
 .pair { display: grid; grid-template-columns: 1fr 1fr; gap: 0.75rem }
 .choices { display: grid; gap: 0.4rem }
 .choices.in-columns { grid-template-columns: repeat(auto-fill, minmax(9rem, 1fr)) }

@@ -32,6 +32,7 @@ view IssueScreen() at "/issue" in Shell {
         "Contractor"
         <combobox.SearchableSelect
           name="contractor_id"
+          placeholder="Search by name or email"
           required
           options={contractor_options.matching(@contractors, @typed)}
           on.search={@typed = value}

@@ -25,7 +25,9 @@ pub view Layout(children: view()) {
 }
 
 // Goes around the screens that need no account.
-pub view Gate(children: view()) in Layout {
+pub view Gate(children: view()) in Layout { <GateFrame>children()</GateFrame> }
+
+pub view GateFrame(children: view()) {
   <main class="gate">
     <div class="gate-title">
       <Icon name={icons.landmark}/>
@@ -42,7 +44,7 @@ pub view Gate(children: view()) in Layout {
 // Goes around the screens that need an account.
 pub view Shell(children: view()) in Layout {
   live me = await Server.account.me()
-  live section = router.segments().first() else "permits"
+  live path = router.segments().first()
 
   task live { await Server.follow_changes() }
 
@@ -53,12 +55,12 @@ pub view Shell(children: view()) in Layout {
         <span>"Permit Drawing Register" <small>{town.name}</small></span>
       </a>
       <nav>
-        <a href="/" aria-current={if @section == "permits" { "page" }}>
+        <a href="/" aria-current={if @path is none | some("permits" | "issue") { "page" }}>
           <Icon name={icons.book_open}/>
           "Register"
         </a>
         if not @me.managed_roles.is_empty() {
-          <a href="/people" aria-current={if @section == "people" { "page" }}>
+          <a href="/people" aria-current={if @path == "people" { "page" }}>
             <Icon name={icons.users}/>
             "People"
           </a>

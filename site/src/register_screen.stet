@@ -96,7 +96,7 @@ view RegisterScreen(
 view PermitCell(row: PermitRow, field: Str) {
   match field {
     "number" => <a class="row-link permit-number" href="/permits/{row.number}">{row.number}</a>
-    "address" => <div>{row.address} <small>{row.work}</small></div>
+    "address" => <div class="site">{row.address} <small>{row.work}</small></div>
     "contractor" => "{row.contractor}"
     "drawings" => <div class="row">
       <span>"{row.sheets_in_force} in force"</span>

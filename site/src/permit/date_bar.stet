@@ -28,7 +28,7 @@ pub view DateBar(page: PermitPage, day: Date?, on.choose: Date?) {
       if @is_past {
         <button class="small" on.click={choose(none)}>"Back to today"</button>
       } else {
-        <label for="day">"Choose a past date"</label>
+        <label for="day">"Past date"</label>
       }
       <button
         class="icon small"
@@ -38,13 +38,14 @@ pub view DateBar(page: PermitPage, day: Date?, on.choose: Date?) {
       >
         <Icon name={icons.chevron_left}/>
       </button>
+      // The field has no value while a date is half typed.
       <input
         id="day"
         type="date"
         aria-label="As it stood on"
         data-never-store=""
         value={some(day else @shown_day)}
-        on.change={choose(value)}
+        on.change={if value is not none { choose(value) }}
       />
       <button
         class="icon small"

@@ -30,10 +30,9 @@ view ExtractScreen(
     </button>
   </div>
   <hgroup>
-    <p class="eyebrow">
-      "{town.name} · Extract from the Permit Drawing Register, made {locale.date(@page.today, :long)}"
-    </p>
-    <p class="viewpoint"><strong>{viewpoint_text(@page)}</strong></p>
+    <p class="eyebrow">"{town.name} · Building Department"</p>
+    <h2>"Extract from the Permit Drawing Register, made {locale.date(@page.today, :long)}"</h2>
+    <p class="viewpoint">{viewpoint_text(@page)}</p>
   </hgroup>
   if @page.record is some(record) {
     open_flags = record.findings.flags.filter(flag => flag.cleared is none)

@@ -1,7 +1,7 @@
 .history { container-type: inline-size; margin: 0; padding: 0; list-style: none }
 li {
   display: grid;
-  grid-template-columns: 2rem 7rem minmax(0, 1fr) 12rem;
+  grid-template-columns: 2rem 6.5rem minmax(0, 1fr) 9rem;
   gap: 0.25rem 1rem;
   padding-block: 0.8rem;
   border-top: 1px solid var(--border);

@@ -60,8 +60,10 @@ view PartLabel(part: Part, record: Record) {
   live flags = record.findings.flags.count(flag => flag.cleared is none)
 
   {part.title}
-  if part is :drawings and @waiting > 0 { <span class="badge warning">"{@waiting} waiting"</span> }
+  if part is :drawings and @waiting > 0 {
+    <span class="badge warning wide-only">"{@waiting} waiting"</span>
+  }
   if part is :inspections and @flags > 0 {
-    <span class="badge warning">{@flags.with_noun("flag", "flags")}</span>
+    <span class="badge warning wide-only">{@flags.with_noun("flag", "flags")}</span>
   }
 }

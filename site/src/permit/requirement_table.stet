@@ -8,12 +8,12 @@ import ./parts { Reasoned }
 // `buttons` draws what can be done about an inspection.
 pub view RequirementTable(record: Record, has_buttons: Bool = false, buttons: view(Requirement)) {
   live columns = [
-    data_table.column("kind", "Inspection", sortable: false, width: 160),
-    data_table.column("progress", "Result", sortable: false, width: 150, cell_class: "card-top"),
+    data_table.column("kind", "Inspection", sortable: false, width: 150),
+    data_table.column("progress", "Result", sortable: false, width: 140, cell_class: "card-top"),
     data_table.column(
       "checked",
       "Checked against",
-      width: 240,
+      width: 200,
       cell_class: "wrap",
       has_data: false,
     ),

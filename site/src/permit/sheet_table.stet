@@ -14,7 +14,7 @@ pub view SheetTable(
 ) {
   var query = Query { page_size: 1_000 }
   live columns = [
-    data_table.column("number", "Sheet", width: 220, cell_class: "wrap"),
+    data_table.column("number", "Sheet", sortable: false, width: 190, cell_class: "wrap"),
     data_table.column("in_force", "In force", width: 110, cell_class: "card-top", has_data: false),
     data_table.column("change", "Change", cell_class: "wrap", has_data: false),
     data_table.column("approval", "Approval", cell_class: "wrap", has_data: false),
