@@ -8,6 +8,10 @@ fn role_of(user: User) -> Role { roles.with_rank(user.role) }
 
 // Every permit that the user may see, with its number, in the order of those.
 pub fn State.permits_for(self, user: User) -> List<(Text, Permit)> {
+  claim if roles.with_rank(user.role) is :contractor {
+    every (_, listed) in result { listed.details.contractor.id == user.id }
+  }
+
   if role_of(user) is :contractor {
     @permits.all_with_key(it => it.contractor, user.id).to_list()
   } else {
@@ -16,13 +20,22 @@ pub fn State.permits_for(self, user: User) -> List<(Text, Permit)> {
 }
 
 pub fn State.history_for(self, user: User, number: Str) -> List<Entry> {
+  claim if succeeds { @is_visible_to(user, number) }
+
   _ = @visible_permit(user.id, role_of(user), number)
   @history.all().under(number).values()
 }
 
 pub fn State.entry_for(self, user: User, number: Str, position: Int) -> Entry {
+  claim if succeeds { @is_visible_to(user, number) }
+
   _ = @visible_permit(user.id, role_of(user), number)
   @history.get((number, position)) else fail calls.not_found()
+}
+
+spec fn State.is_visible_to(self, user: User, number: Str) -> Bool {
+  roles.with_rank(user.role) != :contractor
+    or @permits.row(number)?.details.contractor.id == user.id
 }
 
 // A contractor gets the same answer for someone else's permit as for one that doesn't exist.
@@ -138,9 +151,7 @@ pub fn State.record(
   claim if act is :closed and succeeds { @permits.row(number) is some(saved) and saved.is_closed() }
 
   var standing = @permit_to_change(tx, number, act.role())
-  refusals.check_act(standing, act)
-
-  standing.apply(act)
+  advance(edit standing, act)
   added = Entry { at: tx.now, author: @author(tx), act, reason, drawing }
   @history.insert((number, standing.entry_count), added)
   @permits.put(number, standing)

@@ -12,9 +12,9 @@ import server/saved_state { Tx }
 import server/store
 import /share/inspection_kind { InspectionKind }
 import ./calendar
+import ./model/advance { advance }
 import ./model/entry { Act, Author, Details, Entry }
 import ./model/permit { Permit }
-import ./model/refusals
 import ./model/texts { Reason }
 import ./roles { Role }
 

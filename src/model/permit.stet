@@ -49,7 +49,7 @@ pub fn replay(entries: [Entry]) -> Permit? {
   standing
 }
 
-// Whether the act is allowed is for refusals.stet to say.
+// Whether the act is allowed is for `advance` to check.
 pub fn Permit.apply(edit self, act: Act) {
   claim if act is :approved(id) { @is_in_force(id) }
   claim if act is :rescinded(id) { @in_force.get(id.sheet) != id.label }
@@ -99,14 +99,19 @@ pub fn Permit.apply(edit self, act: Act) {
     }
     :inspected(kind, outcome, checked) =>
       @inspections.push(Inspection { id: @entry_count, kind, outcome, checked })
-    :result_struck(id) => @inspections = @inspections.map(it => if it.id == id {
-      Inspection { ..it, struck_in: @entry_count }
-    } else {
-      it
-    })
-    :flag_cleared(id) => @flags =
-      @flags.map(it => if it.id == id { Flag { ..it, cleared_in: @entry_count } } else { it })
+    :result_struck(id) => @strike(id)
+    :flag_cleared(id) => @clear(id)
   }
+}
+
+fn Permit.strike(edit self, id: EntryNumber) {
+  @inspections = @inspections.map(it => {
+    if it.id == id { Inspection { ..it, struck_in: @entry_count } } else { it }
+  })
+}
+
+fn Permit.clear(edit self, id: FlagId) {
+  @flags = @flags.map(it => if it.id == id { Flag { ..it, cleared_in: @entry_count } } else { it })
 }
 
 fn Permit.set_status(edit self, id: SheetRevision, status: RevisionStatus) {
@@ -116,11 +121,14 @@ fn Permit.set_status(edit self, id: SheetRevision, status: RevisionStatus) {
 }
 
 fn Permit.put_in_force(edit self, sheet: Str, label: Text?) {
-  for inspection in @passes_relying_on(sheet) {
-    id = FlagId { inspection: inspection.id, raised_in: @entry_count }
-    @flags.push(Flag { id, sheet, was: @in_force.get(sheet), now: label })
-  }
+  raised = @passes_relying_on(sheet).map(pass => Flag {
+    id: FlagId { inspection: pass.id, raised_in: @entry_count },
+    sheet,
+    was: @in_force.get(sheet),
+    now: label,
+  })
 
+  @flags.extend(raised)
   if label is some(new_label) {
     @in_force[sheet] = new_label
   } else {

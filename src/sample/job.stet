@@ -3,9 +3,9 @@ import time { Date }
 import /share/inspection_kind { InspectionKind }
 import /share/sheet_revision { SheetRevision }
 import ../calendar
+import ../model/advance { advance }
 import ../model/entry { Act, Author, Contractor, Details, Entry, Outcome }
 import ../model/permit { Permit }
-import ../model/refusals
 import ../model/texts { Line, Reason }
 import ../state { Note, Sample }
 
@@ -58,8 +58,7 @@ fn morning(today: Date, days_ago: Int) -> Moment {
 }
 
 pub fn Job.record(edit self, act: Act, reason: Reason) {
-  refusals.check_act(@standing, act)
-  @standing.apply(act)
+  advance(edit @standing, act)
   @sign(act, reason)
 }
 
