@@ -1,6 +1,7 @@
 // What the server saves. Rows are held in memory, and each change is synced to a log on disk before
 // the reply is sent.
 part access
+part changes
 part rules
 
 import calls
@@ -32,7 +33,7 @@ pub PermitIndexes is store.Indexes<Text, Permit> {
   }
 }
 
-// Other modules can only reach the register's tables through access.stet.
+// Other modules can only reach the register's tables through access.stet and changes.stet.
 pub type State {
   // By user id. Show these to others, and not email addresses.
   pub names: store.Table<Text, UserName> = store.Table(),

@@ -1,0 +1,82 @@
+// Every write to the register's tables. Each asks access.stet first.
+part of state
+
+// Adds a permit, and returns its number.
+pub fn State.issue(
+  edit self,
+  tx: Tx,
+  details: Details,
+  required: List<InspectionKind>,
+  reason: Reason,
+) -> Text {
+  check_role(tx, :technician)
+  number = @next_number("BP", tx.now)
+  first = Entry { at: tx.now, author: @author(tx), act: :issued(details, required), reason }
+  @history.insert((number, 1), first)
+  @permits.insert(number, Permit { details, required })
+  number
+}
+
+// Adds an entry to a permit's history. Every change to a permit is made here.
+pub fn State.record(
+  edit self,
+  tx: Tx,
+  number: Str,
+  act: Act,
+  reason: Reason,
+  drawing: SavedFile? = none,
+) {
+  // The rules would all hold if no permit could ever be closed, so this says exactly when one can.
+  claim if act is :closed {
+    succeeds
+      == (roles.with_rank(tx.role) is :technician
+        and (old @permits).row(number) is some(saved)
+        and not saved.is_closed()
+        and saved.is_ready_to_close())
+  }
+
+  claim if act is :closed and succeeds { @permits.row(number) is some(saved) and saved.is_closed() }
+
+  var standing = @permit_to_change(tx, number, act.role())
+  advance(edit standing, act)
+  added = Entry { at: tx.now, author: @author(tx), act, reason, drawing }
+  @history.insert((number, standing.entry_count), added)
+  @permits.put(number, standing)
+}
+
+pub fn State.add_note(edit self, tx: Tx, number: Str, text: Reason) {
+  @check_notes(tx.user_id, roles.with_rank(tx.role), number)
+  note = Note { at: tx.now, author: @author(tx), text }
+  @notes.insert((number, @notes.count_under(number) + 1), Private(notes_owner, note))
+}
+
+// Numbers count from 1 in each series and year, as in BP-2027-0001.
+fn State.next_number(self, series: Str, issued_at: Moment) -> Text {
+  prefix = "{series}-{calendar.day_of(issued_at).year}-"
+  "{prefix}{(@permits.count_prefix(prefix) + 1).zero_pad(4)}"
+}
+
+fn State.author(self, tx: Tx) -> Author {
+  name = @names.get(tx.user_id) else panic("every account has a name")
+  Author { id: tx.user_id, name, role: roles.with_rank(tx.role) }
+}
+
+// ## The sample town
+
+const sample_series = "DEMO"
+
+pub data Sample { entries: List<Entry>, notes: List<Note> }
+
+// This is the only way to save an entry in another's name, or with an earlier date.
+pub fn State.add_samples(edit self, tx: Tx, samples: [Sample]) {
+  @check_takes_samples(tx)
+  for Sample { entries, notes } in samples {
+    number = @next_number(sample_series, entries[0].at)
+    for index, added in entries { @history.insert((number, index + 1), added) }
+    for index, note in notes {
+      @notes.insert((number, index + 1), Private(notes_owner, note))
+    }
+
+    @permits.insert(number, permit.replay(entries) else panic("a sample begins with its issue"))
+  }
+}
