@@ -11,6 +11,7 @@ test "staff share notes, and a past date shows only those written by then" with 
   play(() => {
     office = open_office()
     number = office.issue()
+    wait(1s)
     office.ian.send(Server.notes.add(number, "Dog in the yard."))
     wait(day)
     tab = office.tess.open_tab("/permits/{number}")
@@ -24,6 +25,9 @@ test "staff share notes, and a past date shows only those written by then" with 
 
     tab.type("As it stood on", "2027-03-01")
     expect tab.count(css(".notes li")) == 1 and not tab.is_visible("Add note")
+
+    tab.visit("/permits/{number}?part=notes&entry=1")
+    expect tab.is_visible("There are no staff notes.")
   })
 }
 

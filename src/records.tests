@@ -51,6 +51,20 @@ test "a correction is a new entry, and the mistake stays in the history, marked"
   })
 }
 
+test "an amendment's entry says what each detail was, and what it became" {
+  play(() => {
+    office = open_office()
+    (number, was) = (office.issue(), porch_for(office.cal_id))
+    now = Particulars { ..was, address: "21 Mill Lane", work: "New deck", owner: "Otto Orr" }
+    _ = office.tess.send(Server.permits.amend(number, Edit.of(was, now), "Wrong form."))
+    expect record_for(office.cal, number).history[1].effects == [
+      "Site changed from “12 Mill Lane” to “21 Mill Lane”.",
+      "Work changed from “New porch” to “New deck”.",
+      "Owner changed from “Olive Orr” to “Otto Orr”.",
+    ]
+  })
+}
+
 test "a permit that passes to another contractor is gone for the first" {
   play(() => {
     (office, (dee, dee_id)) = (open_office(), invited("dee"))

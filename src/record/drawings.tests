@@ -1,7 +1,9 @@
 import test_tabs { css }
 import server/scenarios
+import ../helpers { open_office, record_for }
 import ../main { play }
 import ../samples { larkspur_lane, load_samples, sample_user }
+import ../sheets
 
 with scenarios
 
@@ -44,5 +46,15 @@ test "a sheet's drawer has its revisions, and the inspections that checked it" w
       "S-101 Rev 0 approved",
       "S-101 Rev 0 submitted",
     ]
+  })
+}
+
+test "a sheet keeps its approved title while a revision with another is waiting" {
+  play(() => {
+    office = open_office()
+    number = office.issue()
+    office.put_in_force(number, "A-101", "0")
+    office.cal.send(Server.sheets.submit(number, "A-101", "1", "Ground floor", "Renamed."))
+    expect record_for(office.cal, number).sheets[0].title == "Plan A-101"
   })
 }

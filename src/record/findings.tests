@@ -26,7 +26,11 @@ test "each inspection shows its latest result, and the flags that were open that
       "Rough electrical, passed Feb 4, 2027: A-101 went from Rev 0 to Rev 2",
     ]
     expect tab.texts(css("[role=tab] .badge")) == ["1 waiting", "2 flags"]
-    expect tab.has_text(css(".cleared-flags"), "Cleared by Imani Brooks, Jan 11, 2027")
+    expect tab.texts(css(".cleared-flags .reason")) == [
+      "North wall stepped up 16 in. to clear ledge. Submitted by Carl Dunmore, Jan 4, 2027",
+      "The engineer's letter confirms bearing on rock. Approved by Raymond Voss, Jan 6, 2027",
+      "Stepped footing is pinned to ledge as shown. Cleared by Imani Brooks, Jan 11, 2027",
+    ]
     expect tab.texts(css(".other-results .row")) == ["Framing failed Replaced by a later result"]
 
     tab.type("As it stood on", "2027-01-29")

@@ -2,6 +2,7 @@ import test_tabs { BrowserTab, css }
 import server/scenarios { day, wait }
 import ../helpers { open_office, rev }
 import ../main { play }
+import ../samples { load_samples, sample_user }
 import ../sheets
 
 with scenarios
@@ -38,5 +39,17 @@ test "the chart draws each time in force and each inspection at its date" with t
 
     tab.click("A-101: Framing passed on Mar 4, 2027")
     expect tab.texts(css(".sheets .revision-tag")) == ["Rev 0"]
+  })
+}
+
+test "the chart leaves out a struck result, and ends when the permit was closed" with test_tabs {
+  play(() => {
+    load_samples()
+    tab = sample_user("vega").open_tab("/permits/DEMO-2027-0002")
+    expect tab.count(css(".lane .visit")) == 1
+
+    // The garage was open for the 56 days from October 16 to December 10.
+    tab.visit("/permits/DEMO-2026-0001")
+    expect tab.texts(css(".ticks span")) == ["Oct 16", "Oct 28", "Nov 9", "Nov 21", "Dec 3"]
   })
 }
