@@ -3,7 +3,6 @@ import icons { Icon }
 import widgets/dialog
 import ../../../src/record/drawings { Sheet }
 import ../../../src/records { Axis, Record }
-import ../../../src/state { Powers }
 import ./drawing_dialogs { DrawingDialog, DrawingTask }
 import ./drawing_link { DrawingLink }
 import ./history_list { HistoryList }
@@ -31,14 +30,7 @@ pub view DrawingsTab(record: Record, axis: Axis) {
       <button on.click={@chosen = :add_sheet}><Icon name={icons.plus}/>"Add a sheet"</button>
     }
   </header>
-  <SheetTable record={record} has_buttons={record.may.submit or record.may.review}>
-    view name(sheet) {
-      <button class="link sheet-number" on.click={@opened = sheet.number}>{sheet.number}</button>
-    }
-    view buttons(sheet) {
-      <SheetButtons sheet={sheet} may={record.may} on.choose={@chosen = value}/>
-    }
-  </SheetTable>
+  <SheetTable record={record} on.open={@opened = value} on.choose={@chosen = value}/>
   if not record.periods.is_empty() { <TimelineChart record={record} axis={axis}/> }
 
   if @chosen is some(chosen) {
@@ -47,23 +39,6 @@ pub view DrawingsTab(record: Record, axis: Axis) {
 
   if record.sheets.first_where(it => it.number == @opened) is some(sheet) {
     <SheetDrawer record={record} sheet={sheet} on.close={@opened = none}/>
-  }
-}
-
-view SheetButtons(sheet: Sheet, may: Powers, on.choose: DrawingTask) {
-  if may.submit and sheet.latest.status is not :waiting {
-    <button class="small" aria-label="Revise {sheet.number}" on.click={on.choose(:revise(sheet))}>
-      "Revise"
-    </button>
-  }
-  if may.review and sheet.in_force is some(revision) {
-    <button
-      class="ghost small"
-      aria-label="Rescind {revision.id.name()}"
-      on.click={on.choose(:rescind(revision))}
-    >
-      "Rescind"
-    </button>
   }
 }
 

@@ -38,11 +38,9 @@ view ExtractScreen(
     open_flags = record.findings.flags.filter(flag => flag.cleared is none)
     <TitleBlock record={record}><Readiness record={record}/></TitleBlock>
     <h2>"Sheets"</h2>
-    <SheetTable record={record}>
-      view name(sheet) { <span class="sheet-number">{sheet.number}</span> }
-    </SheetTable>
+    <SheetTable record={record} is_for_paper={true}/>
     <h2>"Required inspections"</h2>
-    <RequirementTable record={record}/>
+    <RequirementTable record={record} is_for_paper={true}/>
     if not open_flags.is_empty() {
       <h2>"Open flags"</h2>
       <ul class="attention flags">

@@ -4,11 +4,10 @@ import widgets/menus
 import ../../../share/inspection_kind { InspectionKind }
 import ../../../src/record/findings { FlagRecord, Requirement, ResultRecord }
 import ../../../src/records { Record }
-import ../../../src/state { Powers }
 import ../dates { day_text }
 import ./inspection_dialogs { InspectionDialog, InspectionTask }
 import ./parts { Reasoned }
-import ./requirement_table { CheckedSheets, RequirementTable }
+import ./requirement_table { CheckedSheets, RequirementTable, StrikeButton }
 
 pub view InspectionsTab(record: Record) {
   var chosen: InspectionTask? = none
@@ -41,11 +40,7 @@ pub view InspectionsTab(record: Record) {
       <RequireMenu required={@findings.required} on.choose={@chosen = value}/>
     }
   </header>
-  <RequirementTable record={record} has_buttons={record.may.inspect or record.may.manage}>
-    view buttons(row) {
-      <RequirementButtons row={row} may={record.may} on.choose={@chosen = value}/>
-    }
-  </RequirementTable>
+  <RequirementTable record={record} on.choose={@chosen = value}/>
 
   if not @cleared_flags.is_empty() {
     <h2>"Cleared flags"</h2>
@@ -82,42 +77,6 @@ view RequireMenu(required: [Requirement], on.choose: InspectionTask) {
       <menus.MenuItem on.click={on.choose(:add_requirement(kind))}>{kind.title}</menus.MenuItem>
     }
   </menus.Menu>
-}
-
-view RequirementButtons(row: Requirement, may: Powers, on.choose: InspectionTask) {
-  <div class="row-buttons">
-    if may.inspect {
-      if row.latest is some(latest) {
-        <StrikeButton mistake={latest} on.choose={on.choose(value)}/>
-      }
-      <button
-        class="small"
-        aria-label="Record {row.kind.title}"
-        on.click={on.choose(:record_result(row.kind))}
-      >
-        "Record"
-      </button>
-    }
-    if may.manage and row.latest is none {
-      <button
-        class="ghost small"
-        aria-label="Waive {row.kind.title}"
-        on.click={on.choose(:waive(row.kind))}
-      >
-        "Waive"
-      </button>
-    }
-  </div>
-}
-
-view StrikeButton(mistake: ResultRecord, on.choose: InspectionTask) {
-  <button
-    class="ghost small"
-    aria-label="Strike out entry {mistake.recorded.entry}"
-    on.click={on.choose(:strike(mistake))}
-  >
-    "Strike out"
-  </button>
 }
 
 pub view FlagText(flag: FlagRecord) {

@@ -2,16 +2,18 @@
 import extra/data_table { Query }
 import ../../../src/record/drawings { RevisionRecord, Sheet }
 import ../../../src/records { Record }
+import ../../../src/state { Powers }
+import ./drawing_dialogs { DrawingTask }
 import ./drawing_link { DrawingLink }
 import ./parts { Reasoned, RevisionTag }
 
-// `name` draws a sheet's number, and `buttons` what can be done to it.
 pub view SheetTable(
   record: Record,
-  has_buttons: Bool = false,
-  name: view(Sheet),
-  buttons: view(Sheet),
+  is_for_paper: Bool = false,
+  on.open: Text,
+  on.choose: DrawingTask,
 ) {
+  live has_buttons = not is_for_paper and (record.may.submit or record.may.review)
   var query = Query { page_size: 1_000 }
   live columns = [
     data_table.column("number", "Sheet", sortable: false, width: 190, cell_class: "wrap"),
@@ -19,7 +21,7 @@ pub view SheetTable(
     data_table.column("change", "Change", cell_class: "wrap", has_data: false),
     data_table.column("approval", "Approval", cell_class: "wrap", has_data: false),
     data_table.actions_column("Actions", width: 96),
-  ].filter(column => has_buttons or not column.is_actions)
+  ].filter(column => @has_buttons or not column.is_actions)
 
   live table = data_table.table(
     record.sheets,
@@ -37,9 +39,18 @@ pub view SheetTable(
   >
     view cell(sheet, field) {
       if field == "number" {
-        <div>name(sheet) <small>{sheet.title}</small></div>
+        <div>
+          if is_for_paper {
+            <span class="sheet-number">{sheet.number}</span>
+          } else {
+            <button class="link sheet-number" on.click={on.open(sheet.number)}>
+              {sheet.number}
+            </button>
+          }
+          <small>{sheet.title}</small>
+        </div>
       } else if field == "actions" {
-        buttons(sheet)
+        <SheetButtons sheet={sheet} may={record.may} on.choose={on.choose(value)}/>
       } else if sheet.in_force is some(revision) {
         <InForceCell number={record.number} revision={revision} field={field}/>
       } else if field == "in_force" {
@@ -58,5 +69,22 @@ view InForceCell(number: Str, revision: RevisionRecord, field: Str) {
       <DrawingLink number={number} submitted={revision.submitted}/>
     </div>
     else => if revision.decided is some(approval) { <Reasoned verb="Approved" stamp={approval}/> }
+  }
+}
+
+view SheetButtons(sheet: Sheet, may: Powers, on.choose: DrawingTask) {
+  if may.submit and sheet.latest.status is not :waiting {
+    <button class="small" aria-label="Revise {sheet.number}" on.click={on.choose(:revise(sheet))}>
+      "Revise"
+    </button>
+  }
+  if may.review and sheet.in_force is some(revision) {
+    <button
+      class="ghost small"
+      aria-label="Rescind {revision.id.name()}"
+      on.click={on.choose(:rescind(revision))}
+    >
+      "Rescind"
+    </button>
   }
 }
