@@ -47,8 +47,9 @@ fn needs_of(standing: Permit, may: Powers) -> List<Need> {
 fn setbacks(standing: Permit) -> List<Need> {
   var needs = List<Need>()
   for revision in standing.latest_revisions() {
-    if revision.status is :returned and revision.decided_in is some(entry) {
-      needs.push(Need { text: "{revision.id.name()} was returned", topic: :drawings, entry })
+    if revision.status is :returned | :rescinded and revision.decided_in is some(entry) {
+      text = "{revision.id.name()} was {revision.status.name}"
+      needs.push(Need { text, topic: :drawings, entry })
     }
   }
 

@@ -19,8 +19,8 @@ test "each person's list has just what they can deal with, longest waiting first
       "Framing failed 305 Heron Pond Drive Since Feb 17, 2027",
       "S-101 Rev 1 was returned 305 Heron Pond Drive Since Feb 24, 2027",
     ]
-    expect chores_of("vega").is_empty()
-      and signed_in("admin").send(Server.worklist.mine()).is_empty()
+    expect chores_of("vega") == ["A-101 Rev 1 was rescinded 16 Old Tannery Row Since Feb 15, 2027"]
+    expect signed_in("admin").send(Server.worklist.mine()).is_empty()
 
     tab = sample_user("inspector").open_tab("/")
     tab.click("Look into 2 flags, 42 Larkspur Lane")

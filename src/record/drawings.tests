@@ -30,6 +30,16 @@ test "the sheets show what's in force, and not what's waiting or was returned" w
   })
 }
 
+test "a contractor is shown that an approval was rescinded, and why" with test_tabs {
+  play(() => {
+    load_samples()
+    tab = sample_user("vega").open_tab("/permits/DEMO-2027-0002")
+    expect tab.texts(css(tags))[0] == "Rev 0"
+    expect tab.texts(css(".proposals .reason"))[1]
+      == "The window well would be inside the side setback. Rescinded by Raymond Voss, Feb 15, 2027"
+  })
+}
+
 test "a sheet's drawer has its revisions, and the inspections that checked it" with test_tabs {
   play(() => {
     load_samples()

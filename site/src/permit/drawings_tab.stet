@@ -13,7 +13,8 @@ import ./timeline_chart { TimelineChart, period_text }
 pub view DrawingsTab(record: Record, axis: Axis) {
   var opened: Text? = none
   var chosen: DrawingTask? = none
-  live proposed = record.sheets.filter(sheet => sheet.latest.status is :waiting | :returned)
+  live proposed =
+    record.sheets.filter(sheet => sheet.latest.status is :waiting | :returned | :rescinded)
 
   if not @proposed.is_empty() {
     <h2>"Not approved"</h2>
@@ -42,26 +43,27 @@ pub view DrawingsTab(record: Record, axis: Axis) {
   }
 }
 
-// A sheet's latest revision, which is waiting for review or has been returned.
+// A sheet's latest revision, which is waiting for review or has been turned down.
 view Proposal(record: Record, sheet: Sheet, on.choose: DrawingTask) {
   live may = record.may
   live revision = sheet.latest
   live name = @revision.id.name()
+  live setback = if @revision.status is :rescinded { "Rescinded" } else { "Returned" }
 
-  <li class.is-bad={@revision.status is :returned}>
+  <li class.is-bad={@revision.status is not :waiting}>
     <div>
       <p class="row">
         <strong>"{@name} · {@revision.title}"</strong>
         if @revision.status is :waiting {
           <span class="badge warning">"Waiting for review"</span>
         } else {
-          <span class="badge danger">"Returned"</span>
+          <span class="badge danger">{@setback}</span>
         }
       </p>
       <Reasoned verb="Submitted" stamp={@revision.submitted}/>
       <DrawingLink number={record.number} submitted={@revision.submitted}/>
       if @revision.decided is some(decision) {
-        <Reasoned verb="Returned" stamp={decision}/>
+        <Reasoned verb={@setback} stamp={decision}/>
       }
     </div>
     if @revision.status is :waiting and @may.review {
