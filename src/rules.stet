@@ -14,7 +14,10 @@ fn only_samples_changed(before: State, after: State) -> Bool {
 fn entries_are_signed(before: State, after: State, tx: Tx) -> Bool {
   after.history.all_changes(before.history, (_, _, row) => {
     Entry { author, at, .. } = row else return true
-    author.id == tx.user_id and author.role == roles.with_rank(tx.role) and at == tx.now
+    author.id == tx.user_id
+      and after.names.get(tx.user_id) == author.name
+      and author.role == roles.with_rank(tx.role)
+      and at == tx.now
   })
 }
 

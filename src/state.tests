@@ -26,6 +26,7 @@ fn plan(label: Str) -> SheetRevision { SheetRevision { sheet: "A-101", label } }
 // Revision 0 of the plan is in force, revision 1 is waiting, and framing has passed.
 fn sample_state() -> State {
   var sample = State {}
+  for id in ["ann", "tess", "tom"] { sample.names.put(id, id) }
   force(edit sample, entry_by("tess", :technician, :issued(porch(), [:framing])))
   force(edit sample, entry_by("cal", :contractor, :submitted(plan("0"), "Plan")))
   force(edit sample, entry_by("rae", :reviewer, :approved(plan("0"))))
@@ -77,6 +78,8 @@ test "an entry can't be made in another's name or role, or at another time" {
   rule = "an entry has its author's name, role and time"
   expect rule_broken("tom", :technician, current => force(edit current, honest)) == rule
   expect rule_broken("tess", :reviewer, current => force(edit current, honest)) == rule
+  misnamed = Entry { ..honest, author: Author { ..honest.author, name: "tom" } }
+  expect rule_broken("tess", :technician, current => force(edit current, misnamed)) == rule
   backdated = Entry { ..honest, at: Moment.epoch() - 24h }
   expect rule_broken("tess", :technician, current => force(edit current, backdated)) == rule
 }
