@@ -26,7 +26,7 @@ Everyone but a contractor is staff, and can add a staff note. No role includes a
 ### The register
 - A sheet has at most one revision in force.
 - Only a reviewer can change which revision is in force.
-- Approving a new revision flags every passed inspection that relied on the old one. So does rescinding an approval.
+- Approving a new revision flags every passed inspection that relied on the old one. So does rescinding an approval. A pass that has been struck out isn't flagged.
 - Only an inspector can record a result or clear a flag.
 - A result names at least one sheet, and only revisions that were in force when it was recorded.
 - The technician can close an open permit exactly when every required inspection has passed and an inspector has cleared every flag. Nobody else can close one.
@@ -38,6 +38,8 @@ Everyone but a contractor is staff, and can add a staff note. No role includes a
 - A contractor can't read staff notes, or find out whether there are any.
 
 ## Other rules
+- A date of today or later shows the present. A past view has no buttons that change anything.
+- An extract never has staff notes.
 - Days begin and end in the town's time zone, which is US Eastern, wherever the reader is.
 - An inspection has passed if its latest result that hasn't been struck out is a pass.
 - A permit always requires at least one inspection. One that has a result can't be waived, unless an inspector strikes that out.
@@ -46,5 +48,6 @@ Everyone but a contractor is staff, and can add a staff note. No role includes a
 - A revision may come with one file, which is a PDF or a picture of up to 25 MB. It can't be added or replaced later.
 - A sheet has at most one revision waiting for review.
 - Rescinding an approval puts the sheet's previous approved revision back in force, if it has one.
+- A flag that was cleared by mistake stays cleared. The inspector corrects that by striking out the pass, or recording a new result.
 - Nobody reviews or inspects a permit on which they're the contractor, which could happen after a change of role.
 - When a permit passes to another contractor, they see all of its history, and the former one sees none of it.
