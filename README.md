@@ -26,10 +26,10 @@ Samples can't be removed, so load them only into a trial register. Anyone can jo
 
 These are proved of the functions that decide. That the mutations and queries pass them the right things, and use their answers, is only tested.
 - The technician's closing of an open permit is accepted whenever it's ready. Before that, a screen that's out of date is refused once.
-- An approval puts that revision in force and changes no other sheet. It flags every pass that checked the sheet, unless that had been struck out.
 - Whatever is in force was approved, and hasn't been rescinded.
-- A pass whose drawing is no longer in force always has a flag that names what is.
-- A contractor is given only their own permits and those permits' entries, and no note.
+- An approval puts that revision in force and changes no other sheet. It leaves an open flag on every pass that checked the sheet and hasn't been struck out.
+- If such a pass's drawing is no longer in force, it always has a flag, open or cleared, that names what is.
+- A contractor's list has only their own permits. They're refused any other permit's history, and all notes.
 - Entries made on later days don't change how much of the history a past day shows.
 
 ## What's only tested

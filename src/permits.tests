@@ -113,17 +113,17 @@ test "a closed permit takes no change until it's reopened, and a late Close does
 
 test "when closing races an approval that would raise a flag, only one is recorded" {
   play(() => {
-    simulate(only: [], () => {
-      office = open_office()
-      number = office.issue()
-      office.put_in_force(number, "A-101", "0")
-      office.inspect(number, :framing, :passed, [rev("A-101", "0")])
-      office.cal.send(submitting(number, "A-101", "1"))
-      racers = [
-        (copy office.tess, closing(number, 5)),
-        (copy office.rae, Server.sheets.approve(number, rev("A-101", "1"), "Complies.")),
-      ]
+    office = open_office()
+    number = office.issue()
+    office.put_in_force(number, "A-101", "0")
+    office.inspect(number, :framing, :passed, [rev("A-101", "0")])
+    office.cal.send(submitting(number, "A-101", "1"))
+    racers = [
+      (copy office.tess, closing(number, 5)),
+      (copy office.rae, Server.sheets.approve(number, rev("A-101", "1"), "Complies.")),
+    ]
 
+    simulate(only: [], () => {
       replies = tasks.map_index(2, i => racers[i].0.post_call(racers[i].1))
       expect replies.count(reply => reply.status() == 200) == 1
     })

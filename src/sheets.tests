@@ -60,16 +60,16 @@ test "a sheet has one revision waiting, and never uses a label twice" {
 
 test "when an approval, a return and a withdrawal race, exactly one is recorded" {
   play(() => {
-    simulate(only: [], () => {
-      office = open_office()
-      (number, first) = (office.issue(), rev("A-101", "0"))
-      office.cal.send(submitting(number, "A-101", "0"))
-      racers = [
-        (copy office.rae, Server.sheets.approve(number, first, "Yes.")),
-        (copy office.rae, Server.sheets.send_back(number, first, "No.")),
-        (copy office.cal, Server.sheets.withdraw(number, first, "Oops.")),
-      ]
+    office = open_office()
+    (number, first) = (office.issue(), rev("A-101", "0"))
+    office.cal.send(submitting(number, "A-101", "0"))
+    racers = [
+      (copy office.rae, Server.sheets.approve(number, first, "Yes.")),
+      (copy office.rae, Server.sheets.send_back(number, first, "No.")),
+      (copy office.cal, Server.sheets.withdraw(number, first, "Oops.")),
+    ]
 
+    simulate(only: [], () => {
       replies = tasks.map_index(3, i => racers[i].0.post_call(racers[i].1))
       expect replies.count(reply => reply.status() == 200) == 1
       expect replies.count(reply => reply.contains("A-101 Rev 0 has already been")) == 2
