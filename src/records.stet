@@ -57,14 +57,13 @@ export query show(
   entries = db.history_for(user, number)
   (today, entry_days) = (calendar.day_of(now), entries.map(it => calendar.day_of(it.at)))
   viewpoint = viewpoint_of(entries, today, day, entry)
-  known = entries[
-    ..match viewpoint {
-      :present => entries.size
-      :end_of(past_day) => calendar.count_through(entry_days, past_day)
-      :just_after(last) => last.entry
-    }
-  ]
+  known_count = match viewpoint {
+    :present => entries.size
+    :end_of(past_day) => calendar.count_through(entry_days, past_day)
+    :just_after(last) => last.entry
+  }
 
+  known = entries[..known_count]
   record = permit.replay(known).map(standing => {
     // The past can only be read.
     may = if viewpoint is :present { state.powers(user, standing) } else { Powers {} }
