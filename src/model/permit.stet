@@ -1,5 +1,7 @@
 // A permit as it stands after some of its history, and what each further entry does to it. The
 // entries hold who did a thing, when and why, so the records here just point to them.
+part effects
+
 import /share/inspection_kind { InspectionKind }
 import /share/sheet_revision { SheetRevision }
 import ./entry { Act, Details, Entry, EntryNumber, FlagId, Outcome }
@@ -51,6 +53,17 @@ pub fn replay(entries: [Entry]) -> Permit? {
 
 // Whether the act is allowed is for `advance` to check.
 pub fn Permit.apply(edit self, act: Act) {
+  // What becomes of each field, so that no act can have a side effect that isn't listed.
+  claim @entry_count == old @entry_count + 1
+  claim details_follow(old self, act, self)
+  claim closing_follows(old self, act, self)
+  claim required_follow(old self, act, self)
+  claim revisions_follow(old self, act, self)
+  claim inspections_follow(old self, act, self)
+  claim old_flags_follow(old self, act, self)
+  claim new_flags_are_called_for(old self, act, self)
+  claim if act is :rescinded(id) { previous_approval_returns(old self, id, self) }
+
   claim if act is :approved(id) { @is_in_force(id) }
   claim if act is :rescinded(id) { @in_force.get(id.sheet) != id.label }
 
