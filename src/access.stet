@@ -57,6 +57,19 @@ fn State.visible_permit(self, user_id: Str, role: Role, number: Str) -> Permit {
 
 // ## Changing
 
+// The table in NOTES.md. It doesn't call `Act.role`, so that a slip there can't change it too.
+spec fn may_act(user_id: Str, role: Role, standing: Permit, act: Act) -> Bool {
+  is_own = standing.details.contractor.id == user_id
+  match role {
+    :contractor => is_own and act is :submitted(_, _) | :withdrawn(_)
+    :reviewer => not is_own and act is :approved(_) | :returned(_) | :rescinded(_)
+    :inspector => not is_own and act is :inspected(_, _, _) | :result_struck(_) | :flag_cleared(_)
+    :technician =>
+      act is :amended(_) | :inspection_required(_) | :inspection_waived(_) | :closed | :reopened
+    :admin => false
+  }
+}
+
 pub fn check_role(tx: Tx, needed: Role) {
   if roles.with_rank(tx.role) != needed { fail calls.forbidden(only_for(needed)) }
 }

@@ -9,6 +9,13 @@ pub fn State.issue(
   required: List<InspectionKind>,
   reason: Reason,
 ) -> Text {
+  claim succeeds == (roles.with_rank(tx.role) is :technician)
+  claim if succeeds {
+    (old @permits).row(result) is none
+      and @permits.row(result) == Permit { details, required }
+      and @has_entry(tx, result, 1, :issued(details, required), reason, none)
+  }
+
   check_role(tx, :technician)
   number = @next_number("BP", tx.now)
   first = Entry { at: tx.now, author: @author(tx), act: :issued(details, required), reason }
@@ -26,7 +33,11 @@ pub fn State.record(
   reason: Reason,
   drawing: SavedFile? = none,
 ) {
-  // The rules would all hold if no permit could ever be closed, so this says exactly when one can.
+  // The rules would all hold if every act were refused, so these say exactly when one is accepted.
+  claim succeeds
+    == ((old @permits).row(number) is some(saved)
+      and may_act(tx.user_id, roles.with_rank(tx.role), saved, act)
+      and allowed.is_allowed(saved, act))
   claim if act is :closed {
     succeeds
       == (roles.with_rank(tx.role) is :technician
@@ -37,6 +48,15 @@ pub fn State.record(
 
   claim if act is :closed and succeeds { @permits.row(number) is some(saved) and saved.is_closed() }
 
+  // It saves the entry that was asked for, applies it, and touches nothing else.
+  claim if succeeds and (old @permits).row(number) is some(saved) {
+    @has_entry(tx, number, saved.entry_count + 1, act, reason, drawing)
+      and @history.differs_only_at(old @history, (number, saved.entry_count + 1))
+      and @permits.row(number) == saved.after(act)
+      and @permits.differs_only_at(old @permits, number)
+      and identical(@notes, old @notes)
+  }
+
   var standing = @permit_to_change(tx, number, act.role())
   advance(edit standing, act)
   added = Entry { at: tx.now, author: @author(tx), act, reason, drawing }
@@ -44,7 +64,26 @@ pub fn State.record(
   @permits.put(number, standing)
 }
 
+spec fn State.has_entry(
+  self,
+  tx: Tx,
+  number: Str,
+  position: Int,
+  act: Act,
+  reason: Str,
+  drawing: SavedFile?,
+) -> Bool {
+  saved = @history.row((number, position)) else return false
+  saved.author.id == tx.user_id
+    and saved.act == act
+    and saved.reason == reason
+    and saved.drawing == drawing
+}
+
 pub fn State.add_note(edit self, tx: Tx, number: Str, text: Reason) {
+  claim succeeds
+    == (roles.with_rank(tx.role) != :contractor and (old @permits).row(number) is not none)
+
   @check_notes(tx.user_id, roles.with_rank(tx.role), number)
   note = Note { at: tx.now, author: @author(tx), text }
   @notes.insert((number, @notes.count_under(number) + 1), Private(notes_owner, note))

@@ -1,9 +1,10 @@
-import calls { ExportCall }
+import calls { Edit, ExportCall }
 import test_tabs { css }
 import server/scenarios { wait }
 import ./account { signed_in }
-import ./helpers { open_office, record_for, refusal, rev }
+import ./helpers { open_office, porch_for, record_for, refusal, rev }
 import ./main { play }
+import ./people { invited }
 import ./permits
 
 with scenarios
@@ -38,6 +39,34 @@ test "only an inspector records a result, strikes one out or clears a flag, and 
   })
 }
 
+test "a contractor who becomes an inspector can inspect any permit but their own" {
+  play(() => {
+    (office, (_, dee_id)) = (open_office(), invited("dee"))
+    number = office.issue()
+    office.put_in_force(number, "A-101", "0")
+    office.inspect(number, :framing, :passed, [rev("A-101", "0")])  // entry 4
+    office.put_in_force(number, "A-101", "1")                       // entries 5 and 6
+    signed_in("admin").send(Server.people.set_role(office.cal_id, :inspector))
+
+    inspecting = [
+      passing(number, "1", :framing, ["A-101"]),
+      Server.inspections.clear_flag(number, FlagId { inspection: 4, raised_in: 6 }, "Ok."),
+      Server.inspections.strike_result(number, 4, "Wrong site."),
+    ]
+
+    expect not record_for(office.cal, number).may.inspect
+    for call in inspecting {
+      expect refusal(office.cal, call)
+        == "You're this permit's contractor, so a colleague has to do that."
+    }
+
+    change = Edit.of(porch_for(office.cal_id), porch_for(dee_id))
+    _ = office.tess.send(Server.permits.amend(number, change, "Cal has joined the staff."))
+    expect record_for(office.cal, number).may.inspect
+    for call in inspecting { expect refusal(office.cal, call) is none }
+  })
+}
+
 test "a result needs a required inspection, and sheets that are still as the inspector saw them" {
   play(() => {
     office = open_office()
@@ -64,6 +93,9 @@ test "the technician can't make a failed inspection go away by waiving it" {
     office.inspect(number, :framing, :failed, [rev("A-101", "0")])
     expect refusal(office.tess, Server.permits.waive_inspection(number, :framing, "Never mind."))
       == "Framing already has a result, so it can't be waived."
+
+    office.tess.send(Server.permits.waive_inspection(number, :footing, "No new footings."))
+    expect record_for(office.tess, number).obstacles == ["Still to pass: Framing."]
   })
 }
 

@@ -14,6 +14,7 @@ import server/store
 import /share/inspection_kind { InspectionKind }
 import ./calendar
 import ./model/advance { advance }
+import ./model/allowed
 import ./model/entry { Act, Author, Details, Entry }
 import ./model/permit { Permit }
 import ./model/texts { Reason }

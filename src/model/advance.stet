@@ -1,11 +1,14 @@
 // The one way that a permit moves on, and the harms that can never come of it. These are worded
 // from the town's side, and not from the code's.
+import ./allowed
 import ./entry { Act }
 import ./permit { Permit }
 import ./refusals
 
 // Applies an act, or fails with what to tell the person.
 pub fn advance(edit standing: Permit, act: Act) {
+  claim succeeds == allowed.is_allowed(old standing, act)
+  claim identical(standing, if succeeds { (old standing).after(act) } else { old standing })
   claim if builds_to_approved_drawings(old standing) { builds_to_approved_drawings(standing) }
   claim if no_pass_is_quietly_stale(old standing) { no_pass_is_quietly_stale(standing) }
 

@@ -117,6 +117,13 @@ pub fn Permit.apply(edit self, act: Act) {
   }
 }
 
+// The permit as the act would leave it, for the claims and rules that compare the two.
+pub fn Permit.after(self, act: Act) -> Permit {
+  var next = copy self
+  next.apply(act)
+  next
+}
+
 fn Permit.strike(edit self, id: EntryNumber) {
   @inspections = @inspections.map(it => {
     if it.id == id { Inspection { ..it, struck_in: @entry_count } } else { it }

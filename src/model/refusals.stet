@@ -3,11 +3,14 @@
 import calls { invalid }
 import /share/inspection_kind { InspectionKind }
 import /share/sheet_revision { SheetRevision }
+import ./allowed
 import ./entry { Act, EntryNumber, FlagId }
 import ./permit { Permit }
 
 // Fails with what to tell the person, unless the act can be recorded.
 pub fn check_act(standing: Permit, act: Act) {
+  claim succeeds == allowed.is_allowed(standing, act)
+
   if standing.is_closed() and act is not :reopened {
     fail invalid("This permit is closed. A technician has to reopen it before it can change.")
   }

@@ -1,0 +1,50 @@
+// When each act is allowed, as SPEC.md and NOTES.md have it. refusals.stet is proved to accept just
+// these. This calls none of its helpers, so that one slip can't change both.
+import /share/inspection_kind { InspectionKind }
+import ./entry { Act }
+import ./permit { Permit }
+
+pub spec fn is_allowed(standing: Permit, act: Act) -> Bool {
+  Permit { required, revisions, in_force, inspections, flags, .. } = standing
+  if standing.closed_in is not none { return act is :reopened }
+
+  match act {
+    :issued(_, _) | :reopened => false
+    :amended(details) => details != standing.details
+    :inspection_required(kind) => not required.has(kind)
+    :inspection_waived(kind) => required.has(kind)
+      and (any other in required { other != kind })
+      and (every it in inspections { it.kind != kind or it.struck_in is not none })
+    :submitted(id, _) => every it in revisions {
+      if it.id.sheet == id.sheet {
+        it.id.label != id.label and it.status is not :waiting
+      } else {
+        it.id.sheet.replace("-", "") != id.sheet.replace("-", "")
+      }
+    }
+    :withdrawn(id) | :approved(id) | :returned(id) =>
+      revisions.first_where(it => it.id == id) is some(it) and it.status is :waiting
+    :rescinded(id) => in_force.get(id.sheet) == id.label
+    :inspected(kind, _, checked) => required.has(kind)
+      and checked.size > 0
+      and (every id in checked { in_force.get(id.sheet) == id.label })
+    :result_struck(id) =>
+      inspections.first_where(it => it.id == id) is some(it) and it.struck_in is none
+    :flag_cleared(id) => flags.first_where(it => it.id == id) is some(it) and it.cleared_in is none
+    :closed => (every kind in required { ends_in_a_pass(standing, kind) })
+      and (every flag in flags { flag.cleared_in is not none })
+  }
+}
+
+// There's a pass of this kind, and every result of that kind since has been struck out.
+spec fn ends_in_a_pass(standing: Permit, kind: InspectionKind) -> Bool {
+  results = standing.inspections
+  any i, pass in results {
+    pass.kind == kind
+      and pass.outcome is :passed
+      and pass.struck_in is none
+      and every j in i + 1..results.size {
+        results[j].kind != kind or results[j].struck_in is not none
+      }
+  }
+}
