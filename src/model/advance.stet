@@ -1,8 +1,9 @@
 // The one way that a permit moves on, and the harms that can never come of it. These are worded
 // from the town's side, and not from the code's.
+import /share/inspection_kind { InspectionKind }
 import ./allowed
-import ./entry { Act }
-import ./permit { Permit }
+import ./entry { Act, Details }
+import ./permit { Inspection, Permit }
 import ./refusals
 
 // Applies an act, or fails with what to tell the person.
@@ -11,17 +12,29 @@ pub fn advance(edit standing: Permit, act: Act) {
   claim identical(standing, if succeeds { (old standing).after(act) } else { old standing })
   claim if builds_to_approved_drawings(old standing) { builds_to_approved_drawings(standing) }
   claim if no_pass_is_quietly_stale(old standing) { no_pass_is_quietly_stale(standing) }
+  claim if no_sheet_has_rivals(old standing) { no_sheet_has_rivals(standing) }
+  claim if every_result_counts(old standing) { every_result_counts(standing) }
+  claim if findings_are_told_apart(old standing) { findings_are_told_apart(standing) }
+  claim if is_sound(old standing) { closed_work_has_passed(standing) }
+  claim if is_sound(old standing) { nothing_is_forgotten(old standing, standing) }
 
   refusals.check_act(standing, act)
   standing.apply(act)
 }
 
-// Both hold of a new permit, and so of every permit.
-pub proof fn new_permit_is_sound(issued: Permit) {
-  require issued.revisions.is_empty()
-    and issued.in_force.is_empty()
-    and issued.inspections.is_empty()
-  claim builds_to_approved_drawings(issued) and no_pass_is_quietly_stale(issued)
+// This holds of a new permit, and `advance` keeps it true.
+pub spec fn is_sound(standing: Permit) -> Bool {
+  builds_to_approved_drawings(standing)
+    and no_pass_is_quietly_stale(standing)
+    and no_sheet_has_rivals(standing)
+    and every_result_counts(standing)
+    and findings_are_told_apart(standing)
+    and closed_work_has_passed(standing)
+}
+
+pub proof fn new_permit_is_sound(details: Details, required: List<InspectionKind>) {
+  require not required.is_empty()
+  claim is_sound(Permit { details, required })
 }
 
 // Nothing is in force that's still waiting, or that was returned, withdrawn or rescinded.
@@ -53,4 +66,63 @@ spec fn no_pass_is_quietly_stale(standing: Permit) -> Bool {
       }
     }
   }
+}
+
+// A reviewer never has two waiting revisions of one sheet to choose between.
+spec fn no_sheet_has_rivals(standing: Permit) -> Bool {
+  every i, later in standing.revisions {
+    every j in 0..i {
+      earlier = standing.revisions[j]
+      earlier.id.sheet != later.id.sheet or earlier.status is not :waiting
+    }
+  }
+}
+
+// There's always something to inspect, and a result can't be got rid of by dropping its inspection.
+spec fn every_result_counts(standing: Permit) -> Bool {
+  not standing.required.is_empty() and every it in standing.inspections {
+    it.struck_in is not none or standing.required.has(it.kind)
+  }
+}
+
+// No two results or flags share an id, so striking out or clearing one never takes another with it.
+spec fn findings_are_told_apart(standing: Permit) -> Bool {
+  Permit { inspections, flags, entry_count, .. } = standing
+  (every i, it in inspections {
+    it.id <= entry_count and every j in 0..i { inspections[j].id != it.id }
+  })
+    and every i, flag in flags {
+      flag.id.raised_in <= entry_count and every j in 0..i { flags[j].id != flag.id }
+    }
+}
+
+// Whatever was required or waived along the way, a closed permit has been inspected, has no open
+// flag, and has no failure that wasn't struck out or followed by a pass.
+spec fn closed_work_has_passed(standing: Permit) -> Bool {
+  if standing.closed_in is none { return true }
+  results = standing.inspections
+  (any it in results { it.outcome is :passed and it.struck_in is none })
+    and (every flag in standing.flags { flag.cleared_in is not none })
+    and every i, failure in results {
+      if failure.outcome is :failed and failure.struck_in is none {
+        any j in i + 1..results.size {
+          results[j].kind == failure.kind
+            and results[j].outcome is :passed
+            and results[j].struck_in is none
+        }
+      }
+    }
+}
+
+// No revision or result is dropped or rewritten, so a label that has been used stays used.
+spec fn nothing_is_forgotten(was: Permit, now: Permit) -> Bool {
+  now.revisions.size >= was.revisions.size
+    and now.inspections.size >= was.inspections.size
+    and (every i, it in was.revisions {
+      now.revisions[i].id == it.id and now.revisions[i].title == it.title
+    })
+    and every i, it in was.inspections {
+      now.inspections[i] == it
+        or (it.struck_in is none and Inspection { ..now.inspections[i], struck_in: none } == it)
+    }
 }
