@@ -16,8 +16,8 @@ import ./people
 import ./routes
 import ./state { database }
 
-// Only this function can look inside a saved note, and its own claim says for whom.
-claim never uses private_rows.read_as except [state.State.notes_for]
+// Only `notes_for` can hand out a saved note, and its own claim says to whom. The other is a rule.
+claim never uses private_rows.read_as except [state.State.notes_for, state.notes_are_signed]
 
 fn main() {
   system.private_file_modes()  // so that this machine's other users can't read what it saves

@@ -14,11 +14,24 @@ fn only_samples_changed(before: State, after: State) -> Bool {
 fn entries_are_signed(before: State, after: State, tx: Tx) -> Bool {
   after.history.all_changes(before.history, (_, _, row) => {
     Entry { author, at, .. } = row else return true
-    author.id == tx.user_id
-      and after.names.get(tx.user_id) == author.name
-      and author.role == roles.with_rank(tx.role)
-      and at == tx.now
+    is_signature(after, tx, author, at)
   })
+}
+
+// This looks inside each new note, but all that it gives away is whether the change is refused.
+fn notes_are_signed(before: State, after: State, tx: Tx) -> Bool {
+  reader = private_rows.read_as(notes_owner)
+  after.notes.all_changes(before.notes, (_, _, row) => {
+    stored = row else return true
+    stored.read(reader) is some(note) and is_signature(after, tx, note.author, note.at)
+  })
+}
+
+fn is_signature(after: State, tx: Tx, author: Author, at: Moment) -> Bool {
+  author.id == tx.user_id
+    and after.names.get(tx.user_id) == author.name
+    and author.role == roles.with_rank(tx.role)
+    and at == tx.now
 }
 
 fn entries_suit_roles(before: State, after: State) -> Bool {
@@ -61,6 +74,36 @@ fn closed_permits_are_frozen(before: State, after: State, role: Role) -> Bool {
     if not earlier.is_closed() { return true }
     reopened = Permit { ..earlier, closed_in: none, entry_count: earlier.entry_count + 1 }
     role is :technician and now == reopened
+  })
+}
+
+// The flag has to be a new one, so a pass whose earlier flag was cleared is flagged again.
+fn changes_are_flagged(before: State, after: State) -> Bool {
+  after.permits.all_changes(before.permits, (_, was, now) => {
+    (some(earlier), some(later)) = (was, now) else return true
+    if later.flags.size < earlier.flags.size { return false }
+    raised = later.flags[earlier.flags.size..]
+    earlier.inspections.all(it => {
+      if it.outcome is :failed or it.struck_in is not none { return true }
+      it.checked.all(checked => {
+        sheet = checked.sheet
+        later.in_force.get(sheet) == earlier.in_force.get(sheet)
+          or raised.any(
+            flag => flag.id.inspection == it.id and flag.sheet == sheet and flag.cleared_in is none
+          )
+      })
+    })
+  })
+}
+
+fn actors_suit_permits(before: State, after: State, user_id: Str, role: Role) -> Bool {
+  after.permits.all_changes(before.permits, (_, was, _) => {
+    is_own = was?.details.contractor.id == user_id
+    match role {
+      :contractor => is_own
+      :reviewer | :inspector => not is_own
+      :technician | :admin => true
+    }
   })
 }
 

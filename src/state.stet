@@ -132,6 +132,24 @@ pub State is saved_state.Stored {
       closed_permits_are_frozen(before, after, role),
     )
     proved require frozen
+
+    flagged = tx.keeps_rule(
+      "a change in what's in force flags every pass that checked that sheet",
+      changes_are_flagged(before, after),
+    )
+    proved require flagged
+
+    impartial = tx.keeps_rule(
+      "a contractor only changes their own permits, and nobody judges their own",
+      actors_suit_permits(before, after, tx.user_id, role),
+    )
+    proved require impartial
+
+    attributed = tx.keeps_rule(
+      "a staff note has its author's name, role and time",
+      notes_are_signed(before, after, tx),
+    )
+    proved require attributed
   }
 
   // A new release tests this on all the rows too, so it can't start if it would read an old history

@@ -26,7 +26,7 @@ fn plan(label: Str) -> SheetRevision { SheetRevision { sheet: "A-101", label } }
 // Revision 0 of the plan is in force, revision 1 is waiting, and framing has passed.
 fn sample_state() -> State {
   var sample = State {}
-  for id in ["ann", "tess", "tom"] { sample.names.put(id, id) }
+  for id in ["ann", "cal", "tess", "tom"] { sample.names.put(id, id) }
   force(edit sample, entry_by("tess", :technician, :issued(porch(), [:framing])))
   force(edit sample, entry_by("cal", :contractor, :submitted(plan("0"), "Plan")))
   force(edit sample, entry_by("rae", :reviewer, :approved(plan("0"))))
@@ -137,8 +137,54 @@ test "a closed permit can only be reopened" {
     == "a closed permit can only be reopened, by a technician"
 }
 
+test "what's in force doesn't change without a new open flag on each pass that checked it" {
+  approving = entry_by("ann", :reviewer, :approved(plan("1")))
+  expect rule_broken("ann", :reviewer, current => force(edit current, approving)) is none
+
+  rule = "a change in what's in force flags every pass that checked that sheet"
+  slip = each(0..3)
+  expect rule_broken("ann", :reviewer, current => {
+    force(edit current, approving)
+    _ = current.permits.update(mill_lane, standing => match slip {
+      0 => standing.flags.clear()
+      1 => standing.flags[0].sheet = "S-101"
+      else => standing.flags[0].id.inspection = 4
+    })
+  }) == rule
+
+  // The flag from the approval doesn't do for its rescinding too.
+  expect rule_broken("ann", :reviewer, sample_after(approving), current => {
+    force(edit current, entry_by("ann", :reviewer, :rescinded(plan("1"))))
+    _ = current.permits.update(mill_lane, standing => standing.flags.truncate(1))
+  }) == rule
+}
+
+test "a contractor only changes their own permits, and nobody judges their own" {
+  act = each(Act.withdrawn(plan("1")), Act.approved(plan("1")), Act.result_struck(5))
+  (fair, unfair) = if act is :withdrawn(_) { ("cal", "ann") } else { ("ann", "cal") }
+  role = act.role()
+  expect rule_broken(fair, role, current => force(edit current, entry_by(fair, role, act))) is none
+  expect rule_broken(unfair, role, current => force(edit current, entry_by(unfair, role, act)))
+    == "a contractor only changes their own permits, and nobody judges their own"
+}
+
+test "a note can't be written in another's name or role, or at another time" {
+  author = Author { id: "tess", name: "tess", role: :technician }
+  honest = Note { at: Moment.epoch(), author, text: "Dog in the yard." }
+  forged = each(
+    Note { ..honest, author: Author { ..author, id: "tom" } },
+    Note { ..honest, author: Author { ..author, name: "tom" } },
+    Note { ..honest, author: Author { ..author, role: :reviewer } },
+    Note { ..honest, at: Moment.epoch() - 24h },
+  )
+
+  expect rule_broken("tess", :technician, current => {
+    current.notes.put((mill_lane, 1), Private(notes_owner, forged))
+  }) == "a staff note has its author's name, role and time"
+}
+
 test "only staff write notes, and nobody removes one" (role: Role) {
-  author = Author { id: "ann", name: "Ann", role }
+  author = Author { id: "ann", name: "ann", role }
   note = Private(notes_owner, Note { at: Moment.epoch(), author, text: "Dog in the yard." })
   broken = rule_broken("ann", role, current => current.notes.put((mill_lane, 1), note))
   expect (broken is none) == (role != :contractor)
