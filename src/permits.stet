@@ -29,7 +29,9 @@ export mutation issue(
   }
 
   details = details_from(particulars, contractor_with_id(db, tx, particulars.contractor_id))
-  db.issue(tx, details, InspectionKind.all.filter(kind => required.has(kind)), reason)
+  kinds = InspectionKind.all.filter(kind => required.has(kind))
+  prove kinds.has(required[0])
+  db.issue(tx, details, kinds, reason)
 }
 
 export mutation amend(

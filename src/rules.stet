@@ -107,6 +107,42 @@ fn actors_suit_permits(before: State, after: State, user_id: Str, role: Role) ->
   })
 }
 
+fn permits_follow_entries(before: State, after: State) -> Bool {
+  after.permits.all_changes(before.permits, (number, was, now) => {
+    later = now else return false
+    added = after.history.get((number, later.entry_count)) else return false
+    not before.history.has((number, later.entry_count)) and leads_to(was, added.act, later)
+  })
+}
+
+fn leads_to(was: Permit?, act: Act, later: Permit) -> Bool {
+  earlier = was else {
+    :issued(details, required) = act else return false
+    return not required.is_empty() and later == Permit { details, required }
+  }
+
+  var expected = copy earlier
+  advance(edit expected, act) catch _ { return false }
+  later == expected
+}
+
+// A new entry is its permit's last, and the one that has just moved it on.
+fn entries_reach_permits(before: State, after: State) -> Bool {
+  after.history.all_changes(before.history, ((number, position), _, _) => {
+    after.permits.get(number)?.entry_count == position
+      and before.permits.get(number)?.entry_count != position
+  })
+}
+
+// A permit is sound when it's issued, and stays so.
+spec fn permits_stay_sound(before: State, after: State) -> Bool {
+  every number: Text {
+    if after.permits.row(number) is some(later) and not is_sound(later) {
+      before.permits.row(number) is some(earlier) and not is_sound(earlier)
+    }
+  }
+}
+
 // The table of permits is only there to save replaying every history for every list.
 fn permits_match_history(before: State, after: State) -> Bool {
   is_replayed = after.permits.all_changes(before.permits, (number, _, standing) => {

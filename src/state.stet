@@ -13,7 +13,7 @@ import server/saved_state { Tx }
 import server/store
 import /share/inspection_kind { InspectionKind }
 import ./calendar
-import ./model/advance { advance }
+import ./model/advance { advance, is_sound }
 import ./model/allowed
 import ./model/entry { Act, Author, Details, Entry }
 import ./model/permit { Permit }
@@ -150,6 +150,16 @@ pub State is saved_state.Stored {
       notes_are_signed(before, after, tx),
     )
     proved require attributed
+
+    // So what's proved of `advance` holds of every saved permit, whichever mutation changed it.
+    stepped = tx.keeps_rule(
+      "a permit changes by one new entry that's allowed, and just as that entry says",
+      permits_follow_entries(before, after) and entries_reach_permits(before, after),
+    )
+    proved require stepped
+    if not tx.skips_proof {
+      proved require permits_stay_sound(before, after)
+    }
   }
 
   // A new release tests this on all the rows too, so it can't start if it would read an old history

@@ -201,14 +201,61 @@ test "an admin can't pass off a real permit as part of the sample town" {
     == "an admin only adds permits that are marked as samples"
 }
 
+const step_rule = "a permit changes by one new entry that's allowed, and just as that entry says"
+
 test "a permit doesn't change without an entry, or stay behind after one" {
-  rule = "a permit is what its history says"
   expect rule_broken("tess", :technician, current => {
     _ = current.permits.update(mill_lane, standing => standing.required.push(:footing))
-  }) == rule
+  }) == step_rule
 
   added = entry_by("tess", :technician, :inspection_required(:footing))
   expect rule_broken("tess", :technician, current => {
     current.history.insert((mill_lane, current.history.size() + 1), added)
-  }) == rule
+  }) == step_rule
+}
+
+test "an entry has no side effect" {
+  amending = entry_by("tess", :technician, :amended(Details { ..porch(), owner: "Otto Orr" }))
+  expect rule_broken("tess", :technician, current => force(edit current, amending)) is none
+  expect rule_broken("tess", :technician, current => {
+    force(edit current, amending)
+    _ = current.permits.update(mill_lane, standing => standing.revisions.truncate(1))
+  }) == step_rule
+}
+
+test "an act that has to be refused isn't saved, even if a mutation doesn't ask" {
+  act = each(
+    Act.inspection_waived(:framing),
+    Act.approved(plan("0")),
+    Act.inspected(:framing, :passed, [plan("1")]),
+    Act.issued(porch(), [:footing]),
+  )
+
+  added = entry_by("ann", act.role(), act)
+  expect rule_broken("ann", act.role(), current => force(edit current, added)) == step_rule
+}
+
+test "a permit is issued with an inspection to pass" (required: List<InspectionKind>) {
+  var empty = State {}
+  empty.names.put("tess", "tess")
+  issuing = entry_by("tess", :technician, :issued(porch(), required))
+  broken = rule_broken("tess", :technician, empty, current => force(edit current, issuing))
+  expect broken == if required.is_empty() { some(step_rule) } else { none }
+}
+
+test "a permit that has strayed from its history can't be saved again" {
+  var strayed = sample_state()
+  _ = strayed.permits.update(mill_lane, standing => standing.required.push(:plumbing))
+  added = entry_by("tess", :technician, :inspection_required(:footing))
+  expect rule_broken("tess", :technician, strayed, current => {
+    current.history.insert((mill_lane, 6), added)
+    _ = current.permits.update(mill_lane, standing => standing.apply(added.act))
+  }) == "a permit is what its history says"
+}
+
+test "a sample's history isn't saved without its permit" {
+  issuing = entry_by("tess", :technician, :issued(porch(), [:framing]))
+  expect rule_broken("admin", :admin, State {}, current => {
+    current.history.insert(("DEMO-2027-0001", 1), issuing)
+  }) == "a permit is what its history says"
 }
