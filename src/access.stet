@@ -12,6 +12,18 @@ pub fn State.permits_for(self, user: User) -> List<(Text, Permit)> {
     every (_, listed) in result { listed.details.contractor.id == user.id }
   }
 
+  // It has each permit that they may see, once, as it's saved.
+  claim every (number, listed) in result { @permits.row(number) == listed }
+  claim every number: Text {
+    if @is_visible_to(user, number) {
+      any row in result { row.0 == number }
+    }
+  }
+
+  claim every i in 0..result.size {
+    every j in 0..i { result[i].0 != result[j].0 }
+  }
+
   if role_of(user) is :contractor {
     @permits.all_with_key(it => it.contractor, user.id).to_list()
   } else {
@@ -19,23 +31,32 @@ pub fn State.permits_for(self, user: User) -> List<(Text, Permit)> {
   }
 }
 
+// Oldest first. Each entry is fetched by its number, since a proof can't follow a walk's order.
 pub fn State.history_for(self, user: User, number: Str) -> List<Entry> {
-  claim if succeeds { @is_visible_to(user, number) }
+  claim succeeds == @is_visible_to(user, number)
+  claim if succeeds { @is_history_of(number, result) }
 
-  _ = @visible_permit(user.id, role_of(user), number)
-  @history.all().under(number).values()
+  count = @visible_permit(user.id, role_of(user), number).entry_count
+  List.filled_by(count, i => @history.get((number, i + 1)) else panic("a history has no gaps"))
+}
+
+pub spec fn State.is_history_of(self, number: Str, entries: [Entry]) -> Bool {
+  @permits.row(number)?.entry_count == entries.size and every i, it in entries {
+    @history.row((number, i + 1)) is some(saved) and identical(saved, it)
+  }
 }
 
 pub fn State.entry_for(self, user: User, number: Str, position: Int) -> Entry {
-  claim if succeeds { @is_visible_to(user, number) }
+  claim succeeds == (@is_visible_to(user, number) and @history.row((number, position)) is not none)
+  claim if succeeds { @history.row((number, position)) == result }
 
   _ = @visible_permit(user.id, role_of(user), number)
   @history.get((number, position)) else fail calls.not_found()
 }
 
 spec fn State.is_visible_to(self, user: User, number: Str) -> Bool {
-  roles.with_rank(user.role) != :contractor
-    or @permits.row(number)?.details.contractor.id == user.id
+  saved = @permits.row(number) else return false
+  roles.with_rank(user.role) != :contractor or saved.details.contractor.id == user.id
 }
 
 // A contractor gets the same answer for someone else's permit as for one that doesn't exist.
@@ -128,11 +149,29 @@ const notes_owner = "staff"
 pub fn may_see_notes(user: User) -> Bool { role_of(user) != :contractor }
 
 pub fn State.notes_for(self, user: User, number: Str) -> List<Note> {
-  claim if succeeds { roles.with_rank(user.role) != :contractor }
+  claim succeeds == (roles.with_rank(user.role) != :contractor and @permits.row(number) is not none)
+  claim if succeeds {
+    every note in result {
+      any key: (Text, Int) { key.0 == number and @note_at(key) == note }
+    }
+  }
+
+  claim if succeeds {
+    every position: Int {
+      if @note_at((number, position)) is some(note) { result.has(note) }
+    }
+  }
 
   @check_notes(user.id, role_of(user), number)
   reader = private_rows.read_as(notes_owner)
-  @notes.all().under(number).values().filter_map(stored => copy stored.read(reader))
+  rows = @notes.all().under(number).to_list()
+  prove every (key, stored) in rows { key.0 == number and @note_at(key) == stored.read(reader) }
+  rows.filter_map(((_, stored)) => copy stored.read(reader))
+}
+
+spec fn State.note_at(self, key: (Text, Int)) -> Note? {
+  stored = try @notes.row(key)
+  copy stored.read(private_rows.read_as(notes_owner))
 }
 
 fn State.check_notes(self, user_id: Str, role: Role, number: Str) {

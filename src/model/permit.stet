@@ -166,6 +166,9 @@ pub fn Permit.is_in_force(self, id: SheetRevision) -> Bool { @in_force.get(id.sh
 
 // In the order of their sheets' numbers.
 pub fn Permit.drawings_in_force(self) -> List<SheetRevision> {
+  claim every id: SheetRevision { result.has(id) == (@in_force.get(id.sheet) == id.label) }
+  claim result.size == @in_force.size
+
   @in_force.map((sheet, label) => SheetRevision { sheet, label }).sorted_by(it => it.sheet)
 }
 
