@@ -54,6 +54,16 @@ export query show(
   day: Date? = none,
   entry: Int? = none,
 ) -> PermitPage {
+  claim if succeeds and db.history_for(user, number) returns saved {
+    if entry is some(last) {
+      identical(result.record, as_it_stood(number, saved[..last]))
+    } else if day is some(chosen) and chosen < calendar.day_of(now) {
+      identical(result.record, as_it_stood(number, saved[..made_by(saved, chosen)]))
+    } else {
+      identical(result.record, as_it_stands(number, saved, user))
+    }
+  }
+
   entries = db.history_for(user, number)
   (today, entry_days) = (calendar.day_of(now), entries.map(it => calendar.day_of(it.at)))
   viewpoint = viewpoint_of(entries, today, day, entry)
@@ -79,6 +89,20 @@ export query show(
     today,
     entry_days,
   }
+}
+
+// A past record is made from these entries alone, and has no buttons.
+spec fn as_it_stood(number: Str, known: [Entry]) -> Record? {
+  permit.replay(known).map(standing => record_of(number, standing, known, Powers {}))
+}
+
+spec fn as_it_stands(number: Str, entries: [Entry], user: User) -> Record? {
+  permit.replay(entries)
+    .map(standing => record_of(number, standing, entries, state.powers(user, standing)))
+}
+
+pub spec fn made_by(entries: [Entry], day: Date) -> Size {
+  calendar.count_through(entries.map(it => calendar.day_of(it.at)), day)
 }
 
 fn viewpoint_of(entries: [Entry], today: Date, day: Date?, entry: Int?) -> Viewpoint {

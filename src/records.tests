@@ -1,6 +1,7 @@
 import calls { Edit }
 import test_tabs { css }
-import server/scenarios { day, kill, start, wait }
+import server/scenarios { TestClient, day, kill, move_clock, start, wait }
+import ./account { signed_in }
 import ./helpers { Office, open_office, porch_for, record_for, refusal, rev }
 import ./inspections
 import ./main { play }
@@ -119,6 +120,61 @@ test "a past date shows the permit as it stood at the town's midnight, even afte
     expect tab.texts(css("h1")) == ["21 Mill Lane"] and tab.is_disabled("Next change")
     tab.click("Previous change")
     expect tab.value("As it stood on") == "2027-03-02"
+  })
+}
+
+fn wait_until(moment: Str, early: Duration) {
+  wait((time.parse(moment) else panic("it's a time")) - early - Clock.now())
+}
+
+fn record_on(reader: TestClient, number: Str, date: Str) -> Record {
+  shown = Server.records.show(number, Date.parse(date) else panic("it's a date"))
+  reader.send(shown).record else panic("it had been issued")
+}
+
+// The first of these days has 23 hours, and the second has 25.
+test "a day on which the clocks change ends at the town's midnight" {
+  (eve, date, begins, ends) = each(
+    ("2027-03-13", "2027-03-14", "2027-03-14T05:00:00Z", "2027-03-15T04:00:00Z"),
+    ("2027-11-06", "2027-11-07", "2027-11-07T04:00:00Z", "2027-11-08T05:00:00Z"),
+  )
+
+  play(() => {
+    issued = open_office()
+    number = issued.issue()
+    for i, midnight in [begins, ends] {
+      wait_until(midnight, early: 1m)
+      office = Office { ..issued, cal: signed_in("cal"), rae: signed_in("rae") }
+      office.put_in_force(number, "A-101", "E{i}")
+      wait(2m)
+      office.put_in_force(number, "A-101", "L{i}")
+    }
+
+    tess = signed_in("tess")
+    expect record_on(tess, number, eve).in_force == [rev("A-101", "E0")]
+    expect record_on(tess, number, date).in_force == [rev("A-101", "E1")]
+    expect record_for(tess, number).in_force == [rev("A-101", "L1")]
+    axis = tess.send(Server.records.show(number, Date.parse(date))).axis
+    expect axis.shown_until == time.parse(ends)
+  })
+}
+
+test "a past day's record is the same after later changes, even with the clock set back" {
+  play(() => {
+    office = open_office()
+    number = office.issue()
+    office.put_in_force(number, "A-101", "0")
+    office.inspect(number, :framing, :passed, [rev("A-101", "0")])
+    as_it_was = Record { ..record_for(office.tess, number), may: Powers {} }
+
+    wait(day)
+    office.put_in_force(number, "A-101", "1")
+    office.ian.send(Server.inspections.strike_result(number, 4, "Wrong site."))
+    move_clock(0s - day)
+    office.rae.send(Server.sheets.rescind(number, rev("A-101", "1"), "Not stamped."))
+    move_clock(day)
+    expect record_on(office.cal, number, "2027-03-01") == as_it_was
+    expect record_for(office.cal, number).history.size == 8
   })
 }
 

@@ -153,3 +153,29 @@ fn permits_match_history(before: State, after: State) -> Bool {
     after.permits.get(number) is some(standing) and 1 <= position <= standing.entry_count
   })
 }
+
+// ## What past.stet relies on
+
+spec fn histories_only_grow(before: State, after: State, now: Moment) -> Bool {
+  every number: Text {
+    after.continues(before, number) and every day: Date {
+      if day < calendar.day_of(now) { after.has_only_added_after(before, number, day) }
+    }
+  }
+}
+
+// The permit still has every entry that it had.
+pub spec fn State.continues(self, earlier: State, number: Str) -> Bool {
+  @entry_count(number) >= earlier.entry_count(number)
+    and every position in 1..=earlier.entry_count(number) {
+      identical(@history.row((number, position)), earlier.history.row((number, position)))
+    }
+}
+
+pub spec fn State.has_only_added_after(self, earlier: State, number: Str, day: Date) -> Bool {
+  every position in earlier.entry_count(number) + 1..=@entry_count(number) {
+    if @history.row((number, position)) is some(added) { day < calendar.day_of(added.at) }
+  }
+}
+
+spec fn State.entry_count(self, number: Str) -> Int { @permits.row(number)?.entry_count else 0 }

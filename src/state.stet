@@ -5,6 +5,7 @@ part changes
 part rules
 
 import calls
+import time { Date }
 import server/backend { User }
 import server/backend_uploads { SavedFile }
 import server/members
@@ -159,6 +160,7 @@ pub State is saved_state.Stored {
     proved require stepped
     if not tx.skips_proof {
       proved require permits_stay_sound(before, after)
+      proved require histories_only_grow(before, after, tx.now)
     }
   }
 
