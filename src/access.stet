@@ -13,7 +13,10 @@ pub fn State.permits_for(self, user: User) -> List<(Text, Permit)> {
   }
 
   // It has each permit that they may see, once, as it's saved.
-  claim every (number, listed) in result { @permits.row(number) == listed }
+  claim every (number, listed) in result {
+    @permits.row(number) is some(saved) and identical(saved, listed)
+  }
+
   claim every number: Text {
     if @is_visible_to(user, number) {
       any row in result { row.0 == number }
@@ -21,7 +24,7 @@ pub fn State.permits_for(self, user: User) -> List<(Text, Permit)> {
   }
 
   claim every i in 0..result.size {
-    every j in 0..i { result[i].0 != result[j].0 }
+    every j in 0..i { result[j].0 < result[i].0 }
   }
 
   if role_of(user) is :contractor {
@@ -54,9 +57,21 @@ pub fn State.entry_for(self, user: User, number: Str, position: Int) -> Entry {
   @history.get((number, position)) else fail calls.not_found()
 }
 
-spec fn State.is_visible_to(self, user: User, number: Str) -> Bool {
+pub spec fn State.is_visible_to(self, user: User, number: Str) -> Bool {
   saved = @permits.row(number) else return false
   roles.with_rank(user.role) != :contractor or saved.details.contractor.id == user.id
+}
+
+// The two have the same name for the user, and the same rows for each permit that they may see.
+// Their notes, and all other permits, may differ in any way.
+pub spec fn State.agrees_with(self, other: State, user: User) -> Bool {
+  @names.row(user.id) == other.names.row(user.id) and every number: Text {
+    if @is_visible_to(user, number) or other.is_visible_to(user, number) {
+      identical(@permits.row(number), other.permits.row(number)) and every position: Int {
+        identical(@history.row((number, position)), other.history.row((number, position)))
+      }
+    }
+  }
 }
 
 // A contractor gets the same answer for someone else's permit as for one that doesn't exist.

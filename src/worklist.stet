@@ -9,15 +9,25 @@ pub data Chore { number: Text, address: Text, text: Text, topic: Topic, since: M
 
 // Those that have waited longest come first.
 export query mine(user: User, db: State) -> List<Chore> {
-  var chores = List<Chore>()
-  for (number, standing) in db.permits_for(user) {
-    for Need { text, topic, entry } in needs_of(standing, state.powers(user, standing)) {
-      since = db.entry_for(user, number, entry).at
-      chores.push(Chore { number, address: standing.details.address, text, topic, since })
+  chores = needs_among(db.permits_for(user), user).map(((number, address, need)) => {
+    since = db.entry_for(user, number, need.entry).at
+    Chore { number, address, text: need.text, topic: need.topic, since }
+  })
+
+  chores.sorted_by(chore => chore.since)
+}
+
+// Each comes with its permit's number and address. This isn't given the State, so that privacy.stet
+// needn't look inside its loop.
+fn needs_among(permits: [(Text, Permit)], user: User) -> List<(Text, Text, Need)> {
+  var found = List<(Text, Text, Need)>()
+  for (number, standing) in permits {
+    for need in needs_of(standing, state.powers(user, standing)) {
+      found.push((number, standing.details.address, need))
     }
   }
 
-  chores.sorted_by(chore => chore.since)
+  found
 }
 
 // `entry` is the one that it has been waiting since.
