@@ -133,6 +133,15 @@ pub data Powers {
 }
 
 pub fn powers(user: User, standing: Permit) -> Powers {
+  // Each button is offered to just those who may use it. A closed permit only has Reopen.
+  claim if roles.with_rank(user.role) != :contractor or standing.details.contractor.id == user.id {
+    every act: Act {
+      result.offers(act)
+        == (may_act(user.id, roles.with_rank(user.role), standing, act)
+          and (act is :reopened) == (standing.closed_in is not none))
+    }
+  }
+
   role = role_of(user)
   if standing.is_closed() { return Powers { reopen: role is :technician } }
   if would_judge_own_work(user.id, role, standing) { return Powers {} }
@@ -141,6 +150,17 @@ pub fn powers(user: User, standing: Permit) -> Powers {
     review: role is :reviewer,
     inspect: role is :inspector,
     manage: role is :technician,
+  }
+}
+
+spec fn Powers.offers(self, act: Act) -> Bool {
+  match act {
+    :submitted(_, _) | :withdrawn(_) => @submit
+    :approved(_) | :returned(_) | :rescinded(_) => @review
+    :inspected(_, _, _) | :result_struck(_) | :flag_cleared(_) => @inspect
+    :amended(_) | :inspection_required(_) | :inspection_waived(_) | :closed => @manage
+    :reopened => @reopen
+    :issued(_, _) => false
   }
 }
 

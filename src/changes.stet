@@ -34,10 +34,7 @@ pub fn State.record(
   drawing: SavedFile? = none,
 ) {
   // The rules would all hold if every act were refused, so these say exactly when one is accepted.
-  claim succeeds
-    == ((old @permits).row(number) is some(saved)
-      and may_act(tx.user_id, roles.with_rank(tx.role), saved, act)
-      and allowed.is_allowed(saved, act))
+  claim succeeds == (old self).accepts(tx, number, act)
   claim if act is :closed {
     succeeds
       == (roles.with_rank(tx.role) is :technician
@@ -63,6 +60,13 @@ pub fn State.record(
   @history.insert((number, standing.entry_count), added)
   @permits.put(number, standing)
 }
+
+pub spec fn State.accepts(self, tx: Tx, number: Str, act: Act) -> Bool {
+  saved = @permits.row(number) else return false
+  may_act(tx.user_id, roles.with_rank(tx.role), saved, act) and allowed.is_allowed(saved, act)
+}
+
+pub spec fn State.saved_permit(self, number: Str) -> Permit? { @permits.row(number) }
 
 spec fn State.has_entry(
   self,

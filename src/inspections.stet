@@ -19,6 +19,15 @@ export mutation record_result(
   sheets: List<Text>,
   reason: Reason,
 ) {
+  // The result names just the sheets that were ticked, at the revisions that the inspector saw.
+  claim if succeeds {
+    db.saved_permit(number)?.inspections.last() is some(added)
+      and added.kind == kind
+      and added.outcome == outcome
+      and (every id in added.checked { drawings.value.has(id) and sheets.has(id.sheet) })
+      and (every sheet in sheets { added.checked.any(id => id.sheet == sheet) })
+  }
+
   in_force = db.permit_to_change(tx, number, :inspector).drawings_in_force()
   drawings.check_unchanged(
     in_force,

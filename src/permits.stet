@@ -23,6 +23,11 @@ export mutation issue(
   required: List<InspectionKind>,
   reason: Reason,
 ) -> Text {
+  claim if succeeds {
+    db.saved_permit(result) is some(issued)
+      and every kind: InspectionKind { issued.required.has(kind) == required.has(kind) }
+  }
+
   state.check_role(tx, :technician)
   if required.is_empty() {
     fail calls.invalid("Choose at least one inspection.", field: "required")
@@ -83,6 +88,10 @@ export mutation close(
   entry_count: Seen<Int>,
   reason: Reason,
 ) {
+  claim succeeds
+    == ((old db).saved_permit(number)?.entry_count == entry_count.value
+      and (old db).accepts(old tx, number, :closed))
+
   entry_count.check_unchanged(db.permit_to_change(tx, number, :technician).entry_count)
   db.record(tx, number, :closed, reason)
 }
@@ -94,6 +103,10 @@ export mutation reopen(
   entry_count: Seen<Int>,
   reason: Reason,
 ) {
+  claim succeeds
+    == ((old db).saved_permit(number)?.entry_count == entry_count.value
+      and (old db).accepts(old tx, number, :reopened))
+
   entry_count.check_unchanged(db.permit_to_change(tx, number, :technician).entry_count)
   db.record(tx, number, :reopened, reason)
 }
