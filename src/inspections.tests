@@ -1,11 +1,13 @@
 import calls { Edit, ExportCall }
+import tasks
 import test_tabs { css }
 import server/scenarios { wait }
 import ./account { signed_in }
-import ./helpers { open_office, porch_for, record_for, refusal, rev }
+import ./helpers { open_office, porch_for, record_for, refusal, rev, submitting }
 import ./main { play }
 import ./people { invited }
 import ./permits
+import ./sheets
 
 with scenarios
 
@@ -96,6 +98,60 @@ test "the technician can't make a failed inspection go away by waiving it" {
 
     office.tess.send(Server.permits.waive_inspection(number, :footing, "No new footings."))
     expect record_for(office.tess, number).obstacles == ["Still to pass: Framing."]
+  })
+}
+
+test "a result that was struck out is still shown once its inspection has been waived" {
+  play(() => {
+    office = open_office()
+    number = office.issue([:footing, :framing])
+    office.put_in_force(number, "A-101", "0")
+    office.inspect(number, :framing, :failed, [rev("A-101", "0")])  // entry 4
+    office.ian.send(Server.inspections.strike_result(number, 4, "Wrong site."))
+    office.tess.send(Server.permits.waive_inspection(number, :framing, "There's no framing."))
+    others = record_for(office.cal, number).findings.other_results
+    expect others.map(it => (it.recorded.entry, it.struck?.entry)) == [(4, some(5))]
+  })
+}
+
+test "a new pass leaves the flag on an earlier one open" {
+  play(() => {
+    office = open_office()
+    number = office.issue()
+    for label in ["0", "1"] {
+      office.put_in_force(number, "A-101", label)
+      office.inspect(number, :framing, :passed, [rev("A-101", label)])
+    }
+
+    record = record_for(office.tess, number)
+    expect record.findings.required[0].progress is :flagged
+    expect record.obstacles == ["1 flag is still open."]
+  })
+}
+
+test "a pass that races an approval is either refused or flagged" {
+  play(() => {
+    office = open_office()
+    number = office.issue()
+    office.put_in_force(number, "A-101", "0")
+    office.cal.send(submitting(number, "A-101", "1"))
+    racers = [
+      (copy office.ian, passing(number, "0", :framing, ["A-101"])),
+      (copy office.rae, Server.sheets.approve(number, rev("A-101", "1"), "Complies.")),
+    ]
+
+    first = each(0, 1)
+    simulate(only: [], () => {
+      replies = tasks.map_index(2, i => racers[i ^ first].0.post_call(racers[i ^ first].1))
+      (pass, approval) = (replies[first], replies[1 - first])
+      expect approval.status() == 200
+      progress = record_for(office.tess, number).findings.required[0].progress
+      if pass.status() == 200 {
+        expect progress is :flagged
+      } else {
+        expect progress is :not_inspected and pass.contains("The drawings in force have changed")
+      }
+    })
   })
 }
 

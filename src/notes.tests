@@ -31,6 +31,20 @@ test "staff share notes, and a past date shows only those written by then" with 
   })
 }
 
+test "a note from the town's late evening belongs to that day, though it's the next in UTC"
+    with test_tabs {
+  play(() => {
+    office = open_office()
+    number = office.issue()
+    wait(19h + 30m)
+    office.ian.send(Server.notes.add(number, "Dog in the yard."))
+    wait(day)
+    tab = office.tess.open_tab("/permits/{number}?part=notes&day=2027-03-01")
+    expect tab.texts(css(".notes .reason"))
+      == ["ian, inspector · Mar 1, 2027 at 11:30 PM Dog in the yard."]
+  })
+}
+
 test "a contractor can't read or write notes, even on their own permit" with test_tabs {
   play(() => {
     office = open_office()

@@ -1,9 +1,10 @@
 import calls { ExportCall }
 import tasks
 import test_tabs { css }
+import time
 import server/scenarios { day, wait }
 import ./account { signed_in }
-import ./helpers { open_office, porch_for, refusal, rev, submitting }
+import ./helpers { open_office, porch_for, record_for, refusal, rev, submitting }
 import ./main { play }
 import ./model/entry { FlagId }
 import ./people { invited }
@@ -21,6 +22,15 @@ test "permits that are issued at once get different numbers, which start again e
     wait(day * 310)
     issuing = Server.permits.issue(porch_for(office.cal_id), [:framing], "Accepted.")
     expect signed_in("tess").send(issuing) == "BP-2028-0001"
+  })
+}
+
+test "a permit that's issued on the town's New Year's Eve has the old year's number" {
+  play(() => {
+    (office, eve) = (open_office(), time.parse("2028-01-01T04:30:00Z") else panic("it's a time"))
+    wait(eve - Clock.now())
+    issuing = Server.permits.issue(porch_for(office.cal_id), [:framing], "Accepted.")
+    expect signed_in("tess").send(issuing) == "BP-2027-0001"
   })
 }
 
@@ -48,6 +58,23 @@ test "an amendment can't overwrite one that the technician hasn't seen" {
     second = Edit.of(seen, Particulars { ..seen, owner: "Otto Orr" })
     expect office.tess.send(Server.permits.amend(number, second, "Sold.")) fails e
       and e.code == "changed_elsewhere"
+  })
+}
+
+test "a permit only passes to a working contractor, but can be amended while its own is disabled" {
+  play(() => {
+    (office, (_, reviewer_id)) = (open_office(), invited("rex", :reviewer))
+    (number, seen) = (office.issue(), porch_for(office.cal_id))
+    for id in [reviewer_id, "nobody"] {
+      expect refusal(
+        office.tess,
+        Server.permits.amend(number, Edit.of(seen, porch_for(id)), "Sold."),
+      ) == "Choose a contractor who has an account."
+    }
+
+    office.tess.send(Server.people.set_disabled(office.cal_id, true))
+    moved = Edit.of(seen, porch_for(office.cal_id, "21 Mill Lane"))
+    expect refusal(office.tess, Server.permits.amend(number, moved, "Digits swapped.")) is none
   })
 }
 
@@ -108,6 +135,23 @@ test "a closed permit takes no change until it's reopened, and a late Close does
     office.tess.send(Server.permits.reopen(number, Seen.of(5), "Closed too soon."))
     expect office.tess.send(closing(number, 4)) fails e and e.code == "changed_elsewhere"
     expect refusal(office.cal, submitting(number, "A-101", "1")) is none
+  })
+}
+
+test "a late Reopen doesn't undo a later closing, and the record says who closed it and why" {
+  play(() => {
+    office = open_office()
+    number = office.issue()
+    office.put_in_force(number, "A-101", "0")
+    office.inspect(number, :framing, :passed, [rev("A-101", "0")])
+    office.tess.send(closing(number, 4))
+    reopening = Server.permits.reopen(number, Seen.of(5), "Closed too soon.")
+    office.tess.send(reopening)
+    office.tess.send(closing(number, 6))
+    expect office.tess.send(reopening) fails e and e.code == "changed_elsewhere"
+
+    stamp = record_for(office.cal, number).closed else panic("it's closed")
+    expect stamp.entry == 7 and stamp.name == "tess" and stamp.reason == "Complete."
   })
 }
 

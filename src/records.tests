@@ -178,7 +178,8 @@ test "a past day's record is the same after later changes, even with the clock s
   })
 }
 
-test "a day before the issue shows nothing, and one to come shows the present" with test_tabs {
+test "a day before the issue shows nothing, and today or one to come shows the present"
+    with test_tabs {
   play(() => {
     office = open_office()
     number = permit_with_a_past(office)
@@ -187,7 +188,7 @@ test "a day before the issue shows nothing, and one to come shows the present" w
     tab.click("Back to today")
     expect tab.texts(css("h1")) == ["21 Mill Lane"]
 
-    tab.visit("/permits/{number}?day=9999-12-31")
+    tab.visit("/permits/{number}?day={each("2027-03-05", "9999-12-31")}")
     expect tab.texts(css(".viewpoint")) == ["As it stands today."]
   })
 }

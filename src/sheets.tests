@@ -1,6 +1,6 @@
 import tasks
 import test_tabs { css }
-import server/scenarios { anonymous, kill, start, wait }
+import server/scenarios { anonymous, day, kill, start, wait }
 import ./account { signed_in }
 import ./helpers { open_office, record_for, refusal, rev, submitting, submitting_file }
 import ./main { play }
@@ -55,6 +55,17 @@ test "a sheet has one revision waiting, and never uses a label twice" {
     expect refusal(office.cal, submitting(number, "A101", "C"))
       == "This permit already has A-101. Record a revision of that."
     expect refusal(office.cal, submitting(number, "A-101", "C")) is none
+  })
+}
+
+test "a new sheet can't differ from another by hyphens alone" {
+  (known, slip) = each(("A101", "A-101"), ("A-101", "A1-01"))
+  play(() => {
+    office = open_office()
+    number = office.issue()
+    office.put_in_force(number, known, "0")
+    expect refusal(office.cal, submitting(number, slip, "0"))
+      == "This permit already has {known}. Record a revision of that."
   })
 }
 
@@ -220,7 +231,9 @@ test "a revision's file is kept after it's superseded, for those who may see the
 
     kill()
     start([])
+    wait(day * 7)  // A file only stays on disk for as long as a row has it.
     expect office.ian.get(address).contains("%PDF-1.7 first")
+    expect office.ian.get("/drawings/{number}/4").contains("%PDF-1.7 second")
     expect dee.get(address).status() == 404 and anonymous().get(address).status() == 401
   })
 }
@@ -232,5 +245,15 @@ test "a file that isn't a drawing is refused, with its revision" {
     expect refusal(office.cal, submitting_file(number, "A-101", "0", "<script></script>"))
       == "Choose a PDF or a picture."
     expect record_for(office.cal, number).sheets.is_empty()
+  })
+}
+
+test "a drawing may be a picture" {
+  play(() => {
+    office = open_office()
+    number = office.issue()
+    png_start: List<u8> = [0x89, 'P', 'N', 'G', 13, 10, 26, 10, 0, 0, 0, 13, 'I', 'H', 'D', 'R']
+    office.cal.send(submitting_file(number, "A-101", "0", png_start))
+    expect office.rae.get("/drawings/{number}/2").header("content-type") == "image/png"
   })
 }

@@ -1,0 +1,22 @@
+// The server reads each argument as its type, so these limits hold whatever the page sends.
+
+test "a reason can't be blank, and its limit is in characters" {
+  expect Reason.of(each("", " \t\n")) is none
+  expect Reason.of("é".repeat(2_000)) is not none and Reason.of("a".repeat(2_001)) is none
+}
+
+test "a line can't be blank, and its limit is in characters" {
+  expect Line.of(each("", " \t\n")) is none
+  expect Line.of("é".repeat(120)) is not none and Line.of("a".repeat(121)) is none
+}
+
+// Otherwise two that look alike could be told apart, and a sheet could have two revisions in force.
+test "sheet numbers and labels have no spaces, and no letters that look like others" {
+  for good in ["A-101", "a1.2", "123456789012"] { expect SheetNumber.of(good) is not none }
+  for bad in ["", "-A", "A 101", "A-101 ", "A–101", "Α-101", "1234567890123"] {
+    expect SheetNumber.of(bad) is none
+  }
+
+  for good in ["0", "b", "AB12"] { expect RevisionLabel.of(good) is not none }
+  for bad in ["", "B ", "1.1", "Β", "12345"] { expect RevisionLabel.of(bad) is none }
+}
