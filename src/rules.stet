@@ -9,6 +9,14 @@ fn history_is_permanent(before: State, after: State) -> Bool {
 
 fn only_samples_changed(before: State, after: State) -> Bool {
   after.permits.all_changes(before.permits, (number, _, _) => number.starts_with(sample_series))
+    and after.history.all_changes(
+      before.history,
+      ((number, _), _, _) => number.starts_with(sample_series),
+    )
+    and after.notes.all_changes(
+      before.notes,
+      ((number, _), _, _) => number.starts_with(sample_series),
+    )
 }
 
 fn entries_are_signed(before: State, after: State, tx: Tx) -> Bool {

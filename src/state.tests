@@ -195,10 +195,16 @@ test "only staff write notes, and nobody removes one" (role: Role) {
     == "history is permanent"
 }
 
-test "an admin can't pass off a real permit as part of the sample town" {
+test "an admin can't pass off a real permit or a note on one as part of the sample town" {
   issuing = entry_by("tess", :technician, :issued(porch(), [:framing]))
   expect rule_broken("admin", :admin, State {}, current => force(edit current, issuing))
     == "an admin only adds permits that are marked as samples"
+
+  // This would turn up on the first real permit.
+  note = Note { at: issuing.at, author: issuing.author, text: "Dog in the yard." }
+  expect rule_broken("admin", :admin, State {}, current => {
+    current.notes.put((mill_lane, 1), Private(notes_owner, note))
+  }) == "an admin only adds permits that are marked as samples"
 }
 
 const step_rule = "a permit changes by one new entry that's allowed, and just as that entry says"
