@@ -31,7 +31,6 @@ pub proof fn past_day_is_fixed(
     prove every i in earlier.size..all.size { day < calendar.day_of(all[i].at) }
     count = records.made_by(earlier, day)
     prove records.made_by(all, day) == count
-    prove identical(all[..count], earlier[..count])
   }
 }
 
