@@ -8,6 +8,8 @@ The brief leaves these open. Each says what the register does until the departme
 3. **Is a pass flagged again by the revision after next?** Yes. Clearing a flag makes the pass rely on the newer revision, so every later change to that sheet flags it again.
 4. **Can an entry be backdated?** No. A result is dated when it's recorded, against the revisions in force at that moment, so inspectors should record it on the day.
 5. **Can a sheet be taken out of the set?** Only by rescinding its approvals. Otherwise the contractor records a revision that marks it void.
+6. **How far does "not on their own permit" go, for a contractor who joins the staff?** Only as far as reviewing and inspecting it while it's still theirs. Once it passes to another contractor, they can judge drawings that they submitted. As a technician they can waive its inspections and close it, since the brief says "exactly when".
+7. **What if the server's clock is set back past midnight?** Entries take its time, so one made then can join a day that was over, unless its permit already has an entry from a later day. Refusing such entries would lock the register after a clock that ran fast was put right.
 
 ## Rules that must always hold
 
@@ -28,11 +30,12 @@ Everyone but a contractor is staff, and can add a staff note. No role includes a
 - Only a reviewer can change which revision is in force.
 - Approving a new revision flags every passed inspection that relied on the old one. So does rescinding an approval. A pass that has been struck out isn't flagged.
 - Only an inspector can record a result or clear a flag.
+- An act changes only what it's about. No revision or result is ever dropped.
 - A result names at least one sheet, and only revisions that were in force when it was recorded.
 - The technician can close an open permit exactly when every required inspection has passed and an inspector has cleared every flag. Nobody else can close one.
 - Nothing on a closed permit changes until the technician reopens it.
 - History is permanent. No entry, staff note or drawing is ever edited or removed, so a correction is a new entry.
-- Every change to a permit is an entry, with the name and role of whoever made it, the time, and a reason. Nobody can make one in another's name or at another time. The one exception is the sample town, which the admin can load into an empty register, and whose permit numbers begin with DEMO.
+- Every change to a permit is an entry, with the name and role of whoever made it, the time, and a reason. Nobody can make one in another's name or at another time, and the same goes for a staff note. The one exception is the sample town, which the admin can load into an empty register, and whose permit numbers begin with DEMO.
 - A past date shows the permit as it stood at the end of that day, and nothing that happens later changes that.
 - A contractor can't read anything of someone else's permit, and gets the same answer for it as for one that doesn't exist. Permit numbers do count everyone's permits.
 - A contractor can't read staff notes, or find out whether there are any.
@@ -40,6 +43,7 @@ Everyone but a contractor is staff, and can add a staff note. No role includes a
 ## Other rules
 - A date of today or later shows the present. A past view has no buttons that change anything.
 - An extract never has staff notes.
+- Staff can still add a note to a closed permit.
 - Days begin and end in the town's time zone, which is US Eastern, wherever the reader is.
 - An inspection has passed if its latest result that hasn't been struck out is a pass.
 - A permit always requires at least one inspection. One that has a result can't be waived, unless an inspector strikes that out.

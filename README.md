@@ -17,34 +17,54 @@ That needs Node 22.15 or later, and prints any mail in place of sending it. Open
 Samples can't be removed, so load them only into a trial register. Anyone can join as a contractor, and sees nothing until a permit is issued to them. An admin can't act on a permit, but can give any role to another account, and can demote or disable any other admin. The town's name and time zone are in share/town.stet.
 
 ## What's proved
-`stet prove` shows that no mutation can break these, and each is checked again before every save. Loading the sample town is the one exception, to all but the first.
-- No entry or staff note is ever edited or removed, and only staff write notes.
-- Each entry has the name and role of whoever made it, and the time that they did.
-- Only a reviewer changes which revision is in force. A sheet can't have two, since the data has room for just one.
-- Only an inspector records or strikes out a result, or clears a flag.
-- Only a technician closes a permit, and only when each required inspection's latest result is a pass and every flag has been cleared. A closed permit can only be reopened.
+`stet prove` proves these. They say nothing of a call that panics, and they take Stet's word for its store and for who is signed in.
 
-These are proved of the functions that decide. That the mutations and queries pass them the right things, and use their answers, is only tested.
-- The technician's closing of an open permit is accepted whenever it's ready. Before that, a screen that's out of date is refused once.
+**No mutation can break these,** and each is checked again before every save (src/state.stet). They're about changes, and not about rows that an older release saved. The sample town is exempt from all but the first.
+- No entry or staff note is ever edited or removed, and only staff write notes.
+- Each entry and each note has the name and role of whoever made it, and the time that they did.
+- Only a reviewer changes which revision is in force. A sheet can't have two, since the data has room for just one.
+- A change in what's in force comes with a new, open flag on every pass that checked that sheet and hasn't been struck out.
+- Only an inspector records or strikes out a result, or clears a flag.
+- A contractor only changes their own permits, and nobody reviews or inspects one on which they're the contractor.
+- Only a technician closes a permit, and only when each required inspection's latest result is a pass and every flag has been cleared. A closed permit can only be reopened.
+- A permit only changes by one new entry that's allowed, and just as that entry says.
+
+**What's allowed, and what it does.** The code is proved to follow two plain statements of the rules, in src/model/. allowed.stet says exactly when each act is allowed. effects.stet says what it does to each part of a permit, and that it leaves the rest alone. That includes which revision returns after a rescinding, and that a flag is only raised on a pass whose sheet has changed. It's then proved that a real permit starts out like this, and that no mutation can change that:
 - Whatever is in force was approved, and hasn't been rescinded.
-- An approval puts that revision in force and changes no other sheet. It leaves an open flag on every pass that checked the sheet and hasn't been struck out.
-- If such a pass's drawing is no longer in force, it always has a flag, open or cleared, that names what is.
-- A contractor's list has only their own permits. They're refused any other permit's history, and all notes.
-- Entries made on later days don't change how much of the history a past day shows.
+- No revision or result is ever dropped. A label is used once on a sheet, and a sheet has at most one revision waiting.
+- At least one inspection is required, and so is every one that has a result which hasn't been struck out.
+- If a pass's drawing is no longer in force, the pass has been struck out or has a flag, open or cleared, that names what is.
+- A closed permit has a pass, no open flag, and no failure that wasn't struck out or followed by a pass.
+
+**Valid requests are accepted.** `State.record` accepts every allowed act from the right person, and saves it with its reason and file. `State.add_note` accepts any note from staff on a permit that exists. Close and Reopen are proved from the mutation down, and are also refused if the screen is out of date. A new permit requires just the inspections that were ticked, and a result names just the sheets that were, at the revisions that the inspector saw. What the other mutations pass on, and their own refusals, are only tested.
+
+**Reading.**
+- Each person is given every permit that they may see, and no other. A permit's history, entries and notes are all its own, and none is left out. Searching and paging the register are only tested.
+- Nothing that a contractor is sent for a record, the register, their worklist or their account depends on a staff note or on someone else's permit. Nor does which drawing they're given, or how `State.record` or `State.add_note` refuses them (src/privacy.stet). A query that's added later isn't covered until it's listed there. Timing isn't covered, and permit numbers do count everyone's permits.
+- A past day's record is made from just the entries up to the end of that day, and is the same for every reader, whatever is saved on later days. So is the record just after an entry (src/past.stet). This trusts the server's clock, and which day a moment falls on is only tested.
+- The page is told to offer each button to just the people who may use it, and none on a past record.
+
+## What's checked at run time
+These aren't proved, but a change that breaks one isn't saved.
+- A permit's saved state is what its whole history adds up to. A new release checks that of every permit before it starts.
+- While the register is empty, which is when the sample town can be loaded, an admin can only add permits, entries and notes whose numbers begin with DEMO.
+- Only a technician or an admin sets someone else's name.
 
 ## What's only tested
-- That a permit's saved state is what its history adds up to. This is checked before every save too.
-- Which revision returns after a rescinding, and that no flag is raised needlessly. A slow model checks both, on generated histories.
-- That no reply tells a contractor of a staff note or of another's permit. Timing isn't tested.
-- The other refusals, the town's days, drawings' files, accounts, races, lost replies and crashes.
+- How a permit and its history are turned into the sheets, findings, chart and wording of its record. Generated steps are played on the real server, with crashes and the wrong people, and compared with a slow model for today and for each past day.
+- That no route at all tells a contractor of a staff note or of another's permit, or that one has been issued.
+- The town's days, including the two on which the clocks change.
+- The limits on text, and drawings' files, up to the largest.
+- Accounts, races, lost replies and crashes.
 - Everything that the page shows.
 
-`stet test --thorough --scripts` runs the tests, and opens the built server in Chromium.
+`stet test --thorough --scripts` runs the tests, opens the built server in Chromium, and sends it the largest drawing, which needs Python 3.
 
 ## The code
 - src/model/ has the entries, and the permit that they add up to. Start at entry.stet and permit.stet.
 - src/state.stet has the tables and their rules, src/access.stet says who may see and do what, and src/changes.stet makes every write.
 - src/record/ turns a history into what the page shows, and src/sample/ is the sample town. The other files in src/ export what the page calls, or look after accounts.
+- src/past.stet and src/privacy.stet are proofs, which nothing calls.
 - site/src/ is the page, and share/ has what both sides need.
 
 The page uses Stet's look, data table, dialogs, tabs, menus, combobox, toasts and tooltips. It leaves out `uploads`, whose queue sends files by themselves, since a drawing is saved with its revision or not at all. It leaves out `zoomable` too, since drawings open in the browser or a PDF reader, and `diff_view`, since an amendment changes only a line. The history is a list and not a data table, because its order is its meaning.
