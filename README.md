@@ -46,7 +46,7 @@ Samples can't be removed, so load them only into a trial register. Anyone can jo
 
 ## What's checked at run time
 These aren't proved, but a change that breaks one isn't saved.
-- A permit's saved state is what its whole history adds up to. A new release checks that of every permit before it starts.
+- A permit's saved state is what its whole history adds up to. A release that changes how histories are read checks that of every permit before it starts.
 - While the register is empty, which is when the sample town can be loaded, an admin can only add permits, entries and notes whose numbers begin with DEMO.
 - Only a technician or an admin sets someone else's name.
 

@@ -127,6 +127,12 @@ fn axis_of(entries: [Entry], today: Date, viewpoint: Viewpoint) -> Axis {
 }
 
 fn record_of(number: Str, standing: Permit, entries: [Entry], may: Powers) -> Record {
+  // The claim on `show` calls this too, so it wouldn't notice a slip here.
+  claim result.may == may
+  claim every id: SheetRevision {
+    result.in_force.has(id) == (standing.in_force.get(id.sheet) == id.label)
+  }
+
   Record {
     number,
     particulars: Particulars(standing.details),
