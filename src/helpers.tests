@@ -55,9 +55,10 @@ pub fn submitting_file(
   sheet: SheetNumber,
   label: RevisionLabel,
   bytes: [u8],
+  file_name: Text? = none,
 ) -> ExportCall<()> {
   file = calls.Upload<25_000_000> {
-    client_file_name: "{sheet}.pdf",
+    client_file_name: file_name else "{sheet}.pdf",
     client_content_type: "application/pdf",
     bytes,
   }

@@ -257,3 +257,14 @@ test "a drawing may be a picture" {
     expect office.rae.get("/drawings/{number}/2").header("content-type") == "image/png"
   })
 }
+
+test "a script that begins as a PDF does is downloaded as a PDF, and not as a program" {
+  play(() => {
+    office = open_office()
+    number = office.issue()
+    script = "%PDF-1.7\r\ncalc.exe\r\n"
+    office.cal.send(submitting_file(number, "A-101", "0", script, file_name: "plan.pdf.bat"))
+    expect office.rae.get("/drawings/{number}/2").header("content-disposition")
+      == "attachment; filename=\"plan.pdf.bat.pdf\"; filename*=UTF-8''plan.pdf.bat.pdf"
+  })
+}
