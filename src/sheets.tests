@@ -268,3 +268,45 @@ test "a script that begins as a PDF does is downloaded as a PDF, and not as a pr
       == "attachment; filename=\"plan.pdf.bat.pdf\"; filename*=UTF-8''plan.pdf.bat.pdf"
   })
 }
+
+table Format | start: [u8]                   | ending: Str {
+  pdf        | "%PDF-1.7"                    | ".pdf"
+  gif        | "GIF89a, and then the pixels" | ".gif"
+}
+
+table NamePart | text: Str {
+  word         | "plan"
+  pdf          | ".pdf"
+  capitals     | ".PDF"
+  gif          | ".gif"
+  program      | ".bat"
+  web_page     | ".html"
+  dot          | "."
+  space        | " "
+  folder       | "../"
+  backwards    | "\u{202e}"
+}
+
+// A name is cut off at 255 bytes when it's saved, which this many two-byte letters run past.
+type Padding = Int where 0 <= it <= 130
+type Naming = (Format, Padding, List<NamePart>)
+type Namings = List<Naming> where it.size <= 12
+
+// The name is what decides which program opens a download. Browsers go by the header's last one.
+test "whatever a drawing was called, it's sent under a name that says what it is" (
+  namings: Namings,
+) {
+  set_time_limit(2m)
+  play(() => {
+    office = open_office()
+    number = office.issue()
+    for i, (format, padding, parts) in namings {
+      file_name = "a{"é".repeat(padding)}{parts.map(it => Text(it.text)).join("")}"
+      office.cal.send(submitting_file(number, "A-{i}", "0", format.start, file_name: file_name))
+      reply = office.rae.get("/drawings/{number}/{i + 2}")
+      disposition = reply.header("content-disposition")
+      expect reply.contains(format.start.utf8_lossy())
+      expect disposition.lower_ascii().ends_with(format.ending)
+    }
+  })
+}
