@@ -49,7 +49,7 @@ Everyone but a contractor is staff, and can add a staff note. No role includes a
 - A permit always requires at least one inspection. One that has a result can't be waived, unless an inspector strikes that out.
 - The contractor gives a revision the label that's printed on the drawing, such as 2 or B. A label is used once on each sheet, even if that revision was returned or withdrawn.
 - Sheet numbers and labels are kept in capitals. A new sheet is refused if its number differs from another's only by hyphens.
-- A revision may come with one file, which is a PDF or a picture of up to 25 MB. It can't be added or replaced later.
+- A revision may come with one file, which is a PDF or a picture of up to 25 MB. It can't be added or replaced later. It's known by its first bytes, and is downloaded under a name that ends to match, so plan.bat comes as plan.bat.pdf.
 - A sheet has at most one revision waiting for review.
 - Rescinding an approval puts the sheet's previous approved revision back in force, if it has one.
 - A flag that was cleared by mistake stays cleared. The inspector corrects that by striking out the pass, or recording a new result.

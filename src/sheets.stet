@@ -50,8 +50,17 @@ pub fn send_drawing(
 ) {
   folder = database.upload_folder()
   backend_uploads.send(request, caller, database.state(), folder, edit out, (db, user) => {
-    db.entry_for(user, number, entry).drawing else fail calls.not_found()
+    saved = db.entry_for(user, number, entry).drawing else fail calls.not_found()
+    SavedFile { ..saved, name: download_name(saved) }
   })
+}
+
+// A script can begin as a PDF does, and it's the name that decides which program opens a download.
+// Stet gives a picture the right ending by itself.
+fn download_name(drawing: SavedFile) -> Text {
+  name = drawing.name
+  if drawing.is_picture() or name.lower_ascii().ends_with(".pdf") { return name }
+  "{name.first_bytes(250)}.pdf"  // A disk takes names of up to 255 bytes.
 }
 
 export mutation withdraw(
