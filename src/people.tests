@@ -1,8 +1,11 @@
+import calls { Edit }
 import test_tabs { css }
 import server/scenarios { TestClient, anonymous, checkpoint }
 import ./account { mailed_code, signed_in }
+import ./helpers { open_office, porch_for, refusal }
 import ./main { play }
 import ./people
+import ./permits
 import ./reset
 import ./roles { Role }
 
@@ -14,7 +17,7 @@ pub fn invited(name: Str, role: Role = :contractor) -> (TestClient, Text) {
   (signed_in(name), id_of(admin, name))
 }
 
-fn id_of(staff: TestClient, name: Str) -> Text {
+pub fn id_of(staff: TestClient, name: Str) -> Text {
   everyone = staff.send(Server.people.list())
   copy (everyone.first_where(it => it.email == "{name}@example.com") else panic("not listed")).id
 }
@@ -58,6 +61,23 @@ test "a technician withdraws a contractor's invitation, and other staff have no 
 
     expect not rae.open_tab("/").is_visible("People")
     expect rae.send(Server.people.list()) fails e and e.kind is :forbidden
+  })
+}
+
+test "an invitation isn't withdrawn until its contractor's permits have passed to another"
+    with scenarios {
+  play(() => {
+    office = open_office()
+    office.tess.send(Server.people.invite("dee", "dee@example.com", :contractor))
+    dee_id = id_of(office.tess, "dee")
+    number = office.issue_with(porch_for(dee_id))
+    withdrawing = Server.people.withdraw(dee_id)
+    expect refusal(office.tess, withdrawing)
+      == "{number} is theirs. Pass it to another contractor first, or disable their account."
+
+    change = Edit.of(porch_for(dee_id), porch_for(office.cal_id))
+    _ = office.tess.send(Server.permits.amend(number, change, "Wrong contractor."))
+    expect refusal(office.tess, withdrawing) is none
   })
 }
 
