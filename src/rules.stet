@@ -115,6 +115,18 @@ fn actors_suit_permits(before: State, after: State, user_id: Str, role: Role) ->
   })
 }
 
+// Each account has a row in `names` for as long as it lasts.
+fn contractors_have_accounts(before: State, after: State) -> Bool {
+  after.permits.all_new_values(
+    before.permits,
+    it => it.details.contractor.id,
+    id => after.names.has(id),
+  )
+    and after.names.all_changes(before.names, (id, _, name) => {
+      name is not none or after.permits.count_by(it => it.contractor, id) == 0
+    })
+}
+
 fn permits_follow_entries(before: State, after: State) -> Bool {
   after.permits.all_changes(before.permits, (number, was, now) => {
     later = now else return false

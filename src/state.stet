@@ -146,6 +146,12 @@ pub State is saved_state.Stored {
     )
     proved require impartial
 
+    held = tx.keeps_rule(
+      "a permit's contractor has an account",
+      contractors_have_accounts(before, after),
+    )
+    proved require held
+
     attributed = tx.keeps_rule(
       "a staff note has its author's name, role and time",
       notes_are_signed(before, after, tx),

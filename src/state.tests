@@ -168,6 +168,18 @@ test "a contractor only changes their own permits, and nobody judges their own" 
     == "a contractor only changes their own permits, and nobody judges their own"
 }
 
+test "a permit doesn't go to someone who has no account, or lose its contractor's" {
+  rule = "a permit's contractor has an account"
+  expect rule_broken("tess", :technician, current => current.names.remove("ann")) is none
+  expect rule_broken("tess", :technician, current => current.names.remove("cal")) == rule
+
+  id = each("ann", "nobody")
+  details = Details { ..porch(), contractor: Contractor { id, name: id } }
+  passing_on = entry_by("tess", :technician, :amended(details))
+  expect rule_broken("tess", :technician, current => force(edit current, passing_on))
+    == if id == "nobody" { some(rule) } else { none }
+}
+
 test "a note can't be written in another's name or role, or at another time" {
   author = Author { id: "tess", name: "tess", role: :technician }
   honest = Note { at: Moment.epoch(), author, text: "Dog in the yard." }
@@ -243,7 +255,7 @@ test "an act that has to be refused isn't saved, even if a mutation doesn't ask"
 
 test "a permit is issued with an inspection to pass" (required: List<InspectionKind>) {
   var empty = State {}
-  empty.names.put("tess", "tess")
+  for id in ["cal", "tess"] { empty.names.put(id, id) }
   issuing = entry_by("tess", :technician, :issued(porch(), required))
   broken = rule_broken("tess", :technician, empty, current => force(edit current, issuing))
   expect broken == if required.is_empty() { some(step_rule) } else { none }
