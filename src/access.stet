@@ -244,6 +244,15 @@ pub fn check_manages(manager: User, role: Role) {
   }
 }
 
+// A new invitation to the same address makes a new account, which wouldn't have the permit.
+pub fn State.check_holds_no_permit(self, _asker: Staff, id: Str) {
+  if @permits.all_with_key(it => it.contractor, id).keys() is [number, ..] {
+    fail calls.invalid(
+      "{number} is theirs. Pass it to another contractor first, or disable their account."
+    )
+  }
+}
+
 pub fn is_admin(user: User) -> Bool { role_of(user) is :admin }
 
 pub fn check_is_admin(user: User) {

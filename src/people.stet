@@ -87,6 +87,7 @@ Invitation is backend.Change {
 export mutation withdraw(staff: Staff, edit db: State, edit tx: Tx, id: Text) {
   check_manages(staff, tx, id)
   members.withdraw_invitation(edit tx, id, members.as_staff(staff), database)
+  db.check_holds_no_permit(staff, id)
   db.names.remove(id)
 }
 

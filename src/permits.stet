@@ -118,7 +118,8 @@ fn details_from(particulars: Particulars, take contractor: Contractor) -> Detail
 
 fn contractor_with_id(db: State, tx: Tx, id: Text?) -> Contractor {
   if tx.members.get(id else "") is some(member) and account.is_active_contractor(member) {
-    return Contractor { id: member.id, name: account.name_of(db, member.id) }
+    name = db.names.get(member.id) else panic("every account has a name")
+    return Contractor { id: member.id, name }
   }
 
   fail calls.invalid("Choose a contractor who has an account.", field: "contractor_id")

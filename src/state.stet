@@ -6,7 +6,7 @@ part rules
 
 import calls
 import time { Date }
-import server/backend { User }
+import server/backend { Staff, User }
 import server/backend_uploads { SavedFile }
 import server/members
 import server/private_rows { Private }
