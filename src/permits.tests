@@ -7,7 +7,7 @@ import ./account { signed_in }
 import ./helpers { open_office, porch_for, record_for, refusal, rev, submitting }
 import ./main { play }
 import ./model/entry { FlagId }
-import ./people { invited }
+import ./people { id_of, invited }
 import ./inspections
 import ./sheets
 
@@ -75,6 +75,36 @@ test "a permit only passes to a working contractor, but can be amended while its
     office.tess.send(Server.people.set_disabled(office.cal_id, true))
     moved = Edit.of(seen, porch_for(office.cal_id, "21 Mill Lane"))
     expect refusal(office.tess, Server.permits.amend(number, moved, "Digits swapped.")) is none
+  })
+}
+
+test "a contractor's name that was misspelled on their invitation is corrected by a new entry"
+    with test_tabs {
+  play(() => {
+    office = open_office()
+    office.tess.send(Server.people.invite("Dea", "dee@example.com", :contractor))
+    number = office.issue_with(porch_for(id_of(office.tess, "dee")))
+    office.tess.send(Server.people.invite("Dee", "dee@example.com", :contractor))
+
+    tab = office.tess.open_tab("/permits/{number}?part=history")
+    tab.click("Amend details")
+    tab.type("Reason", "Misspelled.")
+    tab.click("Amend it")
+    expect tab.texts(css(".title-block dd"))[1] == "Dee"
+    expect tab.texts(css(".history .summary")) == ["Details amended", "Permit issued to Dea"]
+    expect tab.texts(css(".history .effect"))[0] == "Contractor's name changed from “Dea” to “Dee”."
+  })
+}
+
+test "the history says when a permit passes to another contractor of the same name" {
+  play(() => {
+    office = open_office()
+    number = office.issue()
+    office.tess.send(Server.people.invite("cal", "namesake@example.com", :contractor))
+    change = Edit.of(porch_for(office.cal_id), porch_for(id_of(office.tess, "namesake")))
+    _ = office.tess.send(Server.permits.amend(number, change, "The other one."))
+    expect record_for(office.tess, number).history[1].effects
+      == ["Contractor changed to another account, also named “cal”."]
   })
 }
 
