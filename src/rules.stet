@@ -127,6 +127,16 @@ fn contractors_have_accounts(before: State, after: State) -> Bool {
     })
 }
 
+// An older release could leave a permit with an account that's gone, and that can still be amended.
+fn contractors_are_named(before: State, after: State) -> Bool {
+  after.history.all_changes(before.history, (_, _, row) => {
+    Entry { act, .. } = row else return true
+    (:issued(details, _) | :amended(details)) = act else return true
+    name = after.names.get(details.contractor.id) else return true
+    details.contractor.name == name
+  })
+}
+
 fn permits_follow_entries(before: State, after: State) -> Bool {
   after.permits.all_changes(before.permits, (number, was, now) => {
     later = now else return false

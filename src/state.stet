@@ -152,6 +152,12 @@ pub State is saved_state.Stored {
     )
     proved require held
 
+    named = tx.keeps_rule(
+      "an entry names a permit's contractor as their account does",
+      contractors_are_named(before, after),
+    )
+    proved require named
+
     attributed = tx.keeps_rule(
       "a staff note has its author's name, role and time",
       notes_are_signed(before, after, tx),

@@ -6,7 +6,7 @@ import ./model/entry { Contractor }
 const mill_lane = "BP-2027-0001"
 
 fn porch() -> Details {
-  contractor = Contractor { id: "cal", name: "Cal" }
+  contractor = Contractor { id: "cal", name: "cal" }
   Details { address: "12 Mill Lane", work: "Porch", owner: "Olive Orr", contractor }
 }
 
@@ -178,6 +178,14 @@ test "a permit doesn't go to someone who has no account, or lose its contractor'
   passing_on = entry_by("tess", :technician, :amended(details))
   expect rule_broken("tess", :technician, current => force(edit current, passing_on))
     == if id == "nobody" { some(rule) } else { none }
+}
+
+test "an amendment doesn't keep a name that the contractor's account no longer has" {
+  var renamed = sample_state()
+  renamed.names.put("cal", "Calvin")
+  amending = entry_by("tess", :technician, :amended(Details { ..porch(), owner: "Otto Orr" }))
+  expect rule_broken("tess", :technician, renamed, current => force(edit current, amending))
+    == "an entry names a permit's contractor as their account does"
 }
 
 test "a note can't be written in another's name or role, or at another time" {
