@@ -56,3 +56,4 @@ Everyone but a contractor is staff, and can add a staff note. No role includes a
 - A flag that was cleared by mistake stays cleared. The inspector corrects that by striking out the pass, or recording a new result.
 - Nobody reviews or inspects a permit on which they're the contractor, which could happen after a change of role.
 - When a permit passes to another contractor, they see all of its history, and the former one sees none of it.
+- A name can be corrected until its invitation is accepted, by inviting the person again. A permit takes its contractor's new name when it's next amended, which needs no other change.

@@ -49,9 +49,11 @@ export mutation amend(
   saved = db.permit_to_change(tx, number, :technician).details
   typed = change.over(Particulars(saved))
 
-  // An address can still be corrected after the contractor's account has been disabled.
+  // An address can still be corrected after the contractor's account has been disabled, or removed
+  // by an older release.
   contractor = if typed.contractor_id == saved.contractor.id {
-    copy saved.contractor
+    name = db.names.get(saved.contractor.id) else saved.contractor.name
+    Contractor { ..saved.contractor, name }
   } else {
     contractor_with_id(db, tx, typed.contractor_id)
   }

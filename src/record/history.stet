@@ -1,6 +1,6 @@
 // A permit's history, in words.
 import /share/sheet_revision { SheetRevision }
-import ../model/entry { Act, Details, Entry, EntryNumber, FlagId }
+import ../model/entry { Act, Contractor, Details, Entry, EntryNumber, FlagId }
 import ../model/permit { Permit }
 import ./stamp { Stamp, stamp_of }
 
@@ -86,10 +86,19 @@ fn amendments(was: Details, now: Details) -> List<Text> {
   if was.work != now.work { changes.push(change("Work", was.work, now.work)) }
   if was.owner != now.owner { changes.push(change("Owner", was.owner, now.owner)) }
   if was.contractor != now.contractor {
-    changes.push(change("Contractor", was.contractor.name, now.contractor.name))
+    changes.push(contractor_change(was.contractor, now.contractor))
   }
 
   changes
+}
+
+fn contractor_change(was: Contractor, now: Contractor) -> Text {
+  if was.id == now.id { return change("Contractor's name", was.name, now.name) }
+  if was.name == now.name {
+    return "Contractor changed to another account, also named “{now.name}”."
+  }
+
+  change("Contractor", was.name, now.name)
 }
 
 fn change(what: Str, was: Str, now: Str) -> Text { "{what} changed from “{was}” to “{now}”." }
