@@ -2,7 +2,7 @@ import calls { Edit }
 import test_tabs { css }
 import server/scenarios { TestClient, day, kill, move_clock, start, wait }
 import ./account { signed_in }
-import ./helpers { Office, open_office, porch_for, record_for, refusal, rev }
+import ./helpers { Office, open_office, porch_for, record_for, refusal, rev, submitting }
 import ./inspections
 import ./main { play }
 import ./people { invited }
@@ -175,6 +175,27 @@ test "a past day's record is the same after later changes, even with the clock s
     move_clock(day)
     expect record_on(office.cal, number, "2027-03-01") == as_it_was
     expect record_for(office.cal, number).history.size == 8
+  })
+}
+
+test "an extract says so if a clock that once ran fast has kept that day's approval out of it"
+    with test_tabs {
+  play(() => {
+    office = open_office()
+    number = office.issue()
+    office.put_in_force(number, "A-101", "0")
+    move_clock(day * 5)
+    office.cal.send(submitting(number, "A-101", "1"))
+    move_clock(0s - day * 5)
+    wait(day)
+    office.rae.send(Server.sheets.approve(number, rev("A-101", "1"), "Complies."))  // entry 5
+    wait(day)
+
+    tab = office.tess.open_tab("/permits/{number}/extract?day=2027-03-02")
+    expect tab.texts(css(".sheets .revision-tag")) == ["Rev 0"]
+    expect tab.texts(css(".viewpoint")) == [
+      "As it stood at the end of Tuesday, March 2, 2027. 2 later entries aren't shown. Of those, entry 5 is dated on or before that day. The server's clock was once wrong, so check this against today's history.",
+    ]
   })
 }
 
