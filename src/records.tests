@@ -199,6 +199,45 @@ test "an extract says so if a clock that once ran fast has kept that day's appro
   })
 }
 
+// What the server's clock says as each entry is made, in any order.
+type DayInMarch = Int where 1 <= it <= 4
+type ClockDays = List<DayInMarch> where 1 <= it.size <= 5
+
+fn set_clock_to(day_in_march: Int) {
+  move_clock(day * (day_in_march - Int(calendar.day_of(Clock.now()).day)))
+}
+
+test "a past day has every entry that's dated by then, or else names the first that it lacks" (
+  days: ClockDays,
+) with test_tabs {
+  set_time_limit(2m)
+  play(() => {
+    office = open_office()
+    set_clock_to(days[0])
+    number = office.issue()
+    for i, later_day in days[1..] {
+      set_clock_to(later_day)
+      office.cal.send(submitting(number, "A-{i}", "0"))
+    }
+
+    set_clock_to(5)
+    tab = office.tess.open_tab("/")
+    for chosen in 1..=4 {
+      for screen in ["/permits/{number}", "/permits/{number}/extract"] {
+        tab.visit("{screen}?part=history&day=2027-03-0{chosen}")
+        (shown, caption) = (tab.texts(css(".entry-number")), tab.texts(css(".viewpoint"))[0])
+        due = List.filled_by(days.size, i => i + 1).filter(entry => days[entry - 1] <= chosen)
+        expect shown.all(text => due.any(entry => "{entry}" == text))
+        if due.first_where(entry => not shown.has("{entry}")) is some(lacking) {
+          expect caption.contains("entry {lacking} is dated on or before that day")
+        } else {
+          expect not caption.contains("clock")
+        }
+      }
+    }
+  })
+}
+
 test "a day before the issue shows nothing, and today or one to come shows the present"
     with test_tabs {
   play(() => {
