@@ -9,7 +9,7 @@ The brief leaves these open. Each says what the register does until the departme
 4. **Can an entry be backdated?** No. A result is dated when it's recorded, against the revisions in force at that moment, so inspectors should record it on the day.
 5. **Can a sheet be taken out of the set?** Only by rescinding its approvals. Otherwise the contractor records a revision that marks it void.
 6. **How far does "not on their own permit" go, for a contractor who joins the staff?** Only as far as reviewing and inspecting it while it's still theirs. Once it passes to another contractor, they can judge drawings that they submitted. As a technician they can waive its inspections and close it, since the brief says "exactly when".
-7. **What if the server's clock is set back past midnight?** Entries take its time, so one made then can join a day that was over, unless its permit already has an entry from a later day. Refusing such entries would lock the register after a clock that ran fast was put right.
+7. **What if the server's clock is wrong across a midnight?** Entries take its time. So one that's made while it's slow can join a day that was over, and change that day's record, unless its permit already has an entry from a later day. One that's made while it's fast keeps its permit's later entries out of every past day before its false date. Such a day's screen and extract say so, and name the first entry that's missing. The alternative is to refuse an entry that's dated before the last, which would lock the register after a clock that ran fast was put right.
 
 ## Rules that must always hold
 
@@ -36,7 +36,7 @@ Everyone but a contractor is staff, and can add a staff note. No role includes a
 - Nothing on a closed permit changes until the technician reopens it.
 - History is permanent. No entry, staff note or drawing is ever edited or removed, so a correction is a new entry.
 - Every change to a permit is an entry, with the name and role of whoever made it, the time, and a reason. Nobody can make one in another's name or at another time, and the same goes for a staff note. The one exception is the sample town, which the admin can load into an empty register, and whose permit numbers begin with DEMO.
-- A past date shows the permit as it stood at the end of that day, and nothing that happens later changes that.
+- A past date shows the permit as it stood at the end of that day, and nothing that happens later changes that. Both depend on the server's clock (question 7).
 - A permit's contractor has an account. So an invitation can't be withdrawn while its contractor holds a permit, though the account can be disabled, which ends the invitation's link.
 - A contractor can't read anything of someone else's permit, and gets the same answer for it as for one that doesn't exist. Permit numbers do count everyone's permits.
 - A contractor can't read staff notes, or find out whether there are any.

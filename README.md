@@ -42,7 +42,7 @@ Samples can't be removed, so load them only into a trial register. Anyone can jo
 **Reading.**
 - Each person is given every permit that they may see, and no other. A permit's history, entries and notes are all its own, and none is left out. Searching and paging the register are only tested.
 - Nothing that a contractor is sent for a record, the register, their worklist or their account depends on a staff note or on someone else's permit. Nor does which drawing they're given, or how `State.record` or `State.add_note` refuses them (src/privacy.stet). A query that's added later isn't covered until it's listed there. Timing isn't covered, and permit numbers do count everyone's permits.
-- A past day's record is made from just the entries up to the end of that day, and is the same for every reader, whatever is saved on later days. So is the record just after an entry (src/past.stet). This trusts the server's clock, and which day a moment falls on is only tested.
+- A past day's record is made from just the entries before the first that's dated later, and is the same for every reader, whatever is saved on later days. So is the record just after an entry (src/past.stet). This trusts the server's clock. Which day a moment falls on is only tested, and so is the warning that a wrong clock has kept one of a day's entries out.
 - The page is told to offer each button to just the people who may use it, and none on a past record.
 
 ## What's checked at run time

@@ -67,9 +67,17 @@ pub fn viewpoint_text(page: PermitPage) -> Text {
       "just after entry {last.entry}, on {day_text(last.at)} at {time_text(last.at)}"
   }
 
-  match page.entry_days.size - (page.record?.history.size else 0) {
-    0 => "As it stood {moment}. Nothing has changed since."
-    later =>
-      "As it stood {moment}. {later.with_noun("later entry isn't", "later entries aren't")} shown."
-  }
+  shown_count = page.record?.history.size else 0
+  left_out = page.entry_days[shown_count..]
+  if left_out.is_empty() { return "As it stood {moment}. Nothing has changed since." }
+
+  later = left_out.size.with_noun("later entry isn't", "later entries aren't")
+  text = "As it stood {moment}. {later} shown."
+
+  // A day's record stops at the first entry that's dated later. If one that follows is dated
+  // earlier, nothing says which of the two dates is wrong, so the reader has to judge.
+  :end_of(chosen) = page.viewpoint else return text
+  index = left_out.find_where(it => it <= chosen) else return text
+  "{text} Of those, entry {shown_count + index + 1} is dated on or before that day. "
+    + "The server's clock was once wrong, so check this against today's history."
 }
