@@ -209,8 +209,11 @@ fn set_clock_to(day_in_march: Int) {
 
 test "a past day has every entry that's dated by then, or else names the first that it lacks" (
   days: ClockDays,
+  chosen: DayInMarch,
+  is_extract: Bool,
 ) with test_tabs {
   set_time_limit(2m)
+  screen = if is_extract { "/extract" } else { "" }
   play(() => {
     office = open_office()
     set_clock_to(days[0])
@@ -221,19 +224,14 @@ test "a past day has every entry that's dated by then, or else names the first t
     }
 
     set_clock_to(5)
-    tab = office.tess.open_tab("/")
-    for chosen in 1..=4 {
-      for screen in ["/permits/{number}", "/permits/{number}/extract"] {
-        tab.visit("{screen}?part=history&day=2027-03-0{chosen}")
-        (shown, caption) = (tab.texts(css(".entry-number")), tab.texts(css(".viewpoint"))[0])
-        due = List.filled_by(days.size, i => i + 1).filter(entry => days[entry - 1] <= chosen)
-        expect shown.all(text => due.any(entry => "{entry}" == text))
-        if due.first_where(entry => not shown.has("{entry}")) is some(lacking) {
-          expect caption.contains("entry {lacking} is dated on or before that day")
-        } else {
-          expect not caption.contains("clock")
-        }
-      }
+    due = List.filled_by(days.size, i => i + 1).filter(entry => days[entry - 1] <= chosen)
+    tab = office.tess.open_tab("/permits/{number}{screen}?part=history&day=2027-03-0{chosen}")
+    (shown, caption) = (tab.texts(css(".entry-number")), tab.texts(css(".viewpoint"))[0])
+    expect shown.all(text => due.any(entry => "{entry}" == text))
+    if due.first_where(entry => not shown.has("{entry}")) is some(lacking) {
+      expect caption.contains("entry {lacking} is dated on or before that day")
+    } else {
+      expect not caption.contains("clock")
     }
   })
 }
