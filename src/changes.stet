@@ -68,6 +68,20 @@ pub spec fn State.accepts(self, tx: Tx, number: Str, act: Act) -> Bool {
 
 pub spec fn State.saved_permit(self, number: Str) -> Permit? { @permits.row(number) }
 
+// The act was added to the permit's history with its reason, and has taken effect.
+pub spec fn State.has_recorded(
+  self,
+  earlier: State,
+  tx: Tx,
+  number: Str,
+  act: Act,
+  reason: Str,
+) -> Bool {
+  saved = earlier.permits.row(number) else return false
+  @has_entry(tx, number, saved.entry_count + 1, act, reason, none)
+    and @permits.row(number) == saved.after(act)
+}
+
 spec fn State.has_entry(
   self,
   tx: Tx,

@@ -93,6 +93,7 @@ export mutation close(
   claim succeeds
     == ((old db).saved_permit(number)?.entry_count == entry_count.value
       and (old db).accepts(old tx, number, :closed))
+  claim if succeeds { db.has_recorded(old db, old tx, number, :closed, reason) }
 
   entry_count.check_unchanged(db.permit_to_change(tx, number, :technician).entry_count)
   db.record(tx, number, :closed, reason)
@@ -108,6 +109,7 @@ export mutation reopen(
   claim succeeds
     == ((old db).saved_permit(number)?.entry_count == entry_count.value
       and (old db).accepts(old tx, number, :reopened))
+  claim if succeeds { db.has_recorded(old db, old tx, number, :reopened, reason) }
 
   entry_count.check_unchanged(db.permit_to_change(tx, number, :technician).entry_count)
   db.record(tx, number, :reopened, reason)
