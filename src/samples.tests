@@ -45,6 +45,11 @@ test "only an admin can load the samples, and never beside a real permit" {
   play(() => {
     (office, loading) = (open_office(), Server.samples.load("a-password"))
     expect refusal(office.tess, loading) == "Only an admin can do that."
+    for caller in [copy office.rae, copy office.ian, copy office.cal] {
+      expect caller.send(loading) fails e and e.kind is :forbidden
+    }
+
+    expect anonymous().send(loading) fails e and e.kind is :signed_out
     _ = office.issue()
     expect refusal(signed_in("admin"), loading)
       == "The sample town can only be loaded into an empty register."
