@@ -8,8 +8,10 @@ The brief leaves these open. Each says what the register does until the departme
 3. **Is a pass flagged again by the revision after next?** Yes. Clearing a flag makes the pass rely on the newer revision, so every later change to that sheet flags it again.
 4. **Can an entry be backdated?** No. A result is dated when it's recorded, against the revisions in force at that moment, so inspectors should record it on the day.
 5. **Can a sheet be taken out of the set?** Only by rescinding its approvals. Otherwise the contractor records a revision that marks it void.
-6. **How far does "not on their own permit" go, for a contractor who joins the staff?** Only as far as reviewing and inspecting it while it's still theirs. Once it passes to another contractor, they can judge drawings that they submitted. As a technician they can waive its inspections and close it, since the brief says "exactly when".
+6. **How far does "not on their own permit" go, for a contractor who joins the staff?** Only as far as reviewing and inspecting it while it's still theirs. Once it passes to another contractor, they can judge drawings that they submitted. As a technician they can waive its inspections and close it, since the brief says "exactly when". In any staff role they can read its staff notes. The alternative is to refuse a staff role to anyone who holds an open permit, and to have nobody decide on a revision that they submitted.
 7. **What if the server's clock is wrong across a midnight?** Entries take its time. So one that's made while it's slow can join a day that was over, and change that day's record, unless its permit already has an entry from a later day. One that's made while it's fast keeps its permit's later entries out of every past day before its false date. Such a day's screen and extract say so, and name the first entry that's missing. The alternative is to refuse an entry that's dated before the last, which would lock the register after a clock that ran fast was put right.
+8. **Is there a limit on what one contractor can add?** No. Anyone who holds an open permit can record revisions of 25 MB until the disk is nearly full, which stops everyone's uploads, and none can be removed. The technician can disable their account. The alternative is a quota for each account, which needs the size of the department's largest job.
+9. **When are two sheet numbers the same sheet?** Only if they differ just by hyphens or capitals. So A-101, A.101 and A-0101 are three sheets, each with a revision in force, and it's for the reviewer to notice a slip. Ignoring dots too would refuse a set that has both A1.11 and A11.1.
 
 ## Rules that must always hold
 

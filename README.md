@@ -19,7 +19,7 @@ Samples can't be removed, so load them only into a trial register. Anyone can jo
 ## What's proved
 `stet prove` proves these. They say nothing of a call that panics, and they take Stet's word for its store and for who is signed in.
 
-**No mutation can break these,** and each is checked again before every save (src/state.stet). They're about changes, and not about rows that an older release saved. The sample town is exempt from all but the first.
+**No mutation can break these,** and each is checked again before every save (src/state.stet). They're about changes, and not about rows that an older release saved. The sample town is exempt from all but the first, as is anything else that an admin does while the register is empty.
 - No entry or staff note is ever edited or removed, and only staff write notes.
 - Each entry and each note has the name and role of whoever made it, and the time that they did.
 - Only a reviewer changes which revision is in force. A sheet can't have two, since the data has room for just one.
@@ -27,7 +27,7 @@ Samples can't be removed, so load them only into a trial register. Anyone can jo
 - Only an inspector records or strikes out a result, or clears a flag.
 - A contractor only changes their own permits, and nobody reviews or inspects one on which they're the contractor.
 - A permit only goes to someone who has an account, and that account isn't removed while they hold it. An entry that issues or amends it gives that account's name. That the account is a contractor's, and isn't disabled, is only tested.
-- Only a technician closes a permit, and only when each required inspection's latest result is a pass and every flag has been cleared. A closed permit can only be reopened.
+- Only a technician closes a permit, and only when each required inspection's latest result that hasn't been struck out is a pass, and every flag has been cleared. A closed permit can only be reopened.
 - A permit only changes by one new entry that's allowed, and just as that entry says.
 
 **What's allowed, and what it does.** The code is proved to follow two plain statements of the rules, in src/model/. allowed.stet says exactly when each act is allowed. effects.stet says what it does to each part of a permit, and that it leaves the rest alone. That includes which revision returns after a rescinding, and that a flag is only raised on a pass whose sheet has changed. It's then proved that a real permit starts out like this, and that no mutation can change that:
@@ -37,7 +37,7 @@ Samples can't be removed, so load them only into a trial register. Anyone can jo
 - If a pass's drawing is no longer in force, the pass has been struck out or has a flag, open or cleared, that names what is.
 - A closed permit has a pass, no open flag, and no failure that wasn't struck out or followed by a pass.
 
-**Valid requests are accepted.** `State.record` accepts every allowed act from the right person, and saves it with its reason and file. `State.add_note` accepts any note from staff on a permit that exists. Close and Reopen are proved from the mutation down, and are also refused if the screen is out of date. A new permit requires just the inspections that were ticked, and a result names just the sheets that were, at the revisions that the inspector saw. What the other mutations pass on, and their own refusals, are only tested.
+**Valid requests are accepted.** `State.record` accepts every allowed act from the right person, and saves it with its reason and file. `State.add_note` accepts any note from staff on a permit that exists. Close and Reopen are proved from the mutation down: when each is accepted, what it saves, and that it's refused if the screen is out of date. A new permit requires just the inspections that were ticked, and a result names just the sheets that were, at the revisions that the inspector saw. What the other mutations pass on, and their own refusals, are only tested.
 
 **Reading.**
 - Each person is given every permit that they may see, and no other. A permit's history, entries and notes are all its own, and none is left out. Searching and paging the register are only tested.
@@ -55,7 +55,7 @@ These aren't proved, but a change that breaks one isn't saved.
 - How a permit and its history are turned into the sheets, findings, chart and wording of its record. Generated steps are played on the real server, with crashes and the wrong people, and compared with a slow model for today and for each past day.
 - That no route at all tells a contractor of a staff note or of another's permit, or that one has been issued.
 - The town's days, including the two on which the clocks change.
-- The limits on text, and drawings' files, up to the largest.
+- The limits on text, and drawings' files, up to the largest, with the names that they're downloaded under.
 - Accounts, races, lost replies and crashes.
 - Everything that the page shows.
 
