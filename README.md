@@ -26,7 +26,7 @@ Samples can't be removed, so load them only into a trial register. Anyone can jo
 - A change in what's in force comes with a new, open flag on every pass that checked that sheet and hasn't been struck out.
 - Only an inspector records or strikes out a result, or clears a flag.
 - A contractor only changes their own permits, and nobody reviews or inspects one on which they're the contractor.
-- A permit only goes to someone who has an account, and that account isn't removed while they hold it. An entry that issues or amends it gives that account's name. That the account is a contractor's, and isn't disabled, is only tested.
+- A permit only goes to someone in the register's list of names, who then stays in it while they hold the permit. An entry that issues or amends it gives their name as that list does. That the list matches the accounts, and that the account is a working contractor's, is only tested.
 - Only a technician closes a permit, and only when each required inspection's latest result that hasn't been struck out is a pass, and every flag has been cleared. A closed permit can only be reopened.
 - A permit only changes by one new entry that's allowed, and just as that entry says.
 
