@@ -69,6 +69,50 @@ test "a new sheet can't differ from another by hyphens alone" {
   })
 }
 
+test "a new sheet can't read the same as one that its permit has" {
+  play(() => {
+    office = open_office()
+    number = office.issue()
+    office.put_in_force(number, "A-101", "0")
+    for slip in ["A.101", "a-0101", "A101"] {
+      expect refusal(office.cal, submitting(number, slip, "1"))
+        == "This permit already has A-101. Record a revision of that."
+    }
+
+    expect record_for(office.cal, number).history.size == 3
+    for other in ["A-101A", "A-101.1", "A-110"] { office.cal.send(submitting(number, other, "0")) }
+    office.cal.send(submitting(office.issue(), "A.101", "0"))
+  })
+}
+
+test "a dot separates two runs of digits, and each counts by its value" {
+  play(() => {
+    office = open_office()
+    number = office.issue()
+    for sheet in ["A1.11", "A11.1", "A1.1", "A1.10", "A111"] {
+      office.cal.send(submitting(number, sheet, "0"))
+    }
+
+    for (slip, known) in [("A1-11", "A1.11"), ("A1.01", "A1.1")] {
+      expect refusal(office.cal, submitting(number, slip, "0"))
+        == "This permit already has {known}. Record a revision of that."
+    }
+  })
+}
+
+test "when two spellings of a new sheet race, exactly one is recorded" {
+  play(() => {
+    office = open_office()
+    number = office.issue()
+    racers = [submitting(number, "A-101", "0"), submitting(number, "A.101", "0")]
+    simulate(only: [], () => {
+      replies = tasks.map_index(2, i => office.cal.post_call(racers[i]))
+      expect replies.count(reply => reply.status() == 200) == 1
+      expect replies.count(reply => reply.contains("This permit already has A")) == 1
+    })
+  })
+}
+
 test "when an approval, a return and a withdrawal race, exactly one is recorded" {
   play(() => {
     office = open_office()
