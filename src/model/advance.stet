@@ -5,6 +5,7 @@ import ./allowed
 import ./entry { Act, Details }
 import ./permit { Inspection, Permit }
 import ./refusals
+import ./sheet_numbers { reading }
 
 // Applies an act, or fails with what to tell the person.
 pub fn advance(edit standing: Permit, act: Act) {
@@ -17,6 +18,7 @@ pub fn advance(edit standing: Permit, act: Act) {
   claim if findings_are_told_apart(old standing) { findings_are_told_apart(standing) }
   claim if is_sound(old standing) { closed_work_has_passed(standing) }
   claim if is_sound(old standing) { nothing_is_forgotten(old standing, standing) }
+  claim gains_no_look_alike(old standing, standing)
 
   refusals.check_act(standing, act)
   standing.apply(act)
@@ -125,4 +127,14 @@ spec fn nothing_is_forgotten(was: Permit, now: Permit) -> Bool {
       now.inspections[i] == it
         or (it.struck_in is none and Inspection { ..now.inspections[i], struck_in: none } == it)
     }
+}
+
+// Two sheets that read the same would each have a revision in force, and a change to one wouldn't
+// flag the passes on the other. An older release let such pairs in, so this is about new sheets.
+spec fn gains_no_look_alike(was: Permit, now: Permit) -> Bool {
+  every added in now.revisions {
+    (any it in was.revisions { it.id.sheet == added.id.sheet }) or every other in now.revisions {
+      other.id.sheet == added.id.sheet or reading(other.id.sheet) != reading(added.id.sheet)
+    }
+  }
 }

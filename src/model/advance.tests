@@ -1,11 +1,15 @@
 // Plays generated acts on a permit, and compares it with the slow model after each.
 import ./entry { Contractor }
-import ./slow_model { Model, Step, first_required, head_start }
+import ./slow_model { Model, Spelling, Step, first_required, head_start }
 
-test "a permit agrees with the model after every act" (has_head_start: Bool, steps: List<Step>) {
+fn newly_issued() -> (Permit, Model) {
   contractor = Contractor { id: "cal", name: "Cal" }
   details = Details { address: "12 Mill Lane", work: "Porch", owner: "Olive Orr", contractor }
-  var standing = Permit { details, required: first_required }, model = Model(details)
+  (Permit { details, required: first_required }, Model(details))
+}
+
+test "a permit agrees with the model after every act" (has_head_start: Bool, steps: List<Step>) {
+  var (standing, model) = newly_issued()
   for step in head_start[..if has_head_start { head_start.size } else { 0 }] + steps {
     act = model.act_for(step) else continue
     is_refused = advance(edit standing, act) fails _
@@ -21,5 +25,27 @@ test "a permit agrees with the model after every act" (has_head_start: Bool, ste
     for kind in model.required() {
       expect standing.latest_result(kind)?.outcome == model.last_outcome(kind)
     }
+  }
+}
+
+// `saved` are sheets that an older release let in, however alike they are.
+test "a number is taken unless it's new and like another" (
+  saved: List<Spelling>,
+  typed: List<Spelling>,
+) {
+  var (standing, model) = newly_issued()
+  for index, marks in saved + typed + saved {
+    act = model.act_for(:submit_spelled(marks)) else panic("a sheet can always be tried")
+    :submitted(id, _) = act else panic("that step submits")
+    if index < saved.size {
+      standing.apply(act)
+    } else {
+      is_refused = advance(edit standing, act) fails _
+      expect is_refused != model.accepts(act)
+      if is_refused { continue }
+    }
+
+    standing.apply(:withdrawn(id))
+    model.acts.extend([act, :withdrawn(id)])
   }
 }

@@ -7,6 +7,17 @@ import ./entry { Act, Details, FlagId, Outcome }
 pub type Sheet = plan | section
 pub type Trade = framing | plumbing | electrical
 
+// What follows the A in a sheet's number. With so few, two numbers often read the same.
+pub table Mark | text: Str {
+  one          | "1"
+  zero         | "0"
+  hyphen       | "-"
+  dot          | "."
+  letter       | "B"
+}
+
+pub type Spelling = List<Mark> where it.size <= 4
+
 // Counts back from the newest.
 pub type Pick = Int where 0 <= it <= 3
 
@@ -14,6 +25,7 @@ pub type Pick = Int where 0 <= it <= 3
 // refused.
 pub type Step =
   | submit(Sheet)
+  | submit_spelled(Spelling)
   | reuse_label(Pick)
   | approve(Sheet)
   | send_back(Sheet)
@@ -54,6 +66,10 @@ pub fn Model.act_for(self, step: Step) -> Act? {
   match step {
     :submit(sheet) =>
       :submitted(SheetRevision { sheet: number_of(sheet), label: "{@acts.size}" }, "Plan")
+    :submit_spelled(marks) => {
+      sheet = "A{marks.map(it => Text(it.text)).join("")}"
+      :submitted(SheetRevision { sheet, label: "{@acts.size}" }, "Plan")
+    }
     :reuse_label(pick) => :submitted(copy try @revisions().reversed().get(pick), "Plan")
     :approve(sheet) => :approved(try @newest(sheet))
     :send_back(sheet) => :returned(try @newest(sheet))
@@ -91,7 +107,7 @@ pub fn Model.accepts(self, act: Act) -> Bool {
     :inspection_required(kind) => not @required().has(kind)
     :inspection_waived(kind) =>
       @required().has(kind) and @required().size > 1 and @last_outcome(kind) is none
-    :submitted(id, _) => not @revisions().any(other => {
+    :submitted(id, _) => not @is_slip(id.sheet) and not @revisions().any(other => {
       other == id or (other.sheet == id.sheet and @status(other) == "waiting")
     })
     :withdrawn(id) | :approved(id) | :returned(id) => @status(id) == "waiting"
@@ -127,6 +143,23 @@ pub fn Model.required(self) -> List<InspectionKind> {
 
 pub fn Model.revisions(self) -> List<SheetRevision> {
   @acts.filter_map(act => if act is :submitted(id, _) { copy id } else { none })
+}
+
+fn Model.is_slip(self, sheet: Str) -> Bool {
+  known = @revisions().map(it => it.sheet)
+  not known.has(sheet) and known.any(other => {
+    runs_of(other) == runs_of(sheet) or other.replace("-", "") == sheet.replace("-", "")
+  })
+}
+
+fn runs_of(sheet: Str) -> List<Text> {
+  var spaced = ""
+  for at, byte in sheet.bytes {
+    if at > 0 and byte.is_digit() != sheet[at - 1].is_digit() { spaced.add(" ") }
+    spaced.push_char(if byte is '-' | '.' { ' ' } else { Char(byte) })
+  }
+
+  spaced.words().list().map(run => if run.to_int() is some(value) { "{value}" } else { Text(run) })
 }
 
 pub fn Model.newest(self, sheet: Sheet) -> SheetRevision? {
