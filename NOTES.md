@@ -11,7 +11,6 @@ The brief leaves these open. Each says what the register does until the departme
 6. **How far does "not on their own permit" go, for a contractor who joins the staff?** Only as far as reviewing and inspecting it while it's still theirs. Once it passes to another contractor, they can judge drawings that they submitted. As a technician they can waive its inspections and close it, since the brief says "exactly when". In any staff role they can read its staff notes. The alternative is to refuse a staff role to anyone who holds an open permit, and to have nobody decide on a revision that they submitted.
 7. **What if the server's clock is wrong across a midnight?** Entries take its time. So one that's made while it's slow can join a day that was over, and change that day's record, unless its permit already has an entry from a later day. One that's made while it's fast keeps its permit's later entries out of every past day before its false date. Such a day's screen and extract say so, and name the first entry that's missing. The alternative is to refuse an entry that's dated before the last, which would lock the register after a clock that ran fast was put right.
 8. **Is there a limit on what one contractor can add?** No. Anyone who holds an open permit can record revisions of 25 MB until the disk is nearly full, which stops everyone's uploads, and none can be removed. The technician can disable their account. The alternative is a quota for each account, which needs the size of the department's largest job.
-9. **When are two sheet numbers the same sheet?** Only if they differ just by hyphens or capitals. So A-101, A.101 and A-0101 are three sheets, each with a revision in force, and it's for the reviewer to notice a slip. Ignoring dots too would refuse a set that has both A1.11 and A11.1.
 
 ## Rules that must always hold
 
@@ -29,6 +28,7 @@ Everyone but a contractor is staff, and can add a staff note. No role includes a
 
 ### The register
 - A sheet has at most one revision in force.
+- No permit gains a sheet whose number reads the same as another of its sheets. A number reads as its runs of letters and its runs of digits, in order. Hyphens and dots only separate runs, and a run of digits counts by its value. So A-101, A.101 and A-0101 read the same, and A1.11 and A11.1 don't.
 - Only a reviewer can change which revision is in force.
 - Approving a new revision flags every passed inspection that relied on the old one. So does rescinding an approval. A pass that has been struck out isn't flagged.
 - Only an inspector can record a result or clear a flag.
@@ -51,7 +51,8 @@ Everyone but a contractor is staff, and can add a staff note. No role includes a
 - An inspection has passed if its latest result that hasn't been struck out is a pass.
 - A permit always requires at least one inspection. One that has a result can't be waived, unless an inspector strikes that out.
 - The contractor gives a revision the label that's printed on the drawing, such as 2 or B. A label is used once on each sheet, even if that revision was returned or withdrawn.
-- Sheet numbers and labels are kept in capitals. A new sheet is refused if its number differs from another's only by hyphens.
+- Sheet numbers and labels are kept in capitals. A new sheet is also refused if its number differs from another's only by hyphens. Either refusal names the sheet that the permit has, even one whose revisions were all withdrawn.
+- Look-alikes that an older release saved stay separate sheets, and each still takes revisions.
 - A revision may come with one file, which is a PDF or a picture of up to 25 MB. It can't be added or replaced later. It's known by its first bytes, and is downloaded under a name that ends to match, so plan.bat comes as plan.bat.pdf.
 - A sheet has at most one revision waiting for review.
 - Rescinding an approval puts the sheet's previous approved revision back in force, if it has one.

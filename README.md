@@ -2,6 +2,8 @@
 
 A building department's register of approved drawings and inspections, for the invented Town of Wrenfield. Contractors record revisions, reviewers approve or return them, inspectors record results against the sheets they checked, and the permit technician closes the permit. Choose a past date, or any entry in the history, to see a permit as it stood then, or to print an extract of it. NOTES.md has the open questions, who may do what, and the rules.
 
+A new sheet is refused if its number reads the same as one that the permit has, as A.101 and A-0101 do beside A-101, or differs from it only by hyphens. Any other slip, such as A-110 for A-101, makes a separate sheet and flags nothing, so it's the reviewer's to notice.
+
 ## Starting it
     ADMIN_EMAIL=you@example.com ADMIN_PASSWORD=… stet run --watch
 
@@ -33,6 +35,7 @@ Samples can't be removed, so load them only into a trial register. Anyone can jo
 **What's allowed, and what it does.** The code is proved to follow two plain statements of the rules, in src/model/. allowed.stet says exactly when each act is allowed. effects.stet says what it does to each part of a permit, and that it leaves the rest alone. That includes which revision returns after a rescinding, and that a flag is only raised on a pass whose sheet has changed. It's then proved that a real permit starts out like this, and that no mutation can change that:
 - Whatever is in force was approved, and hasn't been rescinded.
 - No revision or result is ever dropped. A label is used once on a sheet, and a sheet has at most one revision waiting.
+- It never gains a sheet whose number reads the same as another of its sheets. How a number is read is only tested.
 - At least one inspection is required, and so is every one that has a result which hasn't been struck out.
 - If a pass's drawing is no longer in force, the pass has been struck out or has a flag, open or cleared, that names what is.
 - A closed permit has a pass, no open flag, and no failure that wasn't struck out or followed by a pass.

@@ -1,8 +1,10 @@
 // When each act is allowed, as SPEC.md and NOTES.md have it. refusals.stet is proved to accept just
-// these. This calls none of its helpers, so that one slip can't change both.
+// these. So that one slip can't change both, this calls none of its helpers but `reading`, which is
+// tested against the slow model.
 import /share/inspection_kind { InspectionKind }
 import ./entry { Act }
 import ./permit { Permit }
+import ./sheet_numbers { reading }
 
 pub spec fn is_allowed(standing: Permit, act: Act) -> Bool {
   Permit { required, revisions, in_force, inspections, flags, .. } = standing
@@ -15,11 +17,14 @@ pub spec fn is_allowed(standing: Permit, act: Act) -> Bool {
     :inspection_waived(kind) => required.has(kind)
       and (any other in required { other != kind })
       and (every it in inspections { it.kind != kind or it.struck_in is not none })
-    :submitted(id, _) => every it in revisions {
-      if it.id.sheet == id.sheet {
-        it.id.label != id.label and it.status is not :waiting
-      } else {
-        it.id.sheet.replace("-", "") != id.sheet.replace("-", "")
+    :submitted(id, _) => if (any it in revisions { it.id.sheet == id.sheet }) {
+      every it in revisions {
+        if it.id.sheet == id.sheet { it.id.label != id.label and it.status is not :waiting }
+      }
+    } else {
+      every it in revisions {
+        reading(it.id.sheet) != reading(id.sheet)
+          and it.id.sheet.replace("-", "") != id.sheet.replace("-", "")
       }
     }
     :withdrawn(id) | :approved(id) | :returned(id) =>

@@ -6,6 +6,7 @@ import /share/sheet_revision { SheetRevision }
 import ./allowed
 import ./entry { Act, EntryNumber, FlagId }
 import ./permit { Permit }
+import ./sheet_numbers { reading }
 
 // Fails with what to tell the person, unless the act can be recorded.
 pub fn check_act(standing: Permit, act: Act) {
@@ -54,19 +55,25 @@ fn check_waiver(standing: Permit, kind: InspectionKind) {
 
 fn check_new_revision(standing: Permit, id: SheetRevision) {
   for other in standing.revisions {
-    sheet = other.id.sheet
     if other.id == id {
       fail invalid("{id.name()} is already in the register. Use a new label.", field: "label")
     }
 
-    if sheet == id.sheet and other.status is :waiting {
+    if other.id.sheet == id.sheet and other.status is :waiting {
       fail invalid("{other.id.name()} is still waiting for review. Withdraw it first.")
     }
+  }
 
-    // Otherwise a slip of the finger would put two revisions of one drawing in force.
-    if sheet != id.sheet and sheet.replace("-", "") == id.sheet.replace("-", "") {
-      fail invalid("This permit already has {sheet}. Record a revision of that.", field: "sheet")
-    }
+  if standing.revisions.all(it => it.id.sheet != id.sheet) { check_new_sheet(standing, id.sheet) }
+}
+
+// Otherwise a slip of the finger would put two revisions of one drawing in force.
+fn check_new_sheet(standing: Permit, sheet: Str) {
+  (as_read, unhyphenated) = (reading(sheet), sheet.replace("-", ""))
+  alike = standing.revisions.first_where(it => reading(it.id.sheet) == as_read)
+    else standing.revisions.first_where(it => it.id.sheet.replace("-", "") == unhyphenated)
+  if alike?.id.sheet is some(known) {
+    fail invalid("This permit already has {known}. Record a revision of that.", field: "sheet")
   }
 }
 
