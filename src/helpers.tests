@@ -1,14 +1,16 @@
 // The people that most scenes need, and short ways to do what they do.
-import calls { ExportCall, Seen }
+import calls { Edit, ExportCall, Seen }
 import server/scenarios { TestClient }
 import /share/inspection_kind { InspectionKind }
 import /share/sheet_revision { SheetRevision }
+import ./account { signed_in }
 import ./inspections
 import ./model/entry { Outcome }
 import ./model/texts { RevisionLabel, SheetNumber }
 import ./people { invited }
 import ./permits { Particulars }
 import ./records { Record }
+import ./roles { Role }
 import ./sheets
 
 // Tess is the technician, Rae a reviewer, Ian an inspector, and Cal a contractor.
@@ -91,6 +93,29 @@ pub fn Office.inspect(
       "Seen on site.",
     )
   )
+}
+
+// Issues a permit to Cal, sees it through to its closing in five entries, and returns its number.
+pub fn Office.issue_and_close(self) -> Text {
+  number = @issue()
+  @put_in_force(number, "A-101", "0")
+  @inspect(number, :framing, :passed, [rev("A-101", "0")])
+  @tess.send(Server.permits.close(number, Seen.of(4), "Complete."))
+  number
+}
+
+// Makes Cal a member of staff while his only permit is closed, and then reopens it.
+pub fn Office.reopen_for_staff(self, role: Role) -> Text {
+  number = @issue_and_close()
+  signed_in("admin").send(Server.people.set_role(@cal_id, role))
+  @tess.send(Server.permits.reopen(number, Seen.of(5), "Closed too soon."))
+  number
+}
+
+// Passes one of Cal's permits to another contractor.
+pub fn Office.pass_on(self, number: Str, contractor_id: Str) {
+  change = Edit.of(porch_for(@cal_id), porch_for(contractor_id))
+  _ = @tess.send(Server.permits.amend(number, change, "The owner's choice."))
 }
 
 pub fn record_for(reader: TestClient, number: Str) -> Record {

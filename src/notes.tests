@@ -63,9 +63,9 @@ test "a contractor can't read or write notes, even on their own permit" with tes
 test "someone who stops being staff loses the notes, even their own" {
   play(() => {
     (office, admin) = (open_office(), signed_in("admin"))
-    number = office.issue()
-    admin.send(Server.people.set_role(office.cal_id, :inspector))
+    number = office.reopen_for_staff(:inspector)
     office.cal.send(Server.notes.add(number, "Dog in the yard."))
+    expect office.cal.send(Server.notes.list(number)).size == 1
     admin.send(Server.people.set_role(office.cal_id, :contractor))
     expect refusal(office.cal, Server.notes.list(number)) == "Notes are only for staff."
   })

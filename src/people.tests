@@ -1,4 +1,5 @@
 import calls { Edit }
+import tasks
 import test_tabs { css }
 import server/scenarios { TestClient, anonymous, checkpoint }
 import ./account { mailed_code, signed_in }
@@ -78,6 +79,83 @@ test "an invitation isn't withdrawn until its contractor's permits have passed t
     change = Edit.of(porch_for(dee_id), porch_for(office.cal_id))
     _ = office.tess.send(Server.permits.amend(number, change, "Wrong contractor."))
     expect refusal(office.tess, withdrawing) is none
+  })
+}
+
+fn still_holds(number: Str) -> Text {
+  "{number} is theirs and still open, so they can't be given a staff role. "
+    + "Close it or pass it to another contractor first."
+}
+
+fn name_and_role(admin: TestClient, id: Str) -> (Text, Role) {
+  found = admin.send(Server.people.list()).first_where(it => it.id == id) else panic("not listed")
+  (found.name, found.role)
+}
+
+test "a contractor gets no staff role until their open permit has passed on" with scenarios {
+  role = each(Role.inspector, Role.reviewer, Role.technician, Role.admin)
+  play(() => {
+    (office, (_, dee_id), admin) = (open_office(), invited("dee"), signed_in("admin"))
+    (_, open) = (office.issue_and_close(), office.issue())
+    promoting = Server.people.set_role(office.cal_id, role)
+    expect refusal(admin, promoting) == still_holds(open)
+    expect name_and_role(admin, office.cal_id) == ("cal", :contractor)
+
+    office.pass_on(open, dee_id)
+    admin.send(promoting)
+    expect name_and_role(admin, office.cal_id) == ("cal", role)
+  })
+}
+
+test "the admin's page says which permit stands in the way of a role" with scenarios, test_tabs {
+  play(() => {
+    number = open_office().issue()
+    tab = signed_in("admin").open_tab("/people")
+    tab.click("Change cal@example.com")
+    tab.click("Make reviewer")
+    expect tab.is_visible(still_holds(number))
+  })
+}
+
+test "an open permit's contractor can be invited again, but only as a contractor" with scenarios {
+  address = each("dee@example.com", "DEE@example.com")
+  play(() => {
+    (office, admin) = (open_office(), signed_in("admin"))
+    admin.send(Server.people.invite("Dea", "dee@example.com", :contractor))
+    dee_id = id_of(admin, "dee")
+    number = office.issue_with(porch_for(dee_id))
+    expect refusal(admin, Server.people.invite("Dee", address, :inspector)) == still_holds(number)
+    expect name_and_role(admin, dee_id) == ("Dea", :contractor)
+
+    admin.send(Server.people.invite("Dee", address, :contractor))
+    expect name_and_role(admin, dee_id) == ("Dee", :contractor)
+  })
+}
+
+test "staff whose permit is reopened keep their role, and can only change it for a contractor's"
+    with scenarios {
+  play(() => {
+    (office, admin) = (open_office(), signed_in("admin"))
+    number = office.reopen_for_staff(:inspector)
+    expect refusal(admin, Server.people.set_role(office.cal_id, :reviewer)) == still_holds(number)
+    expect name_and_role(admin, office.cal_id) == ("cal", :inspector)
+    expect refusal(admin, Server.people.set_role(office.cal_id, :contractor)) is none
+  })
+}
+
+test "when a staff role races a new permit for the same person, only one is saved" with scenarios {
+  play(() => {
+    (office, admin) = (open_office(), signed_in("admin"))
+    racers = [
+      admin.new_call(Server.people.set_role(office.cal_id, :reviewer)),
+      office.tess.new_call(Server.permits.issue(porch_for(office.cal_id), [:framing], "Accepted.")),
+    ]
+
+    first = each(0, 1)
+    simulate(only: [], () => {
+      replies = tasks.map_index(2, i => racers[(first + i) % 2].send())
+      expect replies.map(reply => reply.status()).sorted() == [200, 400]
+    })
   })
 }
 

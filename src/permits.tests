@@ -121,6 +121,25 @@ test "an inspection is required once, and the last one can't be waived" {
   })
 }
 
+test "a technician can't waive an inspection on their own permit, but can close it" with test_tabs {
+  play(() => {
+    office = open_office()
+    number = office.reopen_for_staff(:technician)
+    office.tess.send(Server.permits.require_inspection(number, :insulation, "It's heated."))
+    waiving = Server.permits.waive_inspection(number, :insulation, "It isn't heated.")
+    expect refusal(office.cal, waiving)
+      == "You're this permit's contractor, so a colleague has to do that."
+
+    address = "/permits/{number}?part=inspections"
+    (cal, tess) = (office.cal.open_tab(address), office.tess.open_tab(address))
+    expect tess.is_visible("Waive Insulation") and not cal.is_visible("Waive Insulation")
+    expect cal.is_visible("Require another") and cal.is_visible("Amend details")
+
+    office.tess.send(waiving)
+    expect refusal(each(copy office.cal, copy office.tess), closing(number, 8)) is none
+  })
+}
+
 // ## Closing
 
 fn closing(number: Str, entry_count: Int) -> ExportCall<()> {

@@ -1,10 +1,14 @@
+import calls { Seen }
 import tasks
 import test_tabs { css }
-import server/scenarios { anonymous, day, kill, start, wait }
-import ./account { signed_in }
-import ./helpers { open_office, record_for, refusal, rev, submitting, submitting_file }
+import server/scenarios { anonymous, checkpoint, day, kill, start, wait }
+import ./account { mailed_code, signed_in }
+import ./helpers { open_office, porch_for, record_for, refusal, rev, submitting, submitting_file }
 import ./main { play }
-import ./people { invited }
+import ./people { id_of, invited }
+import ./permits
+import ./reset
+import ./worklist
 
 with scenarios
 
@@ -34,10 +38,73 @@ test "a contractor who becomes a reviewer can't approve their own drawings" {
   play(() => {
     office = open_office()
     number = office.issue()
-    office.cal.send(submitting(number, "A-101", "0"))
+    office.put_in_force(number, "A-101", "0")
+    office.inspect(number, :framing, :passed, [rev("A-101", "0")])
+    office.cal.send(submitting(number, "A-101", "1"))
+    office.tess.send(Server.permits.close(number, Seen.of(5), "Complete."))
     signed_in("admin").send(Server.people.set_role(office.cal_id, :reviewer))
-    expect refusal(office.cal, Server.sheets.approve(number, rev("A-101", "0"), "Mine."))
+    office.tess.send(Server.permits.reopen(number, Seen.of(6), "Closed too soon."))
+    expect refusal(office.cal, Server.sheets.approve(number, rev("A-101", "1"), "Mine."))
       == "You're this permit's contractor, so a colleague has to do that."
+  })
+}
+
+test "nobody decides on a revision that they submitted, whoever holds the permit now"
+    with test_tabs {
+  play(() => {
+    (office, (dee, dee_id)) = (open_office(), invited("dee"))
+    number = office.issue()
+    office.put_in_force(number, "A-1", "0")
+    office.cal.send(submitting(number, "S-1", "0"))
+    office.pass_on(number, dee_id)
+    for (sheet, label) in [("E-1", "0"), ("A-1", "1")] {
+      dee.send(submitting(number, sheet, label))
+    }
+
+    signed_in("admin").send(Server.people.set_role(office.cal_id, :reviewer))
+    for deciding in [
+      Server.sheets.approve(number, rev("S-1", "0"), "Mine."),
+      Server.sheets.send_back(number, rev("S-1", "0"), "Mine."),
+      Server.sheets.rescind(number, rev("A-1", "0"), "Mine."),
+    ] {
+      expect refusal(office.cal, deciding)
+        == "You submitted that revision, so a colleague has to decide on it."
+    }
+
+    expect office.cal.send(Server.worklist.mine()).map(it => it.text) == ["Review 2 revisions"]
+    expect office.rae.send(Server.worklist.mine()).map(it => it.text) == ["Review 3 revisions"]
+    (cal, rae) =
+      (office.cal.open_tab("/permits/{number}"), office.rae.open_tab("/permits/{number}"))
+    for button in ["Approve S-1 Rev 0", "Return S-1 Rev 0", "Rescind A-1 Rev 0"] {
+      expect rae.is_visible(button) and not cal.is_visible(button)
+    }
+
+    for name in ["E-1 Rev 0", "A-1 Rev 1"] {
+      cal.click("Approve {name}")
+      cal.click("Approve it")
+    }
+
+    expect cal.is_visible("Rescind E-1 Rev 0") and cal.is_visible("Rescind A-1 Rev 1")
+    expect office.cal.send(Server.worklist.mine()).is_empty()
+    office.rae.send(Server.sheets.approve(number, rev("S-1", "0"), "Complies."))
+    expect record_for(dee, number).in_force == [rev("A-1", "1"), rev("E-1", "0"), rev("S-1", "0")]
+  })
+}
+
+test "a reviewer can decide on a namesake's revision, and on another permit's of the same name" {
+  play(() => {
+    (office, (_, dee_id), admin) = (open_office(), invited("dee"), signed_in("admin"))
+    first = office.issue()
+    office.cal.send(submitting(first, "A-1", "0"))
+    office.pass_on(first, dee_id)
+    admin.send(Server.people.set_role(office.cal_id, :reviewer))
+
+    since = checkpoint()
+    admin.send(Server.people.invite("cal", "namesake@example.com", :contractor))
+    anonymous().send(Server.reset.set_password(mailed_code("namesake", since), "a-password"))
+    second = office.issue_with(porch_for(id_of(admin, "namesake")))
+    signed_in("namesake").send(submitting(second, "A-1", "0"))
+    expect refusal(office.cal, Server.sheets.approve(second, rev("A-1", "0"), "Complies.")) is none
   })
 }
 
