@@ -115,6 +115,30 @@ fn actors_suit_permits(before: State, after: State, user_id: Str, role: Role) ->
   })
 }
 
+fn nobody_passes_own_work(before: State, after: State) -> Bool {
+  after.history.all_changes(before.history, ((number, _), _, row) => {
+    Entry { author, act, .. } = row else return true
+    match act {
+      :approved(id) | :returned(id) | :rescinded(id) => {
+        earlier = before.history.all().under(number).values()
+        not earlier.any(
+          it => it.author.id == author.id and it.act is :submitted(sent, _) and sent == id
+        )
+      }
+      :inspection_waived(_) => before.permits.get(number)?.details.contractor.id != author.id
+      else => true
+    }
+  })
+}
+
+// This is about the roles that a change gives, since a reopened permit's contractor keeps theirs.
+fn staff_roles_suit_permits(after: State, given: [members.NewRole]) -> Bool {
+  given.all(new => {
+    roles.with_rank(new.role) is :contractor
+      or after.permits.all_with_key(it => it.contractor, new.id).values().all(it => it.is_closed())
+  })
+}
+
 // Each account has a row in `names` for as long as it lasts.
 fn contractors_have_accounts(before: State, after: State) -> Bool {
   after.permits.all_new_values(

@@ -146,6 +146,17 @@ pub State is saved_state.Stored {
     )
     proved require impartial
 
+    recused = tx.keeps_rule(
+      "nobody decides on a revision that they submitted, or waives an inspection on their permit",
+      nobody_passes_own_work(before, after),
+    )
+    proved require recused
+
+    tx.guard_rule(
+      "an open permit's contractor isn't given a staff role",
+      staff_roles_suit_permits(after, tx.members.new_roles()),
+    )
+
     held = tx.keeps_rule(
       "a permit's contractor has an account",
       contractors_have_accounts(before, after),

@@ -168,6 +168,39 @@ test "a contractor only changes their own permits, and nobody judges their own" 
     == "a contractor only changes their own permits, and nobody judges their own"
 }
 
+const own_work_rule =
+  "nobody decides on a revision that they submitted, or waives an inspection on their permit"
+
+test "nobody decides on a revision that they submitted, though its permit has passed on" {
+  details = Details { ..porch(), contractor: Contractor { id: "tom", name: "tom" } }
+  passed_on = sample_after(entry_by("tess", :technician, :amended(details)))
+  act = each(Act.approved(plan("1")), Act.returned(plan("1")), Act.rescinded(plan("0")))
+  id = each("ann", "cal")
+  deciding = entry_by(id, :reviewer, act)
+  expect rule_broken(id, :reviewer, passed_on, current => force(edit current, deciding))
+    == if id == "cal" { some(own_work_rule) } else { none }
+}
+
+test "nobody waives an inspection on their own permit" {
+  required = sample_after(entry_by("tess", :technician, :inspection_required(:footing)))
+  id = each("tess", "cal")
+  waiving = entry_by(id, :technician, :inspection_waived(:footing))
+  expect rule_broken(id, :technician, required, current => force(edit current, waiving))
+    == if id == "cal" { some(own_work_rule) } else { none }
+}
+
+test "an open permit's contractor isn't given a staff role" {
+  (id, role, is_closed) = (each("ann", "cal"), each(Role.all), each(false, true))
+  after = if is_closed {
+    sample_after(entry_by("tess", :technician, :closed))
+  } else {
+    sample_state()
+  }
+
+  expect staff_roles_suit_permits(after, [members.NewRole { id, role: role.rank() }])
+    == (id == "ann" or role is :contractor or is_closed)
+}
+
 test "a permit doesn't go to someone who has no account, or lose its contractor's" {
   rule = "a permit's contractor has an account"
   expect rule_broken("tess", :technician, current => current.names.remove("ann")) is none
