@@ -39,6 +39,7 @@ Everyone but a contractor is staff, and can add a staff note. No role includes a
 - History is permanent. No entry, staff note or drawing is ever edited or removed, so a correction is a new entry.
 - Every change to a permit is an entry, with the name and role of whoever made it, the time, and a reason. Nobody can make one in another's name or at another time, and the same goes for a staff note. The one exception is the sample town, which the admin can load into an empty register, and whose permit numbers begin with DEMO.
 - A past date shows the permit as it stood at the end of that day, and nothing that happens later changes that. Both depend on the server's clock (question 7).
+- The contractor of an open permit isn't given a staff role, whether by a change of role or by a new invitation. The refusal names one such permit. Closed permits are no obstacle, and anyone can be made a contractor.
 - A permit's contractor has an account. So an invitation can't be withdrawn while its contractor holds a permit, though the account can be disabled, which ends the invitation's link.
 - A contractor can't read anything of someone else's permit, and gets the same answer for it as for one that doesn't exist. Permit numbers do count everyone's permits.
 - A contractor can't read staff notes, or find out whether there are any.
@@ -57,6 +58,6 @@ Everyone but a contractor is staff, and can add a staff note. No role includes a
 - A sheet has at most one revision waiting for review.
 - Rescinding an approval puts the sheet's previous approved revision back in force, if it has one.
 - A flag that was cleared by mistake stays cleared. The inspector corrects that by striking out the pass, or recording a new result.
-- Nobody reviews or inspects a permit on which they're the contractor, which could happen after a change of role.
+- A member of staff can be an open permit's contractor after a reopening, or in an older release's data. They keep their role and can read its staff notes, but can't review or inspect it. While it's open and theirs, they can't be given another staff role, or be invited again to the one that they have.
 - When a permit passes to another contractor, they see all of its history, and the former one sees none of it.
 - A name can be corrected until its invitation is accepted, by inviting the person again. A permit takes its contractor's new name when it's next amended, which needs no other change.

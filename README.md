@@ -53,6 +53,7 @@ These aren't proved, but a change that breaks one isn't saved.
 - A permit's saved state is what its whole history adds up to. A release that changes how histories are read checks that of every permit before it starts.
 - While the register is empty, which is when the sample town can be loaded, an admin can only add permits, entries and notes whose numbers begin with DEMO.
 - Only a technician or an admin sets someone else's name.
+- The contractor of an open permit isn't given a staff role.
 
 ## What's only tested
 - How a permit and its history are turned into the sheets, findings, chart and wording of its record. Generated steps are played on the real server, with crashes and the wrong people, and compared with a slow model for today and for each past day.

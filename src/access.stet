@@ -253,6 +253,25 @@ pub fn State.check_holds_no_permit(self, _asker: Staff, id: Str) {
   }
 }
 
+// As staff, they could judge the work that they're doing.
+pub fn State.check_may_take_role(self, _asker: Staff, id: Str, role: Role) {
+  claim fails
+    == (role != :contractor and any number: Text {
+      @permits.row(number) is some(held)
+        and held.details.contractor.id == id
+        and held.closed_in is none
+    })
+
+  if role is :contractor { return }
+  for (number, held) in @permits.all_with_key(it => it.contractor, id).to_list() {
+    if held.is_closed() { continue }
+    fail calls.invalid(
+      "{number} is theirs and still open, so they can't be given a staff role. "
+        + "Close it or pass it to another contractor first."
+    )
+  }
+}
+
 pub fn is_admin(user: User) -> Bool { role_of(user) is :admin }
 
 pub fn check_is_admin(user: User) {

@@ -1,6 +1,6 @@
 import calls { Seen }
 import server/access_test { Customer }
-import server/scenarios { anonymous }
+import server/scenarios { TestClient, anonymous }
 import server/two_worlds
 import /share/inspection_kind { InspectionKind }
 import ./account { joined, signed_in }
@@ -12,6 +12,7 @@ import ./sheets
 import ./model/entry { FlagId }
 import ./notes
 import ./records
+import ./roles { Role }
 import ./inspections
 
 // This fails if a user can see or change what's another's, or use what's only for staff. It finds
@@ -94,6 +95,7 @@ fn set_up_users(name: Str) -> Customer {
     (invited("clerk-{name}", :technician), invited("left-{name}", :technician))
   (reviewer, inspector) = (invited("rae-{name}", :reviewer).0, invited("ian-{name}", :inspector).0)
   office = Office { tess: clerk, rae: reviewer, ian: inspector, cal: user, cal_id: user_id }
+  try_each_role(admin, name)
   start_job(office, name)
   finish_job(office)
   Customer {
@@ -128,4 +130,10 @@ fn finish_job(office: Office) {
   office.inspect(number, :framing, :passed, [rev("A-1", "0")])
   office.tess.send(Server.permits.close(number, Seen.of(4), "Complete."))
   office.tess.send(Server.permits.reopen(number, Seen.of(5), "Too soon."))
+}
+
+// The users hold open permits, so it takes someone else to show that a staff role can be given.
+fn try_each_role(admin: TestClient, name: Str) {
+  (_, id) = invited("spare-{name}")
+  for role in Role.all.reversed() { admin.send(Server.people.set_role(id, role)) }
 }

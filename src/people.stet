@@ -79,6 +79,7 @@ Invitation is backend.Change {
     if tx.members.by_name(@email) is some(known) { check_manages(staff, tx, known.id) }
     member = password_reset.invite(edit tx, @email, members.as_staff(staff), database)
     members.set_role(edit tx, member.id, @role.rank(), members.as_staff(staff), database)
+    db.check_may_take_role(staff, member.id, @role)
     db.names.put(member.id, @name)
   }
 }
@@ -91,9 +92,10 @@ export mutation withdraw(staff: Staff, edit db: State, edit tx: Tx, id: Text) {
   db.names.remove(id)
 }
 
-export mutation set_role(staff: Staff, edit _db: State, edit tx: Tx, id: Text, role: Role) {
+export mutation set_role(staff: Staff, edit db: State, edit tx: Tx, id: Text, role: Role) {
   state.check_is_admin(User.of_staff(staff))
   members.set_role(edit tx, id, role.rank(), members.as_staff(staff), database)
+  db.check_may_take_role(staff, id, role)
 }
 
 // For someone who has left. They're signed out and can't sign in, and their rows stay.
