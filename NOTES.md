@@ -8,7 +8,6 @@ The brief leaves these open. Each says what the register does until the departme
 3. **Is a pass flagged again by the revision after next?** Yes. Clearing a flag makes the pass rely on the newer revision, so every later change to that sheet flags it again.
 4. **Can an entry be backdated?** No. A result is dated when it's recorded, against the revisions in force at that moment, so inspectors should record it on the day.
 5. **Can a sheet be taken out of the set?** Only by rescinding its approvals. Otherwise the contractor records a revision that marks it void.
-6. **How far does "not on their own permit" go, for a contractor who joins the staff?** Only as far as reviewing and inspecting it while it's still theirs. Once it passes to another contractor, they can judge drawings that they submitted. As a technician they can waive its inspections and close it, since the brief says "exactly when". In any staff role they can read its staff notes. The alternative is to refuse a staff role to anyone who holds an open permit, and to have nobody decide on a revision that they submitted.
 7. **What if the server's clock is wrong across a midnight?** Entries take its time. So one that's made while it's slow can join a day that was over, and change that day's record, unless its permit already has an entry from a later day. One that's made while it's fast keeps its permit's later entries out of every past day before its false date. Such a day's screen and extract say so, and name the first entry that's missing. The alternative is to refuse an entry that's dated before the last, which would lock the register after a clock that ran fast was put right.
 8. **Is there a limit on what one contractor can add?** No. Anyone who holds an open permit can record revisions of 25 MB until the disk is nearly full, which stops everyone's uploads, and none can be removed. The technician can disable their account. The alternative is a quota for each account, which needs the size of the department's largest job.
 
@@ -30,6 +29,8 @@ Everyone but a contractor is staff, and can add a staff note. No role includes a
 - A sheet has at most one revision in force.
 - No permit gains a sheet whose number reads the same as another of its sheets. A number reads as its runs of letters and its runs of digits, in order. Hyphens and dots only separate runs, and a run of digits counts by its value. So A-101, A.101 and A-0101 read the same, and A1.11 and A11.1 don't.
 - Only a reviewer can change which revision is in force.
+- Nobody approves, returns or rescinds a revision that they submitted, whoever holds the permit now. That goes by the account, and not the name. They can still decide on the permit's other revisions.
+- Nobody reviews or inspects a permit that's theirs, or waives one of its inspections.
 - Approving a new revision flags every passed inspection that relied on the old one. So does rescinding an approval. A pass that has been struck out isn't flagged.
 - Only an inspector can record a result or clear a flag.
 - An act changes only what it's about. No revision or result is ever dropped.
@@ -58,6 +59,7 @@ Everyone but a contractor is staff, and can add a staff note. No role includes a
 - A sheet has at most one revision waiting for review.
 - Rescinding an approval puts the sheet's previous approved revision back in force, if it has one.
 - A flag that was cleared by mistake stays cleared. The inspector corrects that by striking out the pass, or recording a new result.
-- A member of staff can be an open permit's contractor after a reopening, or in an older release's data. They keep their role and can read its staff notes, but can't review or inspect it. While it's open and theirs, they can't be given another staff role, or be invited again to the one that they have.
+- A member of staff can be an open permit's contractor after a reopening, or in an older release's data. They keep their role and can read its staff notes. As a technician they can still amend, close and reopen it, and require another inspection. While it's open and theirs, they can't be given another staff role, or be invited again to the one that they have.
+- Nobody is offered a button for judging their own work, and a reviewer's worklist leaves out what they submitted.
 - When a permit passes to another contractor, they see all of its history, and the former one sees none of it.
 - A name can be corrected until its invitation is accepted, by inviting the person again. A permit takes its contractor's new name when it's next amended, which needs no other change.

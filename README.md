@@ -27,7 +27,8 @@ Samples can't be removed, so load them only into a trial register. Anyone can jo
 - Only a reviewer changes which revision is in force. A sheet can't have two, since the data has room for just one.
 - A change in what's in force comes with a new, open flag on every pass that checked that sheet and hasn't been struck out.
 - Only an inspector records or strikes out a result, or clears a flag.
-- A contractor only changes their own permits, and nobody reviews or inspects one on which they're the contractor.
+- A contractor only changes their own permits, and nobody reviews or inspects one on which they're the contractor, or waives one of its inspections.
+- Nobody approves, returns or rescinds a revision that their account submitted, whoever holds the permit now.
 - A permit only goes to someone in the register's list of names, who then stays in it while they hold the permit. An entry that issues or amends it gives their name as that list does. That the list matches the accounts, and that the account is a working contractor's, is only tested.
 - Only a technician closes a permit, and only when each required inspection's latest result that hasn't been struck out is a pass, and every flag has been cleared. A closed permit can only be reopened.
 - A permit only changes by one new entry that's allowed, and just as that entry says.

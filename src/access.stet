@@ -94,15 +94,34 @@ fn State.visible_permit(self, user_id: Str, role: Role, number: Str) -> Permit {
 // ## Changing
 
 // The table in NOTES.md. It doesn't call `Act.role`, so that a slip there can't change it too.
-spec fn may_act(user_id: Str, role: Role, standing: Permit, act: Act) -> Bool {
+spec fn State.may_act(
+  self,
+  user_id: Str,
+  role: Role,
+  number: Str,
+  standing: Permit,
+  act: Act,
+) -> Bool {
   is_own = standing.details.contractor.id == user_id
   match role {
     :contractor => is_own and act is :submitted(_, _) | :withdrawn(_)
-    :reviewer => not is_own and act is :approved(_) | :returned(_) | :rescinded(_)
+    :reviewer => not is_own
+      and act is :approved(id) | :returned(id) | :rescinded(id)
+      and not @has_submitted(user_id, number, id)
     :inspector => not is_own and act is :inspected(_, _, _) | :result_struck(_) | :flag_cleared(_)
-    :technician =>
-      act is :amended(_) | :inspection_required(_) | :inspection_waived(_) | :closed | :reopened
+    :technician => act is :amended(_) | :inspection_required(_) | :closed | :reopened
+      or (not is_own and act is :inspection_waived(_))
     :admin => false
+  }
+}
+
+spec fn State.has_submitted(self, user_id: Str, number: Str, id: SheetRevision) -> Bool {
+  any key: (Text, Int) {
+    key.0 == number
+      and @history.row(key) is some(saved)
+      and saved.author.id == user_id
+      and saved.act is :submitted(sent, _)
+      and sent == id
   }
 }
 
@@ -123,21 +142,34 @@ fn would_judge_own_work(user_id: Str, role: Role, standing: Permit) -> Bool {
   role is :reviewer | :inspector and standing.details.contractor.id == user_id
 }
 
+// The revisions on a permit that this account submitted, whoever holds it now.
+fn State.submitted_by(self, user_id: Str, number: Str) -> List<SheetRevision> {
+  claim every id: SheetRevision { result.has(id) == @has_submitted(user_id, number, id) }
+
+  rows = @history.all().under(number).to_list()
+  prove every (key, saved) in rows { key.0 == number and @history.row(key) == saved }
+  rows.filter_map(((_, it)) => {
+    if it.author.id == user_id and it.act is :submitted(id, _) { copy id } else { none }
+  })
+}
+
 // Which buttons the page offers on a permit.
 pub data Powers {
   submit: Bool = false,
   review: Bool = false,
+  review_except: List<SheetRevision> = [],  // what the reviewer submitted as a contractor
   inspect: Bool = false,
   manage: Bool = false,
+  waive: Bool = false,
   reopen: Bool = false,
 }
 
-pub fn powers(user: User, standing: Permit) -> Powers {
+pub fn State.powers(self, user: User, number: Str, standing: Permit) -> Powers {
   // Each button is offered to just those who may use it. A closed permit only has Reopen.
   claim if roles.with_rank(user.role) != :contractor or standing.details.contractor.id == user.id {
     every act: Act {
       result.offers(act)
-        == (may_act(user.id, roles.with_rank(user.role), standing, act)
+        == (@may_act(user.id, roles.with_rank(user.role), number, standing, act)
           and (act is :reopened) == (standing.closed_in is not none))
     }
   }
@@ -148,17 +180,20 @@ pub fn powers(user: User, standing: Permit) -> Powers {
   Powers {
     submit: role is :contractor,
     review: role is :reviewer,
+    review_except: if role is :reviewer { @submitted_by(user.id, number) } else { [] },
     inspect: role is :inspector,
     manage: role is :technician,
+    waive: role is :technician and standing.details.contractor.id != user.id,
   }
 }
 
 spec fn Powers.offers(self, act: Act) -> Bool {
   match act {
     :submitted(_, _) | :withdrawn(_) => @submit
-    :approved(_) | :returned(_) | :rescinded(_) => @review
+    :approved(id) | :returned(id) | :rescinded(id) => @review and not @review_except.has(id)
     :inspected(_, _, _) | :result_struck(_) | :flag_cleared(_) => @inspect
-    :amended(_) | :inspection_required(_) | :inspection_waived(_) | :closed => @manage
+    :amended(_) | :inspection_required(_) | :closed => @manage
+    :inspection_waived(_) => @waive
     :reopened => @reopen
     :issued(_, _) => false
   }
@@ -168,12 +203,23 @@ spec fn Powers.offers(self, act: Act) -> Bool {
 pub fn State.permit_to_change(self, tx: Tx, number: Str, needed: Role) -> Permit {
   check_role(tx, needed)
   found = @visible_permit(tx.user_id, needed, number)
-  if would_judge_own_work(tx.user_id, needed, found) {
-    fail calls.forbidden("You're this permit's contractor, so a colleague has to do that.")
-  }
-
+  if would_judge_own_work(tx.user_id, needed, found) { fail calls.forbidden(own_permit) }
   found
 }
+
+// Refuses the acts that someone's role allows, but not on their own work.
+fn State.check_is_impartial(self, user_id: Str, number: Str, standing: Permit, act: Act) {
+  if act is :inspection_waived(_) and standing.details.contractor.id == user_id {
+    fail calls.forbidden(own_permit)
+  }
+
+  if act is :approved(id) | :returned(id) | :rescinded(id)
+      and @submitted_by(user_id, number).has(id) {
+    fail calls.forbidden("You submitted that revision, so a colleague has to decide on it.")
+  }
+}
+
+const own_permit = "You're this permit's contractor, so a colleague has to do that."
 
 pub fn may_issue(user: User) -> Bool { role_of(user) is :technician }
 

@@ -55,6 +55,7 @@ pub fn State.record(
   }
 
   var standing = @permit_to_change(tx, number, act.role())
+  @check_is_impartial(tx.user_id, number, standing, act)
   advance(edit standing, act)
   added = Entry { at: tx.now, author: @author(tx), act, reason, drawing }
   @history.insert((number, standing.entry_count), added)
@@ -63,7 +64,8 @@ pub fn State.record(
 
 pub spec fn State.accepts(self, tx: Tx, number: Str, act: Act) -> Bool {
   saved = @permits.row(number) else return false
-  may_act(tx.user_id, roles.with_rank(tx.role), saved, act) and allowed.is_allowed(saved, act)
+  @may_act(tx.user_id, roles.with_rank(tx.role), number, saved, act)
+    and allowed.is_allowed(saved, act)
 }
 
 pub spec fn State.saved_permit(self, number: Str) -> Permit? { @permits.row(number) }

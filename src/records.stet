@@ -60,7 +60,7 @@ export query show(
     } else if day is some(chosen) and chosen < calendar.day_of(now) {
       identical(result.record, as_it_stood(number, saved[..made_by(saved, chosen)]))
     } else {
-      identical(result.record, as_it_stands(number, saved, user))
+      identical(result.record, as_it_stands(db, number, saved, user))
     }
   }
 
@@ -76,7 +76,7 @@ export query show(
   known = entries[..known_count]
   record = permit.replay(known).map(standing => {
     // The past can only be read.
-    may = if viewpoint is :present { state.powers(user, standing) } else { Powers {} }
+    may = if viewpoint is :present { db.powers(user, number, standing) } else { Powers {} }
     record_of(number, standing, known, may)
   })
 
@@ -96,9 +96,9 @@ spec fn as_it_stood(number: Str, known: [Entry]) -> Record? {
   permit.replay(known).map(standing => record_of(number, standing, known, Powers {}))
 }
 
-spec fn as_it_stands(number: Str, entries: [Entry], user: User) -> Record? {
+spec fn as_it_stands(db: State, number: Str, entries: [Entry], user: User) -> Record? {
   permit.replay(entries)
-    .map(standing => record_of(number, standing, entries, state.powers(user, standing)))
+    .map(standing => record_of(number, standing, entries, db.powers(user, number, standing)))
 }
 
 pub spec fn made_by(entries: [Entry], day: Date) -> Size {

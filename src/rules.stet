@@ -115,16 +115,13 @@ fn actors_suit_permits(before: State, after: State, user_id: Str, role: Role) ->
   })
 }
 
+// The code calls `submitted_by` too, so that has a claim of its own.
 fn nobody_passes_own_work(before: State, after: State) -> Bool {
   after.history.all_changes(before.history, ((number, _), _, row) => {
     Entry { author, act, .. } = row else return true
     match act {
-      :approved(id) | :returned(id) | :rescinded(id) => {
-        earlier = before.history.all().under(number).values()
-        not earlier.any(
-          it => it.author.id == author.id and it.act is :submitted(sent, _) and sent == id
-        )
-      }
+      :approved(id) | :returned(id) | :rescinded(id) =>
+        not before.submitted_by(author.id, number).has(id)
       :inspection_waived(_) => before.permits.get(number)?.details.contractor.id != author.id
       else => true
     }

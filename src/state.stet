@@ -13,6 +13,7 @@ import server/private_rows { Private }
 import server/saved_state { Tx }
 import server/store
 import /share/inspection_kind { InspectionKind }
+import /share/sheet_revision { SheetRevision }
 import ./calendar
 import ./model/advance { advance, is_sound }
 import ./model/allowed

@@ -9,7 +9,9 @@ pub data Chore { number: Text, address: Text, text: Text, topic: Topic, since: M
 
 // Those that have waited longest come first.
 export query mine(user: User, db: State) -> List<Chore> {
-  chores = needs_among(db.permits_for(user), user).map(((number, address, need)) => {
+  permits = db.permits_for(user)
+  powers = permits.map(((number, standing)) => db.powers(user, number, standing))
+  chores = needs_among(permits, powers).map(((number, address, need)) => {
     since = db.entry_for(user, number, need.entry).at
     Chore { number, address, text: need.text, topic: need.topic, since }
   })
@@ -19,10 +21,10 @@ export query mine(user: User, db: State) -> List<Chore> {
 
 // Each comes with its permit's number and address. This isn't given the State, so that privacy.stet
 // needn't look inside its loop.
-fn needs_among(permits: [(Text, Permit)], user: User) -> List<(Text, Text, Need)> {
+fn needs_among(permits: [(Text, Permit)], powers: [Powers]) -> List<(Text, Text, Need)> {
   var found = List<(Text, Text, Need)>()
-  for (number, standing) in permits {
-    for need in needs_of(standing, state.powers(user, standing)) {
+  for index, (number, standing) in permits {
+    for need in needs_of(standing, powers[index]) {
       found.push((number, standing.details.address, need))
     }
   }
@@ -35,8 +37,9 @@ data Need { text: Text, topic: Topic, entry: EntryNumber }
 
 fn needs_of(standing: Permit, may: Powers) -> List<Need> {
   var needs = List<Need>()
-  if may.review and standing.waiting() is [oldest, ..] {
-    count = standing.waiting().size
+  to_review = standing.waiting().filter(it => may.review and not may.review_except.has(it.id))
+  if to_review is [oldest, ..] {
+    count = to_review.size
     what = if count == 1 { oldest.id.name() } else { "{count} revisions" }
     needs.push(Need { text: "Review {what}", topic: :drawings, entry: oldest.submitted_in })
   }

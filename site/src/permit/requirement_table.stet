@@ -8,7 +8,7 @@ import ./inspection_dialogs { InspectionTask }
 import ./parts { Reasoned }
 
 pub view RequirementTable(record: Record, is_for_paper: Bool = false, on.choose: InspectionTask) {
-  live has_buttons = not is_for_paper and (record.may.inspect or record.may.manage)
+  live has_buttons = not is_for_paper and (record.may.inspect or record.may.waive)
   live columns = [
     data_table.column("kind", "Inspection", sortable: false, width: 150),
     data_table.column("progress", "Result", sortable: false, width: 140, cell_class: "card-top"),
@@ -83,7 +83,7 @@ view RequirementButtons(row: Requirement, may: Powers, on.choose: InspectionTask
         "Record"
       </button>
     }
-    if may.manage and row.latest is none {
+    if may.waive and row.latest is none {
       <button
         class="ghost small"
         aria-label="Waive {row.kind.title}"

@@ -78,7 +78,7 @@ view SheetButtons(sheet: Sheet, may: Powers, on.choose: DrawingTask) {
       "Revise"
     </button>
   }
-  if may.review and sheet.in_force is some(revision) {
+  if may.review and sheet.in_force is some(revision) and not may.review_except.has(revision.id) {
     <button
       class="ghost small"
       aria-label="Rescind {revision.id.name()}"
