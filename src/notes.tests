@@ -70,3 +70,28 @@ test "someone who stops being staff loses the notes, even their own" {
     expect refusal(office.cal, Server.notes.list(number)) == "Notes are only for staff."
   })
 }
+
+// ## Unsent notes
+
+const unsent = "Consider a stop-work order."
+
+test "an unsent note waits under Staff notes, and isn't on the history or the extract"
+    with test_tabs {
+  play(() => {
+    office = open_office()
+    number = office.issue()
+    tab = office.tess.open_tab("/permits/{number}")
+    tab.click("Staff notes")
+    tab.type("New note", unsent)
+    tab.click("History")
+    expect not tab.screen().contains(unsent)
+    tab.click("Staff notes")
+    expect tab.value("New note") == unsent
+
+    tab.click("Extract")
+    expect not tab.screen().contains(unsent)
+    wait(1m)
+    expect not tab.screen().contains(unsent)
+    expect office.tess.send(Server.notes.list(number)).is_empty()
+  })
+}
