@@ -47,12 +47,15 @@ test "a contractor who becomes an inspector can inspect any permit but their own
     number = office.issue()
     office.put_in_force(number, "A-101", "0")
     office.inspect(number, :framing, :passed, [rev("A-101", "0")])  // entry 4
-    office.put_in_force(number, "A-101", "1")                       // entries 5 and 6
+    office.cal.send(submitting(number, "A-101", "1"))
+    office.tess.send(Server.permits.close(number, Seen.of(5), "Complete."))
     signed_in("admin").send(Server.people.set_role(office.cal_id, :inspector))
+    office.tess.send(Server.permits.reopen(number, Seen.of(6), "Closed too soon."))
+    office.rae.send(Server.sheets.approve(number, rev("A-101", "1"), "Complies."))  // entry 8
 
     inspecting = [
       passing(number, "1", :framing, ["A-101"]),
-      Server.inspections.clear_flag(number, FlagId { inspection: 4, raised_in: 6 }, "Ok."),
+      Server.inspections.clear_flag(number, FlagId { inspection: 4, raised_in: 8 }, "Ok."),
       Server.inspections.strike_result(number, 4, "Wrong site."),
     ]
 
