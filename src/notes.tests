@@ -1,9 +1,9 @@
-import test_tabs { css }
+import test_tabs { BrowserTab, TabStorageArea, css }
 import server/scenarios { day, wait }
 import ./account { signed_in }
-import ./helpers { open_office, refusal }
+import ./helpers { Office, open_office, refusal }
 import ./main { play }
-import ./people
+import ./people { id_of }
 
 with scenarios
 
@@ -94,4 +94,125 @@ test "an unsent note waits under Staff notes, and isn't on the history or the ex
     expect not tab.screen().contains(unsent)
     expect office.tess.send(Server.notes.list(number)).is_empty()
   })
+}
+
+table Part    | title: Str {
+  drawings    | "Drawings"
+  inspections | "Inspections"
+  history     | "History"
+  notes       | "Staff notes"
+}
+
+// What can happen to a note before it's saved, on the first of two permits.
+type Move =
+  | write
+  | choose(Part)
+  | past_day
+  | past_entry
+  | today
+  | colleague_writes
+  | fail_to_send(is_waited_for: Bool)
+  | extract
+  | open_this_permit
+  | open_other_permit
+  | back
+  | forward
+  | reload
+  | lose_session
+  | lose_role
+
+type Moves = List<Move> where it.size <= 10
+
+const first_permit = "BP-2027-0001"
+
+// A move that the screen doesn't offer is skipped.
+fn make_move(office: Office, tab: BrowserTab, move: Move) {
+  match move {
+    :write => if has_box(tab) { tab.type("New note", " {unsent}\n\nAsk  Ian first. ") }
+    :choose(part) => click_each(tab, [part.title])
+    :past_day => if tab.is_visible("As it stood on") { tab.type("As it stood on", "2027-03-01") }
+    :past_entry => click_each(tab, ["History", "Show the permit just after entry 1"])
+    :today => click_each(tab, ["Back to today"])
+    :colleague_writes => office.ian.send(Server.notes.add(first_permit, "Dog in the yard."))
+    :fail_to_send(is_waited_for) => if has_box(tab) and not tab.value("New note").is_empty() {
+      tab.set_network(:offline)
+      click_each(tab, ["Add note"])
+      if not is_waited_for { click_each(tab, ["History"]) }
+      wait(1m)
+      tab.set_network(:ok)
+    }
+    :extract => click_each(tab, ["Extract"])
+    :open_this_permit => click_each(tab, ["Register", first_permit])
+    :open_other_permit => click_each(tab, ["Register", "BP-2027-0002", "Staff notes"])
+    :back => if tab.address() != "/" { tab.back() }
+    :forward => tab.forward()
+    :reload => tab.reload()
+    :lose_session => {
+      admin = signed_in("admin")
+      for is_disabled in [true, false] {
+        admin.send(Server.people.set_disabled(id_of(admin, "tess"), is_disabled))
+      }
+    }
+    :lose_role => {
+      admin = signed_in("admin")
+      admin.send(Server.people.set_role(id_of(admin, "tess"), :contractor))
+    }
+  }
+
+  wait(5s)
+}
+
+fn click_each(tab: BrowserTab, targets: [Str]) {
+  for target in targets {
+    if tab.is_visible(target) { tab.click(target) }
+  }
+}
+
+fn has_box(tab: BrowserTab) -> Bool {
+  tab.address().starts_with("/permits/{first_permit}") and tab.is_visible("New note")
+}
+
+fn play_moves(moves: [Move]) {
+  office = open_office()
+  _ = (office.issue(), office.issue())
+  wait(day)
+  tab = office.tess.open_tab("/")
+  var is_kept = false
+  for move in [Move.open_this_permit, :choose(:notes), :write] + moves + [Move.choose(:notes)] {
+    if move is :write and has_box(tab) { is_kept = true }
+    make_move(office, tab, move)
+    if move is :open_this_permit | :open_other_permit | :extract | :back | :forward | :reload {
+      is_kept = false
+    }
+
+    is_in_box = has_box(tab) and tab.value("New note").contains(unsent)
+    expect tab.screen().split_text(unsent).list().size - 1 == if is_in_box { 1 } else { 0 }
+    if is_kept and has_box(tab) { expect is_in_box }
+    for area in TabStorageArea.all {
+      for key in tab.stored_keys(area) {
+        expect not (tab.stored(area, key) else "").contains(unsent)
+      }
+    }
+  }
+}
+
+test "whatever its writer does, an unsent note is only in its own permit's box" (moves: Moves)
+    with test_tabs {
+  set_time_limit(2m)
+  play(() => play_moves(moves))
+}
+
+// Each of these has Stet quote a field's text in a different way, and few drawn runs reach them.
+test "an unsent note isn't quoted after a past date, a failed save, a return or a demotion"
+    with test_tabs {
+  moves: List<Move> = each(
+    [Move.past_day, :today],
+    [Move.fail_to_send(true), :choose(:history), :extract],
+    [Move.fail_to_send(false), :extract],
+    [Move.fail_to_send(true), :open_other_permit, :back, :back],
+    [Move.open_other_permit, :open_this_permit],
+    [Move.lose_role],
+  )
+
+  play(() => play_moves(moves))
 }
