@@ -44,11 +44,13 @@ Everyone but a contractor is staff, and can add a staff note. No role includes a
 - A permit's contractor has an account. So an invitation can't be withdrawn while its contractor holds a permit, though the account can be disabled, which ends the invitation's link.
 - A contractor can't read anything of someone else's permit, and gets the same answer for it as for one that doesn't exist. Permit numbers do count everyone's permits.
 - A contractor can't read staff notes, or find out whether there are any.
+- An unsent staff note's words appear nowhere but under that permit's Staff notes, and are never stored on the device.
 
 ## Other rules
 - A date of today or later shows the present. A past view has no buttons that change anything.
 - An extract never has staff notes.
 - Staff can still add a note to a closed permit.
+- An unsent note stays in its permit's box until the page is reloaded or closed, or its writer signs out.
 - Days begin and end in the town's time zone, which is US Eastern, wherever the reader is.
 - An inspection has passed if its latest result that hasn't been struck out is a pass.
 - A permit always requires at least one inspection. One that has a result can't be waived, unless an inspector strikes that out.

@@ -1,6 +1,6 @@
-import test_tabs { BrowserTab, TabStorageArea, css }
+import test_tabs { BrowserTab, TabStorageArea, css, role }
 import server/scenarios { day, wait }
-import ./account { signed_in }
+import ./account { sign_in_by_form, signed_in }
 import ./helpers { Office, open_office, refusal }
 import ./main { play }
 import ./people { id_of }
@@ -116,7 +116,7 @@ type Move =
   | open_this_permit
   | open_other_permit
   | back
-  | forward
+  | back_and_forward
   | reload
   | lose_session
   | lose_role
@@ -128,7 +128,9 @@ const first_permit = "BP-2027-0001"
 // A move that the screen doesn't offer is skipped.
 fn make_move(office: Office, tab: BrowserTab, move: Move) {
   match move {
-    :write => if has_box(tab) { tab.type("New note", " {unsent}\n\nAsk  Ian first. ") }
+    :write => if has_box(tab) {
+      tab.type("New note", " {unsent}\n\nWritten  at {Clock.now()}. ")
+    }
     :choose(part) => click_each(tab, [part.title])
     :past_day => if tab.is_visible("As it stood on") { tab.type("As it stood on", "2027-03-01") }
     :past_entry => click_each(tab, ["History", "Show the permit just after entry 1"])
@@ -145,7 +147,10 @@ fn make_move(office: Office, tab: BrowserTab, move: Move) {
     :open_this_permit => click_each(tab, ["Register", first_permit])
     :open_other_permit => click_each(tab, ["Register", "BP-2027-0002", "Staff notes"])
     :back => if tab.address() != "/" { tab.back() }
-    :forward => tab.forward()
+    :back_and_forward => if tab.address() != "/" {
+      tab.back()
+      tab.forward()
+    }
     :reload => tab.reload()
     :lose_session => {
       admin = signed_in("admin")
@@ -162,9 +167,10 @@ fn make_move(office: Office, tab: BrowserTab, move: Move) {
   wait(5s)
 }
 
-fn click_each(tab: BrowserTab, targets: [Str]) {
-  for target in targets {
-    if tab.is_visible(target) { tab.click(target) }
+fn click_each(tab: BrowserTab, names: [Str]) {
+  for name in names {
+    controls = [role(:tab, name), role(:link, name), role(:button, name)]
+    if controls.first_where(it => tab.count(it) > 0) is some(control) { tab.click(control) }
   }
 }
 
@@ -181,7 +187,8 @@ fn play_moves(moves: [Move]) {
   for move in [Move.open_this_permit, :choose(:notes), :write] + moves + [Move.choose(:notes)] {
     if move is :write and has_box(tab) { is_kept = true }
     make_move(office, tab, move)
-    if move is :open_this_permit | :open_other_permit | :extract | :back | :forward | :reload {
+    if move is :open_this_permit | :open_other_permit | :extract | :back | :back_and_forward
+        | :reload {
       is_kept = false
     }
 
@@ -202,7 +209,7 @@ test "whatever its writer does, an unsent note is only in its own permit's box" 
   play(() => play_moves(moves))
 }
 
-// Each of these has Stet quote a field's text in a different way, and few drawn runs reach them.
+// These are the ways in which Stet might quote a field's text, and few drawn runs reach them.
 test "an unsent note isn't quoted after a past date, a failed save, a return or a demotion"
     with test_tabs {
   moves: List<Move> = each(
@@ -211,8 +218,42 @@ test "an unsent note isn't quoted after a past date, a failed save, a return or 
     [Move.fail_to_send(false), :extract],
     [Move.fail_to_send(true), :open_other_permit, :back, :back],
     [Move.open_other_permit, :open_this_permit],
+    [Move.extract, :open_this_permit, :choose(:notes), :write, :back, :back, :back],
+    [
+      Move.fail_to_send(true), :extract, :open_this_permit, :choose(:notes), :write, :back, :back,
+      :back,
+    ],
+    [Move.fail_to_send(true), :write, :choose(:history), :extract, :back],
+    [Move.fail_to_send(true), :write, :fail_to_send(false), :choose(:notes), :write, :extract],
     [Move.lose_role],
   )
 
   play(() => play_moves(moves))
+}
+
+test "a note that couldn't be sent is reported, and is sent from its box later" with test_tabs {
+  play(() => {
+    office = open_office()
+    tab = office.tess.open_tab("/permits/{office.issue()}?part=notes")
+    tab.type("New note", unsent)
+    make_move(office, tab, :fail_to_send(false))
+    expect tab.screen().contains("The server can't be reached.")
+
+    click_each(tab, ["Staff notes", "Add note"])
+    expect tab.value("New note") == ""
+    expect office.tess.send(Server.notes.list(first_permit)).map(it => it.text) == [unsent]
+  })
+}
+
+test "an unsent note is gone for whoever signs in next" with test_tabs {
+  play(() => {
+    office = open_office()
+    address = "/permits/{office.issue()}?part=notes"
+    tab = office.tess.open_tab(address)
+    tab.type("New note", unsent)
+    tab.click("Sign out")
+    sign_in_by_form(tab, "rae", "a-password")
+    click_each(tab, [first_permit, "Staff notes"])
+    expect tab.value("New note") == "" and not tab.screen().contains(unsent)
+  })
 }
