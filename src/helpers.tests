@@ -1,5 +1,6 @@
 // The people that most scenes need, and short ways to do what they do.
 import calls { Edit, ExportCall, Seen }
+import test_tabs { BrowserTab, css }
 import server/scenarios { TestClient }
 import /share/inspection_kind { InspectionKind }
 import /share/sheet_revision { SheetRevision }
@@ -116,6 +117,14 @@ pub fn Office.reopen_for_staff(self, role: Role) -> Text {
 pub fn Office.pass_on(self, number: Str, contractor_id: Str) {
   change = Edit.of(porch_for(@cal_id), porch_for(contractor_id))
   _ = @tess.send(Server.permits.amend(number, change, "The owner's choice."))
+}
+
+pub const needs_a_letter = "Include at least one letter or digit."
+
+// What's said beside the field that has this label.
+pub fn field_error(tab: BrowserTab, label: Str) -> List<Text> {
+  id = tab.attribute(label, "aria-describedby") else return []
+  tab.texts(css("[id='{id}'].field-error"))
 }
 
 pub fn record_for(reader: TestClient, number: Str) -> Record {

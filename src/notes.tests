@@ -1,7 +1,7 @@
 import test_tabs { BrowserTab, TabStorageArea, css, role }
 import server/scenarios { day, wait }
 import ./account { sign_in_by_form, signed_in }
-import ./helpers { Office, open_office, refusal }
+import ./helpers { Office, field_error, needs_a_letter, open_office, refusal }
 import ./main { play }
 import ./people { id_of }
 
@@ -68,6 +68,18 @@ test "someone who stops being staff loses the notes, even their own" {
     expect office.cal.send(Server.notes.list(number)).size == 1
     admin.send(Server.people.set_role(office.cal_id, :contractor))
     expect refusal(office.cal, Server.notes.list(number)) == "Notes are only for staff."
+  })
+}
+
+test "an invisible note is refused beside its box" with test_tabs {
+  play(() => {
+    office = open_office()
+    number = office.issue()
+    tab = office.tess.open_tab("/permits/{number}?part=notes")
+    tab.type("New note", "\u{ad}")
+    tab.click("Add note")
+    expect field_error(tab, "New note") == [needs_a_letter]
+    expect office.tess.send(Server.notes.list(number)).is_empty()
   })
 }
 

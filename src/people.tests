@@ -3,7 +3,7 @@ import tasks
 import test_tabs { css }
 import server/scenarios { TestClient, anonymous, checkpoint }
 import ./account { mailed_code, signed_in }
-import ./helpers { open_office, porch_for, refusal }
+import ./helpers { field_error, needs_a_letter, open_office, porch_for, refusal }
 import ./main { play }
 import ./people
 import ./permits
@@ -79,6 +79,19 @@ test "an invitation isn't withdrawn until its contractor's permits have passed t
     change = Edit.of(porch_for(dee_id), porch_for(office.cal_id))
     _ = office.tess.send(Server.permits.amend(number, change, "Wrong contractor."))
     expect refusal(office.tess, withdrawing) is none
+  })
+}
+
+test "an invisible name is refused beside its field in an invitation" with scenarios, test_tabs {
+  play(() => {
+    admin = signed_in("admin")
+    tab = admin.open_tab("/people")
+    tab.click("Invite someone")
+    tab.type("Their name", "\u{ad}")
+    tab.type("Their email", "ann@example.com")
+    tab.click("Invite")
+    expect field_error(tab, "Their name") == [needs_a_letter]
+    expect admin.send(Server.people.list()).size == 1
   })
 }
 

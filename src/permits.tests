@@ -4,7 +4,9 @@ import test_tabs { css }
 import time
 import server/scenarios { day, wait }
 import ./account { signed_in }
-import ./helpers { open_office, porch_for, record_for, refusal, rev, submitting }
+import ./helpers {
+  field_error, needs_a_letter, open_office, porch_for, record_for, refusal, rev, submitting,
+}
 import ./main { play }
 import ./model/entry { FlagId }
 import ./people { id_of, invited }
@@ -254,6 +256,28 @@ test "the technician issues a permit, and then passes it to another contractor" 
     tab.click("dee (dee@example.com)")
     tab.click("Amend it")
     expect tab.texts(css(".title-block dd"))[1] == "dee"
+  })
+}
+
+test "an invisible address, owner, work or reason is refused beside its field" with test_tabs {
+  play(() => {
+    tab = open_office().tess.open_tab("/issue")
+    tab.type("Contractor", "ca")
+    tab.click("cal (cal@example.com)")
+    tab.click("Framing")
+    for (button, reason) in [("Issue permit", "Grounds for issue"), ("Amend it", "Reason")] {
+      labels = ["Site address", "Owner", "Work", reason]
+      for label in labels { tab.type(label, "\u{ad}") }
+      for label in labels {
+        tab.click(button)
+        expect field_error(tab, label) == [needs_a_letter]
+        tab.type(label, "{label} for {button}")
+      }
+
+      tab.click(button)
+      expect tab.texts(css("h1")) == ["Site address for {button}"]
+      tab.click("Amend details")
+    }
   })
 }
 

@@ -3,7 +3,10 @@ import tasks
 import test_tabs { css }
 import server/scenarios { anonymous, checkpoint, day, kill, start, wait }
 import ./account { mailed_code, signed_in }
-import ./helpers { open_office, porch_for, record_for, refusal, rev, submitting, submitting_file }
+import ./helpers {
+  field_error, needs_a_letter, open_office, porch_for, record_for, refusal, rev, submitting,
+  submitting_file,
+}
 import ./main { play }
 import ./people { id_of, invited }
 import ./permits
@@ -212,7 +215,49 @@ test "only the revision in force can be rescinded, and the one before it then re
   })
 }
 
+test "an approval's reason needs a letter or a digit, in any script" {
+  play(() => {
+    office = open_office()
+    number = office.issue()
+    for index, reason in ["7", "é", "改", "re\u{ad}vised"] {
+      office.cal.send(submitting(number, "A-101", "{index}"))
+      revision = rev("A-101", "{index}")
+      for unreadable in ["\u{ad}", "\u{0}", "\u{200e}", "..."] {
+        expect refusal(office.rae, Server.sheets.approve(number, revision, unreadable))
+          == needs_a_letter
+      }
+
+      expect record_for(office.rae, number).sheets[0].latest.status is :waiting
+      office.rae.send(Server.sheets.approve(number, revision, reason))
+      expect record_for(office.rae, number).history.last()?.stamp.reason == reason
+    }
+  })
+}
+
 // ## Through the page
+
+test "an invisible title or reason is refused beside its field" with test_tabs {
+  play(() => {
+    office = open_office()
+    address = "/permits/{office.issue()}"
+    cal = office.cal.open_tab(address)
+    cal.click("Add a sheet")
+    cal.type("Sheet number", "A-101")
+    for label in ["Sheet title", "Description of the change"] { cal.type(label, "\u{ad}") }
+    for label in ["Sheet title", "Description of the change"] {
+      cal.click("Submit for review")
+      expect field_error(cal, label) == [needs_a_letter]
+      cal.type(label, "Floor plan")
+    }
+
+    cal.click("Submit for review")
+    rae = office.rae.open_tab(address)
+    rae.click("Approve A-101 Rev 0")
+    rae.type("Reason", "\u{ad}")
+    rae.click("Approve it")
+    expect field_error(rae, "Reason") == [needs_a_letter]
+  })
+}
 
 test "a contractor adds a sheet, has it returned, resubmits it and sees it approved"
     with test_tabs {
