@@ -102,7 +102,9 @@ spec fn State.has_entry(
 
 pub fn State.add_note(edit self, tx: Tx, number: Str, text: Reason) {
   claim succeeds
-    == (roles.with_rank(tx.role) != :contractor and (old @permits).row(number) is not none)
+    == (roles.with_rank(tx.role) != :contractor
+      and (old @permits).row(number) is not none
+      and is_legible(text))
 
   @check_notes(tx.user_id, roles.with_rank(tx.role), number)
   note = Note { at: tx.now, author: @author(tx), text }

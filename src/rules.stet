@@ -158,6 +158,24 @@ fn contractors_are_named(before: State, after: State) -> Bool {
   })
 }
 
+// A text that's carried over from the permit as it was isn't new.
+fn entries_are_legible(before: State, after: State) -> Bool {
+  after.history.all_changes(before.history, ((number, _), _, row) => {
+    Entry { act, reason, .. } = row else return true
+    was = before.permits.get(number)
+    is_legible(reason) and match act {
+      :issued(details, _) | :amended(details) => (is_legible(details.address)
+          or was?.details.address == details.address)
+        and (is_legible(details.work) or was?.details.work == details.work)
+        and (is_legible(details.owner) or was?.details.owner == details.owner)
+      :submitted(id, title) => is_legible(title)
+        or (was is some(earlier)
+          and earlier.revisions.any(it => it.id.sheet == id.sheet and it.title == title))
+      else => true
+    }
+  })
+}
+
 fn permits_follow_entries(before: State, after: State) -> Bool {
   after.permits.all_changes(before.permits, (number, was, now) => {
     later = now else return false

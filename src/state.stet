@@ -19,7 +19,7 @@ import ./model/advance { advance, is_sound }
 import ./model/allowed
 import ./model/entry { Act, Author, Details, Entry }
 import ./model/permit { Permit }
-import ./model/texts { Reason }
+import ./model/texts { Reason, is_legible }
 import ./roles { Role }
 
 // A form shows the message that follows each `where`.
@@ -169,6 +169,18 @@ pub State is saved_state.Stored {
       contractors_are_named(before, after),
     )
     proved require named
+
+    legibly_named = tx.keeps_rule(
+      "a new name has a letter or a digit",
+      names.all_changes(before.names, (_, _, row) => is_legible(row else return true)),
+    )
+    proved require legibly_named
+
+    legible = tx.keeps_rule(
+      "each new text in an entry has a letter or a digit",
+      entries_are_legible(before, after),
+    )
+    proved require legible
 
     attributed = tx.keeps_rule(
       "a staff note has its author's name, role and time",

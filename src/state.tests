@@ -221,6 +221,22 @@ test "an amendment doesn't keep a name that the contractor's account no longer h
     == "an entry names a permit's contractor as their account does"
 }
 
+test "a new name or text in an entry has a letter or a digit" {
+  expect rule_broken("cal", :contractor, current => current.names.put("cal", "\u{ad}"))
+    == "a new name has a letter or a digit"
+
+  added = each(
+    Entry { ..entry_by("ann", :reviewer, :approved(plan("1"))), reason: "\u{ad}" },
+    entry_by("tess", :technician, :amended(Details { ..porch(), address: "\u{ad}" })),
+    entry_by("tess", :technician, :amended(Details { ..porch(), work: "\u{ad}" })),
+    entry_by("tess", :technician, :amended(Details { ..porch(), owner: "\u{ad}" })),
+    entry_by("cal", :contractor, :submitted(SheetRevision { sheet: "S-1", label: "0" }, "\u{ad}")),
+  )
+
+  expect rule_broken(added.author.id, added.author.role, current => force(edit current, added))
+    == "each new text in an entry has a letter or a digit"
+}
+
 test "a note can't be written in another's name or role, or at another time" {
   author = Author { id: "tess", name: "tess", role: :technician }
   honest = Note { at: Moment.epoch(), author, text: "Dog in the yard." }

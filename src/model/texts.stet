@@ -1,4 +1,5 @@
 // The texts that people type into the register. A form shows the message after each `where`.
+import unicode
 
 pub type Line = Text
   where not it.is_blank() and it.char_count() <= 120, "Fill this in, with up to 120 characters."
@@ -15,3 +16,12 @@ pub type SheetNumber = Text
 pub type RevisionLabel = Text
   where 1 <= it.size <= 4 and it.bytes.all(c => c is 'A'..='Z' | 'a'..='z' | '0'..='9'),
     "Enter up to 4 letters or digits, such as 2 or B."
+
+// Whether it has a letter or a digit, in any script. Unicode counts Hangul's fillers as letters,
+// but they show nothing. This can't be in a `where`, since an older release saved texts that fail
+// it.
+pub fn is_legible(text: Str) -> Bool {
+  text.chars.any(it => {
+    (unicode.is_letter(it) or unicode.is_digit(it)) and not unicode.is_default_ignorable(it)
+  })
+}

@@ -20,3 +20,22 @@ test "sheet numbers and labels have no spaces, and no letters that look like oth
   for good in ["0", "b", "AB12"] { expect RevisionLabel.of(good) is not none }
   for bad in ["", "B ", "1.1", "Β", "12345"] { expect RevisionLabel.of(bad) is none }
 }
+
+const illegible: List<Char> = [
+  '\u{0}', '\u{7f}', ' ', '\u{a0}', '\u{ad}', '\u{200b}', '\u{200e}', '\u{feff}', '\u{e0041}',
+  '\u{301}', '\u{2800}', '\u{115f}', '\u{1160}', '\u{3164}', '\u{ffa0}', '.', '_', '—', '👍',
+]
+
+const legible: List<Char> = ['a', 'Z', '0', '7', 'é', 'Ж', 'ש', '٣', 'क', '७', '한', '改', '𠮷']
+
+test "one letter or digit of any script makes a text legible, and nothing else does" (
+  before: List<u8>,
+  after: List<u8>,
+) {
+  [start, end] = [before, after].map(picks => {
+    picks.map(it => "{illegible[it % illegible.size]}").join("")
+  }) else panic("there are two")
+
+  for other in illegible { expect not is_legible("{start}{other}{end}") }
+  for letter in legible { expect is_legible("{start}{letter}{end}") }
+}
