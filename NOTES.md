@@ -39,6 +39,7 @@ Everyone but a contractor is staff, and can add a staff note. No role includes a
 - Nothing on a closed permit changes until the technician reopens it.
 - History is permanent. No entry, staff note or drawing is ever edited or removed, so a correction is a new entry.
 - Every change to a permit is an entry, with the name and role of whoever made it, the time, and a reason. Nobody can make one in another's name or at another time, and the same goes for a staff note. The one exception is the sample town, which the admin can load into an empty register, and whose permit numbers begin with DEMO.
+- A new reason, staff note, person's name, sheet title, address, work or owner has at least one letter or digit, in any script. Otherwise it's refused beside its field. What an older release saved shows as it did, and doesn't stop anyone from acting.
 - A past date shows the permit as it stood at the end of that day, and nothing that happens later changes that. Both depend on the server's clock (question 7).
 - The contractor of an open permit isn't given a staff role, whether by a change of role or by a new invitation. The refusal names one such permit. Closed permits are no obstacle, and anyone can be made a contractor.
 - A permit's contractor has an account. So an invitation can't be withdrawn while its contractor holds a permit, though the account can be disabled, which ends the invitation's link.
@@ -57,6 +58,8 @@ Everyone but a contractor is staff, and can add a staff note. No role includes a
 - The contractor gives a revision the label that's printed on the drawing, such as 2 or B. A label is used once on each sheet, even if that revision was returned or withdrawn.
 - Sheet numbers and labels are kept in capitals. A new sheet is also refused if its number differs from another's only by hyphens. Either refusal names the sheet that the permit has, even one whose revisions were all withdrawn.
 - Look-alikes that an older release saved stay separate sheets, and each still takes revisions.
+- A letter or a digit is what Unicode calls a letter or a decimal digit, apart from the Hangul fillers, which show nothing.
+- An amendment may leave an address, work or owner as it was, and a revision may keep the title of its sheet's latest, even if that has no letter or digit.
 - A revision may come with one file, which is a PDF or a picture of up to 25 MB. It can't be added or replaced later. It's known by its first bytes, and is downloaded under a name that ends to match, so plan.bat comes as plan.bat.pdf.
 - A sheet has at most one revision waiting for review.
 - Rescinding an approval puts the sheet's previous approved revision back in force, if it has one.

@@ -30,6 +30,7 @@ Samples can't be removed, so load them only into a trial register. Anyone can jo
 - A contractor only changes their own permits, and nobody reviews or inspects one on which they're the contractor, or waives one of its inspections.
 - Nobody approves, returns or rescinds a revision that their account submitted, whoever holds the permit now.
 - A permit only goes to someone in the register's list of names, who then stays in it while they hold the permit. An entry that issues or amends it gives their name as that list does. That the list matches the accounts, and that the account is a working contractor's, is only tested.
+- A new name, reason, sheet title, address, work or owner has a letter or a digit, unless it's carried over from the permit as it was. Which characters count as those is only tested.
 - Only a technician closes a permit, and only when each required inspection's latest result that hasn't been struck out is a pass, and every flag has been cleared. A closed permit can only be reopened.
 - A permit only changes by one new entry that's allowed, and just as that entry says.
 
@@ -41,7 +42,7 @@ Samples can't be removed, so load them only into a trial register. Anyone can jo
 - If a pass's drawing is no longer in force, the pass has been struck out or has a flag, open or cleared, that names what is.
 - A closed permit has a pass, no open flag, and no failure that wasn't struck out or followed by a pass.
 
-**Valid requests are accepted.** `State.record` accepts every allowed act from the right person, and saves it with its reason and file. `State.add_note` accepts any note from staff on a permit that exists. Close and Reopen are proved from the mutation down: when each is accepted, what it saves, and that it's refused if the screen is out of date. A new permit requires just the inspections that were ticked, and a result names just the sheets that were, at the revisions that the inspector saw. What the other mutations pass on, and their own refusals, are only tested.
+**Valid requests are accepted.** `State.record` accepts every allowed act from the right person whose reason has a letter or a digit, and saves it with its reason and file. `State.add_note` accepts a note exactly when it's from staff, on a permit that exists, and has a letter or a digit. Close and Reopen are proved from the mutation down: when each is accepted, what it saves, and that it's refused if the screen is out of date. A new permit requires just the inspections that were ticked, and a result names just the sheets that were, at the revisions that the inspector saw. What the other mutations pass on, and their own refusals, are only tested.
 
 **Reading.**
 - Each person is given every permit that they may see, and no other. A permit's history, entries and notes are all its own, and none is left out. Searching and paging the register are only tested.

@@ -3,7 +3,7 @@ import test_tabs { BrowserTab, open_tab }
 import server/scenarios {
   Checkpoint, Reply, TestClient, anonymous, as_user, becomes_true, checkpoint, last_as_reply,
 }
-import ./helpers { field_error, needs_a_letter, refusal }
+import ./helpers { field_errors, needs_a_letter, refusal }
 import ./main { play }
 import ./people { invited }
 
@@ -91,7 +91,7 @@ test "an invisible name is refused on joining, with or without a code" with scen
     tab.type("Name", "\u{ad}")
     tab.type("Password", "a-password")
     tab.click("Join")
-    expect field_error(tab, "Name") == [needs_a_letter]
+    expect field_errors(tab) == ["Name {needs_a_letter}"]
 
     _ = post_join("ann", none)
     code = mailed_code("ann", since)

@@ -9,7 +9,12 @@ pub fn State.issue(
   required: List<InspectionKind>,
   reason: Reason,
 ) -> Text {
-  claim succeeds == (roles.with_rank(tx.role) is :technician)
+  claim succeeds
+    == (roles.with_rank(tx.role) is :technician
+      and is_legible(details.address)
+      and is_legible(details.work)
+      and is_legible(details.owner)
+      and is_legible(reason))
   claim if succeeds {
     (old @permits).row(result) is none
       and @permits.row(result) == Permit { details, required }
@@ -17,6 +22,8 @@ pub fn State.issue(
   }
 
   check_role(tx, :technician)
+  check_details(details)
+  check_text(reason, "reason")
   number = @next_number("BP", tx.now)
   first = Entry { at: tx.now, author: @author(tx), act: :issued(details, required), reason }
   @history.insert((number, 1), first)
@@ -34,13 +41,14 @@ pub fn State.record(
   drawing: SavedFile? = none,
 ) {
   // The rules would all hold if every act were refused, so these say exactly when one is accepted.
-  claim succeeds == (old self).accepts(tx, number, act)
+  claim succeeds == (old self).accepts(tx, number, act, reason)
   claim if act is :closed {
     succeeds
       == (roles.with_rank(tx.role) is :technician
         and (old @permits).row(number) is some(saved)
         and not saved.is_closed()
-        and saved.is_ready_to_close())
+        and saved.is_ready_to_close()
+        and is_legible(reason))
   }
 
   claim if act is :closed and succeeds { @permits.row(number) is some(saved) and saved.is_closed() }
@@ -57,15 +65,17 @@ pub fn State.record(
   var standing = @permit_to_change(tx, number, act.role())
   @check_is_impartial(tx.user_id, number, standing, act)
   advance(edit standing, act)
+  check_text(reason, "reason")
   added = Entry { at: tx.now, author: @author(tx), act, reason, drawing }
   @history.insert((number, standing.entry_count), added)
   @permits.put(number, standing)
 }
 
-pub spec fn State.accepts(self, tx: Tx, number: Str, act: Act) -> Bool {
+pub spec fn State.accepts(self, tx: Tx, number: Str, act: Act, reason: Str) -> Bool {
   saved = @permits.row(number) else return false
   @may_act(tx.user_id, roles.with_rank(tx.role), number, saved, act)
     and allowed.is_allowed(saved, act)
+    and is_legible(reason)
 }
 
 pub spec fn State.saved_permit(self, number: Str) -> Permit? { @permits.row(number) }
@@ -107,6 +117,7 @@ pub fn State.add_note(edit self, tx: Tx, number: Str, text: Reason) {
       and is_legible(text))
 
   @check_notes(tx.user_id, roles.with_rank(tx.role), number)
+  check_text(text, "text")
   note = Note { at: tx.now, author: @author(tx), text }
   @notes.insert((number, @notes.count_under(number) + 1), Private(notes_owner, note))
 }

@@ -121,11 +121,8 @@ pub fn Office.pass_on(self, number: Str, contractor_id: Str) {
 
 pub const needs_a_letter = "Include at least one letter or digit."
 
-// What's said beside the field that has this label.
-pub fn field_error(tab: BrowserTab, label: Str) -> List<Text> {
-  id = tab.attribute(label, "aria-describedby") else return []
-  tab.texts(css("[id='{id}'].field-error"))
-}
+// Each message that's beside a field, after that field's label if it has one.
+pub fn field_errors(tab: BrowserTab) -> List<Text> { tab.texts(css("div:has(> .field-error)")) }
 
 pub fn record_for(reader: TestClient, number: Str) -> Record {
   reader.send(Server.records.show(number)).record else panic("it has been issued")

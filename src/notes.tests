@@ -1,7 +1,7 @@
 import test_tabs { BrowserTab, TabStorageArea, css, role }
 import server/scenarios { day, wait }
 import ./account { sign_in_by_form, signed_in }
-import ./helpers { Office, field_error, needs_a_letter, open_office, refusal }
+import ./helpers { Office, field_errors, needs_a_letter, open_office, refusal }
 import ./main { play }
 import ./people { id_of }
 
@@ -78,7 +78,7 @@ test "an invisible note is refused beside its box" with test_tabs {
     tab = office.tess.open_tab("/permits/{number}?part=notes")
     tab.type("New note", "\u{ad}")
     tab.click("Add note")
-    expect field_error(tab, "New note") == [needs_a_letter]
+    expect field_errors(tab) == [needs_a_letter]
     expect office.tess.send(Server.notes.list(number)).is_empty()
   })
 }

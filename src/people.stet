@@ -12,6 +12,7 @@ import server/password_reset
 import ./account
 import ./account { UserName }
 import ./account_mail
+import ./model/refusals { check_text }
 import ./roles
 import ./roles { Role }
 import ./state { database, State }
@@ -77,6 +78,7 @@ Invitation is backend.Change {
   fn save(self, staff: Staff, edit db: State, edit tx: Tx) {
     state.check_manages(User.of_staff(staff), @role)
     if tx.members.by_name(@email) is some(known) { check_manages(staff, tx, known.id) }
+    check_text(@name, "name")
     member = password_reset.invite(edit tx, @email, members.as_staff(staff), database)
     members.set_role(edit tx, member.id, @role.rank(), members.as_staff(staff), database)
     db.check_may_take_role(staff, member.id, @role)

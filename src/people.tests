@@ -3,7 +3,7 @@ import tasks
 import test_tabs { css }
 import server/scenarios { TestClient, anonymous, checkpoint }
 import ./account { mailed_code, signed_in }
-import ./helpers { field_error, needs_a_letter, open_office, porch_for, refusal }
+import ./helpers { field_errors, needs_a_letter, open_office, porch_for, refusal }
 import ./main { play }
 import ./people
 import ./permits
@@ -90,7 +90,7 @@ test "an invisible name is refused beside its field in an invitation" with scena
     tab.type("Their name", "\u{ad}")
     tab.type("Their email", "ann@example.com")
     tab.click("Invite")
-    expect field_error(tab, "Their name") == [needs_a_letter]
+    expect field_errors(tab) == ["Their name {needs_a_letter}"]
     expect admin.send(Server.people.list()).size == 1
   })
 }

@@ -92,7 +92,7 @@ export mutation close(
 ) {
   claim succeeds
     == ((old db).saved_permit(number)?.entry_count == entry_count.value
-      and (old db).accepts(old tx, number, :closed))
+      and (old db).accepts(old tx, number, :closed, reason))
   claim if succeeds { db.has_recorded(old db, old tx, number, :closed, reason) }
 
   entry_count.check_unchanged(db.permit_to_change(tx, number, :technician).entry_count)
@@ -108,7 +108,7 @@ export mutation reopen(
 ) {
   claim succeeds
     == ((old db).saved_permit(number)?.entry_count == entry_count.value
-      and (old db).accepts(old tx, number, :reopened))
+      and (old db).accepts(old tx, number, :reopened, reason))
   claim if succeeds { db.has_recorded(old db, old tx, number, :reopened, reason) }
 
   entry_count.check_unchanged(db.permit_to_change(tx, number, :technician).entry_count)

@@ -5,7 +5,7 @@ import time
 import server/scenarios { day, wait }
 import ./account { signed_in }
 import ./helpers {
-  field_error, needs_a_letter, open_office, porch_for, record_for, refusal, rev, submitting,
+  field_errors, needs_a_letter, open_office, porch_for, record_for, refusal, rev, submitting,
 }
 import ./main { play }
 import ./model/entry { FlagId }
@@ -270,7 +270,7 @@ test "an invisible address, owner, work or reason is refused beside its field" w
       for label in labels { tab.type(label, "\u{ad}") }
       for label in labels {
         tab.click(button)
-        expect field_error(tab, label) == [needs_a_letter]
+        expect field_errors(tab) == ["{label} {needs_a_letter}"]
         tab.type(label, "{label} for {button}")
       }
 

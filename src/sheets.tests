@@ -4,7 +4,7 @@ import test_tabs { css }
 import server/scenarios { anonymous, checkpoint, day, kill, start, wait }
 import ./account { mailed_code, signed_in }
 import ./helpers {
-  field_error, needs_a_letter, open_office, porch_for, record_for, refusal, rev, submitting,
+  field_errors, needs_a_letter, open_office, porch_for, record_for, refusal, rev, submitting,
   submitting_file,
 }
 import ./main { play }
@@ -246,7 +246,7 @@ test "an invisible title or reason is refused beside its field" with test_tabs {
     for label in ["Sheet title", "Description of the change"] { cal.type(label, "\u{ad}") }
     for label in ["Sheet title", "Description of the change"] {
       cal.click("Submit for review")
-      expect field_error(cal, label) == [needs_a_letter]
+      expect field_errors(cal) == ["{label} {needs_a_letter}"]
       cal.type(label, "Floor plan")
     }
 
@@ -255,7 +255,7 @@ test "an invisible title or reason is refused beside its field" with test_tabs {
     rae.click("Approve A-101 Rev 0")
     rae.type("Reason", "\u{ad}")
     rae.click("Approve it")
-    expect field_error(rae, "Reason") == [needs_a_letter]
+    expect field_errors(rae) == ["Reason {needs_a_letter}"]
   })
 }
 

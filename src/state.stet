@@ -19,6 +19,7 @@ import ./model/advance { advance, is_sound }
 import ./model/allowed
 import ./model/entry { Act, Author, Details, Entry }
 import ./model/permit { Permit }
+import ./model/refusals { check_details, check_text }
 import ./model/texts { Reason, is_legible }
 import ./roles { Role }
 

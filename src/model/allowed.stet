@@ -1,10 +1,11 @@
 // When each act is allowed, as SPEC.md and NOTES.md have it. refusals.stet is proved to accept just
-// these. So that one slip can't change both, this calls none of its helpers but `reading`, which is
-// tested against the slow model.
+// these. So that one slip can't change both, this calls none of its helpers but `reading` and
+// `is_legible`, which have tests of their own.
 import /share/inspection_kind { InspectionKind }
 import ./entry { Act }
 import ./permit { Permit }
 import ./sheet_numbers { reading }
+import ./texts { is_legible }
 
 pub spec fn is_allowed(standing: Permit, act: Act) -> Bool {
   Permit { required, revisions, in_force, inspections, flags, .. } = standing
@@ -13,16 +14,20 @@ pub spec fn is_allowed(standing: Permit, act: Act) -> Bool {
   match act {
     :issued(_, _) | :reopened => false
     :amended(details) => details != standing.details
+      and (is_legible(details.address) or details.address == standing.details.address)
+      and (is_legible(details.work) or details.work == standing.details.work)
+      and (is_legible(details.owner) or details.owner == standing.details.owner)
     :inspection_required(kind) => not required.has(kind)
     :inspection_waived(kind) => required.has(kind)
       and (any other in required { other != kind })
       and (every it in inspections { it.kind != kind or it.struck_in is not none })
-    :submitted(id, _) => if (any it in revisions { it.id.sheet == id.sheet }) {
-      every it in revisions {
+    :submitted(id, title) => if revisions.last_where(it => it.id.sheet == id.sheet)
+        is some(latest) {
+      (is_legible(title) or title == latest.title) and every it in revisions {
         if it.id.sheet == id.sheet { it.id.label != id.label and it.status is not :waiting }
       }
     } else {
-      every it in revisions {
+      is_legible(title) and every it in revisions {
         reading(it.id.sheet) != reading(id.sheet)
           and it.id.sheet.replace("-", "") != id.sheet.replace("-", "")
       }

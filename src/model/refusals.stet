@@ -4,9 +4,10 @@ import calls { invalid }
 import /share/inspection_kind { InspectionKind }
 import /share/sheet_revision { SheetRevision }
 import ./allowed
-import ./entry { Act, EntryNumber, FlagId }
+import ./entry { Act, Details, EntryNumber, FlagId }
 import ./permit { Permit }
 import ./sheet_numbers { reading }
+import ./texts { is_legible }
 
 // Fails with what to tell the person, unless the act can be recorded.
 pub fn check_act(standing: Permit, act: Act) {
@@ -20,20 +21,38 @@ pub fn check_act(standing: Permit, act: Act) {
     :closed => check_is_ready(standing)
     :reopened => if not standing.is_closed() { fail invalid("This permit is already open.") }
     :issued(_, _) => fail invalid("This permit has already been issued.")
-    :amended(details) => if details == standing.details {
-      fail invalid("Nothing has been changed.")
+    :amended(details) => {
+      if details == standing.details { fail invalid("Nothing has been changed.") }
+      check_details(details, saved: standing.details)
     }
     :inspection_required(kind) => if standing.required.has(kind) {
       fail invalid("{kind.title} is already required.")
     }
     :inspection_waived(kind) => check_waiver(standing, kind)
-    :submitted(id, _) => check_new_revision(standing, id)
+    :submitted(id, title) => {
+      check_new_revision(standing, id)
+      latest = standing.revisions.last_where(it => it.id.sheet == id.sheet)
+      check_text(title, "title", saved: latest?.title)
+    }
     :withdrawn(id) | :approved(id) | :returned(id) => check_is_waiting(standing, id)
     :rescinded(id) => check_is_in_force(standing, id)
     :inspected(kind, _, checked) => check_result(standing, kind, checked)
     :result_struck(id) => check_is_unstruck(standing, id)
     :flag_cleared(id) => check_is_open_flag(standing, id)
   }
+}
+
+// A text that's left as it was saved isn't tested, so one from an older release stops nobody.
+pub fn check_text(text: Str, field: Str, saved: Text? = none) {
+  if saved != text and not is_legible(text) {
+    fail invalid("Include at least one letter or digit.", field: field)
+  }
+}
+
+pub fn check_details(details: Details, saved: Details? = none) {
+  check_text(details.address, "address", saved: saved?.address)
+  check_text(details.owner, "owner", saved: saved?.owner)
+  check_text(details.work, "work", saved: saved?.work)
 }
 
 fn check_is_ready(standing: Permit) {
