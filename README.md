@@ -63,6 +63,7 @@ These aren't proved, but a change that breaks one isn't saved.
 - The town's days, including the two on which the clocks change.
 - The limits on text, and drawings' files, up to the largest, with the names that they're downloaded under.
 - Accounts, races, lost replies and crashes.
+- That a register which an older release saved opens with every entry as it was, and can be acted on. test/older_register/ is one, and mustn't be saved again by a newer build.
 - Everything that the page shows, including that an unsent staff note stays in its own box, and off the device.
 
 `stet test --thorough --scripts` runs the tests, opens the built server in Chromium, and sends it the largest drawing, which needs Python 3.

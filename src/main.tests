@@ -1,9 +1,19 @@
 // Scenes run the real main on a simulated network, disk and clock.
-import server/scenarios
+import test_tabs { css }
+import server/scenarios { TestClient, anonymous, checkpoint }
 import ./account { joined }  // so that stet eval has it
+import ./account { mailed_code, signed_in }
+import ./helpers { field_errors, needs_a_letter, record_for, refusal, rev, submitting }
+import ./notes
+import ./permits
+import ./reset
+import ./sheets
 
 // Starts the server and runs a scene.
-pub fn play(scene: fn()) {
+pub fn play(scene: fn()) { play_on([], scene) }
+
+// The same, on a disk that has these files.
+fn play_on(files: [(Str, [u8])], scene: fn()) {
   settings: [Str] = [
     "ADMIN_EMAIL=admin@example.com",
     "ADMIN_PASSWORD=a-password",
@@ -12,5 +22,88 @@ pub fn play(scene: fn()) {
     "SITE_URL=https://app.example",
   ]
 
-  scenarios.run(main, settings: settings, scene)
+  scenarios.run(main, settings: settings, files: files, scene)
+}
+
+// ## A register that an older release saved
+
+// It has what would now be refused. Cal's permit has look-alike sheets and invisible texts, and his
+// name and Rae's are invisible too. Dee was made a technician while her permit was open.
+const older_register = embed "../test/older_register/"
+
+fn play_on_older(scene: fn()) {
+  paths = older_register.map(((name, _)) => "data/{name}")
+  play_on(List.filled_by(paths.size, i => (paths[i][..], older_register[i].1[..])), scene)
+}
+
+const cals_permit = "BP-2027-0001"
+const dees_permit = "BP-2027-0002"
+const unseen = "\u{ad}"
+
+// Scenes hash passwords in a faster way, so the saved ones don't work.
+fn returning(name: Str) -> TestClient {
+  since = checkpoint()
+  anonymous().send(Server.reset.send_link("{name}@example.com"))
+  anonymous().send(Server.reset.set_password(mailed_code(name, since), "a-password"))
+  signed_in(name)
+}
+
+test "an older register opens with every entry as it was" with scenarios {
+  play_on_older(() => {
+    tess = returning("tess")
+    lines = [cals_permit, dees_permit].flat_map(number => record_for(tess, number).history)
+    expect lines.map(it => (it.summary, it.stamp.name, it.stamp.reason)) == [
+      ("Permit issued to {unseen}", "tess", unseen),
+      ("A-101 Rev 0 submitted", unseen, "New."),
+      ("A-101 Rev 0 approved", unseen, "\u{0}"),
+      ("A.101 Rev 0 submitted", unseen, "New."),
+      ("A.101 Rev 0 approved", unseen, "\u{0}"),
+      ("Permit issued to dee", "tess", "Accepted."),
+      ("S-1 Rev 0 submitted", "dee", "New."),
+    ]
+
+    record = record_for(tess, cals_permit)
+    expect record.particulars.address == unseen and record.particulars.work == "..."
+    expect record.sheets.map(it => (it.number, it.title)) == [("A-101", unseen), ("A.101", "Plan")]
+    expect tess.send(Server.notes.list(cals_permit)).map(it => it.text) == [unseen]
+  })
+}
+
+test "look-alike sheets and invisible texts that were saved stop nobody" with scenarios, test_tabs {
+  play_on_older(() => {
+    (cal, rae) = (returning("cal"), returning("rae"))
+    expect refusal(cal, Server.sheets.submit(cals_permit, "A.101", "1", unseen, "Retitled."))
+      == needs_a_letter
+    drawings = cal.open_tab("/permits/{cals_permit}")
+    for sheet in ["A-101", "A.101"] {
+      drawings.click("Revise {sheet}")
+      drawings.type("Description of the change", "Door moved.")
+      drawings.click("Submit for review")
+      rae.send(Server.sheets.approve(cals_permit, rev(sheet, "1"), "Complies."))
+    }
+
+    expect record_for(cal, cals_permit).in_force == [rev("A-101", "1"), rev("A.101", "1")]
+    expect refusal(cal, submitting(cals_permit, "A-0101", "0"))
+      == "This permit already has A-101. Record a revision of that."
+
+    tab = returning("tess").open_tab("/permits/{cals_permit}")
+    tab.click("Amend details")
+    tab.type("Work", "---")
+    tab.type("Reason", "Left out.")
+    tab.click("Amend it")
+    expect field_errors(tab) == ["Work {needs_a_letter}"]
+    tab.type("Work", "New porch")
+    tab.click("Amend it")
+    expect tab.texts(css(".title-block .work")) == ["New porch"]
+    expect record_for(cal, cals_permit).particulars.owner == unseen
+  })
+}
+
+test "a technician who already held an open permit keeps the role, but can't waive" with scenarios {
+  play_on_older(() => {
+    dee = returning("dee")
+    expect dee.send(Server.notes.list(dees_permit)).is_empty()
+    expect refusal(dee, Server.permits.waive_inspection(dees_permit, :insulation, "Unheated."))
+      == "You're this permit's contractor, so a colleague has to do that."
+  })
 }
