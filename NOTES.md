@@ -1,15 +1,7 @@
 # Notes
 
 ## Open questions
-The brief leaves these open. Each says what the register does until the department decides.
-
-1. **Does a revision that's waiting for review stop a permit from being closed?** No, since the brief says "exactly when". The technician is warned, and the revision stays undecided.
-2. **Does a new pass clear the flags on an earlier one?** No. An inspector clears each flag by hand, with a reason, even if the result has been replaced or struck out since.
-3. **Is a pass flagged again by the revision after next?** Yes. Clearing a flag makes the pass rely on the newer revision, so every later change to that sheet flags it again.
-4. **Can an entry be backdated?** No. A result is dated when it's recorded, against the revisions in force at that moment, so inspectors should record it on the day.
-5. **Can a sheet be taken out of the set?** Only by rescinding its approvals. Otherwise the contractor records a revision that marks it void.
-7. **What if the server's clock is wrong across a midnight?** Entries take its time. So one that's made while it's slow can join a day that was over, and change that day's record, unless its permit already has an entry from a later day. One that's made while it's fast keeps its permit's later entries out of every past day before its false date. Such a day's screen and extract say so, and name the first entry that's missing. The alternative is to refuse an entry that's dated before the last, which would lock the register after a clock that ran fast was put right.
-8. **Is there a limit on what one contractor can add?** No. Anyone who holds an open permit can record revisions of 25 MB until the disk is nearly full, which stops everyone's uploads, and none can be removed. The technician can disable their account. The alternative is a quota for each account, which needs the size of the department's largest job.
+There are none.
 
 ## Rules that must always hold
 
@@ -40,7 +32,7 @@ Everyone but a contractor is staff, and can add a staff note. No role includes a
 - History is permanent. No entry, staff note or drawing is ever edited or removed, so a correction is a new entry.
 - Every change to a permit is an entry, with the name and role of whoever made it, the time, and a reason. Nobody can make one in another's name or at another time, and the same goes for a staff note. The one exception is the sample town, which the admin can load into an empty register, and whose permit numbers begin with DEMO.
 - A new reason, staff note, person's name, sheet title, address, work or owner has at least one letter or digit, in any script. Otherwise it's refused beside its field. What an older release saved shows as it did, and doesn't stop anyone from acting.
-- A past date shows the permit as it stood at the end of that day, and nothing that happens later changes that. Both depend on the server's clock (question 7).
+- A past date shows the permit as it stood at the end of that day, and nothing that happens later changes that. Both depend on the server's clock, as the other rules below say.
 - The contractor of an open permit isn't given a staff role, whether by a change of role or by a new invitation. The refusal names one such permit. Closed permits are no obstacle, and anyone can be made a contractor.
 - A permit's contractor has an account. So an invitation can't be withdrawn while its contractor holds a permit, though the account can be disabled, which ends the invitation's link.
 - A contractor can't read anything of someone else's permit, and gets the same answer for it as for one that doesn't exist. Permit numbers do count everyone's permits.
@@ -49,11 +41,14 @@ Everyone but a contractor is staff, and can add a staff note. No role includes a
 
 ## Other rules
 - A date of today or later shows the present. A past view has no buttons that change anything.
+- An entry can't be backdated. A result is dated when it's recorded, against the revisions in force at that moment, so inspectors should record it on the day.
+- Entries take the server's time, even if that's before the last entry's. So one that's made while its clock is slow can join a day that was over, and change that day's record, unless its permit already has an entry from a later day. One that's made while it's fast keeps its permit's later entries out of every past day before its false date. Such a day's screen and extract say so, and name the first entry that's missing.
 - An extract never has staff notes.
 - Staff can still add a note to a closed permit.
 - An unsent note stays in its permit's box until the page is reloaded or closed, or its writer signs out.
 - Days begin and end in the town's time zone, which is US Eastern, wherever the reader is.
 - An inspection has passed if its latest result that hasn't been struck out is a pass.
+- A revision that's waiting for review doesn't stop a permit from being closed. The technician is warned, and the revision stays undecided.
 - A permit always requires at least one inspection. One that has a result can't be waived, unless an inspector strikes that out.
 - The contractor gives a revision the label that's printed on the drawing, such as 2 or B. A label is used once on each sheet, even if that revision was returned or withdrawn.
 - Sheet numbers and labels are kept in capitals. A new sheet is also refused if its number differs from another's only by hyphens. Either refusal names the sheet that the permit has, even one whose revisions were all withdrawn.
@@ -61,8 +56,12 @@ Everyone but a contractor is staff, and can add a staff note. No role includes a
 - A letter or a digit is what Unicode calls a letter or a decimal digit, apart from the Hangul fillers, which show nothing.
 - An amendment may leave an address, work or owner as it was, and a revision may keep the title of its sheet's latest, even if that has no letter or digit.
 - A revision may come with one file, which is a PDF or a picture of up to 25 MB. It can't be added or replaced later. It's known by its first bytes, and is downloaded under a name that ends to match, so plan.bat comes as plan.bat.pdf.
+- There's no limit on what one contractor can add. Anyone who holds an open permit can record revisions until the disk is nearly full, which stops everyone's uploads, and none can be removed. The technician can disable their account.
 - A sheet has at most one revision waiting for review.
+- A sheet is only taken out of the set by rescinding its approvals. Otherwise the contractor records a revision that marks it void.
 - Rescinding an approval puts the sheet's previous approved revision back in force, if it has one.
+- A new pass doesn't clear the flags on an earlier one. An inspector clears each flag by hand, with a reason, even if the result has been replaced or struck out since.
+- Clearing a flag makes the pass rely on the newer revision, so every later change to that sheet flags it again.
 - A flag that was cleared by mistake stays cleared. The inspector corrects that by striking out the pass, or recording a new result.
 - A member of staff can be an open permit's contractor after a reopening, or in an older release's data. They keep their role and can read its staff notes. As a technician they can still amend, close and reopen it, and require another inspection. While it's open and theirs, they can't be given another staff role, or be invited again to the one that they have.
 - Nobody is offered a button for judging their own work, and a reviewer's worklist leaves out what they submitted.

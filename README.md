@@ -1,6 +1,6 @@
 # Permit Drawing Register
 
-A building department's register of approved drawings and inspections, for the invented Town of Wrenfield. Contractors record revisions, reviewers approve or return them, inspectors record results against the sheets they checked, and the permit technician closes the permit. Choose a past date, or any entry in the history, to see a permit as it stood then, or to print an extract of it. NOTES.md has the open questions, who may do what, and the rules.
+A building department's register of approved drawings and inspections, for the invented Town of Wrenfield. Contractors record revisions, reviewers approve or return them, inspectors record results against the sheets they checked, and the permit technician closes the permit. Choose a past date, or any entry in the history, to see a permit as it stood then, or to print an extract of it. NOTES.md has who may do what, and the rules.
 
 A new sheet is refused if its number reads the same as one that the permit has, as A.101 and A-0101 do beside A-101, or differs from it only by hyphens. Any other slip, such as A-110 for A-101, makes a separate sheet and flags nothing, so it's the reviewer's to notice.
 
