@@ -174,13 +174,19 @@ pub fn State.powers(self, user: User, number: Str, standing: Permit) -> Powers {
     }
   }
 
+  var may = powers_by_role(user, standing)
+  if may.review { may.review_except = @submitted_by(user.id, number) }
+  may
+}
+
+// The same without `review_except`, which takes a walk through the permit's history.
+pub fn powers_by_role(user: User, standing: Permit) -> Powers {
   role = role_of(user)
   if standing.is_closed() { return Powers { reopen: role is :technician } }
   if would_judge_own_work(user.id, role, standing) { return Powers {} }
   Powers {
     submit: role is :contractor,
     review: role is :reviewer,
-    review_except: if role is :reviewer { @submitted_by(user.id, number) } else { [] },
     inspect: role is :inspector,
     manage: role is :technician,
     waive: role is :technician and standing.details.contractor.id != user.id,

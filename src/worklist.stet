@@ -10,7 +10,12 @@ pub data Chore { number: Text, address: Text, text: Text, topic: Topic, since: M
 // Those that have waited longest come first.
 export query mine(user: User, db: State) -> List<Chore> {
   permits = db.permits_for(user)
-  powers = permits.map(((number, standing)) => db.powers(user, number, standing))
+  powers = permits.map(((number, standing)) => {
+    // Who submitted what only matters here if a revision is waiting.
+    if standing.waiting().is_empty() { return state.powers_by_role(user, standing) }
+    db.powers(user, number, standing)
+  })
+
   chores = needs_among(permits, powers).map(((number, address, need)) => {
     since = db.entry_for(user, number, need.entry).at
     Chore { number, address, text: need.text, topic: need.topic, since }
