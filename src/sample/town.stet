@@ -7,6 +7,9 @@ import ./job { Cast, Job, Site }
 
 // In the order that they were issued.
 pub fn samples(first: Cast, other_contractor: Author, today: Date) -> List<Sample> {
+  // With a claim to go by, the proof of `State.rules` doesn't work through every sample's history.
+  claim if succeeds { result.size == 6 }
+
   second = Cast { ..first, contractor: other_contractor }
   jobs = [
     garage(second, today),
