@@ -8,8 +8,8 @@ There are none.
 ### Who may see and do what
 | Person | Sees | Does |
 |-|-|-|
-| Contractor | Only the permits that are theirs now, and never staff notes | Records a revision, and withdraws one that's still waiting |
-| Reviewer | Every permit, and staff notes | Approves or returns a revision, and rescinds an approval |
+| Contractor | Only the permits that are theirs now, and never staff notes | Submits a revision or a set, and withdraws one that's still waiting |
+| Reviewer | Every permit, and staff notes | Approves or returns a revision or a set, and rescinds an approval |
 | Inspector | Every permit, and staff notes | Records a result, strikes one out, and clears a flag |
 | Technician | Every permit, staff notes, and the list of people | Issues, amends, closes and reopens a permit, says which inspections it needs, and invites or disables contractors |
 | Admin | Every permit, staff notes, and the list of people | Gives out roles, and loads the sample town into an empty register |
@@ -21,17 +21,21 @@ Everyone but a contractor is staff, and can add a staff note. No role includes a
 - A sheet has at most one revision in force.
 - No permit gains a sheet whose number reads the same as another of its sheets. A number reads as its runs of letters and its runs of digits, in order. Hyphens and dots only separate runs, and a run of digits counts by its value. So A-101, A.101 and A-0101 read the same, and A1.11 and A11.1 don't.
 - Only a reviewer can change which revision is in force.
-- Nobody approves, returns or rescinds a revision that they submitted, whoever holds the permit now. That goes by the account, and not the name. They can still decide on the permit's other revisions.
+- What's in force is exactly the submission that a reviewer approved, with its file. Each submission is a revision of its own, and an earlier one with the same label keeps its author, file and decision.
+- A decision or withdrawal applies only to the submission that its maker was looking at, and is refused if that has been replaced.
+- A set is submitted whole and leaves review whole. None of its revisions is approved, returned or withdrawn alone, and no view, past or present, shows only part of it waiting.
+- Nobody approves, returns or rescinds a revision or a set that they submitted, whoever holds the permit now. That goes by the account, and not the name. They can still decide on the permit's other revisions, even one that uses their label again.
 - Nobody reviews or inspects a permit that's theirs, or waives one of its inspections.
-- Approving a new revision flags every passed inspection that relied on the old one. So does rescinding an approval. A pass that has been struck out isn't flagged.
+- Approving a new revision flags every passed inspection that relied on the old one. So does rescinding an approval. A pass that has been struck out isn't flagged. A set raises one flag on each such pass, which lists just the sheets that the pass checked, each with its old and new revision.
 - Only an inspector can record a result or clear a flag.
 - An act changes only what it's about. No revision or result is ever dropped.
 - A result names at least one sheet, and only revisions that were in force when it was recorded.
 - The technician can close an open permit exactly when every required inspection has passed and an inspector has cleared every flag. Nobody else can close one.
 - Nothing on a closed permit changes until the technician reopens it.
 - History is permanent. No entry, staff note or drawing is ever edited or removed, so a correction is a new entry.
+- A register that an older release saved opens with every entry, flag and past day as it was.
 - Every change to a permit is an entry, with the name and role of whoever made it, the time, and a reason. Nobody can make one in another's name or at another time, and the same goes for a staff note. The one exception is the sample town, which the admin can load into an empty register, and whose permit numbers begin with DEMO.
-- A new reason, staff note, person's name, sheet title, address, work or owner has at least one letter or digit, in any script. Otherwise it's refused beside its field. What an older release saved shows as it did, and doesn't stop anyone from acting.
+- A new reason, staff note, person's name, sheet title, set's name, row's description, address, work or owner has at least one letter or digit, in any script. Otherwise it's refused beside its field. What an older release saved shows as it did, and doesn't stop anyone from acting.
 - A past date shows the permit as it stood at the end of that day, and nothing that happens later changes that. Both depend on the server's clock, as the other rules below say.
 - The contractor of an open permit isn't given a staff role, whether by a change of role or by a new invitation. The refusal names one such permit. Closed permits are no obstacle, and anyone can be made a contractor.
 - A permit's contractor has an account. So an invitation can't be withdrawn while its contractor holds a permit, though the account can be disabled, which ends the invitation's link.
@@ -48,14 +52,14 @@ Everyone but a contractor is staff, and can add a staff note. No role includes a
 - An unsent note stays in its permit's box until the page is reloaded or closed, or its writer signs out.
 - Days begin and end in the town's time zone, which is US Eastern, wherever the reader is.
 - An inspection has passed if its latest result that hasn't been struck out is a pass.
-- A revision that's waiting for review doesn't stop a permit from being closed. The technician is warned, and the revision stays undecided.
+- A revision or a set that's waiting for review doesn't stop a permit from being closed. The technician is warned, and it stays undecided.
 - A permit always requires at least one inspection. One that has a result can't be waived, unless an inspector strikes that out.
-- The contractor gives a revision the label that's printed on the drawing, such as 2 or B. A label is used once on each sheet, even if that revision was returned or withdrawn.
+- The contractor gives a revision the label that's printed on the drawing, such as 2 or B. A label that was returned or withdrawn can be used again on its sheet, singly or in a set. One that has ever been approved can't, even if it was rescinded.
 - Sheet numbers and labels are kept in capitals. A new sheet is also refused if its number differs from another's only by hyphens. Either refusal names the sheet that the permit has, even one whose revisions were all withdrawn.
 - Look-alikes that an older release saved stay separate sheets, and each still takes revisions.
 - A letter or a digit is what Unicode calls a letter or a decimal digit, apart from the Hangul fillers, which show nothing.
 - An amendment may leave an address, work or owner as it was, and a revision may keep the title of its sheet's latest, even if that has no letter or digit.
-- A revision may come with one file, which is a PDF or a picture of up to 25 MB. It can't be added or replaced later. It's known by its first bytes, and is downloaded under a name that ends to match, so plan.bat comes as plan.bat.pdf.
+- A revision or a set may come with one file, which is a PDF or a picture of up to 25 MB. Each of a set's sheets opens the set's file. It can't be added or replaced later. It's known by its first bytes, and is downloaded under a name that ends to match, so plan.bat comes as plan.bat.pdf.
 - There's no limit on what one contractor can add. Anyone who holds an open permit can record revisions until the disk is nearly full, which stops everyone's uploads, and none can be removed. The technician can disable their account.
 - A sheet has at most one revision waiting for review.
 - A sheet is only taken out of the set by rescinding its approvals. Otherwise the contractor records a revision that marks it void.
@@ -67,3 +71,15 @@ Everyone but a contractor is staff, and can add a staff note. No role includes a
 - Nobody is offered a button for judging their own work, and a reviewer's worklist leaves out what they submitted.
 - When a permit passes to another contractor, they see all of its history, and the former one sees none of it.
 - A name can be corrected until its invitation is accepted, by inviting the person again. A permit takes its contractor's new name when it's next amended, which needs no other change.
+
+### Sets
+- A set has a name, which follows a sheet title's rules, a description of the change, and 2 to 200 rows. Sets are numbered from 1 on each permit.
+- A row has a sheet number, a label, a title and perhaps its own description, which otherwise is the set's. An existing sheet keeps its latest title if that's left empty.
+- Each row has to be acceptable as a single revision. No sheet appears twice, and a new sheet can't be a look-alike of an earlier row's. Otherwise nothing is saved, the message names a bad row and says why, and what was typed stays.
+- Pasted rows are a line each, with tabs between the cells, and go after those that are there. Spaces around a cell are dropped, and any cells past the fourth join the description. Blank lines and rows are skipped, and don't count in a row's number.
+- Submitting a set is one entry, and so is approving, returning, withdrawing or rescinding it. The history and the extract give its number, name and sheets, and each revision says which set it came in.
+- Before approving a set, the reviewer sees what each row replaces, and which passes will be flagged.
+- A set can be rescinded whole while all of its revisions are in force, and each sheet then goes back as it would singly. Its revisions can also be rescinded singly, which leaves the set approved.
+- A returned or withdrawn set offers the contractor Resubmit, which starts a new set with its name and rows, but not its description or file.
+- A waiting set is one card, and counts as one in worklists and in counts of what's waiting.
+- A returned or rescinded set is one item on the contractor's worklist, until any of its sheets is submitted after that decision. Its other sheets don't then become items of their own.
