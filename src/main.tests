@@ -1,11 +1,16 @@
 // Scenes run the real main on a simulated network, disk and clock.
 import test_tabs { css }
+import extra/data_table { Query }
 import server/scenarios { TestClient, anonymous, checkpoint }
 import ./account { joined }  // so that stet eval has it
 import ./account { mailed_code, signed_in }
 import ./helpers { field_errors, needs_a_letter, record_for, refusal, rev, submitting }
+import ./inspections
 import ./notes
+import ./people { invited }
 import ./permits
+import ./records
+import ./register
 import ./reset
 import ./sheets
 
@@ -31,9 +36,11 @@ fn play_on(files: [(Str, [u8])], scene: fn()) {
 // name and Rae's are invisible too. Dee was made a technician while her permit was open.
 const older_register = embed "../test/older_register/"
 
-fn play_on_older(scene: fn()) {
-  paths = older_register.map(((name, _)) => "data/{name}")
-  play_on(List.filled_by(paths.size, i => (paths[i][..], older_register[i].1[..])), scene)
+fn play_on_older(scene: fn()) { play_on_saved(older_register, scene) }
+
+fn play_on_saved(register: [(Str, [u8])], scene: fn()) {
+  paths = register.map(((name, _)) => "data/{name}")
+  play_on(List.filled_by(paths.size, i => (paths[i][..], register[i].1[..])), scene)
 }
 
 const cals_permit = "BP-2027-0001"
@@ -105,5 +112,44 @@ test "a technician who already held an open permit keeps the role, but can't wai
     expect dee.send(Server.notes.list(dees_permit)).is_empty()
     expect refusal(dee, Server.permits.waive_inspection(dees_permit, :insulation, "Unheated."))
       == "You're this permit's contractor, so a colleague has to do that."
+  })
+}
+
+// ## A register that was saved before there were sets
+
+// The sample town, with two more rescindings. The text has what that release showed of it.
+const flagged_register = embed "../test/flagged_register/"
+const as_it_was_shown: Str = embed "../test/flagged_register.txt"
+
+// A line for each entry, and then one for each day with its drawings in force and its flags.
+fn all_that_is_shown(reader: TestClient, number: Str) -> List<Text> {
+  var lines = record_for(reader, number).history.map(
+    it => ([Text(number), it.summary, it.stamp.name, it.stamp.reason] + it.effects).join(" | ")
+  )
+  for day in Set.of(reader.send(Server.records.show(number)).entry_days) {
+    record = reader.send(Server.records.show(number, day)).record else panic("it had been issued")
+    flags = record.findings.flags.map(it => {
+      "{it.id.inspection}: {it.summary}, {if it.cleared is none { "open" } else { "cleared" }}"
+    })
+
+    lines.push((["{number} | {day}"] + record.in_force.map(it => it.name()) + flags).join(" | "))
+  }
+
+  lines
+}
+
+test "a register from before sets opens with every entry, flag and past day as it was"
+    with scenarios {
+  play_on_saved(flagged_register, () => {
+    admin = returning("admin")
+    numbers = admin.send(Server.register.list(Query {})).rows.map(it => it.number).sorted()
+    expect numbers.flat_map(it => all_that_is_shown(admin, it)).join("\n") == as_it_was_shown.trim()
+
+    (inspector, number) = (invited("ian", :inspector).0, "DEMO-2026-0003")
+    for flag in record_for(inspector, number).findings.flags.filter(it => it.cleared is none) {
+      inspector.send(Server.inspections.clear_flag(number, flag.id, "Seen again."))
+    }
+
+    expect record_for(admin, number).obstacles == ["Still to pass: Insulation, Final building."]
   })
 }

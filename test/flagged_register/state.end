@@ -1,0 +1,2 @@
+
+3476763372 26721 11 2 5784
