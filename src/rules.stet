@@ -95,10 +95,11 @@ fn changes_are_flagged(before: State, after: State) -> Bool {
       if it.outcome is :failed or it.struck_in is not none { return true }
       it.checked.all(checked => {
         sheet = checked.sheet
-        later.in_force.get(sheet) == earlier.in_force.get(sheet)
-          or raised.any(
-            flag => flag.id.inspection == it.id and flag.sheet == sheet and flag.cleared_in is none
-          )
+        later.in_force.get(sheet) == earlier.in_force.get(sheet) or raised.any(flag => {
+          flag.id.inspection == it.id
+            and flag.changes.any(change => change.sheet == sheet)
+            and flag.cleared_in is none
+        })
       })
     })
   })

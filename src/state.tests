@@ -147,7 +147,7 @@ test "what's in force doesn't change without a new open flag on each pass that c
     force(edit current, approving)
     _ = current.permits.update(mill_lane, standing => match slip {
       0 => standing.flags.clear()
-      1 => standing.flags[0].sheet = "S-101"
+      1 => standing.flags[0].changes[0].sheet = "S-101"
       else => standing.flags[0].id.inspection = 4
     })
   }) == rule

@@ -63,7 +63,8 @@ spec fn no_pass_is_quietly_stale(standing: Permit) -> Bool {
       now = standing.in_force.get(checked.sheet)
       if pass.outcome is :passed and pass.struck_in is none and now != checked.label {
         any flag in standing.flags {
-          flag.id.inspection == pass.id and flag.sheet == checked.sheet and flag.now == now
+          flag.id.inspection == pass.id
+            and any change in flag.changes { change.sheet == checked.sheet and change.now == now }
         }
       }
     }

@@ -89,9 +89,10 @@ spec fn new_flags_are_called_for(was: Permit, act: Act, now: Permit) -> Bool {
   (:approved(id) | :rescinded(id)) = act else return now.flags.size == was.flags.size
   every i in was.flags.size..now.flags.size {
     flag = now.flags[i]
-    flag.sheet == id.sheet
-      and flag.was == was.in_force.get(id.sheet)
-      and flag.now == now.in_force.get(id.sheet)
+    flag.changes is [change]
+      and change.sheet == id.sheet
+      and change.was == was.in_force.get(id.sheet)
+      and change.now == now.in_force.get(id.sheet)
       and flag.id.raised_in == now.entry_count
       and any pass in was.inspections {
         pass.id == flag.id.inspection

@@ -2,6 +2,7 @@
 // entries hold who did a thing, when and why, so the records here just point to them.
 part effects
 
+import server/store
 import /share/inspection_kind { InspectionKind }
 import /share/sheet_revision { SheetRevision }
 import ./entry { Act, Details, Entry, EntryNumber, FlagId, Outcome }
@@ -26,9 +27,24 @@ pub data Inspection {
   struck_in: EntryNumber? = none,
 }
 
-// Says that a sheet changed after it was checked in an inspection that passed. `was` and `now` are
-// the labels in force before and after. One is none if a rescinding left the sheet without any.
-pub data Flag { id: FlagId, sheet: Text, was: Text?, now: Text?, cleared_in: EntryNumber? = none }
+// `was` and `now` are the labels in force before and after, or none if the sheet was without any.
+pub data SheetChange { sheet: Text, was: Text?, now: Text? }
+
+// Says that one entry changed these sheets after they were checked in an inspection that passed.
+pub data Flag { id: FlagId, changes: List<SheetChange>, cleared_in: EntryNumber? = none }
+
+pub Flag is store.Row {
+  version = 2
+  fn upgrade(take old: FlagV1) -> Flag {
+    change = SheetChange { sheet: old.sheet, was: old.was, now: old.now }
+    Flag { id: old.id, changes: [change], cleared_in: old.cleared_in }
+  }
+}
+
+// A flag as it was saved before there were sets.
+data FlagV1 { id: FlagId, sheet: Text, was: Text?, now: Text?, cleared_in: EntryNumber? = none }
+
+pub FlagV1 is store.Row
 
 pub data Permit {
   details: Details,
@@ -80,7 +96,9 @@ pub fn Permit.apply(edit self, act: Act) {
           and inspection.struck_in is none
           and inspection.checked.any(it => it.sheet == id.sheet) {
         any flag in @flags {
-          flag.id.inspection == inspection.id and flag.sheet == id.sheet and flag.cleared_in is none
+          flag.id.inspection == inspection.id
+            and flag.changes.any(it => it.sheet == id.sheet)
+            and flag.cleared_in is none
         }
       }
     }
@@ -91,6 +109,7 @@ pub fn Permit.apply(edit self, act: Act) {
   claim every i in (old @flags).size..@flags.size { @flags[i].cleared_in is none }
   claim every i, flag in old @flags { @flags[i] == flag or act == :flag_cleared(flag.id) }
 
+  @put_in_force(@changes_by(act))
   @entry_count += 1
   match act {
     :issued(_, _) => {}
@@ -102,14 +121,8 @@ pub fn Permit.apply(edit self, act: Act) {
     :submitted(id, title) => @revisions.push(Revision { id, title, submitted_in: @entry_count })
     :withdrawn(id) => @set_status(id, :withdrawn)
     :returned(id) => @set_status(id, :returned)
-    :approved(id) => {
-      @set_status(id, :approved)
-      @put_in_force(id.sheet, id.label)
-    }
-    :rescinded(id) => {
-      @set_status(id, :rescinded)
-      @put_in_force(id.sheet, @approved_before(id))
-    }
+    :approved(id) => @set_status(id, :approved)
+    :rescinded(id) => @set_status(id, :rescinded)
     :inspected(kind, outcome, checked) =>
       @inspections.push(Inspection { id: @entry_count, kind, outcome, checked })
     :result_struck(id) => @strike(id)
@@ -140,20 +153,41 @@ fn Permit.set_status(edit self, id: SheetRevision, status: RevisionStatus) {
   })
 }
 
-fn Permit.put_in_force(edit self, sheet: Str, label: Text?) {
-  raised = @passes_relying_on(sheet).map(pass => Flag {
-    id: FlagId { inspection: pass.id, raised_in: @entry_count },
-    sheet,
-    was: @in_force.get(sheet),
-    now: label,
-  })
-
-  @flags.extend(raised)
-  if label is some(new_label) {
-    @in_force[sheet] = new_label
-  } else {
-    _ = @in_force.swap_remove(sheet)
+fn Permit.put_in_force(edit self, changes: [SheetChange]) {
+  @flags.extend(@flags_for(changes))
+  for change in changes {
+    if change.now is some(label) {
+      @in_force[change.sheet] = label
+    } else {
+      _ = @in_force.swap_remove(change.sheet)
+    }
   }
+}
+
+// What the act would do to the drawings in force, if it were the next entry.
+pub fn Permit.changes_by(self, act: Act) -> List<SheetChange> {
+  match act {
+    :approved(id) => [@approval_of(id)]
+    :rescinded(id) => [@rescinding_of(id)]
+    else => []
+  }
+}
+
+fn Permit.approval_of(self, id: SheetRevision) -> SheetChange {
+  SheetChange { sheet: id.sheet, was: @in_force.get(id.sheet), now: id.label }
+}
+
+fn Permit.rescinding_of(self, id: SheetRevision) -> SheetChange {
+  SheetChange { sheet: id.sheet, was: @in_force.get(id.sheet), now: @approved_before(id) }
+}
+
+// The flags that the next entry would raise by making these changes.
+pub fn Permit.flags_for(self, changes: [SheetChange]) -> List<Flag> {
+  passes = @inspections.filter(it => changes.any(change => it.relies_on(change.sheet)))
+  passes.map(pass => Flag {
+    id: FlagId { inspection: pass.id, raised_in: @entry_count + 1 },
+    changes: changes.filter(change => pass.relies_on(change.sheet)),
+  })
 }
 
 // ## Sheets
@@ -202,8 +236,12 @@ pub fn Permit.kind_of(self, id: EntryNumber) -> InspectionKind {
 
 // A pass was either recorded against the revision in force, or carried over to it by a flag. So
 // every pass that checked a sheet relies on that revision.
+fn Inspection.relies_on(self, sheet: Str) -> Bool {
+  @is_pass() and @checked.any(id => id.sheet == sheet)
+}
+
 pub fn Permit.passes_relying_on(self, sheet: Str) -> List<Inspection> {
-  @inspections.filter(it => it.is_pass() and it.checked.any(id => id.sheet == sheet))
+  @inspections.filter(it => it.relies_on(sheet))
 }
 
 // The result that counts for this kind of inspection.

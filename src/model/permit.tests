@@ -10,10 +10,11 @@ fn after(acts: [Act]) -> Permit {
 
 fn rev(sheet: Str, label: Str) -> SheetRevision { SheetRevision { sheet, label } }
 
-// Each open flag's inspection, sheet and change.
+// Each open flag's inspection, sheets and changes.
 fn flagged(standing: Permit) -> List<Text> {
   standing.open_flags().map(flag => {
-    "{flag.id.inspection} {flag.sheet} {flag.was else "-"}>{flag.now else "-"}"
+    changes = flag.changes.map(it => "{it.sheet} {it.was else "-"}>{it.now else "-"}")
+    "{flag.id.inspection} {changes.join(", ")}"
   })
 }
 

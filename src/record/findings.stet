@@ -3,7 +3,7 @@ import fields
 import /share/inspection_kind { InspectionKind }
 import /share/sheet_revision { SheetRevision }
 import ../model/entry { Entry, FlagId, Outcome }
-import ../model/permit { Flag, Inspection, Permit }
+import ../model/permit { Flag, Inspection, Permit, SheetChange }
 import ./stamp { Stamp, stamp_of }
 
 pub data ResultRecord {
@@ -81,11 +81,15 @@ fn FlagRecord.new(flag: Flag, standing: Permit, entries: [Entry]) -> FlagRecord 
     id: flag.id,
     kind: standing.kind_of(flag.id.inspection),
     passed_at: stamp_of(entries, flag.id.inspection).at,
-    summary: "{flag.sheet} went from {label_text(flag.was)} to {label_text(flag.now)}",
+    summary: flag.changes.map(change_text).join(", "),
     submitted: approved.map(it => stamp_of(entries, it.submitted_in)),
     raised: stamp_of(entries, flag.id.raised_in),
     cleared: flag.cleared_in.map(it => stamp_of(entries, it)),
   }
+}
+
+fn change_text(change: SheetChange) -> Text {
+  "{change.sheet} went from {label_text(change.was)} to {label_text(change.now)}"
 }
 
 fn label_text(label: Text?) -> Text {

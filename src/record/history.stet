@@ -74,7 +74,7 @@ fn effects_of(before: Permit, act: Act) -> List<Text> {
     :rescinded(id) => [restoration(before, id)] + flags_raised(before, id.sheet)
     :inspected(_, _, checked) => ["Checked against {checked.map(it => it.name()).join(", ")}."]
     :flag_cleared(id) => [
-      "It was raised when {flagged_sheet(before, id)} changed, in entry {id.raised_in}.",
+      "It was raised when {flagged_sheets(before, id).join(", ")} changed, in entry {id.raised_in}.",
     ]
     else => []
   }
@@ -116,8 +116,9 @@ fn flags_raised(before: Permit, sheet: Str) -> List<Text> {
   before.passes_relying_on(sheet).map(it => "Flags the {it.kind.title} pass in entry {it.id}.")
 }
 
-fn flagged_sheet(before: Permit, id: FlagId) -> Text {
-  before.flags.first_where(flag => flag.id == id)?.sheet else panic("only a flag can be cleared")
+fn flagged_sheets(before: Permit, id: FlagId) -> List<Text> {
+  flag = before.flags.first_where(it => it.id == id) else panic("only a flag can be cleared")
+  flag.changes.map(it => it.sheet)
 }
 
 fn sheets_of(before: Permit, act: Act) -> List<Text> {
@@ -127,7 +128,7 @@ fn sheets_of(before: Permit, act: Act) -> List<Text> {
     ]
     :inspected(_, _, checked) => checked.map(it => it.sheet)
     :result_struck(id) => (before.inspection(id)?.checked else []).map(it => it.sheet)
-    :flag_cleared(id) => [flagged_sheet(before, id)]
+    :flag_cleared(id) => flagged_sheets(before, id)
     else => []
   }
 }

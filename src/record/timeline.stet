@@ -1,7 +1,7 @@
 // When each revision was in force, and when each sheet was checked on site.
 import /share/sheet_revision { SheetRevision }
 import ../model/entry { Entry }
-import ../model/permit
+import ../model/permit { SheetChange }
 
 // `entry` put the revision in force. `until` is none if it still is.
 pub data Period { revision: SheetRevision, entry: Int, from: Moment, until: Moment? = none }
@@ -12,17 +12,21 @@ pub fn periods_of(entries: [Entry]) -> List<Period> {
   var periods = List<Period>()
   for index in 1..entries.size {
     Entry { at, act, .. } = entries[index]
+    for SheetChange { sheet, now, .. } in standing.changes_by(act) {
+      for edit period in periods {
+        if period.revision.sheet == sheet and period.until is none { period.until = at }
+      }
+
+      if now is some(label) {
+        periods.push(Period {
+          revision: SheetRevision { sheet, label },
+          entry: index + 1,
+          from: at,
+        })
+      }
+    }
+
     standing.apply(act)
-    (:approved(id) | :rescinded(id)) = act else continue
-
-    for edit period in periods {
-      if period.revision.sheet == id.sheet and period.until is none { period.until = at }
-    }
-
-    if standing.in_force.get(id.sheet) is some(label) {
-      revision = SheetRevision { sheet: id.sheet, label }
-      periods.push(Period { revision, entry: index + 1, from: at })
-    }
   }
 
   periods
