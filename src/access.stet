@@ -106,8 +106,8 @@ spec fn State.may_act(
   match role {
     :contractor => is_own and act is :submitted(_, _) | :withdrawn(_)
     :reviewer => not is_own
-      and act is :approved(id) | :returned(id) | :rescinded(id)
-      and not @has_submitted(user_id, number, id)
+      and act is :approved(_) | :returned(_) | :rescinded(_)
+      and not @decides_on_own(user_id, number, standing, act)
     :inspector => not is_own and act is :inspected(_, _, _) | :result_struck(_) | :flag_cleared(_)
     :technician => act is :amended(_) | :inspection_required(_) | :closed | :reopened
       or (not is_own and act is :inspection_waived(_))
@@ -115,14 +115,14 @@ spec fn State.may_act(
   }
 }
 
-spec fn State.has_submitted(self, user_id: Str, number: Str, id: SheetRevision) -> Bool {
-  any key: (Text, Int) {
-    key.0 == number
-      and @history.row(key) is some(saved)
-      and saved.author.id == user_id
-      and saved.act is :submitted(sent, _)
-      and sent == id
-  }
+spec fn State.decides_on_own(self, user_id: Str, number: Str, standing: Permit, act: Act) -> Bool {
+  standing.submission_for(act) is some(position) and @has_submitted(user_id, number, position)
+}
+
+spec fn State.has_submitted(self, user_id: Str, number: Str, position: Int) -> Bool {
+  @history.row((number, position)) is some(saved)
+    and saved.author.id == user_id
+    and saved.act is :submitted(_, _)
 }
 
 pub fn check_role(tx: Tx, needed: Role) {
@@ -142,14 +142,16 @@ fn would_judge_own_work(user_id: Str, role: Role, standing: Permit) -> Bool {
   role is :reviewer | :inspector and standing.details.contractor.id == user_id
 }
 
-// The revisions on a permit that this account submitted, whoever holds it now.
-fn State.submitted_by(self, user_id: Str, number: Str) -> List<SheetRevision> {
-  claim every id: SheetRevision { result.has(id) == @has_submitted(user_id, number, id) }
+// The entries in which this account submitted drawings on a permit, whoever holds it now.
+fn State.submitted_by(self, user_id: Str, number: Str) -> List<EntryNumber> {
+  claim every position: Int {
+    result.has(position) == @has_submitted(user_id, number, position)
+  }
 
   rows = @history.all().under(number).to_list()
   prove every (key, saved) in rows { key.0 == number and @history.row(key) == saved }
-  rows.filter_map(((_, it)) => {
-    if it.author.id == user_id and it.act is :submitted(id, _) { copy id } else { none }
+  rows.filter_map(((key, it)) => {
+    if it.author.id == user_id and it.act is :submitted(_, _) { key.1 } else { none }
   })
 }
 
@@ -157,7 +159,7 @@ fn State.submitted_by(self, user_id: Str, number: Str) -> List<SheetRevision> {
 pub data Powers {
   submit: Bool = false,
   review: Bool = false,
-  review_except: List<SheetRevision> = [],  // what the reviewer submitted as a contractor
+  review_except: List<EntryNumber> = [],  // what the reviewer submitted as a contractor
   inspect: Bool = false,
   manage: Bool = false,
   waive: Bool = false,
@@ -168,7 +170,7 @@ pub fn State.powers(self, user: User, number: Str, standing: Permit) -> Powers {
   // Each button is offered to just those who may use it. A closed permit only has Reopen.
   claim if roles.with_rank(user.role) != :contractor or standing.details.contractor.id == user.id {
     every act: Act {
-      result.offers(act)
+      result.offers(standing, act)
         == (@may_act(user.id, roles.with_rank(user.role), number, standing, act)
           and (act is :reopened) == (standing.closed_in is not none))
     }
@@ -193,10 +195,11 @@ pub fn powers_by_role(user: User, standing: Permit) -> Powers {
   }
 }
 
-spec fn Powers.offers(self, act: Act) -> Bool {
+spec fn Powers.offers(self, standing: Permit, act: Act) -> Bool {
   match act {
     :submitted(_, _) | :withdrawn(_) => @submit
-    :approved(id) | :returned(id) | :rescinded(id) => @review and not @review_except.has(id)
+    :approved(_) | :returned(_) | :rescinded(_) => @review
+      and not (standing.submission_for(act) is some(position) and @review_except.has(position))
     :inspected(_, _, _) | :result_struck(_) | :flag_cleared(_) => @inspect
     :amended(_) | :inspection_required(_) | :closed => @manage
     :inspection_waived(_) => @waive
@@ -219,8 +222,8 @@ fn State.check_is_impartial(self, user_id: Str, number: Str, standing: Permit, a
     fail calls.forbidden(own_permit)
   }
 
-  if act is :approved(id) | :returned(id) | :rescinded(id)
-      and @submitted_by(user_id, number).has(id) {
+  if standing.submission_for(act) is some(position)
+      and @submitted_by(user_id, number).has(position) {
     fail calls.forbidden("You submitted that revision, so a colleague has to decide on it.")
   }
 }

@@ -55,6 +55,8 @@ test "a contractor can't tell that their permit has a staff note" with scenarios
     office.put_in_force(number, "A-1", "0")
     flag = FlagId { inspection: 1, raised_in: 2 }
     _ = office.cal.post_call(Server.inspections.clear_flag(number, flag, "Trying it."))
+    office.cal.send(submitting(number, "A-1", "1"))
+    office.cal.send(Server.sheets.withdraw(number, rev("A-1", "1"), "Sent by mistake.", 4))
   })
 }
 
@@ -122,6 +124,10 @@ fn start_job(office: Office, name: Str) {
 
   expect office.cal.get("/drawings/{number}/8").status() == 200
   office.cal.send(Server.sheets.withdraw(number, rev("A-3", "0"), "Sent by mistake."))
+  for sheet in ["A-3", "A-4", "A-5"] { office.cal.send(submitting(number, sheet, "0")) }
+  office.cal.send(Server.sheets.withdraw(number, rev("A-3", "0"), "Sent again.", 11))
+  office.rae.send(Server.sheets.approve(number, rev("A-4", "0"), "Complies.", 12))
+  office.rae.send(Server.sheets.send_back(number, rev("A-5", "0"), "Not stamped.", 13))
 }
 
 fn finish_job(office: Office) {

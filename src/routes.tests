@@ -45,9 +45,9 @@ fn send(caller: TestClient, number: Str, model: Model, act: Act, reason: Reason)
     :closed => Server.permits.close(number, Seen.of(model.acts.size), reason)
     :reopened => Server.permits.reopen(number, Seen.of(model.acts.size), reason)
     :submitted(id, title) => Server.sheets.submit(number, id.sheet, id.label, title, reason)
-    :withdrawn(id) => Server.sheets.withdraw(number, id, reason)
-    :approved(id) => Server.sheets.approve(number, id, reason)
-    :returned(id) => Server.sheets.send_back(number, id, reason)
+    :withdrawn(id) => Server.sheets.withdraw(number, id, reason, model.last_submission(id).entry)
+    :approved(id) => Server.sheets.approve(number, id, reason, model.last_submission(id).entry)
+    :returned(id) => Server.sheets.send_back(number, id, reason, model.last_submission(id).entry)
     :rescinded(id) => Server.sheets.rescind(number, id, reason)
     :inspected(kind, outcome, checked) => {
       (seen, ticked) = (Seen.of(model.in_force()), checked.map(it => it.sheet))
@@ -66,6 +66,8 @@ fn expect_to_match(record: Record, model: Model) {
   expect (record.closed is not none) == model.is_closed()
   expect record.in_force == model.in_force()
   expect record.sheets.filter_map(sheet => copy sheet.in_force?.id) == model.in_force()
+  expect record.sheets.filter_map(sheet => sheet.in_force?.submitted.entry)
+    == model.in_force().map(id => model.last_submission(id).entry)
   expect record.periods
       .filter(it => it.until is none)
       .map(it => it.revision)

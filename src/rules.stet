@@ -116,16 +116,14 @@ fn actors_suit_permits(before: State, after: State, user_id: Str, role: Role) ->
   })
 }
 
-// The code calls `submitted_by` too, so that has a claim of its own.
+// The code calls `submitted_by` and `submission_for` too, so those have claims of their own.
 fn nobody_passes_own_work(before: State, after: State) -> Bool {
   after.history.all_changes(before.history, ((number, _), _, row) => {
     Entry { author, act, .. } = row else return true
-    match act {
-      :approved(id) | :returned(id) | :rescinded(id) =>
-        not before.submitted_by(author.id, number).has(id)
-      :inspection_waived(_) => before.permits.get(number)?.details.contractor.id != author.id
-      else => true
-    }
+    was = before.permits.get(number) else return true
+    if act is :inspection_waived(_) { return was.details.contractor.id != author.id }
+    position = was.submission_for(act) else return true
+    not before.submitted_by(author.id, number).has(position)
   })
 }
 

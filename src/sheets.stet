@@ -1,10 +1,11 @@
-// What contractors and reviewers do to a permit's drawings. A revision never changes once it's
-// recorded, so naming it says exactly what a decision is about.
+// What contractors and reviewers do to a permit's drawings, one revision at a time.
 import calls { Upload }
 import server/backend { After, Request, Tx, User }
 import server/backend_uploads { SavedFile }
 import server/http
 import /share/sheet_revision { SheetRevision }
+import ./model/advance { is_sound }
+import ./model/entry { Act }
 import ./model/texts { Line, Reason, RevisionLabel, SheetNumber }
 import ./state { database, State }
 
@@ -63,14 +64,39 @@ fn download_name(drawing: SavedFile) -> Text {
   "{name.first_bytes(250)}.pdf"  // A disk takes names of up to 255 bytes.
 }
 
+// A label can be used again, so `submitted_in` is the entry that the caller was looking at. A page
+// from before that was possible sends none, and means the label's first submission.
+fn decide(edit db: State, tx: Tx, number: Str, act: Act, submitted_in: Int?, reason: Reason) {
+  // No other submission is touched.
+  claim if succeeds
+      and submitted_in is not none
+      and (old db).saved_permit(number) is some(was)
+      and is_sound(was) {
+    db.saved_permit(number) is some(now)
+      and every i, it in was.revisions { now.revisions[i] == it or it.submitted_in == submitted_in }
+  }
+
+  (:withdrawn(id) | :approved(id) | :returned(id)) = act else panic("that's not such a decision")
+  standing = db.permit_to_change(tx, number, act.role())
+  seen = submitted_in else standing.revisions.first_where(it => it.id == id)?.submitted_in
+  if standing.revision(id) is some(newest) and newest.submitted_in != seen {
+    fail calls.invalid(
+      "{id.name()} has been submitted again since you saw it. Look at the new one."
+    )
+  }
+
+  db.record(tx, number, act, reason)
+}
+
 export mutation withdraw(
   edit db: State,
   edit tx: Tx,
   number: Text,
   revision: SheetRevision,
   reason: Reason,
+  submitted_in: Int? = none,
 ) {
-  db.record(tx, number, :withdrawn(revision), reason)
+  decide(edit db, tx, number, :withdrawn(revision), submitted_in, reason)
 }
 
 export mutation approve(
@@ -79,8 +105,9 @@ export mutation approve(
   number: Text,
   revision: SheetRevision,
   reason: Reason,
+  submitted_in: Int? = none,
 ) {
-  db.record(tx, number, :approved(revision), reason)
+  decide(edit db, tx, number, :approved(revision), submitted_in, reason)
 }
 
 export mutation send_back(
@@ -89,11 +116,13 @@ export mutation send_back(
   number: Text,
   revision: SheetRevision,
   reason: Reason,
+  submitted_in: Int? = none,
 ) {
-  db.record(tx, number, :returned(revision), reason)
+  decide(edit db, tx, number, :returned(revision), submitted_in, reason)
 }
 
-// Corrects an approval that was a mistake.
+// Corrects an approval that was a mistake. An approved label is never used again, so naming it says
+// exactly which submission this is about.
 export mutation rescind(
   edit db: State,
   edit tx: Tx,

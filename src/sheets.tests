@@ -111,7 +111,7 @@ test "a reviewer can decide on a namesake's revision, and on another permit's of
   })
 }
 
-test "a sheet has one revision waiting, and never uses a label twice" {
+test "a sheet has one revision waiting, and only uses a label again if it was never approved" {
   play(() => {
     office = open_office()
     number = office.issue()
@@ -120,11 +120,93 @@ test "a sheet has one revision waiting, and never uses a label twice" {
       == "A-101 Rev B is still waiting for review. Withdraw it first."
 
     office.cal.send(Server.sheets.withdraw(number, rev("A-101", "B"), "Wrong file."))
+    office.cal.send(submitting(number, "A-101", "B"))
     expect refusal(office.cal, submitting(number, "A-101", "B"))
-      == "A-101 Rev B is already in the register. Use a new label."
+      == "A-101 Rev B is still waiting for review. Withdraw it first."
+
+    office.rae.send(Server.sheets.send_back(number, rev("A-101", "B"), "Not stamped.", 4))
+    office.cal.send(submitting(number, "A-101", "B"))
+    office.rae.send(Server.sheets.approve(number, rev("A-101", "B"), "Complies.", 6))
+    used = "A-101 Rev B has been approved before. Use a new label."
+    expect refusal(office.cal, submitting(number, "A-101", "B")) == used
+    office.rae.send(Server.sheets.rescind(number, rev("A-101", "B"), "Wrong site."))
+    expect refusal(office.cal, submitting(number, "A-101", "B")) == used
+    expect record_for(office.cal, number).history.map(it => it.corrected_in else 0)
+      == [0, 0, 0, 0, 0, 0, 8, 0]
+
     expect refusal(office.cal, submitting(number, "A101", "C"))
       == "This permit already has A-101. Record a revision of that."
     expect refusal(office.cal, submitting(number, "A-101", "C")) is none
+  })
+}
+
+const replaced = "A-101 Rev 1 has been submitted again since you saw it. Look at the new one."
+
+test "a decision or a withdrawal is refused if its submission has been replaced" {
+  play(() => {
+    office = open_office()
+    (number, id) = (office.issue(), rev("A-101", "1"))
+    office.cal.send(submitting(number, "A-101", "1"))
+    office.rae.send(Server.sheets.send_back(number, id, "Not stamped.", 2))
+    office.cal.send(submitting(number, "A-101", "1"))
+    for seen in [some(2), none] {
+      expect refusal(office.rae, Server.sheets.approve(number, id, "Yes.", seen)) == replaced
+      expect refusal(office.rae, Server.sheets.send_back(number, id, "No.", seen)) == replaced
+      expect refusal(office.cal, Server.sheets.withdraw(number, id, "No.", seen)) == replaced
+    }
+
+    expect refusal(office.cal, Server.sheets.withdraw(number, id, "No.", 4)) is none
+  })
+}
+
+test "an open approval doesn't reach a new file under the same label" with test_tabs {
+  play(() => {
+    office = open_office()
+    number = office.issue()
+    office.cal.send(submitting_file(number, "A-101", "1", "%PDF-1.7 first", "first.pdf"))
+    rae = office.rae.open_tab("/permits/{number}")
+    rae.click("Approve A-101 Rev 1")
+    office.cal.send(Server.sheets.withdraw(number, rev("A-101", "1"), "Wrong file.", 2))
+    office.cal.send(submitting_file(number, "A-101", "1", "%PDF-1.7 second", "second.pdf"))
+    wait(5s)
+    rae.click("Approve it")
+    expect rae.is_visible(replaced)
+    expect record_for(office.rae, number).sheets[0].latest.status is :waiting
+
+    rae.click("Cancel")
+    rae.click("Approve A-101 Rev 1")
+    rae.click("Approve it")
+    office.put_in_force(number, "A-101", "2")
+    office.rae.send(Server.sheets.rescind(number, rev("A-101", "2"), "Not stamped."))
+    rae.reload()
+    expect rae.texts(css(".sheets .revision-tag, .sheets .drawing-link")) == ["Rev 1", "second.pdf"]
+    address = rae.attribute("second.pdf", "href") else panic("it's a link")
+    expect office.rae.get(address).contains("%PDF-1.7 second")
+
+    rae.click("A-101")
+    expect rae.texts(css(".drawer .summary, .drawer .drawing-link")).reversed()[..6] == [
+      "first.pdf", "A-101 Rev 1 submitted", "A-101 Rev 1 withdrawn",
+      "second.pdf", "A-101 Rev 1 submitted", "A-101 Rev 1 approved",
+    ]
+  })
+}
+
+test "a reviewer can decide on someone else's submission of a label that they once used"
+    with test_tabs {
+  play(() => {
+    (office, (dee, dee_id)) = (open_office(), invited("dee"))
+    number = office.issue()
+    office.cal.send(submitting(number, "A-1", "0"))
+    office.cal.send(Server.sheets.withdraw(number, rev("A-1", "0"), "Leaving the job."))
+    office.pass_on(number, dee_id)
+    dee.send(submitting(number, "A-1", "0"))
+    signed_in("admin").send(Server.people.set_role(office.cal_id, :reviewer))
+    cal = office.cal.open_tab("/")
+    cal.click("Review A-1 Rev 0, 12 Mill Lane")
+    cal.click("Approve A-1 Rev 0")
+    cal.click("Approve it")
+    expect cal.is_visible("Rescind A-1 Rev 0")
+    expect record_for(dee, number).sheets[0].in_force?.submitted.name == "dee"
   })
 }
 

@@ -13,11 +13,10 @@ import server/private_rows { Private }
 import server/saved_state { Tx }
 import server/store
 import /share/inspection_kind { InspectionKind }
-import /share/sheet_revision { SheetRevision }
 import ./calendar
 import ./model/advance { advance, is_sound }
 import ./model/allowed
-import ./model/entry { Act, Author, Details, Entry }
+import ./model/entry { Act, Author, Details, Entry, EntryNumber }
 import ./model/permit { Permit }
 import ./model/refusals { check_details, check_text }
 import ./model/texts { Reason, is_legible }

@@ -42,7 +42,8 @@ data Need { text: Text, topic: Topic, entry: EntryNumber }
 
 fn needs_of(standing: Permit, may: Powers) -> List<Need> {
   var needs = List<Need>()
-  to_review = standing.waiting().filter(it => may.review and not may.review_except.has(it.id))
+  to_review =
+    standing.waiting().filter(it => may.review and not may.review_except.has(it.submitted_in))
   if to_review is [oldest, ..] {
     count = to_review.size
     what = if count == 1 { oldest.id.name() } else { "{count} revisions" }

@@ -3,7 +3,7 @@
 import /share/inspection_kind { InspectionKind }
 import ./allowed
 import ./entry { Act, Details }
-import ./permit { Inspection, Permit }
+import ./permit { Inspection, Permit, Revision }
 import ./refusals
 import ./sheet_numbers { reading }
 
@@ -19,6 +19,7 @@ pub fn advance(edit standing: Permit, act: Act) {
   claim if is_sound(old standing) { closed_work_has_passed(standing) }
   claim if is_sound(old standing) { nothing_is_forgotten(old standing, standing) }
   claim gains_no_look_alike(old standing, standing)
+  claim if is_sound(old standing) { decides_one_submission(old standing, act, standing) }
 
   refusals.check_act(standing, act)
   standing.apply(act)
@@ -42,11 +43,15 @@ pub proof fn new_permit_is_sound(details: Details, required: List<InspectionKind
 // Nothing is in force that's still waiting, or that was returned, withdrawn or rescinded.
 spec fn builds_to_approved_drawings(standing: Permit) -> Bool {
   revisions = standing.revisions
-  is_each_unique = every i in 0..revisions.size {
-    every j in 0..i { revisions[i].id != revisions[j].id }
+
+  // So a label that has been approved names just one submission from then on.
+  is_reuse_safe = every i in 0..revisions.size {
+    every j in 0..i {
+      revisions[i].id != revisions[j].id or revisions[j].status is :returned | :withdrawn
+    }
   }
 
-  is_each_unique and every sheet: Text {
+  is_reuse_safe and every sheet: Text {
     if standing.in_force.get(sheet) is some(label) {
       any it in revisions {
         it.id.sheet == sheet and it.id.label == label and it.status is :approved
@@ -117,12 +122,16 @@ spec fn closed_work_has_passed(standing: Permit) -> Bool {
     }
 }
 
-// No revision or result is dropped or rewritten, so a label that has been used stays used.
+// No revision or result is dropped or rewritten. A revision keeps the entry that has its author and
+// file, and the only decision that can be undone is an approval.
 spec fn nothing_is_forgotten(was: Permit, now: Permit) -> Bool {
   now.revisions.size >= was.revisions.size
     and now.inspections.size >= was.inspections.size
     and (every i, it in was.revisions {
-      now.revisions[i].id == it.id and now.revisions[i].title == it.title
+      later = now.revisions[i]
+      later == it
+        or (Revision { ..later, status: it.status, decided_in: it.decided_in } == it
+          and (it.status is :waiting or (it.status is :approved and later.status is :rescinded)))
     })
     and every i, it in was.inspections {
       now.inspections[i] == it
@@ -137,5 +146,12 @@ spec fn gains_no_look_alike(was: Permit, now: Permit) -> Bool {
     (any it in was.revisions { it.id.sheet == added.id.sheet }) or every other in now.revisions {
       other.id.sheet == added.id.sheet or reading(other.id.sheet) != reading(added.id.sheet)
     }
+  }
+}
+
+// Whoever is asked about `submission_for` is asked about every revision that a reviewer changes.
+spec fn decides_one_submission(was: Permit, act: Act, now: Permit) -> Bool {
+  act.role() is not :reviewer or every i, it in was.revisions {
+    now.revisions[i] == it or was.submission_for(act) == it.submitted_in
   }
 }

@@ -19,7 +19,7 @@ test "a permit agrees with the model after every act" (has_head_start: Bool, ste
     expect standing.details == model.details() and standing.is_closed() == model.is_closed()
     expect standing.required.sorted_by(kind => Int(kind)) == model.required()
     expect standing.revisions.map(it => "{it.id.name()} {it.status.name}")
-      == model.revisions().map(id => "{id.name()} {model.status(id)}")
+      == model.submissions().map(it => "{it.id.name()} {model.fate_of(it)}")
     expect standing.drawings_in_force() == model.in_force()
     expect standing.open_flags().map(flag => flag.id) == model.open_flags()
     for kind in model.required() {

@@ -24,7 +24,10 @@ pub spec fn is_allowed(standing: Permit, act: Act) -> Bool {
     :submitted(id, title) => if revisions.last_where(it => it.id.sheet == id.sheet)
         is some(latest) {
       (is_legible(title) or title == latest.title) and every it in revisions {
-        if it.id.sheet == id.sheet { it.id.label != id.label and it.status is not :waiting }
+        if it.id.sheet == id.sheet {
+          it.status is not :waiting
+            and (it.id.label != id.label or it.status is :returned | :withdrawn)
+        }
       }
     } else {
       is_legible(title) and every it in revisions {
@@ -33,7 +36,7 @@ pub spec fn is_allowed(standing: Permit, act: Act) -> Bool {
       }
     }
     :withdrawn(id) | :approved(id) | :returned(id) =>
-      revisions.first_where(it => it.id == id) is some(it) and it.status is :waiting
+      revisions.last_where(it => it.id == id) is some(it) and it.status is :waiting
     :rescinded(id) => in_force.get(id.sheet) == id.label
     :inspected(kind, _, checked) => required.has(kind)
       and checked.size > 0

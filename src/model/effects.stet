@@ -1,5 +1,5 @@
 // What each act does to each part of a permit, and so what it leaves alone. `Permit.apply` is
-// proved to do just this. Old histories are replayed by it, so a line here must never change.
+// proved to do just this. Old histories are replayed by it, so no line may change for those.
 part of permit
 
 spec fn details_follow(was: Permit, act: Act, now: Permit) -> Bool {
@@ -28,23 +28,26 @@ spec fn revisions_follow(was: Permit, act: Act, now: Permit) -> Bool {
       == was.revisions + [
         Revision { id, title, status: :waiting, submitted_in: now.entry_count, decided_in: none },
       ]
-    :withdrawn(id) => only_status_changes(was, id, :withdrawn, now)
-    :approved(id) => only_status_changes(was, id, :approved, now)
-    :returned(id) => only_status_changes(was, id, :returned, now)
-    :rescinded(id) => only_status_changes(was, id, :rescinded, now)
+    :withdrawn(id) => only_status_changes(was, id, :waiting, :withdrawn, now)
+    :approved(id) => only_status_changes(was, id, :waiting, :approved, now)
+    :returned(id) => only_status_changes(was, id, :waiting, :returned, now)
+    :rescinded(id) => only_status_changes(was, id, :approved, :rescinded, now)
     else => now.revisions == was.revisions
   }
 }
 
+// An earlier submission with the same label keeps its decision.
 spec fn only_status_changes(
   was: Permit,
   id: SheetRevision,
+  from: RevisionStatus,
   status: RevisionStatus,
   now: Permit,
 ) -> Bool {
   now.revisions.size == was.revisions.size and every i, revision in was.revisions {
     decided = Revision { ..revision, status, decided_in: now.entry_count }
-    now.revisions[i] == if revision.id == id { decided } else { revision }
+    now.revisions[i]
+      == if revision.id == id and revision.status == from { decided } else { revision }
   }
 }
 

@@ -11,6 +11,7 @@ import ./texts { Line }
 // An approved revision stays `approved` when a later one takes its place.
 pub type RevisionStatus = waiting | approved | returned | withdrawn | rescinded
 
+// Each submission is a revision of its own, so two have the same `id` if a label is used again.
 pub data Revision {
   id: SheetRevision,
   title: Line,
@@ -119,10 +120,10 @@ pub fn Permit.apply(edit self, act: Act) {
     :closed => @closed_in = @entry_count
     :reopened => @closed_in = none
     :submitted(id, title) => @revisions.push(Revision { id, title, submitted_in: @entry_count })
-    :withdrawn(id) => @set_status(id, :withdrawn)
-    :returned(id) => @set_status(id, :returned)
-    :approved(id) => @set_status(id, :approved)
-    :rescinded(id) => @set_status(id, :rescinded)
+    :withdrawn(id) => @decide(id, :waiting, :withdrawn)
+    :returned(id) => @decide(id, :waiting, :returned)
+    :approved(id) => @decide(id, :waiting, :approved)
+    :rescinded(id) => @decide(id, :approved, :rescinded)
     :inspected(kind, outcome, checked) =>
       @inspections.push(Inspection { id: @entry_count, kind, outcome, checked })
     :result_struck(id) => @strike(id)
@@ -147,9 +148,13 @@ fn Permit.clear(edit self, id: FlagId) {
   @flags = @flags.map(it => if it.id == id { Flag { ..it, cleared_in: @entry_count } } else { it })
 }
 
-fn Permit.set_status(edit self, id: SheetRevision, status: RevisionStatus) {
+fn Permit.decide(edit self, id: SheetRevision, was: RevisionStatus, status: RevisionStatus) {
   @revisions = @revisions.map(it => {
-    if it.id == id { Revision { ..it, status, decided_in: @entry_count } } else { it }
+    if it.id == id and it.status == was {
+      Revision { ..it, status, decided_in: @entry_count }
+    } else {
+      it
+    }
   })
 }
 
@@ -192,11 +197,24 @@ pub fn Permit.flags_for(self, changes: [SheetChange]) -> List<Flag> {
 
 // ## Sheets
 
+// The newest submission of this label. No other can be waiting, or ever have been approved.
 pub fn Permit.revision(self, id: SheetRevision) -> Revision? {
-  @revisions.first_where(other => other.id == id)
+  @revisions.last_where(other => other.id == id)
+}
+
+// The entry that submitted what a reviewer's act decides on.
+pub fn Permit.submission_for(self, act: Act) -> EntryNumber? {
+  match act {
+    :approved(id) | :returned(id) | :rescinded(id) => @revision(id)?.submitted_in
+    else => none
+  }
 }
 
 pub fn Permit.is_in_force(self, id: SheetRevision) -> Bool { @in_force.get(id.sheet) == id.label }
+
+pub fn Permit.revision_in_force(self, sheet: Str) -> Revision? {
+  @revision(SheetRevision { sheet, label: try @in_force.get(sheet) })
+}
 
 // In the order of their sheets' numbers.
 pub fn Permit.drawings_in_force(self) -> List<SheetRevision> {

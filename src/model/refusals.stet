@@ -74,8 +74,8 @@ fn check_waiver(standing: Permit, kind: InspectionKind) {
 
 fn check_new_revision(standing: Permit, id: SheetRevision) {
   for other in standing.revisions {
-    if other.id == id {
-      fail invalid("{id.name()} is already in the register. Use a new label.", field: "label")
+    if other.id == id and other.status is :approved | :rescinded {
+      fail invalid("{id.name()} has been approved before. Use a new label.", field: "label")
     }
 
     if other.id.sheet == id.sheet and other.status is :waiting {

@@ -47,7 +47,7 @@ pub const first_required: List<InspectionKind> = [:framing, :plumbing]
 pub const head_start: List<Step> = [
   :submit(:plan),
   :send_back(:plan),
-  :submit(:plan),
+  :reuse_label(0),
   :approve(:plan),
   :submit(:section),
   :approve(:section),
@@ -107,9 +107,9 @@ pub fn Model.accepts(self, act: Act) -> Bool {
     :inspection_required(kind) => not @required().has(kind)
     :inspection_waived(kind) =>
       @required().has(kind) and @required().size > 1 and @last_outcome(kind) is none
-    :submitted(id, _) => not @is_slip(id.sheet) and not @revisions().any(other => {
-      other == id or (other.sheet == id.sheet and @status(other) == "waiting")
-    })
+    :submitted(id, _) => not @is_slip(id.sheet)
+      and not @revisions().any(other => { other.sheet == id.sheet and @status(other) == "waiting" })
+      and not @acts.has(:approved(id))
     :withdrawn(id) | :approved(id) | :returned(id) => @status(id) == "waiting"
     :rescinded(id) => @in_force().has(id)
     :inspected(kind, _, checked) => @required().has(kind) and not checked.is_empty()
@@ -141,8 +141,21 @@ pub fn Model.required(self) -> List<InspectionKind> {
 
 // ## Sheets
 
-pub fn Model.revisions(self) -> List<SheetRevision> {
-  @acts.filter_map(act => if act is :submitted(id, _) { copy id } else { none })
+pub data Submission { id: SheetRevision, entry: Int }
+
+pub fn Model.submissions(self) -> List<Submission> {
+  var found = List<Submission>()
+  for at, act in @acts {
+    if act is :submitted(id, _) { found.push(Submission { id, entry: at + 1 }) }
+  }
+
+  found
+}
+
+fn Model.revisions(self) -> List<SheetRevision> { @submissions().map(it => it.id) }
+
+pub fn Model.last_submission(self, id: SheetRevision) -> Submission {
+  @submissions().last_where(it => it.id == id) else panic("it has been submitted")
 }
 
 fn Model.is_slip(self, sheet: Str) -> Bool {
@@ -166,11 +179,20 @@ pub fn Model.newest(self, sheet: Sheet) -> SheetRevision? {
   @revisions().last_where(it => it.sheet == number_of(sheet))
 }
 
-pub fn Model.status(self, id: SheetRevision) -> Text {
-  if @acts.has(:rescinded(id)) { return "rescinded" }
-  if @acts.has(:approved(id)) { return "approved" }
-  if @acts.has(:returned(id)) { return "returned" }
-  if @acts.has(:withdrawn(id)) { "withdrawn" } else { "waiting" }
+pub fn Model.status(self, id: SheetRevision) -> Text { @fate_of(@last_submission(id)) }
+
+// The first decision on its label after it was submitted is the one on it.
+pub fn Model.fate_of(self, submission: Submission) -> Text {
+  id = submission.id
+  for act in @acts[submission.entry..] {
+    if act == :returned(id) { return "returned" }
+    if act == :withdrawn(id) { return "withdrawn" }
+    if act == :approved(id) {
+      return if @acts.has(:rescinded(id)) { "rescinded" } else { "approved" }
+    }
+  }
+
+  "waiting"
 }
 
 // In the order of their sheets' numbers.

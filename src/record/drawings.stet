@@ -33,8 +33,7 @@ pub fn sheets_of(standing: Permit, entries: [Entry]) -> List<Sheet> {
 
 fn sheet_of(standing: Permit, entries: [Entry], latest: Revision) -> Sheet {
   number = latest.id.sheet
-  in_force =
-    standing.revisions.first_where(it => it.id.sheet == number and standing.is_in_force(it.id))
+  in_force = standing.revision_in_force(number)
   Sheet {
     number,
     title: in_force?.title else latest.title,

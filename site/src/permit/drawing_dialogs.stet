@@ -30,17 +30,21 @@ pub view DrawingDialog(record: Record, chosen: DrawingTask, on.close) {
       title="Withdraw {revision.id.name()}"
       accept="Withdraw it"
       done="{revision.id.name()} is withdrawn."
-      on.confirm={await Server.sheets.withdraw(@number, revision.id, value)}
+      on.confirm={
+        await Server.sheets.withdraw(@number, revision.id, value, revision.submitted.entry)
+      }
       on.close={on.close()}
     >
-      <p>"It won't be reviewed, and its label can't be used again."</p>
+      <p>"It won't be reviewed, and its label can be used again."</p>
     </ReasonDialog>
     :approve(revision) => <ReasonDialog
       title="Approve {revision.id.name()}"
       accept="Approve it"
       done="{revision.id.name()} is now in force."
       usual_reason="Reviewed for code compliance."
-      on.confirm={await Server.sheets.approve(@number, revision.id, value)}
+      on.confirm={
+        await Server.sheets.approve(@number, revision.id, value, revision.submitted.entry)
+      }
       on.close={on.close()}
     >
       <Reasoned verb="Submitted" stamp={revision.submitted}/>
@@ -52,7 +56,9 @@ pub view DrawingDialog(record: Record, chosen: DrawingTask, on.close) {
       accept="Return it"
       done="{revision.id.name()} is returned to the contractor."
       label="What has to change"
-      on.confirm={await Server.sheets.send_back(@number, revision.id, value)}
+      on.confirm={
+        await Server.sheets.send_back(@number, revision.id, value, revision.submitted.entry)
+      }
       on.close={on.close()}
     >
       <Reasoned verb="Submitted" stamp={revision.submitted}/>

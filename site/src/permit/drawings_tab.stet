@@ -66,7 +66,9 @@ view Proposal(record: Record, sheet: Sheet, on.choose: DrawingTask) {
         <Reasoned verb={@setback} stamp={decision}/>
       }
     </div>
-    if @revision.status is :waiting and @may.review and not @may.review_except.has(@revision.id) {
+    if @revision.status is :waiting
+        and @may.review
+        and not @may.review_except.has(@revision.submitted.entry) {
       <div class="row">
         <button aria-label="Return {@name}" on.click={on.choose(:send_back(@revision))}>
           "Return"

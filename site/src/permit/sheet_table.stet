@@ -78,7 +78,9 @@ view SheetButtons(sheet: Sheet, may: Powers, on.choose: DrawingTask) {
       "Revise"
     </button>
   }
-  if may.review and sheet.in_force is some(revision) and not may.review_except.has(revision.id) {
+  if may.review
+      and sheet.in_force is some(revision)
+      and not may.review_except.has(revision.submitted.entry) {
     <button
       class="ghost small"
       aria-label="Rescind {revision.id.name()}"
