@@ -104,9 +104,11 @@ spec fn State.may_act(
 ) -> Bool {
   is_own = standing.details.contractor.id == user_id
   match role {
-    :contractor => is_own and act is :submitted(_, _) | :withdrawn(_)
+    :contractor =>
+      is_own and act is :submitted(_, _) | :withdrawn(_) | :set_submitted(_, _) | :set_withdrawn(_)
     :reviewer => not is_own
-      and act is :approved(_) | :returned(_) | :rescinded(_)
+      and (act is :approved(_) | :returned(_) | :rescinded(_)
+        or act is :set_approved(_) | :set_returned(_) | :set_rescinded(_))
       and not @decides_on_own(user_id, number, standing, act)
     :inspector => not is_own and act is :inspected(_, _, _) | :result_struck(_) | :flag_cleared(_)
     :technician => act is :amended(_) | :inspection_required(_) | :closed | :reopened
@@ -122,7 +124,7 @@ spec fn State.decides_on_own(self, user_id: Str, number: Str, standing: Permit, 
 spec fn State.has_submitted(self, user_id: Str, number: Str, position: Int) -> Bool {
   @history.row((number, position)) is some(saved)
     and saved.author.id == user_id
-    and saved.act is :submitted(_, _)
+    and saved.act is :submitted(_, _) | :set_submitted(_, _)
 }
 
 pub fn check_role(tx: Tx, needed: Role) {
@@ -151,7 +153,11 @@ fn State.submitted_by(self, user_id: Str, number: Str) -> List<EntryNumber> {
   rows = @history.all().under(number).to_list()
   prove every (key, saved) in rows { key.0 == number and @history.row(key) == saved }
   rows.filter_map(((key, it)) => {
-    if it.author.id == user_id and it.act is :submitted(_, _) { key.1 } else { none }
+    if it.author.id == user_id and it.act is :submitted(_, _) | :set_submitted(_, _) {
+      key.1
+    } else {
+      none
+    }
   })
 }
 
@@ -197,9 +203,14 @@ pub fn powers_by_role(user: User, standing: Permit) -> Powers {
 
 spec fn Powers.offers(self, standing: Permit, act: Act) -> Bool {
   match act {
-    :submitted(_, _) | :withdrawn(_) => @submit
-    :approved(_) | :returned(_) | :rescinded(_) => @review
-      and not (standing.submission_for(act) is some(position) and @review_except.has(position))
+    :submitted(_, _) | :withdrawn(_) | :set_submitted(_, _) | :set_withdrawn(_) => @submit
+    :approved(_)
+      | :returned(_)
+      | :rescinded(_)
+      | :set_approved(_)
+      | :set_returned(_)
+      | :set_rescinded(_) => @review
+        and not (standing.submission_for(act) is some(position) and @review_except.has(position))
     :inspected(_, _, _) | :result_struck(_) | :flag_cleared(_) => @inspect
     :amended(_) | :inspection_required(_) | :closed => @manage
     :inspection_waived(_) => @waive
@@ -224,7 +235,8 @@ fn State.check_is_impartial(self, user_id: Str, number: Str, standing: Permit, a
 
   if standing.submission_for(act) is some(position)
       and @submitted_by(user_id, number).has(position) {
-    fail calls.forbidden("You submitted that revision, so a colleague has to decide on it.")
+    what = if act is :approved(_) | :returned(_) | :rescinded(_) { "revision" } else { "set" }
+    fail calls.forbidden("You submitted that {what}, so a colleague has to decide on it.")
   }
 }
 

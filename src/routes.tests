@@ -49,6 +49,11 @@ fn send(caller: TestClient, number: Str, model: Model, act: Act, reason: Reason)
     :approved(id) => Server.sheets.approve(number, id, reason, model.last_submission(id).entry)
     :returned(id) => Server.sheets.send_back(number, id, reason, model.last_submission(id).entry)
     :rescinded(id) => Server.sheets.rescind(number, id, reason)
+    :set_submitted(_, _)
+      | :set_withdrawn(_)
+      | :set_approved(_)
+      | :set_returned(_)
+      | :set_rescinded(_) => panic("no step is about a set yet")
     :inspected(kind, outcome, checked) => {
       (seen, ticked) = (Seen.of(model.in_force()), checked.map(it => it.sheet))
       Server.inspections.record_result(number, seen, kind, outcome, ticked, reason)

@@ -167,12 +167,19 @@ fn entries_are_legible(before: State, after: State) -> Bool {
           or was?.details.address == details.address)
         and (is_legible(details.work) or was?.details.work == details.work)
         and (is_legible(details.owner) or was?.details.owner == details.owner)
-      :submitted(id, title) => is_legible(title)
-        or (was is some(earlier)
-          and earlier.revisions.any(it => it.id.sheet == id.sheet and it.title == title))
+      :submitted(id, title) => is_legible_title(was, id.sheet, title)
+      :set_submitted(name, rows) => is_legible(name) and rows.all(it => {
+        is_legible_title(was, it.id.sheet, it.title) and is_legible(it.description else reason)
+      })
       else => true
     }
   })
+}
+
+fn is_legible_title(was: Permit?, sheet: Str, title: Str) -> Bool {
+  is_legible(title)
+    or (was is some(earlier)
+      and earlier.revisions.any(it => it.id.sheet == sheet and it.title == title))
 }
 
 fn permits_follow_entries(before: State, after: State) -> Bool {

@@ -1,7 +1,8 @@
 // These tests break each rule in `State.rules` on purpose. The mutations never do, so nothing else
 // would notice if a rule were weakened or removed.
 import /share/sheet_revision { SheetRevision }
-import ./model/entry { Contractor }
+import ./model/entry { Contractor, Row }
+import ./model/texts { Line }
 
 const mill_lane = "BP-2027-0001"
 
@@ -181,6 +182,30 @@ test "nobody decides on a revision that they submitted, though its permit has pa
     == if id == "cal" { some(own_work_rule) } else { none }
 }
 
+fn set_of(name: Line, title: Line = "Plan", description: Reason? = none) -> Act {
+  :set_submitted(name, ["E-1", "S-1"].map(sheet => Row {
+    id: SheetRevision { sheet, label: "0" },
+    title,
+    description,
+  }))
+}
+
+test "nobody decides on a set that they submitted, or on one of its revisions" {
+  var before = sample_after(entry_by("cal", :contractor, set_of("Plans")))
+  details = Details { ..porch(), contractor: Contractor { id: "tom", name: "tom" } }
+  force(edit before, entry_by("tess", :technician, :amended(details)))
+  one = SheetRevision { sheet: "S-1", label: "0" }
+  act = each(Act.set_approved(1), Act.set_returned(1), Act.set_rescinded(1), Act.rescinded(one))
+  if act is :set_rescinded(_) | :rescinded(_) {
+    force(edit before, entry_by("ann", :reviewer, :set_approved(1)))
+  }
+
+  id = each("ann", "cal")
+  deciding = entry_by(id, :reviewer, act)
+  expect rule_broken(id, :reviewer, before, current => force(edit current, deciding))
+    == if id == "cal" { some(own_work_rule) } else { none }
+}
+
 test "nobody waives an inspection on their own permit" {
   required = sample_after(entry_by("tess", :technician, :inspection_required(:footing)))
   id = each("tess", "cal")
@@ -231,6 +256,9 @@ test "a new name or text in an entry has a letter or a digit" {
     entry_by("tess", :technician, :amended(Details { ..porch(), work: "\u{ad}" })),
     entry_by("tess", :technician, :amended(Details { ..porch(), owner: "\u{ad}" })),
     entry_by("cal", :contractor, :submitted(SheetRevision { sheet: "S-1", label: "0" }, "\u{ad}")),
+    entry_by("cal", :contractor, set_of("\u{ad}")),
+    entry_by("cal", :contractor, set_of("Plans", title: "\u{ad}")),
+    entry_by("cal", :contractor, set_of("Plans", description: "\u{ad}")),
   )
 
   expect rule_broken(added.author.id, added.author.role, current => force(edit current, added))

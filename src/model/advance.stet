@@ -11,9 +11,10 @@ import ./sheet_numbers { reading }
 pub fn advance(edit standing: Permit, act: Act) {
   claim succeeds == allowed.is_allowed(old standing, act)
   claim identical(standing, if succeeds { (old standing).after(act) } else { old standing })
-  claim if builds_to_approved_drawings(old standing) { builds_to_approved_drawings(standing) }
-  claim if no_pass_is_quietly_stale(old standing) { no_pass_is_quietly_stale(standing) }
+  claim if is_sound(old standing) { builds_to_approved_drawings(standing) }
+  claim if is_sound(old standing) { no_pass_is_quietly_stale(standing) }
   claim if no_sheet_has_rivals(old standing) { no_sheet_has_rivals(standing) }
+  claim if is_sound(old standing) { sets_wait_whole(standing) }
   claim if every_result_counts(old standing) { every_result_counts(standing) }
   claim if findings_are_told_apart(old standing) { findings_are_told_apart(standing) }
   claim if is_sound(old standing) { closed_work_has_passed(standing) }
@@ -30,6 +31,7 @@ pub spec fn is_sound(standing: Permit) -> Bool {
   builds_to_approved_drawings(standing)
     and no_pass_is_quietly_stale(standing)
     and no_sheet_has_rivals(standing)
+    and sets_wait_whole(standing)
     and every_result_counts(standing)
     and findings_are_told_apart(standing)
     and closed_work_has_passed(standing)
@@ -82,6 +84,22 @@ spec fn no_sheet_has_rivals(standing: Permit) -> Bool {
     every j in 0..i {
       earlier = standing.revisions[j]
       earlier.id.sheet != later.id.sheet or earlier.status is not :waiting
+    }
+  }
+}
+
+// Either all of a set is waiting or none of it is, and all of it has one entry's author and file.
+// It has no sheet twice.
+spec fn sets_wait_whole(standing: Permit) -> Bool {
+  Permit { revisions, sets, .. } = standing
+  every i, it in revisions {
+    if it.set is some(set) {
+      1 <= set <= sets.size
+        and (it.status is :waiting) == (sets[set - 1].status is :waiting)
+        and it.submitted_in == sets[set - 1].submitted_in
+        and every j in 0..i {
+          revisions[j].set != set or revisions[j].id.sheet != it.id.sheet
+        }
     }
   }
 }

@@ -1,5 +1,6 @@
 // Plays generated acts on a permit, and compares it with the slow model after each.
-import ./entry { Contractor }
+import /share/sheet_revision { SheetRevision }
+import ./entry { Contractor, Row }
 import ./slow_model { Model, Spelling, Step, first_required, head_start }
 
 fn newly_issued() -> (Permit, Model) {
@@ -48,4 +49,18 @@ test "a number is taken unless it's new and like another" (
     standing.apply(:withdrawn(id))
     model.acts.extend([act, :withdrawn(id)])
   }
+}
+
+test "a returned set can't be rescinded, though a later one has put its labels in force" {
+  var (standing, _) = newly_issued()
+  rows = ["A-1", "S-1"].map(sheet => Row { id: SheetRevision { sheet, label: "0" }, title: "Plan" })
+  submitting = Act.set_submitted("Plans", rows)
+  for act in [copy submitting, :set_returned(1), submitting] { advance(edit standing, act) }
+  for act in [Act.set_approved(1), Act.set_approved(3), Act.approved(rows[0].id)] {
+    expect advance(edit standing, act) fails _
+  }
+
+  advance(edit standing, :set_approved(2))
+  expect advance(edit standing, :set_rescinded(1)) fails _
+  advance(edit standing, :set_rescinded(2))
 }

@@ -32,6 +32,11 @@ spec fn revisions_follow(was: Permit, act: Act, now: Permit) -> Bool {
     :approved(id) => only_status_changes(was, id, :waiting, :approved, now)
     :returned(id) => only_status_changes(was, id, :waiting, :returned, now)
     :rescinded(id) => only_status_changes(was, id, :approved, :rescinded, now)
+    :set_submitted(_, rows) => each_row_is_added(was, rows, now)
+    :set_withdrawn(set) => whole_set_changes(was, set, :withdrawn, now)
+    :set_approved(set) => whole_set_changes(was, set, :approved, now)
+    :set_returned(set) => whole_set_changes(was, set, :returned, now)
+    :set_rescinded(set) => whole_set_changes(was, set, :rescinded, now)
     else => now.revisions == was.revisions
   }
 }
@@ -87,21 +92,107 @@ spec fn old_flags_follow(was: Permit, act: Act, now: Permit) -> Bool {
   }
 }
 
-// A new flag is on a pass that checked the sheet which has just changed, and says how it changed.
+// An entry raises at most one flag on a pass. It lists only sheets which that pass checked and the
+// entry changed, and says how each changed.
 spec fn new_flags_are_called_for(was: Permit, act: Act, now: Permit) -> Bool {
-  (:approved(id) | :rescinded(id)) = act else return now.flags.size == was.flags.size
   every i in was.flags.size..now.flags.size {
     flag = now.flags[i]
-    flag.changes is [change]
-      and change.sheet == id.sheet
-      and change.was == was.in_force.get(id.sheet)
-      and change.now == now.in_force.get(id.sheet)
-      and flag.id.raised_in == now.entry_count
+    flag.id.raised_in == now.entry_count
+      and flag.changes.size > 0
+      and (if act is :approved(_) | :rescinded(_) { flag.changes.size == 1 })
+      and (every change in flag.changes {
+        changes_sheet(was, act, change.sheet)
+          and change.was == was.in_force.get(change.sheet)
+          and if has_each_sheet_once(was, act) { change.now == now.in_force.get(change.sheet) }
+      })
       and any pass in was.inspections {
         pass.id == flag.id.inspection
           and pass.outcome is :passed
           and pass.struck_in is none
-          and pass.checked.any(it => it.sheet == id.sheet)
+          and every change in flag.changes { pass.checked.any(it => it.sheet == change.sheet) }
       }
+  }
+}
+
+spec fn changes_sheet(was: Permit, act: Act, sheet: Str) -> Bool {
+  match act {
+    :approved(id) | :rescinded(id) => id.sheet == sheet
+    :set_approved(set) | :set_rescinded(set) => any it in was.revisions {
+      it.set == set and it.id.sheet == sheet
+    }
+    else => false
+  }
+}
+
+// ## Sets
+
+spec fn sets_follow(was: Permit, act: Act, now: Permit) -> Bool {
+  match act {
+    :set_submitted(name, _) => now.sets
+      == was.sets
+        + [DrawingSet { name, status: :waiting, submitted_in: now.entry_count, decided_in: none }]
+    :set_withdrawn(set) => only_set_changes(was, set, :withdrawn, now)
+    :set_approved(set) => only_set_changes(was, set, :approved, now)
+    :set_returned(set) => only_set_changes(was, set, :returned, now)
+    :set_rescinded(set) => only_set_changes(was, set, :rescinded, now)
+    else => now.sets == was.sets
+  }
+}
+
+spec fn only_set_changes(was: Permit, set: SetNumber, status: RevisionStatus, now: Permit) -> Bool {
+  now.sets.size == was.sets.size and every i, it in was.sets {
+    now.sets[i]
+      == if i + 1 == set { DrawingSet { ..it, status, decided_in: now.entry_count } } else { it }
+  }
+}
+
+spec fn each_row_is_added(was: Permit, rows: [Row], now: Permit) -> Bool {
+  count = was.revisions.size
+  now.revisions.size == count + rows.size
+    and now.revisions[..count] == was.revisions
+    and every i, row in rows {
+      now.revisions[count + i] == Revision {
+        id: row.id,
+        title: row.title,
+        status: :waiting,
+        submitted_in: now.entry_count,
+        decided_in: none,
+        set: now.sets.size,
+      }
+    }
+}
+
+spec fn whole_set_changes(
+  was: Permit,
+  set: SetNumber,
+  status: RevisionStatus,
+  now: Permit,
+) -> Bool {
+  now.revisions.size == was.revisions.size and every i, revision in was.revisions {
+    decided = Revision { ..revision, status, decided_in: now.entry_count }
+    now.revisions[i] == if revision.set == set { decided } else { revision }
+  }
+}
+
+// Each sheet changes as it would if its revision were approved or rescinded alone.
+spec fn set_takes_effect(was: Permit, act: Act, now: Permit) -> Bool {
+  every it in was.revisions {
+    match act {
+      :set_approved(set) => if it.set == set { now.in_force.get(it.id.sheet) == it.id.label }
+      :set_rescinded(set) => if it.set == set { previous_approval_returns(was, it.id, now) }
+      else => true
+    }
+  }
+}
+
+// The act's set doesn't have two labels for a sheet. `advance` never lets in one that does.
+spec fn has_each_sheet_once(was: Permit, act: Act) -> Bool {
+  (:set_approved(set) | :set_rescinded(set)) = act else return true
+  every one in was.revisions {
+    every other in was.revisions {
+      if one.set == set and other.set == set and one.id.sheet == other.id.sheet {
+        one.id == other.id
+      }
+    }
   }
 }

@@ -12,6 +12,12 @@ pub data Details { address: Line, work: Line, owner: Line, contractor: Contracto
 // Entries are numbered from 1 on each permit.
 pub type EntryNumber = Int
 
+// So are sets.
+pub type SetNumber = Int
+
+// One sheet of a set. With no description of its own, it has the set's.
+pub data Row { id: SheetRevision, title: Line, description: Reason? = none }
+
 pub type Outcome = passed | failed
 
 // A flag is known by the entry that recorded the pass, and the one that changed a sheet under it.
@@ -32,6 +38,11 @@ pub type Act =
   | flag_cleared(FlagId)
   | closed
   | reopened
+  | set_submitted(name: Line, rows: List<Row>)
+  | set_withdrawn(SetNumber)
+  | set_approved(SetNumber)
+  | set_returned(SetNumber)
+  | set_rescinded(SetNumber)
 
 // The one role that may do this.
 pub table Act.role(self) -> Role {
@@ -42,9 +53,14 @@ pub table Act.role(self) -> Role {
   :closed or :reopened    => :technician
   :submitted(_, _)        => :contractor
   :withdrawn(_)           => :contractor
+  :set_submitted(_, _)    => :contractor
+  :set_withdrawn(_)       => :contractor
   :approved(_)            => :reviewer
   :returned(_)            => :reviewer
   :rescinded(_)           => :reviewer
+  :set_approved(_)        => :reviewer
+  :set_returned(_)        => :reviewer
+  :set_rescinded(_)       => :reviewer
   :inspected(_, _, _)     => :inspector
   :result_struck(_)       => :inspector
   :flag_cleared(_)        => :inspector
@@ -58,5 +74,5 @@ pub data Entry {
   author: Author,
   act: Act,
   reason: Reason,
-  drawing: SavedFile? = none,  // the file that came with a revision
+  drawing: SavedFile? = none,  // the file that came with a revision or a set
 }

@@ -5,7 +5,7 @@ part effects
 import server/store
 import /share/inspection_kind { InspectionKind }
 import /share/sheet_revision { SheetRevision }
-import ./entry { Act, Details, Entry, EntryNumber, FlagId, Outcome }
+import ./entry { Act, Details, Entry, EntryNumber, FlagId, Outcome, Row, SetNumber }
 import ./texts { Line }
 
 // An approved revision stays `approved` when a later one takes its place.
@@ -18,6 +18,15 @@ pub data Revision {
   status: RevisionStatus = :waiting,
   submitted_in: EntryNumber,
   decided_in: EntryNumber? = none,  // the entry that gave it its status
+  set: SetNumber? = none,           // the one that it came in
+}
+
+// Revisions that go through review together. It stays `approved` if they're rescinded singly.
+pub data DrawingSet {
+  name: Line,
+  status: RevisionStatus = :waiting,
+  submitted_in: EntryNumber,
+  decided_in: EntryNumber? = none,
 }
 
 pub data Inspection {
@@ -58,6 +67,7 @@ pub data Permit {
   flags: List<Flag> = [],
   closed_in: EntryNumber? = none,
   entry_count: Int = 1,
+  sets: List<DrawingSet> = [],  // oldest first
 }
 
 // Returns the permit that these entries add up to, or none if they don't begin with its issue.
@@ -76,29 +86,31 @@ pub fn Permit.apply(edit self, act: Act) {
   claim closing_follows(old self, act, self)
   claim required_follow(old self, act, self)
   claim revisions_follow(old self, act, self)
+  claim sets_follow(old self, act, self)
   claim inspections_follow(old self, act, self)
   claim old_flags_follow(old self, act, self)
   claim new_flags_are_called_for(old self, act, self)
   claim if act is :rescinded(id) { previous_approval_returns(old self, id, self) }
+  claim if has_each_sheet_once(old self, act) { set_takes_effect(old self, act, self) }
 
   claim if act is :approved(id) { @is_in_force(id) }
   claim if act is :rescinded(id) { @in_force.get(id.sheet) != id.label }
 
-  // Only an approval or its rescinding changes what's in force, and only on its own sheet.
+  // Only an approval or its rescinding changes what's in force, and only on its own sheets.
   claim every sheet: Text {
-    @in_force.get(sheet) == (old @in_force).get(sheet)
-      or (act is :approved(id) | :rescinded(id) and id.sheet == sheet)
+    @in_force.get(sheet) == (old @in_force).get(sheet) or changes_sheet(old self, act, sheet)
   }
 
-  // An approval flags every passed inspection that checked that sheet.
-  claim if act is :approved(id) | :rescinded(id) {
-    every inspection in old @inspections {
+  // Either flags every passed inspection that checked one of those sheets.
+  claim every inspection in old @inspections {
+    every checked in inspection.checked {
       if inspection.outcome is :passed
           and inspection.struck_in is none
-          and inspection.checked.any(it => it.sheet == id.sheet) {
+          and changes_sheet(old self, act, checked.sheet) {
         any flag in @flags {
           flag.id.inspection == inspection.id
-            and flag.changes.any(it => it.sheet == id.sheet)
+            and flag.id.raised_in == @entry_count
+            and flag.changes.any(it => it.sheet == checked.sheet)
             and flag.cleared_in is none
         }
       }
@@ -124,6 +136,11 @@ pub fn Permit.apply(edit self, act: Act) {
     :returned(id) => @decide(id, :waiting, :returned)
     :approved(id) => @decide(id, :waiting, :approved)
     :rescinded(id) => @decide(id, :approved, :rescinded)
+    :set_submitted(name, rows) => @add_set(name, rows)
+    :set_withdrawn(set) => @decide_set(set, :withdrawn)
+    :set_returned(set) => @decide_set(set, :returned)
+    :set_approved(set) => @decide_set(set, :approved)
+    :set_rescinded(set) => @decide_set(set, :rescinded)
     :inspected(kind, outcome, checked) =>
       @inspections.push(Inspection { id: @entry_count, kind, outcome, checked })
     :result_struck(id) => @strike(id)
@@ -158,6 +175,24 @@ fn Permit.decide(edit self, id: SheetRevision, was: RevisionStatus, status: Revi
   })
 }
 
+fn Permit.add_set(edit self, name: Line, rows: [Row]) {
+  @sets.push(DrawingSet { name, submitted_in: @entry_count })
+  @revisions.extend(rows.map(row => Revision {
+    id: row.id,
+    title: row.title,
+    submitted_in: @entry_count,
+    set: @sets.size,
+  }))
+}
+
+fn Permit.decide_set(edit self, set: SetNumber, status: RevisionStatus) {
+  @sets[set - 1].status = status
+  @sets[set - 1].decided_in = @entry_count
+  @revisions = @revisions.map(it => {
+    if it.set == set { Revision { ..it, status, decided_in: @entry_count } } else { it }
+  })
+}
+
 fn Permit.put_in_force(edit self, changes: [SheetChange]) {
   @flags.extend(@flags_for(changes))
   for change in changes {
@@ -174,6 +209,8 @@ pub fn Permit.changes_by(self, act: Act) -> List<SheetChange> {
   match act {
     :approved(id) => [@approval_of(id)]
     :rescinded(id) => [@rescinding_of(id)]
+    :set_approved(set) => @revisions_of(set).map(it => @approval_of(it.id))
+    :set_rescinded(set) => @revisions_of(set).map(it => @rescinding_of(it.id))
     else => []
   }
 }
@@ -206,6 +243,7 @@ pub fn Permit.revision(self, id: SheetRevision) -> Revision? {
 pub fn Permit.submission_for(self, act: Act) -> EntryNumber? {
   match act {
     :approved(id) | :returned(id) | :rescinded(id) => @revision(id)?.submitted_in
+    :set_approved(set) | :set_returned(set) | :set_rescinded(set) => @set(set)?.submitted_in
     else => none
   }
 }
@@ -224,6 +262,10 @@ pub fn Permit.drawings_in_force(self) -> List<SheetRevision> {
   @in_force.map((sheet, label) => SheetRevision { sheet, label }).sorted_by(it => it.sheet)
 }
 
+pub fn Permit.latest_revision(self, sheet: Str) -> Revision? {
+  @revisions.last_where(it => it.id.sheet == sheet)
+}
+
 // The newest revision of each sheet, whatever has become of it.
 pub fn Permit.latest_revisions(self) -> List<Revision> {
   Map.of(@revisions, it => (it.id.sheet, it)).values()
@@ -238,6 +280,28 @@ pub fn Permit.approved_before(self, id: SheetRevision) -> Text? {
   })
 
   earlier?.id.label
+}
+
+// ## Sets
+
+pub fn Permit.set(self, number: SetNumber) -> DrawingSet? {
+  if 1 <= number <= @sets.size { copy @sets[number - 1] } else { none }
+}
+
+pub fn set_title(number: SetNumber, name: Str) -> Text { "Set {number} “{name}”" }
+
+pub fn Permit.title_of(self, set: SetNumber) -> Text { set_title(set, @sets[set - 1].name) }
+
+// In the order of the set's rows.
+pub fn Permit.revisions_of(self, set: SetNumber) -> List<Revision> {
+  @revisions.filter(it => it.set == set)
+}
+
+// The first of a set's revisions that isn't in force. Its label may be, from another submission.
+pub fn Permit.first_out_of_force(self, set: SetNumber) -> Revision? {
+  @revisions.first_where(
+    it => it.set == set and not (it.status is :approved and @is_in_force(it.id))
+  )
 }
 
 // ## Inspections

@@ -63,3 +63,27 @@ test "rescinding skips revisions that were never approved, and flags the passes"
   expect standing.drawings_in_force().is_empty()
   expect flagged(standing) == ["8 A 2>0", "8 A 0>-"]
 }
+
+fn set_of(ids: [SheetRevision]) -> Act {
+  :set_submitted("Plans", ids.map(id => Row { id, title: "Plan" }))
+}
+
+test "a set raises one flag on each pass, which lists just the sheets that it checked" {
+  var standing = after([
+    set_of([rev("A", "0"), rev("S", "0"), rev("E", "0")]),
+    :set_approved(1),
+    :inspected(:framing, :passed, [rev("A", "0"), rev("E", "0"), rev("S", "0")]),  // entry 4
+    :inspected(:electrical, :passed, [rev("E", "0")]),
+    :inspected(:plumbing, :failed, [rev("A", "0")]),
+    :inspected(:footing, :passed, [rev("S", "0")]),  // entry 7
+    :result_struck(7),
+    set_of([rev("A", "1"), rev("S", "1"), rev("M", "0")]),
+    :set_approved(2),
+    :inspected(:mechanical, :passed, [rev("M", "0")]),  // entry 11
+  ])
+
+  expect flagged(standing) == ["4 A 0>1, S 0>1"]
+  standing.apply(:set_rescinded(2))
+  expect flagged(standing) == ["4 A 0>1, S 0>1", "4 A 1>0, S 1>0", "11 M 0>-"]
+  expect standing.drawings_in_force() == [rev("A", "0"), rev("E", "0"), rev("S", "0")]
+}

@@ -116,6 +116,7 @@ pub fn Model.accepts(self, act: Act) -> Bool {
     :result_struck(_) | :flag_cleared(_) => not @acts.has(act)
     :closed =>
       @required().all(kind => @last_outcome(kind) is some(:passed)) and @open_flags().is_empty()
+    else => panic("no step is about a set yet")
   }
 }
 

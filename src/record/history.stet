@@ -1,7 +1,7 @@
 // A permit's history, in words.
 import /share/sheet_revision { SheetRevision }
 import ../model/entry { Act, Contractor, Details, Entry, EntryNumber, FlagId }
-import ../model/permit { Permit }
+import ../model/permit { Permit, set_title }
 import ./stamp { Stamp, stamp_of }
 
 pub type Topic = permit | drawings | inspections
@@ -58,6 +58,11 @@ fn summary_of(before: Permit, act: Act) -> Text {
     :approved(id) => "{id.name()} approved"
     :returned(id) => "{id.name()} returned"
     :rescinded(id) => "Approval of {id.name()} rescinded"
+    :set_submitted(name, _) => "{set_title(before.sets.size + 1, name)} submitted"
+    :set_withdrawn(set) => "{before.title_of(set)} withdrawn"
+    :set_approved(set) => "{before.title_of(set)} approved"
+    :set_returned(set) => "{before.title_of(set)} returned"
+    :set_rescinded(set) => "Approval of {before.title_of(set)} rescinded"
     :inspected(kind, outcome, _) => "{kind.title} {outcome.name}"
     :result_struck(id) => "{before.kind_of(id).title} result in entry {id} struck out"
     :flag_cleared(id) => "Flag on {before.kind_of(id.inspection).title} cleared"
