@@ -4,10 +4,13 @@ import server/scenarios { TestClient, anonymous }
 import server/two_worlds
 import /share/inspection_kind { InspectionKind }
 import ./account { joined, signed_in }
-import ./helpers { Office, open_office, porch_for, rev, submitting, submitting_file }
+import ./helpers {
+  Office, open_office, porch_for, rev, rows_of, submitting, submitting_file, submitting_set,
+}
 import ./main { play }
 import ./people { invited }
 import ./permits
+import ./sets
 import ./sheets
 import ./model/entry { FlagId }
 import ./notes
@@ -74,13 +77,15 @@ test "a contractor can't tell that another has a permit" with scenarios {
 
     _ = dee.post_call(Server.records.show("BP-2027-0002"))
     _ = dee.post_call(submitting("BP-2027-0002", "A-1", "0"))
+    _ = dee.post_call(submitting_set("BP-2027-0002", rows_of(["A-1", "S-1"], "0")))
   })
 }
 
 // These list what a role may use after `except`, so that a route that's added later is refused too.
 const only_for_staff = """
   /_calls/people/* /_calls/permits/* /_calls/inspections/* /_calls/notes/* /_calls/sheets/*
-  except /_calls/sheets/submit /_calls/sheets/withdraw
+  /_calls/sets/*
+  except /_calls/sheets/submit /_calls/sheets/withdraw /_calls/sets/submit /_calls/sets/withdraw
   """
 
 const only_for_admins = """
@@ -100,6 +105,7 @@ fn set_up_users(name: Str) -> Customer {
   try_each_role(admin, name)
   start_job(office, name)
   finish_job(office)
+  submit_sets(office, name)
   Customer {
     people: [user],
     staff: [copy admin, copy clerk, reviewer, inspector],  // They may see every user's data.
@@ -128,6 +134,20 @@ fn start_job(office: Office, name: Str) {
   office.cal.send(Server.sheets.withdraw(number, rev("A-3", "0"), "Sent again.", 11))
   office.rae.send(Server.sheets.approve(number, rev("A-4", "0"), "Complies.", 12))
   office.rae.send(Server.sheets.send_back(number, rev("A-5", "0"), "Not stamped.", 13))
+}
+
+// Takes a set through each decision, and leaves one waiting.
+fn submit_sets(office: Office, name: Str) {
+  number = office.issue()
+  for (label, deciding) in [
+    ("0", (copy office.cal, Server.sets.withdraw(number, 1, "Sent by mistake."))),
+    ("0", (copy office.rae, Server.sets.send_back(number, 2, "Not stamped."))),
+    ("0", (copy office.rae, Server.sets.approve(number, 3, "Complies."))),
+    ("1", (copy office.rae, Server.sets.rescind(number, 3, "Wrong site."))),
+  ] {
+    office.cal.send(submitting_set(number, rows_of(["A-1", "S-1"], label), "{name}.pdf"))
+    deciding.0.send(deciding.1)
+  }
 }
 
 fn finish_job(office: Office) {

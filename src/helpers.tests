@@ -12,6 +12,7 @@ import ./people { invited }
 import ./permits { Particulars }
 import ./records { Record }
 import ./roles { Role }
+import ./sets { TypedRow }
 import ./sheets
 
 // Tess is the technician, Rae a reviewer, Ian an inspector, and Cal a contractor.
@@ -67,6 +68,21 @@ pub fn submitting_file(
   }
 
   Server.sheets.submit(number, sheet, label, "Plan {sheet}", "With its file.", file)
+}
+
+// A row for each sheet, all at one label.
+pub fn rows_of(sheets: [Text], label: Str) -> List<TypedRow> {
+  sheets.map(sheet => TypedRow { sheet, label, title: "Plan {sheet}" })
+}
+
+pub fn submitting_set(number: Str, rows: List<TypedRow>, pdf_name: Text? = none) -> ExportCall<()> {
+  file = pdf_name.map(name => calls.Upload<25_000_000> {
+    client_file_name: name,
+    client_content_type: "application/pdf",
+    bytes: "%PDF-1.7 {name}".bytes,
+  })
+
+  Server.sets.submit(number, rows, "Permit set", "Issued for permit.", file)
 }
 
 // Has Cal record a revision, and Rae approve it.

@@ -4,7 +4,9 @@ import extra/data_table { Query }
 import server/scenarios { TestClient, anonymous, checkpoint }
 import ./account { joined }  // so that stet eval has it
 import ./account { mailed_code, signed_in }
-import ./helpers { field_errors, needs_a_letter, record_for, refusal, rev, submitting }
+import ./helpers {
+  field_errors, needs_a_letter, record_for, refusal, rev, submitting, submitting_set,
+}
 import ./inspections
 import ./notes
 import ./people { invited }
@@ -12,6 +14,7 @@ import ./permits
 import ./records
 import ./register
 import ./reset
+import ./sets { TypedRow }
 import ./sheets
 
 // Starts the server and runs a scene.
@@ -103,6 +106,17 @@ test "look-alike sheets and invisible texts that were saved stop nobody" with sc
     tab.click("Amend it")
     expect tab.texts(css(".title-block .work")) == ["New porch"]
     expect record_for(cal, cals_permit).particulars.owner == unseen
+  })
+}
+
+test "a set can revise both of two saved look-alikes, and keep an invisible title" with scenarios {
+  play_on_older(() => {
+    (cal, rae) = (returning("cal"), returning("rae"))
+    rows = ["A-101", "A.101"].map(sheet => TypedRow { sheet, label: "1" })
+    cal.send(submitting_set(cals_permit, rows))
+    rae.send(Server.sets.approve(cals_permit, 1, "Complies."))
+    expect record_for(cal, cals_permit).sheets.map(it => (it.in_force?.id.label else "", it.title))
+      == [("1", unseen), ("1", "Plan")]
   })
 }
 

@@ -12,6 +12,7 @@ import ./records
 import ./register
 import ./reset
 import ./samples
+import ./sets
 import ./sheets
 import ./state { database }
 import ./worklist
@@ -37,7 +38,11 @@ pub fn add(edit router: backend.Router) {
   worklist.add_routes(edit router)
 
   // A drawing may be sent from a building site, on a slow connection.
-  router.with(http.Options { time_limit: 5m }, group => sheets.add_routes(edit group))
+  router.with(http.Options { time_limit: 5m }, group => {
+    sets.add_routes(edit group)
+    sheets.add_routes(edit group)
+  })
+
   router.stream("GET /drawings/:number/:entry", sheets.send_drawing)
 
   backend.add_sign_out(edit router, database)

@@ -2,6 +2,7 @@
 // proofs stop at `State.record`, so this is what checks that each mutation hands it the right act.
 import calls { Edit, Seen }
 import time { Date }
+import extra/text_order
 import server/scenarios { TestClient, day, kill, start, wait }
 import ./account { signed_in }
 import ./calendar
@@ -9,11 +10,12 @@ import ./helpers { open_office, record_for, refusal }
 import ./inspections
 import ./main { play }
 import ./model/entry { Act, Contractor, Details }
-import ./model/slow_model { Model, Step, first_required, head_start }
+import ./model/slow_model { Model, Step, first_required, head_start, set_start }
 import ./model/texts { Reason }
 import ./people { invited }
 import ./permits { Particulars }
 import ./records { Record }
+import ./sets { TypedRow }
 import ./sheets
 
 // Dee is a contractor too, but not this permit's.
@@ -25,8 +27,9 @@ type Turns = List<Turn> where it.size <= 24
 
 fn whose_job(act: Act) -> Person {
   match act {
-    :submitted(_, _) | :withdrawn(_) => :cal
+    :submitted(_, _) | :withdrawn(_) | :set_submitted(_, _) | :set_withdrawn(_) => :cal
     :approved(_) | :returned(_) | :rescinded(_) => :rae
+    :set_approved(_) | :set_returned(_) | :set_rescinded(_) => :rae
     :inspected(_, _, _) | :result_struck(_) | :flag_cleared(_) => :ian
     else => :tess
   }
@@ -49,11 +52,14 @@ fn send(caller: TestClient, number: Str, model: Model, act: Act, reason: Reason)
     :approved(id) => Server.sheets.approve(number, id, reason, model.last_submission(id).entry)
     :returned(id) => Server.sheets.send_back(number, id, reason, model.last_submission(id).entry)
     :rescinded(id) => Server.sheets.rescind(number, id, reason)
-    :set_submitted(_, _)
-      | :set_withdrawn(_)
-      | :set_approved(_)
-      | :set_returned(_)
-      | :set_rescinded(_) => panic("no step is about a set yet")
+    :set_submitted(name, rows) => {
+      typed = rows.map(it => TypedRow { sheet: it.id.sheet, label: it.id.label, title: it.title })
+      Server.sets.submit(number, typed, name, reason)
+    }
+    :set_withdrawn(set) => Server.sets.withdraw(number, set, reason)
+    :set_approved(set) => Server.sets.approve(number, set, reason)
+    :set_returned(set) => Server.sets.send_back(number, set, reason)
+    :set_rescinded(set) => Server.sets.rescind(number, set, reason)
     :inspected(kind, outcome, checked) => {
       (seen, ticked) = (Seen.of(model.in_force()), checked.map(it => it.sheet))
       Server.inspections.record_result(number, seen, kind, outcome, ticked, reason)
@@ -70,9 +76,11 @@ fn expect_to_match(record: Record, model: Model) {
   expect record.particulars == Particulars(model.details())
   expect (record.closed is not none) == model.is_closed()
   expect record.in_force == model.in_force()
-  expect record.sheets.filter_map(sheet => copy sheet.in_force?.id) == model.in_force()
+  var as_listed = model.in_force()
+  text_order.sort_by(edit as_listed, id => id.sheet)
+  expect record.sheets.filter_map(sheet => copy sheet.in_force?.id) == as_listed
   expect record.sheets.filter_map(sheet => sheet.in_force?.submitted.entry)
-    == model.in_force().map(id => model.last_submission(id).entry)
+    == as_listed.map(id => model.last_submission(id).entry)
   expect record.periods
       .filter(it => it.until is none)
       .map(it => it.revision)
@@ -152,6 +160,13 @@ test "the server agrees with the model, today and on each past day" (turns: Turn
   play(() => { _ = play_turns(after_head_start(turns)) })
 }
 
+test "the server agrees with the model on a permit that has sets" (turns: Turns) with scenarios {
+  set_time_limit(2m)
+  play(() => {
+    _ = play_turns(set_start.map(step => Turn.step(step)) + turns)
+  })
+}
+
 // So that every kind of act is both refused and accepted, however few runs the test above gets.
 test "each act is tried by everyone, and accepted from just one" with scenarios {
   set_time_limit(2m)
@@ -167,6 +182,17 @@ test "each act is tried by everyone, and accepted from just one" with scenarios 
     :inspect(:electrical, :failed, :plan),
     :strike(0),
     :waive(:electrical),
+    :clear(1),
+    :clear(2),
+    :clear(3),
+    :submit_both(none),
+    :withdraw_set(0),
+    :resubmit_set(0),
+    :send_back_set(0),
+    :resubmit_set(0),
+    :approve_set(0),
+    :rescind_set(0),
+    :clear(0),
     :clear(1),
     :clear(2),
     :clear(3),

@@ -33,11 +33,14 @@ data Submission {
 
 Submission is backend_uploads.Change {
   fn save(self, _user: User, edit db: State, edit tx: Tx, file: SavedFile?) {
-    if file is some(sent) and not sent.is_picture() and sent.media_type != "application/pdf" {
-      fail calls.invalid("Choose a PDF or a picture.", field: "drawing")
-    }
-
+    check_is_drawing(file)
     db.record(tx, @number, :submitted(@revision, @title), @reason, file)
+  }
+}
+
+pub fn check_is_drawing(file: SavedFile?) {
+  if file is some(sent) and not sent.is_picture() and sent.media_type != "application/pdf" {
+    fail calls.invalid("Choose a PDF or a picture.", field: "drawing")
   }
 }
 

@@ -1,7 +1,7 @@
 // Plays generated acts on a permit, and compares it with the slow model after each.
 import /share/sheet_revision { SheetRevision }
 import ./entry { Contractor, Row }
-import ./slow_model { Model, Spelling, Step, first_required, head_start }
+import ./slow_model { Model, Spelling, Step, first_required, head_start, set_start }
 
 fn newly_issued() -> (Permit, Model) {
   contractor = Contractor { id: "cal", name: "Cal" }
@@ -9,9 +9,17 @@ fn newly_issued() -> (Permit, Model) {
   (Permit { details, required: first_required }, Model(details))
 }
 
-test "a permit agrees with the model after every act" (has_head_start: Bool, steps: List<Step>) {
+type Start = bare | with_singles | with_sets
+
+test "a permit agrees with the model after every act" (start: Start, steps: List<Step>) {
+  first_steps: List<Step> = match start {
+    :bare => []
+    :with_singles => head_start
+    :with_sets => set_start
+  }
+
   var (standing, model) = newly_issued()
-  for step in head_start[..if has_head_start { head_start.size } else { 0 }] + steps {
+  for step in first_steps + steps {
     act = model.act_for(step) else continue
     is_refused = advance(edit standing, act) fails _
     expect is_refused != model.accepts(act)
@@ -26,6 +34,10 @@ test "a permit agrees with the model after every act" (has_head_start: Bool, ste
     for kind in model.required() {
       expect standing.latest_result(kind)?.outcome == model.last_outcome(kind)
     }
+  }
+
+  for flag in standing.flags {
+    expect flag.changes.map(it => (it.sheet, it.was, it.now)) == model.listed_by(flag.id)
   }
 }
 

@@ -162,14 +162,18 @@ pub fn in_row(index: Int, error: CallError) -> CallError {
 }
 
 fn check_row(standing: Permit, earlier: [Row], row: Row) {
-  (sheet, others) = (row.id.sheet, earlier.map(it => it.id.sheet))
+  check_beside(standing, earlier, row.id.sheet)
+  check_new_revision(standing, row.id, row.title)
+  if row.description is some(text) { check_text(text, "description") }
+}
+
+// Two look-alikes that an older release saved are separate sheets, so a set can have both.
+pub fn check_beside(standing: Permit, earlier: [Row], sheet: Str) {
+  others = earlier.map(it => it.id.sheet)
   if others.has(sheet) { fail invalid("{sheet} is already in this set.") }
   if standing.latest_revision(sheet) is none and look_alike_of(sheet, others) is some(other) {
     fail invalid("{sheet} is too like {other}, which is already in this set.")
   }
-
-  check_new_revision(standing, row.id, row.title)
-  if row.description is some(text) { check_text(text, "description") }
 }
 
 fn check_set_is_waiting(standing: Permit, set: SetNumber) {

@@ -2,7 +2,7 @@
 // generated steps to play on it. It's written from NOTES.md, and uses nothing of permit.stet.
 import /share/inspection_kind { InspectionKind }
 import /share/sheet_revision { SheetRevision }
-import ./entry { Act, Details, FlagId, Outcome }
+import ./entry { Act, Details, FlagId, Outcome, Row }
 
 pub type Sheet = plan | section
 pub type Trade = framing | plumbing | electrical
@@ -21,6 +21,10 @@ pub type Spelling = List<Mark> where it.size <= 4
 // Counts back from the newest.
 pub type Pick = Int where 0 <= it <= 3
 
+// A row of a set, with a new label, its sheet's newest label, or a number that may be a slip.
+pub type RowPlan = revised(Sheet) | reused(Sheet) | spelled(Spelling)
+pub type RowPlans = List<RowPlan> where it.size <= 4
+
 // Each step is aimed at the permit as it stands, since an act that's drawn blind is nearly always
 // refused.
 pub type Step =
@@ -32,6 +36,13 @@ pub type Step =
   | withdraw(Sheet)
   | rescind(Sheet)
   | rescind_any(Pick)
+  | submit_set(RowPlans)
+  | submit_both(extra: Spelling?)
+  | resubmit_set(Pick)
+  | approve_set(Pick)
+  | send_back_set(Pick)
+  | withdraw_set(Pick)
+  | rescind_set(Pick)
   | inspect(Trade, Outcome, skipped: Sheet?)
   | strike(Pick)
   | clear(Pick)
@@ -57,6 +68,17 @@ pub const head_start: List<Step> = [
   :submit(:section),
 ]
 
+// The same for sets. The last one is waiting.
+pub const set_start: List<Step> = [
+  :submit_both(none),
+  :send_back_set(0),
+  :resubmit_set(0),
+  :approve_set(0),
+  :inspect(:framing, :passed, none),
+  :inspect(:plumbing, :passed, :section),
+  :submit_both(some([:letter])),
+]
+
 // The first act is the issue, and each act's entry number is one more than its index.
 pub data Model { acts: List<Act> }
 
@@ -66,16 +88,24 @@ pub fn Model.act_for(self, step: Step) -> Act? {
   match step {
     :submit(sheet) =>
       :submitted(SheetRevision { sheet: number_of(sheet), label: "{@acts.size}" }, "Plan")
-    :submit_spelled(marks) => {
-      sheet = "A{marks.map(it => Text(it.text)).join("")}"
-      :submitted(SheetRevision { sheet, label: "{@acts.size}" }, "Plan")
-    }
+    :submit_spelled(marks) => :submitted(@row_for(:spelled(marks)).id, "Plan")
     :reuse_label(pick) => :submitted(copy try @revisions().reversed().get(pick), "Plan")
     :approve(sheet) => :approved(try @newest(sheet))
     :send_back(sheet) => :returned(try @newest(sheet))
     :withdraw(sheet) => :withdrawn(try @newest(sheet))
     :rescind(sheet) => :rescinded(try @in_force().first_where(it => it.sheet == number_of(sheet)))
     :rescind_any(pick) => :rescinded(copy try @revisions().reversed().get(pick))
+    :submit_set(plans) => :set_submitted("Plans", plans.map(it => @row_for(it)))
+    :submit_both(extra) => {
+      var rows = Sheet.all.map(it => @row_for(:revised(it)))
+      if extra is some(marks) { rows.push(@row_for(:spelled(marks))) }
+      :set_submitted("Plans", rows)
+    }
+    :resubmit_set(pick) => copy @acts[(try @sets().reversed().get(pick)) - 1]
+    :approve_set(pick) => :set_approved(@sets().size - pick)
+    :send_back_set(pick) => :set_returned(@sets().size - pick)
+    :withdraw_set(pick) => :set_withdrawn(@sets().size - pick)
+    :rescind_set(pick) => :set_rescinded(@sets().size - pick)
     :inspect(trade, outcome, skipped) => {
       checked = @in_force().filter(it => it.sheet != skipped.map(number_of))
       :inspected(kind_of(trade), outcome, checked)
@@ -89,6 +119,16 @@ pub fn Model.act_for(self, step: Step) -> Act? {
     :close => :closed
     :reopen => :reopened
   }
+}
+
+fn Model.row_for(self, plan: RowPlan) -> Row {
+  sheet = match plan {
+    :revised(known) | :reused(known) => number_of(known)
+    :spelled(marks) => "A{marks.map(it => Text(it.text)).join("")}"
+  }
+
+  used = if plan is :reused(known) { @newest(known) } else { none }
+  Row { id: used else SheetRevision { sheet, label: "{@acts.size}" }, title: "Plan" }
 }
 
 fn number_of(sheet: Sheet) -> Text {
@@ -108,15 +148,20 @@ pub fn Model.accepts(self, act: Act) -> Bool {
     :inspection_waived(kind) =>
       @required().has(kind) and @required().size > 1 and @last_outcome(kind) is none
     :submitted(id, _) => not @is_slip(id.sheet)
-      and not @revisions().any(other => { other.sheet == id.sheet and @status(other) == "waiting" })
-      and not @acts.has(:approved(id))
-    :withdrawn(id) | :approved(id) | :returned(id) => @status(id) == "waiting"
+      and not @revisions().any(other => other.sheet == id.sheet and @status(other) == "waiting")
+      and not @singles_after(0).has(:approved(id))
+    :withdrawn(id) | :approved(id) | :returned(id) =>
+      @status(id) == "waiting" and not @sets().has(@last_submission(id).entry)
+    :set_submitted(_, rows) => rows.size >= 2 and @accepts_in_turn(rows)
+    :set_withdrawn(set) | :set_approved(set) | :set_returned(set) =>
+      @members(set).any(it => @fate_of(it) == "waiting")
+    :set_rescinded(set) => not @members(set).is_empty()
+      and @members(set).all(it => @fate_of(it) == "approved" and @in_force().has(it.id))
     :rescinded(id) => @in_force().has(id)
     :inspected(kind, _, checked) => @required().has(kind) and not checked.is_empty()
     :result_struck(_) | :flag_cleared(_) => not @acts.has(act)
     :closed =>
       @required().all(kind => @last_outcome(kind) is some(:passed)) and @open_flags().is_empty()
-    else => panic("no step is about a set yet")
   }
 }
 
@@ -148,6 +193,9 @@ pub fn Model.submissions(self) -> List<Submission> {
   var found = List<Submission>()
   for at, act in @acts {
     if act is :submitted(id, _) { found.push(Submission { id, entry: at + 1 }) }
+    if act is :set_submitted(_, rows) {
+      for row in rows { found.push(Submission { id: row.id, entry: at + 1 }) }
+    }
   }
 
   found
@@ -185,11 +233,12 @@ pub fn Model.status(self, id: SheetRevision) -> Text { @fate_of(@last_submission
 // The first decision on its label after it was submitted is the one on it.
 pub fn Model.fate_of(self, submission: Submission) -> Text {
   id = submission.id
-  for act in @acts[submission.entry..] {
+  later = @singles_after(submission.entry)
+  for act in later {
     if act == :returned(id) { return "returned" }
     if act == :withdrawn(id) { return "withdrawn" }
     if act == :approved(id) {
-      return if @acts.has(:rescinded(id)) { "rescinded" } else { "approved" }
+      return if later.has(:rescinded(id)) { "rescinded" } else { "approved" }
     }
   }
 
@@ -198,10 +247,53 @@ pub fn Model.fate_of(self, submission: Submission) -> Text {
 
 // In the order of their sheets' numbers.
 pub fn Model.in_force(self) -> List<SheetRevision> {
-  approvals = @acts.filter_map(act => if act is :approved(id) { copy id } else { none })
-  Sheet.all.filter_map(sheet => {
-    approvals.last_where(id => id.sheet == number_of(sheet) and not @acts.has(:rescinded(id)))
-  })
+  singles = @singles_after(0)
+  approvals = singles.filter_map(act => if act is :approved(id) { copy id } else { none })
+  approvals
+    .filter(
+      id => id
+        == approvals.last_where(it => it.sheet == id.sheet and not singles.has(:rescinded(it)))
+    )
+    .sorted_by(id => id.sheet)
+}
+
+// ## Sets
+
+// The numbers of the entries that submitted one.
+pub fn Model.sets(self) -> List<Int> {
+  List.filled_by(@acts.size, at => at + 1).filter(it => @acts[it - 1] is :set_submitted(_, _))
+}
+
+pub fn Model.members(self, set: Int) -> List<Submission> {
+  entry = @sets().get(set - 1) else return []
+  @submissions().filter(it => it.entry == entry)
+}
+
+// Submitting the rows one by one also refuses a sheet that's there twice, or like an earlier row's.
+fn Model.accepts_in_turn(self, rows: [Row]) -> Bool {
+  var trial = copy self
+  for row in rows {
+    single = Act.submitted(row.id, row.title)
+    if not trial.accepts(single) { return false }
+    trial.acts.push(single)
+  }
+
+  true
+}
+
+// A decision on a set, as the same decision on each of its revisions.
+fn Model.singles(self, act: Act) -> List<Act> {
+  match act {
+    :set_withdrawn(set) => @members(set).map(it => Act.withdrawn(it.id))
+    :set_approved(set) => @members(set).map(it => Act.approved(it.id))
+    :set_returned(set) => @members(set).map(it => Act.returned(it.id))
+    :set_rescinded(set) => @members(set).map(it => Act.rescinded(it.id))
+    else => [copy act]
+  }
+}
+
+fn Model.singles_after(self, entry: Int) -> List<Act> {
+  @acts[entry..].flat_map(it => @singles(it))
 }
 
 // ## Inspections
@@ -231,10 +323,10 @@ pub fn Model.last_outcome(self, kind: InspectionKind) -> Outcome? {
 fn Model.flags(self) -> List<FlagId> {
   var raised = List<FlagId>()
   for at, act in @acts {
-    (:approved(changed) | :rescinded(changed)) = act else continue
+    changed = @sheets_changed_by(act)
     for earlier in 0..at {
       :inspected(_, :passed, checked) = @acts[earlier] else continue
-      if checked.any(it => it.sheet == changed.sheet)
+      if checked.any(it => changed.has(it.sheet))
           and not @acts[..at].has(:result_struck(earlier + 1)) {
         raised.push(FlagId { inspection: earlier + 1, raised_in: at + 1 })
       }
@@ -242,6 +334,25 @@ fn Model.flags(self) -> List<FlagId> {
   }
 
   raised
+}
+
+fn Model.sheets_changed_by(self, act: Act) -> List<Text> {
+  @singles(act)
+    .filter_map(it => if it is :approved(id) | :rescinded(id) { copy id.sheet } else { none })
+}
+
+// Each sheet that the flag lists, with its labels in force before and after.
+pub fn Model.listed_by(self, flag: FlagId) -> List<(Text, Text?, Text?)> {
+  :inspected(_, _, checked) = @acts[flag.inspection - 1] else panic("a flag is on a result")
+  @sheets_changed_by(@acts[flag.raised_in - 1])
+    .filter(sheet => checked.any(it => it.sheet == sheet))
+    .map(
+      sheet => (sheet, @label_after(flag.raised_in - 1, sheet), @label_after(flag.raised_in, sheet))
+    )
+}
+
+fn Model.label_after(self, entry: Int, sheet: Str) -> Text? {
+  Model { acts: @acts[..entry] }.in_force().first_where(it => it.sheet == sheet)?.label
 }
 
 pub fn Model.open_flags(self) -> List<FlagId> {
