@@ -96,6 +96,8 @@ fieldset[name=code] { display: contents }
 .reasons > * { flex: 1 1 14rem; min-width: 0 }
 .checked { margin: 0; padding: 0; list-style: none; font-size: 0.92em }
 .checked > li { margin: 0 }
+.flagged-sheets { columns: 16rem; margin: 0; padding: 0; list-style: none; font-size: 0.92em }
+.flagged-sheets > li { margin: 0; break-inside: avoid }
 
 /* Forms */
 

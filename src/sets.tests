@@ -1,10 +1,17 @@
+import calls { Seen }
 import tasks
+import test_tabs { css }
 import server/scenarios
+import /share/inspection_kind { InspectionKind }
 import ./helpers {
-  needs_a_letter, open_office, record_for, refusal, rev, rows_of, submitting, submitting_set,
+  Office, needs_a_letter, open_office, record_for, refusal, rev, rows_of, submitting,
+  submitting_set,
 }
+import ./inspections
 import ./main { play }
+import ./model/entry { FlagId, Outcome }
 import ./people { invited }
+import ./permits
 
 with scenarios
 
@@ -110,5 +117,182 @@ test "when a set and one of its sheets race, exactly one is recorded, and whole"
       expect record_for(office.cal, number).sheets.size
         == if replies[0].status() == 200 { 3 } else { 1 }
     })
+  })
+}
+
+// ## One permit, through two sets
+
+fn inspect(
+  office: Office,
+  number: Str,
+  kind: InspectionKind,
+  outcome: Outcome,
+  ticked: List<Text>,
+) {
+  seen = Seen.of(record_for(office.ian, number).in_force)
+  office.ian.send(Server.inspections.record_result(number, seen, kind, outcome, ticked, "Seen."))
+}
+
+// Each open flag's inspection, and what it lists.
+fn open_flags(office: Office, number: Str) -> List<Text> {
+  record_for(office.ian, number).findings.flags.filter(it => it.cleared is none).map(flag => {
+    "{flag.kind.title}: {([flag.summary] + flag.sheets.map(it => it.summary)).join("; ")}"
+  })
+}
+
+fn with_first_set(office: Office) -> Text {
+  number = office.issue([:framing, :electrical, :plumbing])
+  rows = [
+    row("a-101", "0", "Floor plan"), row("S-201", "0", "Framing plan"), row("E-101", "0", "Power"),
+  ]
+  office.cal.send(submitting_set(number, rows, "plans.pdf"))
+  number
+}
+
+test "a set is one entry, leaves review whole, and gives its file to each sheet" with test_tabs {
+  play(() => {
+    (office, (dee, _)) = (open_office(), invited("dee"))
+    (number, plan) = (with_first_set(office), rev("A-101", "0"))
+    alone = "A-101 Rev 0 came in Set 1, which leaves review as a whole."
+    expect refusal(office.rae, Server.sheets.approve(number, plan, "Yes.", 2)) == alone
+    expect refusal(office.rae, Server.sheets.send_back(number, plan, "No.", 2)) == alone
+    expect refusal(office.cal, Server.sheets.withdraw(number, plan, "No.", 2)) == alone
+    expect refusal(office.cal, submitting(number, "A-101", "1"))
+      == "A-101 Rev 0 is still waiting for review. Withdraw Set 1 first."
+    office.rae.send(Server.sets.approve(number, 1, "Complies."))
+
+    tab = office.cal.open_tab("/permits/{number}/extract?entry=2")
+    expect tab.count(css(".sheets .revision-tag")) == 0
+    tab.visit("/permits/{number}/extract?entry=3")
+    expect tab.texts(css(".sheets .revision-tag")) == ["Rev 0", "Rev 0", "Rev 0"]
+    expect tab.count(css(".sheets a[href='/drawings/{number}/2']")) == 3
+    listed = "3 sheets: A-101 Rev 0, S-201 Rev 0, E-101 Rev 0."
+    expect tab.texts(css(".history .what"))[1..] == [
+      "Set 1 “Permit set” submitted Issued for permit. plans.pdf {listed}",
+      "Set 1 “Permit set” approved Complies. {listed}",
+    ]
+
+    expect office.ian.get("/drawings/{number}/2").contains("%PDF-1.7 plans.pdf")
+    (hidden, missing) = (dee.get("/drawings/{number}/2"), dee.get("/drawings/BP-2027-0099/2"))
+    expect hidden.status() == 404 and missing.status() == 404 and hidden.body == missing.body
+  })
+}
+
+// The second set is approved in entry 8, and Plumbing passes in entry 9.
+fn with_second_set(office: Office) -> Text {
+  number = with_first_set(office)
+  office.rae.send(Server.sets.approve(number, 1, "Complies."))
+  inspect(office, number, :framing, :passed, ["A-101", "S-201"])
+  inspect(office, number, :electrical, :passed, ["E-101"])
+  inspect(office, number, :plumbing, :failed, ["A-101"])
+  rows = [
+    row("A-101", "1"),
+    row("S-201", "1", description: "Adds a header"),
+    row("S-202", "0", "Header details"),
+  ]
+  office.cal.send(Server.sets.submit(number, rows, "Kitchen", "Wider kitchen opening"))
+  office.rae.send(Server.sets.approve(number, 2, "Complies."))
+  inspect(office, number, :plumbing, :passed, ["A-101"])
+  number
+}
+
+const framing_flag = FlagId { inspection: 4, raised_in: 8 }
+
+test "a set's approval raises one flag on a pass, which blocks closing until it's cleared"
+    with test_tabs {
+  play(() => {
+    office = open_office()
+    number = with_second_set(office)
+    tab = office.ian.open_tab("/permits/{number}")
+    expect tab.texts(css(".sheets .sheet-number + small"))
+      == ["Floor plan", "Power", "Framing plan", "Header details"]
+    expect tab.texts(css(".sheets .reason")).chunks(2).map(it => it[0]) == [
+      "Wider kitchen opening Submitted in Set 2 “Kitchen” by cal, Mar 1, 2027",
+      "Issued for permit. Submitted in Set 1 “Permit set” by cal, Mar 1, 2027",
+      "Adds a header Submitted in Set 2 “Kitchen” by cal, Mar 1, 2027",
+      "Wider kitchen opening Submitted in Set 2 “Kitchen” by cal, Mar 1, 2027",
+    ]
+
+    tab.visit("/permits/{number}?part=history&entry=8")
+    expect tab.texts(css(".history .effect"))[..5] == [
+      "3 sheets: A-101 Rev 1, S-201 Rev 1, S-202 Rev 0.",
+      "Supersedes A-101 Rev 0, S-201 Rev 0.",
+      "Flags the Framing pass in entry 4, for A-101, S-201.",
+      "3 sheets: A-101 Rev 1, S-201 Rev 1, S-202 Rev 0.",
+      "S-201 Rev 1: Adds a header",
+    ]
+
+    tab.visit("/permits/{number}?part=inspections")
+    expect tab.texts(css(".flags strong, .flagged-sheets li")) == [
+      "Framing, passed Mar 1, 2027: Set 2 “Kitchen” changed 2 sheets",
+      "A-101 went from Rev 0 to Rev 1",
+      "S-201 went from Rev 0 to Rev 1 Adds a header",
+    ]
+    expect refusal(office.tess, Server.permits.close(number, Seen.of(9), "Complete."))
+      == "This permit can't be closed yet. 1 flag is still open."
+
+    tab.click("Clear flag Framing: Set 2 “Kitchen” changed 2 sheets")
+    expect tab.count(css("dialog .flagged-sheets li")) == 2
+    tab.type("Why it can be cleared", "Header seen.")
+    tab.click("Clear it")
+    office.tess.send(Server.permits.close(number, Seen.of(10), "Complete."))
+  })
+}
+
+test "a set is rescinded whole only while all of it is in force, and each sheet goes back" {
+  play(() => {
+    office = open_office()
+    number = with_second_set(office)
+    office.ian.send(Server.inspections.clear_flag(number, framing_flag, "Header seen."))
+    expect refusal(office.rae, Server.sets.rescind(number, 1, "Wrong site."))
+      == "Set 1 can't be rescinded, since its A-101 Rev 0 isn't in force now."
+
+    office.rae.send(Server.sets.rescind(number, 2, "Not stamped."))
+    record = record_for(office.cal, number)
+    expect record.in_force == [rev("A-101", "0"), rev("E-101", "0"), rev("S-201", "0")]
+    expect open_flags(office, number) == [
+      "Framing: Rescinding Set 2 “Kitchen” changed 2 sheets; A-101 went from Rev 1 to Rev 0; S-201 went from Rev 1 to Rev 0",
+      "Rough plumbing: Rescinding Set 2 “Kitchen” changed 1 sheet; A-101 went from Rev 1 to Rev 0",
+    ]
+    expect record.history[7].corrected_in == 11
+    expect record.history[10].summary == "Approval of Set 2 “Kitchen” rescinded"
+    expect record.history[10].effects[1..3]
+      == ["Back in force: A-101 Rev 0, S-201 Rev 0.", "Nothing in force for S-202."]
+    expect refusal(office.cal, submitting(number, "A-101", "1"))
+      == "A-101 Rev 1 has been approved before. Use a new label."
+    expect refusal(office.rae, Server.sets.rescind(number, 1, "Wrong site.")) is none
+  })
+}
+
+test "one of a set's revisions is rescinded alone, and the rest of its approval stands" {
+  play(() => {
+    office = open_office()
+    number = with_second_set(office)
+    office.ian.send(Server.inspections.clear_flag(number, framing_flag, "Header seen."))
+    office.rae.send(Server.sheets.rescind(number, rev("S-201", "1"), "Not stamped."))
+    record = record_for(office.cal, number)
+    expect record.in_force
+      == [rev("A-101", "1"), rev("E-101", "0"), rev("S-201", "0"), rev("S-202", "0")]
+    expect open_flags(office, number) == ["Framing: S-201 went from Rev 1 to Rev 0"]
+    expect record.history[7].corrected_in is none
+    expect record.history[7].effects.last() == "S-201 Rev 1 was rescinded in entry 11."
+    expect record.history[10].effects[0] == "It came in Set 2 “Kitchen”."
+    expect refusal(office.rae, Server.sets.rescind(number, 2, "Not stamped."))
+      == "Set 2 can't be rescinded, since its S-201 Rev 1 isn't in force now."
+  })
+}
+
+test "thirty sheets with twelve reissued take 11 entries, and leave six flags" {
+  play(() => {
+    (office, kinds) = (open_office(), InspectionKind.all[..6])
+    number = office.issue(kinds)
+    office.cal.send(submitting_set(number, rows_of(numbered(0, 30), "0")))
+    office.rae.send(Server.sets.approve(number, 1, "Complies."))
+    for i, kind in kinds { inspect(office, number, kind, :passed, numbered(i * 2, 8)) }
+    office.cal.send(submitting_set(number, rows_of(numbered(0, 12), "1")))
+    office.rae.send(Server.sets.approve(number, 2, "Complies."))
+    record = record_for(office.tess, number)
+    expect record.history.size == 11
+    expect record.findings.flags.map(it => it.sheets.size) == [8, 8, 8, 6, 4, 2]
   })
 }

@@ -297,6 +297,11 @@ pub fn Permit.revisions_of(self, set: SetNumber) -> List<Revision> {
   @revisions.filter(it => it.set == set)
 }
 
+// Whether its set speaks for it, as that does unless it was rescinded singly.
+pub fn Permit.is_with_its_set(self, revision: Revision) -> Bool {
+  revision.set is some(set) and @sets[set - 1].status == revision.status
+}
+
 // The first of a set's revisions that isn't in force. Its label may be, from another submission.
 pub fn Permit.first_out_of_force(self, set: SetNumber) -> Revision? {
   @revisions.first_where(

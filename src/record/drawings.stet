@@ -12,6 +12,8 @@ pub data RevisionRecord {
   status: RevisionStatus,
   submitted: Stamp,
   decided: Stamp?,
+  set: Text?,  // the number and name of the one that it came in
+  is_with_its_set: Bool,
 }
 
 pub data Sheet {
@@ -37,18 +39,28 @@ fn sheet_of(standing: Permit, entries: [Entry], latest: Revision) -> Sheet {
   Sheet {
     number,
     title: in_force?.title else latest.title,
-    in_force: in_force.map(it => RevisionRecord(it, entries)),
-    latest: RevisionRecord(latest, entries),
+    in_force: in_force.map(it => RevisionRecord(it, standing, entries)),
+    latest: RevisionRecord(latest, standing, entries),
     relied_on_by: standing.passes_relying_on(number).map(it => Text(it.kind.title)),
   }
 }
 
-fn RevisionRecord.new(revision: Revision, entries: [Entry]) -> RevisionRecord {
+fn RevisionRecord.new(revision: Revision, standing: Permit, entries: [Entry]) -> RevisionRecord {
+  stamp = stamp_of(entries, revision.submitted_in)
+  description = own_description(entries[revision.submitted_in - 1], revision.id.sheet)
   RevisionRecord {
     id: revision.id,
     title: revision.title,
     status: revision.status,
-    submitted: stamp_of(entries, revision.submitted_in),
+    submitted: Stamp { ..stamp, reason: description else stamp.reason },
     decided: revision.decided_in.map(it => stamp_of(entries, it)),
+    set: revision.set.map(it => standing.title_of(it)),
+    is_with_its_set: standing.is_with_its_set(revision),
   }
+}
+
+// What a sheet's row in a set says of the change, if anything.
+pub fn own_description(submission: Entry, sheet: Str) -> Text? {
+  :set_submitted(_, rows) = submission.act else return none
+  copy rows.first_where(it => it.id.sheet == sheet)?.description
 }

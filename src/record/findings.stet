@@ -4,6 +4,7 @@ import /share/inspection_kind { InspectionKind }
 import /share/sheet_revision { SheetRevision }
 import ../model/entry { Entry, FlagId, Outcome }
 import ../model/permit { Flag, Inspection, Permit, SheetChange }
+import ./drawings { own_description }
 import ./stamp { Stamp, stamp_of }
 
 pub data ResultRecord {
@@ -20,12 +21,16 @@ pub data Requirement { kind: InspectionKind, progress: Progress, latest: ResultR
 
 pub Requirement is fields.Fields
 
+// One of the sheets that a set's flag lists, with its own description of the change if it has one.
+pub data FlaggedSheet { summary: Text, description: Text? }
+
 pub data FlagRecord {
   id: FlagId,
   kind: InspectionKind,
   passed_at: Moment,
   summary: Text,
-  submitted: Stamp?,  // says what changed, unless it was a rescinding that raised the flag
+  sheets: List<FlaggedSheet>,  // empty unless a set raised the flag
+  submitted: Stamp?,           // says what changed, unless it was a rescinding that raised the flag
   raised: Stamp,
   cleared: Stamp?,
 }
@@ -71,21 +76,44 @@ fn ResultRecord.new(inspection: Inspection, entries: [Entry]) -> ResultRecord {
 }
 
 fn FlagRecord.new(flag: Flag, standing: Permit, entries: [Entry]) -> FlagRecord {
-  approved = if entries[flag.id.raised_in - 1].act is :approved(id) {
-    standing.revision(id)
+  cause = entries[flag.id.raised_in - 1].act
+  submitted_in = if cause is :approved(_) | :set_approved(_) {
+    standing.submission_for(cause)
   } else {
     none
+  }
+
+  count = flag.changes.size.with_noun("sheet", "sheets")
+  summary = match cause {
+    :set_approved(set) => "{standing.title_of(set)} changed {count}"
+    :set_rescinded(set) => "Rescinding {standing.title_of(set)} changed {count}"
+    else => change_text(flag.changes[0])
   }
 
   FlagRecord {
     id: flag.id,
     kind: standing.kind_of(flag.id.inspection),
     passed_at: stamp_of(entries, flag.id.inspection).at,
-    summary: flag.changes.map(change_text).join(", "),
-    submitted: approved.map(it => stamp_of(entries, it.submitted_in)),
+    summary,
+    sheets: if cause is :set_approved(_) | :set_rescinded(_) {
+      flag.changes.map(change => FlaggedSheet(change, submitted_in, entries))
+    } else {
+      []
+    },
+    submitted: submitted_in.map(it => stamp_of(entries, it)),
     raised: stamp_of(entries, flag.id.raised_in),
     cleared: flag.cleared_in.map(it => stamp_of(entries, it)),
   }
+}
+
+fn FlaggedSheet.new(change: SheetChange, submitted_in: Int?, entries: [Entry]) -> FlaggedSheet {
+  description = if submitted_in is some(entry) {
+    own_description(entries[entry - 1], change.sheet)
+  } else {
+    none
+  }
+
+  FlaggedSheet { summary: change_text(change), description }
 }
 
 fn change_text(change: SheetChange) -> Text {

@@ -1,6 +1,6 @@
 // A permit's history, in words.
 import /share/sheet_revision { SheetRevision }
-import ../model/entry { Act, Contractor, Details, Entry, EntryNumber, FlagId }
+import ../model/entry { Act, Contractor, Details, Entry, EntryNumber, FlagId, Row, SetNumber }
 import ../model/permit { Permit, set_title }
 import ./stamp { Stamp, stamp_of }
 
@@ -11,7 +11,8 @@ pub data HistoryLine {
   topic: Topic,
   summary: Text,
   effects: List<Text>,
-  sheets: List<Text>,  // the sheets that it's about
+  sheets: List<Text>,    // the sheets that it's about
+  described: List<Row>,  // a set's rows that have a description of their own
   corrected_in: Int? = none,
 }
 
@@ -26,10 +27,23 @@ pub fn lines_of(entries: [Entry]) -> List<HistoryLine> {
       summary: summary_of(standing, act),
       effects: effects_of(standing, act),
       sheets: sheets_of(standing, act),
+      described: if act is :set_submitted(_, rows) {
+        rows.filter(it => it.description is not none)
+      } else {
+        []
+      },
     })
 
     if entry_corrected_by(standing, act) is some(mistake) {
       lines[mistake - 1].corrected_in = index + 1
+    }
+
+    // The rest of a set's approval still stands, so that entry isn't struck through.
+    if act is :rescinded(id)
+        and standing.revision(id) is some(it)
+        and it.set is not none
+        and it.decided_in is some(approval) {
+      lines[approval - 1].effects.push("{id.name()} was rescinded in entry {index + 1}.")
     }
 
     if index > 0 { standing.apply(act) }
@@ -76,7 +90,12 @@ fn effects_of(before: Permit, act: Act) -> List<Text> {
     :issued(_, required) => ["Requires {required.map(kind => Text(kind.title)).join(", ")}."]
     :amended(details) => amendments(before.details, details)
     :approved(id) => supersession(before, id) + flags_raised(before, id.sheet)
-    :rescinded(id) => [restoration(before, id)] + flags_raised(before, id.sheet)
+    :rescinded(id) =>
+      origin(before, id) + [restoration(before, id)] + flags_raised(before, id.sheet)
+    :set_submitted(_, rows) => [listing(rows.map(it => it.id))]
+    :set_withdrawn(set) | :set_returned(set) => [listing(ids_of(before, set))]
+    :set_approved(set) | :set_rescinded(set) =>
+      [listing(ids_of(before, set))] + set_effects(before, act)
     :inspected(_, _, checked) => ["Checked against {checked.map(it => it.name()).join(", ")}."]
     :flag_cleared(id) => [
       "It was raised when {flagged_sheets(before, id).join(", ")} changed, in entry {id.raised_in}.",
@@ -121,6 +140,42 @@ fn flags_raised(before: Permit, sheet: Str) -> List<Text> {
   before.passes_relying_on(sheet).map(it => "Flags the {it.kind.title} pass in entry {it.id}.")
 }
 
+fn origin(before: Permit, id: SheetRevision) -> List<Text> {
+  if before.revision(id)?.set is some(set) { ["It came in {before.title_of(set)}."] } else { [] }
+}
+
+fn ids_of(before: Permit, set: SetNumber) -> List<SheetRevision> {
+  before.revisions_of(set).map(it => it.id)
+}
+
+fn listing(ids: [SheetRevision]) -> Text {
+  "{ids.size} sheets: {ids.map(it => it.name()).join(", ")}."
+}
+
+fn set_effects(before: Permit, act: Act) -> List<Text> {
+  changes = before.changes_by(act)
+  groups: List<(Str, List<Text>)> = if act is :set_approved(_) {
+    [("Supersedes", changes.filter_map(it => it.was.map(label => "{it.sheet} Rev {label}")))]
+  } else {
+    [
+      ("Back in force:", changes.filter_map(it => it.now.map(label => "{it.sheet} Rev {label}"))),
+      ("Nothing in force for", changes.filter(it => it.now is none).map(it => it.sheet)),
+    ]
+  }
+
+  var effects = List<Text>()
+  for (lead, names) in groups {
+    if not names.is_empty() { effects.push("{lead} {names.join(", ")}.") }
+  }
+
+  for flag in before.flags_for(changes) {
+    (pass, sheets) = (flag.id.inspection, flag.changes.map(it => it.sheet).join(", "))
+    effects.push("Flags the {before.kind_of(pass).title} pass in entry {pass}, for {sheets}.")
+  }
+
+  effects
+}
+
 fn flagged_sheets(before: Permit, id: FlagId) -> List<Text> {
   flag = before.flags.first_where(it => it.id == id) else panic("only a flag can be cleared")
   flag.changes.map(it => it.sheet)
@@ -131,6 +186,9 @@ fn sheets_of(before: Permit, act: Act) -> List<Text> {
     :submitted(id, _) | :withdrawn(id) | :approved(id) | :returned(id) | :rescinded(id) => [
       id.sheet,
     ]
+    :set_submitted(_, rows) => rows.map(it => it.id.sheet)
+    :set_withdrawn(set) | :set_approved(set) | :set_returned(set) | :set_rescinded(set) =>
+      ids_of(before, set).map(it => it.sheet)
     :inspected(_, _, checked) => checked.map(it => it.sheet)
     :result_struck(id) => (before.inspection(id)?.checked else []).map(it => it.sheet)
     :flag_cleared(id) => flagged_sheets(before, id)
@@ -140,7 +198,12 @@ fn sheets_of(before: Permit, act: Act) -> List<Text> {
 
 fn entry_corrected_by(before: Permit, act: Act) -> EntryNumber? {
   match act {
-    :rescinded(id) => before.revision(id)?.decided_in
+    :rescinded(id) => if before.revision(id) is some(it) and it.set is none {
+      it.decided_in
+    } else {
+      none
+    }
+    :set_rescinded(set) => before.set(set)?.decided_in
     :result_struck(id) => id
     else => none
   }

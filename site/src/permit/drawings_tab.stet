@@ -6,7 +6,7 @@ import ../../../src/records { Axis, Record }
 import ./drawing_dialogs { DrawingDialog, DrawingTask }
 import ./drawing_link { DrawingLink }
 import ./history_list { HistoryList }
-import ./parts { Reasoned, RevisionTag }
+import ./parts { Reasoned, RevisionTag, Submitted }
 import ./sheet_table { SheetTable }
 import ./timeline_chart { TimelineChart, period_text }
 
@@ -60,7 +60,7 @@ view Proposal(record: Record, sheet: Sheet, on.choose: DrawingTask) {
           <span class="badge danger">{@setback}</span>
         }
       </p>
-      <Reasoned verb="Submitted" stamp={@revision.submitted}/>
+      <Submitted revision={@revision}/>
       <DrawingLink number={record.number} submitted={@revision.submitted}/>
       if @revision.decided is some(decision) {
         <Reasoned verb={@setback} stamp={decision}/>
@@ -123,6 +123,6 @@ view SheetDrawer(record: Record, sheet: Sheet, on.close) {
         </li>
       }
     </ul>
-    <HistoryList number={record.number} lines={@lines}/>
+    <HistoryList number={record.number} lines={@lines} sheet={sheet.number}/>
   </dialog.Sheet>
 }

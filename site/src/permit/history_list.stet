@@ -36,13 +36,16 @@ pub view HistoryTab(number: Str, lines: [HistoryLine]) {
   <HistoryList number={number} lines={@shown}/>
 }
 
-pub view HistoryList(number: Str, lines: [HistoryLine]) {
+// With a `sheet`, the descriptions of a set's other sheets are left out.
+pub view HistoryList(number: Str, lines: [HistoryLine], sheet: Str? = none) {
   <ol class="history">
-    for line in lines key line.stamp.entry { <HistoryRow number={number} line={line}/> }
+    for line in lines key line.stamp.entry {
+      <HistoryRow number={number} line={line} sheet={sheet}/>
+    }
   </ol>
 }
 
-view HistoryRow(number: Str, line: HistoryLine) {
+view HistoryRow(number: Str, line: HistoryLine, sheet: Str?) {
   live stamp = line.stamp
 
   <li>
@@ -67,6 +70,11 @@ view HistoryRow(number: Str, line: HistoryLine) {
       <DrawingLink number={number} submitted={@stamp}/>
       for i, effect in line.effects key i {
         <p class="effect"><Icon name={icons.corner_down_right}/>{effect}</p>
+      }
+      for row in line.described if sheet is none or sheet == row.id.sheet key row.id.sheet {
+        <p class="effect reason">
+          <Icon name={icons.corner_down_right}/>"{row.id.name()}: {row.description else ""}"
+        </p>
       }
     </div>
     <p class="who">{@stamp.name} <small class="role">{@stamp.role.name}</small></p>

@@ -6,7 +6,7 @@ import ../../../src/inspections
 import ../../../src/permits
 import ../../../src/record/findings { FlagRecord, ResultRecord }
 import ../../../src/records { Record }
-import ./parts { Reasoned }
+import ./parts { FlaggedSheets, Reasoned }
 import ../dialogs { FormButtons, FormDialog, ReasonDialog, ReasonField }
 
 pub type InspectionTask =
@@ -40,6 +40,7 @@ pub view InspectionDialog(record: Record, chosen: InspectionTask, on.close) {
       on.close={on.close()}
     >
       <p>"{flag.summary} after this inspection passed."</p>
+      <FlaggedSheets flag={flag}/>
       if flag.submitted is some(submission) { <Reasoned verb="Submitted" stamp={submission}/> }
       <p class="alert">
         "If the work no longer complies, leave the flag open and record a new result."

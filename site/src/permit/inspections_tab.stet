@@ -6,7 +6,7 @@ import ../../../src/record/findings { FlagRecord, Requirement, ResultRecord }
 import ../../../src/records { Record }
 import ../dates { day_text }
 import ./inspection_dialogs { InspectionDialog, InspectionTask }
-import ./parts { Reasoned }
+import ./parts { FlaggedSheets, Reasoned }
 import ./requirement_table { CheckedSheets, RequirementTable, StrikeButton }
 
 pub view InspectionsTab(record: Record) {
@@ -82,6 +82,7 @@ view RequireMenu(required: [Requirement], on.choose: InspectionTask) {
 pub view FlagText(flag: FlagRecord) {
   <div>
     <p><strong>"{flag.kind.title}, passed {day_text(flag.passed_at)}: {flag.summary}"</strong></p>
+    <FlaggedSheets flag={flag}/>
     <div class="reasons">
       if flag.submitted is some(submission) {
         <Reasoned verb="Submitted" stamp={submission}/>

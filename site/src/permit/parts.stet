@@ -1,4 +1,6 @@
 // Small pieces that the parts of a permit's record share.
+import ../../../src/record/drawings { RevisionRecord }
+import ../../../src/record/findings { FlagRecord }
 import ../../../src/record/stamp { Stamp }
 import ../dates { day_text }
 
@@ -10,4 +12,25 @@ pub view Reasoned(verb: Str, stamp: Stamp) {
   </div>
 }
 
+// A revision's description of the change, and the set that it came in.
+pub view Submitted(revision: RevisionRecord) {
+  <Reasoned
+    verb={if revision.set is some(set) { "Submitted in {set}" } else { "Submitted" }}
+    stamp={revision.submitted}
+  />
+}
+
 pub view RevisionTag(label: Str) { <span class="revision-tag">"Rev {label}"</span> }
+
+pub view FlaggedSheets(flag: FlagRecord) {
+  if not flag.sheets.is_empty() {
+    <ul class="flagged-sheets">
+      for sheet in flag.sheets key sheet.summary {
+        <li>
+          {sheet.summary}
+          if sheet.description is some(text) { <small class="byline reason">{text}</small> }
+        </li>
+      }
+    </ul>
+  }
+}

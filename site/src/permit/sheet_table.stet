@@ -5,7 +5,7 @@ import ../../../src/records { Record }
 import ../../../src/state { Powers }
 import ./drawing_dialogs { DrawingTask }
 import ./drawing_link { DrawingLink }
-import ./parts { Reasoned, RevisionTag }
+import ./parts { Reasoned, RevisionTag, Submitted }
 
 pub view SheetTable(
   record: Record,
@@ -65,7 +65,7 @@ view InForceCell(number: Str, revision: RevisionRecord, field: Str) {
   match field {
     "in_force" => <RevisionTag label={revision.id.label}/>
     "change" => <div>
-      <Reasoned verb="Submitted" stamp={revision.submitted}/>
+      <Submitted revision={revision}/>
       <DrawingLink number={number} submitted={revision.submitted}/>
     </div>
     else => if revision.decided is some(approval) { <Reasoned verb="Approved" stamp={approval}/> }
