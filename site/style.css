@@ -99,6 +99,19 @@ fieldset[name=code] { display: contents }
 .flagged-sheets { columns: 16rem; margin: 0; padding: 0; list-style: none; font-size: 0.92em }
 .flagged-sheets > li { margin: 0; break-inside: avoid }
 
+/* Sets */
+
+.set-sheets { flex: 1 1 100%; display: grid; grid-template-columns: minmax(0, 1fr); gap: 0.5rem; min-width: 0 }
+.set-sheets > button { justify-self: start }
+.set strong, .set-rows td, .form-dialog > h2 { overflow-wrap: anywhere }
+.set-rows :is(th, td) { height: auto; min-width: 0; padding: 0.35rem 0.5rem; vertical-align: top }
+.set-rows :is(th, td):first-child { width: 9rem }
+.set-rows .sheet-number > span { white-space: nowrap }
+dialog .set-rows { max-height: 38vh; overflow-y: auto }
+.would-flag { margin: 0.25rem 0 0; padding-inline-start: 1.1rem }
+.would-flag > li { margin: 0 }
+@media (width < 30rem) { .set-rows :is(th, td):first-child { width: 4.5rem } }
+
 /* Forms */
 
 .form-dialog { width: min(34rem, 100vw - 2rem); max-width: none }

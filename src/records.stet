@@ -11,6 +11,7 @@ import ./permits { Particulars }
 import ./record/drawings { Sheet }
 import ./record/findings { Findings }
 import ./record/history { HistoryLine }
+import ./record/set_records { SetRecord }
 import ./record/stamp { Stamp, stamp_of }
 import ./record/timeline { Period }
 import ./state { Powers, State }
@@ -22,6 +23,7 @@ pub data Record {
   issued: Stamp,
   closed: Stamp?,
   sheets: List<Sheet>,
+  sets: List<SetRecord>,
   in_force: List<SheetRevision>,
   periods: List<Period>,
   findings: Findings,
@@ -140,6 +142,7 @@ fn record_of(number: Str, standing: Permit, entries: [Entry], may: Powers) -> Re
     issued: stamp_of(entries, 1),
     closed: standing.closed_in.map(it => stamp_of(entries, it)),
     sheets: drawings.sheets_of(standing, entries),
+    sets: set_records.sets_of(standing, entries),
     in_force: standing.drawings_in_force(),
     periods: timeline.periods_of(entries),
     findings: findings.findings_of(standing, entries),

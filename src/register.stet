@@ -17,7 +17,7 @@ pub data PermitRow {
   contractor: Text,
   status: Status,
   sheets_in_force: Int,
-  revisions_waiting: Int,
+  revisions_waiting: Int,  // A set counts as one.
   passed: Int,
   required: Int,
   open_flags: Int,
@@ -53,7 +53,7 @@ fn PermitRow.new(number: Str, saved: Permit) -> PermitRow {
     contractor: details.contractor.name,
     status: status_of(saved),
     sheets_in_force: saved.in_force.size,
-    revisions_waiting: saved.waiting().size,
+    revisions_waiting: saved.waiting_count(),
     passed: saved.required.count(kind => saved.has_passed(kind)),
     required: saved.required.size,
     open_flags: saved.open_flags().size,

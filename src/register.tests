@@ -41,7 +41,7 @@ test "each row counts its sheets, revisions, passes and flags, and can be filter
     tab = sample_user("technician").open_tab("/")
     expect tab.texts(css("tbody .row, tbody .status")).chunks(3).map(cells => cells.join(" | "))
       == [
-        "0 in force 2 waiting | 0 of 3 passed | Open",
+        "0 in force 1 waiting | 0 of 3 passed | Open",
         "3 in force | 1 of 4 passed | Open",
         "2 in force | 1 of 3 passed | Open",
         "5 in force 1 waiting | 4 of 6 passed 2 flags | Open",

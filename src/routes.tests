@@ -90,6 +90,14 @@ fn expect_to_match(record: Record, model: Model) {
     expect sheet.latest.status.name == model.status(sheet.latest.id)
   }
 
+  expect record.sets.size == model.sets().size
+  for set in record.sets {
+    members = model.members(set.number)
+    expect set.rows.map(it => (it.sheet, it.label)) == members.map(it => (it.id.sheet, it.id.label))
+    expect members.all(it => (model.fate_of(it) == "waiting") == (set.status is :waiting))
+    expect model.is_closed() or set.is_all_in_force == model.accepts(:set_rescinded(set.number))
+  }
+
   expect record.findings.required.map(it => (it.kind, it.latest?.outcome))
     == model.required().map(kind => (kind, model.last_outcome(kind)))
   expect record.findings.flags.filter(it => it.cleared is none).map(it => it.id)

@@ -12,7 +12,7 @@ export query mine(user: User, db: State) -> List<Chore> {
   permits = db.permits_for(user)
   powers = permits.map(((number, standing)) => {
     // Who submitted what only matters here if a revision is waiting.
-    if standing.waiting().is_empty() { return state.powers_by_role(user, standing) }
+    if standing.waiting_count() == 0 { return state.powers_by_role(user, standing) }
     db.powers(user, number, standing)
   })
 
@@ -42,13 +42,7 @@ data Need { text: Text, topic: Topic, entry: EntryNumber }
 
 fn needs_of(standing: Permit, may: Powers) -> List<Need> {
   var needs = List<Need>()
-  to_review =
-    standing.waiting().filter(it => may.review and not may.review_except.has(it.submitted_in))
-  if to_review is [oldest, ..] {
-    count = to_review.size
-    what = if count == 1 { oldest.id.name() } else { "{count} revisions" }
-    needs.push(Need { text: "Review {what}", topic: :drawings, entry: oldest.submitted_in })
-  }
+  if may.review and review_need(standing, may.review_except) is some(need) { needs.push(need) }
 
   if may.inspect and standing.open_flags() is [oldest, ..] {
     text = "Look into {standing.open_flags().size.with_noun("flag", "flags")}"
@@ -63,9 +57,35 @@ fn needs_of(standing: Permit, may: Powers) -> List<Need> {
   needs
 }
 
+fn review_need(standing: Permit, own: [EntryNumber]) -> Need? {
+  singles = standing.waiting_singly().filter(it => not own.has(it.submitted_in))
+  var sets = List<(Text, EntryNumber)>()
+  for index, set in standing.sets {
+    if set.status is :waiting and not own.has(set.submitted_in) {
+      sets.push((standing.title_of(index + 1), set.submitted_in))
+    }
+  }
+
+  waiting = sets + singles.map(it => (it.id.name(), it.submitted_in))
+  (oldest, entry) = try waiting.min_by(it => it.1)
+  var counts = List<Text>()
+  if not sets.is_empty() { counts.push(sets.size.with_noun("set", "sets")) }
+  if not singles.is_empty() { counts.push(singles.size.with_noun("revision", "revisions")) }
+  what = if waiting.size == 1 { oldest } else { counts.join(" and ") }
+  Need { text: "Review {what}", topic: :drawings, entry }
+}
+
 fn setbacks(standing: Permit) -> List<Need> {
   var needs = List<Need>()
+  for index, set in standing.sets {
+    if standing.is_setback(index + 1) and set.decided_in is some(entry) {
+      text = "{standing.title_of(index + 1)} was {set.status.name}"
+      needs.push(Need { text, topic: :drawings, entry })
+    }
+  }
+
   for revision in standing.latest_revisions() {
+    if standing.is_with_its_set(revision) { continue }
     if revision.status is :returned | :rescinded and revision.decided_in is some(entry) {
       text = "{revision.id.name()} was {revision.status.name}"
       needs.push(Need { text, topic: :drawings, entry })

@@ -1,8 +1,13 @@
 import test_tabs { css }
-import server/scenarios
+import extra/data_table { Query }
+import server/scenarios { TestClient }
 import ./account { signed_in }
+import ./helpers { open_office, rev, rows_of, submitting, submitting_set }
 import ./main { play }
+import ./register
 import ./samples { larkspur_lane, load_samples, sample_user }
+import ./sets
+import ./sheets
 
 with scenarios
 
@@ -10,7 +15,7 @@ test "each person's list has just what they can deal with, longest waiting first
   play(() => {
     load_samples()
     expect chores_of("reviewer") == [
-      "Review 2 revisions 9 Meetinghouse Hill Since Feb 24, 2027",
+      "Review Set 1 “Permit set” 9 Meetinghouse Hill Since Feb 24, 2027",
       "Review S-201 Rev 1 42 Larkspur Lane Since Feb 25, 2027",
     ]
     expect chores_of("inspector") == ["Look into 2 flags 42 Larkspur Lane Since Feb 19, 2027"]
@@ -29,3 +34,54 @@ test "each person's list has just what they can deal with, longest waiting first
 }
 
 fn chores_of(name: Str) -> List<Text> { sample_user(name).open_tab("/").texts(css(".worklist li")) }
+
+fn chores_for(reader: TestClient) -> List<Text> {
+  reader.send(Server.worklist.mine()).map(it => it.text)
+}
+
+test "a waiting set counts as one, for the reviewer and in the register" {
+  play(() => {
+    office = open_office()
+    number = office.issue()
+    office.cal.send(submitting_set(number, rows_of(["A-1", "A-2", "A-3"], "0")))
+    expect chores_for(office.rae) == ["Review Set 1 “Permit set”"]
+    office.cal.send(submitting_set(number, rows_of(["S-1", "S-2"], "0")))
+    expect chores_for(office.rae) == ["Review 2 sets"]
+    office.cal.send(submitting(number, "E-1", "0"))
+    expect chores_for(office.rae) == ["Review 2 sets and 1 revision"]
+    expect office.rae.send(Server.register.list(Query {})).rows[0].revisions_waiting == 3
+    expect chores_for(office.cal).is_empty()
+  })
+}
+
+test "a returned set is one item, until any of its sheets is submitted again" {
+  play(() => {
+    office = open_office()
+    number = office.issue()
+    office.cal.send(submitting_set(number, rows_of(["A-1", "A-2", "A-3"], "0")))
+    office.rae.send(Server.sets.send_back(number, 1, "Not stamped."))
+    office.cal.send(submitting(number, "E-1", "0"))
+    expect chores_for(office.cal) == ["Set 1 “Permit set” was returned"]
+    office.cal.send(submitting(number, "A-2", "0"))
+    expect chores_for(office.cal).is_empty()
+  })
+}
+
+test "a rescinded set is one item, whatever came before that, and so is a sheet rescinded alone" {
+  play(() => {
+    office = open_office()
+    number = office.issue()
+    for i, sheets in [rows_of(["A-1", "A-2"], "0"), rows_of(["S-1", "S-2"], "0")] {
+      office.cal.send(submitting_set(number, sheets))
+      office.rae.send(Server.sets.approve(number, i + 1, "Complies."))
+    }
+
+    office.cal.send(submitting(number, "A-1", "1"))
+    office.cal.send(Server.sheets.withdraw(number, rev("A-1", "1"), "Sent by mistake."))
+    office.rae.send(Server.sets.rescind(number, 1, "Wrong site."))
+    office.rae.send(Server.sheets.rescind(number, rev("S-2", "0"), "Not stamped."))
+    expect chores_for(office.cal) == ["Set 1 “Permit set” was rescinded", "S-2 Rev 0 was rescinded"]
+    office.cal.send(submitting(number, "A-1", "1"))
+    expect chores_for(office.cal) == ["S-2 Rev 0 was rescinded"]
+  })
+}

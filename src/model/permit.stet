@@ -271,7 +271,14 @@ pub fn Permit.latest_revisions(self) -> List<Revision> {
   Map.of(@revisions, it => (it.id.sheet, it)).values()
 }
 
-pub fn Permit.waiting(self) -> List<Revision> { @revisions.filter(it => it.status is :waiting) }
+pub fn Permit.waiting_singly(self) -> List<Revision> {
+  @revisions.filter(it => it.status is :waiting and it.set is none)
+}
+
+// A set counts as one.
+pub fn Permit.waiting_count(self) -> Int {
+  @waiting_singly().size + @sets.count(it => it.status is :waiting)
+}
 
 // The label that comes back into force if the approval of `id` is rescinded.
 pub fn Permit.approved_before(self, id: SheetRevision) -> Text? {
@@ -295,6 +302,14 @@ pub fn Permit.title_of(self, set: SetNumber) -> Text { set_title(set, @sets[set 
 // In the order of the set's rows.
 pub fn Permit.revisions_of(self, set: SetNumber) -> List<Revision> {
   @revisions.filter(it => it.set == set)
+}
+
+// It was returned or rescinded, and none of its sheets has been submitted since.
+pub fn Permit.is_setback(self, number: SetNumber) -> Bool {
+  set = @sets[number - 1]
+  (:returned | :rescinded, some(decided_in)) = (set.status, set.decided_in) else return false
+  sheets = Set.of(@revisions_of(number).map(it => it.id.sheet))
+  not @revisions.any(it => it.submitted_in > decided_in and sheets.has(it.id.sheet))
 }
 
 // Whether its set speaks for it, as that does unless it was rescinded singly.

@@ -4,7 +4,7 @@ import /share/inspection_kind { InspectionKind }
 import /share/sheet_revision { SheetRevision }
 import ../calendar
 import ../model/advance { advance }
-import ../model/entry { Act, Author, Contractor, Details, Entry, Outcome }
+import ../model/entry { Act, Author, Contractor, Details, Entry, Outcome, Row }
 import ../model/permit { Permit }
 import ../model/texts { Line, Reason }
 import ../state { Note, Sample }
@@ -75,10 +75,16 @@ fn Job.sign(edit self, act: Act, reason: Reason) {
 }
 
 // Submits revision 0 of each sheet, given its number and title.
-pub fn Job.submit_set(edit self, sheets: [(Str, Line)]) {
+pub fn Job.submit_each(edit self, sheets: [(Str, Line)]) {
   for (sheet, title) in sheets {
     @record(:submitted(SheetRevision { sheet, label: "0" }, title), "Issued for permit.")
   }
+}
+
+// The same, as one set.
+pub fn Job.submit_set(edit self, name: Line, sheets: [(Str, Line)]) {
+  rows = sheets.map(((sheet, title)) => Row { id: SheetRevision { sheet, label: "0" }, title })
+  @record(:set_submitted(name, rows), "Issued for permit.")
 }
 
 pub fn Job.revise(edit self, sheet: Str, label: Str, change: Reason) {
@@ -89,11 +95,11 @@ pub fn Job.revise(edit self, sheet: Str, label: Str, change: Reason) {
 
 // Approves every revision that's waiting.
 pub fn Job.approve(edit self, reason: Reason = "Reviewed for code compliance.") {
-  for revision in @standing.waiting() { @record(:approved(revision.id), reason) }
+  for revision in @standing.waiting_singly() { @record(:approved(revision.id), reason) }
 }
 
 pub fn Job.send_back(edit self, reason: Reason) {
-  for revision in @standing.waiting() { @record(:returned(revision.id), reason) }
+  for revision in @standing.waiting_singly() { @record(:returned(revision.id), reason) }
 }
 
 pub fn Job.inspect(

@@ -32,7 +32,7 @@ fn garage(cast: Cast, today: Date) -> Job {
   }
 
   var job = Job(cast, today, 96, site, [:footing, :framing, :final_building])
-  job.submit_set([("A-101", "Plan and elevations"), ("S-101", "Slab and roof framing")])
+  job.submit_each([("A-101", "Plan and elevations"), ("S-101", "Slab and roof framing")])
   job.go_to(92)
   job.approve()
   job.go_to(84)
@@ -55,7 +55,7 @@ fn bakery(cast: Cast, today: Date) -> Job {
   }
 
   var job = Job(cast, today, 71, site, [:plumbing, :mechanical, :fire_protection, :final_building])
-  job.submit_set([
+  job.submit_each([
     ("A-101", "Floor and egress plan"),
     ("M-101", "Hood and ductwork"),
     ("P-101", "Waste and vent"),
@@ -95,7 +95,7 @@ fn addition(cast: Cast, today: Date) -> Job {
   var job = Job(cast, today, 54, site, [
     :footing, :foundation, :framing, :electrical, :insulation, :final_building,
   ])
-  job.submit_set([
+  job.submit_each([
     ("A-101", "First floor plan"),
     ("A-201", "Elevations"),
     ("E-101", "Power and lighting"),
@@ -151,7 +151,7 @@ fn deck(cast: Cast, today: Date) -> Job {
   }
 
   var job = Job(cast, today, 30, site, [:footing, :framing, :final_building])
-  job.submit_set([("A-101", "Deck plan and guards"), ("S-101", "Piers and framing")])
+  job.submit_each([("A-101", "Deck plan and guards"), ("S-101", "Piers and framing")])
   job.go_to(27)
   job.approve()
   job.go_to(21)
@@ -175,7 +175,7 @@ fn basement(cast: Cast, today: Date) -> Job {
   }
 
   var job = Job(cast, today, 22, site, [:framing, :plumbing, :electrical, :final_building])
-  job.submit_set([
+  job.submit_each([
     ("A-101", "Basement plan"), ("E-101", "Power and alarms"), ("P-101", "Bath and ejector"),
   ])
   job.go_to(19)
@@ -197,7 +197,7 @@ fn basement(cast: Cast, today: Date) -> Job {
   job
 }
 
-// Just issued, with its first drawings waiting.
+// Just issued, with its first drawings waiting as a set.
 fn porch(cast: Cast, today: Date) -> Job {
   site = Site {
     address: "9 Meetinghouse Hill",
@@ -206,6 +206,11 @@ fn porch(cast: Cast, today: Date) -> Job {
   }
 
   var job = Job(cast, today, 3, site, [:footing, :framing, :final_building])
-  job.submit_set([("A-101", "Plan and elevation"), ("S-101", "Footings and framing")])
+  job.submit_set("Permit set", [
+    ("G-001", "Cover sheet and site plan"),
+    ("A-101", "Plan and elevation"),
+    ("A-501", "Guard and stair details"),
+    ("S-101", "Footings and framing"),
+  ])
   job
 }

@@ -5,6 +5,7 @@ import router
 import ../../../src/permits
 import ../../../src/records { Record }
 import ./amend_dialog { AmendDialog }
+import ./parts { waiting_names }
 import ../dialogs { ReasonDialog }
 
 type PermitTask = amend | close | reopen
@@ -59,7 +60,6 @@ pub view Readiness(record: Record) {
 
 view CloseDialog(record: Record, on.close) {
   live entry_count = calls.deciding_on(record.history.size)
-  live waiting = record.sheets.filter(sheet => sheet.latest.status is :waiting)
 
   <ReasonDialog
     title="Close {record.number}"
@@ -70,10 +70,8 @@ view CloseDialog(record: Record, on.close) {
     on.close={on.close()}
   >
     <p>"Nothing can be recorded on a closed permit, unless it's reopened."</p>
-    for sheet in @waiting key sheet.number {
-      <p class="alert warning">
-        "{sheet.latest.id.name()} is waiting for review, and will stay undecided."
-      </p>
+    for name in waiting_names(record) {
+      <p class="alert warning">"{name} is waiting for review, and will stay undecided."</p>
     }
   </ReasonDialog>
 }

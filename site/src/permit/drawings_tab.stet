@@ -7,18 +7,28 @@ import ./drawing_dialogs { DrawingDialog, DrawingTask }
 import ./drawing_link { DrawingLink }
 import ./history_list { HistoryList }
 import ./parts { Reasoned, RevisionTag, Submitted }
+import ./set_card { SetCard }
+import ./set_dialogs { SetDialog, SetTask }
 import ./sheet_table { SheetTable }
 import ./timeline_chart { TimelineChart, period_text }
 
 pub view DrawingsTab(record: Record, axis: Axis) {
   var opened: Text? = none
   var chosen: DrawingTask? = none
-  live proposed =
-    record.sheets.filter(sheet => sheet.latest.status is :waiting | :returned | :rescinded)
+  var set_task: SetTask? = none
+  live proposed = record.sheets.filter(sheet => {
+    sheet.latest.status is :waiting | :returned | :rescinded and not sheet.latest.is_with_its_set
+  })
 
-  if not @proposed.is_empty() {
+  live open_sets = record.sets.filter(set => set.status is :waiting or set.is_setback)
+  live other_sets = record.sets.filter(set => set.status is not :waiting and not set.is_setback)
+
+  if not @proposed.is_empty() or not @open_sets.is_empty() {
     <h2>"Not approved"</h2>
     <ul class="attention proposals">
+      for set in @open_sets key set.number {
+        <SetCard record={record} set={set} on.choose={@set_task = value}/>
+      }
       for sheet in @proposed key sheet.number {
         <Proposal record={record} sheet={sheet} on.choose={@chosen = value}/>
       }
@@ -32,10 +42,23 @@ pub view DrawingsTab(record: Record, axis: Axis) {
     }
   </header>
   <SheetTable record={record} on.open={@opened = value} on.choose={@chosen = value}/>
+  if not @other_sets.is_empty() {
+    <h2>"Sets"</h2>
+    <ul class="attention settled other-sets">
+      for set in @other_sets.reversed() key set.number {
+        <SetCard record={record} set={set} on.choose={@set_task = value}/>
+      }
+    </ul>
+  }
+
   if not record.periods.is_empty() { <TimelineChart record={record} axis={axis}/> }
 
   if @chosen is some(chosen) {
     <DrawingDialog record={record} chosen={chosen} on.close={@chosen = none}/>
+  }
+
+  if @set_task is some(set_task) {
+    <SetDialog record={record} chosen={set_task} on.close={@set_task = none}/>
   }
 
   if record.sheets.first_where(it => it.number == @opened) is some(sheet) {

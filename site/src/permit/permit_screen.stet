@@ -9,6 +9,7 @@ import ./drawings_tab { DrawingsTab }
 import ./history_list { HistoryTab }
 import ./inspections_tab { InspectionsTab }
 import ./notes_tab { NotesTab }
+import ./parts { waiting_names }
 import ./title_block { TitleBlock }
 
 table Part    | title: Str {
@@ -56,7 +57,7 @@ view PermitScreen(
 
 // A tab's name, and how much behind it is waiting for someone.
 view PartLabel(part: Part, record: Record) {
-  live waiting = record.sheets.count(sheet => sheet.latest.status is :waiting)
+  live waiting = waiting_names(record).size
   live flags = record.findings.flags.count(flag => flag.cleared is none)
 
   {part.title}
