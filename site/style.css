@@ -115,6 +115,7 @@ dialog .set-rows { max-height: 38vh; overflow-y: auto }
 /* Forms */
 
 .form-dialog { width: min(34rem, 100vw - 2rem); max-width: none }
+.form-dialog:has(.set-form) { width: min(56rem, 100vw - 2rem) }
 .form-dialog > h2 { margin-block-end: 0.9rem }
 .form-dialog textarea { min-height: 4.5rem }
 [role=combobox], label > :has(> [role=combobox]) { width: 100% }

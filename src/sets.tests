@@ -1,7 +1,7 @@
 import calls { Seen }
 import tasks
-import test_tabs { css }
-import server/scenarios
+import test_tabs { BrowserTab, css }
+import server/scenarios { wait }
 import /share/inspection_kind { InspectionKind }
 import ./helpers {
   Office, needs_a_letter, open_office, record_for, refusal, rev, rows_of, submitting,
@@ -12,6 +12,7 @@ import ./main { play }
 import ./model/entry { FlagId, Outcome }
 import ./people { invited }
 import ./permits
+import ./worklist
 
 with scenarios
 
@@ -294,5 +295,136 @@ test "thirty sheets with twelve reissued take 11 entries, and leave six flags" {
     record = record_for(office.tess, number)
     expect record.history.size == 11
     expect record.findings.flags.map(it => it.sheets.size) == [8, 8, 8, 6, 4, 2]
+  })
+}
+
+// ## Through the form
+
+const paste_box = "Paste rows from a spreadsheet"
+
+fn attach(tab: BrowserTab, file_name: Str) {
+  tab.add_file(file_name, "application/pdf", "%PDF-1.7 {file_name}")
+  tab.type(css("[name=drawing]"), file_name)
+}
+
+fn open_set_form(office: Office, number: Str) -> BrowserTab {
+  tab = office.cal.open_tab("/permits/{number}")
+  tab.click("Submit a set")
+  tab.type("Name of the set", "Permit set")
+  tab.type("Description of the change", "Issued for permit.")
+  tab
+}
+
+test "a contractor pastes a set's rows, and it's saved once whatever the network does"
+    with test_tabs {
+  play(() => {
+    office = open_office()
+    number = office.issue()
+    tab = open_set_form(office, number)
+    tab.paste(
+      each(paste_box, "Row 1 sheet number"),
+      "a-101\t0\tFloor plan\n\nS-201\t0\tFraming plan\nE-101\t0\tPower\tTwo panels\n",
+    )
+    attach(tab, "plans.pdf")
+    tab.set_network(each(:ok, :lost_reply(1)))
+    tab.click("Submit for review")
+    wait(45s)
+    expect tab.count(css("dialog")) == 0
+    expect tab.texts(css(".proposals tbody tr")) == [
+      "A-101 Rev 0 Floor plan Nothing",
+      "S-201 Rev 0 Framing plan Nothing",
+      "E-101 Rev 0 Power Two panels Nothing",
+    ]
+    expect tab.attribute("plans.pdf", "href") == "/drawings/{number}/2"
+    expect record_for(office.cal, number).history.size == 2
+  })
+}
+
+test "a bad row is named beside its field, and what was typed stays" with test_tabs {
+  play(() => {
+    office = open_office()
+    number = office.issue()
+    tab = open_set_form(office, number)
+    attach(tab, "plans.pdf")
+    for _ in 0..2 { tab.click("Add a row") }
+    for (at, sheet) in [(1, "E-101"), (3, "X-1"), (4, "M-101")] {
+      tab.type("Row {at} sheet number", sheet)
+      tab.type("Row {at} revision", "0")
+    }
+
+    tab.type("Row 1 title", "Power")
+    tab.press_in("Row 1 title", "enter")
+    expect tab.count(css(".field-error")) == 0
+    tab.click("Remove row 3")
+    tab.click("Submit for review")
+    expect tab.texts(css(".field-error"))
+      == ["Row 2: M-101 is new to this permit, so it needs a title."]
+    expect tab.is_focused("Row 2 title") and tab.value("Row 2 sheet number") == "M-101"
+    expect tab.value("Row 1 title") == "Power" and tab.value("Name of the set") == "Permit set"
+    expect record_for(office.cal, number).history.size == 1
+
+    tab.type("Row 2 title", "Ducts")
+    tab.click("Submit for review")
+    set = record_for(office.cal, number).sets[0]
+    expect set.rows.map(it => it.title) == ["Power", "Ducts"]
+      and set.submitted.drawing == "plans.pdf"
+  })
+}
+
+test "a returned set is resubmitted with its labels and a new file, and keeps its own"
+    with test_tabs {
+  set_time_limit(2m)
+  play(() => {
+    office = open_office()
+    number = office.issue()
+    var rows = rows_of(numbered(0, 30), "0")
+    rows[7].description = "Shows the guard."
+    office.cal.send(submitting_set(number, rows, "first.pdf"))
+    rae = office.rae.open_tab("/permits/{number}")
+    rae.click("Return Set 1")
+    rae.type("What has to change", "Not stamped.")
+    rae.click("Return it")
+
+    cal = office.cal.open_tab("/")
+    expect cal.texts(css(".worklist strong")) == ["Set 1 “Permit set” was returned"]
+    cal.click("Set 1 “Permit set” was returned, 12 Mill Lane")
+    expect cal.count(css(".proposals > li")) == 1
+    cal.click("Resubmit Set 1")
+    expect cal.value("Name of the set") == "Permit set" and cal.is_visible("30 rows")
+    expect cal.value("Description of the change") == ""
+    cal.type("Description of the change", "Now stamped.")
+    attach(cal, "second.pdf")
+    cal.click("Submit for review")
+    expect office.cal.send(Server.worklist.mine()).is_empty()
+
+    office.rae.send(Server.sets.approve(number, 2, "Complies."))
+    record = record_for(office.cal, number)
+    expect record.sets[1].rows.map(it => row(it.sheet, it.label, it.title, it.description else ""))
+      == rows
+    expect record.in_force == numbered(0, 30).map(sheet => rev(sheet, "0"))
+    cal.reload()
+    expect cal.count(css(".sheets a[href='/drawings/{number}/4']")) == 30
+    expect cal.texts(css(".other-sets > li > :first-child"))[1]
+      == "Set 1 “Permit set” Returned Issued for permit. Submitted by cal, Mar 1, 2027 first.pdf Not stamped. Returned by rae, Mar 1, 2027"
+    expect cal.attribute("first.pdf", "href") == "/drawings/{number}/2"
+    for (entry, file_name) in [(2, "first.pdf"), (4, "second.pdf")] {
+      expect office.cal.get("/drawings/{number}/{entry}").contains("%PDF-1.7 {file_name}")
+    }
+  })
+}
+
+test "a withdrawn set can be resubmitted, but without its file, and isn't a chore" with test_tabs {
+  play(() => {
+    office = open_office()
+    number = with_first_set(office)
+    office.cal.send(Server.sets.withdraw(number, 1, "Wrong file."))
+    expect office.cal.send(Server.worklist.mine()).is_empty()
+    expect not office.rae.open_tab("/permits/{number}").is_visible("Resubmit Set 1")
+    tab = office.cal.open_tab("/permits/{number}")
+    tab.click("Resubmit Set 1")
+    tab.type("Description of the change", "Sent again.")
+    tab.click("Submit for review")
+    expect record_for(office.cal, number).sets.map(it => it.submitted.drawing else "none")
+      == ["plans.pdf", "none"]
   })
 }

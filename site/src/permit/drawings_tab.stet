@@ -38,7 +38,10 @@ pub view DrawingsTab(record: Record, axis: Axis) {
   <header class="part-header">
     <h2>"Sheets"</h2>
     if record.may.submit {
-      <button on.click={@chosen = :add_sheet}><Icon name={icons.plus}/>"Add a sheet"</button>
+      <div class="row">
+        <button on.click={@chosen = :add_sheet}><Icon name={icons.plus}/>"Add a sheet"</button>
+        <button on.click={@set_task = :submit}><Icon name={icons.layers}/>"Submit a set"</button>
+      </div>
     }
   </header>
   <SheetTable record={record} on.open={@opened = value} on.choose={@chosen = value}/>

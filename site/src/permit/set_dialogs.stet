@@ -1,13 +1,16 @@
-// The dialogs in which a set is decided on or withdrawn.
+// The dialogs in which a set is submitted, decided on or withdrawn.
 import ../../../src/record/set_records { SetRecord }
 import ../../../src/records { Record }
 import ../../../src/sets
 import ./drawing_link { DrawingLink }
 import ./parts { Reasoned }
+import ./set_form { SubmitSetDialog }
 import ./set_rows { Outlook, SetRows }
 import ../dialogs { ReasonDialog }
 
 pub type SetTask =
+  | submit
+  | resubmit(SetRecord)
   | withdraw(SetRecord)
   | approve(SetRecord)
   | send_back(SetRecord)
@@ -17,6 +20,8 @@ pub view SetDialog(record: Record, chosen: SetTask, on.close) {
   live number = record.number
 
   match chosen {
+    :submit => <SubmitSetDialog number={@number} earlier={none} on.close={on.close()}/>
+    :resubmit(set) => <SubmitSetDialog number={@number} earlier={set} on.close={on.close()}/>
     :withdraw(set) => <ReasonDialog
       title="Withdraw {set.title}"
       accept="Withdraw it"
