@@ -167,7 +167,7 @@ test "a set is one entry, leaves review whole, and gives its file to each sheet"
     tab.visit("/permits/{number}/extract?entry=3")
     expect tab.texts(css(".sheets .revision-tag")) == ["Rev 0", "Rev 0", "Rev 0"]
     expect tab.count(css(".sheets a[href='/drawings/{number}/2']")) == 3
-    listed = "3 sheets: A-101 Rev 0, S-201 Rev 0, E-101 Rev 0."
+    listed = "A-101 Rev 0 S-201 Rev 0 E-101 Rev 0"
     expect tab.texts(css(".history .what"))[1..] == [
       "Set 1 “Permit set” submitted Issued for permit. plans.pdf {listed}",
       "Set 1 “Permit set” approved Complies. {listed}",
@@ -215,13 +215,20 @@ test "a set's approval raises one flag on a pass, which blocks closing until it'
     ]
 
     tab.visit("/permits/{number}?part=history&entry=8")
-    expect tab.texts(css(".history .effect"))[..5] == [
-      "3 sheets: A-101 Rev 1, S-201 Rev 1, S-202 Rev 0.",
-      "Supersedes A-101 Rev 0, S-201 Rev 0.",
+    expect tab.texts(css(".set-lines li, .history .effect"))[..7] == [
+      "A-101 Rev 1 Supersedes Rev 0",
+      "S-201 Rev 1 Supersedes Rev 0",
+      "S-202 Rev 0",
       "Flags the Framing pass in entry 4, for A-101, S-201.",
-      "3 sheets: A-101 Rev 1, S-201 Rev 1, S-202 Rev 0.",
-      "S-201 Rev 1: Adds a header",
+      "A-101 Rev 1",
+      "S-201 Rev 1 Adds a header",
+      "S-202 Rev 0",
     ]
+
+    tab.visit("/permits/{number}")
+    tab.click("S-202")
+    expect tab.texts(css(".drawer .summary, .drawer .set-lines"))
+      == ["Set 2 “Kitchen” approved", "S-202 Rev 0", "Set 2 “Kitchen” submitted", "S-202 Rev 0"]
 
     tab.visit("/permits/{number}?part=inspections")
     expect tab.texts(css(".flags strong, .flagged-sheets li")) == [
@@ -257,8 +264,8 @@ test "a set is rescinded whole only while all of it is in force, and each sheet 
     ]
     expect record.history[7].corrected_in == 11
     expect record.history[10].summary == "Approval of Set 2 “Kitchen” rescinded"
-    expect record.history[10].effects[1..3]
-      == ["Back in force: A-101 Rev 0, S-201 Rev 0.", "Nothing in force for S-202."]
+    expect record.history[10].set_lines.map(it => it.effect else "")
+      == ["Back to Rev 0", "Back to Rev 0", "None in force"]
     expect refusal(office.cal, submitting(number, "A-101", "1"))
       == "A-101 Rev 1 has been approved before. Use a new label."
     expect refusal(office.rae, Server.sets.rescind(number, 1, "Wrong site.")) is none
@@ -426,5 +433,33 @@ test "a withdrawn set can be resubmitted, but without its file, and isn't a chor
     tab.click("Submit for review")
     expect record_for(office.cal, number).sets.map(it => it.submitted.drawing else "none")
       == ["plans.pdf", "none"]
+  })
+}
+
+test "thirty rows fit a phone, in the form, the card, the approval and the history" with test_tabs {
+  set_time_limit(2m)
+  play(() => {
+    office = open_office()
+    number = office.issue()
+    cal = open_set_form(office, number)
+    cal.resize(390, 800)
+    cal.paste(
+      paste_box,
+      numbered(0, 30).map(it => "FP{it}.10B\tAB12\t{"W".repeat(120)}").join("\n"),
+    )
+    expect not cal.overflows_horizontally(css("dialog"))
+    cal.click("Submit for review")
+
+    rae = office.rae.open_tab("/permits/{number}")
+    rae.resize(390, 800)
+    rae.click("30 sheets in Set 1")
+    expect rae.count(css(".set-rows tbody tr")) == 30
+    expect not rae.overflows_horizontally(css("html"))
+      and not rae.overflows_horizontally(css(".set-rows"))
+    rae.click("Approve Set 1")
+    expect not rae.overflows_horizontally(css("dialog .set-rows"))
+    rae.click("Approve it")
+    rae.visit("/permits/{number}?part=history")
+    expect rae.count(css(".set-lines li")) == 60 and not rae.overflows_horizontally(css("html"))
   })
 }

@@ -1,10 +1,13 @@
 // A permit's history, in words.
 import /share/sheet_revision { SheetRevision }
-import ../model/entry { Act, Contractor, Details, Entry, EntryNumber, FlagId, Row, SetNumber }
+import ../model/entry { Act, Contractor, Details, Entry, EntryNumber, FlagId, SetNumber }
 import ../model/permit { Permit, set_title }
 import ./stamp { Stamp, stamp_of }
 
 pub type Topic = permit | drawings | inspections
+
+// One of a set's sheets, with its own description or what the entry did to it.
+pub data SetLine { id: SheetRevision, description: Text? = none, effect: Text? = none }
 
 pub data HistoryLine {
   stamp: Stamp,
@@ -12,7 +15,7 @@ pub data HistoryLine {
   summary: Text,
   effects: List<Text>,
   sheets: List<Text>,    // the sheets that it's about
-  described: List<Row>,  // a set's rows that have a description of their own
+  set_lines: List<SetLine>,
   corrected_in: Int? = none,
 }
 
@@ -27,11 +30,7 @@ pub fn lines_of(entries: [Entry]) -> List<HistoryLine> {
       summary: summary_of(standing, act),
       effects: effects_of(standing, act),
       sheets: sheets_of(standing, act),
-      described: if act is :set_submitted(_, rows) {
-        rows.filter(it => it.description is not none)
-      } else {
-        []
-      },
+      set_lines: set_lines_of(standing, act),
     })
 
     if entry_corrected_by(standing, act) is some(mistake) {
@@ -92,10 +91,7 @@ fn effects_of(before: Permit, act: Act) -> List<Text> {
     :approved(id) => supersession(before, id) + flags_raised(before, id.sheet)
     :rescinded(id) =>
       origin(before, id) + [restoration(before, id)] + flags_raised(before, id.sheet)
-    :set_submitted(_, rows) => [listing(rows.map(it => it.id))]
-    :set_withdrawn(set) | :set_returned(set) => [listing(ids_of(before, set))]
-    :set_approved(set) | :set_rescinded(set) =>
-      [listing(ids_of(before, set))] + set_effects(before, act)
+    :set_approved(_) | :set_rescinded(_) => flags_raised_by_set(before, act)
     :inspected(_, _, checked) => ["Checked against {checked.map(it => it.name()).join(", ")}."]
     :flag_cleared(id) => [
       "It was raised when {flagged_sheets(before, id).join(", ")} changed, in entry {id.raised_in}.",
@@ -148,32 +144,27 @@ fn ids_of(before: Permit, set: SetNumber) -> List<SheetRevision> {
   before.revisions_of(set).map(it => it.id)
 }
 
-fn listing(ids: [SheetRevision]) -> Text {
-  "{ids.size} sheets: {ids.map(it => it.name()).join(", ")}."
+fn set_lines_of(before: Permit, act: Act) -> List<SetLine> {
+  match act {
+    :set_submitted(_, rows) => rows.map(it => SetLine { id: it.id, description: it.description })
+    :set_withdrawn(set) | :set_returned(set) => ids_of(before, set).map(id => SetLine { id })
+    :set_approved(set) => ids_of(before, set).map(id => SetLine {
+      id,
+      effect: before.in_force.get(id.sheet).map(label => "Supersedes Rev {label}"),
+    })
+    :set_rescinded(set) => ids_of(before, set).map(id => SetLine {
+      id,
+      effect: before.approved_before(id).map(label => "Back to Rev {label}") else "None in force",
+    })
+    else => []
+  }
 }
 
-fn set_effects(before: Permit, act: Act) -> List<Text> {
-  changes = before.changes_by(act)
-  groups: List<(Str, List<Text>)> = if act is :set_approved(_) {
-    [("Supersedes", changes.filter_map(it => it.was.map(label => "{it.sheet} Rev {label}")))]
-  } else {
-    [
-      ("Back in force:", changes.filter_map(it => it.now.map(label => "{it.sheet} Rev {label}"))),
-      ("Nothing in force for", changes.filter(it => it.now is none).map(it => it.sheet)),
-    ]
-  }
-
-  var effects = List<Text>()
-  for (lead, names) in groups {
-    if not names.is_empty() { effects.push("{lead} {names.join(", ")}.") }
-  }
-
-  for flag in before.flags_for(changes) {
+fn flags_raised_by_set(before: Permit, act: Act) -> List<Text> {
+  before.flags_for(before.changes_by(act)).map(flag => {
     (pass, sheets) = (flag.id.inspection, flag.changes.map(it => it.sheet).join(", "))
-    effects.push("Flags the {before.kind_of(pass).title} pass in entry {pass}, for {sheets}.")
-  }
-
-  effects
+    "Flags the {before.kind_of(pass).title} pass in entry {pass}, for {sheets}."
+  })
 }
 
 fn flagged_sheets(before: Permit, id: FlagId) -> List<Text> {

@@ -36,7 +36,7 @@ pub view HistoryTab(number: Str, lines: [HistoryLine]) {
   <HistoryList number={number} lines={@shown}/>
 }
 
-// With a `sheet`, the descriptions of a set's other sheets are left out.
+// With a `sheet`, a set's other sheets are left out.
 pub view HistoryList(number: Str, lines: [HistoryLine], sheet: Str? = none) {
   <ol class="history">
     for line in lines key line.stamp.entry {
@@ -68,13 +68,18 @@ view HistoryRow(number: Str, line: HistoryLine, sheet: Str?) {
       </p>
       <p class="reason">{@stamp.reason}</p>
       <DrawingLink number={number} submitted={@stamp}/>
+      if not line.set_lines.is_empty() {
+        <ul class="set-lines">
+          for it in line.set_lines if sheet is none or sheet == it.id.sheet key it.id.sheet {
+            <li class.is-described={it.description is not none}>
+              <span class="sheet-number">{it.id.name()}</span>
+              if (it.description else it.effect) is some(text) { <small class="reason">{text}</small> }
+            </li>
+          }
+        </ul>
+      }
       for i, effect in line.effects key i {
         <p class="effect"><Icon name={icons.corner_down_right}/>{effect}</p>
-      }
-      for row in line.described if sheet is none or sheet == row.id.sheet key row.id.sheet {
-        <p class="effect reason">
-          <Icon name={icons.corner_down_right}/>"{row.id.name()}: {row.description else ""}"
-        </p>
       }
     </div>
     <p class="who">{@stamp.name} <small class="role">{@stamp.role.name}</small></p>
