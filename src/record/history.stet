@@ -14,7 +14,7 @@ pub data HistoryLine {
   topic: Topic,
   summary: Text,
   effects: List<Text>,
-  sheets: List<Text>,    // the sheets that it's about
+  sheets: List<Text>,  // the sheets that it's about
   set_lines: List<SetLine>,
   corrected_in: Int? = none,
 }

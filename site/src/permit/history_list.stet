@@ -73,7 +73,9 @@ view HistoryRow(number: Str, line: HistoryLine, sheet: Str?) {
           for it in line.set_lines if sheet is none or sheet == it.id.sheet key it.id.sheet {
             <li class.is-described={it.description is not none}>
               <span class="sheet-number">{it.id.name()}</span>
-              if (it.description else it.effect) is some(text) { <small class="reason">{text}</small> }
+              if (it.description else it.effect) is some(text) {
+                <small class="reason">{text}</small>
+              }
             </li>
           }
         </ul>

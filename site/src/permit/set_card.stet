@@ -78,6 +78,12 @@ view SetButtons(record: Record, set: SetRecord, on.choose: SetTask) {
   } else if set.status is :waiting and record.may.submit {
     <button aria-label="Withdraw {@name}" on.click={on.choose(:withdraw(set))}>"Withdraw"</button>
   } else if set.status is :returned | :withdrawn and record.may.submit {
-    <button class.primary={set.is_setback} aria-label="Resubmit {@name}" on.click={on.choose(:resubmit(set))}>"Resubmit"</button>
+    <button
+      class.primary={set.is_setback}
+      aria-label="Resubmit {@name}"
+      on.click={on.choose(:resubmit(set))}
+    >
+      "Resubmit"
+    </button>
   }
 }
