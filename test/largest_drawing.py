@@ -1,6 +1,7 @@
 #!/usr/bin/env python3
 """Sends the largest drawing allowed to the built server, and one that's a byte larger. After a kill
-and a restart, the first has to come back whole, and the second has to have left no entry."""
+and a restart, the first has to come back whole, and the second has to have left no entry. Then sends
+the largest set, without a file and with that drawing."""
 import http.client, json, os, subprocess, time, uuid
 
 LIMIT = 25_000_000
@@ -32,16 +33,47 @@ def sign_in(email):
 
 
 def submit(cookie, number, sheet, drawing):
-    arguments = dict(number=number, sheet=sheet, label="0", title="Survey", reason="New.", drawing=1)
+    arguments = dict(number=number, sheet=sheet, label="0", title="Survey", reason="New.")
+    return upload(cookie, "sheets/submit", arguments, drawing)
+
+
+def upload(cookie, export, arguments, drawing):
     boundary = uuid.uuid4().hex
     start = (
         f'--{boundary}\r\ncontent-disposition: form-data; name="arguments"\r\n\r\n'
-        f"{json.dumps(arguments)}\r\n"
+        f"{json.dumps(arguments | {'drawing': 1}, ensure_ascii=False)}\r\n"
         f'--{boundary}\r\ncontent-disposition: form-data; name="drawing"; filename="survey.pdf"\r\n'
         "content-type: application/pdf\r\n\r\n"
     )
     body = start.encode() + drawing + f"\r\n--{boundary}--\r\n".encode()
-    return post(cookie, "sheets/submit", body, f"multipart/form-data; boundary={boundary}")
+    return post(cookie, export, body, f"multipart/form-data; boundary={boundary}")
+
+
+# No letter takes more bytes than this one.
+def largest_set(number):
+    line, reason = "𠮷" * 120, "𠮷" * 2000
+    row = dict(label="AB12", title=line, description=reason)
+    rows = [row | {"sheet": f"ABCDEFGH-{i:03}"} for i in range(200)]
+    return dict(number=number, rows=rows, name=line, reason=reason)
+
+
+def try_largest_set(contractor, number, drawing):
+    arguments = largest_set(number)
+    call(contractor, "sets/submit", **arguments)
+    call(contractor, "sets/withdraw", number=number, set=1, reason="It has no file.")
+
+    reply, body = upload(contractor, "sets/submit", arguments, drawing + b"!")
+    assert reply.status == 400 and b"That file is too large." in body, (reply.status, body)
+    reply, body = upload(contractor, "sets/submit", arguments, drawing)
+    assert reply.status == 200, (reply.status, body)
+
+    call(sign_in("reviewer@wrenfield.example"), "sets/approve", number=number, set=2, reason="Yes.")
+    sheets = call(contractor, "records/show", number=number)["record"]["sheets"]
+    approved = [it["in_force"]["submitted"] for it in sheets if it["number"].startswith("ABCDEFGH")]
+    assert [it["reason"] for it in approved] == [arguments["reason"]] * 200
+    [entry] = {it["entry"] for it in approved}
+    _, saved = request("GET", f"/drawings/{number}/{entry}", None, {"cookie": contractor})
+    assert saved == drawing, "the set's drawing came back changed"
 
 
 def start_server():
@@ -83,6 +115,7 @@ def main():
         address = f"/drawings/{number}/{entry_count + 1}"
         _, saved = request("GET", address, None, {"cookie": contractor})
         assert saved == largest, "the drawing came back changed"
+        try_largest_set(contractor, number, largest)
     finally:
         server.kill()
         server.wait()
