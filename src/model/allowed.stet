@@ -49,7 +49,7 @@ pub spec fn is_allowed(standing: Permit, act: Act) -> Bool {
   }
 }
 
-spec fn may_be_submitted(standing: Permit, id: SheetRevision, title: Str) -> Bool {
+pub spec fn may_be_submitted(standing: Permit, id: SheetRevision, title: Str) -> Bool {
   revisions = standing.revisions
   if revisions.last_where(it => it.id.sheet == id.sheet) is some(latest) {
     (is_legible(title) or title == latest.title) and every it in revisions {

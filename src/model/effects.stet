@@ -58,8 +58,11 @@ spec fn only_status_changes(
 
 // The sheet goes back to the last of its other approved revisions, or to none if it has no other.
 spec fn previous_approval_returns(was: Permit, rescinded: SheetRevision, now: Permit) -> Bool {
-  label = now.in_force.get(rescinded.sheet)
-    else return every it in was.revisions { not could_return(it, rescinded) }
+  is_previous_approval(was, rescinded, now.in_force.get(rescinded.sheet))
+}
+
+spec fn is_previous_approval(was: Permit, rescinded: SheetRevision, returning: Text?) -> Bool {
+  label = returning else return every it in was.revisions { not could_return(it, rescinded) }
   any i, revision in was.revisions {
     could_return(revision, rescinded)
       and revision.id.label == label

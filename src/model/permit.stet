@@ -107,9 +107,9 @@ pub fn Permit.apply(edit self, act: Act) {
       if inspection.outcome is :passed
           and inspection.struck_in is none
           and changes_sheet(old self, act, checked.sheet) {
-        any flag in @flags {
+        any i in (old @flags).size..@flags.size {
+          flag = @flags[i]
           flag.id.inspection == inspection.id
-            and flag.id.raised_in == @entry_count
             and flag.changes.any(it => it.sheet == checked.sheet)
             and flag.cleared_in is none
         }
@@ -194,8 +194,36 @@ fn Permit.decide_set(edit self, set: SetNumber, status: RevisionStatus) {
 }
 
 fn Permit.put_in_force(edit self, changes: [SheetChange]) {
+  claim identical(self, Permit { ..old self, flags: @flags, in_force: @in_force })
+  claim are_made(changes, old @in_force, @in_force)
+  claim @flags.size >= (old @flags).size and @flags[..(old @flags).size] == old @flags
+  claim every i in (old @flags).size..@flags.size {
+    flag = @flags[i]
+    flag.id.raised_in == @entry_count + 1
+      and flag.cleared_in is none
+      and 0 < flag.changes.size <= changes.size
+      and (every it in flag.changes { changes.has(it) })
+      and any pass in @inspections {
+        pass.id == flag.id.inspection
+          and pass.is_pass()
+          and every it in flag.changes { pass.relies_on(it.sheet) }
+      }
+  }
+
+  claim every pass in @inspections {
+    every change in changes {
+      if pass.relies_on(change.sheet) {
+        any i in (old @flags).size..@flags.size {
+          @flags[i].id.inspection == pass.id and @flags[i].changes.has(change)
+        }
+      }
+    }
+  }
+
   @flags.extend(@flags_for(changes))
-  for change in changes {
+  for at, change in changes {
+    invariant are_made(changes[..at], old @in_force, @in_force)
+
     if change.now is some(label) {
       @in_force[change.sheet] = label
     } else {
@@ -204,8 +232,39 @@ fn Permit.put_in_force(edit self, changes: [SheetChange]) {
   }
 }
 
+spec fn are_made(changes: [SheetChange], was: Map<Text, Text>, now: Map<Text, Text>) -> Bool {
+  every sheet: Text {
+    (any it in changes { it.sheet == sheet and now.get(sheet) == it.now })
+      or (now.get(sheet) == was.get(sheet) and every it in changes { it.sheet != sheet })
+  }
+}
+
 // What the act would do to the drawings in force, if it were the next entry.
 pub fn Permit.changes_by(self, act: Act) -> List<SheetChange> {
+  claim every it in result {
+    changes_sheet(self, act, it.sheet) and it.was == @in_force.get(it.sheet)
+  }
+
+  claim every sheet: Text {
+    if changes_sheet(self, act, sheet) {
+      any it in result { it.sheet == sheet }
+    }
+  }
+
+  claim if has_each_sheet_once(self, act) {
+    every one in result {
+      every other in result { one.sheet != other.sheet or one.now == other.now }
+    }
+  }
+
+  claim every it in @revisions {
+    if act is :set_rescinded(set) and it.set == set {
+      any change in result {
+        change.sheet == it.id.sheet and is_previous_approval(self, it.id, change.now)
+      }
+    }
+  }
+
   match act {
     :approved(id) => [@approval_of(id)]
     :rescinded(id) => [@rescinding_of(id)]
@@ -241,6 +300,8 @@ pub fn Permit.revision(self, id: SheetRevision) -> Revision? {
 
 // The entry that submitted what a reviewer's act decides on.
 pub fn Permit.submission_for(self, act: Act) -> EntryNumber? {
+  claim result is none or act.role() is :reviewer
+
   match act {
     :approved(id) | :returned(id) | :rescinded(id) => @revision(id)?.submitted_in
     :set_approved(set) | :set_returned(set) | :set_rescinded(set) => @set(set)?.submitted_in
@@ -282,6 +343,8 @@ pub fn Permit.waiting_count(self) -> Int {
 
 // The label that comes back into force if the approval of `id` is rescinded.
 pub fn Permit.approved_before(self, id: SheetRevision) -> Text? {
+  claim is_previous_approval(self, id, result)
+
   earlier = @revisions.last_where(other => {
     other.id.sheet == id.sheet and other.id.label != id.label and other.status is :approved
   })

@@ -73,6 +73,8 @@ fn check_waiver(standing: Permit, kind: InspectionKind) {
 }
 
 fn check_new_revision(standing: Permit, id: SheetRevision, title: Str) {
+  claim succeeds == allowed.may_be_submitted(standing, id, title)
+
   for other in standing.revisions {
     if other.id == id and other.status is :approved | :rescinded {
       fail invalid("{id.name()} has been approved before. Use a new label.", field: "label")
@@ -162,6 +164,8 @@ pub fn in_row(index: Int, error: CallError) -> CallError {
 }
 
 fn check_row(standing: Permit, earlier: [Row], row: Row) {
+  claim succeeds == allowed.may_be_a_row(standing, earlier, row)
+
   check_beside(standing, earlier, row.id.sheet)
   check_new_revision(standing, row.id, row.title)
   if row.description is some(text) { check_text(text, "description") }
