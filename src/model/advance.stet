@@ -42,6 +42,17 @@ pub proof fn new_permit_is_sound(details: Details, required: List<InspectionKind
   claim is_sound(Permit { details, required })
 }
 
+// The record gives a sheet the very submission that was approved, and so its author and its file.
+pub proof fn approved_submission_is_in_force(standing: Permit, sheet: Text) {
+  require is_sound(standing)
+  claim standing.revision_in_force(sheet)?.id.label == standing.in_force.get(sheet)
+  claim if standing.revision_in_force(sheet) is some(shown) {
+    shown.id.sheet == sheet and shown.status is :approved and every it in standing.revisions {
+      if it.id == shown.id and it.status is :approved { it == shown }
+    }
+  }
+}
+
 // Nothing is in force that's still waiting, or that was returned, withdrawn or rescinded.
 spec fn builds_to_approved_drawings(standing: Permit) -> Bool {
   revisions = standing.revisions
