@@ -5,7 +5,8 @@ import server/two_worlds
 import /share/inspection_kind { InspectionKind }
 import ./account { joined, signed_in }
 import ./helpers {
-  Office, open_office, porch_for, rev, rows_of, submitting, submitting_file, submitting_set,
+  Office, open_office, porch_for, record_for, rev, rows_of, submitting, submitting_file,
+  submitting_set,
 }
 import ./main { play }
 import ./people { invited }
@@ -58,8 +59,13 @@ test "a contractor can't tell that their permit has a staff note" with scenarios
     office.put_in_force(number, "A-1", "0")
     flag = FlagId { inspection: 1, raised_in: 2 }
     _ = office.cal.post_call(Server.inspections.clear_flag(number, flag, "Trying it."))
+    drawings = Seen.of(record_for(office.cal, number).in_force)
+    _ = office.cal.post_call(
+      Server.inspections.record_result(number, drawings, :framing, :passed, ["A-1"], "Trying it.")
+    )
     office.cal.send(submitting(number, "A-1", "1"))
     office.cal.send(Server.sheets.withdraw(number, rev("A-1", "1"), "Sent by mistake.", 4))
+    office.cal.send(submitting_set(number, rows_of(["A-1", "S-1"], "1")))
   })
 }
 
