@@ -95,8 +95,7 @@ spec fn old_flags_follow(was: Permit, act: Act, now: Permit) -> Bool {
   }
 }
 
-// An entry raises at most one flag on a pass. It lists only sheets which that pass checked and the
-// entry changed, and says how each changed.
+// A new flag lists only sheets which its pass checked and this entry changed, and says how.
 spec fn new_flags_are_called_for(was: Permit, act: Act, now: Permit) -> Bool {
   every i in was.flags.size..now.flags.size {
     flag = now.flags[i]
@@ -114,6 +113,17 @@ spec fn new_flags_are_called_for(was: Permit, act: Act, now: Permit) -> Bool {
           and pass.struck_in is none
           and every change in flag.changes { pass.checked.any(it => it.sheet == change.sheet) }
       }
+  }
+}
+
+spec fn flags_each_pass_once(was: Permit, now: Permit) -> Bool {
+  (results, flags) = (was.inspections, now.flags)
+  if every i, it in results {
+    every j in 0..i { results[j].id != it.id }
+  } {
+    every i in was.flags.size..flags.size {
+      every j in was.flags.size..i { flags[j].id.inspection != flags[i].id.inspection }
+    }
   }
 }
 

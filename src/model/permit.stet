@@ -90,6 +90,7 @@ pub fn Permit.apply(edit self, act: Act) {
   claim inspections_follow(old self, act, self)
   claim old_flags_follow(old self, act, self)
   claim new_flags_are_called_for(old self, act, self)
+  claim flags_each_pass_once(old self, self)
   claim if act is :rescinded(id) { previous_approval_returns(old self, id, self) }
   claim if has_each_sheet_once(old self, act) { set_takes_effect(old self, act, self) }
 
@@ -196,6 +197,7 @@ fn Permit.decide_set(edit self, set: SetNumber, status: RevisionStatus) {
 fn Permit.put_in_force(edit self, changes: [SheetChange]) {
   claim identical(self, Permit { ..old self, flags: @flags, in_force: @in_force })
   claim are_made(changes, old @in_force, @in_force)
+  claim flags_each_pass_once(old self, self)
   claim @flags.size >= (old @flags).size and @flags[..(old @flags).size] == old @flags
   claim every i in (old @flags).size..@flags.size {
     flag = @flags[i]
