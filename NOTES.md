@@ -1,7 +1,8 @@
 # Notes
 
 ## Open questions
-There are none.
+- Should a past date list the other permits at the address? It doesn't, since today's list would let later events change a past day's page.
+- Should a contractor be told that someone else has a permit at their address? They aren't, since contractors see only their own permits. So they can still arrive not knowing of it.
 
 ## Rules that must always hold
 
@@ -40,6 +41,8 @@ Everyone but a contractor is staff, and can add a staff note. No role includes a
 - The contractor of an open permit isn't given a staff role, whether by a change of role or by a new invitation. The refusal names one such permit. Closed permits are no obstacle, and anyone can be made a contractor.
 - A permit's contractor has an account. So an invitation can't be withdrawn while its contractor holds a permit, though the account can be disabled, which ends the invitation's link.
 - A contractor can't read anything of someone else's permit, and gets the same answer for it as for one that doesn't exist. Permit numbers do count everyone's permits.
+- A permit never lists itself, a permit at a different address, or any permit twice. A contractor's list, and its count, have only permits that are theirs now.
+- Permits at one address stay separate. One's flags and inspections never affect whether another can close.
 - A contractor can't read staff notes, or find out whether there are any.
 - An unsent staff note's words appear nowhere but under that permit's Staff notes, and are never stored on the device.
 
@@ -72,14 +75,20 @@ Everyone but a contractor is staff, and can add a staff note. No role includes a
 - When a permit passes to another contractor, they see all of its history, and the former one sees none of it.
 - A name can be corrected until its invitation is accepted, by inviting the person again. A permit takes its contractor's new name when it's next amended, which needs no other change.
 
+### Other permits at an address
+- The list is under the title block of a permit as it stands today, and not on a past view or an extract. It's left out if it would be empty, and shows five until Show all is pressed.
+- Closed permits come last. Otherwise the latest date of issue comes first, and of two that were issued on one day, the higher number.
+- Only a permit's present address counts. One with no letter or digit, which an older release may have saved, names no place and matches nothing.
+
 ### Sets
 - A set has a name, which follows a sheet title's rules, a description of the change, and 2 to 200 rows. Sets are numbered from 1 on each permit.
 - A row has a sheet number, a label, a title and perhaps its own description, which otherwise is the set's. An existing sheet keeps its latest title if that's left empty.
-- Each row has to be acceptable as a single revision. No sheet appears twice, and a new sheet can't be a look-alike of an earlier row's. Otherwise nothing is saved, the message names a bad row and says why, and what was typed stays.
+- Each row has to be acceptable as a single revision. No sheet appears twice, and a new sheet can't be a look-alike of an earlier row's. Otherwise nothing is saved, the message names a bad row and says why, and what was typed stays. The message never gives a number that its row no longer has.
 - Beside a file, Stet takes 2 MB of JSON. The longest set fits in any script, as the page sends it. One that's padded out with control characters, or other `\u` escapes, can be refused as too large.
 - Pasted rows are a line each, with tabs between the cells, and go after those that are there. Spaces around a cell are dropped, and any cells past the fourth join the description. Blank lines and rows are skipped, and don't count in a row's number.
 - Submitting a set is one entry, and so is approving, returning, withdrawing or rescinding it. The history and the extract give its number, name and sheets, and each revision says which set it came in.
 - Before approving a set, the reviewer sees what each row replaces, and which passes will be flagged.
+- Approving or rescinding a set says how many sheets it has, and says so if their list has to be scrolled.
 - A set can be rescinded whole while all of its revisions are in force, and each sheet then goes back as it would singly. Its revisions can also be rescinded singly, which leaves the set approved.
 - A returned or withdrawn set offers the contractor Resubmit, which starts a new set with its name and rows, but not its description or file.
 - A waiting set is one card, and counts as one in worklists and in counts of what's waiting.
