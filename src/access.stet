@@ -34,6 +34,16 @@ pub fn State.permits_for(self, user: User) -> List<(Text, Permit)> {
   }
 }
 
+// The other permits at this one's address that the user may see, in the order of their numbers.
+pub fn State.others_at_address(self, user: User, number: Str) -> List<(Text, Permit)> {
+  role = role_of(user)
+  address = @visible_permit(user.id, role, number).details.address
+  key = addresses.key_of(address) else return []
+  @permits.all_with_key(it => it.address, key).to_list().filter(((other, saved)) => {
+    other != number and (role != :contractor or saved.details.contractor.id == user.id)
+  })
+}
+
 // Oldest first. Each entry is fetched by its number, since a proof can't follow a walk's order.
 pub fn State.history_for(self, user: User, number: Str) -> List<Entry> {
   claim succeeds == @is_visible_to(user, number)

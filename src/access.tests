@@ -10,13 +10,14 @@ import ./helpers {
 }
 import ./main { play }
 import ./people { invited }
-import ./permits
+import ./permits { Particulars }
 import ./sets
 import ./sheets
 import ./model/entry { FlagId }
 import ./notes
 import ./records
 import ./roles { Role }
+import ./same_address
 import ./inspections
 
 // This fails if a user can see or change what's another's, or use what's only for staff. It finds
@@ -69,7 +70,7 @@ test "a contractor can't tell that their permit has a staff note" with scenarios
   })
 }
 
-test "a contractor can't tell that another has a permit" with scenarios {
+test "a contractor can't tell that another has a permit, even at the same address" with scenarios {
   set_time_limit(5m)
   two_worlds.run(play, worlds => {
     (office, (dee, dee_id)) = (open_office(), invited("dee"))
@@ -82,6 +83,10 @@ test "a contractor can't tell that another has a permit" with scenarios {
     )
 
     _ = dee.post_call(Server.records.show("BP-2027-0002"))
+    for number in ["BP-2027-0001", "BP-2027-0002"] {
+      _ = dee.post_call(Server.same_address.others(number))
+    }
+
     _ = dee.post_call(submitting("BP-2027-0002", "A-1", "0"))
     _ = dee.post_call(submitting_set("BP-2027-0002", rows_of(["A-1", "S-1"], "0")))
   })
@@ -112,6 +117,7 @@ fn set_up_users(name: Str) -> Customer {
   start_job(office, name)
   finish_job(office)
   submit_sets(office, name)
+  share_an_address(office, name)
   Customer {
     people: [user],
     staff: [copy admin, copy clerk, reviewer, inspector],  // They may see every user's data.
@@ -154,6 +160,12 @@ fn submit_sets(office: Office, name: Str) {
     office.cal.send(submitting_set(number, rows_of(["A-1", "S-1"], label), "{name}.pdf"))
     deciding.0.send(deciding.1)
   }
+}
+
+// Both users have permits at this address.
+fn share_an_address(office: Office, name: Str) {
+  _ = office.issue_with(Particulars { ..porch_for(office.cal_id), work: "Roof for {name}" })
+  _ = office.cal.send(Server.same_address.others(office.issue()))
 }
 
 fn finish_job(office: Office) {

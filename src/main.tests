@@ -5,7 +5,8 @@ import server/scenarios { TestClient, anonymous, checkpoint }
 import ./account { joined }  // so that stet eval has it
 import ./account { mailed_code, signed_in }
 import ./helpers {
-  field_errors, needs_a_letter, record_for, refusal, rev, submitting, submitting_set,
+  field_errors, needs_a_letter, open_office, porch_for, record_for, refusal, rev, submitting,
+  submitting_set,
 }
 import ./inspections
 import ./notes
@@ -14,6 +15,7 @@ import ./permits
 import ./records
 import ./register
 import ./reset
+import ./same_address
 import ./sets { TypedRow }
 import ./sheets
 
@@ -165,5 +167,15 @@ test "a register from before sets opens with every entry, flag and past day as i
     }
 
     expect record_for(admin, number).obstacles == ["Still to pass: Insulation, Final building."]
+  })
+}
+
+test "a permit that an older release saved is listed at its address" with scenarios {
+  play_on_saved(flagged_register, () => {
+    (_, office) = (returning("admin"), open_office())
+    number = office.issue_with(porch_for(office.cal_id, "7 cider mill road"))
+    lines = office.ian.send(Server.same_address.others(number))
+    expect lines.map(it => "{it.number} {it.contractor} {it.issued} {it.status.name}")
+      == ["DEMO-2026-0001 Marisol Vega 2026-08-27 closed"]
   })
 }

@@ -60,7 +60,7 @@ fn PermitRow.new(number: Str, saved: Permit) -> PermitRow {
   }
 }
 
-fn status_of(saved: Permit) -> Status {
+pub fn status_of(saved: Permit) -> Status {
   if saved.is_closed() { :closed } else if saved.is_ready_to_close() { :ready } else { :open }
 }
 

@@ -11,6 +11,7 @@ import ./permits
 import ./records
 import ./register
 import ./reset
+import ./same_address
 import ./samples
 import ./sets
 import ./sheets
@@ -34,6 +35,7 @@ pub fn add(edit router: backend.Router) {
   records.add_routes(edit router)
   register.add_routes(edit router)
   reset.add_routes(edit router)
+  same_address.add_routes(edit router)
   samples.add_routes(edit router)
   worklist.add_routes(edit router)
 

@@ -14,6 +14,7 @@ import server/saved_state { Tx }
 import server/store
 import /share/inspection_kind { InspectionKind }
 import ./calendar
+import ./model/addresses
 import ./model/advance { advance, is_sound }
 import ./model/allowed
 import ./model/entry { Act, Author, Details, Entry, EntryNumber }
@@ -28,11 +29,12 @@ pub type UserName = Text
 
 pub data Note { at: Moment, author: Author, text: Reason }
 
-pub data PermitIndexes { contractor: store.Index<Text> }
+pub data PermitIndexes { contractor: store.Index<Text>, address: store.Index<Text> }
 
 pub PermitIndexes is store.Indexes<Text, Permit> {
   fn add_keys(edit self, _number: Text, saved: Permit) {
     @contractor.add(saved.details.contractor.id)
+    if addresses.key_of(saved.details.address) is some(key) { @address.add(key) }
   }
 }
 
