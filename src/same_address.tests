@@ -1,10 +1,11 @@
 import calls { Edit, Seen }
 import tasks
+import test_tabs { BrowserTab, css }
 import server/scenarios { TestClient, day, kill, move_clock, start, wait }
 import ./helpers { Office, open_office, porch_for, record_for, refusal, rev }
 import ./main { play }
 import ./people { invited }
-import ./permits
+import ./permits { Particulars }
 import ./same_address
 
 with scenarios
@@ -83,6 +84,145 @@ test "someone else's permit gives a contractor the same refusal as one that does
       expect refusal(dee, Server.same_address.others(number))
         == "There's no such permit in your register."
     }
+  })
+}
+
+// ## On the page
+
+const heading = css(".other-permits h2")
+
+fn lines_on(tab: BrowserTab) -> List<Text> { tab.texts(css(".other-permits li")) }
+
+fn numbers_on(tab: BrowserTab) -> List<Text> { tab.texts(css(".other-permits li a")) }
+
+fn has_no_list(tab: BrowserTab) -> Bool { not tab.screen().contains("Other permits") }
+
+test "staff see a second permit at an address from the first, and can follow it" with test_tabs {
+  play(() => {
+    (office, (_, dee_id)) = (open_office(), invited("dee"))
+    porch = office.issue()
+    expect has_no_list(office.tess.open_tab("/permits/{porch}"))
+    wait(day)
+    roof =
+      office.issue_with(Particulars { ..porch_for(dee_id, "12  MILL lane."), work: "New roof" })
+    for reader in [copy office.tess, copy office.rae, copy office.ian] {
+      tab = reader.open_tab("/permits/{porch}")
+      expect tab.texts(heading) == ["Other permits at this address (1)"]
+      expect lines_on(tab) == ["{roof} New roof dee · Issued Mar 2, 2027 Open"]
+      tab.click(roof)
+      expect tab.address() == "/permits/{roof}"
+      expect lines_on(tab) == ["{porch} New porch cal · Issued Mar 1, 2027 Open"]
+    }
+
+    for (number, other) in [(copy porch, copy roof), (roof, porch)] {
+      expect record_for(office.tess, number).history.size == 1
+      extract = office.tess.open_tab("/permits/{number}/extract")
+      expect has_no_list(extract) and not extract.screen().contains(other)
+    }
+  })
+}
+
+test "closed permits come last, and one's flag doesn't keep another open" with test_tabs {
+  play(() => {
+    office = open_office()
+    [p, q, r, s] = List.filled_by(4, _ => {
+      wait(day)
+      office.issue()
+    }) else panic("there are four")
+
+    for number in [copy p, copy r, copy s] { make_ready(office, number) }
+    close(office, r)
+    office.put_in_force(s, "A-1", "1")
+
+    tab = office.tess.open_tab("/permits/{q}")
+    shown = css(".other-permits a, .other-permits .status")
+    expect tab.texts(shown).join(", ") == "{s}, Open, {p}, Ready to close, {r}, Closed"
+    reopen(office, r)
+    wait(5s)
+    expect tab.texts(shown).join(", ") == "{s}, Open, {r}, Ready to close, {p}, Ready to close"
+
+    expect record_for(office.tess, s).obstacles == ["1 flag is still open."]
+    close(office, p)
+    expect record_for(office.tess, p).closed is not none
+  })
+}
+
+test "five are shown until the reader asks for all" with test_tabs {
+  play(() => {
+    office = open_office()
+    var numbers = List.filled_by(6, _ => office.issue())
+    for number in numbers {
+      tab = office.tess.open_tab("/permits/{number}")
+      expect numbers_on(tab).size == 5 and not tab.is_visible("Show all")
+      tab.close()
+    }
+
+    numbers.push(office.issue())
+    tab = office.tess.open_tab("/permits/{numbers[0]}")
+    expect tab.texts(heading) == ["Other permits at this address (6)"]
+    expect numbers_on(tab) == numbers[2..].reversed()
+    tab.click("Show all")
+    expect numbers_on(tab) == numbers[1..].reversed()
+    expect tab.is_focused(numbers[1]) and not tab.is_visible("Show all")
+    tab.click(numbers[1])
+    expect numbers_on(tab).size == 5 and tab.is_visible("Show all")
+  })
+}
+
+test "an amended address counts, and the one that it replaced doesn't" with test_tabs {
+  play(() => {
+    office = open_office()
+    (p, q, r) = (office.issue(), office.issue(), issue_at(office, "21 Mill Lane"))
+    change = Edit.of(porch_for(office.cal_id), porch_for(office.cal_id, "21 Mill Lane"))
+    _ = office.tess.send(Server.permits.amend(q, change, "Digits swapped."))
+    expect has_no_list(office.tess.open_tab("/permits/{p}"))
+    expect numbers_on(office.tess.open_tab("/permits/{q}")) == [copy r]
+    expect numbers_on(office.tess.open_tab("/permits/{r}")) == [copy q]
+  })
+}
+
+test "a contractor's list and its count have just the permits that are theirs now" with test_tabs {
+  play(() => {
+    (office, (dee, dee_id)) = (open_office(), invited("dee"))
+    (first, second) = (office.issue(), office.issue())
+    expect numbers_on(office.cal.open_tab("/permits/{second}")) == [copy first]
+    dees = office.issue_with(porch_for(dee_id))
+    expect has_no_list(dee.open_tab("/permits/{dees}"))
+
+    tab = office.cal.open_tab("/permits/{first}")
+    expect tab.texts(heading) == ["Other permits at this address (1)"]
+    expect numbers_on(tab) == [copy second] and not tab.received_text().contains(dees)
+    office.pass_on(second, dee_id)
+    wait(5s)
+    expect has_no_list(tab)
+    expect numbers_on(dee.open_tab("/permits/{dees}")) == [copy second]
+  })
+}
+
+test "a past view has no list, so a later permit doesn't change it" with test_tabs {
+  play(() => {
+    office = open_office()
+    first = office.issue()
+    wait(day)
+    second = office.issue()
+    for query in ["day=2027-03-01", "entry=1"] {
+      tab = office.ian.open_tab("/permits/{first}?{query}")
+      expect has_no_list(tab)
+      tab.click("Back to today")
+      expect numbers_on(tab) == [copy second]
+    }
+  })
+}
+
+test "the longest lines fit a phone" with test_tabs {
+  play(() => {
+    (office, (_, id)) = (open_office(), invited("w".repeat(60)))
+    number = office.issue()
+    _ = office.issue_with(Particulars { ..porch_for(id), work: "W".repeat(120) })
+    tab = office.ian.open_tab("/permits/{number}")
+    tab.resize(390, 800)
+    expect not tab.overflows_horizontally(css(".other-permits"))
+      and not tab.overflows_horizontally(css("html"))
   })
 }
 

@@ -6,14 +6,9 @@ import ../../src/register { PermitRow, Status }
 import ../../src/samples
 import ../../src/worklist
 import ./layout { Shell }
+import ./permit_status { PermitStatus, status_title }
 import ./sample_offer { SampleOffer }
 import ./worklist_cards { WorklistCards }
-
-table status_title(status: Status) -> Str {
-  :open   => "Open"
-  :ready  => "Ready to close"
-  :closed => "Closed"
-}
 
 view RegisterScreen(
   edit search: Text = "",
@@ -110,12 +105,6 @@ view PermitCell(row: PermitRow, field: Str) {
         <span class="badge warning">{row.open_flags.with_noun("flag", "flags")}</span>
       }
     </div>
-    else => <span
-      class="status"
-      class.primary={row.status is :open}
-      class.success={row.status is :ready}
-    >
-      {status_title(row.status)}
-    </span>
+    else => <PermitStatus status={row.status}/>
   }
 }

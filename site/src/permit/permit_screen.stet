@@ -2,6 +2,7 @@
 import time { Date }
 import widgets/tabs
 import ../../../src/records { Record }
+import ../../../src/same_address
 import ../layout { Shell }
 import ./close_out { CloseOut }
 import ./date_bar { DateBar }
@@ -9,6 +10,7 @@ import ./drawings_tab { DrawingsTab }
 import ./history_list { HistoryTab }
 import ./inspections_tab { InspectionsTab }
 import ./notes_tab { NotesTab }
+import ./other_permits { OtherPermits }
 import ./parts { waiting_names }
 import ./title_block { TitleBlock }
 
@@ -26,6 +28,7 @@ view PermitScreen(
   edit entry: Int? = none,
 ) at "/permits/{number}" in Shell {
   live page = await Server.records.show(number, @day, @entry)
+  live others = await Server.same_address.others(number)
   live parts = Part.all.filter(it => it is not :notes or @page.may_see_notes)
   live shown_part = if @parts.has(@part) { @part } else { :drawings }
 
@@ -33,6 +36,8 @@ view PermitScreen(
   <DateBar page={@page} day={@day} on.choose={(@day, @entry) = (value, none)}/>
   if @page.record is some(record) {
     <TitleBlock record={record}><CloseOut record={record}/></TitleBlock>
+    // The list is today's, and nothing that happens later may change a past day.
+    if @page.viewpoint is :present { <OtherPermits others={@others}/> }
     <tabs.Tabs
       id="parts"
       aria-label="Parts of the record"
