@@ -7,13 +7,13 @@ A new sheet is refused if its number reads the same as one that the permit has, 
 ## Starting it
     ADMIN_EMAIL=you@example.com ADMIN_PASSWORD=… stet run --watch
 
-That needs Node 22.15 or later, and prints any mail in place of sending it. Open http://127.0.0.1:8081 and sign in. The admin can then invite the department's staff under People, or load a sample town into the empty register. That has six permits, and these accounts, with a password that the admin chooses:
+That needs Node 22.15 or later, and prints any mail in place of sending it. Open http://127.0.0.1:8081 and sign in. The admin can then invite the department's staff under People, or load a sample town into the empty register. That has seven permits, and these accounts, with a password that the admin chooses:
 
 | Account | Role | Something to try |
 |-|-|-|
 | technician@wrenfield.example | Technician | Step back through 42 Larkspur Lane, and close 118 Main Street |
 | reviewer@wrenfield.example | Reviewer | Approve S-201 Rev 1, and see what it flags. Return the set at 9 Meetinghouse Hill |
-| inspector@wrenfield.example | Inspector | Clear the flags at 42 Larkspur Lane |
+| inspector@wrenfield.example | Inspector | Clear the flags at 42 Larkspur Lane, and open the other permit there |
 | dunmore@wrenfield.example, vega@wrenfield.example | Contractors | Resubmit a drawing, or submit a set |
 
 Samples can't be removed, so load them only into a trial register. Anyone can join as a contractor, and sees nothing until a permit is issued to them. An admin can't act on a permit, but can give any role to another account, and can demote or disable any other admin. The town's name and time zone are in share/town.stet.

@@ -41,6 +41,7 @@ test "each row counts its sheets, revisions, passes and flags, and can be filter
     tab = sample_user("technician").open_tab("/")
     expect tab.texts(css("tbody .row, tbody .status")).chunks(3).map(cells => cells.join(" | "))
       == [
+        "1 in force | 1 of 1 passed | Closed",
         "0 in force 1 waiting | 0 of 3 passed | Open",
         "3 in force | 1 of 4 passed | Open",
         "2 in force | 1 of 3 passed | Open",
@@ -50,6 +51,6 @@ test "each row counts its sheets, revisions, passes and flags, and can be filter
       ]
 
     tab.visit("/?filter=status:ready,status:closed")
-    expect tab.texts(css(first_column)) == ["DEMO-2026-0002", "DEMO-2026-0001"]
+    expect tab.texts(css(first_column)) == ["DEMO-2027-0004", "DEMO-2026-0002", "DEMO-2026-0001"]
   })
 }

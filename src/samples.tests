@@ -22,15 +22,25 @@ test "the admin loads the sample town, once, and its people can sign in" with te
     tab = admin.open_tab("/")
     tab.type("A password for the sample accounts", "a-password")
     tab.click("Load the sample town")
-    expect tab.count(css("tbody .permit-number")) == 6
+    expect tab.count(css("tbody .permit-number")) == 7
     expect not tab.is_visible("Load the sample town")
     expect refusal(admin, Server.samples.load("a-password"))
       == "The sample town can only be loaded into an empty register."
 
     expect sample_user("dunmore").open_tab("/").texts(css("tbody .permit-number"))
-      == ["DEMO-2027-0003", "DEMO-2027-0001", larkspur_lane]
+      == ["DEMO-2027-0004", "DEMO-2027-0003", "DEMO-2027-0001", larkspur_lane]
     lines = record_for(sample_user("reviewer"), larkspur_lane).history
     expect lines.is_sorted_by(line => line.stamp.at)
+  })
+}
+
+test "Carl has a second, closed permit at 42 Larkspur Lane" with test_tabs {
+  play(() => {
+    load_samples()
+    tab = sample_user("dunmore").open_tab("/permits/{larkspur_lane}")
+    expect tab.texts(css(".other-permits li")) == [
+      "DEMO-2027-0004 Water heater replaced and moved Carl Dunmore · Issued Feb 25, 2027 Closed",
+    ]
   })
 }
 

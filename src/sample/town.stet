@@ -8,7 +8,7 @@ import ./job { Cast, Job, Site }
 // In the order that they were issued.
 pub fn samples(first: Cast, other_contractor: Author, today: Date) -> List<Sample> {
   // With a claim to go by, the proof of `State.rules` doesn't work through every sample's history.
-  claim if succeeds { result.size == 6 }
+  claim if succeeds { result.size == 7 }
 
   second = Cast { ..first, contractor: other_contractor }
   jobs = [
@@ -18,6 +18,7 @@ pub fn samples(first: Cast, other_contractor: Author, today: Date) -> List<Sampl
     deck(first, today),
     basement(second, today),
     porch(first, today),
+    water_heater(first, today),
   ]
 
   jobs.map(job => job.finish())
@@ -212,5 +213,22 @@ fn porch(cast: Cast, today: Date) -> Job {
     ("A-501", "Guard and stair details"),
     ("S-101", "Footings and framing"),
   ])
+  job
+}
+
+// A quick job at the addition's address, already closed.
+fn water_heater(cast: Cast, today: Date) -> Job {
+  site = Site {
+    address: "42 Larkspur Lane",
+    work: "Water heater replaced and moved",
+    owner: "Nadia Haddad",
+  }
+
+  var job = Job(cast, today, 2, site, [:plumbing])
+  job.submit_each([("P-101", "Heater and piping")])
+  job.approve()
+  job.go_to(1)
+  job.inspect(:plumbing, :passed, ["P-101"], "Relief valve and pan are piped as drawn.")
+  job.record(:closed, "Every inspection has passed.")
   job
 }
