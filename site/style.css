@@ -108,6 +108,9 @@ fieldset[name=code] { display: contents }
 .set-rows :is(th, td):first-child { width: 9rem }
 .set-rows .sheet-number > span { white-space: nowrap }
 dialog .set-rows { max-height: 38vh; overflow-y: auto }
+/* The dialog opens scrolled to its Reason, which can be far below this. */
+.sheet-count { position: sticky; top: -1.5rem; z-index: 3; margin-block: -0.3rem -1rem; padding-block: 0.3rem; background: var(--popover); font-weight: 600 }
+.goes-on { display: flex; align-items: center; justify-content: center; gap: 0.3rem; margin: 0; padding: 0.3rem; border-block-start: 1px solid var(--border); background: var(--muted); font-size: 0.9em }
 .would-flag { margin: 0.25rem 0 0; padding-inline-start: 1.1rem }
 .would-flag > li { margin: 0 }
 @media (width < 30rem) { .set-rows :is(th, td):first-child { width: 4.5rem } }

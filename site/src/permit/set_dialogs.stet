@@ -1,5 +1,7 @@
 // The dialogs in which a set is submitted, decided on or withdrawn.
-import ../../../src/record/set_records { SetRecord }
+import icons { Icon }
+import page
+import ../../../src/record/set_records { RowRecord, SetRecord }
 import ../../../src/records { Record }
 import ../../../src/sets
 import ./drawing_link { DrawingLink }
@@ -73,7 +75,7 @@ view Consequences(record: Record, set_number: Int, outlook: Outlook) {
   set = record.sets.get(set_number - 1) else return
 
   if (if outlook is :replacing { set.status is :waiting } else { set.is_all_in_force }) {
-    <SetRows rows={set.rows} label="What changes on each sheet" outlook={outlook}/>
+    <CountedRows rows={set.rows} outlook={outlook}/>
     if set.would_flag.is_empty() {
       <p class="muted">"No passed inspection will be flagged."</p>
     } else {
@@ -87,4 +89,23 @@ view Consequences(record: Record, set_number: Int, outlook: Outlook) {
       </div>
     }
   }
+}
+
+// The list scrolls by itself, and a phone draws no scroll bar to say so.
+view CountedRows(rows: List<RowRecord>, outlook: Outlook) {
+  var goes_on = false
+
+  task measure {
+    await page.watch_rect("dialog .set-rows table", table => {
+      @goes_on = (table?.height else 0.0) > (page.rect("dialog .set-rows")?.height else 0.0)
+    })
+  }
+
+  <p class="sheet-count">"This set has {rows.size} sheets."</p>
+  <div>
+    <SetRows rows={rows} label="What changes on each sheet" outlook={outlook}/>
+    if @goes_on {
+      <p class="goes-on"><Icon name={icons.chevrons_down}/>"Scroll the list to see all {rows.size}."</p>
+    }
+  </div>
 }
