@@ -83,7 +83,7 @@ Everyone but a contractor is staff, and can add a staff note. No role includes a
 ### Sets
 - A set has a name, which follows a sheet title's rules, a description of the change, and 2 to 200 rows. Sets are numbered from 1 on each permit.
 - A row has a sheet number, a label, a title and perhaps its own description, which otherwise is the set's. An existing sheet keeps its latest title if that's left empty.
-- Each row has to be acceptable as a single revision. No sheet appears twice, and a new sheet can't be a look-alike of an earlier row's. Otherwise nothing is saved, the message names a bad row and says why, and what was typed stays. The message never gives a number that its row no longer has.
+- Each row has to be acceptable as a single revision. No sheet appears twice, and a new sheet can't be a look-alike of an earlier row's. Otherwise nothing is saved, the message names a bad row and says why, and what was typed stays. If an earlier row is then removed, the message goes until the set is next submitted.
 - Beside a file, Stet takes 2 MB of JSON. The longest set fits in any script, as the page sends it. One that's padded out with control characters, or other `\u` escapes, can be refused as too large.
 - Pasted rows are a line each, with tabs between the cells, and go after those that are there. Spaces around a cell are dropped, and any cells past the fourth join the description. Blank lines and rows are skipped, and don't count in a row's number.
 - Submitting a set is one entry, and so is approving, returning, withdrawing or rescinding it. The history and the extract give its number, name and sheets, and each revision says which set it came in.

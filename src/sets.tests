@@ -378,6 +378,43 @@ test "a bad row is named beside its field, and what was typed stays" with test_t
   })
 }
 
+fn typed_rows(tab: BrowserTab) -> List<Text> {
+  List.filled_by(tab.count(css(".set-form li")), i => {
+    ["sheet number", "revision", "title"].map(it => tab.value("Row {i + 1} {it}")).join("|")
+  })
+}
+
+test "no message keeps a row's old number once an earlier row has gone" with test_tabs {
+  play(() => {
+    office = open_office()
+    tab = open_set_form(office, office.issue())
+    for _ in 0..2 { tab.click("Add a row") }
+    for i, title in ["Plan", "Roof", "", "Stair"] {
+      tab.type("Row {i + 1} sheet number", "A-{i + 1}")
+      tab.type("Row {i + 1} revision", "0")
+      tab.type("Row {i + 1} title", title)
+    }
+
+    tab.click("Submit for review")
+    why = "A-3 is new to this permit, so it needs a title."
+    expect tab.texts(css(".field-error")) == ["Row 3: {why}"]
+    if each(true, false) {
+      tab.click("Remove row 1")
+    } else {
+      // Pasting drops the rows that are blank.
+      for cell in ["sheet number", "revision", "title"] { tab.type("Row 1 {cell}", "") }
+      tab.paste(paste_box, "A-5\t0\tDeck")
+      tab.click("Remove row 4")
+    }
+
+    expect tab.texts(css(".field-error")).is_empty()
+    expect typed_rows(tab) == ["A-2|0|Roof", "A-3|0|", "A-4|0|Stair"]
+    tab.click("Submit for review")
+    tab.click("Remove row 3")
+    expect tab.texts(css(".field-error")) == ["Row 2: {why}"]
+  })
+}
+
 test "a returned set is resubmitted with its labels and a new file, and keeps its own"
     with test_tabs {
   set_time_limit(2m)

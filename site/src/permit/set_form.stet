@@ -67,7 +67,8 @@ pub view SubmitSetDialog(number: Str, earlier: read SetRecord?, on.close) {
         "A sheet that the permit has keeps its title if you leave that empty. A row with no description has the set's."
       </p>
       <ol>
-        for i, row in @rows {
+        // A row that moves up is drawn afresh, which drops any refusal that has its old number.
+        for i, row in @rows key (row.id, i) {
           <RowFields
             index={i}
             typed={edit @rows[i].typed}
