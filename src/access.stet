@@ -36,12 +36,46 @@ pub fn State.permits_for(self, user: User) -> List<(Text, Permit)> {
 
 // The other permits at this one's address that the user may see, in the order of their numbers.
 pub fn State.others_at_address(self, user: User, number: Str) -> List<(Text, Permit)> {
+  claim succeeds == @is_visible_to(user, number)
+  claim if succeeds {
+    every (other, listed) in result {
+      @is_listed_beside(user, number, other)
+        and @permits.row(other) is some(saved)
+        and identical(saved, listed)
+    }
+  }
+
+  claim if succeeds {
+    every other: Text {
+      if @is_listed_beside(user, number, other) {
+        any row in result { row.0 == other }
+      }
+    }
+  }
+
+  claim if succeeds {
+    every i in 0..result.size {
+      every j in 0..i { result[j].0 < result[i].0 }
+    }
+  }
+
   role = role_of(user)
   address = @visible_permit(user.id, role, number).details.address
   key = addresses.key_of(address) else return []
   @permits.all_with_key(it => it.address, key).to_list().filter(((other, saved)) => {
     other != number and (role != :contractor or saved.details.contractor.id == user.id)
   })
+}
+
+pub spec fn State.is_listed_beside(self, user: User, number: Str, other: Str) -> Bool {
+  other != number
+    and @is_visible_to(user, other)
+    and @address_key(number) is not none
+    and @address_key(other) == @address_key(number)
+}
+
+spec fn State.address_key(self, number: Str) -> Text? {
+  addresses.key_of((try @permits.row(number)).details.address)
 }
 
 // Oldest first. Each entry is fetched by its number, since a proof can't follow a walk's order.

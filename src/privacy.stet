@@ -12,6 +12,7 @@ import ./notes
 import ./records
 import ./register
 import ./roles
+import ./same_address
 import ./samples
 import ./state { State }
 import ./worklist
@@ -82,6 +83,21 @@ pub fn register_is_discreet(one: State, other: State, user: User, query: Query) 
   proof_only(identical(first, second))
 }
 
+pub fn other_permits_are_discreet(
+  one: State,
+  other: State,
+  user: User,
+  number: Text,
+) -> ProofOnly<Bool> fails nothing {
+  proved require differ_only_in_secrets(one, other, user)
+  claim result
+
+  proof others_agree(one, other, user, number)
+  first = outcome(() => same_address.others(user, one, number))
+  second = outcome(() => same_address.others(user, other, number))
+  proof_only(identical(first, second))
+}
+
 pub fn worklist_is_discreet(one: State, other: State, user: User) -> ProofOnly<Bool> fails nothing {
   proved require differ_only_in_secrets(one, other, user)
   claim result
@@ -103,6 +119,19 @@ proof fn lists_agree(one: State, other: State, user: User) {
   claim identical(one.permits_for(user), other.permits_for(user))
 
   same_members_sorted(one.permits_for(user), other.permits_for(user), (a, b) => a.0 < b.0)
+}
+
+proof fn others_agree(one: State, other: State, user: User, number: Str) {
+  require one.agrees_with(other, user)
+  claim if one.others_at_address(user, number) returns first
+      and other.others_at_address(user, number) returns second {
+    identical(first, second)
+  }
+
+  if one.others_at_address(user, number) returns first
+      and other.others_at_address(user, number) returns second {
+    same_members_sorted(first, second, (a, b) => a.0 < b.0)
+  }
 }
 
 // ## Writing

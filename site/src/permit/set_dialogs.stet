@@ -105,7 +105,9 @@ view CountedRows(rows: List<RowRecord>, outlook: Outlook) {
   <div>
     <SetRows rows={rows} label="What changes on each sheet" outlook={outlook}/>
     if @goes_on {
-      <p class="goes-on"><Icon name={icons.chevrons_down}/>"Scroll the list to see all {rows.size}."</p>
+      <p class="goes-on">
+        <Icon name={icons.chevrons_down}/>"Scroll the list to see all {rows.size}."
+      </p>
     }
   </div>
 }
