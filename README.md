@@ -4,6 +4,8 @@ A building department's register of approved drawings and inspections, for the i
 
 A new sheet is refused if its number reads the same as one that the permit has, as A.101 and A-0101 do beside A-101, or differs from it only by hyphens. Any other slip, such as A-110 for A-101, makes a separate sheet and flags nothing, so it's the reviewer's to notice.
 
+A permit's page lists the other permits at its address as they stand today, and a contractor is shown only their own. Addresses match if they have the same words in the same order, ignoring case and accents, and with ß and æ read as ss and ae. Spaces, commas and periods only separate words. Nothing else is guessed, so "12 Mill Ln" and "12 Mill Lane, Unit 2" aren't "12 Mill Lane". A permit whose address was written another way isn't listed until the technician amends it.
+
 ## Starting it
     ADMIN_EMAIL=you@example.com ADMIN_PASSWORD=… stet run --watch
 
@@ -44,11 +46,12 @@ Samples can't be removed, so load them only into a trial register. Anyone can jo
 - If a pass's drawing is no longer in force, the pass has been struck out or has a flag, open or cleared, that names what is.
 - A closed permit has a pass, no open flag, and no failure that wasn't struck out or followed by a pass.
 
-**Valid requests are accepted.** `State.record` accepts every allowed act from the right person whose reason has a letter or a digit, and saves it with its reason and file. `State.add_note` accepts a note exactly when it's from staff, on a permit that exists, and has a letter or a digit. Close and Reopen are proved from the mutation down: when each is accepted, what it saves, and that it's refused if the screen is out of date. A new permit requires just the inspections that were ticked, and a result names just the sheets that were, at the revisions that the inspector saw. Approving, returning or withdrawing a single revision changes no submission but the one whose entry it names. What the other mutations pass on, and their own refusals, are only tested.
+**Valid requests are accepted.** `State.record` accepts every allowed act from the right person whose reason has a letter or a digit, and saves it with its reason and file. `State.add_note` accepts a note exactly when it's from staff, on a permit that exists, and has a letter or a digit. Close and Reopen are proved from the mutation down: when each is accepted, which depends on no other permit, what it saves, and that it's refused if the screen is out of date. A new permit requires just the inspections that were ticked, and a result names just the sheets that were, at the revisions that the inspector saw. Approving, returning or withdrawing a single revision changes no submission but the one whose entry it names. What the other mutations pass on, and their own refusals, are only tested.
 
 **Reading.**
 - Each person is given every permit that they may see, and no other. A permit's history, entries and notes are all its own, and none is left out. Searching and paging the register are only tested.
-- Nothing that a contractor is sent for a record, the register, their worklist or their account depends on a staff note or on someone else's permit. Nor does which drawing they're given, or how `State.record` or `State.add_note` refuses them (src/privacy.stet). A query that's added later isn't covered until it's listed there. Timing isn't covered, and permit numbers do count everyone's permits.
+- A permit's list of others at its address has just the matching permits that the reader may see, each once, and never the permit itself. Closed ones come last, and otherwise the latest date of issue and then the higher number comes first. Which addresses match is only tested, and so are each line's work, contractor, date and status.
+- Nothing that a contractor is sent for a record, the other permits at its address, the register, their worklist or their account depends on a staff note or on someone else's permit. Nor does which drawing they're given, or how `State.record` or `State.add_note` refuses them (src/privacy.stet). A query that's added later isn't covered until it's listed there. Timing isn't covered, and permit numbers do count everyone's permits.
 - A past day's record is made from just the entries before the first that's dated later, and is the same for every reader, whatever is saved on later days. So is the record just after an entry (src/past.stet). This trusts the server's clock. Which day a moment falls on is only tested, and so is the warning that a wrong clock has kept one of a day's entries out.
 - The page is told to offer each button to just the people who may use it, and none on a past record.
 
@@ -67,7 +70,7 @@ These aren't proved, but a change that breaks one isn't saved.
 - The limits on text, and drawings' files, up to the largest, with the names that they're downloaded under.
 - Accounts, races, lost replies and crashes.
 - That a register which an older release saved opens with every entry, flag and past day as it was, and can be acted on. test/older_register/ and test/flagged_register/ are two, and mustn't be saved again by a newer build.
-- Everything that the page shows, including that an unsent staff note stays in its own box, and off the device.
+- Everything that the page shows, including that a past view and an extract list no other permits, and that an unsent staff note stays in its own box, and off the device.
 
 `stet test --thorough --scripts` runs the tests, opens the built server in Chromium, and sends it the largest drawing and the largest set, which needs Python 3.
 
@@ -78,7 +81,7 @@ These aren't proved, but a change that breaks one isn't saved.
 - src/past.stet and src/privacy.stet are proofs, which nothing calls.
 - site/src/ is the page, and share/ has what both sides need.
 
-The page uses Stet's look, data table, dialogs, tabs, menus, combobox, toasts and tooltips. It leaves out `uploads`, whose queue sends files by themselves, since a drawing is saved with its revision or not at all. It leaves out `zoomable` too, since drawings open in the browser or a PDF reader, and `diff_view`, since an amendment changes only a line. A set's rows are entered in plain fields, and read from the clipboard by the data table's reader. Its `grid` is left out, since that pastes only over rows that are already there, and needs a wide screen and a keyboard. The history is a list and not a data table, because its order is its meaning.
+The page uses Stet's look, data table, dialogs, tabs, menus, combobox, toasts and tooltips. It leaves out `uploads`, whose queue sends files by themselves, since a drawing is saved with its revision or not at all. It leaves out `zoomable` too, since drawings open in the browser or a PDF reader, and `diff_view`, since an amendment changes only a line. A set's rows are entered in plain fields, and read from the clipboard by the data table's reader. Its `grid` is left out, since that pastes only over rows that are already there, and needs a wide screen and a keyboard. The history is a list and not a data table, because its order is its meaning. So are the other permits at an address, which are a few lines in a fixed order, with nothing to sort or filter.
 
 ## Putting it online
 Stet's pages are experimental.

@@ -7,6 +7,7 @@ test is_match {
   "8 Côte Road", "8 Cote Road"                  => true
   "8 CO\u{302}TE Road", "8 côte road"           => true
   "3 Łódź Straße", "3 LODZ STRASSE"             => true
+  "1 Ærø Way", "1 Aero Way"                     => true
   "5 Οδός Ερμού", "5 ΟΔΟΣ ΕΡΜΟΥ"                => true
   "2 か\u{3099}き", "2 がき"                    => true
   "12 Mill Lane", "12 Mill Ln"                  => false
