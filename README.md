@@ -21,9 +21,9 @@ That needs Node 22.15 or later, and prints any mail in place of sending it. Open
 Samples can't be removed, so load them only into a trial register. Anyone can join as a contractor, and sees nothing until a permit is issued to them. An admin can't act on a permit, but can give any role to another account, and can demote or disable any other admin. The town's name and time zone are in share/town.stet.
 
 ## What's proved
-`stet prove` proves these. They say nothing of a call that panics, and they take Stet's word for its store and for who is signed in.
+`stet prove` proves these, which are all about the server. What the page sends it, and what the page shows of its answers, is only tested. So is turning a permit's history into the sheets, results and wording of its record. The proofs say nothing of a call that panics, and they take Stet's word for its store and for who is signed in.
 
-**No mutation can break these,** and each is checked again before every save (src/state.stet). They're about changes, and not about rows that an older release saved. The sample town is exempt from all but the first, as is anything else that an admin does while the register is empty.
+**No request can break these,** and each is checked again before every save (src/state.stet). They're about new changes, and not about what an older release saved. Only the first applies to what an admin does while the register is empty, such as loading the sample town.
 - No entry or staff note is ever edited or removed, and only staff write notes.
 - Each entry and each note has the name and role of whoever made it, and the time that they did.
 - Only a reviewer changes which revision is in force. A sheet can't have two, since the data has room for just one.
@@ -31,29 +31,33 @@ Samples can't be removed, so load them only into a trial register. Anyone can jo
 - Only an inspector records or strikes out a result, or clears a flag.
 - A contractor only changes their own permits, and nobody reviews or inspects one on which they're the contractor, or waives one of its inspections.
 - Nobody approves, returns or rescinds a revision or a set that their account submitted, whoever holds the permit now.
-- A permit only goes to someone in the register's list of names, who then stays in it while they hold the permit. An entry that issues or amends it gives their name as that list does. That the list matches the accounts, and that the account is a working contractor's, is only tested.
+- A permit only goes to someone in the register's list of people, under the name that's listed there, and they stay listed while they hold it. That they have a working contractor's account is only tested.
 - A new name, reason, sheet title, set's name, row's description, address, work or owner has a letter or a digit, unless it's carried over from the permit as it was. Which characters count as those is only tested.
 - Only a technician closes a permit, and only when each required inspection's latest result that hasn't been struck out is a pass, and every flag has been cleared. A closed permit can only be reopened.
 - A permit only changes by one new entry that's allowed, and just as that entry says.
 
-**What's allowed, and what it does.** The code is proved to follow two plain statements of the rules, in src/model/. allowed.stet says exactly when each act is allowed. effects.stet says what it does to each part of a permit, and that it leaves the rest alone. That includes which revision returns after a rescinding, and that a flag lists only sheets that its pass checked and its entry changed, each with its old and new revision. It's then proved that a real permit starts out like this, and that no mutation can change that:
-- Whatever is in force was approved, and hasn't been rescinded. Where a label has been used again, the sheet's revision in force is the very submission that was approved. That the page then links to its file is only tested.
+**What's allowed, and what it does.** An act, such as an approval or a result, is allowed exactly when src/model/allowed.stet says, and changes just what effects.stet says. So once a technician issues a permit, these always hold of it:
+- Whatever is in force was approved, and hasn't been rescinded. Where a label has been used again, it's the very submission that was approved.
+- Rescinding an approval brings back the sheet's previous approved revision, if it has one.
 - No revision or result is ever dropped, and a revision stays with the entry that submitted it. The only decision that can be undone is an approval. A label is only used again if it was returned or withdrawn, and a sheet has at most one revision waiting.
-- Either all of a set is waiting or none of it is, and it has no sheet twice. That the page shows it so is only tested.
-- One entry raises at most one flag on a pass.
-- It never gains a sheet whose number reads the same as another of its sheets. How a number is read is only tested.
+- Either all of a set is waiting or none of it is, and it has no sheet twice.
+- One entry raises at most one flag on a pass. That lists only sheets which the pass checked and the entry changed, each with its old and new revision.
+- A permit never gains a sheet whose number reads the same as another of its sheets. How a number is read is only tested.
 - At least one inspection is required, and so is every one that has a result which hasn't been struck out.
-- If a pass's drawing is no longer in force, the pass has been struck out or has a flag, open or cleared, that names what is.
+- If a pass checked a revision that's no longer in force, it has been struck out, or has a flag that names what's in force now. That flag may have been cleared.
 - A closed permit has a pass, no open flag, and no failure that wasn't struck out or followed by a pass.
 
-**Valid requests are accepted.** `State.record` accepts every allowed act from the right person whose reason has a letter or a digit, and saves it with its reason and file. `State.add_note` accepts a note exactly when it's from staff, on a permit that exists, and has a letter or a digit. Close and Reopen are proved from the mutation down: when each is accepted, which depends on no other permit, what it saves, and that it's refused if the screen is out of date. A new permit requires just the inspections that were ticked, and a result names just the sheets that were, at the revisions that the inspector saw. Approving, returning or withdrawing a single revision changes no submission but the one whose entry it names. What the other mutations pass on, and their own refusals, are only tested.
+**Saving what was asked for.** Once a permit is issued, every act on it goes through one last step, `State.record`. That accepts an act exactly when it's allowed, is from the right person and has a reason with a letter or a digit, and saves it with its reason and file. The last step for a note accepts it exactly when it's from staff, on a permit that exists, and has a letter or a digit. What most requests hand to those steps is only tested, such as that a set has the rows that were sent, or that a decision is on the submission that its maker saw. These are proved from the request on:
+- Close and Reopen are accepted exactly when they should be, whatever the state of any other permit, and are then saved. Either is refused if the permit has changed since the technician saw it.
+- A new permit requires just the inspections that were asked for.
+- A result names just the sheets that were asked for, at the revisions that the inspector saw.
 
 **Reading.**
-- Each person is given every permit that they may see, and no other. A permit's history, entries and notes are all its own, and none is left out. Searching and paging the register are only tested.
-- A permit's list of others at its address has just the matching permits that the reader may see, each once, and never the permit itself. Closed ones come last, and otherwise the latest date of issue and then the higher number comes first. Which addresses match is only tested, and so are each line's work, contractor, date and status.
-- Nothing that a contractor is sent for a record, the other permits at its address, the register, their worklist or their account depends on a staff note or on someone else's permit. Nor does which drawing they're given, or how `State.record` or `State.add_note` refuses them (src/privacy.stet). A query that's added later isn't covered until it's listed there. Timing isn't covered, and permit numbers do count everyone's permits.
+- Looking up a person's permits finds every one that they may see, and no other. Looking up a permit's entries or notes finds all of its own, and no other's. What the register, a worklist or Staff notes then shows of those is only tested, including searching and paging.
+- A permit's list of others at its address has just the matching permits that the reader may see, each once, and never the permit itself. Going by what each line says, closed ones come last, and otherwise the latest date of issue and then the higher number comes first. Which addresses match is only tested, and so is that a line's work, contractor, date and status are right.
+- Staff notes and other people's permits make no difference to what a contractor is sent for a record, the other permits at its address, the register, their worklist or their account. Nor do they to the lookup of a drawing, or to a refusal by the last steps above. Other refusals are only tested, and a query that's added later isn't covered until it's listed in src/privacy.stet. Timing isn't covered, and permit numbers do count everyone's permits.
 - A past day's record is made from just the entries before the first that's dated later, and is the same for every reader, whatever is saved on later days. So is the record just after an entry (src/past.stet). This trusts the server's clock. Which day a moment falls on is only tested, and so is the warning that a wrong clock has kept one of a day's entries out.
-- The page is told to offer each button to just the people who may use it, and none on a past record.
+- The page is told to offer each button to just the people who may use it, and none on a past record. That the page obeys isn't proved, and the server can't tell that a request came from a past view.
 
 ## What's checked at run time
 These aren't proved, but a change that breaks one isn't saved.
