@@ -48,3 +48,46 @@ I saw each of these. None breaks a stated rule, and most are deliberate, but eac
 - **Uploads have no quota.** One contractor saved eight files of 24 MB in a row, and none can be removed. I didn't fill a disk.
 - **A TIFF scan is refused** with "Choose a PDF or a picture", though it is a picture. Nothing says which kinds are taken.
 - **An extract's table has only 1,000 sheets at a time,** so the rest have to be printed apart. It does say "1–1,000 of 1,201".
+
+## 2027-01-09, a second review, at 03fa92e
+
+I looked where the review above didn't, on the built server over HTTP and in Chromium. The code hasn't changed since, so its four bugs are still open.
+- **Damage:** a data file that was cut short, changed or missing, damaged and missing drawings, a second server on one folder, and a limit on file size in place of a full disk. Each was refused with an error, and every note that was accepted before the limit survived a kill.
+- **Open pages:** two people amending at once, a lost reply, no network, a session that ends under a form, a demotion, a permit that's passed on, a shared device, ten tabs, and midnight (in a scene). Nothing was doubled or shown to the wrong person.
+- **Input and output:** real pastes, typed dates, other time zones, a 14,400-pixel scan, extracts printed to PDF, and a technician inviting an invited reviewer's address in eight spellings.
+- **Size:** 10,093 permits are listed and searched in under 20 ms. A permit with 31 sets, 124 passes and 1,860 flags opens in 1.5 to 3.3 seconds.
+- **Not tried:** backing up and restoring, since `stet deploy docker` doesn't run with this copy of Stet, and so made no out/backup.
+
+### Bugs, worst first
+
+Both are small.
+
+**1. A pasted title of two lines has its words run together, and the next revision saves it that way.**
+- Input: Carl pastes these two rows into Submit a set, as a spreadsheet copies them when a title's cell has a line break. Each → is a tab. Raymond approves the set. Carl then presses Revise on each sheet, and types only a description. Raymond approves both.
+
+      A-103→0→"Plan, level 1
+      2 of 3"
+      A-104→0→"Second floor
+      framing plan"
+
+- Right answer: the titles stay "Plan, level 1 2 of 3" and "Second floor framing plan", as the Sheets table shows them after the set, since nobody edited them.
+- What it did: the titles in force become "Plan, level 12 of 3" and "Second floorframing plan". The set's form also shows them run together, which isn't what it saves.
+
+**2. The technician's worklist gives the wrong date for how long a permit has been ready to close.**
+- Input: in the sample town, Teresa's worklist has "Ready to close, 118 Main Street, Since Jan 7, 2027". On Jan 8, Marisol submits a revision of A-101 there, which nobody has decided on.
+- Right answer: still since Jan 7. A waiting revision doesn't stop a permit from being closed, and the permit's own page for Jan 7 says "Ready to close".
+- What it did: "Since Jan 8, 2027".
+
+### For the owner to decide
+
+I saw each of these. None breaks a stated rule, but each could hurt someone.
+- **A withdrawn title comes back.** A-101 is in force as "First floor". Carl submits Rev 1 as "Roof framing" by mistake, and withdraws it. He then leaves A-101's title empty in a set, whose form says that the sheet "keeps its title". Once that's approved, A-101 is "Roof framing". NOTES.md does say "its latest title".
+- **An inspector's tick moves to a revision that they didn't check.** Imani ticks A-101 Rev 0, and Rev 1 is approved while she types. Her first press is refused with "this has changed since you opened it", which doesn't say what has. The box stays ticked, and now reads Rev 1. A second press records a pass against Rev 1, with no flag.
+- **Approving a single revision doesn't say what it replaces,** as approving a set does. So a returned Rev 1 that's sent in again supersedes Rev 2, with no warning.
+- **Add a sheet can replace a different drawing.** Adding "Deck plan" as A-101, which is "First floor", is refused only with "Use a new label". As Rev A it's accepted, and once approved it takes the floor plan's place.
+- **The history never gives a sheet's title, or says that it changed.** So none of the changes of title above is named there.
+- **Someone can inspect their own earlier work.** A contractor whose permit was passed on, and who was then made an inspector, passed Framing against the drawing that they had submitted. That made the permit ready to close. A reviewer is stopped in the same position.
+- **A set still reads Approved after each of its revisions has been rescinded singly.** Its card and its list of sheets give no sign of that.
+- **A name can't be corrected once its invitation is accepted,** so a misspelling goes on every later entry.
+- **Previous change and Next change go by days, even from an entry.** Just after entry 3 at the addition at 42 Larkspur Lane, Previous change is disabled, and Next change goes past entries 4 and 5 to the end of the day.
+- **A search for a house number also matches permit numbers.** "27 Mill Lane" found all eleven of 2027's permits at 12 Mill Lane.
