@@ -384,6 +384,63 @@ fn typed_rows(tab: BrowserTab) -> List<Text> {
   })
 }
 
+// Each row's sheet number, revision, title and description.
+fn whole_rows(tab: BrowserTab) -> List<Text> {
+  rows = typed_rows(tab)
+  List.filled_by(rows.size, i => "{rows[i]}|{tab.value("Row {i + 1} description")}")
+}
+
+fn with_ditto_marks(third_description: Str) -> Text {
+  "A-101\t1\tFirst floor\tWindows moved\nA-102\t1\tSecond floor\t\"\n"
+    + "A-103\t1\tRoof\t{third_description}\nA-104\t1\tSections\tNew stair"
+}
+
+test "ditto marks copy nothing and lose no row, so each sheet is revised and its pass flagged"
+    with test_tabs {
+  play(() => {
+    (office, sheets) = (open_office(), numbered(1, 4))
+    number = office.issue()
+    office.cal.send(submitting_set(number, rows_of(sheets, "0")))
+    office.rae.send(Server.sets.approve(number, 1, "Complies."))
+    inspect(office, number, :framing, :passed, ["A-103"])
+
+    tab = open_set_form(office, number)
+    tab.paste(each(paste_box, "Row 1 sheet number"), with_ditto_marks("\""))
+    expect whole_rows(tab) == [
+      "A-101|1|First floor|Windows moved",
+      "A-102|1|Second floor|\"",
+      "A-103|1|Roof|\"",
+      "A-104|1|Sections|New stair",
+    ]
+
+    tab.click("Submit for review")
+    expect tab.texts(css(".field-error")) == ["Row 2: {needs_a_letter}"]
+    expect record_for(office.cal, number).history.size == 4
+
+    for at in [2, 3] { tab.type("Row {at} description", "Windows moved") }
+    tab.click("Submit for review")
+    office.rae.send(Server.sets.approve(number, 2, "Complies."))
+    expect record_for(office.cal, number).in_force == sheets.map(it => rev(it, "1"))
+    expect open_flags(office, number)
+      == ["Framing: Set 2 “Permit set” changed 1 sheet; A-103 went from Rev 0 to Rev 1"]
+  })
+}
+
+test "an inch mark doesn't close a ditto mark, and a quoted cell can span lines" with test_tabs {
+  play(() => {
+    office = open_office()
+    tab = open_set_form(office, office.issue())
+    tab.paste(paste_box, with_ditto_marks("Ridge raised 6\""))
+    expect whole_rows(tab)[1..]
+      == ["A-102|1|Second floor|\"", "A-103|1|Roof|Ridge raised 6\"", "A-104|1|Sections|New stair"]
+
+    tab.click("Cancel")
+    tab.click("Submit a set")
+    tab.paste(paste_box, "A-1\t0\tPlan\t\"Two\nlines\"\nA-2\t0\t6\" slab")
+    expect whole_rows(tab) == ["A-1|0|Plan|Two\nlines", "A-2|0|6\" slab|"]
+  })
+}
+
 test "no message keeps a row's old number once an earlier row has gone" with test_tabs {
   play(() => {
     office = open_office()
