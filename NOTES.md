@@ -24,6 +24,7 @@ Everyone but a contractor is staff, and can add a staff note. No role includes a
 - Only a reviewer can change which revision is in force.
 - What's in force is exactly the submission that a reviewer approved, with its file. Each submission is a revision of its own, and an earlier one with the same label keeps its author, file and decision.
 - A decision or withdrawal applies only to the submission that its maker was looking at, and is refused if that has been replaced.
+- Every pasted line that begins with a sheet number and a tab becomes a row of its own.
 - A set is submitted whole and leaves review whole. None of its revisions is approved, returned or withdrawn alone, and no view, past or present, shows only part of it waiting.
 - Nobody approves, returns or rescinds a revision or a set that they submitted, whoever holds the permit now. That goes by the account, and not the name. They can still decide on the permit's other revisions, even one that uses their label again.
 - Nobody reviews or inspects a permit that's theirs, or waives one of its inspections.
@@ -85,7 +86,7 @@ Everyone but a contractor is staff, and can add a staff note. No role includes a
 - A row has a sheet number, a label, a title and perhaps its own description, which otherwise is the set's. An existing sheet keeps its latest title if that's left empty.
 - Each row has to be acceptable as a single revision. No sheet appears twice, and a new sheet can't be a look-alike of an earlier row's. Otherwise nothing is saved, the message names a bad row and says why, and what was typed stays. If an earlier row is then removed, the message goes until the set is next submitted.
 - Beside a file, Stet takes 2 MB of JSON. The longest set fits in any script, as the page sends it. One that's padded out with control characters, or other `\u` escapes, can be refused as too large.
-- Pasted rows are a line each, with tabs between the cells, and go after those that are there. Spaces around a cell are dropped, and any cells past the fourth join the description. Blank lines and rows are skipped, and don't count in a row's number.
+- Pasted rows have tabs between their cells, and go after those that are there. Spaces around a cell are dropped, and any cells past the fourth join the description. Blank lines and rows are skipped, and don't count in a row's number.
 - Submitting a set is one entry, and so is approving, returning, withdrawing or rescinding it. The history and the extract give its number, name and sheets, and each revision says which set it came in.
 - Before approving a set, the reviewer sees what each row replaces, and which passes will be flagged.
 - Approving or rescinding a set says how many sheets it has, and says so if their list has to be scrolled.

@@ -2,6 +2,8 @@
 
 A building department's register of approved drawings and inspections, for the invented Town of Wrenfield. Contractors record revisions, singly or as a set of up to 200 that they can paste from a spreadsheet, reviewers approve or return them, inspectors record results against the sheets they checked, and the permit technician closes the permit. Choose a past date, or any entry in the history, to see a permit as it stood then, or to print an extract of it. NOTES.md has who may do what, and the rules.
 
+Pasted rows are a line each, though a cell in quotation marks can span lines. No pasted cell can hold a tab, so quotation marks that would enclose one are ordinary characters. A ditto mark copies nothing, and is refused as a title or a description.
+
 A new sheet is refused if its number reads the same as one that the permit has, as A.101 and A-0101 do beside A-101, or differs from it only by hyphens. Any other slip, such as A-110 for A-101, makes a separate sheet and flags nothing, so it's the reviewer's to notice.
 
 A permit's page lists the other permits at its address as they stand today, and a contractor is shown only their own. Addresses match if they have the same words in the same order, ignoring case and accents, and with ß and æ read as ss and ae. Spaces, commas and periods only separate words. Nothing else is guessed, so "12 Mill Ln" and "12 Mill Lane, Unit 2" aren't "12 Mill Lane". A permit whose address was written another way isn't listed until the technician amends it.
@@ -70,7 +72,7 @@ These aren't proved, but a change that breaks one isn't saved.
 - How a permit and its history are turned into the sheets, findings, chart and wording of its record. Generated steps are played on the real server, with crashes and the wrong people, and compared with a slow model for today and for each past day.
 - That no route at all tells a contractor of a staff note or of another's permit, or that one has been issued.
 - The town's days, including the two on which the clocks change.
-- How a set's typed or pasted rows are read, which row a refusal names, and what's on each worklist.
+- How a set's typed or pasted rows are read, including that no line with a sheet number and a tab is lost, which row a refusal names, and what's on each worklist.
 - The limits on text, and drawings' files, up to the largest, with the names that they're downloaded under.
 - Accounts, races, lost replies and crashes.
 - That a register which an older release saved opens with every entry, flag and past day as it was, and can be acted on. test/older_register/ and test/flagged_register/ are two, and mustn't be saved again by a newer build.
@@ -85,7 +87,7 @@ These aren't proved, but a change that breaks one isn't saved.
 - src/past.stet and src/privacy.stet are proofs, which nothing calls.
 - site/src/ is the page, and share/ has what both sides need.
 
-The page uses Stet's look, data table, dialogs, tabs, menus, combobox, toasts and tooltips. It leaves out `uploads`, whose queue sends files by themselves, since a drawing is saved with its revision or not at all. It leaves out `zoomable` too, since drawings open in the browser or a PDF reader, and `diff_view`, since an amendment changes only a line. A set's rows are entered in plain fields, and read from the clipboard by the data table's reader. Its `grid` is left out, since that pastes only over rows that are already there, and needs a wide screen and a keyboard. The history is a list and not a data table, because its order is its meaning. So are the other permits at an address, which are a few lines in a fixed order, with nothing to sort or filter.
+The page uses Stet's look, data table, dialogs, tabs, menus, combobox, toasts and tooltips. It leaves out `uploads`, whose queue sends files by themselves, since a drawing is saved with its revision or not at all. It leaves out `zoomable` too, since drawings open in the browser or a PDF reader, and `diff_view`, since an amendment changes only a line. A set's rows are entered in plain fields, and each pasted cell is read by the data table's reader. Its `grid` is left out, since that pastes only over rows that are already there, and needs a wide screen and a keyboard. The history is a list and not a data table, because its order is its meaning. So are the other permits at an address, which are a few lines in a fixed order, with nothing to sort or filter.
 
 ## Putting it online
 Stet's pages are experimental.

@@ -171,9 +171,24 @@ fn is_blank(row: TypedRow) -> Bool {
   "{row.sheet}{row.label}{row.title}{row.description}".is_blank()
 }
 
+// No cell holds a tab, so each stretch between two is read by itself. Otherwise a ditto mark would
+// open a quotation, and that would swallow every row down to the next one.
+fn lines_in(text: Str) -> List<List<Text>> {
+  var lines = List<List<Text>>(), line = List<Text>()
+  for stretch in text.replace("\r\n", "\n").replace("\r", "\n").split('\t') {
+    // The reader drops a last line break, so it's given one to drop.
+    for index, cells in clipboard_text.read("{stretch}\n") {
+      if index > 0 { lines.push(replace(edit line, [])) }
+      line.extend(cells)
+    }
+  }
+
+  lines + [line]
+}
+
 // Any cells past the fourth join the description, where they can be seen and aren't lost.
 fn rows_in(text: Str) -> List<TypedRow> {
-  rows = clipboard_text.read(text).map(line => {
+  rows = lines_in(text).map(line => {
     cells = line.map(cell => Text(unicode.trim(cell)))
     TypedRow {
       sheet: cells.get(0) else "",
@@ -197,5 +212,8 @@ test cells_in {
   "A-1\t0\t\"North\" wall\nA-2\t0\tRoof" => "A-1|0|\"North\" wall|;A-2|0|Roof|"
   "A-1\t0\t\"North wall\nA-2\t0\tRoof"   => "A-1|0|\"North wall|;A-2|0|Roof|"
   "A-1\t0\tPlan\t\"Two\nlines\""         => "A-1|0|Plan|Two\nlines"
+  "A-1\t0\t\"Plan\tWider\""              => "A-1|0|\"Plan|Wider\""
+  "A-1\t0\tPlan\t\"\nA-2\t0\tRoof\t\""   => "A-1|0|Plan|\";A-2|0|Roof|\""
+  "A-1\t0\tPlan\rA-2\t0\tRoof"           => "A-1|0|Plan|;A-2|0|Roof|"
   "A-1"                                  => "A-1|||"
 }
