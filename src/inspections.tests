@@ -1,9 +1,9 @@
 import calls { Edit, ExportCall }
 import tasks
-import test_tabs { css }
+import test_tabs { BrowserTab, css }
 import server/scenarios { wait }
 import ./account { signed_in }
-import ./helpers { open_office, porch_for, record_for, refusal, rev, submitting }
+import ./helpers { Office, open_office, porch_for, record_for, refusal, rev, submitting }
 import ./main { play }
 import ./people { invited }
 import ./permits
@@ -214,6 +214,66 @@ test "an inspector is stopped if a revision is approved while their form is open
     expect tab.has_text(css("dialog"), "changed since")
       and tab.value("What you found") == "As drawn."
     expect record_for(office.ian, number).findings.required[0].latest is none
+  })
+}
+
+fn box_for(id: SheetRevision) -> Text { "{id.name()} · Plan {id.sheet}" }
+
+fn begin_a_pass(office: Office, number: Str, ticked: [SheetRevision]) -> BrowserTab {
+  tab = office.ian.open_tab("/permits/{number}?part=inspections")
+  tab.click("Record Framing")
+  for id in ticked { tab.click(box_for(id)) }
+  tab.click("Pass")
+  tab.type("What you found", "As drawn.")
+  tab
+}
+
+fn refusals_in(tab: BrowserTab) -> List<Text> { tab.texts(css(".form-error, .field-error")) }
+
+fn told_of(lost_ticks: [Text]) -> Text {
+  changed = "The drawings in force have changed since you saw them."
+  ([Text(changed)] + lost_ticks + ["Check the revisions again."]).join(" ")
+}
+
+test "a tick goes when its revision is superseded, and the inspector is told which" with test_tabs {
+  play(() => {
+    office = open_office()
+    number = office.issue()
+    for sheet in ["A-101", "S-201"] { office.put_in_force(number, sheet, "0") }
+    (plan, framing) = (rev("A-101", "1"), rev("S-201", "0"))
+    tab = begin_a_pass(office, number, [rev("A-101", "0"), framing])
+
+    // The page may or may not have heard by the time of the press.
+    office.put_in_force(number, "A-101", "1")
+    wait(each(0s, 5s))
+    tab.click("Record it")
+    expect not tab.is_checked(box_for(plan)) and tab.is_checked(box_for(framing))
+    expect refusals_in(tab) == [told_of(["A-101 Rev 0 lost its tick, and Rev 1 is now in force."])]
+    expect tab.is_checked("Pass") and tab.value("What you found") == "As drawn."
+
+    tab.click(box_for(plan))
+    tab.click("Record it")
+    findings = record_for(office.ian, number).findings
+    expect findings.required[0].latest?.checked == [plan, framing] and findings.flags.is_empty()
+  })
+}
+
+test "a second press records nothing against the revision that a rescinding brings back"
+    with test_tabs {
+  play(() => {
+    office = open_office()
+    number = office.issue()
+    for label in ["0", "1"] { office.put_in_force(number, "A-101", label) }
+    tab = begin_a_pass(office, number, [rev("A-101", "1")])
+    office.rae.send(Server.sheets.rescind(number, rev("A-101", "1"), "Not stamped."))
+    wait(each(0s, 5s))
+    for _ in 0..2 {
+      tab.click("Record it")
+      wait(1s)
+    }
+
+    expect record_for(office.ian, number).findings.required[0].latest is none
+    expect refusals_in(tab) == ["Tick each sheet that you checked."]
   })
 }
 
