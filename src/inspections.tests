@@ -3,10 +3,13 @@ import tasks
 import test_tabs { BrowserTab, css }
 import server/scenarios { wait }
 import ./account { signed_in }
-import ./helpers { Office, open_office, porch_for, record_for, refusal, rev, submitting }
+import ./helpers {
+  Office, open_office, porch_for, record_for, refusal, rev, rows_of, submitting, submitting_set,
+}
 import ./main { play }
 import ./people { invited }
 import ./permits
+import ./sets
 import ./sheets
 
 with scenarios
@@ -275,6 +278,126 @@ test "a second press records nothing against the revision that a rescinding brin
     expect record_for(office.ian, number).findings.required[0].latest is none
     expect refusals_in(tab) == ["Tick each sheet that you checked."]
   })
+}
+
+table Sheet | number: Str {
+  plan      | "A-1"
+  framing   | "S-1"
+}
+
+type Change = revise(Sheet) | rescind(Sheet) | revise_both
+type Changes = List<Change> where it.size <= 3
+
+// What happens while the form is open. A press can be overtaken on its way to the server.
+type Move = click(Sheet) | change(Change) | press(overtaken_by: Changes)
+type Moves = List<Move> where it.size <= 8
+
+// Returns the revisions that are then in force.
+fn make_change(office: Office, number: Str, change: Change) -> List<SheetRevision> {
+  record = record_for(office.rae, number)
+  label = "{record.history.size}"
+  match change {
+    :revise(sheet) => office.put_in_force(number, sheet.number, label)
+    :rescind(sheet) => if record.in_force.first_where(it => it.sheet == sheet.number) is some(id) {
+      office.rae.send(Server.sheets.rescind(number, id, "Not stamped."))
+    }
+    :revise_both => {
+      office.cal.send(submitting_set(number, rows_of(["A-1", "S-1"], label)))
+      office.rae.send(Server.sets.approve(number, record.sets.size + 1, "Complies."))
+    }
+  }
+
+  record_for(office.rae, number).in_force
+}
+
+fn loss_of(tick: SheetRevision, in_force: [SheetRevision]) -> Text {
+  match in_force.first_where(it => it.sheet == tick.sheet) {
+    some(now) if now == tick => "{tick.name()} lost its tick, though it's now back in force."
+    some(now) => "{tick.name()} lost its tick, and Rev {now.label} is now in force."
+    none => "{tick.name()} lost its tick, and no revision is now in force."
+  }
+}
+
+// What the form should hold. `lost` and `has_changed` are since the last press.
+data FormModel {
+  in_force: List<SheetRevision>,
+  ticked: List<SheetRevision>,
+  lost: List<SheetRevision> = [],
+  has_changed: Bool = false,
+}
+
+fn FormModel.follow(edit self, in_force: List<SheetRevision>) {
+  if in_force != @in_force { @has_changed = true }
+  @lost.append(@ticked.filter(it => not in_force.has(it)))
+  @ticked.retain(it => in_force.has(it))
+  @in_force = in_force
+}
+
+fn play_moves(moves: [Move]) {
+  office = open_office()
+  number = office.issue()
+  first = make_change(office, number, :revise_both)
+  var model = FormModel { in_force: first, ticked: first }
+  tab = begin_a_pass(office, number, first)
+  for move in moves + [Move.press([]), :press([])] {
+    match move {
+      :click(sheet) => if model.in_force.first_where(it => it.sheet == sheet.number) is some(id) {
+        tab.click(box_for(id))
+        model.ticked = model.in_force.filter(it => model.ticked.has(it) != (it == id))
+      }
+      :change(change) => model.follow(make_change(office, number, change))
+      :press(overtaken_by) => {
+        pressed = copy model
+        tab.set_network(:late_request(3s), optional: true)
+        tab.click("Record it")
+        if not pressed.has_changed {
+          for change in overtaken_by { model.follow(make_change(office, number, change)) }
+        }
+
+        wait(5s)
+        checked = record_for(office.ian, number).findings.required[0].latest?.checked
+        if pressed.has_changed or model.in_force != pressed.in_force {
+          losses = model.lost.sorted_by(it => it.sheet).map(it => loss_of(it, model.in_force))
+          expect checked is none and refusals_in(tab) == [told_of(losses)]
+          model = FormModel { in_force: model.in_force, ticked: model.ticked }
+        } else if pressed.ticked.is_empty() {
+          expect checked is none and refusals_in(tab) == ["Tick each sheet that you checked."]
+        } else {
+          expect checked == pressed.ticked
+          return
+        }
+      }
+    }
+
+    wait(5s)
+    expect model.in_force.filter(it => tab.is_checked(box_for(it))) == model.ticked
+    expect tab.is_checked("Pass") and tab.value("What you found") == "As drawn."
+  }
+}
+
+test "whatever happens to the drawings, a result names just the revisions that were ticked" (
+  moves: Moves,
+) with test_tabs {
+  set_time_limit(2m)
+  play(() => play_moves(moves))
+}
+
+// Few drawn runs reach these.
+test "a tick goes with a set, with a sheet's last revision, and with one that comes back"
+    with test_tabs {
+  (revised, rescinded) = (Move.change(:revise(:plan)), Move.change(:rescind(:plan)))
+  moves: List<Move> = each(
+    [Move.change(:revise_both)],
+    [Move.press([:revise_both])],
+    [rescinded],
+    [Move.press([:rescind(:plan)])],
+    [revised, rescinded],
+    [Move.press([:revise(:plan), :rescind(:plan), :revise(:framing)])],
+    [revised, :click(:plan)],
+    [rescinded, :press([]), revised, :click(:plan), rescinded],
+  )
+
+  play(() => play_moves(moves))
 }
 
 test "the technician requires another inspection, and waives one" with test_tabs {
