@@ -32,6 +32,7 @@ Everyone but a contractor is staff, and can add a staff note. No role includes a
 - Only an inspector can record a result or clear a flag.
 - An act changes only what it's about. No revision or result is ever dropped.
 - A result names at least one sheet, and only revisions that were in force when it was recorded.
+- The form records a result only against revisions that the inspector ticked.
 - The technician can close an open permit exactly when every required inspection has passed and an inspector has cleared every flag. Nobody else can close one.
 - Nothing on a closed permit changes until the technician reopens it.
 - History is permanent. No entry, staff note or drawing is ever edited or removed, so a correction is a new entry.
@@ -50,6 +51,7 @@ Everyone but a contractor is staff, and can add a staff note. No role includes a
 ## Other rules
 - A date of today or later shows the present. A past view has no buttons that change anything.
 - An entry can't be backdated. A result is dated when it's recorded, against the revisions in force at that moment, so inspectors should record it on the day.
+- An inspector's tick belongs to a revision, and goes when that leaves force, even if it comes back. After any change to the drawings in force, the form's next press is refused. The message names each sheet that lost its tick, with its old revision and the one now in force, if any. The other ticks, the result and the words stay.
 - Entries take the server's time, even if that's before the last entry's. So one that's made while its clock is slow can join a day that was over, and change that day's record, unless its permit already has an entry from a later day. One that's made while it's fast keeps its permit's later entries out of every past day before its false date. Such a day's screen and extract say so, and name the first entry that's missing.
 - An extract never has staff notes.
 - Staff can still add a note to a closed permit.
