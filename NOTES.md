@@ -40,6 +40,7 @@ Everyone but a contractor is staff, and can add a staff note. No role includes a
 - Every change to a permit is an entry, with the name and role of whoever made it, the time, and a reason. Nobody can make one in another's name or at another time, and the same goes for a staff note. The one exception is the sample town, which the admin can load into an empty register, and whose permit numbers begin with DEMO.
 - A new reason, staff note, person's name, sheet title, set's name, row's description, address, work or owner has at least one letter or digit, in any script. Otherwise it's refused beside its field. What an older release saved shows as it did, and doesn't stop anyone from acting.
 - A past date shows the permit as it stood at the end of that day, and nothing that happens later changes that. Both depend on the server's clock, as the other rules below say.
+- Nothing on a past view changes the permit.
 - The contractor of an open permit isn't given a staff role, whether by a change of role or by a new invitation. The refusal names one such permit. Closed permits are no obstacle, and anyone can be made a contractor.
 - A permit's contractor has an account. So an invitation can't be withdrawn while its contractor holds a permit, though the account can be disabled, which ends the invitation's link.
 - A contractor can't read anything of someone else's permit, and gets the same answer for it as for one that doesn't exist. Permit numbers do count everyone's permits.
@@ -50,6 +51,7 @@ Everyone but a contractor is staff, and can add a staff note. No role includes a
 
 ## Other rules
 - A date of today or later shows the present. A past view has no buttons that change anything.
+- A dialog that would change the permit closes, as if cancelled, when the page moves to a past view, and doesn't come back on returning to today. If the move also left that tab of the permit, anything that was typed is quoted in a notice on returning, as after any other Back.
 - An entry can't be backdated. A result is dated when it's recorded, against the revisions in force at that moment, so inspectors should record it on the day.
 - An inspector's tick belongs to a revision, and goes when that leaves force, even if it comes back. After any change to the drawings in force, the form's next press is refused. The message names each sheet that lost its tick, with its old revision and the one now in force, if any. The other ticks, the result and the words stay.
 - Entries take the server's time, even if that's before the last entry's. So one that's made while its clock is slow can join a day that was over, and change that day's record, unless its permit already has an entry from a later day. One that's made while it's fast keeps its permit's later entries out of every past day before its false date. Such a day's screen and extract say so, and name the first entry that's missing.

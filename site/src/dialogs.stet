@@ -3,6 +3,18 @@ import widgets/dialog
 import widgets/toasts
 import ../../src/model/texts { Reason }
 
+// Back and Forward can bring up a past view while a dialog is open.
+var shows_the_past = false
+
+// A screen draws this for as long as it shows the past, and every FormDialog then closes.
+pub view NoChanges() {
+  task keep_dialogs_closed {
+    @shows_the_past = true
+    on_exit(() => { @shows_the_past = false })
+    await until false
+  }
+}
+
 // `done` is shown once `on.confirm` has saved the entry. `children` says what will follow from it.
 pub view ReasonDialog(
   title: Str,
@@ -33,6 +45,14 @@ pub view ReasonDialog(
 
 // A click outside doesn't close it, so that a long reason isn't lost by a slip.
 pub view FormDialog(title: Str, children: view(), on.close) {
+  task close_on_the_past {
+    run while @shows_the_past
+
+    // If it closed as the address changed, Stet would keep what was typed, and quote that later.
+    await next_draw()
+    on.close()
+  }
+
   <dialog.AlertDialog class="form-dialog" aria-label={title} on.close={on.close()}>
     <h2>{title}</h2>
     children()

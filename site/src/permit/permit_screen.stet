@@ -3,6 +3,7 @@ import time { Date }
 import widgets/tabs
 import ../../../src/records { Record }
 import ../../../src/same_address
+import ../dialogs { NoChanges }
 import ../layout { Shell }
 import ./close_out { CloseOut }
 import ./date_bar { DateBar }
@@ -34,6 +35,7 @@ view PermitScreen(
 
   <title>"{number} · Permit Drawing Register"</title>
   <DateBar page={@page} day={@day} on.choose={(@day, @entry) = (value, none)}/>
+  if @page.viewpoint is not :present { <NoChanges/> }
   if @page.record is some(record) {
     <TitleBlock record={record}><CloseOut record={record}/></TitleBlock>
     // The list is today's, and nothing that happens later may change a past day.
