@@ -1,6 +1,6 @@
-import test_tabs { css }
+import test_tabs { BrowserTab, css }
 import extra/data_table { Query }
-import server/scenarios { TestClient }
+import server/scenarios { TestClient, wait }
 import ./account { signed_in }
 import ./helpers { open_office, rev, rows_of, submitting, submitting_set }
 import ./main { play }
@@ -83,5 +83,83 @@ test "a rescinded set is one item, whatever came before that, and so is a sheet 
     expect chores_for(office.cal) == ["Set 1 “Permit set” was rescinded", "S-2 Rev 0 was rescinded"]
     office.cal.send(submitting(number, "A-1", "1"))
     expect chores_for(office.cal) == ["S-2 Rev 0 was rescinded"]
+  })
+}
+
+// ## Revisions that are rescinded singly
+
+fn not_approved(tab: BrowserTab) -> List<Text> { tab.texts(css(".proposals > li > div > .row")) }
+
+fn buttons_there(tab: BrowserTab) -> List<Text> { tab.texts(css(".proposals button")) }
+
+type Fate = withdrawn | returned | waiting
+
+test "a contractor is told of a rescinding, whatever has become of a later revision"
+    with test_tabs {
+  fate = each(Fate.all)
+  play(() => {
+    office = open_office()
+    number = office.issue()
+    for label in ["0", "1"] { office.put_in_force(number, "A-101", label) }
+    office.cal.send(submitting(number, "A-101", "2"))
+    later = rev("A-101", "2")
+    if fate is :withdrawn {
+      office.cal.send(Server.sheets.withdraw(number, later, "Too soon."))
+    }
+
+    if fate is :returned {
+      office.rae.send(Server.sheets.send_back(number, later, "No scale."))
+    }
+
+    office.rae.send(Server.sheets.rescind(number, rev("A-101", "1"), "Inside the setback."))
+
+    var chores: List<Text> = ["A-101 Rev 1 was rescinded"]
+    if fate is :returned { chores.insert(0, "A-101 Rev 2 was returned") }
+    expect chores_for(office.cal) == chores
+
+    var cards: List<Text> = ["A-101 Rev 1 · Plan A-101 Rescinded"]
+    if fate is :returned { cards.push("A-101 Rev 2 · Plan A-101 Returned") }
+    if fate is :waiting { cards.push("A-101 Rev 2 · Plan A-101 Waiting for review") }
+    tab = office.cal.open_tab("/permits/{number}")
+    expect not_approved(tab) == cards
+    expect tab.texts(css(".proposals .reason"))[1]
+      == "Inside the setback. Rescinded by rae, Mar 1, 2027"
+    expect buttons_there(tab).join(" ") == match fate {
+      :withdrawn => "Resubmit"
+      :returned => "Resubmit Resubmit"
+      :waiting => "Withdraw"
+    }
+
+    if fate is not :waiting { return }
+    office.rae.send(Server.sheets.approve(number, later, "Complies."))
+    wait(5s)
+    expect chores_for(office.cal).is_empty() and not_approved(tab).is_empty()
+    tab.visit("/permits/{number}?entry=7")
+    expect not_approved(tab) == cards and buttons_there(tab).is_empty()
+  })
+}
+
+test "each of a sheet's rescindings is an item until it's next submitted, and then for good"
+    with test_tabs {
+  play(() => {
+    office = open_office()
+    number = office.issue()
+    for label in ["0", "1", "2"] { office.put_in_force(number, "A-101", label) }
+    for label in ["2", "1"] {
+      office.rae.send(Server.sheets.rescind(number, rev("A-101", label), "Not stamped."))
+    }
+
+    expect chores_for(office.cal) == ["A-101 Rev 2 was rescinded", "A-101 Rev 1 was rescinded"]
+    tab = office.cal.open_tab("/permits/{number}")
+    tab.click(css(".proposals li:first-child button"))
+    expect tab.value("Revision, as printed") == "3"
+    tab.type("Description of the change", "Now stamped.")
+    tab.click("Submit for review")
+    expect chores_for(office.cal).is_empty()
+    expect not_approved(tab) == ["A-101 Rev 3 · Plan A-101 Waiting for review"]
+
+    office.cal.send(Server.sheets.withdraw(number, rev("A-101", "3"), "Wrong file."))
+    wait(5s)
+    expect chores_for(office.cal).is_empty() and not_approved(tab).is_empty()
   })
 }
