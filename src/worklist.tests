@@ -4,6 +4,8 @@ import server/scenarios { TestClient, wait }
 import ./account { signed_in }
 import ./helpers { open_office, rev, rows_of, submitting, submitting_set }
 import ./main { play }
+import ./model/entry { Contractor, Details }
+import ./model/slow_model { Model, Step, first_required }
 import ./register
 import ./samples { larkspur_lane, load_samples, sample_user }
 import ./sets
@@ -162,4 +164,36 @@ test "each of a sheet's rescindings is an item until it's next submitted, and th
     wait(5s)
     expect chores_for(office.cal).is_empty() and not_approved(tab).is_empty()
   })
+}
+
+// All that can happen to one sheet, singly or in a set with another.
+const drawing_steps: List<Step> = [
+  :submit(:plan),
+  :approve(:plan),
+  :send_back(:plan),
+  :withdraw(:plan),
+  :rescind(:plan),
+  :rescind(:section),
+  :submit_both(none),
+  :approve_set(0),
+  :send_back_set(0),
+  :withdraw_set(0),
+  :rescind_set(0),
+]
+
+fn try_each_history(standing: Permit, model: Model, acts_left: Int) {
+  expect setbacks(standing).map(it => it.entry).sorted() == model.setbacks()
+  if acts_left == 0 { return }
+  for step in drawing_steps {
+    if model.act_for(step) is some(act) and model.accepts(act) {
+      try_each_history(standing.after(act), Model { acts: model.acts + [act] }, acts_left - 1)
+    }
+  }
+}
+
+test "after any eight acts on its drawings, a permit's items are just what the model says" {
+  set_time_limit(2m)
+  contractor = Contractor { id: "cal", name: "Cal" }
+  details = Details { address: "12 Mill Lane", work: "Porch", owner: "Olive Orr", contractor }
+  try_each_history(Permit { details, required: first_required }, Model(details), 8)
 }

@@ -296,6 +296,23 @@ fn Model.singles_after(self, entry: Int) -> List<Act> {
   @acts[entry..].flat_map(it => @singles(it))
 }
 
+// ## What the contractor is told
+
+// The entries that returned or rescinded a revision or a set, and that nothing has answered since.
+pub fn Model.setbacks(self) -> List<Int> {
+  List.filled_by(@acts.size, at => at + 1).filter(entry => {
+    submitted = @submissions().filter(it => it.entry > entry).map(it => it.id.sheet)
+    match @acts[entry - 1] {
+      :returned(id) => not submitted.has(id.sheet)
+      :rescinded(id) => not submitted.has(id.sheet)
+        and not @singles_after(entry).any(it => it is :approved(other) and other.sheet == id.sheet)
+      :set_returned(set) | :set_rescinded(set) =>
+        not @members(set).any(it => submitted.has(it.id.sheet))
+      else => false
+    }
+  })
+}
+
 // ## Inspections
 
 // The numbers of the entries that recorded one.
