@@ -72,6 +72,7 @@ Everyone but a contractor is staff, and can add a staff note. No role includes a
 - A sheet has at most one revision waiting for review.
 - A sheet is only taken out of the set by rescinding its approvals. Otherwise the contractor records a revision that marks it void.
 - Rescinding an approval puts the sheet's previous approved revision back in force, if it has one.
+- Each revision that's rescinded singly is an item on the contractor's worklist, and is under Not approved with its reason, until a revision of its sheet is submitted or approved after that rescinding. That's as well as any waiting or returned revision of the sheet, and it offers Resubmit only if none is waiting. A past view's Not approved follows the same rule.
 - A new pass doesn't clear the flags on an earlier one. An inspector clears each flag by hand, with a reason, even if the result has been replaced or struck out since.
 - Clearing a flag makes the pass rely on the newer revision, so every later change to that sheet flags it again.
 - A flag that was cleared by mistake stays cleared. The inspector corrects that by striking out the pass, or recording a new result.

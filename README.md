@@ -69,10 +69,10 @@ These aren't proved, but a change that breaks one isn't saved.
 - The contractor of an open permit isn't given a staff role.
 
 ## What's only tested
-- How a permit and its history are turned into the sheets, findings, chart and wording of its record. Generated steps are played on the real server, with crashes and the wrong people, and compared with a slow model for today and for each past day.
+- How a permit and its history are turned into the sheets, Not approved, findings, chart and wording of its record. Generated steps are played on the real server, with crashes and the wrong people, and compared with a slow model for today and for each past day.
 - That no route at all tells a contractor of a staff note or of another's permit, or that one has been issued.
 - The town's days, including the two on which the clocks change.
-- How a set's typed or pasted rows are read, including that no line with a sheet number and a tab is lost, which row a refusal names, and what's on each worklist.
+- How a set's typed or pasted rows are read, including that no line with a sheet number and a tab is lost, which row a refusal names, and what's on each worklist. A contractor's returned and rescinded drawings are compared with the slow model for every history of up to eight acts on one sheet, singly or in sets.
 - The limits on text, and drawings' files, up to the largest, with the names that they're downloaded under.
 - Accounts, races, lost replies and crashes.
 - That a register which an older release saved opens with every entry, flag and past day as it was, and can be acted on. test/older_register/ and test/flagged_register/ are two, and mustn't be saved again by a newer build.

@@ -90,6 +90,15 @@ fn expect_to_match(record: Record, model: Model) {
     expect sheet.latest.status.name == model.status(sheet.latest.id)
   }
 
+  outstanding = record.sheets.flat_map(sheet => copy sheet.outstanding)
+  setbacks = outstanding.filter_map(it => it.decided?.entry)
+    + record.sets.filter(it => it.is_setback).filter_map(it => it.decided?.entry)
+  expect setbacks.sorted() == model.setbacks()
+  expect outstanding.filter(it => it.status is :waiting).map(it => it.submitted.entry).sorted()
+    == model.submissions()
+      .filter(it => model.fate_of(it) == "waiting" and not model.sets().has(it.entry))
+      .map(it => it.entry)
+
   expect record.sets.size == model.sets().size
   for set in record.sets {
     members = model.members(set.number)

@@ -84,8 +84,7 @@ fn setbacks(standing: Permit) -> List<Need> {
     }
   }
 
-  for revision in standing.latest_revisions() {
-    if standing.is_with_its_set(revision) { continue }
+  for revision in standing.outstanding_singly() {
     if revision.status is :returned | :rescinded and revision.decided_in is some(entry) {
       text = "{revision.id.name()} was {revision.status.name}"
       needs.push(Need { text, topic: :drawings, entry })

@@ -338,6 +338,30 @@ pub fn Permit.waiting_singly(self) -> List<Revision> {
   @revisions.filter(it => it.status is :waiting and it.set is none)
 }
 
+// Those that are waiting, or were turned down and haven't been answered. Oldest first, and without
+// any that its set speaks for.
+pub fn Permit.outstanding_singly(self) -> List<Revision> {
+  @revisions.filter(it => {
+    it.status is :waiting | :returned | :rescinded
+      and not @is_with_its_set(it)
+      and not @is_answered(it)
+  })
+}
+
+// Whether a revision of its sheet has been submitted or approved since it was turned down.
+fn Permit.is_answered(self, setback: Revision) -> Bool {
+  turned_down_in = setback.decided_in else return false
+  @revisions.any(it => {
+    if it.submitted_in <= setback.submitted_in or it.id.sheet != setback.id.sheet { return false }
+
+    // Rescinding a later one loses the entry that approved it. But that came afterwards too, since
+    // `setback` could only be rescinded while no later one was approved.
+    was_approved = it.status is :approved | :rescinded
+    it.submitted_in > turned_down_in
+      or (was_approved and it.decided_in is some(entry) and entry > turned_down_in)
+  })
+}
+
 // A set counts as one.
 pub fn Permit.waiting_count(self) -> Int {
   @waiting_singly().size + @sets.count(it => it.status is :waiting)
@@ -378,7 +402,7 @@ pub fn Permit.is_setback(self, number: SetNumber) -> Bool {
 }
 
 // Whether its set speaks for it, as that does unless it was rescinded singly.
-pub fn Permit.is_with_its_set(self, revision: Revision) -> Bool {
+fn Permit.is_with_its_set(self, revision: Revision) -> Bool {
   revision.set is some(set) and @sets[set - 1].status == revision.status
 }
 

@@ -13,7 +13,6 @@ pub data RevisionRecord {
   submitted: Stamp,
   decided: Stamp?,
   set: Text?,  // the number and name of the one that it came in
-  is_with_its_set: Bool,
 }
 
 pub data Sheet {
@@ -21,19 +20,26 @@ pub data Sheet {
   title: Text,
   in_force: RevisionRecord?,
   latest: RevisionRecord,
-  relied_on_by: List<Text>,  // the passes that a change to it would flag
+  outstanding: List<RevisionRecord>,  // those that are listed singly under Not approved
+  relied_on_by: List<Text>,           // the passes that a change to it would flag
 }
 
 pub Sheet is fields.Fields
 
 // In the order of their numbers.
 pub fn sheets_of(standing: Permit, entries: [Entry]) -> List<Sheet> {
-  var sheets = standing.latest_revisions().map(revision => sheet_of(standing, entries, revision))
+  outstanding = standing.outstanding_singly()
+  var sheets = standing.latest_revisions().map(it => sheet_of(standing, entries, it, outstanding))
   text_order.sort_by(edit sheets, sheet => sheet.number)
   sheets
 }
 
-fn sheet_of(standing: Permit, entries: [Entry], latest: Revision) -> Sheet {
+fn sheet_of(
+  standing: Permit,
+  entries: [Entry],
+  latest: Revision,
+  outstanding: [Revision],
+) -> Sheet {
   number = latest.id.sheet
   in_force = standing.revision_in_force(number)
   Sheet {
@@ -41,6 +47,9 @@ fn sheet_of(standing: Permit, entries: [Entry], latest: Revision) -> Sheet {
     title: in_force?.title else latest.title,
     in_force: in_force.map(it => RevisionRecord(it, standing, entries)),
     latest: RevisionRecord(latest, standing, entries),
+    outstanding: outstanding
+      .filter(it => it.id.sheet == number)
+      .map(it => RevisionRecord(it, standing, entries)),
     relied_on_by: standing.passes_relying_on(number).map(it => Text(it.kind.title)),
   }
 }
@@ -55,7 +64,6 @@ fn RevisionRecord.new(revision: Revision, standing: Permit, entries: [Entry]) ->
     submitted: Stamp { ..stamp, reason: description else stamp.reason },
     decided: revision.decided_in.map(it => stamp_of(entries, it)),
     set: revision.set.map(it => standing.title_of(it)),
-    is_with_its_set: standing.is_with_its_set(revision),
   }
 }
 

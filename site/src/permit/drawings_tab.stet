@@ -1,7 +1,7 @@
 // A permit's drawings: what's in force, and what has been proposed.
 import icons { Icon }
 import widgets/dialog
-import ../../../src/record/drawings { Sheet }
+import ../../../src/record/drawings { RevisionRecord, Sheet }
 import ../../../src/records { Axis, Record }
 import ./drawing_dialogs { DrawingDialog, DrawingTask }
 import ./drawing_link { DrawingLink }
@@ -16,10 +16,7 @@ pub view DrawingsTab(record: Record, axis: Axis) {
   var opened: Text? = none
   var chosen: DrawingTask? = none
   var set_task: SetTask? = none
-  live proposed = record.sheets.filter(sheet => {
-    sheet.latest.status is :waiting | :returned | :rescinded and not sheet.latest.is_with_its_set
-  })
-
+  live proposed = record.sheets.filter(sheet => not sheet.outstanding.is_empty())
   live open_sets = record.sets.filter(set => set.status is :waiting or set.is_setback)
   live other_sets = record.sets.filter(set => set.status is not :waiting and not set.is_setback)
 
@@ -30,7 +27,9 @@ pub view DrawingsTab(record: Record, axis: Axis) {
         <SetCard record={record} set={set} on.choose={@set_task = value}/>
       }
       for sheet in @proposed key sheet.number {
-        <Proposal record={record} sheet={sheet} on.choose={@chosen = value}/>
+        for revision in sheet.outstanding key revision.submitted.entry {
+          <Proposal record={record} sheet={sheet} revision={revision} on.choose={@chosen = value}/>
+        }
       }
     </ul>
   }
@@ -69,49 +68,48 @@ pub view DrawingsTab(record: Record, axis: Axis) {
   }
 }
 
-// A sheet's latest revision, which is waiting for review or has been turned down.
-view Proposal(record: Record, sheet: Sheet, on.choose: DrawingTask) {
+// A revision that's waiting for review or has been turned down.
+view Proposal(record: Record, sheet: Sheet, revision: RevisionRecord, on.choose: DrawingTask) {
   live may = record.may
-  live revision = sheet.latest
-  live name = @revision.id.name()
-  live setback = if @revision.status is :rescinded { "Rescinded" } else { "Returned" }
+  live name = revision.id.name()
+  live setback = if revision.status is :rescinded { "Rescinded" } else { "Returned" }
 
-  <li class.is-bad={@revision.status is not :waiting}>
+  <li class.is-bad={revision.status is not :waiting}>
     <div>
       <p class="row">
-        <strong>"{@name} · {@revision.title}"</strong>
-        if @revision.status is :waiting {
+        <strong>"{@name} · {revision.title}"</strong>
+        if revision.status is :waiting {
           <span class="badge warning">"Waiting for review"</span>
         } else {
           <span class="badge danger">{@setback}</span>
         }
       </p>
-      <Submitted revision={@revision}/>
-      <DrawingLink number={record.number} submitted={@revision.submitted}/>
-      if @revision.decided is some(decision) {
+      <Submitted revision={revision}/>
+      <DrawingLink number={record.number} submitted={revision.submitted}/>
+      if revision.decided is some(decision) {
         <Reasoned verb={@setback} stamp={decision}/>
       }
     </div>
-    if @revision.status is :waiting
+    if revision.status is :waiting
         and @may.review
-        and not @may.review_except.has(@revision.submitted.entry) {
+        and not @may.review_except.has(revision.submitted.entry) {
       <div class="row">
-        <button aria-label="Return {@name}" on.click={on.choose(:send_back(@revision))}>
+        <button aria-label="Return {@name}" on.click={on.choose(:send_back(revision))}>
           "Return"
         </button>
         <button
           class="primary"
           aria-label="Approve {@name}"
-          on.click={on.choose(:approve(@revision))}
+          on.click={on.choose(:approve(revision))}
         >
           "Approve"
         </button>
       </div>
-    } else if @revision.status is :waiting and @may.submit {
-      <button aria-label="Withdraw {@name}" on.click={on.choose(:withdraw(@revision))}>
+    } else if revision.status is :waiting and @may.submit {
+      <button aria-label="Withdraw {@name}" on.click={on.choose(:withdraw(revision))}>
         "Withdraw"
       </button>
-    } else if @may.submit {
+    } else if @may.submit and sheet.latest.status is not :waiting {
       <button
         class="primary"
         aria-label="Resubmit {sheet.number}"
