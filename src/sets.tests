@@ -12,6 +12,7 @@ import ./main { play }
 import ./model/entry { FlagId, Outcome }
 import ./people { invited }
 import ./permits
+import ./sheets
 import ./worklist
 
 with scenarios
@@ -438,6 +439,53 @@ test "an inch mark doesn't close a ditto mark, and a quoted cell can span lines"
     tab.click("Submit a set")
     tab.paste(paste_box, "A-1\t0\tPlan\t\"Two\nlines\"\nA-2\t0\t6\" slab")
     expect whole_rows(tab) == ["A-1|0|Plan|Two\nlines", "A-2|0|6\" slab|"]
+  })
+}
+
+fn titles_of(office: Office, number: Str) -> List<Text> {
+  record_for(office.cal, number).sheets.map(it => it.title)
+}
+
+test "a line break in a pasted title is a space, in the form and through a revision"
+    with test_tabs {
+  play(() => {
+    office = open_office()
+    number = office.issue()
+    tab = open_set_form(office, number)
+    tab.paste(
+      paste_box,
+      "A-103\t0\t\"Plan, level 1\n2 of 3\"\nA-104\t0\t\"Second floor\nframing plan\"",
+    )
+    titles: List<Text> = ["Plan, level 1 2 of 3", "Second floor framing plan"]
+    expect [1, 2].map(it => tab.value("Row {it} title")) == titles
+    tab.click("Submit for review")
+    office.rae.send(Server.sets.approve(number, 1, "Complies."))
+    expect titles_of(office, number) == titles
+
+    wait(5s)
+    for sheet in ["A-103", "A-104"] {
+      tab.click("Revise {sheet}")
+      tab.type("Description of the change", "Stair moved.")
+      tab.click("Submit for review")
+      office.rae.send(Server.sheets.approve(number, rev(sheet, "1"), "Complies."))
+    }
+
+    expect titles_of(office, number) == titles
+  })
+}
+
+test "a title that was saved with a line break keeps it, and is offered with a space"
+    with test_tabs {
+  play(() => {
+    office = open_office()
+    number = office.issue()
+    saved = "Second floor\nframing plan"
+    office.cal.send(submitting_set(number, [row("A-104", "0", saved), row("A-105", "0", "Roof")]))
+    office.rae.send(Server.sets.approve(number, 1, "Complies."))
+    tab = office.cal.open_tab("/permits/{number}")
+    tab.click("Revise A-104")
+    expect tab.value("Sheet title") == "Second floor framing plan"
+    expect titles_of(office, number)[0] == saved
   })
 }
 
