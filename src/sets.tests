@@ -489,6 +489,66 @@ test "a title that was saved with a line break keeps it, and is offered with a s
   })
 }
 
+table Gap | text: Str {
+  space   | " "
+  unix    | "\n"
+  windows | "\r\n"
+  old_mac | "\r"
+}
+
+type Gaps = List<Gap> where 1 <= it.size <= 3
+
+// Every way in which a title gets into a field without being typed there.
+type Offer = pasted | revising | resubmitting | resubmitting_its_set
+
+test "however a title gets into a form, it's shown and saved with its words apart" (gaps: Gaps)
+    with test_tabs {
+  set_time_limit(2m)
+  offer = each(Offer.all)
+  title = "Plan{gaps.map(it => "{it.text}2").join("")}"
+  spaced = "Plan{" 2".repeat(gaps.size)}"
+  play(() => {
+    office = open_office()
+    number = office.issue()
+    if offer is not :pasted {
+      rows = [row("A-1", "0", title), row("A-2", "0", "Roof")]
+      office.cal.send(Server.sets.submit(number, rows, title, "New."))
+      decide = if offer is :resubmitting_its_set {
+        Server.sets.send_back(number, 1, "Not stamped.")
+      } else {
+        Server.sets.approve(number, 1, "Complies.")
+      }
+
+      office.rae.send(decide)
+    }
+
+    if offer is :resubmitting {
+      office.rae.send(Server.sheets.rescind(number, rev("A-1", "0"), "Not stamped."))
+    }
+
+    tab = office.cal.open_tab("/permits/{number}")
+    (button, field) = match offer {
+      :pasted => ("Submit a set", "Row 1 title")
+      :revising => ("Revise A-1", "Sheet title")
+      :resubmitting => ("Resubmit A-1", "Sheet title")
+      :resubmitting_its_set => ("Resubmit Set 1", "Row 1 title")
+    }
+
+    tab.click(button)
+    if offer is :pasted {
+      tab.type("Name of the set", "Permit set")
+      tab.paste("Row 1 sheet number", "A-1\t0\t\"{title}\"\nA-2\t0\tRoof")
+    }
+
+    expect tab.value(field) == spaced
+    if offer is :resubmitting_its_set { expect tab.value("Name of the set") == spaced }
+    tab.type("Description of the change", "Stair moved.")
+    tab.click("Submit for review")
+    latest = record_for(office.cal, number).sheets[0].latest
+    expect latest.status is :waiting and latest.title == spaced
+  })
+}
+
 test "no message keeps a row's old number once an earlier row has gone" with test_tabs {
   play(() => {
     office = open_office()
