@@ -92,6 +92,7 @@ Everyone but a contractor is staff, and can add a staff note. No role includes a
 - Each row has to be acceptable as a single revision. No sheet appears twice, and a new sheet can't be a look-alike of an earlier row's. Otherwise nothing is saved, the message names a bad row and says why, and what was typed stays. If an earlier row is then removed, the message goes until the set is next submitted.
 - Beside a file, Stet takes 2 MB of JSON. The longest set fits in any script, as the page sends it. One that's padded out with control characters, or other `\u` escapes, can be refused as too large.
 - Pasted rows have tabs between their cells, and go after those that are there. Spaces around a cell are dropped, and any cells past the fourth join the description. Blank lines and rows are skipped, and don't count in a row's number.
+- A line break in a pasted title becomes one space, in the form and in what's saved, and a description keeps its own. A title that's already saved with one isn't rewritten, and Revise and Resubmit offer it with a space.
 - Submitting a set is one entry, and so is approving, returning, withdrawing or rescinding it. The history and the extract give its number, name and sheets, and each revision says which set it came in.
 - Before approving a set, the reviewer sees what each row replaces, and which passes will be flagged.
 - Approving or rescinding a set says how many sheets it has, and says so if their list has to be scrolled.

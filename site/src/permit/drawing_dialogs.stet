@@ -7,7 +7,7 @@ import ../../../src/records { Record }
 import ../../../src/sheets
 import ../layout { Field }
 import ./drawing_link { DrawingLink }
-import ./parts { Reasoned }
+import ./parts { Reasoned, on_one_line }
 import ../dialogs { FormButtons, FormDialog, ReasonDialog, ReasonField }
 
 // Each holds what the person was looking at. If that's decided by someone else meanwhile, their
@@ -123,7 +123,7 @@ view SubmitDialog(number: Str, sheet: read Sheet?, on.close) {
       <Field
         label="Sheet title"
         name="title"
-        value={sheet?.latest.title else ""}
+        value={on_one_line(sheet?.latest.title else "")}
         required
         autocomplete="off"
       />

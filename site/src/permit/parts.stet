@@ -42,3 +42,8 @@ pub fn waiting_names(record: Record) -> List<Text> {
   record.sets.filter(it => it.status is :waiting).map(it => it.title)
     + singles.map(it => it.latest.id.name())
 }
+
+// For text that's put in a one-line field, which would drop each line break and join two words.
+pub fn on_one_line(text: Str) -> Text {
+  text.replace("\r\n", " ").replace("\r", " ").replace("\n", " ")
+}

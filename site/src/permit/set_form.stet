@@ -6,6 +6,7 @@ import widgets/toasts
 import ../../../src/record/set_records { SetRecord }
 import ../../../src/sets { TypedRow }
 import ../layout { Field }
+import ./parts { on_one_line }
 import ../dialogs { FormButtons, FormDialog, ReasonField }
 
 data FormRow { key id: Int, typed: TypedRow }
@@ -48,7 +49,7 @@ pub view SubmitSetDialog(number: Str, earlier: read SetRecord?, on.close) {
       <Field
         label="Name of the set"
         name="name"
-        value={earlier?.name else ""}
+        value={on_one_line(earlier?.name else "")}
         required
         autocomplete="off"
       />
@@ -159,7 +160,7 @@ fn first_rows(earlier: read SetRecord?) -> List<FormRow> {
     typed = TypedRow {
       sheet: row.sheet,
       label: row.label,
-      title: row.title,
+      title: on_one_line(row.title),
       description: row.description else "",
     }
 
@@ -191,9 +192,9 @@ fn rows_in(text: Str) -> List<TypedRow> {
   rows = lines_in(text).map(line => {
     cells = line.map(cell => Text(unicode.trim(cell)))
     TypedRow {
-      sheet: cells.get(0) else "",
-      label: cells.get(1) else "",
-      title: cells.get(2) else "",
+      sheet: on_one_line(cells.get(0) else ""),
+      label: on_one_line(cells.get(1) else ""),
+      title: on_one_line(cells.get(2) else ""),
       description: cells[min(3, cells.size)..].filter(it => not it.is_empty()).join(" "),
     }
   })
@@ -207,13 +208,14 @@ fn cells_in(text: Str) -> Text {
 
 test cells_in {
   "A-1\t0\tPlan\r\n\r\n \t\t\r\nS-1\t1\t\tAdds a header\r\n" => "A-1|0|Plan|;S-1|1||Adds a header"
-  " A-1\u{a0}\t0 \tPlan\tWider\t\tagain" => "A-1|0|Plan|Wider again"
-  "A-1\t0\t6\" slab\nA-2\t0\t4\" slab"   => "A-1|0|6\" slab|;A-2|0|4\" slab|"
-  "A-1\t0\t\"North\" wall\nA-2\t0\tRoof" => "A-1|0|\"North\" wall|;A-2|0|Roof|"
-  "A-1\t0\t\"North wall\nA-2\t0\tRoof"   => "A-1|0|\"North wall|;A-2|0|Roof|"
-  "A-1\t0\tPlan\t\"Two\nlines\""         => "A-1|0|Plan|Two\nlines"
-  "A-1\t0\t\"Plan\tWider\""              => "A-1|0|\"Plan|Wider\""
-  "A-1\t0\tPlan\t\"\nA-2\t0\tRoof\t\""   => "A-1|0|Plan|\";A-2|0|Roof|\""
-  "A-1\t0\tPlan\rA-2\t0\tRoof"           => "A-1|0|Plan|;A-2|0|Roof|"
-  "A-1"                                  => "A-1|||"
+  " A-1\u{a0}\t0 \tPlan\tWider\t\tagain"  => "A-1|0|Plan|Wider again"
+  "A-1\t0\t6\" slab\nA-2\t0\t4\" slab"    => "A-1|0|6\" slab|;A-2|0|4\" slab|"
+  "A-1\t0\t\"North\" wall\nA-2\t0\tRoof"  => "A-1|0|\"North\" wall|;A-2|0|Roof|"
+  "A-1\t0\t\"North wall\nA-2\t0\tRoof"    => "A-1|0|\"North wall|;A-2|0|Roof|"
+  "A-1\t0\tPlan\t\"Two\nlines\""          => "A-1|0|Plan|Two\nlines"
+  "A-1\t0\t\"Plan\tWider\""               => "A-1|0|\"Plan|Wider\""
+  "A-1\t0\tPlan\t\"\nA-2\t0\tRoof\t\""    => "A-1|0|Plan|\";A-2|0|Roof|\""
+  "A-1\t0\tPlan\rA-2\t0\tRoof"            => "A-1|0|Plan|;A-2|0|Roof|"
+  "\"A-1\n01\"\t\"1\n2\"\t\"Two\nlines\"" => "A-1 01|1 2|Two lines|"
+  "A-1"                                   => "A-1|||"
 }
