@@ -1,8 +1,7 @@
 # Notes
 
 ## Open questions
-- Should a past date list the other permits at the address? It doesn't, since today's list would let later events change a past day's page.
-- Should a contractor be told that someone else has a permit at their address? They aren't, since contractors see only their own permits. So they can still arrive not knowing of it.
+None.
 
 ## Rules that must always hold
 
@@ -44,7 +43,7 @@ Everyone but a contractor is staff, and can add a staff note. No role includes a
 - The contractor of an open permit isn't given a staff role, whether by a change of role or by a new invitation. The refusal names one such permit. Closed permits are no obstacle, and anyone can be made a contractor.
 - A permit's contractor has an account. So an invitation can't be withdrawn while its contractor holds a permit, though the account can be disabled, which ends the invitation's link.
 - A contractor can't read anything of someone else's permit, and gets the same answer for it as for one that doesn't exist. Permit numbers do count everyone's permits.
-- A permit never lists itself, a permit at a different address, or any permit twice. A contractor's list, and its count, have only permits that are theirs now.
+- A permit never lists itself, a permit at a different address, or any permit twice. A contractor's list, and its count, have only permits that are theirs now, so they aren't told of another's.
 - Permits at one address stay separate. One's flags and inspections never affect whether another can close.
 - A contractor can't read staff notes, or find out whether there are any.
 - An unsent staff note's words appear nowhere but under that permit's Staff notes, and are never stored on the device.
