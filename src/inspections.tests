@@ -280,6 +280,21 @@ test "a second press records nothing against the revision that a rescinding brin
   })
 }
 
+test "a double click doesn't get past the message that a tick was lost" with test_tabs {
+  play(() => {
+    office = open_office()
+    number = office.issue()
+    for sheet in ["A-101", "S-201"] { office.put_in_force(number, sheet, "0") }
+    tab = begin_a_pass(office, number, [rev("A-101", "0"), rev("S-201", "0")])
+    office.put_in_force(number, "A-101", "1")
+    wait(each(0s, 5s))
+    tab.double_click("Record it")
+    wait(5s)
+    expect record_for(office.ian, number).findings.required[0].latest is none
+    expect refusals_in(tab) == [told_of(["A-101 Rev 0 lost its tick, and Rev 1 is now in force."])]
+  })
+}
+
 table Sheet | number: Str {
   plan      | "A-1"
   framing   | "S-1"

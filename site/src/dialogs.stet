@@ -73,6 +73,9 @@ pub view FormButtons(accept: Str, on.cancel) {
   </small>
   <footer>
     <button type="button" on.click={on.cancel()}>"Cancel"</button>
-    <button class="primary">{accept}</button>
+    // Stet drops the rest of a double click after a save, but not after the form's own refusal.
+    <button class="primary" on.click={if event.click_count > 1 { event.prevent_default() }}>
+      {accept}
+    </button>
   </footer>
 }
