@@ -90,6 +90,7 @@ view ResultDialog(record: Record, kind: InspectionKind, on.close) {
     stop_if_changed(record)
     await Server.inspections.record_result(
       record.number,
+      // allow(unchecked-edit): `stop_if_changed` has just compared this with what was seen.
       Seen.of(record.in_force),
       kind,
       outcome,
@@ -110,6 +111,7 @@ view ResultDialog(record: Record, kind: InspectionKind, on.close) {
   }
 
   <FormDialog title="Record the {kind.title} inspection" on.close={on.close()}>
+    // allow(unchecked-edit): this adds a result, and no field starts from a saved value.
     <form key={kind} on.submit={await save(form)}>
       <fieldset name="sheets" class="choices">
         <legend>"Sheets that you checked"</legend>
