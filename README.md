@@ -52,7 +52,7 @@ Samples can't be removed, so load them only into a trial register. Anyone can jo
 **Saving what was asked for.** Once a permit is issued, every act on it goes through one last step, `State.record`. That accepts an act exactly when it's allowed, is from the right person and has a reason with a letter or a digit, and saves it with its reason and file. The last step for a note accepts it exactly when it's from staff, on a permit that exists, and has a letter or a digit. What most requests hand to those steps is only tested, such as that a set has the rows that were sent, or that a decision is on the submission that its maker saw. These are proved from the request on:
 - Close and Reopen are accepted exactly when they should be, whatever the state of any other permit, and are then saved. Either is refused if the permit has changed since the technician saw it.
 - A new permit requires just the inspections that were asked for.
-- A result names just the sheets that were asked for, at the revisions that the page was showing. That the form asks only for revisions that the inspector ticked is only tested.
+- A result names just the sheets that were asked for, at the revisions that the request lists as in force. That the form asks only for revisions that the inspector ticked is only tested.
 
 **Reading.**
 - Looking up a person's permits finds every one that they may see, and no other. Looking up a permit's entries or notes finds all of its own, and no other's. What the register, a worklist or Staff notes then shows of those is only tested, including searching and paging.
