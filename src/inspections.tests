@@ -280,6 +280,25 @@ test "a second press records nothing against the revision that a rescinding brin
   })
 }
 
+test "a new sheet stops one press, and takes no tick and gets none" with test_tabs {
+  play(() => {
+    office = open_office()
+    (number, plan) = (office.issue(), rev("A-1", "0"))
+    office.put_in_force(number, "A-1", "0")
+    tab = begin_a_pass(office, number, [plan])
+    office.put_in_force(number, "S-1", "0")
+    wait(each(0s, 5s))
+    tab.click("Record it")
+    expect refusals_in(tab) == [told_of([])]
+    expect tab.is_checked(box_for(plan)) and not tab.is_checked(box_for(rev("S-1", "0")))
+    expect record_for(office.ian, number).findings.required[0].latest is none
+
+    wait(1s)
+    tab.click("Record it")
+    expect record_for(office.ian, number).findings.required[0].latest?.checked == [plan]
+  })
+}
+
 test "a double click doesn't get past the message that a tick was lost" with test_tabs {
   play(() => {
     office = open_office()

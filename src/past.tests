@@ -42,6 +42,24 @@ test "Forward to a past view closes a dialog, and Back doesn't reopen it" with t
   })
 }
 
+test "dialogs stay open again once a past view has been left, by any way" with test_tabs {
+  play(() => {
+    office = open_office()
+    tab = office.tess.open_tab("/permits/{office.issue()}?entry=1")
+    tab.click("People")
+    tab.click("Invite someone")
+    wait(5s)
+    expect tab.texts(css("dialog h2")) == ["Invite someone"]
+
+    tab.click("Cancel")
+    tab.back()
+    tab.click("Back to today")
+    tab.click("Amend details")
+    wait(5s)
+    expect tab.texts(css("dialog h2")) == ["Amend the details"]
+  })
+}
+
 // A permit with something for every button to act on.
 fn busy_permit(office: Office) -> Text {
   number = office.issue([:framing, :plumbing])

@@ -442,6 +442,16 @@ test "an inch mark doesn't close a ditto mark, and a quoted cell can span lines"
   })
 }
 
+test "rows that are pasted into a blank row go after those that were typed" with test_tabs {
+  play(() => {
+    office = open_office()
+    tab = open_set_form(office, office.issue())
+    tab.type("Row 2 sheet number", "G-1")
+    tab.paste("Row 1 sheet number", "A-1\t0\t\"6\"\" slab\"\tWider\t\tagain\n\nA-2")
+    expect whole_rows(tab) == ["G-1|||", "A-1|0|6\" slab|Wider again", "A-2|||"]
+  })
+}
+
 fn titles_of(office: Office, number: Str) -> List<Text> {
   record_for(office.cal, number).sheets.map(it => it.title)
 }

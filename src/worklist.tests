@@ -1,11 +1,14 @@
+import calls { Seen }
 import test_tabs { BrowserTab, css }
 import extra/data_table { Query }
-import server/scenarios { TestClient, wait }
+import server/scenarios { TestClient, day, wait }
 import ./account { signed_in }
 import ./helpers { open_office, rev, rows_of, submitting, submitting_set }
 import ./main { play }
 import ./model/entry { Contractor, Details }
 import ./model/slow_model { Model, Step, first_required }
+import ./people { invited }
+import ./permits
 import ./register
 import ./samples { larkspur_lane, load_samples, sample_user }
 import ./sets
@@ -53,6 +56,73 @@ test "a waiting set counts as one, for the reviewer and in the register" {
     expect chores_for(office.rae) == ["Review 2 sets and 1 revision"]
     expect office.rae.send(Server.register.list(Query {})).rows[0].revisions_waiting == 3
     expect chores_for(office.cal).is_empty()
+  })
+}
+
+test "what's waiting is listed with sets first, and then by sheet, and dates from the oldest"
+    with test_tabs {
+  play(() => {
+    office = open_office()
+    number = office.issue()
+    office.put_in_force(number, "A-1", "0")
+    office.inspect(number, :framing, :passed, [rev("A-1", "0")])
+    office.cal.send(submitting(number, "S-1", "0"))
+    wait(day)
+    office.cal.send(submitting_set(number, rows_of(["E-1", "E-2"], "0")))
+    for sheet in ["A-10", "A-2"] { office.cal.send(submitting(number, sheet, "0")) }
+
+    names: List<Text> = ["Set 1 “Permit set”", "A-2 Rev 0", "A-10 Rev 0", "S-1 Rev 0"]
+    tab = office.tess.open_tab("/permits/{number}")
+    expect tab.texts(css("[role=tab] .badge")) == ["4 waiting"]
+    expect tab.texts(css(".proposals > li strong")).map(it => Text(it.cut_text(" · ").0)) == names
+    tab.click("Close permit")
+    expect tab.texts(css("dialog .alert"))
+      == names.map(it => "{it} is waiting for review, and will stay undecided.")
+    expect office.rae.open_tab("/").texts(css(".worklist li"))
+      == ["Review 1 set and 3 revisions 12 Mill Lane Since Mar 1, 2027"]
+  })
+}
+
+test "a reviewer's own set counts as waiting, but isn't theirs to review" with test_tabs {
+  play(() => {
+    (office, (dee, dee_id)) = (open_office(), invited("dee"))
+    number = office.issue()
+    office.cal.send(submitting_set(number, rows_of(["A-1", "A-2"], "0")))
+    office.pass_on(number, dee_id)
+    dee.send(submitting(number, "E-1", "0"))
+    signed_in("admin").send(Server.people.set_role(office.cal_id, :reviewer))
+    expect chores_for(office.cal) == ["Review E-1 Rev 0"]
+    expect chores_for(office.rae) == ["Review 1 set and 1 revision"]
+
+    tab = office.cal.open_tab("/")
+    expect tab.texts(css("tbody .badge")) == ["2 waiting"]
+    tab.click(number)
+    expect tab.texts(css("[role=tab] .badge")) == ["2 waiting"]
+    for verb in ["Return", "Approve"] {
+      expect tab.is_visible("{verb} E-1 Rev 0") and not tab.is_visible("{verb} Set 1")
+    }
+  })
+}
+
+test "a returned revision stays under Not approved while its permit is closed, but isn't a chore"
+    with test_tabs {
+  play(() => {
+    office = open_office()
+    number = office.issue()
+    office.put_in_force(number, "A-1", "0")
+    office.inspect(number, :framing, :passed, [rev("A-1", "0")])
+    office.cal.send(submitting(number, "A-1", "Z"))
+    office.rae.send(Server.sheets.send_back(number, rev("A-1", "Z"), "Not stamped."))
+    office.tess.send(Server.permits.close(number, Seen.of(6), "Complete."))
+    expect chores_for(office.cal).is_empty()
+    tab = office.cal.open_tab("/permits/{number}")
+    expect not_approved(tab) == ["A-1 Rev Z · Plan A-1 Returned"] and buttons_there(tab).is_empty()
+
+    office.tess.send(Server.permits.reopen(number, Seen.of(7), "Closed too soon."))
+    expect chores_for(office.cal) == ["A-1 Rev Z was returned"]
+    wait(5s)
+    tab.click("Resubmit A-1")
+    expect tab.value("Revision, as printed") == ""
   })
 }
 
