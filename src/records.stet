@@ -6,6 +6,7 @@ import server/backend { Now, User }
 import /share/sheet_revision { SheetRevision }
 import ./calendar
 import ./model/entry { Entry }
+import ./model/outstanding
 import ./model/permit { Permit }
 import ./permits { Particulars }
 import ./record/drawings { Sheet }
@@ -24,6 +25,7 @@ pub data Record {
   closed: Stamp?,
   sheets: List<Sheet>,
   sets: List<SetRecord>,
+  waiting: List<Text>,  // the name of each item that's waiting for review
   in_force: List<SheetRevision>,
   periods: List<Period>,
   findings: Findings,
@@ -135,14 +137,18 @@ fn record_of(number: Str, standing: Permit, entries: [Entry], may: Powers) -> Re
     result.in_force.has(id) == (standing.in_force.get(id.sheet) == id.label)
   }
 
+  items = outstanding.all(standing)
+  sheets = drawings.sheets_of(standing, entries, items)
+  waiting = drawings.waiting_names(standing, sheets)
   Record {
     number,
     particulars: Particulars(standing.details),
     contractor: standing.details.contractor.name,
     issued: stamp_of(entries, 1),
     closed: standing.closed_in.map(it => stamp_of(entries, it)),
-    sheets: drawings.sheets_of(standing, entries),
-    sets: set_records.sets_of(standing, entries),
+    sheets,
+    sets: set_records.sets_of(standing, entries, items),
+    waiting,
     in_force: standing.drawings_in_force(),
     periods: timeline.periods_of(entries),
     findings: findings.findings_of(standing, entries),

@@ -4,6 +4,7 @@ import text_search
 import extra/data_table { Query, ServerPage }
 import extra/text_order
 import server/backend { User }
+import ./model/outstanding
 import ./model/permit { Permit }
 import ./state { State }
 
@@ -53,7 +54,7 @@ fn PermitRow.new(number: Str, saved: Permit) -> PermitRow {
     contractor: details.contractor.name,
     status: status_of(saved),
     sheets_in_force: saved.in_force.size,
-    revisions_waiting: saved.waiting_count(),
+    revisions_waiting: outstanding.waiting(saved).size,
     passed: saved.required.count(kind => saved.has_passed(kind)),
     required: saved.required.size,
     open_flags: saved.open_flags().size,

@@ -98,12 +98,15 @@ fn expect_to_match(record: Record, model: Model) {
     == model.submissions()
       .filter(it => model.fate_of(it) == "waiting" and not model.sets().has(it.entry))
       .map(it => it.entry)
+  waiting = model.submissions().filter(it => model.fate_of(it) == "waiting")
+  expect record.waiting.size == Set.of(waiting.map(it => it.entry)).size
 
   expect record.sets.size == model.sets().size
   for set in record.sets {
     members = model.members(set.number)
     expect set.rows.map(it => (it.sheet, it.label)) == members.map(it => (it.id.sheet, it.id.label))
     expect members.all(it => (model.fate_of(it) == "waiting") == (set.status is :waiting))
+    expect set.is_outstanding == (set.status is :waiting or set.is_setback)
     expect model.is_closed() or set.is_all_in_force == model.accepts(:set_rescinded(set.number))
   }
 

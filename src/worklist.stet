@@ -1,6 +1,7 @@
 // What's waiting for the person who is signed in.
 import server/backend { User }
 import ./model/entry { EntryNumber }
+import ./model/outstanding
 import ./model/permit { Permit }
 import ./record/history { Topic }
 import ./state { Powers, State }
@@ -11,8 +12,8 @@ pub data Chore { number: Text, address: Text, text: Text, topic: Topic, since: M
 export query mine(user: User, db: State) -> List<Chore> {
   permits = db.permits_for(user)
   powers = permits.map(((number, standing)) => {
-    // Who submitted what only matters here if a revision is waiting.
-    if standing.waiting_count() == 0 { return state.powers_by_role(user, standing) }
+    // Who submitted what only matters here if something is waiting.
+    if outstanding.waiting(standing).is_empty() { return state.powers_by_role(user, standing) }
     db.powers(user, number, standing)
   })
 
@@ -53,44 +54,36 @@ fn needs_of(standing: Permit, may: Powers) -> List<Need> {
     needs.push(Need { text: "Ready to close", topic: :permit, entry: standing.entry_count })
   }
 
-  if may.submit { needs.append(setbacks(standing)) }
+  if may.submit {
+    needs.append(setback_needs(standing) + failure_needs(standing))
+  }
+
   needs
 }
 
 fn review_need(standing: Permit, own: [EntryNumber]) -> Need? {
-  singles = standing.waiting_singly().filter(it => not own.has(it.submitted_in))
-  var sets = List<(Text, EntryNumber)>()
-  for index, set in standing.sets {
-    if set.status is :waiting and not own.has(set.submitted_in) {
-      sets.push((standing.title_of(index + 1), set.submitted_in))
-    }
+  var waiting = outstanding.waiting(standing)
+  waiting.retain(it => not own.has(it.since))
+  oldest = try waiting.min_by(it => it.since)
+  sets = waiting.count(it => it.subject is :set(_))
+  var counts = List<Text>()
+  if sets > 0 { counts.push(sets.with_noun("set", "sets")) }
+  if sets < waiting.size {
+    counts.push((waiting.size - sets).with_noun("revision", "revisions"))
   }
 
-  waiting = sets + singles.map(it => (it.id.name(), it.submitted_in))
-  (oldest, entry) = try waiting.min_by(it => it.1)
-  var counts = List<Text>()
-  if not sets.is_empty() { counts.push(sets.size.with_noun("set", "sets")) }
-  if not singles.is_empty() { counts.push(singles.size.with_noun("revision", "revisions")) }
-  what = if waiting.size == 1 { oldest } else { counts.join(" and ") }
-  Need { text: "Review {what}", topic: :drawings, entry }
+  what = if waiting.size == 1 { oldest.name(standing) } else { counts.join(" and ") }
+  Need { text: "Review {what}", topic: :drawings, entry: oldest.since }
 }
 
-fn setbacks(standing: Permit) -> List<Need> {
+fn setback_needs(standing: Permit) -> List<Need> {
+  outstanding.setbacks(standing).map(it => {
+    Need { text: "{it.name(standing)} was {it.status.name}", topic: :drawings, entry: it.since }
+  })
+}
+
+fn failure_needs(standing: Permit) -> List<Need> {
   var needs = List<Need>()
-  for index, set in standing.sets {
-    if standing.is_setback(index + 1) and set.decided_in is some(entry) {
-      text = "{standing.title_of(index + 1)} was {set.status.name}"
-      needs.push(Need { text, topic: :drawings, entry })
-    }
-  }
-
-  for revision in standing.outstanding_singly() {
-    if revision.status is :returned | :rescinded and revision.decided_in is some(entry) {
-      text = "{revision.id.name()} was {revision.status.name}"
-      needs.push(Need { text, topic: :drawings, entry })
-    }
-  }
-
   for kind in standing.required {
     if standing.latest_result(kind) is some(latest) and latest.outcome is :failed {
       needs.push(Need { text: "{kind.title} failed", topic: :inspections, entry: latest.id })

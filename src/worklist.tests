@@ -252,7 +252,7 @@ const drawing_steps: List<Step> = [
 ]
 
 fn try_each_history(standing: Permit, model: Model, acts_left: Int) {
-  expect setbacks(standing).map(it => it.entry).sorted() == model.setbacks()
+  expect setback_needs(standing).map(it => it.entry).sorted() == model.setbacks()
   if acts_left == 0 { return }
   for step in drawing_steps {
     if model.act_for(step) is some(act) and model.accepts(act) {

@@ -334,39 +334,6 @@ pub fn Permit.latest_revisions(self) -> List<Revision> {
   Map.of(@revisions, it => (it.id.sheet, it)).values()
 }
 
-pub fn Permit.waiting_singly(self) -> List<Revision> {
-  @revisions.filter(it => it.status is :waiting and it.set is none)
-}
-
-// Those that are waiting, or were turned down and haven't been answered. Oldest first, and without
-// any that its set speaks for.
-pub fn Permit.outstanding_singly(self) -> List<Revision> {
-  @revisions.filter(it => {
-    it.status is :waiting | :returned | :rescinded
-      and not @is_with_its_set(it)
-      and not @is_answered(it)
-  })
-}
-
-// Whether a revision of its sheet has been submitted or approved since it was turned down.
-fn Permit.is_answered(self, setback: Revision) -> Bool {
-  turned_down_in = setback.decided_in else return false
-  @revisions.any(it => {
-    if it.submitted_in <= setback.submitted_in or it.id.sheet != setback.id.sheet { return false }
-
-    // Rescinding a later one loses the entry that approved it. But that came afterwards too, since
-    // `setback` could only be rescinded while no later one was approved.
-    was_approved = it.status is :approved | :rescinded
-    it.submitted_in > turned_down_in
-      or (was_approved and it.decided_in is some(entry) and entry > turned_down_in)
-  })
-}
-
-// A set counts as one.
-pub fn Permit.waiting_count(self) -> Int {
-  @waiting_singly().size + @sets.count(it => it.status is :waiting)
-}
-
 // The label that comes back into force if the approval of `id` is rescinded.
 pub fn Permit.approved_before(self, id: SheetRevision) -> Text? {
   claim is_previous_approval(self, id, result)
@@ -391,19 +358,6 @@ pub fn Permit.title_of(self, set: SetNumber) -> Text { set_title(set, @sets[set 
 // In the order of the set's rows.
 pub fn Permit.revisions_of(self, set: SetNumber) -> List<Revision> {
   @revisions.filter(it => it.set == set)
-}
-
-// It was returned or rescinded, and none of its sheets has been submitted since.
-pub fn Permit.is_setback(self, number: SetNumber) -> Bool {
-  set = @sets[number - 1]
-  (:returned | :rescinded, some(decided_in)) = (set.status, set.decided_in) else return false
-  sheets = Set.of(@revisions_of(number).map(it => it.id.sheet))
-  not @revisions.any(it => it.submitted_in > decided_in and sheets.has(it.id.sheet))
-}
-
-// Whether its set speaks for it, as that does unless it was rescinded singly.
-fn Permit.is_with_its_set(self, revision: Revision) -> Bool {
-  revision.set is some(set) and @sets[set - 1].status == revision.status
 }
 
 // The first of a set's revisions that isn't in force. Its label may be, from another submission.

@@ -3,6 +3,7 @@ import fields
 import extra/text_order
 import /share/sheet_revision { SheetRevision }
 import ../model/entry { Entry }
+import ../model/outstanding { Item }
 import ../model/permit { Permit, Revision, RevisionStatus }
 import ./stamp { Stamp, stamp_of }
 
@@ -20,16 +21,16 @@ pub data Sheet {
   title: Text,
   in_force: RevisionRecord?,
   latest: RevisionRecord,
-  outstanding: List<RevisionRecord>,  // those that are listed singly under Not approved
+  outstanding: List<RevisionRecord>,  // its revisions that are outstanding items, oldest first
   relied_on_by: List<Text>,           // the passes that a change to it would flag
 }
 
 pub Sheet is fields.Fields
 
-// In the order of their numbers.
-pub fn sheets_of(standing: Permit, entries: [Entry]) -> List<Sheet> {
-  outstanding = standing.outstanding_singly()
-  var sheets = standing.latest_revisions().map(it => sheet_of(standing, entries, it, outstanding))
+// In the order of their numbers. `items` are those that are outstanding.
+pub fn sheets_of(standing: Permit, entries: [Entry], items: [Item]) -> List<Sheet> {
+  revisions = items.filter_map(it => copy it.revision())
+  var sheets = standing.latest_revisions().map(it => sheet_of(standing, entries, it, revisions))
   text_order.sort_by(edit sheets, sheet => sheet.number)
   sheets
 }
@@ -38,7 +39,7 @@ fn sheet_of(
   standing: Permit,
   entries: [Entry],
   latest: Revision,
-  outstanding: [Revision],
+  outstanding_revisions: [Revision],
 ) -> Sheet {
   number = latest.id.sheet
   in_force = standing.revision_in_force(number)
@@ -47,11 +48,24 @@ fn sheet_of(
     title: in_force?.title else latest.title,
     in_force: in_force.map(it => RevisionRecord(it, standing, entries)),
     latest: RevisionRecord(latest, standing, entries),
-    outstanding: outstanding
+    outstanding: outstanding_revisions
       .filter(it => it.id.sheet == number)
       .map(it => RevisionRecord(it, standing, entries)),
     relied_on_by: standing.passes_relying_on(number).map(it => Text(it.kind.title)),
   }
+}
+
+// The names of the items that are waiting: sets first, and then revisions in the order of `sheets`.
+pub fn waiting_names(standing: Permit, sheets: [Sheet]) -> List<Text> {
+  var places = Map<Str, Int>()
+  for place, sheet in sheets { places[sheet.number] = place }
+  var waiting = outstanding.waiting(standing)
+  waiting.sort_by(it => match it.subject {
+    :set(_) => -1
+    :revision(revision) => places[revision.id.sheet]
+  })
+
+  waiting.map(it => it.name(standing))
 }
 
 fn RevisionRecord.new(revision: Revision, standing: Permit, entries: [Entry]) -> RevisionRecord {

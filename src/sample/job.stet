@@ -5,6 +5,7 @@ import /share/sheet_revision { SheetRevision }
 import ../calendar
 import ../model/advance { advance }
 import ../model/entry { Act, Author, Contractor, Details, Entry, Outcome, Row }
+import ../model/outstanding
 import ../model/permit { Permit }
 import ../model/texts { Line, Reason }
 import ../state { Note, Sample }
@@ -95,11 +96,15 @@ pub fn Job.revise(edit self, sheet: Str, label: Str, change: Reason) {
 
 // Approves every revision that's waiting.
 pub fn Job.approve(edit self, reason: Reason = "Reviewed for code compliance.") {
-  for revision in @standing.waiting_singly() { @record(:approved(revision.id), reason) }
+  for id in @waiting_revisions() { @record(:approved(id), reason) }
 }
 
 pub fn Job.send_back(edit self, reason: Reason) {
-  for revision in @standing.waiting_singly() { @record(:returned(revision.id), reason) }
+  for id in @waiting_revisions() { @record(:returned(id), reason) }
+}
+
+fn Job.waiting_revisions(self) -> List<SheetRevision> {
+  outstanding.waiting(@standing).filter_map(it => copy it.revision()?.id)
 }
 
 pub fn Job.inspect(

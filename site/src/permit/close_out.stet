@@ -5,7 +5,6 @@ import router
 import ../../../src/permits
 import ../../../src/records { Record }
 import ./amend_dialog { AmendDialog }
-import ./parts { waiting_names }
 import ../dialogs { ReasonDialog }
 
 type PermitTask = amend | close | reopen
@@ -70,7 +69,7 @@ view CloseDialog(record: Record, on.close) {
     on.close={on.close()}
   >
     <p>"Nothing can be recorded on a closed permit, unless it's reopened."</p>
-    for name in waiting_names(record) {
+    for name in record.waiting {
       <p class="alert warning">"{name} is waiting for review, and will stay undecided."</p>
     }
   </ReasonDialog>

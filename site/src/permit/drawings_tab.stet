@@ -17,13 +17,13 @@ pub view DrawingsTab(record: Record, axis: Axis) {
   var chosen: DrawingTask? = none
   var set_task: SetTask? = none
   live proposed = record.sheets.filter(sheet => not sheet.outstanding.is_empty())
-  live open_sets = record.sets.filter(set => set.status is :waiting or set.is_setback)
-  live other_sets = record.sets.filter(set => set.status is not :waiting and not set.is_setback)
+  live outstanding_sets = record.sets.filter(set => set.is_outstanding)
+  live other_sets = record.sets.filter(set => not set.is_outstanding)
 
-  if not @proposed.is_empty() or not @open_sets.is_empty() {
+  if not @proposed.is_empty() or not @outstanding_sets.is_empty() {
     <h2>"Not approved"</h2>
     <ul class="attention proposals">
-      for set in @open_sets key set.number {
+      for set in @outstanding_sets key set.number {
         <SetCard record={record} set={set} on.choose={@set_task = value}/>
       }
       for sheet in @proposed key sheet.number {
@@ -72,7 +72,7 @@ pub view DrawingsTab(record: Record, axis: Axis) {
 view Proposal(record: Record, sheet: Sheet, revision: RevisionRecord, on.choose: DrawingTask) {
   live may = record.may
   live name = revision.id.name()
-  live setback = if revision.status is :rescinded { "Rescinded" } else { "Returned" }
+  live verdict = if revision.status is :rescinded { "Rescinded" } else { "Returned" }
 
   <li class.is-bad={revision.status is not :waiting}>
     <div>
@@ -81,13 +81,13 @@ view Proposal(record: Record, sheet: Sheet, revision: RevisionRecord, on.choose:
         if revision.status is :waiting {
           <span class="badge warning">"Waiting for review"</span>
         } else {
-          <span class="badge danger">{@setback}</span>
+          <span class="badge danger">{@verdict}</span>
         }
       </p>
       <Submitted revision={revision}/>
       <DrawingLink number={record.number} submitted={revision.submitted}/>
       if revision.decided is some(decision) {
-        <Reasoned verb={@setback} stamp={decision}/>
+        <Reasoned verb={@verdict} stamp={decision}/>
       }
     </div>
     if revision.status is :waiting

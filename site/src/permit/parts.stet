@@ -2,7 +2,6 @@
 import ../../../src/record/drawings { RevisionRecord }
 import ../../../src/record/findings { FlagRecord }
 import ../../../src/record/stamp { Stamp }
-import ../../../src/records { Record }
 import ../dates { day_text }
 
 // Why something was done, by whom and when. `verb` says what, as in "Approved".
@@ -34,13 +33,6 @@ pub view FlaggedSheets(flag: FlagRecord) {
       }
     </ul>
   }
-}
-
-// What's waiting for review, with each set as one.
-pub fn waiting_names(record: Record) -> List<Text> {
-  singles = record.sheets.filter(it => it.latest.status is :waiting and it.latest.set is none)
-  record.sets.filter(it => it.status is :waiting).map(it => it.title)
-    + singles.map(it => it.latest.id.name())
 }
 
 // For text that's put in a one-line field, which would drop each line break and join two words.

@@ -12,7 +12,6 @@ import ./history_list { HistoryTab }
 import ./inspections_tab { InspectionsTab }
 import ./notes_tab { NotesTab }
 import ./other_permits { OtherPermits }
-import ./parts { waiting_names }
 import ./title_block { TitleBlock }
 
 table Part    | title: Str {
@@ -64,7 +63,7 @@ view PermitScreen(
 
 // A tab's name, and how much behind it is waiting for someone.
 view PartLabel(part: Part, record: Record) {
-  live waiting = waiting_names(record).size
+  live waiting = record.waiting.size
   live flags = record.findings.flags.count(flag => flag.cleared is none)
 
   {part.title}
