@@ -1,11 +1,10 @@
-import calls { Seen }
 import server/access_test { Customer }
 import server/scenarios { TestClient, anonymous }
 import server/two_worlds
 import /share/inspection_kind { InspectionKind }
 import ./account { joined, signed_in }
 import ./helpers {
-  Office, open_office, porch_for, record_for, rev, rows_of, submitting, submitting_file,
+  Office, open_office, porch_for, record_for, recording, rev, rows_of, submitting, submitting_file,
   submitting_set,
 }
 import ./main { play }
@@ -60,10 +59,8 @@ test "a contractor can't tell that their permit has a staff note" with scenarios
     office.put_in_force(number, "A-1", "0")
     flag = FlagId { inspection: 1, raised_in: 2 }
     _ = office.cal.post_call(Server.inspections.clear_flag(number, flag, "Trying it."))
-    drawings = Seen.of(record_for(office.cal, number).in_force)
-    _ = office.cal.post_call(
-      Server.inspections.record_result(number, drawings, :framing, :passed, ["A-1"], "Trying it.")
-    )
+    in_force = record_for(office.cal, number).in_force
+    _ = office.cal.post_call(recording(number, :framing, :passed, in_force))
     office.cal.send(submitting(number, "A-1", "1"))
     office.cal.send(Server.sheets.withdraw(number, rev("A-1", "1"), "Sent by mistake.", 4))
     office.cal.send(submitting_set(number, rows_of(["A-1", "S-1"], "1")))
@@ -115,7 +112,7 @@ fn set_up_users(name: Str) -> Customer {
   office = Office { tess: clerk, rae: reviewer, ian: inspector, cal: user, cal_id: user_id }
   try_each_role(admin, name)
   start_job(office, name)
-  finish_job(office)
+  _ = office.issue_close_and_reopen()
   submit_sets(office, name)
   share_an_address(office, name)
   Customer {
@@ -166,14 +163,6 @@ fn submit_sets(office: Office, name: Str) {
 fn share_an_address(office: Office, name: Str) {
   _ = office.issue_with(Particulars { ..porch_for(office.cal_id), work: "Roof for {name}" })
   _ = office.cal.send(Server.same_address.others(office.issue()))
-}
-
-fn finish_job(office: Office) {
-  number = office.issue()
-  office.put_in_force(number, "A-1", "0")
-  office.inspect(number, :framing, :passed, [rev("A-1", "0")])
-  office.tess.send(Server.permits.close(number, Seen.of(4), "Complete."))
-  office.tess.send(Server.permits.reopen(number, Seen.of(5), "Too soon."))
 }
 
 // The users hold open permits, so it takes someone else to show that a staff role can be given.

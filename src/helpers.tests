@@ -6,7 +6,7 @@ import /share/inspection_kind { InspectionKind }
 import /share/sheet_revision { SheetRevision }
 import ./account { signed_in }
 import ./inspections
-import ./model/entry { Outcome }
+import ./model/entry { Contractor, Details, Outcome }
 import ./model/texts { RevisionLabel, SheetNumber }
 import ./people { invited }
 import ./permits { Particulars }
@@ -37,6 +37,12 @@ pub fn open_office() -> Office {
 
 pub fn porch_for(contractor_id: Str, address: Str = "12 Mill Lane") -> Particulars {
   Particulars { address, work: "New porch", owner: "Olive Orr", contractor_id }
+}
+
+// The same for Cal, as a permit holds them.
+pub fn porch_details(cal_id: Str = "cal") -> Details {
+  Particulars { address, work, owner, .. } = porch_for(cal_id)
+  Details { address, work, owner, contractor: Contractor { id: cal_id, name: "cal" } }
 }
 
 pub fn Office.issue_with(self, particulars: Particulars) -> Text {
@@ -91,33 +97,74 @@ pub fn Office.put_in_force(self, number: Str, sheet: SheetNumber, label: Revisio
   @rae.send(Server.sheets.approve(number, rev(sheet, label), "Complies."))
 }
 
-// Has Ian record a result against these revisions, which have to be all that are in force.
+// Records a result from a screen that shows these revisions in force. All their sheets are ticked,
+// unless `ticked` says which.
+pub fn recording(
+  number: Str,
+  kind: InspectionKind,
+  outcome: Outcome,
+  in_force: List<SheetRevision>,
+  ticked: List<Text>? = none,
+) -> ExportCall<()> {
+  sheets = ticked else in_force.map(it => it.sheet)
+  Server.inspections.record_result(
+    number,
+    Seen.of(in_force),
+    kind,
+    outcome,
+    sheets,
+    "Seen on site.",
+  )
+}
+
+// Has Ian send that.
 pub fn Office.inspect(
   self,
   number: Str,
   kind: InspectionKind,
   outcome: Outcome,
-  drawings: List<SheetRevision>,
+  in_force: List<SheetRevision>,
+  ticked: List<Text>? = none,
 ) {
-  sheets = drawings.map(it => it.sheet)
-  @ian.send(
-    Server.inspections.record_result(
-      number,
-      Seen.of(drawings),
-      kind,
-      outcome,
-      sheets,
-      "Seen on site.",
-    )
-  )
+  @ian.send(recording(number, kind, outcome, in_force, ticked))
 }
 
-// Issues a permit to Cal, sees it through to its closing in five entries, and returns its number.
-pub fn Office.issue_and_close(self) -> Text {
-  number = @issue()
+// Puts A-101 Rev 0 in force on a new permit, and passes Framing against it in entry 4.
+pub fn Office.pass_framing(self, number: Str) {
   @put_in_force(number, "A-101", "0")
   @inspect(number, :framing, :passed, [rev("A-101", "0")])
-  @tess.send(Server.permits.close(number, Seen.of(4), "Complete."))
+}
+
+// These two go by the permit as it stands now, so one that's kept past a later entry is refused.
+// They read it to count its entries, unless they're told how many it has.
+pub fn Office.closing(self, number: Str, entry_count: Int? = none) -> ExportCall<()> {
+  Server.permits.close(number, @entries_seen(number, entry_count), "Complete.")
+}
+
+pub fn Office.reopening(self, number: Str, entry_count: Int? = none) -> ExportCall<()> {
+  Server.permits.reopen(number, @entries_seen(number, entry_count), "Closed too soon.")
+}
+
+fn Office.entries_seen(self, number: Str, entry_count: Int?) -> Seen<Int> {
+  Seen.of(entry_count else record_for(@tess, number).history.size)
+}
+
+pub fn Office.close(self, number: Str) { @tess.send(@closing(number)) }
+
+pub fn Office.reopen(self, number: Str) { @tess.send(@reopening(number)) }
+
+// Issues a permit to Cal, sees it through to its closing, and returns its number. This and the next
+// don't read it, since access.tests tries fewer routes if its set-up reads a permit.
+pub fn Office.issue_and_close(self) -> Text {
+  number = @issue()
+  @pass_framing(number)
+  @tess.send(@closing(number, entry_count: 4))
+  number
+}
+
+pub fn Office.issue_close_and_reopen(self) -> Text {
+  number = @issue_and_close()
+  @tess.send(@reopening(number, entry_count: 5))
   number
 }
 
@@ -125,7 +172,7 @@ pub fn Office.issue_and_close(self) -> Text {
 pub fn Office.reopen_for_staff(self, role: Role) -> Text {
   number = @issue_and_close()
   signed_in("admin").send(Server.people.set_role(@cal_id, role))
-  @tess.send(Server.permits.reopen(number, Seen.of(5), "Closed too soon."))
+  @reopen(number)
   number
 }
 

@@ -1,10 +1,9 @@
-import calls { Edit, ExportCall }
 import tasks
 import test_tabs { BrowserTab, css }
 import server/scenarios { wait }
 import ./account { signed_in }
 import ./helpers {
-  Office, open_office, porch_for, record_for, refusal, rev, rows_of, submitting, submitting_set,
+  Office, open_office, record_for, recording, refusal, rev, rows_of, submitting, submitting_set,
 }
 import ./main { play }
 import ./people { invited }
@@ -14,24 +13,17 @@ import ./sheets
 
 with scenarios
 
-// Records a pass from a screen on which only this revision of A-101 is in force.
-fn passing(number: Str, label: Str, kind: InspectionKind, sheets: List<Text>) -> ExportCall<()> {
-  seen: List<SheetRevision> = [rev("A-101", label)]
-  Server.inspections.record_result(number, Seen.of(seen), kind, :passed, sheets, "Fine.")
-}
-
 test "only an inspector records a result, strikes one out or clears a flag, and only once" {
   play(() => {
     (office, admin) = (open_office(), signed_in("admin"))
     number = office.issue()
-    office.put_in_force(number, "A-101", "0")
-    office.inspect(number, :framing, :passed, [rev("A-101", "0")])  // entry 4
-    office.put_in_force(number, "A-101", "1")                       // entries 5 and 6
+    office.pass_framing(number)                // entry 4
+    office.put_in_force(number, "A-101", "1")  // entries 5 and 6
 
-    recording = passing(number, "1", :framing, ["A-101"])
+    passing = recording(number, :framing, :passed, [rev("A-101", "1")])
     clearing = Server.inspections.clear_flag(number, FlagId { inspection: 4, raised_in: 6 }, "Ok.")
     striking = Server.inspections.strike_result(number, 4, "Wrong site.")
-    for call in [recording, copy clearing, copy striking] {
+    for call in [passing, copy clearing, copy striking] {
       for caller in [copy office.cal, copy office.tess, copy office.rae, copy admin] {
         expect refusal(caller, call) == "Only an inspector can do that."
       }
@@ -48,16 +40,15 @@ test "a contractor who becomes an inspector can inspect any permit but their own
   play(() => {
     (office, (_, dee_id)) = (open_office(), invited("dee"))
     number = office.issue()
-    office.put_in_force(number, "A-101", "0")
-    office.inspect(number, :framing, :passed, [rev("A-101", "0")])  // entry 4
+    office.pass_framing(number)  // entry 4
     office.cal.send(submitting(number, "A-101", "1"))
-    office.tess.send(Server.permits.close(number, Seen.of(5), "Complete."))
+    office.close(number)
     signed_in("admin").send(Server.people.set_role(office.cal_id, :inspector))
-    office.tess.send(Server.permits.reopen(number, Seen.of(6), "Closed too soon."))
+    office.reopen(number)
     office.rae.send(Server.sheets.approve(number, rev("A-101", "1"), "Complies."))  // entry 8
 
     inspecting = [
-      passing(number, "1", :framing, ["A-101"]),
+      recording(number, :framing, :passed, [rev("A-101", "1")]),
       Server.inspections.clear_flag(number, FlagId { inspection: 4, raised_in: 8 }, "Ok."),
       Server.inspections.strike_result(number, 4, "Wrong site."),
     ]
@@ -68,8 +59,7 @@ test "a contractor who becomes an inspector can inspect any permit but their own
         == "You're this permit's contractor, so a colleague has to do that."
     }
 
-    change = Edit.of(porch_for(office.cal_id), porch_for(dee_id))
-    _ = office.tess.send(Server.permits.amend(number, change, "Cal has joined the staff."))
+    office.pass_on(number, dee_id)
     expect record_for(office.cal, number).may.inspect
     for call in inspecting { expect refusal(office.cal, call) is none }
   })
@@ -80,15 +70,16 @@ test "a result needs a required inspection, and sheets that are still as the ins
     office = open_office()
     number = office.issue()
     office.put_in_force(number, "A-101", "0")
-    expect refusal(office.ian, passing(number, "0", :footing, ["A-101"]))
+    seen: List<SheetRevision> = [rev("A-101", "0")]
+    expect refusal(office.ian, recording(number, :footing, :passed, seen))
       == "This permit doesn't require that inspection."
-    expect refusal(office.ian, passing(number, "0", :framing, []))
+    expect refusal(office.ian, recording(number, :framing, :passed, seen, ticked: []))
       == "Tick each sheet that you checked."
-    expect refusal(office.ian, passing(number, "0", :framing, ["A-101", "S-101"]))
-      == "One of those sheets has no revision in force."
+    with_another = recording(number, :framing, :passed, seen, ticked: ["A-101", "S-101"])
+    expect refusal(office.ian, with_another) == "One of those sheets has no revision in force."
 
     office.put_in_force(number, "A-101", "1")
-    late = passing(number, "0", :framing, ["A-101"])
+    late = recording(number, :framing, :passed, seen)
     expect office.ian.send(late) fails e and e.message.starts_with("The drawings in force have")
   })
 }
@@ -142,7 +133,7 @@ test "a pass that races an approval is either refused or flagged" {
     office.put_in_force(number, "A-101", "0")
     office.cal.send(submitting(number, "A-101", "1"))
     racers = [
-      (copy office.ian, passing(number, "0", :framing, ["A-101"])),
+      (copy office.ian, recording(number, :framing, :passed, [rev("A-101", "0")])),
       (copy office.rae, Server.sheets.approve(number, rev("A-101", "1"), "Complies.")),
     ]
 

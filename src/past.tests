@@ -1,11 +1,9 @@
 // Nothing on a past view changes the permit.
-import calls { Seen }
 import test_tabs { BrowserTab, css, role }
 import server/scenarios { TestClient, day, wait }
 import ./helpers { Office, open_office, record_for, rev, rows_of, submitting, submitting_set }
 import ./main { play }
 import ./samples { larkspur_lane, load_samples, sample_user }
-import ./permits
 import ./sets
 
 with scenarios
@@ -158,9 +156,7 @@ test "every dialog closes as if cancelled, on every kind of past view" with test
       busy_permit(office)
     }
 
-    if screen is :ready_permit {
-      office.tess.send(Server.permits.reopen(number, Seen.of(5), "Closed too soon."))
-    }
+    if screen is :ready_permit { office.reopen(number) }
 
     wait(day)
     (person, part, verbs) = match screen {

@@ -1,4 +1,3 @@
-import calls { ExportCall }
 import tasks
 import test_tabs { css }
 import time
@@ -138,15 +137,11 @@ test "a technician can't waive an inspection on their own permit, but can close 
     expect cal.is_visible("Require another") and cal.is_visible("Amend details")
 
     office.tess.send(waiving)
-    expect refusal(each(copy office.cal, copy office.tess), closing(number, 8)) is none
+    expect refusal(each(copy office.cal, copy office.tess), office.closing(number)) is none
   })
 }
 
 // ## Closing
-
-fn closing(number: Str, entry_count: Int) -> ExportCall<()> {
-  Server.permits.close(number, Seen.of(entry_count), "Complete.")
-}
 
 test "a permit closes once each inspection's latest result is a pass and each flag is cleared" {
   play(() => {
@@ -155,7 +150,7 @@ test "a permit closes once each inspection's latest result is a pass and each fl
     office.put_in_force(number, "A-101", "0")
     office.inspect(number, :footing, :passed, [rev("A-101", "0")])  // entry 4
     office.put_in_force(number, "A-101", "1")
-    expect refusal(office.tess, closing(number, 6))
+    expect refusal(office.tess, office.closing(number))
       == "This permit can't be closed yet. Still to pass: Framing. 1 flag is still open."
 
     office.inspect(number, :framing, :passed, [rev("A-101", "1")])
@@ -163,13 +158,13 @@ test "a permit closes once each inspection's latest result is a pass and each fl
     office.ian.send(
       Server.inspections.clear_flag(number, FlagId { inspection: 4, raised_in: 6 }, "Ok.")
     )
-    expect refusal(office.tess, closing(number, 9))
+    expect refusal(office.tess, office.closing(number))
       == "This permit can't be closed yet. Still to pass: Framing."
 
     office.ian.send(Server.inspections.strike_result(number, 8, "That was next door."))
     office.cal.send(submitting(number, "A-101", "2"))
-    expect refusal(office.ian, closing(number, 11)) == "Only a permit technician can do that."
-    expect refusal(office.tess, closing(number, 11)) is none
+    expect refusal(office.ian, office.closing(number)) == "Only a permit technician can do that."
+    expect refusal(office.tess, office.closing(number)) is none
   })
 }
 
@@ -177,14 +172,14 @@ test "a closed permit takes no change until it's reopened, and a late Close does
   play(() => {
     office = open_office()
     number = office.issue()
-    office.put_in_force(number, "A-101", "0")
-    office.inspect(number, :framing, :passed, [rev("A-101", "0")])
-    office.tess.send(closing(number, 4))
+    office.pass_framing(number)
+    closing = office.closing(number)
+    office.tess.send(closing)
     expect refusal(office.cal, submitting(number, "A-101", "1"))
       == "This permit is closed. A technician has to reopen it before it can change."
 
-    office.tess.send(Server.permits.reopen(number, Seen.of(5), "Closed too soon."))
-    expect office.tess.send(closing(number, 4)) fails e and e.code == "changed_elsewhere"
+    office.reopen(number)
+    expect office.tess.send(closing) fails e and e.code == "changed_elsewhere"
     expect refusal(office.cal, submitting(number, "A-101", "1")) is none
   })
 }
@@ -192,13 +187,10 @@ test "a closed permit takes no change until it's reopened, and a late Close does
 test "a late Reopen doesn't undo a later closing, and the record says who closed it and why" {
   play(() => {
     office = open_office()
-    number = office.issue()
-    office.put_in_force(number, "A-101", "0")
-    office.inspect(number, :framing, :passed, [rev("A-101", "0")])
-    office.tess.send(closing(number, 4))
-    reopening = Server.permits.reopen(number, Seen.of(5), "Closed too soon.")
+    number = office.issue_and_close()
+    reopening = office.reopening(number)
     office.tess.send(reopening)
-    office.tess.send(closing(number, 6))
+    office.close(number)
     expect office.tess.send(reopening) fails e and e.code == "changed_elsewhere"
 
     stamp = record_for(office.cal, number).closed else panic("it's closed")
@@ -210,11 +202,10 @@ test "when closing races an approval that would raise a flag, only one is record
   play(() => {
     office = open_office()
     number = office.issue()
-    office.put_in_force(number, "A-101", "0")
-    office.inspect(number, :framing, :passed, [rev("A-101", "0")])
+    office.pass_framing(number)
     office.cal.send(submitting(number, "A-101", "1"))
     racers = [
-      (copy office.tess, closing(number, 5)),
+      (copy office.tess, office.closing(number)),
       (copy office.rae, Server.sheets.approve(number, rev("A-101", "1"), "Complies.")),
     ]
 

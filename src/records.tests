@@ -15,8 +15,7 @@ test "the history gives each change its name, time, reason and effects" with tes
   play(() => {
     office = open_office()
     number = office.issue()
-    office.put_in_force(number, "A-101", "0")
-    office.inspect(number, :framing, :passed, [rev("A-101", "0")])
+    office.pass_framing(number)
     office.put_in_force(number, "A-101", "1")
 
     tab = office.cal.open_tab("/")
@@ -163,8 +162,7 @@ test "a past day's record is the same after later changes, even with the clock s
   play(() => {
     office = open_office()
     number = office.issue()
-    office.put_in_force(number, "A-101", "0")
-    office.inspect(number, :framing, :passed, [rev("A-101", "0")])
+    office.pass_framing(number)
     as_it_was = Record { ..record_for(office.tess, number), may: Powers {} }
 
     wait(day)

@@ -6,7 +6,7 @@ import extra/text_order
 import server/scenarios { TestClient, day, kill, start, wait }
 import ./account { signed_in }
 import ./calendar
-import ./helpers { open_office, record_for, refusal }
+import ./helpers { open_office, porch_details, record_for, refusal }
 import ./inspections
 import ./main { play }
 import ./model/entry { Act, Contractor, Details }
@@ -130,9 +130,7 @@ fn play_turns(turns: [Turn]) -> List<Act> {
   ]
   (number, bystander) = (office.issue(first_required), office.issue())
   untouched = record_for(office.tess, bystander)
-  contractor = Contractor { id: office.cal_id, name: "cal" }
-  var model =
-    Model(Details { address: "12 Mill Lane", work: "New porch", owner: "Olive Orr", contractor })
+  var model = Model(porch_details(office.cal_id))
   var past_days = List<(Date, Model)>()
 
   for index, turn in turns {

@@ -1,4 +1,4 @@
-import calls { Edit, Seen }
+import calls { Edit }
 import tasks
 import test_tabs { BrowserTab, css }
 import server/scenarios { TestClient, day, kill, move_clock, start, wait }
@@ -16,21 +16,6 @@ fn issue_at(office: Office, address: Str) -> Text {
 
 fn listed(reader: TestClient, number: Str) -> List<Text> {
   reader.send(Server.same_address.others(number)).map(it => it.number)
-}
-
-fn make_ready(office: Office, number: Str) {
-  office.put_in_force(number, "A-1", "0")
-  office.inspect(number, :framing, :passed, [rev("A-1", "0")])
-}
-
-fn close(office: Office, number: Str) {
-  seen = Seen.of(record_for(office.tess, number).history.size)
-  office.tess.send(Server.permits.close(number, seen, "Complete."))
-}
-
-fn reopen(office: Office, number: Str) {
-  seen = Seen.of(record_for(office.tess, number).history.size)
-  office.tess.send(Server.permits.reopen(number, seen, "Closed too soon."))
 }
 
 test "nothing is guessed about an address" {
@@ -130,19 +115,19 @@ test "closed permits come last, and one's flag doesn't keep another open" with t
       office.issue()
     }) else panic("there are four")
 
-    for number in [copy p, copy r, copy s] { make_ready(office, number) }
-    close(office, r)
-    office.put_in_force(s, "A-1", "1")
+    for number in [copy p, copy r, copy s] { office.pass_framing(number) }
+    office.close(r)
+    office.put_in_force(s, "A-101", "1")
 
     tab = office.tess.open_tab("/permits/{q}")
     shown = css(".other-permits a, .other-permits .status")
     expect tab.texts(shown).join(", ") == "{s}, Open, {p}, Ready to close, {r}, Closed"
-    reopen(office, r)
+    office.reopen(r)
     wait(5s)
     expect tab.texts(shown).join(", ") == "{s}, Open, {r}, Ready to close, {p}, Ready to close"
 
     expect record_for(office.tess, s).obstacles == ["1 flag is still open."]
-    close(office, p)
+    office.close(p)
     expect record_for(office.tess, p).closed is not none
   })
 }
@@ -296,15 +281,15 @@ test "each reader's lists agree with a plain list of permits" (steps: Steps) {
         :close_or_reopen(pick) => {
           edit chosen = model[pick % model.size]
           if chosen.status is :closed {
-            reopen(office, chosen.number)
+            office.reopen(chosen.number)
             chosen.status = :ready
           } else {
             holder = if chosen.is_cals { copy office.cal } else { copy dee }
             if chosen.status is :open {
-              make_ready(Office { ..office, cal: holder }, chosen.number)
+              Office { ..office, cal: holder }.pass_framing(chosen.number)
             }
 
-            close(office, chosen.number)
+            office.close(chosen.number)
             chosen.status = :closed
           }
         }

@@ -1,4 +1,3 @@
-import calls { Seen }
 import tasks
 import test_tabs { BrowserTab, css }
 import server/scenarios { wait }
@@ -11,7 +10,6 @@ import ./inspections
 import ./main { play }
 import ./model/entry { FlagId, Outcome }
 import ./people { invited }
-import ./permits
 import ./sheets
 import ./worklist
 
@@ -124,17 +122,6 @@ test "when a set and one of its sheets race, exactly one is recorded, and whole"
 
 // ## One permit, through two sets
 
-fn inspect(
-  office: Office,
-  number: Str,
-  kind: InspectionKind,
-  outcome: Outcome,
-  ticked: List<Text>,
-) {
-  seen = Seen.of(record_for(office.ian, number).in_force)
-  office.ian.send(Server.inspections.record_result(number, seen, kind, outcome, ticked, "Seen."))
-}
-
 // Each open flag's inspection, and what it lists.
 fn open_flags(office: Office, number: Str) -> List<Text> {
   record_for(office.ian, number).findings.flags.filter(it => it.cleared is none).map(flag => {
@@ -184,9 +171,10 @@ test "a set is one entry, leaves review whole, and gives its file to each sheet"
 fn with_second_set(office: Office) -> Text {
   number = with_first_set(office)
   office.rae.send(Server.sets.approve(number, 1, "Complies."))
-  inspect(office, number, :framing, :passed, ["A-101", "S-201"])
-  inspect(office, number, :electrical, :passed, ["E-101"])
-  inspect(office, number, :plumbing, :failed, ["A-101"])
+  first = record_for(office.ian, number).in_force
+  office.inspect(number, :framing, :passed, first, ticked: ["A-101", "S-201"])
+  office.inspect(number, :electrical, :passed, first, ticked: ["E-101"])
+  office.inspect(number, :plumbing, :failed, first, ticked: ["A-101"])
   rows = [
     row("A-101", "1"),
     row("S-201", "1", description: "Adds a header"),
@@ -194,7 +182,8 @@ fn with_second_set(office: Office) -> Text {
   ]
   office.cal.send(Server.sets.submit(number, rows, "Kitchen", "Wider kitchen opening"))
   office.rae.send(Server.sets.approve(number, 2, "Complies."))
-  inspect(office, number, :plumbing, :passed, ["A-101"])
+  second = record_for(office.ian, number).in_force
+  office.inspect(number, :plumbing, :passed, second, ticked: ["A-101"])
   number
 }
 
@@ -237,14 +226,14 @@ test "a set's approval raises one flag on a pass, which blocks closing until it'
       "A-101 went from Rev 0 to Rev 1",
       "S-201 went from Rev 0 to Rev 1 Adds a header",
     ]
-    expect refusal(office.tess, Server.permits.close(number, Seen.of(9), "Complete."))
+    expect refusal(office.tess, office.closing(number))
       == "This permit can't be closed yet. 1 flag is still open."
 
     tab.click("Clear flag Framing: Set 2 “Kitchen” changed 2 sheets")
     expect tab.count(css("dialog .flagged-sheets li")) == 2
     tab.type("Why it can be cleared", "Header seen.")
     tab.click("Clear it")
-    office.tess.send(Server.permits.close(number, Seen.of(10), "Complete."))
+    office.close(number)
   })
 }
 
@@ -297,7 +286,11 @@ test "thirty sheets with twelve reissued take 11 entries, and leave six flags" {
     number = office.issue(kinds)
     office.cal.send(submitting_set(number, rows_of(numbered(0, 30), "0")))
     office.rae.send(Server.sets.approve(number, 1, "Complies."))
-    for i, kind in kinds { inspect(office, number, kind, :passed, numbered(i * 2, 8)) }
+    in_force = record_for(office.ian, number).in_force
+    for i, kind in kinds {
+      office.inspect(number, kind, :passed, in_force, ticked: numbered(i * 2, 8))
+    }
+
     office.cal.send(submitting_set(number, rows_of(numbered(0, 12), "1")))
     office.rae.send(Server.sets.approve(number, 2, "Complies."))
     record = record_for(office.tess, number)
@@ -403,7 +396,7 @@ test "ditto marks copy nothing and lose no row, so each sheet is revised and its
     number = office.issue()
     office.cal.send(submitting_set(number, rows_of(sheets, "0")))
     office.rae.send(Server.sets.approve(number, 1, "Complies."))
-    inspect(office, number, :framing, :passed, ["A-103"])
+    office.inspect(number, :framing, :passed, sheets.map(it => rev(it, "0")), ticked: ["A-103"])
 
     tab = open_set_form(office, number)
     tab.paste(each(paste_box, "Row 1 sheet number"), with_ditto_marks("\""))
@@ -719,7 +712,8 @@ test "a set's count is in sight on a phone, however long its description and its
     number = office.issue(InspectionKind.all)
     office.cal.send(submitting_set(number, rows_of(sheets, "0")))
     office.rae.send(Server.sets.approve(number, 1, "Complies."))
-    for kind in InspectionKind.all { inspect(office, number, kind, :passed, sheets) }
+    in_force = sheets.map(it => rev(it, "0"))
+    for kind in InspectionKind.all { office.inspect(number, kind, :passed, in_force) }
     office.cal.send(
       Server.sets.submit(number, rows_of(sheets, "1"), "Again", "Wider. ".repeat(250))
     )

@@ -1,4 +1,3 @@
-import calls { Seen }
 import tasks
 import test_tabs { css }
 import server/scenarios { anonymous, checkpoint, day, kill, start, wait }
@@ -9,7 +8,6 @@ import ./helpers {
 }
 import ./main { play }
 import ./people { id_of, invited }
-import ./permits
 import ./reset
 import ./worklist
 
@@ -41,12 +39,11 @@ test "a contractor who becomes a reviewer can't approve their own drawings" {
   play(() => {
     office = open_office()
     number = office.issue()
-    office.put_in_force(number, "A-101", "0")
-    office.inspect(number, :framing, :passed, [rev("A-101", "0")])
+    office.pass_framing(number)
     office.cal.send(submitting(number, "A-101", "1"))
-    office.tess.send(Server.permits.close(number, Seen.of(5), "Complete."))
+    office.close(number)
     signed_in("admin").send(Server.people.set_role(office.cal_id, :reviewer))
-    office.tess.send(Server.permits.reopen(number, Seen.of(6), "Closed too soon."))
+    office.reopen(number)
     expect refusal(office.cal, Server.sheets.approve(number, rev("A-101", "1"), "Mine."))
       == "You're this permit's contractor, so a colleague has to do that."
   })
@@ -382,8 +379,7 @@ test "a reviewer is warned of flags, and is told if the revision was withdrawn m
   play(() => {
     office = open_office()
     number = office.issue()
-    office.put_in_force(number, "A-101", "0")
-    office.inspect(number, :framing, :passed, [rev("A-101", "0")])
+    office.pass_framing(number)
     office.cal.send(submitting(number, "A-101", "1"))
     rae = office.rae.open_tab("/permits/{number}")
     rae.click("Approve A-101 Rev 1")
@@ -431,8 +427,7 @@ test "an approval is saved whole and once, even if the server crashes or its dis
   play(() => {
     office = open_office()
     number = office.issue()
-    office.put_in_force(number, "A-101", "0")
-    office.inspect(number, :framing, :passed, [rev("A-101", "0")])
+    office.pass_framing(number)
     office.cal.send(submitting(number, "A-101", "1"))
 
     same_call = office.rae.with_header("idempotency-key", "approval")

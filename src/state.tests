@@ -1,15 +1,11 @@
 // These tests break each rule in `State.rules` on purpose. The mutations never do, so nothing else
 // would notice if a rule were weakened or removed.
 import /share/sheet_revision { SheetRevision }
+import ./helpers { porch_details }
 import ./model/entry { Contractor, Row }
 import ./model/texts { Line }
 
 const mill_lane = "BP-2027-0001"
-
-fn porch() -> Details {
-  contractor = Contractor { id: "cal", name: "cal" }
-  Details { address: "12 Mill Lane", work: "Porch", owner: "Olive Orr", contractor }
-}
 
 fn entry_by(id: Str, role: Role, act: Act) -> Entry {
   Entry { at: Moment.epoch(), author: Author { id, name: id, role }, act, reason: "Because." }
@@ -28,7 +24,7 @@ fn plan(label: Str) -> SheetRevision { SheetRevision { sheet: "A-101", label } }
 fn sample_state() -> State {
   var sample = State {}
   for id in ["ann", "cal", "tess", "tom"] { sample.names.put(id, id) }
-  force(edit sample, entry_by("tess", :technician, :issued(porch(), [:framing])))
+  force(edit sample, entry_by("tess", :technician, :issued(porch_details(), [:framing])))
   force(edit sample, entry_by("cal", :contractor, :submitted(plan("0"), "Plan")))
   force(edit sample, entry_by("rae", :reviewer, :approved(plan("0"))))
   force(edit sample, entry_by("cal", :contractor, :submitted(plan("1"), "Plan")))
@@ -133,7 +129,8 @@ test "a closed permit can only be reopened" {
   reopening = entry_by("tess", :technician, :reopened)
   expect rule_broken("tess", :technician, closed, current => force(edit current, reopening)) is none
 
-  amending = entry_by("tess", :technician, :amended(Details { ..porch(), owner: "Otto Orr" }))
+  amending =
+    entry_by("tess", :technician, :amended(Details { ..porch_details(), owner: "Otto Orr" }))
   expect rule_broken("tess", :technician, closed, current => force(edit current, amending))
     == "a closed permit can only be reopened, by a technician"
 }
@@ -173,7 +170,7 @@ const own_work_rule =
   "nobody decides on a revision that they submitted, or waives an inspection on their permit"
 
 test "nobody decides on a revision that they submitted, though its permit has passed on" {
-  details = Details { ..porch(), contractor: Contractor { id: "tom", name: "tom" } }
+  details = Details { ..porch_details(), contractor: Contractor { id: "tom", name: "tom" } }
   passed_on = sample_after(entry_by("tess", :technician, :amended(details)))
   act = each(Act.approved(plan("1")), Act.returned(plan("1")), Act.rescinded(plan("0")))
   id = each("ann", "cal")
@@ -192,7 +189,7 @@ fn set_of(name: Line, title: Line = "Plan", description: Reason? = none) -> Act 
 
 test "nobody decides on a set that they submitted, or on one of its revisions" {
   var before = sample_after(entry_by("cal", :contractor, set_of("Plans")))
-  details = Details { ..porch(), contractor: Contractor { id: "tom", name: "tom" } }
+  details = Details { ..porch_details(), contractor: Contractor { id: "tom", name: "tom" } }
   force(edit before, entry_by("tess", :technician, :amended(details)))
   one = SheetRevision { sheet: "S-1", label: "0" }
   act = each(Act.set_approved(1), Act.set_returned(1), Act.set_rescinded(1), Act.rescinded(one))
@@ -232,7 +229,7 @@ test "a permit doesn't go to someone who has no account, or lose its contractor'
   expect rule_broken("tess", :technician, current => current.names.remove("cal")) == rule
 
   id = each("ann", "nobody")
-  details = Details { ..porch(), contractor: Contractor { id, name: id } }
+  details = Details { ..porch_details(), contractor: Contractor { id, name: id } }
   passing_on = entry_by("tess", :technician, :amended(details))
   expect rule_broken("tess", :technician, current => force(edit current, passing_on))
     == if id == "nobody" { some(rule) } else { none }
@@ -241,7 +238,8 @@ test "a permit doesn't go to someone who has no account, or lose its contractor'
 test "an amendment doesn't keep a name that the contractor's account no longer has" {
   var renamed = sample_state()
   renamed.names.put("cal", "Calvin")
-  amending = entry_by("tess", :technician, :amended(Details { ..porch(), owner: "Otto Orr" }))
+  amending =
+    entry_by("tess", :technician, :amended(Details { ..porch_details(), owner: "Otto Orr" }))
   expect rule_broken("tess", :technician, renamed, current => force(edit current, amending))
     == "an entry names a permit's contractor as their account does"
 }
@@ -252,9 +250,9 @@ test "a new name or text in an entry has a letter or a digit" {
 
   added = each(
     Entry { ..entry_by("ann", :reviewer, :approved(plan("1"))), reason: "\u{ad}" },
-    entry_by("tess", :technician, :amended(Details { ..porch(), address: "\u{ad}" })),
-    entry_by("tess", :technician, :amended(Details { ..porch(), work: "\u{ad}" })),
-    entry_by("tess", :technician, :amended(Details { ..porch(), owner: "\u{ad}" })),
+    entry_by("tess", :technician, :amended(Details { ..porch_details(), address: "\u{ad}" })),
+    entry_by("tess", :technician, :amended(Details { ..porch_details(), work: "\u{ad}" })),
+    entry_by("tess", :technician, :amended(Details { ..porch_details(), owner: "\u{ad}" })),
     entry_by("cal", :contractor, :submitted(SheetRevision { sheet: "S-1", label: "0" }, "\u{ad}")),
     entry_by("cal", :contractor, set_of("\u{ad}")),
     entry_by("cal", :contractor, set_of("Plans", title: "\u{ad}")),
@@ -293,7 +291,7 @@ test "only staff write notes, and nobody removes one" (role: Role) {
 }
 
 test "an admin can't pass off a real permit or a note on one as part of the sample town" {
-  issuing = entry_by("tess", :technician, :issued(porch(), [:framing]))
+  issuing = entry_by("tess", :technician, :issued(porch_details(), [:framing]))
   expect rule_broken("admin", :admin, State {}, current => force(edit current, issuing))
     == "an admin only adds permits that are marked as samples"
 
@@ -318,7 +316,8 @@ test "a permit doesn't change without an entry, or stay behind after one" {
 }
 
 test "an entry has no side effect" {
-  amending = entry_by("tess", :technician, :amended(Details { ..porch(), owner: "Otto Orr" }))
+  amending =
+    entry_by("tess", :technician, :amended(Details { ..porch_details(), owner: "Otto Orr" }))
   expect rule_broken("tess", :technician, current => force(edit current, amending)) is none
   expect rule_broken("tess", :technician, current => {
     force(edit current, amending)
@@ -331,7 +330,7 @@ test "an act that has to be refused isn't saved, even if a mutation doesn't ask"
     Act.inspection_waived(:framing),
     Act.approved(plan("0")),
     Act.inspected(:framing, :passed, [plan("1")]),
-    Act.issued(porch(), [:footing]),
+    Act.issued(porch_details(), [:footing]),
   )
 
   added = entry_by("ann", act.role(), act)
@@ -341,7 +340,7 @@ test "an act that has to be refused isn't saved, even if a mutation doesn't ask"
 test "a permit is issued with an inspection to pass" (required: List<InspectionKind>) {
   var empty = State {}
   for id in ["cal", "tess"] { empty.names.put(id, id) }
-  issuing = entry_by("tess", :technician, :issued(porch(), required))
+  issuing = entry_by("tess", :technician, :issued(porch_details(), required))
   broken = rule_broken("tess", :technician, empty, current => force(edit current, issuing))
   expect broken == if required.is_empty() { some(step_rule) } else { none }
 }
@@ -357,7 +356,7 @@ test "a permit that has strayed from its history can't be saved again" {
 }
 
 test "a sample's history isn't saved without its permit" {
-  issuing = entry_by("tess", :technician, :issued(porch(), [:framing]))
+  issuing = entry_by("tess", :technician, :issued(porch_details(), [:framing]))
   expect rule_broken("admin", :admin, State {}, current => {
     current.history.insert(("DEMO-2027-0001", 1), issuing)
   }) == "a permit is what its history says"

@@ -1,14 +1,11 @@
-import calls { Seen }
 import test_tabs { BrowserTab, css }
 import extra/data_table { Query }
 import server/scenarios { TestClient, day, wait }
 import ./account { signed_in }
-import ./helpers { open_office, rev, rows_of, submitting, submitting_set }
+import ./helpers { open_office, porch_details, rev, rows_of, submitting, submitting_set }
 import ./main { play }
-import ./model/entry { Contractor, Details }
 import ./model/slow_model { Model, Step, first_required }
 import ./people { invited }
-import ./permits
 import ./register
 import ./samples { larkspur_lane, load_samples, sample_user }
 import ./sets
@@ -113,12 +110,12 @@ test "a returned revision stays under Not approved while its permit is closed, b
     office.inspect(number, :framing, :passed, [rev("A-1", "0")])
     office.cal.send(submitting(number, "A-1", "Z"))
     office.rae.send(Server.sheets.send_back(number, rev("A-1", "Z"), "Not stamped."))
-    office.tess.send(Server.permits.close(number, Seen.of(6), "Complete."))
+    office.close(number)
     expect chores_for(office.cal).is_empty()
     tab = office.cal.open_tab("/permits/{number}")
     expect not_approved(tab) == ["A-1 Rev Z · Plan A-1 Returned"] and buttons_there(tab).is_empty()
 
-    office.tess.send(Server.permits.reopen(number, Seen.of(7), "Closed too soon."))
+    office.reopen(number)
     expect chores_for(office.cal) == ["A-1 Rev Z was returned"]
     wait(5s)
     tab.click("Resubmit A-1")
@@ -263,7 +260,6 @@ fn try_each_history(standing: Permit, model: Model, acts_left: Int) {
 
 test "after any eight acts on its drawings, a permit's items are just what the model says" {
   set_time_limit(2m)
-  contractor = Contractor { id: "cal", name: "Cal" }
-  details = Details { address: "12 Mill Lane", work: "Porch", owner: "Olive Orr", contractor }
+  details = porch_details()
   try_each_history(Permit { details, required: first_required }, Model(details), 8)
 }

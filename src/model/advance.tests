@@ -1,11 +1,11 @@
 // Plays generated acts on a permit, and compares it with the slow model after each.
 import /share/sheet_revision { SheetRevision }
-import ./entry { Contractor, Row }
+import ../helpers { porch_details }
+import ./entry { Row }
 import ./slow_model { Model, Spelling, Step, first_required, head_start, set_start }
 
 fn newly_issued() -> (Permit, Model) {
-  contractor = Contractor { id: "cal", name: "Cal" }
-  details = Details { address: "12 Mill Lane", work: "Porch", owner: "Olive Orr", contractor }
+  details = porch_details()
   (Permit { details, required: first_required }, Model(details))
 }
 

@@ -1,14 +1,10 @@
-import ./entry { Contractor }
+import ../helpers { porch_details, rev }
 
 fn after(acts: [Act]) -> Permit {
-  contractor = Contractor { id: "cal", name: "Cal" }
-  details = Details { address: "12 Mill Lane", work: "Porch", owner: "Olive Orr", contractor }
-  var standing = Permit { details, required: [:framing] }
+  var standing = Permit { details: porch_details(), required: [:framing] }
   for act in acts { standing.apply(act) }
   standing
 }
-
-fn rev(sheet: Str, label: Str) -> SheetRevision { SheetRevision { sheet, label } }
 
 // Each open flag's inspection, sheets and changes.
 fn flagged(standing: Permit) -> List<Text> {
