@@ -76,6 +76,15 @@ pub fn submitting_file(
   Server.sheets.submit(number, sheet, label, "Plan {sheet}", "With its file.", file)
 }
 
+// Sheet numbers from A-100 up.
+pub fn numbered(from: Int, count: Int) -> List<Text> {
+  List.filled_by(count, i => "A-{100 + from + i}")
+}
+
+pub fn row(sheet: Str, label: Str, title: Str = "", description: Str = "") -> TypedRow {
+  TypedRow { sheet, label, title, description }
+}
+
 // A row for each sheet, all at one label.
 pub fn rows_of(sheets: [Text], label: Str) -> List<TypedRow> {
   sheets.map(sheet => TypedRow { sheet, label, title: "Plan {sheet}" })
@@ -189,6 +198,13 @@ pub fn field_errors(tab: BrowserTab) -> List<Text> { tab.texts(css("div:has(> .f
 
 pub fn record_for(reader: TestClient, number: Str) -> Record {
   reader.send(Server.records.show(number)).record else panic("it has been issued")
+}
+
+// Each open flag's inspection, and what it lists.
+pub fn Office.open_flags(self, number: Str) -> List<Text> {
+  record_for(@ian, number).findings.flags.filter(it => it.cleared is none).map(flag => {
+    "{flag.kind.title}: {([flag.summary] + flag.sheets.map(it => it.summary)).join("; ")}"
+  })
 }
 
 // Returns what the caller is told when their call is refused, or none if it isn't.

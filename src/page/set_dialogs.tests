@@ -1,3 +1,4 @@
+// A set's card, and the dialogs in which it's decided on.
 import test_tabs { css }
 import server/scenarios { wait }
 import ../account { signed_in }
