@@ -1,10 +1,10 @@
 // Nothing on a past view changes the permit.
 import test_tabs { BrowserTab, css, role }
 import server/scenarios { TestClient, day, wait }
-import ./helpers { Office, open_office, record_for, rev, rows_of, submitting, submitting_set }
-import ./main { play }
-import ./samples { larkspur_lane, load_samples, sample_user }
-import ./sets
+import ../helpers { Office, open_office, record_for, rev, rows_of, submitting, submitting_set }
+import ../main { play }
+import ../samples { larkspur_lane, load_samples, sample_user }
+import ../sets
 
 with scenarios
 
