@@ -75,7 +75,7 @@ These aren't proved, but a change that breaks one isn't saved.
 - How a set's typed or pasted rows are read, including that no line with a sheet number and a tab is lost, which row a refusal names, and what's on each worklist. A contractor's returned and rescinded drawings are compared with the slow model for every history of up to eight acts on one sheet, singly or in sets.
 - The limits on text, and drawings' files, up to the largest, with the names that they're downloaded under.
 - Accounts, races, lost replies and crashes.
-- That a register which an older release saved opens with every entry, flag and past day as it was, and can be acted on. test/older_register/ and test/flagged_register/ are two, and mustn't be saved again by a newer build.
+- That a register which an older release saved opens with every entry, flag and past day as it was, and can be acted on. test/older_registers/ has two, which mustn't be saved again by a newer build.
 - Everything that the page shows, including that every dialog that would change a permit closes on a past view, that a past view and an extract list no other permits, and that an unsent staff note stays in its own box, and off the device.
 
 `stet test --thorough --scripts` runs the tests, opens the built server in Chromium, and sends it the largest drawing and the largest set, which needs Python 3.
