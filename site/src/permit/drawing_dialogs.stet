@@ -2,23 +2,19 @@
 import locale
 import widgets/toasts
 import ../../../share/sheet_revision { SheetRevision }
+import ../../../src/model/texts { Reason }
 import ../../../src/record/drawings { RevisionRecord, Sheet }
 import ../../../src/records { Record }
 import ../../../src/sheets
 import ../layout { Field }
+import ./decisions { Decision, DecisionDialog }
 import ./drawing_link { DrawingLink }
 import ./parts { Reasoned, on_one_line }
-import ../dialogs { FormButtons, FormDialog, ReasonDialog, ReasonField }
+import ../dialogs { FormButtons, FormDialog, ReasonField }
 
 // Each holds what the person was looking at. If that's decided by someone else meanwhile, their
 // dialog stays, and the server tells them what happened.
-pub type DrawingTask =
-  | add_sheet
-  | revise(Sheet)
-  | withdraw(RevisionRecord)
-  | approve(RevisionRecord)
-  | send_back(RevisionRecord)
-  | rescind(RevisionRecord)
+pub type DrawingTask = add_sheet | revise(Sheet) | decide(Decision, RevisionRecord)
 
 pub view DrawingDialog(record: Record, chosen: DrawingTask, on.close) {
   live number = record.number
@@ -26,56 +22,51 @@ pub view DrawingDialog(record: Record, chosen: DrawingTask, on.close) {
   match chosen {
     :add_sheet => <SubmitDialog number={@number} sheet={none} on.close={on.close()}/>
     :revise(sheet) => <SubmitDialog number={@number} sheet={sheet} on.close={on.close()}/>
-    :withdraw(revision) => <ReasonDialog
-      title="Withdraw {revision.id.name()}"
-      accept="Withdraw it"
-      done="{revision.id.name()} is withdrawn."
-      on.confirm={
-        await Server.sheets.withdraw(@number, revision.id, value, revision.submitted.entry)
-      }
+    :decide(decision, revision) => <RevisionDecision
+      record={record}
+      decision={decision}
+      revision={revision}
       on.close={on.close()}
-    >
-      <p>"It won't be reviewed, and its label can be used again."</p>
-    </ReasonDialog>
-    :approve(revision) => <ReasonDialog
-      title="Approve {revision.id.name()}"
-      accept="Approve it"
-      done="{revision.id.name()} is now in force."
-      usual_reason="Reviewed for code compliance."
-      on.confirm={
-        await Server.sheets.approve(@number, revision.id, value, revision.submitted.entry)
-      }
-      on.close={on.close()}
-    >
-      <Reasoned verb="Submitted" stamp={revision.submitted}/>
-      <DrawingLink number={@number} submitted={revision.submitted}/>
-      <FlagWarning record={record} revision={revision.id}/>
-    </ReasonDialog>
-    :send_back(revision) => <ReasonDialog
-      title="Return {revision.id.name()}"
-      accept="Return it"
-      done="{revision.id.name()} is returned to the contractor."
-      label="What has to change"
-      on.confirm={
-        await Server.sheets.send_back(@number, revision.id, value, revision.submitted.entry)
-      }
-      on.close={on.close()}
-    >
-      <Reasoned verb="Submitted" stamp={revision.submitted}/>
-    </ReasonDialog>
-    :rescind(revision) => <ReasonDialog
-      title="Rescind the approval of {revision.id.name()}"
-      accept="Rescind it"
-      done="{revision.id.name()} is no longer in force."
-      on.confirm={await Server.sheets.rescind(@number, revision.id, value)}
-      on.close={on.close()}
-    >
-      <p>
-        "If an earlier revision was approved, that comes back into force. The days in between still show this one."
-      </p>
-      <FlagWarning record={record} revision={revision.id}/>
-    </ReasonDialog>
+    />
   }
+}
+
+view RevisionDecision(record: Record, decision: Decision, revision: RevisionRecord, on.close) {
+  live name = revision.id.name()
+
+  fn save(reason: Reason) {
+    (number, id, seen) = (record.number, revision.id, revision.submitted.entry)
+    match decision {
+      :withdraw => await Server.sheets.withdraw(number, id, reason, seen)
+      :approve => await Server.sheets.approve(number, id, reason, seen)
+      :send_back => await Server.sheets.send_back(number, id, reason, seen)
+      :rescind => await Server.sheets.rescind(number, id, reason)
+    }
+  }
+
+  <DecisionDialog
+    decision={decision}
+    name={@name}
+    full_name={@name}
+    on.confirm={await save(value)}
+    on.close={on.close()}
+  >
+    match decision {
+      :withdraw => <p>"It won't be reviewed, and its label can be used again."</p>
+      :approve => {
+        <Reasoned verb="Submitted" stamp={revision.submitted}/>
+        <DrawingLink number={record.number} submitted={revision.submitted}/>
+        <FlagWarning record={record} revision={revision.id}/>
+      }
+      :send_back => <Reasoned verb="Submitted" stamp={revision.submitted}/>
+      :rescind => {
+        <p>
+          "If an earlier revision was approved, that comes back into force. The days in between still show this one."
+        </p>
+        <FlagWarning record={record} revision={revision.id}/>
+      }
+    }
+  </DecisionDialog>
 }
 
 view FlagWarning(record: Record, revision: SheetRevision) {

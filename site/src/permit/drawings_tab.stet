@@ -1,13 +1,12 @@
-// A permit's drawings: what's in force, and what has been proposed.
+// A permit's drawings: what's in force, and what's outstanding.
 import icons { Icon }
 import widgets/dialog
-import ../../../src/record/drawings { RevisionRecord, Sheet }
+import ../../../src/record/drawings { Sheet }
 import ../../../src/records { Axis, Record }
+import ./cards { RevisionCard, SetCard }
 import ./drawing_dialogs { DrawingDialog, DrawingTask }
-import ./drawing_link { DrawingLink }
 import ./history_list { HistoryList }
-import ./parts { Reasoned, RevisionTag, Submitted }
-import ./set_card { SetCard }
+import ./parts { RevisionTag }
 import ./set_dialogs { SetDialog, SetTask }
 import ./sheet_table { SheetTable }
 import ./timeline_chart { TimelineChart, period_text }
@@ -16,19 +15,24 @@ pub view DrawingsTab(record: Record, axis: Axis) {
   var opened: Text? = none
   var chosen: DrawingTask? = none
   var set_task: SetTask? = none
-  live proposed = record.sheets.filter(sheet => not sheet.outstanding.is_empty())
+  live outstanding_sheets = record.sheets.filter(sheet => not sheet.outstanding.is_empty())
   live outstanding_sets = record.sets.filter(set => set.is_outstanding)
   live other_sets = record.sets.filter(set => not set.is_outstanding)
 
-  if not @proposed.is_empty() or not @outstanding_sets.is_empty() {
+  if not @outstanding_sheets.is_empty() or not @outstanding_sets.is_empty() {
     <h2>"Not approved"</h2>
     <ul class="attention proposals">
       for set in @outstanding_sets key set.number {
         <SetCard record={record} set={set} on.choose={@set_task = value}/>
       }
-      for sheet in @proposed key sheet.number {
+      for sheet in @outstanding_sheets key sheet.number {
         for revision in sheet.outstanding key revision.submitted.entry {
-          <Proposal record={record} sheet={sheet} revision={revision} on.choose={@chosen = value}/>
+          <RevisionCard
+            record={record}
+            sheet={sheet}
+            revision={revision}
+            on.choose={@chosen = value}
+          />
         }
       }
     </ul>
@@ -66,59 +70,6 @@ pub view DrawingsTab(record: Record, axis: Axis) {
   if record.sheets.first_where(it => it.number == @opened) is some(sheet) {
     <SheetDrawer record={record} sheet={sheet} on.close={@opened = none}/>
   }
-}
-
-// A revision that's waiting for review or has been turned down.
-view Proposal(record: Record, sheet: Sheet, revision: RevisionRecord, on.choose: DrawingTask) {
-  live may = record.may
-  live name = revision.id.name()
-  live verdict = if revision.status is :rescinded { "Rescinded" } else { "Returned" }
-
-  <li class.is-bad={revision.status is not :waiting}>
-    <div>
-      <p class="row">
-        <strong>"{@name} · {revision.title}"</strong>
-        if revision.status is :waiting {
-          <span class="badge warning">"Waiting for review"</span>
-        } else {
-          <span class="badge danger">{@verdict}</span>
-        }
-      </p>
-      <Submitted revision={revision}/>
-      <DrawingLink number={record.number} submitted={revision.submitted}/>
-      if revision.decided is some(decision) {
-        <Reasoned verb={@verdict} stamp={decision}/>
-      }
-    </div>
-    if revision.status is :waiting
-        and @may.review
-        and not @may.review_except.has(revision.submitted.entry) {
-      <div class="row">
-        <button aria-label="Return {@name}" on.click={on.choose(:send_back(revision))}>
-          "Return"
-        </button>
-        <button
-          class="primary"
-          aria-label="Approve {@name}"
-          on.click={on.choose(:approve(revision))}
-        >
-          "Approve"
-        </button>
-      </div>
-    } else if revision.status is :waiting and @may.submit {
-      <button aria-label="Withdraw {@name}" on.click={on.choose(:withdraw(revision))}>
-        "Withdraw"
-      </button>
-    } else if @may.submit and sheet.latest.status is not :waiting {
-      <button
-        class="primary"
-        aria-label="Resubmit {sheet.number}"
-        on.click={on.choose(:revise(sheet))}
-      >
-        "Resubmit"
-      </button>
-    }
-  </li>
 }
 
 // Everything that has happened to one sheet.

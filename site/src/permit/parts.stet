@@ -1,5 +1,4 @@
 // Small pieces that the parts of a permit's record share.
-import ../../../src/record/drawings { RevisionRecord }
 import ../../../src/record/findings { FlagRecord }
 import ../../../src/record/stamp { Stamp }
 import ../dates { day_text }
@@ -12,11 +11,11 @@ pub view Reasoned(verb: Str, stamp: Stamp) {
   </div>
 }
 
-// A revision's description of the change, and the set that it came in.
-pub view Submitted(revision: RevisionRecord) {
+// A description of the change. `set` is the one that a revision came in, if any.
+pub view Submitted(stamp: Stamp, set: Str?) {
   <Reasoned
-    verb={if revision.set is some(set) { "Submitted in {set}" } else { "Submitted" }}
-    stamp={revision.submitted}
+    verb={if set is some(title) { "Submitted in {title}" } else { "Submitted" }}
+    stamp={stamp}
   />
 }
 

@@ -1,22 +1,17 @@
 // The dialogs in which a set is submitted, decided on or withdrawn.
 import icons { Icon }
 import page
+import ../../../src/model/texts { Reason }
 import ../../../src/record/set_records { RowRecord, SetRecord }
 import ../../../src/records { Record }
 import ../../../src/sets
+import ./decisions { Decision, DecisionDialog }
 import ./drawing_link { DrawingLink }
 import ./parts { Reasoned }
 import ./set_form { SubmitSetDialog }
 import ./set_rows { Outlook, SetRows }
-import ../dialogs { ReasonDialog }
 
-pub type SetTask =
-  | submit
-  | resubmit(SetRecord)
-  | withdraw(SetRecord)
-  | approve(SetRecord)
-  | send_back(SetRecord)
-  | rescind(SetRecord)
+pub type SetTask = submit | resubmit(SetRecord) | decide(Decision, SetRecord)
 
 pub view SetDialog(record: Record, chosen: SetTask, on.close) {
   live number = record.number
@@ -24,57 +19,64 @@ pub view SetDialog(record: Record, chosen: SetTask, on.close) {
   match chosen {
     :submit => <SubmitSetDialog number={@number} earlier={none} on.close={on.close()}/>
     :resubmit(set) => <SubmitSetDialog number={@number} earlier={set} on.close={on.close()}/>
-    :withdraw(set) => <ReasonDialog
-      title="Withdraw {set.title}"
-      accept="Withdraw it"
-      done="Set {set.number} is withdrawn."
-      on.confirm={await Server.sets.withdraw(@number, set.number, value)}
+    :decide(decision, set) => <SetDecision
+      record={record}
+      decision={decision}
+      set={set}
       on.close={on.close()}
-    >
-      <p>"None of its {set.rows.size} sheets will be reviewed. Their labels can be used again."</p>
-    </ReasonDialog>
-    :approve(set) => <ReasonDialog
-      title="Approve {set.title}"
-      accept="Approve it"
-      done="Set {set.number} is now in force."
-      usual_reason="Reviewed for code compliance."
-      on.confirm={await Server.sets.approve(@number, set.number, value)}
-      on.close={on.close()}
-    >
-      <Reasoned verb="Submitted" stamp={set.submitted}/>
-      <DrawingLink number={@number} submitted={set.submitted}/>
-      <Consequences record={record} set_number={set.number} outlook={:replacing}/>
-    </ReasonDialog>
-    :send_back(set) => <ReasonDialog
-      title="Return {set.title}"
-      accept="Return it"
-      done="Set {set.number} is returned to the contractor."
-      label="What has to change"
-      on.confirm={await Server.sets.send_back(@number, set.number, value)}
-      on.close={on.close()}
-    >
-      <Reasoned verb="Submitted" stamp={set.submitted}/>
-      <p>"All {set.rows.size} sheets go back to the contractor."</p>
-    </ReasonDialog>
-    :rescind(set) => <ReasonDialog
-      title="Rescind the approval of {set.title}"
-      accept="Rescind it"
-      done="Set {set.number} is no longer in force."
-      on.confirm={await Server.sets.rescind(@number, set.number, value)}
-      on.close={on.close()}
-    >
-      <p>"Each sheet goes back as shown. The days in between still show this set."</p>
-      <Consequences record={record} set_number={set.number} outlook={:going_back}/>
-    </ReasonDialog>
+    />
   }
+}
+
+view SetDecision(record: Record, decision: Decision, set: SetRecord, on.close) {
+  fn save(reason: Reason) {
+    match decision {
+      :withdraw => await Server.sets.withdraw(record.number, set.number, reason)
+      :approve => await Server.sets.approve(record.number, set.number, reason)
+      :send_back => await Server.sets.send_back(record.number, set.number, reason)
+      :rescind => await Server.sets.rescind(record.number, set.number, reason)
+    }
+  }
+
+  <DecisionDialog
+    decision={decision}
+    name="Set {set.number}"
+    full_name={set.title}
+    on.confirm={await save(value)}
+    on.close={on.close()}
+  >
+    match decision {
+      :withdraw => <p>
+        "None of its {set.rows.size} sheets will be reviewed. Their labels can be used again."
+      </p>
+      :approve => {
+        <Reasoned verb="Submitted" stamp={set.submitted}/>
+        <DrawingLink number={record.number} submitted={set.submitted}/>
+        <Consequences record={record} set_number={set.number} decision={decision}/>
+      }
+      :send_back => {
+        <Reasoned verb="Submitted" stamp={set.submitted}/>
+        <p>"All {set.rows.size} sheets go back to the contractor."</p>
+      }
+      :rescind => {
+        <p>"Each sheet goes back as shown. The days in between still show this set."</p>
+        <Consequences record={record} set_number={set.number} decision={decision}/>
+      }
+    }
+  </DecisionDialog>
 }
 
 // This follows the record, since an inspection may be passed while the dialog is open. It shows
 // nothing once the decision can't be made, and the server then says why.
-view Consequences(record: Record, set_number: Int, outlook: Outlook) {
+view Consequences(record: Record, set_number: Int, decision: Decision) {
   set = record.sets.get(set_number - 1) else return
+  (can_be_made, outlook) = match decision {
+    :approve => (set.status is :waiting, Outlook.replacing)
+    :rescind => (set.is_all_in_force, Outlook.going_back)
+    :withdraw | :send_back => return
+  }
 
-  if (if outlook is :replacing { set.status is :waiting } else { set.is_all_in_force }) {
+  if can_be_made {
     <CountedRows rows={set.rows} outlook={outlook}/>
     if set.would_flag.is_empty() {
       <p class="muted">"No passed inspection will be flagged."</p>

@@ -2,7 +2,7 @@
 import extra/data_table { Query }
 import ../../../src/record/set_records { RowRecord }
 
-// What a decision would do to each sheet.
+// Which label the last column gives for each sheet, if any.
 pub type Outlook = no_change | replacing | going_back
 
 pub view SetRows(rows: List<RowRecord>, label: Str, outlook: Outlook) {

@@ -3,6 +3,7 @@ import extra/data_table { Query }
 import ../../../src/record/drawings { RevisionRecord, Sheet }
 import ../../../src/records { Record }
 import ../../../src/state { Powers }
+import ./decisions { InForceButtons }
 import ./drawing_dialogs { DrawingTask }
 import ./drawing_link { DrawingLink }
 import ./parts { Reasoned, RevisionTag, Submitted }
@@ -65,7 +66,7 @@ view InForceCell(number: Str, revision: RevisionRecord, field: Str) {
   match field {
     "in_force" => <RevisionTag label={revision.id.label}/>
     "change" => <div>
-      <Submitted revision={revision}/>
+      <Submitted stamp={revision.submitted} set={revision.set}/>
       <DrawingLink number={number} submitted={revision.submitted}/>
     </div>
     else => if revision.decided is some(approval) { <Reasoned verb="Approved" stamp={approval}/> }
@@ -78,15 +79,12 @@ view SheetButtons(sheet: Sheet, may: Powers, on.choose: DrawingTask) {
       "Revise"
     </button>
   }
-  if may.review
-      and sheet.in_force is some(revision)
-      and not may.review_except.has(revision.submitted.entry) {
-    <button
-      class="ghost small"
-      aria-label="Rescind {revision.id.name()}"
-      on.click={on.choose(:rescind(revision))}
-    >
-      "Rescind"
-    </button>
+  if sheet.in_force is some(revision) {
+    <InForceButtons
+      name={revision.id.name()}
+      submitted={revision.submitted}
+      may={may}
+      on.decide={on.choose(:decide(value, revision))}
+    />
   }
 }
