@@ -335,7 +335,7 @@ pub fn Permit.latest_revisions(self) -> List<Revision> {
 }
 
 // The label that comes back into force if the approval of `id` is rescinded.
-pub fn Permit.approved_before(self, id: SheetRevision) -> Text? {
+fn Permit.approved_before(self, id: SheetRevision) -> Text? {
   claim is_previous_approval(self, id, result)
 
   earlier = @revisions.last_where(other => {
@@ -376,7 +376,8 @@ pub fn Permit.inspection(self, id: EntryNumber) -> Inspection? {
 }
 
 pub fn Permit.kind_of(self, id: EntryNumber) -> InspectionKind {
-  @inspection(id)?.kind else panic("an entry or a flag names a result that isn't there")
+  @inspections.first_where(it => it.id == id)?.kind
+    else panic("an entry or a flag names a result that isn't there")
 }
 
 // A pass was either recorded against the revision in force, or carried over to it by a flag. So

@@ -1,7 +1,7 @@
 // A permit's history, in words.
 import /share/sheet_revision { SheetRevision }
 import ../model/entry { Act, Contractor, Details, Entry, EntryNumber, FlagId, SetNumber }
-import ../model/permit { Permit, set_title }
+import ../model/permit { Permit, SheetChange, set_title }
 import ./stamp { Stamp, stamp_of }
 
 pub type Topic = permit | drawings | inspections
@@ -24,31 +24,41 @@ pub fn lines_of(entries: [Entry]) -> List<HistoryLine> {
   var standing = permit.replay(entries[..min(1, entries.size)]) else return []
   var lines = List<HistoryLine>()
   for index, Entry { act, .. } in entries {
+    changes = standing.changes_by(act)
     lines.push(HistoryLine {
       stamp: stamp_of(entries, index + 1),
       topic: topic_of(act),
       summary: summary_of(standing, act),
-      effects: effects_of(standing, act),
+      effects: effects_of(standing, act, changes),
       sheets: sheets_of(standing, act),
-      set_lines: set_lines_of(standing, act),
+      set_lines: set_lines_of(standing, act, changes),
     })
 
-    if entry_corrected_by(standing, act) is some(mistake) {
-      lines[mistake - 1].corrected_in = index + 1
-    }
-
-    // The rest of a set's approval still stands, so that entry isn't struck through.
-    if act is :rescinded(id)
-        and standing.revision(id) is some(it)
-        and it.set is not none
-        and it.decided_in is some(approval) {
-      lines[approval - 1].effects.push("{id.name()} was rescinded in entry {index + 1}.")
-    }
-
+    mark_correction(edit lines, standing, act, index + 1)
     if index > 0 { standing.apply(act) }
   }
 
   lines
+}
+
+// Marks the earlier line that the act corrects, if any. `entry` is the act's own number. Here and
+// below, `before` is the permit as it stood just before the act.
+fn mark_correction(edit lines: List<HistoryLine>, before: Permit, act: Act, entry: EntryNumber) {
+  match act {
+    :result_struck(mistake) => lines[mistake - 1].corrected_in = entry
+    :set_rescinded(set) => if before.set(set)?.decided_in is some(approval) {
+      lines[approval - 1].corrected_in = entry
+    }
+    :rescinded(id) => if before.revision(id) is some(it) and it.decided_in is some(approval) {
+      if it.set is none {
+        lines[approval - 1].corrected_in = entry
+      } else {
+        // The rest of its set's approval still stands, so that entry isn't struck through.
+        lines[approval - 1].effects.push("{id.name()} was rescinded in entry {entry}.")
+      }
+    }
+    else => {}
+  }
 }
 
 fn topic_of(act: Act) -> Topic {
@@ -59,7 +69,6 @@ fn topic_of(act: Act) -> Topic {
   }
 }
 
-// Here and below, `before` is the permit as it stood just before the act.
 fn summary_of(before: Permit, act: Act) -> Text {
   match act {
     :issued(details, _) => "Permit issued to {details.contractor.name}"
@@ -84,14 +93,17 @@ fn summary_of(before: Permit, act: Act) -> Text {
   }
 }
 
-fn effects_of(before: Permit, act: Act) -> List<Text> {
+// `changes` are what the act did to the drawings in force. A set has one for each of its rows.
+fn effects_of(before: Permit, act: Act, changes: [SheetChange]) -> List<Text> {
   match act {
     :issued(_, required) => ["Requires {required.map(kind => Text(kind.title)).join(", ")}."]
     :amended(details) => amendments(before.details, details)
-    :approved(id) => supersession(before, id) + flags_raised(before, id.sheet)
-    :rescinded(id) =>
-      origin(before, id) + [restoration(before, id)] + flags_raised(before, id.sheet)
-    :set_approved(_) | :set_rescinded(_) => flags_raised_by_set(before, act)
+    :approved(_) =>
+      changes.filter_map(it => effect_text(act, it)) + flags_raised(before, act, changes)
+    :rescinded(id) => origin(before, id)
+      + changes.filter_map(it => effect_text(act, it))
+      + flags_raised(before, act, changes)
+    :set_approved(_) | :set_rescinded(_) => flags_raised(before, act, changes)
     :inspected(_, _, checked) => ["Checked against {checked.map(it => it.name()).join(", ")}."]
     :flag_cleared(id) => [
       "It was raised when {flagged_sheets(before, id).join(", ")} changed, in entry {id.raised_in}.",
@@ -123,17 +135,30 @@ fn contractor_change(was: Contractor, now: Contractor) -> Text {
 
 fn change(what: Str, was: Str, now: Str) -> Text { "{what} changed from “{was}” to “{now}”." }
 
-fn supersession(before: Permit, id: SheetRevision) -> List<Text> {
-  if before.in_force.get(id.sheet) is some(label) { ["Supersedes Rev {label}."] } else { [] }
+// A single revision's change is a sentence among the effects, and a set's is beside its sheet.
+fn effect_text(act: Act, change: SheetChange) -> Text? {
+  match (act, change.was, change.now) {
+    (:approved(_), some(was), _) => "Supersedes Rev {was}."
+    (:set_approved(_), some(was), _) => "Supersedes Rev {was}"
+    (:rescinded(_), _, some(now)) => "Rev {now} is back in force."
+    (:set_rescinded(_), _, some(now)) => "Back to Rev {now}"
+    (:rescinded(_), _, none) => "No revision of {change.sheet} is in force."
+    (:set_rescinded(_), _, none) => "None in force"
+    else => none
+  }
 }
 
-fn restoration(before: Permit, id: SheetRevision) -> Text {
-  label = before.approved_before(id) else return "No revision of {id.sheet} is in force."
-  "Rev {label} is back in force."
-}
+fn flags_raised(before: Permit, act: Act, changes: [SheetChange]) -> List<Text> {
+  before.flags_for(changes).map(flag => {
+    pass = flag.id.inspection
+    sheets = if act is :set_approved(_) | :set_rescinded(_) {
+      ", for {flag.changes.map(it => it.sheet).join(", ")}"
+    } else {
+      ""
+    }
 
-fn flags_raised(before: Permit, sheet: Str) -> List<Text> {
-  before.passes_relying_on(sheet).map(it => "Flags the {it.kind.title} pass in entry {it.id}.")
+    "Flags the {before.kind_of(pass).title} pass in entry {pass}{sheets}."
+  })
 }
 
 fn origin(before: Permit, id: SheetRevision) -> List<Text> {
@@ -144,27 +169,16 @@ fn ids_of(before: Permit, set: SetNumber) -> List<SheetRevision> {
   before.revisions_of(set).map(it => it.id)
 }
 
-fn set_lines_of(before: Permit, act: Act) -> List<SetLine> {
+fn set_lines_of(before: Permit, act: Act, changes: [SheetChange]) -> List<SetLine> {
   match act {
     :set_submitted(_, rows) => rows.map(it => SetLine { id: it.id, description: it.description })
     :set_withdrawn(set) | :set_returned(set) => ids_of(before, set).map(id => SetLine { id })
-    :set_approved(set) => ids_of(before, set).map(id => SetLine {
-      id,
-      effect: before.in_force.get(id.sheet).map(label => "Supersedes Rev {label}"),
-    })
-    :set_rescinded(set) => ids_of(before, set).map(id => SetLine {
-      id,
-      effect: before.approved_before(id).map(label => "Back to Rev {label}") else "None in force",
-    })
+    :set_approved(set) | :set_rescinded(set) => {
+      ids = ids_of(before, set)
+      List.filled_by(ids.size, i => SetLine { id: ids[i], effect: effect_text(act, changes[i]) })
+    }
     else => []
   }
-}
-
-fn flags_raised_by_set(before: Permit, act: Act) -> List<Text> {
-  before.flags_for(before.changes_by(act)).map(flag => {
-    (pass, sheets) = (flag.id.inspection, flag.changes.map(it => it.sheet).join(", "))
-    "Flags the {before.kind_of(pass).title} pass in entry {pass}, for {sheets}."
-  })
 }
 
 fn flagged_sheets(before: Permit, id: FlagId) -> List<Text> {
@@ -184,18 +198,5 @@ fn sheets_of(before: Permit, act: Act) -> List<Text> {
     :result_struck(id) => (before.inspection(id)?.checked else []).map(it => it.sheet)
     :flag_cleared(id) => flagged_sheets(before, id)
     else => []
-  }
-}
-
-fn entry_corrected_by(before: Permit, act: Act) -> EntryNumber? {
-  match act {
-    :rescinded(id) => if before.revision(id) is some(it) and it.set is none {
-      it.decided_in
-    } else {
-      none
-    }
-    :set_rescinded(set) => before.set(set)?.decided_in
-    :result_struck(id) => id
-    else => none
   }
 }
