@@ -19,10 +19,6 @@ pub fn Item.name(self, standing: Permit) -> Text {
   }
 }
 
-pub fn Item.revision(self) -> read Revision? {
-  if @subject is :revision(revision) { revision } else { none }
-}
-
 // In these lists the sets come first, and otherwise the order is that of submission.
 pub fn all(standing: Permit) -> List<Item> {
   outstanding_with(standing, [:waiting, :returned, :rescinded])
@@ -73,8 +69,9 @@ fn is_set_answered(standing: Permit, set: SetNumber, turned_down_in: EntryNumber
 
 // Whether a revision of its sheet has been submitted or approved since it was turned down.
 fn is_revision_answered(standing: Permit, revision: Revision, turned_down_in: EntryNumber) -> Bool {
-  standing.revisions.any(it => {
-    if it.submitted_in <= revision.submitted_in or it.id.sheet != revision.id.sheet { return false }
+  first_later = standing.revisions.partition_point(it => it.submitted_in <= revision.submitted_in)
+  standing.revisions[first_later..].any(it => {
+    if it.id.sheet != revision.id.sheet { return false }
 
     // Rescinding a later one loses the entry that approved it. But that came afterwards too, since
     // `revision` could only be rescinded while no later one was approved.

@@ -376,8 +376,9 @@ pub fn Permit.inspection(self, id: EntryNumber) -> Inspection? {
 }
 
 pub fn Permit.kind_of(self, id: EntryNumber) -> InspectionKind {
-  @inspections.first_where(it => it.id == id)?.kind
-    else panic("an entry or a flag names a result that isn't there")
+  found = @inspections.get(@inspections.partition_point(it => it.id < id))
+  if found is some(it) and it.id == id { return it.kind }
+  panic("an entry or a flag names a result that isn't there")
 }
 
 // A pass was either recorded against the revision in force, or carried over to it by a flag. So

@@ -29,8 +29,15 @@ pub Sheet is fields.Fields
 
 // In the order of their numbers. `items` are those that are outstanding.
 pub fn sheets_of(standing: Permit, entries: [Entry], items: [Item]) -> List<Sheet> {
-  revisions = items.filter_map(it => copy it.revision())
-  var sheets = standing.latest_revisions().map(it => sheet_of(standing, entries, it, revisions))
+  var by_sheet = Map<Text, List<Revision>>()
+  for item in items {
+    if item.subject is :revision(it) { by_sheet.get_or_insert(it.id.sheet, []).push(it) }
+  }
+
+  var sheets = standing.latest_revisions().map(latest => {
+    sheet_of(standing, entries, latest, by_sheet.get(latest.id.sheet) else [])
+  })
+
   text_order.sort_by(edit sheets, sheet => sheet.number)
   sheets
 }
@@ -48,9 +55,7 @@ fn sheet_of(
     title: in_force?.title else latest.title,
     in_force: in_force.map(it => RevisionRecord(it, standing, entries)),
     latest: RevisionRecord(latest, standing, entries),
-    outstanding: outstanding_revisions
-      .filter(it => it.id.sheet == number)
-      .map(it => RevisionRecord(it, standing, entries)),
+    outstanding: outstanding_revisions.map(it => RevisionRecord(it, standing, entries)),
     relied_on_by: standing.passes_relying_on(number).map(it => Text(it.kind.title)),
   }
 }

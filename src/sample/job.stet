@@ -104,7 +104,9 @@ pub fn Job.send_back(edit self, reason: Reason) {
 }
 
 fn Job.waiting_revisions(self) -> List<SheetRevision> {
-  outstanding.waiting(@standing).filter_map(it => copy it.revision()?.id)
+  outstanding.waiting(@standing).filter_map(item => {
+    if item.subject is :revision(it) { copy it.id } else { none }
+  })
 }
 
 pub fn Job.inspect(
