@@ -7,9 +7,10 @@ import ../../../src/record/drawings { RevisionRecord, Sheet }
 import ../../../src/records { Record }
 import ../../../src/sheets
 import ../layout { Field }
+import ../one_line { on_one_line }
 import ./decisions { Decision, DecisionDialog }
 import ./drawing_link { DrawingLink }
-import ./parts { Reasoned, on_one_line }
+import ./parts { Reasoned }
 import ../dialogs { FormButtons, FormDialog, ReasonField }
 
 // Each holds what the person was looking at. If that's decided by someone else meanwhile, their

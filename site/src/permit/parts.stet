@@ -33,8 +33,3 @@ pub view FlaggedSheets(flag: FlagRecord) {
     </ul>
   }
 }
-
-// For text that's put in a one-line field, which would drop each line break and join two words.
-pub fn on_one_line(text: Str) -> Text {
-  text.replace("\r\n", " ").replace("\r", " ").replace("\n", " ")
-}

@@ -1,12 +1,11 @@
 // The dialog in which a contractor types or pastes a set's rows, and submits it.
 import icons { Icon }
-import unicode
-import extra/data_table/clipboard_text
 import widgets/toasts
 import ../../../src/record/set_records { SetRecord }
 import ../../../src/sets { TypedRow }
 import ../layout { Field }
-import ./parts { on_one_line }
+import ../one_line { on_one_line }
+import ./pasted_rows { is_blank, rows_in }
 import ../dialogs { FormButtons, FormDialog, ReasonField }
 
 data FormRow { key id: Int, typed: TypedRow }
@@ -166,56 +165,4 @@ fn first_rows(earlier: read SetRecord?) -> List<FormRow> {
 
     FormRow { id, typed }
   })
-}
-
-fn is_blank(row: TypedRow) -> Bool {
-  "{row.sheet}{row.label}{row.title}{row.description}".is_blank()
-}
-
-// No cell holds a tab, so each stretch between two is read by itself. Otherwise a ditto mark would
-// open a quotation, and that would swallow every row down to the next one.
-fn lines_in(text: Str) -> List<List<Text>> {
-  var lines = List<List<Text>>(), line = List<Text>()
-  for stretch in text.replace("\r\n", "\n").replace("\r", "\n").split('\t') {
-    // The reader drops a last line break, so it's given one to drop.
-    for index, cells in clipboard_text.read("{stretch}\n") {
-      if index > 0 { lines.push(replace(edit line, [])) }
-      line.extend(cells)
-    }
-  }
-
-  lines + [line]
-}
-
-// Any cells past the fourth join the description, where they can be seen and aren't lost.
-fn rows_in(text: Str) -> List<TypedRow> {
-  rows = lines_in(text).map(line => {
-    cells = line.map(cell => Text(unicode.trim(cell)))
-    TypedRow {
-      sheet: on_one_line(cells.get(0) else ""),
-      label: on_one_line(cells.get(1) else ""),
-      title: on_one_line(cells.get(2) else ""),
-      description: cells[min(3, cells.size)..].filter(it => not it.is_empty()).join(" "),
-    }
-  })
-
-  rows.filter(row => not is_blank(row))
-}
-
-fn cells_in(text: Str) -> Text {
-  rows_in(text).map(it => "{it.sheet}|{it.label}|{it.title}|{it.description}").join(";")
-}
-
-test cells_in {
-  "A-1\t0\tPlan\r\n\r\n \t\t\r\nS-1\t1\t\tAdds a header\r\n" => "A-1|0|Plan|;S-1|1||Adds a header"
-  " A-1\u{a0}\t0 \tPlan\tWider\t\tagain"  => "A-1|0|Plan|Wider again"
-  "A-1\t0\t6\" slab\nA-2\t0\t4\" slab"    => "A-1|0|6\" slab|;A-2|0|4\" slab|"
-  "A-1\t0\t\"North\" wall\nA-2\t0\tRoof"  => "A-1|0|\"North\" wall|;A-2|0|Roof|"
-  "A-1\t0\t\"North wall\nA-2\t0\tRoof"    => "A-1|0|\"North wall|;A-2|0|Roof|"
-  "A-1\t0\tPlan\t\"Two\nlines\""          => "A-1|0|Plan|Two\nlines"
-  "A-1\t0\t\"Plan\tWider\""               => "A-1|0|\"Plan|Wider\""
-  "A-1\t0\tPlan\t\"\nA-2\t0\tRoof\t\""    => "A-1|0|Plan|\";A-2|0|Roof|\""
-  "A-1\t0\tPlan\rA-2\t0\tRoof"            => "A-1|0|Plan|;A-2|0|Roof|"
-  "\"A-1\n01\"\t\"1\n2\"\t\"Two\nlines\"" => "A-1 01|1 2|Two lines|"
-  "A-1"                                   => "A-1|||"
 }

@@ -1,3 +1,22 @@
+// The rows that are read, with | between cells and ; between rows.
+fn cells_in(text: Str) -> Text {
+  rows_in(text).map(it => "{it.sheet}|{it.label}|{it.title}|{it.description}").join(";")
+}
+
+test cells_in {
+  "A-1\t0\tPlan\r\n\r\n \t\t\r\nS-1\t1\t\tAdds a header\r\n" => "A-1|0|Plan|;S-1|1||Adds a header"
+  " A-1\u{a0}\t0 \tPlan\tWider\t\tagain"  => "A-1|0|Plan|Wider again"
+  "A-1\t0\t6\" slab\nA-2\t0\t4\" slab"    => "A-1|0|6\" slab|;A-2|0|4\" slab|"
+  "A-1\t0\t\"North\" wall\nA-2\t0\tRoof"  => "A-1|0|\"North\" wall|;A-2|0|Roof|"
+  "A-1\t0\t\"North wall\nA-2\t0\tRoof"    => "A-1|0|\"North wall|;A-2|0|Roof|"
+  "A-1\t0\tPlan\t\"Two\nlines\""          => "A-1|0|Plan|Two\nlines"
+  "A-1\t0\t\"Plan\tWider\""               => "A-1|0|\"Plan|Wider\""
+  "A-1\t0\tPlan\t\"\nA-2\t0\tRoof\t\""    => "A-1|0|Plan|\";A-2|0|Roof|\""
+  "A-1\t0\tPlan\rA-2\t0\tRoof"            => "A-1|0|Plan|;A-2|0|Roof|"
+  "\"A-1\n01\"\t\"1\n2\"\t\"Two\nlines\"" => "A-1 01|1 2|Two lines|"
+  "A-1"                                   => "A-1|||"
+}
+
 // Pastes are drawn from the few characters that mean something to the reader of rows.
 table Piece  | text: Str {
   word       | "Plan"
