@@ -3,14 +3,15 @@ import widgets/dialog
 import widgets/toasts
 import ../../src/model/texts { Reason }
 
-// Back and Forward can bring up a past view while a dialog is open.
-var shows_the_past = false
+// This is global, since a dialog can be drawn anywhere under the screen that sets it. Only
+// `CloseAllFormDialogs` sets it, and every `FormDialog` watches it.
+var must_all_close = false
 
-// A screen draws this for as long as it shows the past, and every FormDialog then closes.
-pub view NoChanges() {
-  task keep_dialogs_closed {
-    @shows_the_past = true
-    on_exit(() => { @shows_the_past = false })
+// Every FormDialog on the page closes itself for as long as this is drawn.
+pub view CloseAllFormDialogs() {
+  task set_while_drawn {
+    @must_all_close = true
+    on_exit(() => { @must_all_close = false })
     await until false
   }
 }
@@ -45,8 +46,8 @@ pub view ReasonDialog(
 
 // A click outside doesn't close it, so that a long reason isn't lost by a slip.
 pub view FormDialog(title: Str, children: view(), on.close) {
-  task close_on_the_past {
-    run while @shows_the_past
+  task close_with_the_rest {
+    run while @must_all_close
 
     // If it closed as the address changed, Stet would keep what was typed, and quote that later.
     await next_draw()

@@ -3,7 +3,7 @@ import time { Date }
 import widgets/tabs
 import ../../../src/records { Record }
 import ../../../src/same_address
-import ../dialogs { NoChanges }
+import ../dialogs { CloseAllFormDialogs }
 import ../layout { Shell }
 import ./close_out { CloseOut }
 import ./date_bar { DateBar }
@@ -34,7 +34,10 @@ view PermitScreen(
 
   <title>"{number} · Permit Drawing Register"</title>
   <DateBar page={@page} day={@day} on.choose={(@day, @entry) = (value, none)}/>
-  if @page.viewpoint is not :present { <NoChanges/> }
+
+  // Back and Forward can bring up a past view while a dialog is open. This sets a global in
+  // dialogs.stet, which closes it.
+  if @page.viewpoint is not :present { <CloseAllFormDialogs/> }
   if @page.record is some(record) {
     <TitleBlock record={record}><CloseOut record={record}/></TitleBlock>
     // The list is today's, and nothing that happens later may change a past day.
