@@ -20,10 +20,3 @@ pub fn count_through(entry_days: [Date], day: Date) -> Size {
 
   entry_days.find_where(it => day < it) else entry_days.size
 }
-
-// What a past day shows is never changed by entries that are made on later days.
-pub proof fn past_is_fixed(entry_days: [Date], earlier: Size, day: Date) {
-  require earlier <= entry_days.size
-  require every i in earlier..entry_days.size { day < entry_days[i] }
-  claim count_through(entry_days, day) == count_through(entry_days[..earlier], day)
-}

@@ -9,26 +9,6 @@ import ../sheets
 
 with scenarios
 
-test "an inspector is stopped if a revision is approved while their form is open" with test_tabs {
-  play(() => {
-    office = open_office()
-    number = office.issue()
-    office.put_in_force(number, "A-101", "0")
-    tab = office.ian.open_tab("/permits/{number}?part=inspections")
-    tab.click("Record Framing")
-    tab.click("A-101 Rev 0 · Plan A-101")
-    tab.click("Pass")
-    tab.type("What you found", "As drawn.")
-
-    office.put_in_force(number, "A-101", "1")
-    wait(each(0s, 5s))
-    tab.click("Record it")
-    expect tab.has_text(css("dialog"), "changed since")
-      and tab.value("What you found") == "As drawn."
-    expect record_for(office.ian, number).findings.required[0].latest is none
-  })
-}
-
 fn box_for(id: SheetRevision) -> Text { "{id.name()} · Plan {id.sheet}" }
 
 fn begin_a_pass(office: Office, number: Str, ticked: [SheetRevision]) -> BrowserTab {

@@ -1,4 +1,4 @@
-// When each revision was in force, and when each sheet was checked on site.
+// When each revision was in force.
 import /share/sheet_revision { SheetRevision }
 import ../model/entry { Entry }
 import ../model/permit { SheetChange }
