@@ -52,25 +52,20 @@ fn rows_from(standing: Permit, typed: [TypedRow]) -> List<Row> {
   rows
 }
 
-const sheet_number_rule =
-  "Enter a sheet number such as A-101, with up to 12 letters, digits, hyphens and dots."
-
-const label_rule = "Enter a revision of up to 4 letters or digits, such as 2 or B."
-
 fn row_from(standing: Permit, earlier: [Row], typed: TypedRow) -> Row {
-  sheet = SheetNumber.of(typed.sheet) else fail invalid(sheet_number_rule, field: "sheet")
-  label = RevisionLabel.of(typed.label) else fail invalid(label_rule, field: "label")
+  sheet = SheetNumber.of(typed.sheet) else fail invalid(texts.row_sheet_rule, field: "sheet")
+  label = RevisionLabel.of(typed.label) else fail invalid(texts.row_label_rule, field: "label")
   id = SheetRevision { sheet: sheet.upper_ascii(), label: label.upper_ascii() }
   title = title_for(standing, earlier, id.sheet, typed.title)
   if typed.description.is_blank() { return Row { id, title } }
-  description = Reason.of(typed.description)
-    else fail invalid("Keep the description to 2,000 characters.", field: "description")
+  description =
+    Reason.of(typed.description) else fail invalid(texts.row_description_rule, field: "description")
   Row { id, title, description }
 }
 
 fn title_for(standing: Permit, earlier: [Row], sheet: Str, typed: Str) -> Line {
   if not typed.is_blank() {
-    return Line.of(typed) else fail invalid("Keep the title to 120 characters.", field: "title")
+    return Line.of(typed) else fail invalid(texts.row_title_rule, field: "title")
   }
 
   if standing.latest_revision(sheet) is some(latest) { return latest.title }

@@ -30,8 +30,8 @@ test "a set with a bad row is refused whole, with that row's number and the reas
       (row("E.101", "0", "Power"), "E.101 is too like E-101, which is already in this set."),
       (row("E1-01", "0", "Power"), "E1-01 is too like E-101, which is already in this set."),
       (row("M-101", "0", " "), "M-101 is new to this permit, so it needs a title."),
-      (row("M 101", "0", "Ducts"), sheet_number_rule),
-      (row("M-101", "", "Ducts"), label_rule),
+      (row("M 101", "0", "Ducts"), texts.row_sheet_rule),
+      (row("M-101", "", "Ducts"), texts.row_label_rule),
       (row("M-101", "0", "\u{ad}"), needs_a_letter),
       (row("M-101", "0", "Ducts", "..."), needs_a_letter),
       (row("M-101", "0", "a".repeat(121)), "Keep the title to 120 characters."),

@@ -17,6 +17,16 @@ pub type RevisionLabel = Text
   where 1 <= it.size <= 4 and it.bytes.all(c => c is 'A'..='Z' | 'a'..='z' | '0'..='9'),
     "Enter up to 4 letters or digits, such as 2 or B."
 
+// What's said of a set's row that doesn't fit those types. A `where` can't share a constant with
+// its message, so texts.tests checks that each of these gives its type's limit.
+pub const row_title_rule = "Keep the title to 120 characters."
+pub const row_description_rule = "Keep the description to 2,000 characters."
+
+pub const row_sheet_rule =
+  "Enter a sheet number such as A-101, with up to 12 letters, digits, hyphens and dots."
+
+pub const row_label_rule = "Enter a revision of up to 4 letters or digits, such as 2 or B."
+
 // Whether it has a letter or a digit, in any script. Unicode counts Hangul's fillers as letters,
 // but they show nothing. This can't be in a `where`, since an older release saved texts that fail
 // it.

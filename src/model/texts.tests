@@ -21,6 +21,20 @@ test "sheet numbers and labels have no spaces, and no letters that look like oth
   for bad in ["", "B ", "1.1", "Β", "12345"] { expect RevisionLabel.of(bad) is none }
 }
 
+// Such as " to 120 ", going by the longest text that fits.
+fn limit_of(fits: fn(Str) -> Bool) -> Text {
+  var size = 1
+  while fits("a".repeat(size + 1)) { size += 1 }
+  " to {size.with_commas()} "
+}
+
+test "what's said of a set's row gives the limit that its type has" {
+  expect row_title_rule.contains(limit_of(it => Line.of(it) is not none))
+  expect row_description_rule.contains(limit_of(it => Reason.of(it) is not none))
+  expect row_sheet_rule.contains(limit_of(it => SheetNumber.of(it) is not none))
+  expect row_label_rule.contains(limit_of(it => RevisionLabel.of(it) is not none))
+}
+
 const illegible: List<Char> = [
   '\u{0}', '\u{7f}', ' ', '\u{a0}', '\u{ad}', '\u{200b}', '\u{200e}', '\u{feff}', '\u{e0041}',
   '\u{301}', '\u{2800}', '\u{115f}', '\u{1160}', '\u{3164}', '\u{ffa0}', '.', '_', '—', '👍',
