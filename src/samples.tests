@@ -34,6 +34,26 @@ test "the admin loads the sample town, once, and its people can sign in" with te
   })
 }
 
+test "README.md's example goes as it says" with test_tabs {
+  play(() => {
+    load_samples()
+    tab = sample_user("reviewer").open_tab("/")
+    tab.click("Review S-201 Rev 1, 42 Larkspur Lane")
+    tab.click("Approve S-201 Rev 1")
+    expect tab.is_visible("This will flag 1 passed inspection: Framing.")
+    tab.click("Approve it")
+    tab.click(css("[role=tab]", showing: "Inspections"))
+    expect tab.texts(css(".flags strong")).last()
+      == "Framing, passed Feb 1, 2027: S-201 went from Rev 0 to Rev 1"
+
+    tab.click("Drawings")
+    last_sheet = css(".sheets tr:last-child :is(.sheet-number, .revision-tag)")
+    expect tab.texts(last_sheet) == ["S-201", "Rev 1"]
+    tab.click("Previous change")
+    expect tab.texts(last_sheet) == ["S-201", "Rev 0"]
+  })
+}
+
 test "Carl has a second, closed permit at 42 Larkspur Lane" with test_tabs {
   play(() => {
     load_samples()
