@@ -21,31 +21,23 @@ fn may_review(may: Powers, submitted: Stamp) -> Bool {
 pub view WaitingButtons(name: Str, submitted: Stamp, may: Powers, on.decide: Decision) {
   if may_review(may, submitted) {
     <div class="row">
-      <DecisionButton decision={:send_back} name={name} on.decide={on.decide(value)}/>
-      <DecisionButton decision={:approve} name={name} on.decide={on.decide(value)}/>
+      <button aria-label="Return {name}" on.click={on.decide(:send_back)}>"Return"</button>
+      <button class="primary" aria-label="Approve {name}" on.click={on.decide(:approve)}>
+        "Approve"
+      </button>
     </div>
   } else if may.submit {
-    <DecisionButton decision={:withdraw} name={name} on.decide={on.decide(value)}/>
+    <button aria-label="Withdraw {name}" on.click={on.decide(:withdraw)}>"Withdraw"</button>
   }
 }
 
 // What they may do with one that's in force.
 pub view InForceButtons(name: Str, submitted: Stamp, may: Powers, on.decide: Decision) {
   if may_review(may, submitted) {
-    <DecisionButton decision={:rescind} name={name} on.decide={on.decide(value)}/>
+    <button class="ghost small" aria-label="Rescind {name}" on.click={on.decide(:rescind)}>
+      "Rescind"
+    </button>
   }
-}
-
-view DecisionButton(decision: Decision, name: Str, on.decide: Decision) {
-  <button
-    class.primary={decision is :approve}
-    class.ghost={decision is :rescind}
-    class.small={decision is :rescind}
-    aria-label="{decision.verb} {name}"
-    on.click={on.decide(decision)}
-  >
-    {decision.verb}
-  </button>
 }
 
 // `children` says what will follow from the decision.
